@@ -1,0 +1,47 @@
+// lightleft FOLDER
+//
+// Shows the exhibition requests in FOLDER, for a curator to decide.
+import cli
+import io
+import screen_io { ScreenIo }
+import system
+import terminal
+import extra/term_ui as ui
+import ./collection { Object }
+import ./folder
+import ./view
+
+// Decides exhibition requests by the light that each object has left.
+data Options {
+  folder: cli.File,  // holds objects.csv
+}
+
+Options is cli.Cli { folder as "FOLDER" }
+
+// How long the program has to finish after a signal such as SIGTERM.
+const time_to_stop = 5s
+
+// Takes over the terminal, runs the view until it ends, and then puts the terminal back.
+fn run_on_screen(edit objects: Map<Text, Object>) -> ui.Ending {
+  (ending, received) = terminal.full_screen(time_to_stop, screen => with ScreenIo = screen.io() {
+    ui.run(edit objects, (edit draft, edit provider) => with ui.View = edit provider {
+      view.show(draft)
+    })
+  })
+
+  // If a signal stopped the program, it exits by that signal once main has returned.
+  if received is some(signal) { Signals.exit_with_signal(signal) }
+  ending
+}
+
+fn stop(message: Str) -> u8 { io.report(1, "lightleft: {system.unquoted_line(message)}") }
+
+fn main() -> u8 {
+  options = cli.read<Options>("lightleft") catch e { return cli.report(e) }
+  var objects = folder.load(options.folder.path()) catch e { return stop("{e}") }
+  ending = run_on_screen(edit objects) catch e { return stop("can't use the terminal: {e}") }
+  match ending {
+    :quit => 0
+    :interrupted => 130  // as a shell reports Ctrl-C
+  }
+}

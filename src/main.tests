@@ -1,0 +1,52 @@
+// These tests run the real main on a simulated machine.
+import extra/tui
+import server/scenarios { CommandResult, HostProcess, becomes_true, run_command, start_command }
+
+const objects: [u8] = embed "../example/objects.csv"
+
+fn in_museum(scene: fn()) {
+  scenarios.run(main, autostart: false, files: [("museum/objects.csv", objects)], scene)
+}
+
+fn screen(app: HostProcess) -> Text {
+  var pane = tui.Pane.new(80, 24, 0)
+  _ = pane.push(app.terminal_output().bytes)
+  pane.frame(0).text()
+}
+
+// Types the keys, and waits for the screen to show the text.
+fn press(app: HostProcess, keys: Str, expected: Str) {
+  app.type_text(keys)
+  expect becomes_true(5s, () => screen(app).contains(expected))
+}
+
+fn open_museum() -> HostProcess {
+  app = start_command("museum", has_terminal: true)
+  press(app, "", "Harbor at Dawn")
+  app
+}
+
+test "q quits, and Ctrl-C isn't a success" with scenarios {
+  in_museum(() => {
+    (key, code) = each(("q", 0), ("\x03", 130))
+    app = open_museum()
+    app.type_text(key)
+    expect app.wait_for_exit(1s) == code
+  })
+}
+
+test "it says why it can't start" with scenarios {
+  in_museum(() => {
+    expect run_command("museum").stderr.contains("can't use the terminal")
+    expect run_command("attic") == CommandResult {
+      exit_code: 1,
+      stderr: "lightleft: \"attic/objects.csv\": no such file or folder\n",
+    }
+
+    scenarios.write_file("museum/objects.csv", "id\n")
+    expect run_command("museum") == CommandResult {
+      exit_code: 1,
+      stderr: "lightleft: objects.csv: no column is named title\n",
+    }
+  })
+}
