@@ -1,10 +1,10 @@
 // The objects, and what each of them can bear.
+import ./days { Years }
 
 pub type Id = Text where not it.is_empty(), "can't be blank"
 
 // A century of continuous sunlight is less than this.
 pub type Allowance = Int where 0 <= it <= 1_000_000_000_000
-pub type Years = Int where 1 <= it <= 100
 pub type DarkDays = Int where 0 <= it <= 36_600
 
 // A conservator's limits for one object.

@@ -1,6 +1,7 @@
 // The CSV files that a curator keeps in a spreadsheet.
 import csv
-import ./collection { Allowance, Care, DarkDays, Id, Object, Years }
+import ./collection { Allowance, Care, DarkDays, Id, Object }
+import ./days { Years }
 
 pub const objects_file = "objects.csv"
 
