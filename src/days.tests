@@ -1,6 +1,4 @@
-fn day(iso: Str) -> Day {
-  of_date(Date.read(iso) else panic("that's no date")) else panic("that's out of range")
-}
+import ./fixtures { day }
 
 test "days run from 1800 to 2999" {
   expect text(first_day) == "1 Jan 1800" and text(last_day) == "31 Dec 2999"

@@ -1,0 +1,72 @@
+// One spell on display. Past displays, commitments and requests are all showings.
+import ./collection { DarkDays }
+import ./days { AnyDay, Day }
+import ./hours { Hours }
+
+// Direct sunlight is about 120,000 lux.
+pub const max_lux = 200_000
+
+pub type Lux = Int where 1 <= it <= max_lux
+
+// The object is lit from `first` to `last`, and spends `travel_days` in its crate on either side.
+pub data Showing { first: Day, last: Day, lux: Lux, hours: Hours, travel_days: DarkDays }
+  where first <= last
+
+// The lux-hours that the object receives on one day.
+pub spec fn Showing.light_on(self, day: Int) -> Int {
+  claim result >= 0
+
+  if @first <= day <= @last { @lux * @hours.of_day(day) } else { 0 }
+}
+
+// The lux-hours that it receives from `first` to `last`, counted a day at a time.
+pub spec fn Showing.received(self, first: Int, last: Int) -> Int {
+  claim result >= 0
+  decreases max(last - first + 1, 0)
+
+  if last < first { 0 } else { @received(first, last - 1) + @light_on(last) }
+}
+
+// Whether the showing needs the object on this day, for travel, display or the rest that follows.
+pub spec fn Showing.needs_day(self, rest_days: Int, day: Int) -> Bool {
+  @first - @travel_days <= day <= @last + @travel_days + rest_days
+}
+
+pub fn Showing.light_between(self, first: AnyDay, last: AnyDay) -> Int {
+  claim result == @received(first, last)
+
+  proof received_is_lux_times_hours(self, first, last)
+  @lux * @hours.between(max(first, @first), min(last, @last))
+}
+
+pub proof fn received_is_lux_times_hours(showing: Showing, first: Int, last: Int) {
+  claim showing.received(first, last)
+    == showing.lux * showing.hours.counted(max(first, showing.first), min(last, showing.last))
+  decreases max(last - first + 1, 0)
+
+  if first <= last { received_is_lux_times_hours(showing, first, last - 1) }
+}
+
+pub fn Showing.light(self) -> Int { @light_between(@first, @last) }
+
+pub fn Showing.day_count(self) -> Int { @last - @first + 1 }
+
+pub fn Showing.leaves(self) -> AnyDay { @first - @travel_days }
+
+pub fn Showing.is_back(self) -> AnyDay { @last + @travel_days }
+
+pub fn Showing.rests_until(self, rest_days: DarkDays) -> AnyDay { @is_back() + rest_days }
+
+pub fn Showing.clashes_with(self, other: Showing, rest_days: DarkDays) -> Bool {
+  claim result == any day: Int {
+    @needs_day(rest_days, day) and other.needs_day(rest_days, day)
+  }
+
+  both_left = max(@leaves(), other.leaves())
+  is_clash = both_left <= min(@rests_until(rest_days), other.rests_until(rest_days))
+  prove if is_clash {
+    @needs_day(rest_days, both_left) and other.needs_day(rest_days, both_left)
+  }
+
+  is_clash
+}
