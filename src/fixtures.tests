@@ -1,6 +1,9 @@
 // Shorthand for the tests of several modules.
 import time
+import ./budget { Budget }
+import ./collection { Care }
 import ./days { Day }
+import ./exposure { Exposure }
 import ./hours { Hours }
 import ./showing { Showing }
 
@@ -11,4 +14,10 @@ pub fn day(iso: Str) -> Day {
 pub fn shown(first: Str, last: Str, lux: Int, weekly: Str = "8", travel_days: Int = 0) -> Showing {
   hours = Hours.read(weekly) else panic("those aren't hours")
   Showing { first: day(first), last: day(last), lux, hours, travel_days }
+}
+
+// Today is 7 January 2027.
+pub fn budget_of(allowance: Int, years: Int, rest_days: Int, history: [Showing]) -> Budget {
+  care = Care { allowance, years, rest_days }
+  Budget { care, history: Exposure.new(copy history), today: day("2027-01-07") }
 }

@@ -1,0 +1,96 @@
+// One object's allowance and history, and whether another showing would fit into them.
+import ./collection { Care }
+import ./days { AnyDay, Day, period_end }
+import ./exposure { Exposure, total_received }
+import ./rules
+import ./showing { Showing }
+
+pub data Budget { care: Care, history: Exposure, today: Day }
+
+// A rolling period, with the lux-hours from the history and those that a new showing would add.
+pub data Period { first: Day, last: AnyDay, used: Int, added: Int }
+
+pub fn Period.total(self) -> Int { @used + @added }
+
+pub spec fn Budget.allows(self, added: Showing) -> Bool {
+  rules.fits(@care, @history.showings, @today, added)
+}
+
+pub fn Budget.fits(self, added: Showing) -> Bool {
+  claim result == @allows(added)
+
+  not @is_too_soon(added) and @clash(added) is none and @overdrawn_period(added) is none
+}
+
+// Whether the object would have had to leave already.
+pub fn Budget.is_too_soon(self, added: Showing) -> Bool { added.leaves() < @today }
+
+// Returns the position in the history of a showing that needs the object on one of the same days.
+pub fn Budget.clash(self, added: Showing) -> Size? {
+  claim (result is none) == rules.keeps_clear(@care, @history.showings, added)
+
+  @history.showings.find_where(other => added.clashes_with(other, @care.rest_days))
+}
+
+pub fn Budget.period(self, first: Day, added: Showing) -> Period {
+  claim result.first == first and result.last == period_end(first, @care.years)
+  claim result.used == total_received(@history.showings, first, result.last)
+  claim result.added == added.received(first, result.last)
+
+  last = period_end(first, @care.years)
+  Period {
+    first,
+    last,
+    used: @history.between(first, last),
+    added: added.light_between(first, last),
+  }
+}
+
+// Of the periods that the showing gives any light to, returns the one with the most in all.
+pub fn Budget.fullest_period(self, added: Showing) -> Period? {
+  claim if result is some(found) { found.added > 0 and found == @period(found.first, added) }
+  claim every first: Day { @is_no_fuller(first, added, result) }
+
+  // Periods that begin sooner than this are over before the showing opens.
+  from = max(added.first - 366 * @care.years, days.first_day)
+  prove every first: Day {
+    if first < from or first > added.last { @is_no_fuller(first, added, none) }
+  } by {
+    showing.received_is_lux_times_hours(added, first, period_end(first, @care.years))
+  }
+
+  var fullest: Period? = none
+  for first in from..added.last + 1 {
+    invariant if fullest is some(found) { found.added > 0 and found == @period(found.first, added) }
+    invariant every done: Day {
+      if done < first or done > added.last { @is_no_fuller(done, added, fullest) }
+    }
+
+    period = @period(first, added)
+    if period.added > 0 and period.total() >= (fullest?.total() else period.total()) {
+      fullest = period
+    }
+  }
+
+  fullest
+}
+
+// Whether the period from `first` gets nothing from the showing, or holds no more than `fullest`.
+spec fn Budget.is_no_fuller(self, first: Day, added: Showing, fullest: Period?) -> Bool {
+  last = period_end(first, @care.years)
+  added.received(first, last) == 0
+    or fullest is some(found)
+      and total_received(@history.showings, first, last) + added.received(first, last)
+        <= found.used + found.added
+}
+
+// Returns the period that the showing would take furthest over the allowance.
+pub fn Budget.overdrawn_period(self, added: Showing) -> Period? {
+  claim (result is none) == rules.stays_within_allowance(@care, @history.showings, added)
+  claim if result is some(found) {
+    rules.overdraws(@care, @history.showings, added, found.first)
+  }
+
+  fullest = try @fullest_period(added)
+  if fullest.total() > @care.allowance { fullest } else { none }
+}

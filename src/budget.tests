@@ -1,0 +1,50 @@
+import ./fixtures { budget_of, day, shown }
+
+// Ten days of eight hours at 100 lux come to 8,000 lux-hours.
+fn ten_days(month: Str) -> Showing { shown("{month}-01", "{month}-10", 100) }
+
+test "the allowance can be used to the last lux-hour" {
+  expect budget_of(16_000, 5, 0, [ten_days("2025-03")]).fits(ten_days("2027-03"))
+  expect not budget_of(15_999, 5, 0, [ten_days("2025-03")]).fits(ten_days("2027-03"))
+}
+
+test "a future commitment counts as fully as a past display" {
+  other = ten_days(each("2025-03", "2029-03"))
+  period = budget_of(15_999, 5, 0, [other]).overdrawn_period(ten_days("2027-03"))
+  expect period is some(Period { used: 8000, added: 8000, .. })
+}
+
+test "showings that never share a period aren't added together" {
+  expect budget_of(16_000, 5, 0, [ten_days("2024-03"), ten_days("2030-03")])
+    .fits(ten_days("2027-03"))
+}
+
+test "the whole allowance comes back on the anniversary, whatever the leap days" {
+  year = each(2027, 2028, 2029)
+  budget = budget_of(8000, 1, 0, [ten_days("{year}-03")])
+  expect budget.fits(ten_days("{year + 1}-03"))
+  expect not budget.fits(shown("{year + 1}-02-28", "{year + 1}-03-08", 100))
+}
+
+test "a showing that outlasts the period is charged a period at a time" {
+  decade = shown("2030-01-01", "2039-12-31", 1, "1")
+  expect budget_of(366, 1, 0, []).fits(decade) and not budget_of(365, 1, 0, []).fits(decade)
+}
+
+test "old overexposure blocks only the periods that it's in" {
+  budget = budget_of(8000, 5, 0, [shown("2023-01-01", "2023-12-31", 5000)])
+  expect not budget.fits(shown("2028-12-30", "2028-12-30", 1))
+  expect budget.fits(ten_days("2029-01"))
+}
+
+test "a showing needs its rest before the next commitment" {
+  history = [ten_days("2020-01"), ten_days("2027-04")]
+  expect budget_of(99_000, 5, 21, history).fits(ten_days("2027-03"))
+  expect budget_of(99_000, 5, 22, history).clash(ten_days("2027-03")) == 1
+}
+
+test "the object can leave today, but not yesterday" {
+  budget = budget_of(99_000, 5, 0, [])
+  expect budget.fits(shown("2027-01-10", "2027-01-20", 50, travel_days: 3))
+  expect not budget.fits(shown("2027-01-10", "2027-01-20", 50, travel_days: 4))
+}

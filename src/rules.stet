@@ -1,0 +1,32 @@
+// What it means for a showing to fit, in the brief's terms. The claims in other modules refer to
+// this, and none of it is built into the program.
+import ./collection { Care }
+import ./days { Day, period_end }
+import ./exposure { total_received }
+import ./showing { Showing }
+
+// Whether the added showing gives light to the period that begins on `first`, and leaves it over
+// the allowance. A period that's already over doesn't stand in the way of a showing outside it.
+pub spec fn overdraws(care: Care, others: [Showing], added: Showing, first: Day) -> Bool {
+  last = period_end(first, care.years)
+  added.received(first, last) > 0
+    and total_received(others, first, last) + added.received(first, last) > care.allowance
+}
+
+pub spec fn stays_within_allowance(care: Care, others: [Showing], added: Showing) -> Bool {
+  every first: Day { not overdraws(care, others, added, first) }
+}
+
+pub spec fn keeps_clear(care: Care, others: [Showing], added: Showing) -> Bool {
+  every other in others {
+    every day: Int {
+      not (added.needs_day(care.rest_days, day) and other.needs_day(care.rest_days, day))
+    }
+  }
+}
+
+pub spec fn fits(care: Care, others: [Showing], today: Day, added: Showing) -> Bool {
+  added.first - added.travel_days >= today
+    and keeps_clear(care, others, added)
+    and stays_within_allowance(care, others, added)
+}
