@@ -70,3 +70,7 @@ pub fn Showing.clashes_with(self, other: Showing, rest_days: DarkDays) -> Bool {
 
   is_clash
 }
+
+pub fn Showing.ending_on(self, last: Day) -> Showing { Showing { ..self, last } }
+
+pub fn Showing.lit_at(self, lux: Lux) -> Showing { Showing { ..self, lux } }

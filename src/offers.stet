@@ -1,0 +1,117 @@
+// How far one of a showing's terms can go, if the others stay as they are.
+import ./budget { Budget }
+import ./days { Day, period_end }
+import ./rules
+import ./showing { Lux, Showing, max_lux }
+
+// Returns the latest day on which the showing could close, or none if even one day is too much.
+pub fn longest(budget: Budget, asked: Showing) -> Day? {
+  claim if result is some(latest) { latest >= asked.first }
+  claim every last: Day {
+    if last >= asked.first {
+      budget.allows(Showing { ..asked, last }) == (result is some(latest) and last <= latest)
+    }
+  }
+
+  var fitting = asked.first - 1, refused = days.last_day + 1
+  while refused - fitting > 1 {
+    invariant asked.first - 1 <= fitting < refused <= days.last_day + 1
+    invariant every last: Day {
+      if asked.first <= last <= fitting { budget.allows(Showing { ..asked, last }) }
+    }
+
+    invariant every last: Day {
+      if last >= refused { not budget.allows(Showing { ..asked, last }) }
+    }
+
+    // Long showings are slow to check, so the length at most doubles before the search narrows.
+    middle = fitting + min((refused - fitting) / 2, fitting - asked.first + 2)
+    tried = asked.ending_on(middle)
+    prove every last: Day {
+      if last >= asked.first { rank_alike(budget, Showing { ..asked, last }, tried) }
+    } by {
+      less_fits_too(budget, Showing { ..asked, last }, tried)
+    }
+
+    if budget.fits(tried) { fitting = middle } else { refused = middle }
+  }
+
+  if fitting < asked.first { none } else { fitting }
+}
+
+// Returns the most lux that the showing could have, or none if even one is too much.
+pub fn brightest(budget: Budget, asked: Showing) -> Lux? {
+  claim every lux: Lux {
+    budget.allows(Showing { ..asked, lux }) == (result is some(most) and lux <= most)
+  }
+
+  var fitting = 0, refused = max_lux + 1
+  while refused - fitting > 1 {
+    invariant 0 <= fitting < refused <= max_lux + 1
+    invariant every lux: Lux {
+      if lux <= fitting { budget.allows(Showing { ..asked, lux }) }
+    }
+
+    invariant every lux: Lux {
+      if lux >= refused { not budget.allows(Showing { ..asked, lux }) }
+    }
+
+    middle = (fitting + refused) / 2
+    tried = asked.lit_at(middle)
+    prove every lux: Lux { rank_alike(budget, Showing { ..asked, lux }, tried) } by {
+      less_fits_too(budget, Showing { ..asked, lux }, tried)
+    }
+
+    if budget.fits(tried) { fitting = middle } else { refused = middle }
+  }
+
+  Lux.of(fitting)
+}
+
+// Whether `a` is `b`, perhaps cut short or dimmed.
+spec fn is_no_more_than(a: Showing, b: Showing) -> Bool {
+  a.first == b.first
+    and a.last <= b.last
+    and a.lux <= b.lux
+    and a.hours == b.hours
+    and a.travel_days == b.travel_days
+}
+
+// If the greater of two showings fits, so does the lesser, which is why halving finds the limit.
+spec fn rank_alike(budget: Budget, a: Showing, b: Showing) -> Bool {
+  (not (is_no_more_than(a, b) and budget.allows(b)) or budget.allows(a))
+    and (not (is_no_more_than(b, a) and budget.allows(a)) or budget.allows(b))
+}
+
+proof fn less_fits_too(budget: Budget, a: Showing, b: Showing) {
+  claim rank_alike(budget, a, b)
+
+  if is_no_more_than(a, b) and budget.allows(b) { lesser_fits(budget, a, b) }
+  if is_no_more_than(b, a) and budget.allows(a) { lesser_fits(budget, b, a) }
+}
+
+proof fn lesser_fits(budget: Budget, lesser: Showing, greater: Showing) {
+  require is_no_more_than(lesser, greater) and budget.allows(greater)
+  claim budget.allows(lesser)
+
+  prove every first: Day {
+    not rules.overdraws(budget.care, budget.history.showings, lesser, first)
+  } by {
+    lesser_receives_less(lesser, greater, first, period_end(first, budget.care.years))
+    prove not rules.overdraws(budget.care, budget.history.showings, greater, first)
+  }
+
+  prove every day: Int {
+    if lesser.needs_day(budget.care.rest_days, day) {
+      greater.needs_day(budget.care.rest_days, day)
+    }
+  }
+}
+
+proof fn lesser_receives_less(lesser: Showing, greater: Showing, first: Int, last: Int) {
+  require is_no_more_than(lesser, greater)
+  claim lesser.received(first, last) <= greater.received(first, last)
+  decreases max(last - first + 1, 0)
+
+  if first <= last { lesser_receives_less(lesser, greater, first, last - 1) }
+}

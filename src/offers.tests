@@ -1,0 +1,35 @@
+import ./fixtures { budget_of, day, shown }
+
+// This takes 8,000 lux-hours.
+fn past_display() -> Showing { shown("2025-03-01", "2025-03-10", 100) }
+
+// This would take 400 lux-hours a day, and 12,400 in all.
+fn march() -> Showing { shown("2027-03-01", "2027-03-31", 50) }
+
+test "a showing is cut or dimmed to the light that's left" {
+  budget = budget_of(16_000, 5, 0, [past_display()])
+  expect longest(budget, march()) == day("2027-03-20")
+  expect brightest(budget, march()) == 32
+}
+
+test "a showing that fits is told how much room it has" {
+  budget = budget_of(24_800, 5, 0, [])
+  expect longest(budget, march()) == day("2027-05-01")
+  expect brightest(budget, march()) == 100
+}
+
+test "closing sooner can clear a commitment, but dimming can't" {
+  budget = budget_of(99_000, 5, 10, [shown("2027-04-05", "2027-04-10", 50, travel_days: 2)])
+  expect longest(budget, march()) == day("2027-03-23")
+  expect brightest(budget, march()) is none
+}
+
+test "nothing is offered when the allowance is spent" {
+  budget = budget_of(8000, 5, 0, [past_display()])
+  expect longest(budget, march()) is none and brightest(budget, march()) is none
+}
+
+test "an allowance that can't be reached leaves only the program's own limits" {
+  budget = budget_of(1_000_000_000_000, 1, 0, [])
+  expect longest(budget, march()) == days.last_day and brightest(budget, march()) == max_lux
+}
