@@ -46,6 +46,13 @@ pub fn Budget.period(self, first: Day, added: Showing) -> Period {
   }
 }
 
+pub fn Budget.is_overdrawn(self, first: Day, added: Showing) -> Bool {
+  claim result == rules.overdraws(@care, @history.showings, added, first)
+
+  period = @period(first, added)
+  period.added > 0 and period.total() > @care.allowance
+}
+
 // Of the periods that the showing gives any light to, returns the one with the most in all.
 pub fn Budget.fullest_period(self, added: Showing) -> Period? {
   claim if result is some(found) { found.added > 0 and found == @period(found.first, added) }

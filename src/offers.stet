@@ -68,6 +68,38 @@ pub fn brightest(budget: Budget, asked: Showing) -> Lux? {
   Lux.of(fitting)
 }
 
+// Returns the first day, from the one that was asked for, on which the whole showing could open.
+pub fn earliest(budget: Budget, asked: Showing) -> Day? {
+  claim if result is some(first) {
+    asked.first <= first <= asked.latest_start() and budget.allows(moved(asked, first))
+  }
+
+  claim every first in asked.first..asked.latest_start() + 1 {
+    if budget.allows(moved(asked, first)) { result is some(found) and found <= first }
+  }
+
+  var obstacle = asked.first
+  for first in asked.first..asked.latest_start() + 1 {
+    invariant every done in asked.first..first { not budget.allows(moved(asked, done)) }
+
+    // A period that ruled out one day usually rules out the next, and so does the showing's own if
+    // it's too much by itself. Trying those two first saves looking at all the others.
+    tried = asked.moved_to(first)
+    if budget.is_overdrawn(obstacle, tried) or budget.is_overdrawn(first, tried) { continue }
+    if budget.is_too_soon(tried) or budget.clash(tried) is not none { continue }
+    period = budget.overdrawn_period(tried) else return first
+    obstacle = period.first
+  }
+
+  none
+}
+
+spec fn moved(asked: Showing, first: Int) -> Showing {
+  require asked.first <= first <= asked.latest_start()
+
+  Showing { ..asked, first, last: asked.last + (first - asked.first) }
+}
+
 // Whether `a` is `b`, perhaps cut short or dimmed.
 spec fn is_no_more_than(a: Showing, b: Showing) -> Bool {
   a.first == b.first

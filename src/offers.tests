@@ -33,3 +33,26 @@ test "an allowance that can't be reached leaves only the program's own limits" {
   budget = budget_of(1_000_000_000_000, 1, 0, [])
   expect longest(budget, march()) == days.last_day and brightest(budget, march()) == max_lux
 }
+
+test "a showing waits until enough old light has left the period" {
+  // The last period with all the old days ends on 28 February 2030, and has room for 20 new ones.
+  // Each period after it drops more light than it gains.
+  budget = budget_of(16_000, 5, 0, [past_display()])
+  expect earliest(budget, march()) == day("2030-02-09")
+}
+
+test "the earliest start can be in a gap between commitments" {
+  history = [shown("2027-06-01", "2027-06-30", 1), shown("2027-03-20", "2027-04-10", 1)]
+  expect earliest(budget_of(99_000, 5, 10, history), march()) == day("2027-04-21")
+  expect earliest(budget_of(99_000, 5, 11, history), march()) == day("2027-07-12")
+}
+
+test "a date that has passed is moved to when the object could arrive" {
+  stale = shown("2020-01-01", "2020-01-10", 50, travel_days: 3)
+  expect earliest(budget_of(99_000, 5, 0, []), stale) == day("2027-01-10")
+}
+
+test "waiting doesn't help a showing that's too much by itself" {
+  expect earliest(budget_of(12_399, 5, 0, []), march()) is none
+  expect earliest(budget_of(12_400, 5, 0, []), march()) == march().first
+}

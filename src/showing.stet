@@ -74,3 +74,11 @@ pub fn Showing.clashes_with(self, other: Showing, rest_days: DarkDays) -> Bool {
 pub fn Showing.ending_on(self, last: Day) -> Showing { Showing { ..self, last } }
 
 pub fn Showing.lit_at(self, lux: Lux) -> Showing { Showing { ..self, lux } }
+
+// The same number of days, from another opening day.
+pub fn Showing.moved_to(self, first: Day) -> Showing {
+  Showing { ..self, first, last: first + @last - @first }
+}
+
+// The last opening day from which it would still close within the calendar.
+pub fn Showing.latest_start(self) -> Day { days.last_day - (@last - @first) }
