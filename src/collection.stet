@@ -21,3 +21,7 @@ pub fn Care.allowance_text(self) -> Text {
   period = if @years == 1 { "year" } else { "{@years} years" }
   "{@allowance.with_commas()} lux-hours in any {period}"
 }
+
+pub fn Object.is_related_to(self, other: Object) -> Bool {
+  @id != other.id and not @group.is_empty() and @group == other.group
+}

@@ -1,0 +1,151 @@
+// The collection, what it has been shown for, what is asked of it and what has been decided.
+import ./budget { Budget }
+import ./collection { Id, Object }
+import ./days { Day, period_end }
+import ./exposure { Exposure, total_received }
+import ./rules
+import ./showing { Showing }
+
+pub data Booking { object: Id, venue: Text, showing: Showing }
+pub data Request { id: Id, asked: Booking }
+
+// `offered` is for a related object in place of the one that was asked for.
+pub type Outcome = approved | offered | declined
+
+// A decision has all of its terms, so it still counts if its request is edited or cleared away.
+pub data Decision { request: Id, outcome: Outcome, decided_on: Day, booking: Booking }
+
+pub fn Decision.is_held(self) -> Bool { @outcome is not :declined }
+
+pub table Refusal | message: Str {
+  request_changed | "That request has changed in the files."
+  already_decided | "That request has already been decided."
+  not_related     | "That object isn't related to the one that was asked for."
+  does_not_fit    | "That showing doesn't fit."
+}
+
+pub type Ledger {
+  pub readonly objects: Map<Text, Object>,
+  pub readonly recorded: Map<Text, List<Booking>>,  // past displays and commitments, by object
+  pub readonly requests: List<Request>,
+  pub readonly decisions: List<Decision>,
+}
+  // Nothing that a curator does adds light to a period and leaves it over the allowance.
+  claim every method {
+    every id, object in @objects {
+      every first: Day {
+        @light(id, first, period_end(first, object.care.years)) <= max(
+          object.care.allowance,
+          (old self).light(id, first, period_end(first, object.care.years)),
+        )
+      }
+    }
+  }
+  // Nor does it book an object for a day on which it's already needed.
+  claim every method {
+    every id, object in @objects {
+      every day: Int {
+        @demands(id, object.care.rest_days, day)
+          <= max(1, (old self).demands(id, object.care.rest_days, day))
+      }
+    }
+  }
+  claim every method {
+    identical(@objects, old @objects)
+      and identical(@recorded, old @recorded)
+      and @requests == old @requests
+  }
+
+// Every showing of the object, whether it's past, committed, approved or offered.
+pub spec fn Ledger.showings(self, id: Text) -> [Showing] {
+  (@recorded.get(id) else []).map(booking => booking.showing)
+    + @decisions
+      .filter(each => each.outcome is not :declined and each.booking.object == id)
+      .map(each => each.booking.showing)
+}
+
+pub spec fn Ledger.light(self, id: Text, first: Int, last: Int) -> Int {
+  total_received(@showings(id), first, last)
+}
+
+// How many showings need the object on this day.
+pub spec fn Ledger.demands(self, id: Text, rest_days: Int, day: Int) -> Int {
+  @showings(id).count(each => each.needs_day(rest_days, day))
+}
+
+pub fn Ledger.new(
+  take objects: Map<Text, Object>,
+  take recorded: Map<Text, List<Booking>>,
+  take requests: List<Request>,
+  take decisions: List<Decision>,
+) -> Ledger {
+  Ledger { objects, recorded, requests, decisions }
+}
+
+pub fn Ledger.object(self, id: Str) -> read Object {
+  @objects.get(id) else panic("files that name an unknown object aren't loaded")
+}
+
+pub fn Ledger.decision(self, request: Str) -> read Decision? {
+  @decisions.first_where(each => each.request == request)
+}
+
+// Returns the object's bookings, apart from the one that's held for this request.
+pub fn Ledger.other_bookings(self, id: Str, request: Str) -> List<Booking> {
+  held = @decisions.filter(
+    each => each.is_held() and each.booking.object == id and each.request != request
+  )
+  (copy @recorded.get(id) else []) + held.map(each => each.booking)
+}
+
+// What the object has left for this request. Its history is in the order of `other_bookings`.
+pub fn Ledger.budget(self, id: Str, request: Str, today: Day) -> Budget {
+  claim result.care == @object(id).care and result.today == today
+  claim if @decision(request) is none { result.history.showings == @showings(id) }
+
+  history = Exposure.new(@other_bookings(id, request).map(booking => booking.showing))
+  Budget { care: @object(id).care, history, today }
+}
+
+// Holds an object for a request. `request` is the one that the curator saw.
+pub fn Ledger.approve(edit self, request: Request, object: Id, showing: Showing, today: Day) {
+  claim succeeds
+    == (old @is_waiting(request)
+      and old @can_stand_for(object, request.asked.object)
+      and rules.fits(@object(object).care, (old self).showings(object), today, showing))
+  claim if fails { @decisions == old @decisions }
+  claim if succeeds {
+    @decisions
+      == old @decisions + [
+        Decision {
+          request: request.id,
+          outcome: if object == request.asked.object { :approved } else { :offered },
+          decided_on: today,
+          booking: Booking { object, venue: request.asked.venue, showing },
+        },
+      ]
+  }
+
+  @ensure_waiting(request)
+  if not @can_stand_for(object, request.asked.object) { fail Refusal.not_related }
+  if not @budget(object, request.id, today).fits(showing) { fail Refusal.does_not_fit }
+
+  outcome: Outcome = if object == request.asked.object { :approved } else { :offered }
+  booking = Booking { object, venue: request.asked.venue, showing }
+  @decisions.push(Decision { request: request.id, outcome, decided_on: today, booking })
+}
+
+spec fn Ledger.is_waiting(self, request: Request) -> Bool {
+  @requests.has(request) and every each in @decisions { each.request != request.id }
+}
+
+fn Ledger.ensure_waiting(self, request: Request) {
+  if not @requests.has(request) { fail Refusal.request_changed }
+  if @decision(request.id) is not none { fail Refusal.already_decided }
+}
+
+fn Ledger.can_stand_for(self, offered: Str, asked: Str) -> Bool {
+  @objects.get(offered) is some(one)
+    and @objects.get(asked) is some(other)
+    and (offered == asked or one.is_related_to(other))
+}

@@ -1,0 +1,59 @@
+import ./collection { Care }
+import ./fixtures { day, shown }
+
+fn today() -> Day { day("2027-01-07") }
+
+// Each object can have two of these in five years, and A has had one.
+fn ten_days(month: Str) -> Showing { shown("{month}-01", "{month}-10", 100) }
+
+fn request_for(id: Id, object: Id, month: Str) -> Request {
+  Request { id, asked: Booking { object, venue: "Hall", showing: ten_days(month) } }
+}
+
+fn first_request() -> Request { request_for("R1", "A", "2028-03") }
+
+fn second_request() -> Request { request_for("R2", "A", "2027-03") }
+
+fn museum() -> Ledger {
+  care = Care { allowance: 16_000, years: 5, rest_days: 30 }
+  var objects = Map<Text, Object>()
+  for (id, group) in [("A", "Sea"), ("B", "Sea"), ("C", ""), ("D", "")] {
+    objects[id] = Object { id, title: "", medium: "", group, care }
+  }
+
+  past = Booking { object: "A", venue: "Hall", showing: ten_days("2025-03") }
+  requests = [first_request(), second_request(), request_for("R3", "C", "2027-03")]
+  Ledger.new(objects, Map.of_pairs([("A", [past])]), requests, [])
+}
+
+fn Ledger.give(edit self, request: Request, object: Id) {
+  @approve(request, object, request.asked.showing, today())
+}
+
+test "an approval uses light that a request for an earlier date then can't have" {
+  var ledger = museum()
+  ledger.give(first_request(), "A")
+  expect ledger.decision("R1")?.outcome == :approved
+  expect ledger.give(second_request(), "A") fails :does_not_fit
+}
+
+test "an offer holds the related object, and leaves the one that was asked for" {
+  var ledger = museum()
+  ledger.give(first_request(), "B")
+  expect ledger.decision("R1")?.outcome == :offered
+  expect ledger.other_bookings("B", "R2").size == 1
+  ledger.give(second_request(), "A")
+}
+
+test "only an object of the same group can be offered, and a blank group is none" {
+  var ledger = museum()
+  expect ledger.give(first_request(), each("C", "unknown")) fails :not_related
+  expect ledger.give(request_for("R3", "C", "2027-03"), "D") fails :not_related
+}
+
+test "a request is decided once, and as the curator saw it" {
+  var ledger = museum()
+  expect ledger.give(request_for("R1", "A", "2029-03"), "A") fails :request_changed
+  ledger.give(first_request(), "A")
+  expect ledger.give(first_request(), "B") fails :already_decided
+}
