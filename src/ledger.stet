@@ -4,7 +4,7 @@ import ./collection { Id, Object }
 import ./days { Day, period_end }
 import ./exposure { Exposure, total_received }
 import ./rules
-import ./showing { Showing }
+import ./showing { Showing, received_is_lux_times_hours }
 
 pub data Booking { object: Id, venue: Text, showing: Showing }
 pub data Request { id: Id, asked: Booking }
@@ -17,11 +17,13 @@ pub data Decision { request: Id, outcome: Outcome, decided_on: Day, booking: Boo
 
 pub fn Decision.is_held(self) -> Bool { @outcome is not :declined }
 
-pub table Refusal | message: Str {
-  request_changed | "That request has changed in the files."
-  already_decided | "That request has already been decided."
-  not_related     | "That object isn't related to the one that was asked for."
-  does_not_fit    | "That showing doesn't fit."
+pub table Refusal  | message: Str {
+  request_changed  | "That request has changed in the files."
+  already_decided  | "That request has already been decided."
+  not_related      | "That object isn't related to the one that was asked for."
+  does_not_fit     | "That showing doesn't fit."
+  decision_changed | "That decision has changed in the files."
+  has_left         | "The object has already left for that showing, so its light stays counted."
 }
 
 pub type Ledger {
@@ -59,18 +61,31 @@ pub type Ledger {
 // Every showing of the object, whether it's past, committed, approved or offered.
 pub spec fn Ledger.showings(self, id: Text) -> [Showing] {
   (@recorded.get(id) else []).map(booking => booking.showing)
-    + @decisions
-      .filter(each => each.outcome is not :declined and each.booking.object == id)
-      .map(each => each.booking.showing)
+    + @decisions.filter(each => each.holds(id)).map(each => each.booking.showing)
 }
 
+// The lux-hours that they give the object from `first` to `last`.
 pub spec fn Ledger.light(self, id: Text, first: Int, last: Int) -> Int {
-  total_received(@showings(id), first, last)
+  claim result == total_received(@showings(id), first, last)
+
+  (@recorded.get(id) else []).sum(booking => booking.showing.received(first, last))
+    + @decisions.sum(each => if each.holds(id) {
+      each.booking.showing.received(first, last)
+    } else {
+      0
+    })
 }
 
-// How many showings need the object on this day.
+// How many of them need the object on this day.
 pub spec fn Ledger.demands(self, id: Text, rest_days: Int, day: Int) -> Int {
-  @showings(id).count(each => each.needs_day(rest_days, day))
+  claim result == @showings(id).count(each => each.needs_day(rest_days, day))
+
+  (@recorded.get(id) else []).count(booking => booking.showing.needs_day(rest_days, day))
+    + @decisions.count(each => each.holds(id) and each.booking.showing.needs_day(rest_days, day))
+}
+
+spec fn Decision.holds(self, id: Text) -> Bool {
+  @outcome is not :declined and @booking.object == id
 }
 
 pub fn Ledger.new(
@@ -133,6 +148,48 @@ pub fn Ledger.approve(edit self, request: Request, object: Id, showing: Showing,
   outcome: Outcome = if object == request.asked.object { :approved } else { :offered }
   booking = Booking { object, venue: request.asked.venue, showing }
   @decisions.push(Decision { request: request.id, outcome, decided_on: today, booking })
+}
+
+pub fn Ledger.decline(edit self, request: Request, today: Day) {
+  claim succeeds == old @is_waiting(request)
+  claim every id: Text { @showings(id) == (old self).showings(id) }
+
+  @ensure_waiting(request)
+  @decisions.push(Decision {
+    request: request.id,
+    outcome: :declined,
+    decided_on: today,
+    booking: request.asked,
+  })
+}
+
+pub fn Decision.has_begun(self, today: Day) -> Bool {
+  @is_held() and @booking.showing.leaves() < today
+}
+
+// Puts a request back in the queue. `decision` is the one that the curator saw.
+pub fn Ledger.withdraw(edit self, decision: Decision, today: Day) {
+  claim succeeds == ((old @decisions).has(decision) and not decision.has_begun(today))
+  claim if fails { @decisions == old @decisions }
+  claim if succeeds { is_permutation(@decisions + [decision], old @decisions) }
+
+  // Light that has been received is never given back.
+  claim every id: Text {
+    every first: Int {
+      @light(id, first, today - 1) == (old self).light(id, first, today - 1)
+    }
+  }
+
+  at = @decisions.find(decision) else fail Refusal.decision_changed
+  if decision.has_begun(today) { fail Refusal.has_left }
+
+  prove every first: Int {
+    not decision.is_held() or decision.booking.showing.received(first, today - 1) == 0
+  } by {
+    received_is_lux_times_hours(decision.booking.showing, first, today - 1)
+  }
+
+  _ = @decisions.remove(at)
 }
 
 spec fn Ledger.is_waiting(self, request: Request) -> Bool {

@@ -57,3 +57,29 @@ test "a request is decided once, and as the curator saw it" {
   ledger.give(first_request(), "A")
   expect ledger.give(first_request(), "B") fails :already_decided
 }
+
+fn Ledger.decided(self, request: Str) -> Decision { @decision(request) else panic("it's waiting") }
+
+test "a request that's declined uses no light" {
+  var ledger = museum()
+  ledger.decline(first_request(), today())
+  expect ledger.give(first_request(), "A") fails :already_decided
+  ledger.give(second_request(), "A")
+}
+
+test "withdrawing an approval frees its light" {
+  var ledger = museum()
+  ledger.give(first_request(), "A")
+  decision = ledger.decided("R1")
+  ledger.withdraw(decision, day("2028-03-01"))
+  ledger.give(second_request(), "A")
+  expect ledger.withdraw(decision, today()) fails :decision_changed
+}
+
+test "an approval can't be withdrawn once the object has left, but a refusal can" {
+  var ledger = museum()
+  ledger.give(first_request(), "A")
+  ledger.decline(second_request(), today())
+  expect ledger.withdraw(ledger.decided("R1"), day("2028-03-02")) fails :has_left
+  ledger.withdraw(ledger.decided("R2"), day("2028-03-02"))
+}
