@@ -7,13 +7,13 @@ import screen_io { ScreenIo }
 import system
 import terminal
 import extra/term_ui as ui
-import ./collection { Object }
 import ./folder
+import ./ledger { Ledger }
 import ./view
 
 // Decides exhibition requests by the light that each object has left.
 data Options {
-  folder: cli.File,  // holds objects.csv
+  folder: cli.File,  // holds objects.csv, showings.csv and requests.csv
 }
 
 Options is cli.Cli { folder as "FOLDER" }
@@ -22,9 +22,9 @@ Options is cli.Cli { folder as "FOLDER" }
 const time_to_stop = 5s
 
 // Takes over the terminal, runs the view until it ends, and then puts the terminal back.
-fn run_on_screen(edit objects: Map<Text, Object>) -> ui.Ending {
+fn run_on_screen(edit books: Ledger) -> ui.Ending {
   (ending, received) = terminal.full_screen(time_to_stop, screen => with ScreenIo = screen.io() {
-    ui.run(edit objects, (edit draft, edit provider) => with ui.View = edit provider {
+    ui.run(edit books, (edit draft, edit provider) => with ui.View = edit provider {
       view.show(draft)
     })
   })
@@ -38,8 +38,8 @@ fn stop(message: Str) -> u8 { io.report(1, "lightleft: {system.unquoted_line(mes
 
 fn main() -> u8 {
   options = cli.read<Options>("lightleft") catch e { return cli.report(e) }
-  var objects = folder.load(options.folder.path()) catch e { return stop("{e}") }
-  ending = run_on_screen(edit objects) catch e { return stop("can't use the terminal: {e}") }
+  var books = folder.load(options.folder.path()) catch e { return stop("{e}") }
+  ending = run_on_screen(edit books) catch e { return stop("can't use the terminal: {e}") }
   match ending {
     :quit => 0
     :interrupted => 130  // as a shell reports Ctrl-C

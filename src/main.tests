@@ -3,9 +3,16 @@ import extra/tui
 import server/scenarios { CommandResult, HostProcess, becomes_true, run_command, start_command }
 
 const objects: [u8] = embed "../example/objects.csv"
+const showings: [u8] = embed "../example/showings.csv"
+const requests: [u8] = embed "../example/requests.csv"
 
 fn in_museum(scene: fn()) {
-  scenarios.run(main, autostart: false, files: [("museum/objects.csv", objects)], scene)
+  files = [
+    ("museum/objects.csv", objects),
+    ("museum/showings.csv", showings),
+    ("museum/requests.csv", requests),
+  ]
+  scenarios.run(main, autostart: false, files: files, scene)
 }
 
 fn screen(app: HostProcess) -> Text {
@@ -46,7 +53,7 @@ test "it says why it can't start" with scenarios {
     scenarios.write_file("museum/objects.csv", "id\n")
     expect run_command("museum") == CommandResult {
       exit_code: 1,
-      stderr: "lightleft: objects.csv: no column is named title\n",
+      stderr: "lightleft: objects.csv: line 1: no column is named title\n",
     }
   })
 }

@@ -1,9 +1,15 @@
 // The CSV files that a curator keeps in a spreadsheet.
 import csv
+import time { Date }
 import ./collection { Allowance, Care, DarkDays, Id, Object }
-import ./days { Years }
+import ./days { Day, Years }
+import ./hours { Hours }
+import ./ledger { Booking, Request }
+import ./showing { Lux, Showing }
 
 pub const objects_file = "objects.csv"
+pub const showings_file = "showings.csv"
+pub const requests_file = "requests.csv"
 
 // A mistake in one of the files, which the curator has to mend.
 pub data Mistake { file: Text, message: Text }
@@ -22,36 +28,52 @@ data ObjectRow is csv.Csv {
   rest_days: DarkDays,
 }
 
-// A record, with the line of its file on which it starts.
-data Numbered<T> { line: Int, row: T }
+// The columns that all the other files share.
+data BookingRow is csv.Csv {
+  object: Id,
+  venue: Text,
+  opens: Date,
+  closes: Date,
+  lux: Lux,
+  hours: Hours,
+  travel_days: DarkDays,
+}
+
+data RequestRow is csv.Csv { id: Id }
+
+// What's wrong with a row whose cells are each valid.
+type BadRow { message: Text }
+
+const cell_options = csv.RecordOptions { trim_cells: true, unescape_formulas: true }
 
 // Every column is required, since a misspelled heading would otherwise pass for a default.
-fn read_rows<T: csv.Csv + Owned>(file: Str, text: Str) -> List<Numbered<T>> {
-  var rows = List<Numbered<T>>()
+fn each_row(
+  file: Str,
+  text: Str,
+  columns: [Text],
+  visit: fn(csv.Reader) fails BadRow | csv.RecordError,
+) {
+  var line = 1
   {
     var reader = csv.named_reader(text, ',')
     reader.rename_columns(name => name.trim().lower_ascii().replace(" ", "_"))
-    for column in csv.column_names<T>() {
-      if not reader.names.has(column) {
-        fail Mistake { file, message: "no column is named {column}" }
-      }
+    for column in columns {
+      if not reader.names.has(column) { fail BadRow { message: "no column is named {column}" } }
     }
 
-    options = csv.RecordOptions { trim_cells: true, unescape_formulas: true }
     while reader.next() {
+      line = reader.line
+
       // Spreadsheets often end a file with rows of empty cells.
-      if reader.row.all(cell => cell.is_blank()) { continue }
-      rows.push(Numbered { line: reader.line, row: reader.decode<T>(options) })
+      if reader.row.any(cell => not cell.is_blank()) { visit(reader) }
     }
   } catch e {
     fail match e {
-      Mistake(mistake) => mistake
+      BadRow(row) => mistake_at(file, line, row.message)
       csv.ParseError(problem) => mistake_at(file, problem.line, "{problem.kind.message()}")
-      csv.RecordError(cell) => mistake_at(file, cell.line, "{cell.column} {cell.message}")
+      csv.RecordError(cell) => mistake_at(file, line, "{cell.column} {cell.message}")
     }
   }
-
-  rows
 }
 
 fn mistake_at(file: Str, line: Int, message: Str) -> Mistake {
@@ -60,11 +82,9 @@ fn mistake_at(file: Str, line: Int, message: Str) -> Mistake {
 
 pub fn read_objects(text: Str) -> Map<Text, Object> {
   var objects = Map<Text, Object>()
-  for Numbered { line, row } in read_rows<ObjectRow>(objects_file, text) {
-    if objects.has(row.id) {
-      fail mistake_at(objects_file, line, "{row.id} is listed twice")
-    }
-
+  each_row(objects_file, text, csv.column_names<ObjectRow>(), reader => {
+    row = reader.decode<ObjectRow>(cell_options)
+    if objects.has(row.id) { fail BadRow { message: "{row.id} is listed twice" } }
     care = Care { allowance: row.allowance, years: row.years, rest_days: row.rest_days }
     objects[row.id] = Object {
       id: row.id,
@@ -73,7 +93,56 @@ pub fn read_objects(text: Str) -> Map<Text, Object> {
       group: row.group,
       care,
     }
-  }
+  })
 
   objects
+}
+
+// Returns the past displays and the commitments, by object.
+pub fn read_showings(text: Str, objects: Map<Text, Object>) -> Map<Text, List<Booking>> {
+  var recorded = Map<Text, List<Booking>>()
+  each_row(showings_file, text, csv.column_names<BookingRow>(), reader => {
+    booking = read_booking(reader, objects)
+    recorded.get_or_insert(booking.object, []).push(booking)
+  })
+
+  recorded
+}
+
+pub fn read_requests(text: Str, objects: Map<Text, Object>) -> List<Request> {
+  var requests = List<Request>(), ids = Set<Text>()
+  columns = csv.column_names<RequestRow>() + csv.column_names<BookingRow>()
+  each_row(requests_file, text, columns, reader => {
+    id = reader.decode<RequestRow>(cell_options).id
+    reserve_id(edit ids, id)
+    requests.push(Request { id, asked: read_booking(reader, objects) })
+  })
+
+  requests
+}
+
+// A request's id names its file of conditions, and some disks can't tell capitals from small
+// letters.
+fn reserve_id(edit ids: Set<Text>, id: Str) {
+  if ids.has(id.lower_ascii()) { fail BadRow { message: "{id} is listed twice" } }
+  ids.add(id.lower_ascii())
+}
+
+// A row with a mistyped object isn't skipped, since its light would then go uncounted.
+fn read_booking(reader: csv.Reader, objects: Map<Text, Object>) -> Booking {
+  row = reader.decode<BookingRow>(cell_options)
+  if not objects.has(row.object) {
+    fail BadRow { message: "{row.object} isn't in {objects_file}" }
+  }
+
+  first = read_day("opens", row.opens)
+  last = read_day("closes", row.closes)
+  if last < first { fail BadRow { message: "it closes before it opens" } }
+
+  terms = Showing { first, last, lux: row.lux, hours: row.hours, travel_days: row.travel_days }
+  Booking { object: row.object, venue: row.venue, showing: terms }
+}
+
+fn read_day(column: Str, date: Date) -> Day {
+  days.of_date(date) else fail BadRow { message: "{column} must be in the years 1800 to 2999" }
 }

@@ -1,3 +1,5 @@
+import ./fixtures { shown }
+
 const objects_header = "id,title,medium,group,allowance,years,rest_days\n"
 
 // Returns what the curator is told about these rows of objects.csv.
@@ -31,7 +33,51 @@ test "a mistake in the objects is reported with its line" {
 
 test "a missing column is a mistake even if there are no rows" {
   expect read_objects("id,title,medium,group,allowance,years,rest\n") fails Mistake {
-    message: "no column is named rest_days",
+    message: "line 1: no column is named rest_days",
+    ..,
+  }
+}
+
+const showings_header = "object,venue,opens,closes,lux,hours,travel_days\n"
+
+fn two_objects() -> Map<Text, Object> { read_objects(objects_header + "A,,,,1,1,0\nB,,,,1,1,0\n") }
+
+fn showings_mistake(rows: Str) -> Text {
+  _ = read_showings(showings_header + rows, two_objects()) catch e { return "{e}" }
+  "no mistake"
+}
+
+test "showings are filed under their objects" {
+  recorded = read_showings(
+    showings_header
+      + "A,Hall,2020-01-01,2020-01-01,50,8,0\n"
+      + "B,Tour,2030-01-01,2030-02-01,70,Tue-Sun 7,4\n"
+      + "A,Hall,2010-01-01,2010-01-02,50,8,0\n",
+    two_objects(),
+  )
+  tour = shown("2030-01-01", "2030-02-01", 70, "Tue-Sun 7", travel_days: 4)
+  expect recorded.get("A")?.size == 2
+  expect recorded.get("B") == [Booking { object: "B", venue: "Tour", showing: tour }]
+}
+
+test "a showing that can't be counted stops the load" {
+  (row, message) = each(
+    ("a,,2020-01-01,2020-01-02,50,8,0", "a isn't in objects.csv"),
+    ("A,,2020-01-02,2020-01-01,50,8,0", "it closes before it opens"),
+    ("A,,2020-01-01,9999-12-31,50,8,0", "closes must be in the years 1800 to 2999"),
+    ("A,,2021-02-29,2021-03-01,50,8,0", "opens must be a date"),
+    ("A,,2020-01-01,2020-01-02,0,8,0", "lux must be 1 to 200000"),
+    ("A,,2020-01-01,2020-01-02,50,7.5,0", "hours must be whole hours a day"),
+    ("A,,2020-01-01,2020-01-02,50,8,-1", "travel_days must be 0 to 36600"),
+  )
+  expect showings_mistake(row).starts_with("showings.csv: line 2: {message}")
+}
+
+test "each request needs an id of its own" {
+  row = "A,Hall,2030-01-01,2030-01-02,50,8,0\n"
+  expect read_requests("id,{showings_header}R1,{row}R2,{row}", two_objects()).size == 2
+  expect read_requests("id,{showings_header}R1,{row}r1,{row}", two_objects()) fails Mistake {
+    message: "line 3: r1 is listed twice",
     ..,
   }
 }

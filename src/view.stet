@@ -1,11 +1,12 @@
 // What the screen shows, and what each key does.
 import extra/term_ui as ui
-import ./collection { Object }
+import ./ledger { Ledger }
 
-pub fn show(objects: Map<Text, Object>) {
+pub fn show(books: Ledger) {
   ui.panel("How Much Light Is Left", height: :fill, () => {
-    for id, object in objects {
-      ui.label("{id} {object.title}: {object.care.allowance_text()}")
+    for request in books.requests {
+      object = books.object(request.asked.object)
+      ui.label("{request.id} {object.title}: {object.care.allowance_text()}")
     }
   })
 
