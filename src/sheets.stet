@@ -1,15 +1,16 @@
-// The CSV files that a curator keeps in a spreadsheet.
+// The CSV files: three that a curator keeps in a spreadsheet, and one of her decisions.
 import csv
 import time { Date }
 import ./collection { Allowance, Care, DarkDays, Id, Object }
 import ./days { Day, Years }
 import ./hours { Hours }
-import ./ledger { Booking, Request }
+import ./ledger { Booking, Decision, Outcome, Request }
 import ./showing { Lux, Showing }
 
 pub const objects_file = "objects.csv"
 pub const showings_file = "showings.csv"
 pub const requests_file = "requests.csv"
+pub const decisions_file = "decisions.csv"
 
 // A mistake in one of the files, which the curator has to mend.
 pub data Mistake { file: Text, message: Text }
@@ -40,11 +41,15 @@ data BookingRow is csv.Csv {
 }
 
 data RequestRow is csv.Csv { id: Id }
+data DecisionRow is csv.Csv { request: Id, outcome: Outcome, decided_on: Date }
 
 // What's wrong with a row whose cells are each valid.
 type BadRow { message: Text }
 
-const cell_options = csv.RecordOptions { trim_cells: true, unescape_formulas: true }
+const typed_cells = csv.RecordOptions { trim_cells: true }
+
+// `write_decisions` marks the cells that a spreadsheet would run as formulas.
+const saved_cells = csv.RecordOptions { trim_cells: true, unescape_formulas: true }
 
 // Every column is required, since a misspelled heading would otherwise pass for a default.
 fn each_row(
@@ -83,7 +88,7 @@ fn mistake_at(file: Str, line: Int, message: Str) -> Mistake {
 pub fn read_objects(text: Str) -> Map<Text, Object> {
   var objects = Map<Text, Object>()
   each_row(objects_file, text, csv.column_names<ObjectRow>(), reader => {
-    row = reader.decode<ObjectRow>(cell_options)
+    row = reader.decode<ObjectRow>(typed_cells)
     if objects.has(row.id) { fail BadRow { message: "{row.id} is listed twice" } }
     care = Care { allowance: row.allowance, years: row.years, rest_days: row.rest_days }
     objects[row.id] = Object {
@@ -102,7 +107,7 @@ pub fn read_objects(text: Str) -> Map<Text, Object> {
 pub fn read_showings(text: Str, objects: Map<Text, Object>) -> Map<Text, List<Booking>> {
   var recorded = Map<Text, List<Booking>>()
   each_row(showings_file, text, csv.column_names<BookingRow>(), reader => {
-    booking = read_booking(reader, objects)
+    booking = read_booking(reader, typed_cells, objects)
     recorded.get_or_insert(booking.object, []).push(booking)
   })
 
@@ -113,12 +118,64 @@ pub fn read_requests(text: Str, objects: Map<Text, Object>) -> List<Request> {
   var requests = List<Request>(), ids = Set<Text>()
   columns = csv.column_names<RequestRow>() + csv.column_names<BookingRow>()
   each_row(requests_file, text, columns, reader => {
-    id = reader.decode<RequestRow>(cell_options).id
+    id = reader.decode<RequestRow>(typed_cells).id
     reserve_id(edit ids, id)
-    requests.push(Request { id, asked: read_booking(reader, objects) })
+    requests.push(Request { id, asked: read_booking(reader, typed_cells, objects) })
   })
 
   requests
+}
+
+fn decision_columns() -> List<Text> {
+  csv.column_names<DecisionRow>() + csv.column_names<BookingRow>()
+}
+
+pub fn read_decisions(text: Str, objects: Map<Text, Object>) -> List<Decision> {
+  var decisions = List<Decision>(), ids = Set<Text>()
+  columns = decision_columns()
+  each_row(decisions_file, text, columns, reader => {
+    for at, name in reader.names {
+      if not columns.has(name) and not reader.row[at].is_blank() {
+        fail BadRow {
+          message: "column {at + 1} isn't this program's, and would be lost at the next save",
+        }
+      }
+    }
+
+    row = reader.decode<DecisionRow>(saved_cells)
+    reserve_id(edit ids, row.request)
+    decisions.push(Decision {
+      request: row.request,
+      outcome: row.outcome,
+      decided_on: read_day("decided_on", row.decided_on),
+      booking: read_booking(reader, saved_cells, objects),
+    })
+  })
+
+  decisions
+}
+
+pub fn write_decisions(decisions: [Decision]) -> Text {
+  var writer = csv.Writer.for_people(',')
+  writer.write_row(decision_columns())
+  for decision in decisions {
+    terms = decision.booking.showing
+    writer.write_row([
+      decision.request,
+      decision.outcome.name,
+      "{days.date(decision.decided_on)}",
+      decision.booking.object,
+      decision.booking.venue,
+      "{days.date(terms.first)}",
+      "{days.date(terms.last)}",
+      "{terms.lux}",
+      "{terms.hours}",
+      "{terms.travel_days}",
+    ])
+  }
+
+  // Without this mark, Excel gets accented letters wrong.
+  "\u{feff}{writer.take_text()}"
 }
 
 // A request's id names its file of conditions, and some disks can't tell capitals from small
@@ -129,8 +186,12 @@ fn reserve_id(edit ids: Set<Text>, id: Str) {
 }
 
 // A row with a mistyped object isn't skipped, since its light would then go uncounted.
-fn read_booking(reader: csv.Reader, objects: Map<Text, Object>) -> Booking {
-  row = reader.decode<BookingRow>(cell_options)
+fn read_booking(
+  reader: csv.Reader,
+  cells: csv.RecordOptions,
+  objects: Map<Text, Object>,
+) -> Booking {
+  row = reader.decode<BookingRow>(cells)
   if not objects.has(row.object) {
     fail BadRow { message: "{row.object} isn't in {objects_file}" }
   }

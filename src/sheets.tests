@@ -81,3 +81,47 @@ test "each request needs an id of its own" {
     ..,
   }
 }
+
+table Awkward | text: Str {
+  formula     | "=A1"
+  mark        | "'"
+  quote       | "\""
+  comma       | ","
+  space       | " "
+  tab         | "\t"
+  new_line    | "\r\n"
+  number      | "007"
+  minus       | "-"
+  accent      | "é"
+}
+
+// The text goes through a request first, as all of a decision's text does.
+fn reads_back(text: Str, terms: Showing, outcome: Outcome, decided_on: Day) -> Bool {
+  var writer = csv.Writer.for_programs(',')
+  writer.write_row([text + "1", "A", text, "2030-01-01", "2030-01-02", "50", "8", "0"])
+  request = read_requests("id,{showings_header}{writer.take_text()}", two_objects())[0]
+
+  booking = Booking { ..request.asked, showing: terms }
+  decisions = [Decision { request: request.id, outcome, decided_on, booking }]
+  read_decisions(write_decisions(decisions), two_objects()) == decisions
+}
+
+test "whatever a request holds, its decision reads back as it was saved" (
+  pieces: List<Awkward>,
+  terms: Showing,
+  outcome: Outcome,
+  decided_on: Day,
+) {
+  expect reads_back(pieces.map(piece => piece.text).join(""), terms, outcome, decided_on)
+}
+
+test "an apostrophe that the curator typed is kept" {
+  expect reads_back("' ", shown("2030-01-01", "2030-01-02", 50), :approved, 0)
+}
+
+test "notes that were added to the decisions aren't silently dropped" {
+  text = "request,outcome,decided_on,notes,{showings_header}"
+    + "R1,approved,2027-01-07,ask Jo,A,Hall,2030-01-01,2030-01-02,50,8,0\n"
+  expect read_decisions(text, two_objects()) fails Mistake { .. }
+  expect read_decisions(text.replace("ask Jo", ""), two_objects()).size == 1
+}
