@@ -25,3 +25,5 @@ pub fn Care.allowance_text(self) -> Text {
 pub fn Object.is_related_to(self, other: Object) -> Bool {
   @id != other.id and not @group.is_empty() and @group == other.group
 }
+
+pub fn Object.name(self) -> Text { "{@id} {@title}".trim() }

@@ -1,0 +1,46 @@
+import ./collection { Care }
+import ./fixtures { day, shown }
+import ./ledger { Booking, Outcome }
+
+fn conditions_for(outcome: Outcome, travel_days: Int, rest_days: Int) -> Text {
+  care = Care { allowance: 75_000, years: 5, rest_days }
+  object = Object { id: "W1", title: "Harbor", medium: "Watercolor", group: "", care }
+  showing = shown("2027-03-01", "2027-03-31", 50, "Tue-Sun 7", travel_days)
+  booking = Booking { object: "W1", venue: "North\x1bgate", showing }
+  text(Decision { request: "R1", outcome, decided_on: day("2027-01-07"), booking }, object)
+}
+
+test "the conditions give every term of the showing" {
+  expect conditions_for(:approved, 3, 10) == """
+    CONDITIONS OF DISPLAY
+
+    Request       R1, approved on 7 Jan 2027
+    Venue         North\u{fffd}gate
+    Object        W1 Harbor
+                  Watercolor
+
+    Travels out   26 Feb 2027 to 28 Feb 2027
+    On display    1 Mar 2027 to 31 Mar 2027 (31 days)
+    Travels back  1 Apr 2027 to 3 Apr 2027
+    Rests         4 Apr 2027 to 13 Apr 2027
+
+    Brightness    At most 50 lux on the object
+    Hours a day   At most Tue-Sun 7
+    Light in all  At most 9,100 lux-hours
+    Allowance     75,000 lux-hours in any 5 years
+
+    The object is to be kept dark at all other times, including on days that have
+    no hours above, and while it travels and rests. Other dates, more hours or
+    brighter light need a new approval.
+
+    """
+}
+
+test "an offer says that it's for another object" {
+  expect conditions_for(:offered, 3, 10).contains("In place of the object that was asked for")
+}
+
+test "travel and rest are left out if there are none" {
+  written = conditions_for(:approved, 0, 0)
+  expect not written.contains("Travels") and not written.contains("Rests")
+}
