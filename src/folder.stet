@@ -1,11 +1,102 @@
 // The folder that holds a collection's files. No other module reads or writes them.
+//
+// decisions.csv is the record, and is replaced in one step. The conditions and the calendar are
+// made from it, so whatever a crash leaves undone is finished when the folder is next opened.
 import io
-import ./ledger { Ledger }
+import ./calendar
+import ./collection { Id }
+import ./conditions
+import ./days { Day }
+import ./ledger { Decision, Ledger, Request }
 import ./sheets
+import ./showing { Showing }
 
-pub fn load(folder: Path) -> Ledger {
+// How long to wait while another copy of the program is using the folder.
+const patience = 10s
+
+pub type Change =
+  | approve(request: Request, object: Id, showing: Showing)
+  | decline(request: Request)
+  | withdraw(decision: Decision)
+
+pub fn Change.request_id(self) -> Text {
+  match self {
+    :approve(request, _, _) | :decline(request) => request.id
+    :withdraw(decision) => decision.request
+  }
+}
+
+// What the folder holds. `unwritten` says why the conditions or the calendar are out of date.
+pub data Contents { books: Ledger, unwritten: Text? }
+
+pub fn open(folder: Path, today: Day) -> Contents {
+  _lock = io.lock("{folder}/", patience)
+  with_documents(folder, load(folder), today)
+}
+
+// The change is judged against the files as they are now, since a colleague may have made a
+// decision or added a commitment since they were last read.
+pub fn save(folder: Path, change: Change, today: Day) -> Contents {
+  _lock = io.lock("{folder}/", patience)
+  var books = load(folder)
+  match change {
+    :approve(request, object, showing) => books.approve(request, object, showing, today)
+    :decline(request) => books.decline(request, today)
+    :withdraw(decision) => books.withdraw(decision, today)
+  }
+
+  // A file that couldn't be loaded again is never saved.
+  saved = sheets.write_decisions(books.decisions)
+  _ = sheets.read_decisions(saved, books.objects)
+
+  // Old conditions go first, so that they can't outlive their decision.
+  io.remove("{folder}/conditions/{conditions_name(change.request_id())}")
+  io.save("{folder}/{sheets.decisions_file}", saved)
+  with_documents(folder, books, today)
+}
+
+fn load(folder: Path) -> Ledger {
   objects = sheets.read_objects(io.read_text("{folder}/{sheets.objects_file}"))
   recorded = sheets.read_showings(io.read_text("{folder}/{sheets.showings_file}"), objects)
   requests = sheets.read_requests(io.read_text("{folder}/{sheets.requests_file}"), objects)
-  Ledger.new(objects, recorded, requests, [])
+  saved = io.read_text("{folder}/{sheets.decisions_file}") catch io.Error { reason: :missing, .. } {
+    sheets.write_decisions([])
+  }
+
+  decisions = sheets.read_decisions(saved, objects)
+  Ledger.new(objects, recorded, requests, decisions)
+}
+
+pub fn conditions_name(request: Str) -> Text { "{request.percent_encode()}.txt" }
+
+fn with_documents(folder: Path, take books: Ledger, today: Day) -> Contents {
+  write_documents(folder, books, today) catch e { return Contents { books, unwritten: "{e}" } }
+  Contents { books, unwritten: none }
+}
+
+fn write_documents(folder: Path, books: Ledger, today: Day) {
+  io.make_folders("{folder}/conditions")
+  var stale = Set.of(books.requests.map(request => conditions_name(request.id)))
+  for decision in books.decisions {
+    name = conditions_name(decision.request)
+    if decision.is_held() {
+      _ = stale.swap_remove(name)
+      object = books.object(decision.booking.object)
+      save_if_changed("{folder}/conditions/{name}", conditions.text(decision, object))
+    } else {
+      stale.add(name)
+    }
+  }
+
+  // These are left over only if decisions.csv was edited by hand. Other files are the curator's.
+  for name in io.list_names("{folder}/conditions") {
+    if stale.has(name) { io.remove("{folder}/conditions/{name}") }
+  }
+
+  save_if_changed("{folder}/calendar.txt", calendar.text(books, today))
+}
+
+fn save_if_changed(path: Path, text: Str) {
+  had = io.read(path) catch io.Error { reason: :missing, .. } { return io.save(path, text) }
+  if had != text.bytes { io.save(path, text) }
 }

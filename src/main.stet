@@ -2,24 +2,34 @@
 //
 // Shows the exhibition requests in FOLDER, for a curator to decide.
 import cli
+import error
 import io
 import screen_io { ScreenIo }
 import system
 import terminal
+import time
+import zone
 import extra/term_ui as ui
+import ./days { Day }
 import ./folder
 import ./ledger { Ledger }
 import ./view
 
 // Decides exhibition requests by the light that each object has left.
 data Options {
-  folder: cli.File,  // holds objects.csv, showings.csv and requests.csv
+  folder: cli.File,   // holds objects.csv, showings.csv and requests.csv
+  today: time.Date?,  // work as if this were today's date
 }
 
-Options is cli.Cli { folder as "FOLDER" }
+Options is cli.Cli { folder as "FOLDER", today as "--today DATE" }
 
 // How long the program has to finish after a signal such as SIGTERM.
 const time_to_stop = 5s
+
+fn today(options: Options) -> Day {
+  date = options.today else zone.local(system.time_zone()).to_local(Clock.now()).date
+  days.of_date(date) else fail error.other("today must be in the years 1800 to 2999")
+}
 
 // Takes over the terminal, runs the view until it ends, and then puts the terminal back.
 fn run_on_screen(edit books: Ledger) -> ui.Ending {
@@ -38,7 +48,8 @@ fn stop(message: Str) -> u8 { io.report(1, "lightleft: {system.unquoted_line(mes
 
 fn main() -> u8 {
   options = cli.read<Options>("lightleft") catch e { return cli.report(e) }
-  var books = folder.load(options.folder.path()) catch e { return stop("{e}") }
+  contents = folder.open(options.folder.path(), today(options)) catch e { return stop("{e}") }
+  var books = copy contents.books
   ending = run_on_screen(edit books) catch e { return stop("can't use the terminal: {e}") }
   match ending {
     :quit => 0

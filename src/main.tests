@@ -45,10 +45,8 @@ test "q quits, and Ctrl-C isn't a success" with scenarios {
 test "it says why it can't start" with scenarios {
   in_museum(() => {
     expect run_command("museum").stderr.contains("can't use the terminal")
-    expect run_command("attic") == CommandResult {
-      exit_code: 1,
-      stderr: "lightleft: \"attic/objects.csv\": no such file or folder\n",
-    }
+    expect run_command("attic")
+      == CommandResult { exit_code: 1, stderr: "lightleft: \"attic/\": no such file or folder\n" }
 
     scenarios.write_file("museum/objects.csv", "id\n")
     expect run_command("museum") == CommandResult {

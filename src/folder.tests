@@ -1,0 +1,121 @@
+import sim
+import system { FakeDisk }
+import tasks
+import ./fixtures { day }
+
+// The object has the light for one of the two requests.
+fn museum_disk() -> FakeDisk {
+  var disk = FakeDisk.new()
+  columns = "object,venue,opens,closes,lux,hours,travel_days\n"
+  disk.write_file(
+    "m/objects.csv",
+    "id,title,medium,group,allowance,years,rest_days\nA,,,,8000,5,0\n",
+  )
+  disk.write_file("m/showings.csv", columns)
+  disk.write_file(
+    "m/requests.csv",
+    "id,{columns}R1,A,Hall,2028-03-01,2028-03-10,100,8,0\n../R2,A,Hall,2029-03-01,2029-03-10,100,8,0\n",
+  )
+  disk
+}
+
+with Fs, Disk, FileInfo, FileControl = museum_disk()
+
+fn today() -> Day { day("2027-01-07") }
+
+fn approval(at: Size) -> Change {
+  request = load("m").requests[at]
+  :approve(request, "A", request.asked.showing)
+}
+
+fn held() -> List<Text> {
+  load("m").decisions.filter(each => each.is_held()).map(each => each.request)
+}
+
+fn file(path: Str) -> Text? { Fs.files.get(path)?.utf8_lossy() }
+
+test "an approval is saved with its conditions and the calendar, and withdrawing it clears them" {
+  contents = save("m", approval(0), today())
+  expect held() == ["R1"] and contents.unwritten is none
+  expect file("m/conditions/R1.txt")?.contains("At most 100 lux") == true
+  expect file("m/calendar.txt")?.contains("R1 approved") == true
+
+  _ = save("m", :withdraw(contents.books.decisions[0]), today())
+  expect held() == [] and file("m/conditions/R1.txt") is none
+  expect file("m/calendar.txt")?.contains("R1") == false
+}
+
+test "a request's id can't choose where its conditions go" {
+  _ = save("m", approval(1), today())
+  expect Fs.files.has("m/conditions/..%2FR2.txt")
+}
+
+test "a commitment that was added since the request was seen is counted" {
+  change = approval(0)
+  io.append_lines("m/showings.csv", "A,Tour,2031-01-01,2031-01-01,1,1,0\n")
+  expect save("m", change, today()) fails ledger.Refusal.does_not_fit
+  expect file("m/decisions.csv") is none
+}
+
+test "a decision still counts after its request is cleared away" {
+  _ = save("m", approval(0), today())
+  io.save("m/requests.csv", io.read_text("m/requests.csv").replace("R1,", "r1,"))
+  expect save("m", approval(0), today()) fails ledger.Refusal.does_not_fit
+
+  // A second decision whose id differs only in its capitals would make the file unreadable.
+  expect save("m", :decline(load("m").requests[0]), today()) fails sheets.Mistake { .. }
+  expect held() == ["R1"]
+}
+
+test "damaged decisions are never replaced" {
+  change = approval(0)
+  damaged = each("", "shopping list\n")
+  io.save("m/decisions.csv", damaged)
+  expect save("m", change, today()) fails sheets.Mistake { .. }
+  expect file("m/decisions.csv") == damaged
+}
+
+test "conditions go when their decision is deleted by hand, and the curator's own files stay" {
+  _ = save("m", approval(0), today())
+  io.save("m/conditions/R1 signed.txt", "")
+  io.remove("m/decisions.csv")
+  _ = open("m", today())
+  expect io.list_names("m/conditions") == ["R1 signed.txt"]
+}
+
+test "a decision stands if the calendar can't be written" {
+  io.make_folders("m/calendar.txt")
+  expect save("m", approval(0), today()).unwritten is not none and held() == ["R1"]
+}
+
+test "two curators at once can't both spend the same light" {
+  changes = [approval(0), approval(1)]
+  saved = simulate(only: [], () => tasks.map_index(2, at => {
+    _ = save("m", changes[at], today()) catch ledger.Refusal(_) { return false }
+    true
+  }))
+
+  expect saved.count(is_saved => is_saved) == 1
+  expect held() == [changes[if saved[0] { 0 } else { 1 }].request_id()]
+}
+
+fn conditions_are_backed() -> Bool {
+  file("m/conditions/R1.txt") is none or file("m/decisions.csv")?.contains("R1,approved") == true
+}
+
+test "whatever fails, conditions never stand without their decision" {
+  change = approval(0)
+  withdraws = each(false, true)
+  always(conditions_are_backed, () => {
+    simulate(() => sim.with_crashes(() => {
+      {
+        books = save("m", change, today()).books
+        if withdraws { _ = save("m", :withdraw(books.decisions[0]), today()) }
+      } catch _ {}  // It may fail, but the rule still has to hold.
+    }))
+  })
+
+  expect open("m", today()).unwritten is none
+  expect (file("m/conditions/R1.txt") is not none) == (held() == ["R1"])
+  expect file("m/calendar.txt")?.contains("R1") == (held() == ["R1"])
+}
