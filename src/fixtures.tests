@@ -5,6 +5,8 @@ import ./collection { Care }
 import ./days { Day }
 import ./exposure { Exposure }
 import ./hours { Hours }
+import ./ledger { Ledger }
+import ./sheets
 import ./showing { Showing }
 
 pub fn day(iso: Str) -> Day {
@@ -20,4 +22,16 @@ pub fn shown(first: Str, last: Str, lux: Int, weekly: Str = "8", travel_days: In
 pub fn budget_of(allowance: Int, years: Int, rest_days: Int, history: [Showing]) -> Budget {
   care = Care { allowance, years, rest_days }
   Budget { care, history: Exposure.new(copy history), today: day("2027-01-07") }
+}
+
+const example_objects: Str = embed "../example/objects.csv"
+const example_showings: Str = embed "../example/showings.csv"
+const example_requests: Str = embed "../example/requests.csv"
+
+// The collection in example/, before anything is decided.
+pub fn example_books() -> Ledger {
+  objects = sheets.read_objects(example_objects)
+  recorded = sheets.read_showings(example_showings, objects)
+  requests = sheets.read_requests(example_requests, objects)
+  Ledger.new(objects, recorded, requests, [])
 }

@@ -105,6 +105,11 @@ pub fn Ledger.decision(self, request: Str) -> read Decision? {
   @decisions.first_where(each => each.request == request)
 }
 
+// What is held for the request, or else what it asks for.
+pub fn Ledger.current_booking(self, request: Request) -> Booking {
+  if @decision(request.id) is some(made) and made.is_held() { made.booking } else { request.asked }
+}
+
 // Returns the object's bookings, apart from the one that's held for this request.
 pub fn Ledger.other_bookings(self, id: Str, request: Str) -> List<Booking> {
   held = @decisions.filter(

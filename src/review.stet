@@ -1,0 +1,79 @@
+// The request that the curator has open, and the terms that she could give it.
+import ./budget { Budget }
+import ./collection { Object }
+import ./days { Day }
+import ./ledger { Booking, Decision, Ledger, Request }
+import ./offers
+import ./showing { Lux, Showing }
+
+pub type Choice = unchanged | shorter | dimmer | later
+
+// How far each term can go while the other two stay as they are.
+pub data Limits { last: Day?, lux: Lux?, first: Day? }
+
+pub type Review {
+  pub readonly request: Request,
+  pub readonly decision: Decision?,
+  pub readonly object: Object,
+  pub readonly others: Frozen<List<Booking>>,  // in the order of the budget's history
+  pub readonly budget: Frozen<Budget>,
+  pub readonly terms: Showing,
+  pub readonly limits: Limits,
+  pub readonly choice: Choice = :unchanged,
+}
+  // The limits are never left over from other terms or another object.
+  claim @limits == limits_of(@budget.value, @terms)
+
+fn limits_of(budget: Budget, terms: Showing) -> Limits {
+  Limits {
+    last: offers.longest(budget, terms),
+    lux: offers.brightest(budget, terms),
+    first: offers.earliest(budget, terms),
+  }
+}
+
+// Opens a request as it was asked for, or as it was decided.
+pub fn Review.new(books: Ledger, request: Request, today: Day) -> Review {
+  booking = books.current_booking(request)
+  Review.of(books, request, booking.object, booking.showing, today)
+}
+
+fn Review.of(books: Ledger, request: Request, object: Str, terms: Showing, today: Day) -> Review {
+  budget = books.budget(object, request.id, today)
+  limits = limits_of(budget, terms)
+  Review {
+    request,
+    decision: books.decision(request.id),
+    object: books.object(object),
+    others: Frozen.of(books.other_bookings(object, request.id)),
+    budget: Frozen.of(budget),
+    terms,
+    limits,
+  }
+}
+
+// Returns the showing that a choice stands for. It's never longer or brighter than was asked for,
+// even if there's room, and a showing on which the gallery never opens is no offer.
+pub fn Review.option(self, choice: Choice) -> Showing? {
+  asked = @request.asked.showing
+  offer = match choice {
+    :unchanged => return @terms
+    :shorter => @terms.ending_on(min(try @limits.last, @terms.first + asked.day_count() - 1))
+    :dimmer => @terms.lit_at(min(try @limits.lux, asked.lux))
+    :later => @terms.moved_to(try @limits.first)
+  }
+
+  if offer.light() > 0 { offer } else { none }
+}
+
+// The showing that's on the chart, and that an approval would be for.
+pub fn Review.proposal(self) -> Showing {
+  @option(@choice) else panic("only a choice that has a showing is taken")
+}
+
+// Returns false if that choice has no showing.
+pub fn Review.choose(edit self, choice: Choice) -> Bool {
+  if @option(choice) is none { return false }
+  @choice = choice
+  true
+}

@@ -1,0 +1,48 @@
+import ./collection { Care }
+import ./fixtures { day, shown }
+
+// This would take 400 lux-hours a day, and 12,400 in all.
+fn march() -> Showing { shown("2027-03-01", "2027-03-31", 50) }
+
+// The object has had 8,000 lux-hours, in 2025.
+fn books_with(allowance: Int, showing: Showing) -> Ledger {
+  care = Care { allowance, years: 5, rest_days: 0 }
+  object = Object { id: "A", title: "", medium: "", group: "", care }
+  past = Booking { object: "A", venue: "", showing: shown("2025-03-01", "2025-03-10", 100) }
+  request = Request { id: "R1", asked: Booking { object: "A", venue: "", showing } }
+  Ledger.new(Map.of_pairs([("A", object)]), Map.of_pairs([("A", [past])]), [request], [])
+}
+
+fn review_with(allowance: Int, showing: Showing) -> Review {
+  books = books_with(allowance, showing)
+  Review(books, books.requests[0], day("2027-01-07"))
+}
+
+test "each offer changes one term" {
+  var review = review_with(16_000, march())
+  expect review.proposal() == march()
+  expect review.choose(:shorter) and review.proposal() == shown("2027-03-01", "2027-03-20", 50)
+  expect review.choose(:dimmer) and review.proposal() == shown("2027-03-01", "2027-03-31", 32)
+  expect review.choose(:later) and review.proposal() == shown("2030-02-09", "2030-03-11", 50)
+}
+
+test "spare light is reported, but isn't given away" {
+  review = review_with(32_800, march())
+  expect review.limits == Limits { last: day("2027-05-01"), lux: 100, first: march().first }
+  expect review.option(each(Choice.all)) == march()
+}
+
+test "a showing of one closed day isn't offered" {
+  // 1 March 2027 is a Monday.
+  var review = review_with(8000, shown("2027-03-01", "2027-03-31", 50, "Tue-Sun 7"))
+  expect review.limits.last == day("2027-03-01")
+  expect not review.choose(:shorter) and review.choice == :unchanged
+}
+
+test "a decided request opens with the terms that it was given" {
+  var books = books_with(16_000, march())
+  request = books.requests[0]
+  books.approve(request, "A", march().lit_at(30), day("2027-01-07"))
+  review = Review(books, request, day("2027-01-07"))
+  expect review.proposal().lux == 30 and review.budget.fits(review.proposal())
+}
