@@ -10,9 +10,9 @@ import terminal
 import time
 import zone
 import extra/term_ui as ui
+import ./app { App }
 import ./days { Day }
 import ./folder
-import ./ledger { Ledger }
 import ./view
 
 // Decides exhibition requests by the light that each object has left.
@@ -26,16 +26,24 @@ Options is cli.Cli { folder as "FOLDER", today as "--today DATE" }
 // How long the program has to finish after a signal such as SIGTERM.
 const time_to_stop = 5s
 
+// Every command is one key, so Esc and a quick second key are two commands.
+const screen_options = ui.Options { uses_alt: false }
+
 fn today(options: Options) -> Day {
   date = options.today else zone.local(system.time_zone()).to_local(Clock.now()).date
   days.of_date(date) else fail error.other("today must be in the years 1800 to 2999")
 }
 
+fn open(options: Options) -> App {
+  day = today(options)
+  App(folder.open(options.folder.path(), day), day)
+}
+
 // Takes over the terminal, runs the view until it ends, and then puts the terminal back.
-fn run_on_screen(edit books: Ledger) -> ui.Ending {
+fn run_on_screen(edit app: App) -> ui.Ending {
   (ending, received) = terminal.full_screen(time_to_stop, screen => with ScreenIo = screen.io() {
-    ui.run(edit books, (edit draft, edit provider) => with ui.View = edit provider {
-      view.show(draft)
+    ui.run(edit app, screen_options, (edit draft, edit provider) => with ui.View = edit provider {
+      view.show(edit draft)
     })
   })
 
@@ -48,9 +56,8 @@ fn stop(message: Str) -> u8 { io.report(1, "lightleft: {system.unquoted_line(mes
 
 fn main() -> u8 {
   options = cli.read<Options>("lightleft") catch e { return cli.report(e) }
-  contents = folder.open(options.folder.path(), today(options)) catch e { return stop("{e}") }
-  var books = copy contents.books
-  ending = run_on_screen(edit books) catch e { return stop("can't use the terminal: {e}") }
+  var app = open(options) catch e { return stop("{e}") }
+  ending = run_on_screen(edit app) catch e { return stop("can't use the terminal: {e}") }
   match ending {
     :quit => 0
     :interrupted => 130  // as a shell reports Ctrl-C

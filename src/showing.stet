@@ -82,3 +82,7 @@ pub fn Showing.moved_to(self, first: Day) -> Showing {
 
 // The last opening day from which it would still close within the calendar.
 pub fn Showing.latest_start(self) -> Day { days.last_day - (@last - @first) }
+
+pub fn Showing.text(self) -> Text {
+  "{days.span_text(@first, @last)}, {@day_count().with_noun("day", "days")} at {@lux.with_commas()} lux"
+}

@@ -1,15 +1,161 @@
 // What the screen shows, and what each key does.
 import extra/term_ui as ui
-import ./ledger { Ledger }
+import extra/tui { Run, Style }
+import ./app { App }
+import ./days
+import ./palette
+import ./review { Choice, Review }
+import ./standing { Finding }
 
-pub fn show(books: Ledger) {
-  ui.panel("How Much Light Is Left", height: :fill, () => {
-    for request in books.requests {
-      object = books.object(request.asked.object)
-      ui.label("{request.id} {object.title}: {object.care.allowance_text()}")
-    }
+const queue_columns = [
+  ui.TableColumn { title: "Request", width: :at_most(14) },
+  ui.TableColumn { title: "Object" },
+  ui.TableColumn { title: "Venue" },
+  ui.TableColumn { title: "Opens", width: :fixed(11), align: :right },
+  ui.TableColumn { title: "Standing", width: :fixed(16) },
+]
+
+// This runs again after every key, so the state changes only inside handlers.
+pub fn show(edit app: App) {
+  // A notice lasts until the next key, which then goes on to its handler.
+  ui.intercept_keys(_ => {
+    app.notice = none
+    false
   })
 
+  ui.column(padding: (1, 0), () => {
+    title_line(app)
+    queue(edit app)
+    if app.review is some(open) { request_detail(open) } else { ui.spacer() }
+    notice_line(app)
+    ui.key_help()
+  })
+
+  handle_keys(edit app)
+}
+
+fn handle_keys(edit app: App) {
+  if app.review is some(open) and open.decision is none {
+    if ui.is_pressed(:char('s')) { app.choose(:shorter) }
+    if ui.is_pressed(:char('d')) { app.choose(:dimmer) }
+    if ui.is_pressed(:char('l')) { app.choose(:later) }
+    if ui.is_pressed(:escape) { app.select(app.selected) }
+  }
+
   if ui.is_pressed(:char('q'), help: "quit") { ui.quit() }
-  ui.key_help()
+}
+
+fn title_line(app: App) {
+  ui.row(() => {
+    ui.label("How Much Light Is Left", style: Style { ..palette.proposed, bold: true })
+    ui.spacer()
+    ui.label("Today is {days.text(app.today)}", style: palette.muted)
+  })
+}
+
+fn queue(edit app: App) {
+  books = copy app.books
+  if books.requests.is_empty() { return ui.text("There are no requests in requests.csv.") }
+
+  selected = ui.table_list(
+    "queue",
+    queue_columns,
+    books.requests.size,
+    app.selected,
+    height: :percent(22),
+    (row, column) => {
+      request = books.requests[row]
+      booking = books.current_booking(request)
+      is_decided = books.decision(request.id) is not none
+      style = if is_decided { palette.muted } else { palette.plain }
+      match column {
+        0 => ui.label(request.id, style: style)
+        1 => ui.label(books.object(request.asked.object).title, style: style)
+        2 => ui.label(booking.venue, style: style)
+        3 => ui.label(days.text(booking.showing.first), style: style, align: :right)
+        else => {
+          finding = standing.of_request(books.value, request, app.today)
+          ui.label(
+            finding.text,
+            style: if is_decided and finding.is_good { style } else { style_of(finding) },
+          )
+        }
+      }
+    },
+  )
+  if selected != app.selected { app.select(selected) }
+}
+
+fn style_of(finding: Finding) -> Style {
+  if finding.is_good { palette.good } else { palette.bad }
+}
+
+fn request_detail(open: Review) {
+  ui.separator()
+  ui.styled_text(
+    [
+      Run { text: open.object.name(), style: palette.strong },
+      Run { text: "  {open.object.care.allowance_text()}" },
+      Run { text: "  {open.object.medium}", style: palette.muted },
+    ],
+    wraps: false,
+  )
+  ui.spacer()
+  finding_line(standing.light(open.budget.value, open.proposal()))
+  finding_line(standing.diary(open))
+  for choice in Choice.all { option_line(open, choice) }
+}
+
+fn finding_line(finding: Finding) {
+  ui.label("{if finding.is_good { "✓" } else { "✗" }} {finding.text}", style: style_of(finding))
+}
+
+table choice_label(choice: Choice) -> (Str, Str) {
+  :unchanged => ("esc", "As asked")
+  :shorter   => ("s", "Longest")
+  :dimmer    => ("d", "Brightest")
+  :later     => ("l", "Earliest")
+}
+
+fn option_line(open: Review, choice: Choice) {
+  (key, title) = choice_label(choice)
+  is_chosen = choice == open.choice
+  style = if is_chosen { Style { ..palette.proposed, bold: true } } else { palette.plain }
+  limit = limit_text(open, choice).pad_end(13)
+  (detail, detail_style) = match open.option(choice) {
+    none => ("none fits", palette.muted)
+    some(showing) if choice != :unchanged and showing == open.terms =>
+      ("{limit}no change is needed", style)
+    some(showing) => (limit + showing.text(), style)
+  }
+
+  ui.styled_text(
+    [
+      Run {
+        text: "{if is_chosen { "▶" } else { " " }} {key.pad_start(3)} ",
+        style: Style { ..style, bold: true },
+      },
+      Run { text: title.pad_end(10), style },
+      Run { text: detail, style: detail_style },
+    ],
+    wraps: false,
+  )
+}
+
+// The limit itself, which may be more than the offer beside it gives.
+fn limit_text(open: Review, choice: Choice) -> Text {
+  limits = open.limits
+  text = match choice {
+    :unchanged => none
+    :shorter => limits.last.map(last => (last - open.terms.first + 1).with_noun("day", "days"))
+    :dimmer => limits.lux.map(lux => "{lux.with_commas()} lux")
+    :later => limits.first.map(first => days.text(first))
+  }
+
+  text else ""
+}
+
+fn notice_line(app: App) {
+  notice = app.notice else return ui.label("")
+  ui.text(notice.text, style: if notice.is_problem { palette.bad } else { palette.good })
 }

@@ -1,0 +1,71 @@
+// How a showing stands against an object's allowance and diary, in words.
+import ./budget { Budget }
+import ./days { Day }
+import ./ledger { Ledger, Request }
+import ./review { Review }
+import ./showing { Showing }
+
+pub data Finding { text: Text, is_good: Bool }
+
+fn good(text: Str) -> Finding { Finding { text, is_good: true } }
+
+fn bad(text: Str) -> Finding { Finding { text, is_good: false } }
+
+// A few words, for a list.
+pub fn summary(budget: Budget, showing: Showing) -> Finding {
+  if budget.is_too_soon(showing) {
+    bad("date has passed")
+  } else {
+    conflict(budget, showing) else good("fits")
+  }
+}
+
+fn conflict(budget: Budget, showing: Showing) -> Finding? {
+  if budget.overdrawn_period(showing) is not none { return bad("too much light") }
+  if budget.clash(showing) is not none { return bad("dates clash") }
+  none
+}
+
+// A showing that's held is checked again, since the records may have changed since its approval.
+pub fn of_request(books: Ledger, request: Request, today: Day) -> Finding {
+  booking = books.current_booking(request)
+  budget = books.budget(booking.object, request.id, today)
+  decision = books.decision(request.id) else return summary(budget, booking.showing)
+  if decision.is_held() and conflict(budget, booking.showing) is not none {
+    return bad("{decision.outcome.name}: check!")
+  }
+
+  good(
+    if decision.outcome is :offered { "offered {booking.object}" } else { decision.outcome.name }
+  )
+}
+
+pub fn light(budget: Budget, showing: Showing) -> Finding {
+  period =
+    budget.fullest_period(showing) else return good("The gallery is closed on all these days")
+  left = budget.care.allowance - period.total()
+  dates = days.span_text(period.first, period.last)
+  if left < 0 {
+    return bad("{(-left).with_commas()} lux-hours over the allowance from {dates}")
+  }
+
+  good("{left.with_commas()} lux-hours left in the fullest period, {dates}")
+}
+
+pub fn diary(review: Review) -> Finding {
+  showing = review.proposal()
+  rest_days = review.object.care.rest_days
+  if review.decision is none and review.budget.is_too_soon(showing) {
+    return bad("It would have had to leave on {days.text(showing.leaves())}")
+  }
+
+  if review.budget.clash(showing) is some(at) {
+    other = review.others[at]
+    dates = days.span_text(other.showing.leaves(), other.showing.rests_until(rest_days))
+    return bad("Booked, with travel and rest, {dates} for {other.venue}")
+  }
+
+  good(
+    "Free for travel, display and rest, {days.span_text(showing.leaves(), showing.rests_until(rest_days))}"
+  )
+}

@@ -1,0 +1,63 @@
+// A Session runs the view with no terminal.
+import ./fixtures { day, example_books }
+import ./folder { Contents }
+import ./ledger { Ledger }
+
+const down = "\x1b[B"
+const escape = "\x1b"
+
+type Desk { app: App, session: ui.Session }
+
+fn Desk.new(take books: Ledger = example_books(), size: (Int, Int) = (80, 24)) -> Desk {
+  app = App(Contents { books, unwritten: none }, day("2027-01-07"))
+  Desk { app, session: ui.Session.new(size) }
+}
+
+// Returns the text on the screen after these keys are typed.
+fn Desk.press(edit self, keys: Str) -> Text {
+  @session.send_keys(keys, uses_alt: false)
+  @session.render((edit provider) => with ui.View = edit provider { show(edit @app) }).text()
+}
+
+fn screen_after(keys: Str) -> Text {
+  var desk = Desk()
+  desk.press(keys)
+}
+
+fn has_line(screen: Str, words: Str) -> Bool {
+  screen.lines().any(line => line.words().list().join(" ").contains(words))
+}
+
+test "the queue says how each request stands" {
+  screen = screen_after("")
+  expect has_line(screen, "14 Sep 2027 too much light")
+  expect has_line(screen, "1 Jun 2027 fits") and has_line(screen, "2 Oct 2027 dates clash")
+}
+
+test "a request appears with its longest showing, brightest lighting and earliest start" {
+  screen = screen_after("")
+  expect has_line(screen, "✗ 15,000 lux-hours over the allowance from 4 Apr 2023 to 3 Apr 2028")
+  expect has_line(screen, "▶ esc As asked 14 Sep 2027 to 9 Jan 2028, 118 days at 60 lux")
+  expect has_line(screen, "s Longest 79 days 14 Sep 2027 to 1 Dec 2027")
+  expect has_line(screen, "d Brightest 40 lux") and has_line(screen, "l Earliest 1 Jul 2030")
+}
+
+test "a key tries an offer, and Esc goes back" {
+  expect has_line(screen_after("s"), "✓ 360 lux-hours left") and has_line(screen_after("d"), "▶ d")
+  expect screen_after("l{escape}") == screen_after("")
+}
+
+test "a request that fits shows how much room it has" {
+  expect has_line(screen_after(down), "d Brightest 160 lux no change is needed")
+}
+
+test "a clash names the other showing, and a notice lasts for one key" {
+  expect has_line(screen_after(down + down), "26 Apr 2027 to 2 Dec 2027 for Prairie")
+  expect screen_after(down + down + "d").contains("No dimmer showing would fit")
+  expect not screen_after(down + down + "dl").contains("No dimmer")
+}
+
+test "an empty queue says so" {
+  var desk = Desk(Ledger.new(Map(), Map(), [], []))
+  expect desk.press("s{down}").contains("There are no requests")
+}
