@@ -17,9 +17,12 @@ pub data Care {
 // Objects that share a `group` can stand in for each other.
 pub data Object { id: Id, title: Text, medium: Text, group: Text, care: Care }
 
+pub fn Care.period_text(self) -> Text {
+  if @years == 1 { "year" } else { "{@years} years" }
+}
+
 pub fn Care.allowance_text(self) -> Text {
-  period = if @years == 1 { "year" } else { "{@years} years" }
-  "{@allowance.with_commas()} lux-hours in any {period}"
+  "{@allowance.with_commas()} lux-hours in any {@period_text()}"
 }
 
 pub fn Object.is_related_to(self, other: Object) -> Bool {

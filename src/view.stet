@@ -2,6 +2,7 @@
 import extra/term_ui as ui
 import extra/tui { Run, Style }
 import ./app { App }
+import ./chart
 import ./days
 import ./palette
 import ./review { Choice, Review }
@@ -100,10 +101,29 @@ fn request_detail(open: Review) {
     ],
     wraps: false,
   )
-  ui.spacer()
+  chart_key(open)
+  latest_close = (open.option(:later) else open.terms).last
+  ui.canvas(
+    (edit frame) => chart.draw(edit frame, open.budget.value, open.proposal(), latest_close)
+  )
   finding_line(standing.light(open.budget.value, open.proposal()))
   finding_line(standing.diary(open))
   for choice in Choice.all { option_line(open, choice) }
+}
+
+fn chart_key(open: Review) {
+  ui.styled_text(
+    [
+      Run {
+        text: "Light in the {open.object.care.period_text()} to each date:",
+        style: palette.muted,
+      },
+      Run { text: "  ■ shown or booked", style: palette.booked },
+      Run { text: "  ◆ this one", style: palette.proposed },
+      Run { text: "  ▲ over", style: palette.bad },
+    ],
+    wraps: false,
+  )
 }
 
 fn finding_line(finding: Finding) {
