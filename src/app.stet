@@ -1,27 +1,44 @@
 // The state of the interface. There are no ports here, so main reads and saves for it.
 import ./days { Day }
-import ./folder { Contents }
-import ./ledger { Ledger }
+import ./folder { Change, Contents }
+import ./ledger { Ledger, Refusal }
 import ./review { Choice, Review }
 
 pub data Notice { text: Text, is_problem: Bool }
+
+// What main is asked to do with the folder.
+pub type Action = save(Change) | reload
+
+pub type Dialog = confirm(Change)
 
 pub type App {
   pub readonly books: Frozen<Ledger>,
   pub readonly today: Day,
   pub readonly selected: Size = 0,
   pub review: Review? = none,  // of the selected request, if there are any
+  pub dialog: Dialog? = none,
   pub notice: Notice? = none,
 }
 
 pub fn App.new(take contents: Contents, today: Day) -> App {
   var app = App { books: Frozen.of(take contents.books), today }
   app.select(app.books.requests.find_where(each => app.books.decision(each.id) is none) else 0)
-  if contents.unwritten is some(reason) {
-    app.warn("The conditions or the calendar couldn't be written: {reason}")
-  }
-
+  app.report_unwritten(contents.unwritten)
   app
+}
+
+// Shows what the folder holds now, and stays on the same request if it's still there.
+pub fn App.refresh(edit self, take contents: Contents, today: Day, message: Str) {
+  @books = Frozen.of(take contents.books)
+  @today = today
+  @select(@books.requests.find_where(each => each.id == @review?.request.id) else 0)
+  @notice = Notice { text: message, is_problem: false }
+  @report_unwritten(contents.unwritten)
+}
+
+fn App.report_unwritten(edit self, unwritten: Text?) {
+  reason = unwritten else return
+  @warn("Decisions are saved, but the conditions or the calendar couldn't be written: {reason}")
 }
 
 // Opens a request afresh, and forgets any terms that were being tried.
@@ -35,4 +52,37 @@ pub fn App.warn(edit self, text: Str) { @notice = Notice { text, is_problem: tru
 pub fn App.choose(edit self, choice: Choice) {
   edit open = @review else return
   if not open.choose(choice) { @warn("No {choice.name} showing would fit by itself.") }
+}
+
+pub fn App.ask_to_approve(edit self) {
+  open = @review else return
+  proposal = open.proposal()
+  if not open.budget.fits(proposal) {
+    return @warn("That doesn't fit. Try one of the offers above.")
+  }
+
+  @dialog = :confirm(:approve(open.request, open.object.id, proposal))
+}
+
+pub fn App.ask_to_decline(edit self) {
+  open = @review else return
+  @dialog = :confirm(:decline(open.request))
+}
+
+pub fn App.ask_to_withdraw(edit self) {
+  decision = @review?.decision else return
+  if decision.has_begun(@today) { return @warn(Refusal.has_left.message) }
+  @dialog = :confirm(:withdraw(decision))
+}
+
+// What the curator is told once a change has been saved.
+pub fn outcome_message(change: Change) -> Text {
+  match change {
+    :approve(request, object, _) => {
+      verb = if object == request.asked.object { "Approved" } else { "Offered" }
+      "{verb}. Wrote conditions/{folder.conditions_name(request.id)} and calendar.txt."
+    }
+    :decline(request) => "Declined {request.id}."
+    :withdraw(decision) => "{decision.request} is back in the queue."
+  }
 }

@@ -21,9 +21,13 @@ pub table Refusal  | message: Str {
   request_changed  | "That request has changed in the files."
   already_decided  | "That request has already been decided."
   not_related      | "That object isn't related to the one that was asked for."
-  does_not_fit     | "That showing doesn't fit."
+  does_not_fit     | "That showing doesn't fit with what the files hold now."
   decision_changed | "That decision has changed in the files."
   has_left         | "The object has already left for that showing, so its light stays counted."
+}
+
+Refusal is Shown {
+  fn text(self) -> Text { @message }
 }
 
 pub type Ledger {

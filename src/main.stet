@@ -10,9 +10,9 @@ import terminal
 import time
 import zone
 import extra/term_ui as ui
-import ./app { App }
+import ./app { Action, App, outcome_message }
 import ./days { Day }
-import ./folder
+import ./folder { Change }
 import ./view
 
 // Decides exhibition requests by the light that each object has left.
@@ -39,11 +39,34 @@ fn open(options: Options) -> App {
   App(folder.open(options.folder.path(), day), day)
 }
 
+fn perform(options: Options, edit app: App, action: Action) {
+  match action {
+    :reload => reload(options, edit app) catch e { app.warn("Couldn't reload. {e}") }
+    :save(change) => save(options, edit app, change) catch e {
+      // The files may have changed, so show them as they are. If that fails too, the first failure
+      // is the one to report.
+      reload(options, edit app) catch _ {}
+      app.warn("Couldn't save. {e}")
+    }
+  }
+}
+
+fn reload(options: Options, edit app: App) {
+  day = today(options)
+  app.refresh(folder.open(options.folder.path(), day), day, "Reloaded the files.")
+}
+
+// The date is read again, since the program may have been left open for days.
+fn save(options: Options, edit app: App, change: Change) {
+  day = today(options)
+  app.refresh(folder.save(options.folder.path(), change, day), day, outcome_message(change))
+}
+
 // Takes over the terminal, runs the view until it ends, and then puts the terminal back.
-fn run_on_screen(edit app: App) -> ui.Ending {
+fn run_on_screen(options: Options, edit app: App) -> ui.Ending {
   (ending, received) = terminal.full_screen(time_to_stop, screen => with ScreenIo = screen.io() {
     ui.run(edit app, screen_options, (edit draft, edit provider) => with ui.View = edit provider {
-      view.show(edit draft)
+      if view.show(edit draft) is some(action) { perform(options, edit draft, action) }
     })
   })
 
@@ -57,7 +80,7 @@ fn stop(message: Str) -> u8 { io.report(1, "lightleft: {system.unquoted_line(mes
 fn main() -> u8 {
   options = cli.read<Options>("lightleft") catch e { return cli.report(e) }
   var app = open(options) catch e { return stop("{e}") }
-  ending = run_on_screen(edit app) catch e { return stop("can't use the terminal: {e}") }
+  ending = run_on_screen(options, edit app) catch e { return stop("can't use the terminal: {e}") }
   match ending {
     :quit => 0
     :interrupted => 130  // as a shell reports Ctrl-C

@@ -1,6 +1,8 @@
 // These tests run the real main on a simulated machine.
 import extra/tui
-import server/scenarios { CommandResult, HostProcess, becomes_true, run_command, start_command }
+import server/scenarios {
+  CommandResult, HostProcess, becomes_true, read_file, run_command, start_command, write_file,
+}
 
 const objects: [u8] = embed "../example/objects.csv"
 const showings: [u8] = embed "../example/showings.csv"
@@ -28,7 +30,7 @@ fn press(app: HostProcess, keys: Str, expected: Str) {
 }
 
 fn open_museum() -> HostProcess {
-  app = start_command("museum", has_terminal: true)
+  app = start_command("museum --today 2027-01-07", has_terminal: true)
   press(app, "", "Harbor at Dawn")
   app
 }
@@ -48,10 +50,26 @@ test "it says why it can't start" with scenarios {
     expect run_command("attic")
       == CommandResult { exit_code: 1, stderr: "lightleft: \"attic/\": no such file or folder\n" }
 
-    scenarios.write_file("museum/objects.csv", "id\n")
+    write_file("museum/objects.csv", "id\n")
     expect run_command("museum") == CommandResult {
       exit_code: 1,
       stderr: "lightleft: objects.csv: line 1: no column is named title\n",
     }
+  })
+}
+
+test "an approval is written out, is there the next time, and can be undone" with scenarios {
+  in_museum(() => {
+    app = open_museum()
+    press(app, "day", "Approved. Wrote conditions/R-01.txt and calendar.txt.")
+    expect read_file("museum/conditions/R-01.txt")?.contains("At most 40 lux") == true
+    expect read_file("museum/calendar.txt")?.contains("40 lux, R-01 approved") == true
+    app.signal(:kill)
+
+    again = open_museum()
+    press(again, "\x1b[A", "R-01 was approved")
+    press(again, "uy", "R-01 is back in the queue")
+    expect read_file("museum/conditions/R-01.txt") is none
+    press(again, "xy", "Declined R-01")
   })
 }

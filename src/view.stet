@@ -1,9 +1,12 @@
 // What the screen shows, and what each key does.
 import extra/term_ui as ui
 import extra/tui { Run, Style }
-import ./app { App }
+import ./app { Action, App }
 import ./chart
 import ./days
+import ./dialogs
+import ./folder
+import ./ledger { Decision }
 import ./palette
 import ./review { Choice, Review }
 import ./standing { Finding }
@@ -17,7 +20,7 @@ const queue_columns = [
 ]
 
 // This runs again after every key, so the state changes only inside handlers.
-pub fn show(edit app: App) {
+pub fn show(edit app: App) -> Action? {
   // A notice lasts until the next key, which then goes on to its handler.
   ui.intercept_keys(_ => {
     app.notice = none
@@ -32,18 +35,25 @@ pub fn show(edit app: App) {
     ui.key_help()
   })
 
-  handle_keys(edit app)
+  if app.dialog is none { handle_keys(edit app) } else { dialogs.show(edit app) }
 }
 
-fn handle_keys(edit app: App) {
-  if app.review is some(open) and open.decision is none {
-    if ui.is_pressed(:char('s')) { app.choose(:shorter) }
-    if ui.is_pressed(:char('d')) { app.choose(:dimmer) }
-    if ui.is_pressed(:char('l')) { app.choose(:later) }
-    if ui.is_pressed(:escape) { app.select(app.selected) }
+fn handle_keys(edit app: App) -> Action? {
+  if app.review is some(open) {
+    if open.decision is none {
+      if ui.is_pressed(:char('s')) { app.choose(:shorter) }
+      if ui.is_pressed(:char('d')) { app.choose(:dimmer) }
+      if ui.is_pressed(:char('l')) { app.choose(:later) }
+      if ui.is_pressed(:escape) { app.select(app.selected) }
+      if ui.is_pressed(:char('a'), help: "approve") { app.ask_to_approve() }
+      if ui.is_pressed(:char('x'), help: "decline") { app.ask_to_decline() }
+    } else if ui.is_pressed(:char('u'), help: "undo") {
+      app.ask_to_withdraw()
+    }
   }
 
   if ui.is_pressed(:char('q'), help: "quit") { ui.quit() }
+  if ui.is_pressed(:char('R')) { :reload } else { none }
 }
 
 fn title_line(app: App) {
@@ -108,7 +118,27 @@ fn request_detail(open: Review) {
   )
   finding_line(standing.light(open.budget.value, open.proposal()))
   finding_line(standing.diary(open))
-  for choice in Choice.all { option_line(open, choice) }
+  ui.column(height: :fixed(Choice.all.size), () => {
+    if open.decision is some(decision) {
+      decision_lines(decision)
+    } else {
+      for choice in Choice.all { option_line(open, choice) }
+    }
+  })
+}
+
+fn decision_lines(decision: Decision) {
+  ui.label(
+    "{decision.request} was {decision.outcome.name} on {days.text(decision.decided_on)}",
+    style: palette.strong,
+  )
+  ui.label(decision.booking.showing.text())
+  if decision.is_held() {
+    ui.label(
+      "The conditions are in conditions/{folder.conditions_name(decision.request)}",
+      style: palette.muted,
+    )
+  }
 }
 
 fn chart_key(open: Review) {

@@ -3,10 +3,11 @@ import ./fixtures { day, example_books }
 import ./folder { Contents }
 import ./ledger { Ledger }
 
+const up = "\x1b[A"
 const down = "\x1b[B"
 const escape = "\x1b"
 
-type Desk { app: App, session: ui.Session }
+type Desk { app: App, session: ui.Session, actions: List<Action> = [] }
 
 fn Desk.new(take books: Ledger = example_books(), size: (Int, Int) = (80, 24)) -> Desk {
   app = App(Contents { books, unwritten: none }, day("2027-01-07"))
@@ -16,7 +17,11 @@ fn Desk.new(take books: Ledger = example_books(), size: (Int, Int) = (80, 24)) -
 // Returns the text on the screen after these keys are typed.
 fn Desk.press(edit self, keys: Str) -> Text {
   @session.send_keys(keys, uses_alt: false)
-  @session.render((edit provider) => with ui.View = edit provider { show(edit @app) }).text()
+  @session
+    .render((edit provider) => with ui.View = edit provider {
+      if show(edit @app) is some(action) { @actions.push(action) }
+    })
+    .text()
 }
 
 fn screen_after(keys: Str) -> Text {
@@ -60,4 +65,38 @@ test "a clash names the other showing, and a notice lasts for one key" {
 test "an empty queue says so" {
   var desk = Desk(Ledger.new(Map(), Map(), [], []))
   expect desk.press("s{down}").contains("There are no requests")
+}
+
+fn actions_after(keys: Str) -> List<Action> {
+  var desk = Desk()
+  _ = desk.press(keys)
+  desk.actions
+}
+
+test "an approval is for the offer on the screen, and needs a yes" {
+  request = example_books().requests[0]
+  expect has_line(screen_after("da"), "14 Sep 2027 to 9 Jan 2028, 118 days at 40 lux")
+  expect actions_after("day")
+    == [:save(:approve(request, "W-101", request.asked.showing.lit_at(40)))]
+  expect actions_after(each("da", "dany", "da{escape}y", "dax")) == []
+}
+
+test "a request that doesn't fit can't be approved as it is" {
+  expect actions_after("ay") == [] and screen_after("a").contains("That doesn't fit")
+}
+
+// R-01 is approved at 40 lux.
+fn books_with_approval() -> Ledger {
+  var books = example_books()
+  request = books.requests[0]
+  books.approve(request, "W-101", request.asked.showing.lit_at(40), day("2027-01-07"))
+  books
+}
+
+test "the queue opens at the first request that's waiting, and a decided one can only be undone" {
+  var desk = Desk(books_with_approval())
+  expect desk.app.selected == 1
+  expect has_line(desk.press("{up}ayx"), "R-01 was approved on 7 Jan 2027") and desk.actions == []
+  _ = desk.press("uy")
+  expect desk.actions == [:save(:withdraw(desk.app.books.decisions[0]))]
 }
