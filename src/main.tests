@@ -1,4 +1,6 @@
 // These tests run the real main on a simulated machine.
+import csv
+import tasks
 import extra/tui
 import server/scenarios {
   CommandResult, HostProcess, becomes_true, read_file, run_command, start_command, write_file,
@@ -71,5 +73,70 @@ test "an approval is written out, is there the next time, and can be undone" wit
     press(again, "uy", "R-01 is back in the queue")
     expect read_file("museum/conditions/R-01.txt") is none
     press(again, "xy", "Declined R-01")
+  })
+}
+
+const down = "\x1b[B"
+
+fn approved_requests() -> List<Text> {
+  rows = csv.rows(read_file("museum/decisions.csv") else "", ',')
+  rows.filter(row => row[1] == "approved").map(row => row[0])
+}
+
+test "of two curators who approve rival requests at once, one is refused" with scenarios {
+  in_museum(() => {
+    // The print has the light for R-05 or R-06, but not both.
+    apps = [open_museum(), open_museum()]
+    press(apps[0], down.repeat(4) + "a", "Approve R-05?")
+    press(apps[1], down.repeat(5) + "a", "Approve R-06?")
+    simulate(only: [], () => {
+      for app in apps { app.type_text("y") }
+      _ = tasks.sleep(1m)
+    })
+
+    expect apps.count(app => screen(app).contains("Approved. Wrote")) == 1
+    expect apps.count(app => screen(app).contains("doesn't fit with what the files hold now")) == 1
+    expect approved_requests().size == 1
+  })
+}
+
+test "whatever fails, an approval that was reported is kept with its documents" with scenarios {
+  in_museum(() => {
+    app = open_museum()
+    press(app, "day", "Approved. Wrote")
+    press(app, down + "a", "Approve R-02?")
+    simulate(() => {
+      app.type_text("y")
+      _ = tasks.sleep(1m)
+    })
+
+    // A program that was stopped has cleared its screen, so its earlier output is searched too.
+    was_reported =
+      [screen(app), app.terminal_output()].any(text => text.contains("R-02 was approved"))
+    app.signal(:kill)
+    _ = open_museum()
+    is_kept = approved_requests().has("R-02")
+    expect approved_requests().has("R-01") and (is_kept or not was_reported)
+    expect (read_file("museum/conditions/R-02.txt") is not none) == is_kept
+    expect read_file("museum/calendar.txt")?.contains("R-02") == is_kept
+  })
+}
+
+test "R reloads the files, and a mistake in them leaves the queue as it was" with scenarios {
+  in_museum(() => {
+    app = open_museum()
+    press(app, "day", "Approved. Wrote")
+    write_file("museum/showings.csv", concat([
+      showings,
+      "W-101,Tour,2026-01-01,2026-01-31,50,8,0\n",
+    ]))
+    press(app, "R", "approved: check!")
+
+    write_file("museum/showings.csv", concat([
+      showings,
+      "W-999,Tour,2026-01-01,2026-01-31,50,8,0\n",
+    ]))
+    press(app, "R", "Couldn't reload. showings.csv: line 17: W-999 isn't in objects.csv")
+    press(app, down + "ay", "Couldn't save. showings.csv: line 17")
   })
 }

@@ -32,7 +32,7 @@ pub fn show(edit app: App) -> Action? {
     queue(edit app)
     if app.review is some(open) { request_detail(open) } else { ui.spacer() }
     notice_line(app)
-    ui.key_help()
+    if app.dialog is none { ui.key_help() } else { ui.label("") }
   })
 
   if app.dialog is none { handle_keys(edit app) } else { dialogs.show(edit app) }

@@ -1,5 +1,6 @@
 #!/usr/bin/env python3
 """Works through a copy of the example folder in the built program."""
+import csv
 import pathlib
 import shutil
 
@@ -7,6 +8,14 @@ from pty_driver import Program
 
 shutil.copytree(pathlib.Path(__file__).parent.parent / "example", "museum")
 
-with Program("museum") as program:
+with Program("museum", "--today", "2027-01-07") as program:
     program.press("", "Harbor at Dawn")
+    program.press("sa", "Approve R-01?")
+    program.press("y", "Approved.")
     program.quit()
+
+with open("museum/decisions.csv", encoding="utf-8-sig") as file:
+    decisions = [(row["request"], row["object"], row["closes"]) for row in csv.DictReader(file)]
+assert decisions == [("R-01", "W-101", "2027-12-01")], decisions
+assert "14 Sep 2027 to 1 Dec 2027" in pathlib.Path("museum/conditions/R-01.txt").read_text()
+assert "R-01 approved" in pathlib.Path("museum/calendar.txt").read_text(encoding="utf-8")
