@@ -1,15 +1,20 @@
 // The state of the interface. There are no ports here, so main reads and saves for it.
+import ./collection { Object }
 import ./days { Day }
 import ./folder { Change, Contents }
 import ./ledger { Ledger, Refusal }
 import ./review { Choice, Review }
+import ./standing { Finding }
 
 pub data Notice { text: Text, is_problem: Bool }
 
 // What main is asked to do with the folder.
 pub type Action = save(Change) | reload
 
-pub type Dialog = confirm(Change)
+// A related object, and how it would stand if it took the request as it was made.
+pub data Candidate { object: Object, finding: Finding }
+
+pub type Dialog = confirm(Change) | related(candidates: List<Candidate>, selected: Size)
 
 pub type App {
   pub readonly books: Frozen<Ledger>,
@@ -52,6 +57,31 @@ pub fn App.warn(edit self, text: Str) { @notice = Notice { text, is_problem: tru
 pub fn App.choose(edit self, choice: Choice) {
   edit open = @review else return
   if not open.choose(choice) { @warn("No {choice.name} showing would fit by itself.") }
+}
+
+// Those that would fit come first.
+pub fn App.list_related(edit self) {
+  request = @review?.request else return
+  asked = @books.object(request.asked.object)
+  var candidates = List<Candidate>()
+  for id, object in @books.objects {
+    if not object.is_related_to(asked) { continue }
+    finding = standing.summary(@books.budget(id, request.id, @today), request.asked.showing)
+    candidates.push(Candidate { object, finding })
+  }
+
+  if candidates.is_empty() {
+    return @warn("No other object is in a group with {asked.id}.")
+  }
+
+  candidates.sort_by(candidate => not candidate.finding.is_good)
+  @dialog = :related(candidates, 0)
+}
+
+pub fn App.try_object(edit self, object: Str) {
+  request = @review?.request else return
+  @review = Review.with_object(@books.value, request, object, @today)
+  @dialog = none
 }
 
 pub fn App.ask_to_approve(edit self) {

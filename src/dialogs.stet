@@ -1,6 +1,6 @@
 // The boxes that open over the queue.
 import extra/term_ui as ui
-import ./app { Action, App }
+import ./app { Action, App, Candidate }
 import ./folder { Change }
 import ./palette
 
@@ -8,8 +8,42 @@ const width = ui.Length.fixed(72)
 
 pub fn show(edit app: App) -> Action? {
   match try copy app.dialog {
-    :confirm(change) => confirm(edit app, change)
+    :confirm(change) => return confirm(edit app, change)
+    :related(candidates, selected) => related(edit app, candidates, selected)
   }
+
+  none
+}
+
+const candidate_columns = [
+  ui.TableColumn { title: "Object" },
+  ui.TableColumn { title: "Medium", width: :at_most(24) },
+  ui.TableColumn { title: "As asked", width: :fixed(15) },
+]
+
+fn related(edit app: App, candidates: [Candidate], selected: Size) {
+  ui.dialog("related", "Related objects", width: width, gap: 1, () => {
+    height = ui.Length.fixed(min(candidates.size, 10) + 1)
+    now_selected = ui.table_list(
+      "candidates",
+      candidate_columns,
+      candidates.size,
+      selected,
+      height: height,
+      (row, column) => {
+        Candidate { object, finding } = candidates[row]
+        match column {
+          0 => ui.label(object.name())
+          1 => ui.label(object.medium)
+          else => ui.label(finding.text, style: finding.style())
+        }
+      },
+    )
+    if now_selected != selected { app.dialog = :related(copy candidates, now_selected) }
+    if ui.is_pressed(:enter, help: "try it") { app.try_object(candidates[now_selected].object.id) }
+    if ui.is_pressed(:escape, help: "back") { app.dialog = none }
+    ui.key_help()
+  })
 }
 
 fn confirm(edit app: App, change: Change) -> Action? {

@@ -38,6 +38,11 @@ pub fn Review.new(books: Ledger, request: Request, today: Day) -> Review {
   Review.of(books, request, booking.object, booking.showing, today)
 }
 
+// Opens a waiting request as it was asked for, but with another object.
+pub fn Review.with_object(books: Ledger, request: Request, object: Str, today: Day) -> Review {
+  Review.of(books, request, object, request.asked.showing, today)
+}
+
 fn Review.of(books: Ledger, request: Request, object: Str, terms: Showing, today: Day) -> Review {
   budget = books.budget(object, request.id, today)
   limits = limits_of(budget, terms)
@@ -51,6 +56,8 @@ fn Review.of(books: Ledger, request: Request, object: Str, terms: Showing, today
     limits,
   }
 }
+
+pub fn Review.is_substitute(self) -> Bool { @object.id != @request.asked.object }
 
 // Returns the showing that a choice stands for. It's never longer or brighter than was asked for,
 // even if there's room, and a showing on which the gallery never opens is no offer.

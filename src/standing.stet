@@ -1,11 +1,17 @@
 // How a showing stands against an object's allowance and diary, in words.
+import extra/tui { Style }
 import ./budget { Budget }
 import ./days { Day }
 import ./ledger { Ledger, Request }
+import ./palette
 import ./review { Review }
 import ./showing { Showing }
 
 pub data Finding { text: Text, is_good: Bool }
+
+pub fn Finding.style(self) -> Style {
+  if @is_good { palette.good } else { palette.bad }
+}
 
 fn good(text: Str) -> Finding { Finding { text, is_good: true } }
 

@@ -41,11 +41,13 @@ pub fn show(edit app: App) -> Action? {
 fn handle_keys(edit app: App) -> Action? {
   if app.review is some(open) {
     if open.decision is none {
+      verb = if open.is_substitute() { "offer" } else { "approve" }
       if ui.is_pressed(:char('s')) { app.choose(:shorter) }
       if ui.is_pressed(:char('d')) { app.choose(:dimmer) }
       if ui.is_pressed(:char('l')) { app.choose(:later) }
       if ui.is_pressed(:escape) { app.select(app.selected) }
-      if ui.is_pressed(:char('a'), help: "approve") { app.ask_to_approve() }
+      if ui.is_pressed(:char('a'), help: verb) { app.ask_to_approve() }
+      if ui.is_pressed(:char('r'), help: "related") { app.list_related() }
       if ui.is_pressed(:char('x'), help: "decline") { app.ask_to_decline() }
     } else if ui.is_pressed(:char('u'), help: "undo") {
       app.ask_to_withdraw()
@@ -88,7 +90,7 @@ fn queue(edit app: App) {
           finding = standing.of_request(books.value, request, app.today)
           ui.label(
             finding.text,
-            style: if is_decided and finding.is_good { style } else { style_of(finding) },
+            style: if is_decided and finding.is_good { style } else { finding.style() },
           )
         }
       }
@@ -97,14 +99,11 @@ fn queue(edit app: App) {
   if selected != app.selected { app.select(selected) }
 }
 
-fn style_of(finding: Finding) -> Style {
-  if finding.is_good { palette.good } else { palette.bad }
-}
-
 fn request_detail(open: Review) {
   ui.separator()
   ui.styled_text(
     [
+      Run { text: if open.is_substitute() { "Instead: " } else { "" }, style: palette.proposed },
       Run { text: open.object.name(), style: palette.strong },
       Run { text: "  {open.object.care.allowance_text()}" },
       Run { text: "  {open.object.medium}", style: palette.muted },
@@ -157,7 +156,7 @@ fn chart_key(open: Review) {
 }
 
 fn finding_line(finding: Finding) {
-  ui.label("{if finding.is_good { "✓" } else { "✗" }} {finding.text}", style: style_of(finding))
+  ui.label("{if finding.is_good { "✓" } else { "✗" }} {finding.text}", style: finding.style())
 }
 
 table choice_label(choice: Choice) -> (Str, Str) {

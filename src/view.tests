@@ -100,3 +100,18 @@ test "the queue opens at the first request that's waiting, and a decided one can
   _ = desk.press("uy")
   expect desk.actions == [:save(:withdraw(desk.app.books.decisions[0]))]
 }
+
+test "related objects are listed with their standing, and one can be offered" {
+  screen = screen_after("r")
+  expect has_line(screen, "W-102 Harbor in Fog Watercolor fits")
+  expect has_line(screen, "W-103 Boats Drawn Up Watercolor and gouache too much light")
+  expect has_line(screen_after("r{down}\r"), "Instead: W-103 Boats Drawn Up")
+
+  request = example_books().requests[0]
+  expect actions_after("r\ray") == [:save(:approve(request, "W-102", request.asked.showing))]
+  expect screen_after("r\r{escape}") == screen_after("")
+}
+
+test "an object with no group has no relatives" {
+  expect screen_after(down + down + "r").contains("No other object is in a group with T-305")
+}

@@ -12,10 +12,13 @@ with Program("museum", "--today", "2027-01-07") as program:
     program.press("", "Harbor at Dawn")
     program.press("sa", "Approve R-01?")
     program.press("y", "Approved.")
+    program.press("\x1b[B" * 3 + "r", "Related objects")
+    program.press("\rda", "Offer T-211 for R-04?")
+    program.press("y", "Offered.")
     program.quit()
 
 with open("museum/decisions.csv", encoding="utf-8-sig") as file:
     decisions = [(row["request"], row["object"], row["closes"]) for row in csv.DictReader(file)]
-assert decisions == [("R-01", "W-101", "2027-12-01")], decisions
+assert decisions == [("R-01", "W-101", "2027-12-01"), ("R-04", "T-211", "2028-08-27")], decisions
 assert "14 Sep 2027 to 1 Dec 2027" in pathlib.Path("museum/conditions/R-01.txt").read_text()
 assert "R-01 approved" in pathlib.Path("museum/calendar.txt").read_text(encoding="utf-8")
