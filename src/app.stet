@@ -3,7 +3,7 @@ import ./collection { Object }
 import ./days { Day }
 import ./folder { Change, Contents }
 import ./ledger { Ledger, Refusal }
-import ./review { Choice, Review }
+import ./review { Choice, Review, Step }
 import ./standing { Finding }
 
 pub data Notice { text: Text, is_problem: Bool }
@@ -57,6 +57,15 @@ pub fn App.warn(edit self, text: Str) { @notice = Notice { text, is_problem: tru
 pub fn App.choose(edit self, choice: Choice) {
   edit open = @review else return
   if not open.choose(choice) { @warn("No {choice.name} showing would fit by itself.") }
+}
+
+pub fn App.adjust(edit self, step: Step) {
+  if edit @review is some(open) { open.adjust(step) }
+}
+
+// Goes back from an offer to the terms that it came from, and from those to the request itself.
+pub fn App.go_back(edit self) {
+  if @review?.choice == :unchanged { @select(@selected) } else { @choose(:unchanged) }
 }
 
 // Those that would fit come first.

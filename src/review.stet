@@ -84,3 +84,31 @@ pub fn Review.choose(edit self, choice: Choice) -> Bool {
   @choice = choice
   true
 }
+
+pub type Step = sooner | later | shorter | longer | dimmer | brighter
+
+const lux_step = 5
+const days_step = 7
+
+// Takes one step from the proposal. The limits then follow the new terms, so that a showing can
+// give up a little of each.
+pub fn Review.adjust(edit self, step: Step) {
+  require @decision is none
+
+  terms = stepped(@proposal(), @request.asked.showing, step)
+  limits = limits_of(@budget.value, terms)
+  (@terms, @limits, @choice) = (terms, limits, :unchanged)
+}
+
+// Steps stop at what was asked for.
+fn stepped(terms: Showing, asked: Showing, step: Step) -> Showing {
+  latest_close = min(terms.first + asked.day_count() - 1, days.last_day)
+  match step {
+    :sooner => terms.moved_to(max(terms.first - days_step, asked.first))
+    :later => terms.moved_to(min(terms.first + days_step, terms.latest_start()))
+    :shorter => terms.ending_on(max(terms.last - days_step, terms.first))
+    :longer => terms.ending_on(min(terms.last + days_step, latest_close))
+    :dimmer => terms.lit_at(max(terms.lux.round_up(lux_step) - lux_step, 1))
+    :brighter => terms.lit_at(min((terms.lux + 1).round_up(lux_step), asked.lux))
+  }
+}

@@ -46,3 +46,36 @@ test "a decided request opens with the terms that it was given" {
   review = Review(books, request, day("2027-01-07"))
   expect review.proposal().lux == 30 and review.budget.fits(review.proposal())
 }
+
+test "the limits follow the terms as they're adjusted" {
+  var review = review_with(16_000, march())
+  expect review.choose(:dimmer)
+  review.adjust(:brighter)
+  review.adjust(:brighter)
+  expect review.proposal() == march().lit_at(40)
+  expect review.choose(:shorter) and review.proposal() == shown("2027-03-01", "2027-03-25", 40)
+}
+
+type Move = step(Step) | choose(Choice)
+
+test "no keys give more than was asked for, and every offer fits" (moves: List<Move>) {
+  asked = shown("2027-03-01", "2027-03-31", 52, "Tue-Sun 7", travel_days: 2)
+  var review = review_with(16_000, asked)
+  for move in moves {
+    match move {
+      :step(step) => review.adjust(step)
+      :choose(choice) => _ = review.choose(choice)
+    }
+
+    given = review.proposal()
+    expect given.first >= asked.first and given.day_count() <= 31 and given.lux <= 52
+    expect given.hours == asked.hours and given.travel_days == 2
+    expect review.choice == :unchanged or review.budget.fits(given)
+  }
+}
+
+test "steps stop at the end of the calendar" {
+  var review = review_with(16_000, shown("2999-12-20", "2999-12-29", 1))
+  for step in [Step.shorter, :shorter, :later, :later, :longer, :dimmer] { review.adjust(step) }
+  expect review.proposal() == shown("2999-12-31", "2999-12-31", 1)
+}

@@ -1,6 +1,6 @@
 // What the screen shows, and what each key does.
 import extra/term_ui as ui
-import extra/tui { Run, Style }
+import extra/tui { Key, Run, Style }
 import ./app { Action, App }
 import ./chart
 import ./days
@@ -8,7 +8,7 @@ import ./dialogs
 import ./folder
 import ./ledger { Decision }
 import ./palette
-import ./review { Choice, Review }
+import ./review { Choice, Review, Step }
 import ./standing { Finding }
 
 const queue_columns = [
@@ -17,6 +17,16 @@ const queue_columns = [
   ui.TableColumn { title: "Venue" },
   ui.TableColumn { title: "Opens", width: :fixed(11), align: :right },
   ui.TableColumn { title: "Standing", width: :fixed(16) },
+]
+
+const step_keys: [(Key, Step); 7] = [
+  (:left, :sooner),
+  (:right, :later),
+  (:char('['), :shorter),
+  (:char(']'), :longer),
+  (:char('-'), :dimmer),
+  (:char('+'), :brighter),
+  (:char('='), :brighter),  // + without Shift
 ]
 
 // This runs again after every key, so the state changes only inside handlers.
@@ -45,7 +55,11 @@ fn handle_keys(edit app: App) -> Action? {
       if ui.is_pressed(:char('s')) { app.choose(:shorter) }
       if ui.is_pressed(:char('d')) { app.choose(:dimmer) }
       if ui.is_pressed(:char('l')) { app.choose(:later) }
-      if ui.is_pressed(:escape) { app.select(app.selected) }
+      if ui.is_pressed(:escape) { app.go_back() }
+      for (key, step) in step_keys {
+        if ui.is_pressed(key) { app.adjust(step) }
+      }
+
       if ui.is_pressed(:char('a'), help: verb) { app.ask_to_approve() }
       if ui.is_pressed(:char('r'), help: "related") { app.list_related() }
       if ui.is_pressed(:char('x'), help: "decline") { app.ask_to_decline() }
@@ -167,7 +181,8 @@ table choice_label(choice: Choice) -> (Str, Str) {
 }
 
 fn option_line(open: Review, choice: Choice) {
-  (key, title) = choice_label(choice)
+  is_adjusted = choice == :unchanged and open.terms != open.request.asked.showing
+  (key, title) = if is_adjusted { ("esc", "Adjusted") } else { choice_label(choice) }
   is_chosen = choice == open.choice
   style = if is_chosen { Style { ..palette.proposed, bold: true } } else { palette.plain }
   limit = limit_text(open, choice).pad_end(13)

@@ -115,3 +115,16 @@ test "related objects are listed with their standing, and one can be offered" {
 test "an object with no group has no relatives" {
   expect screen_after(down + down + "r").contains("No other object is in a group with T-305")
 }
+
+test "terms can be mixed, and Esc steps back through them" {
+  expect has_line(
+    screen_after("--\x1b[C"),
+    "▶ esc Adjusted 21 Sep 2027 to 16 Jan 2028, 118 days at 50 lux",
+  )
+  expect has_line(
+    screen_after("--s"),
+    "▶ s Longest 95 days 14 Sep 2027 to 17 Dec 2027, 95 days at 50",
+  )
+  expect screen_after("--s{escape}") == screen_after("--")
+  expect screen_after(each("--{escape}", "-[]+")) == screen_after("")
+}
