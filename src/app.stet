@@ -1,8 +1,11 @@
 // The state of the interface. There are no ports here, so main reads and saves for it.
+import ./calendar
 import ./collection { Object }
+import ./conditions
 import ./days { Day }
 import ./folder { Change, Contents }
 import ./ledger { Ledger, Refusal }
+import ./pages
 import ./review { Choice, Review, Step }
 import ./standing { Finding }
 
@@ -14,7 +17,10 @@ pub type Action = save(Change) | reload
 // A related object, and how it would stand if it took the request as it was made.
 pub data Candidate { object: Object, finding: Finding }
 
-pub type Dialog = confirm(Change) | related(candidates: List<Candidate>, selected: Size)
+pub type Dialog =
+  | confirm(Change)
+  | related(candidates: List<Candidate>, selected: Size)
+  | page(title: Text, lines: Frozen<List<Text>>)
 
 pub type App {
   pub readonly books: Frozen<Ledger>,
@@ -112,6 +118,30 @@ pub fn App.ask_to_withdraw(edit self) {
   decision = @review?.decision else return
   if decision.has_begun(@today) { return @warn(Refusal.has_left.message) }
   @dialog = :confirm(:withdraw(decision))
+}
+
+fn App.show_page(edit self, title: Str, text: Str) {
+  var lines = List<Text>()
+  for line in text.lines() { lines.push(line) }
+  @dialog = :page(title, Frozen.of(lines))
+}
+
+pub fn App.show_help(edit self) { @show_page("Keys", pages.help) }
+
+pub fn App.show_calendar(edit self) {
+  @show_page("calendar.txt", calendar.text(@books.value, @today))
+}
+
+pub fn App.show_history(edit self) {
+  open = @review else return
+  @show_page(open.object.name(), pages.history(open))
+}
+
+pub fn App.show_conditions(edit self) {
+  open = @review else return
+  decision = open.decision else return
+  if not decision.is_held() { return }
+  @show_page(folder.conditions_name(decision.request), conditions.text(decision, open.object))
 }
 
 // What the curator is told once a change has been saved.

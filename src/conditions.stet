@@ -46,9 +46,9 @@ pub fn text(decision: Decision, object: Object) -> Text {
     CONDITIONS OF DISPLAY
 
     {unicode.format_table(rows, [])}
-    The object is to be kept dark at all other times, including on days that have
-    no hours above, and while it travels and rests. Other dates, more hours or
-    brighter light need a new approval.
+    The object is to be kept dark at all other times, including on days that
+    have no hours above, and while it travels and rests. Other dates, more
+    hours or brighter light need a new approval.
 
     """
 }

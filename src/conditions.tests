@@ -29,9 +29,9 @@ test "the conditions give every term of the showing" {
     Light in all  At most 9,100 lux-hours
     Allowance     75,000 lux-hours in any 5 years
 
-    The object is to be kept dark at all other times, including on days that have
-    no hours above, and while it travels and rests. Other dates, more hours or
-    brighter light need a new approval.
+    The object is to be kept dark at all other times, including on days that
+    have no hours above, and while it travels and rests. Other dates, more
+    hours or brighter light need a new approval.
 
     """
 }

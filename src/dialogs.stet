@@ -10,9 +10,18 @@ pub fn show(edit app: App) -> Action? {
   match try copy app.dialog {
     :confirm(change) => return confirm(edit app, change)
     :related(candidates, selected) => related(edit app, candidates, selected)
+    :page(title, lines) => page(edit app, title, lines.value)
   }
 
   none
+}
+
+fn page(edit app: App, title: Str, lines: [Text]) {
+  ui.dialog("page", title, width: :percent(100), height: :percent(100), () => {
+    ui.scroll_list("lines", lines.size, at => ui.label(lines[at]))
+    if ui.is_pressed(:escape, help: "back") or ui.is_pressed(:char('q')) { app.dialog = none }
+    ui.key_help()
+  })
 }
 
 const candidate_columns = [

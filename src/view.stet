@@ -49,27 +49,40 @@ pub fn show(edit app: App) -> Action? {
 }
 
 fn handle_keys(edit app: App) -> Action? {
-  if app.review is some(open) {
-    if open.decision is none {
-      verb = if open.is_substitute() { "offer" } else { "approve" }
-      if ui.is_pressed(:char('s')) { app.choose(:shorter) }
-      if ui.is_pressed(:char('d')) { app.choose(:dimmer) }
-      if ui.is_pressed(:char('l')) { app.choose(:later) }
-      if ui.is_pressed(:escape) { app.go_back() }
-      for (key, step) in step_keys {
-        if ui.is_pressed(key) { app.adjust(step) }
-      }
+  if app.review is not none {
+    match app.review?.decision?.outcome {
+      none => handle_waiting_keys(edit app)
+      some(outcome) => {
+        if outcome != :declined and ui.is_pressed(:char('v'), help: "conditions") {
+          app.show_conditions()
+        }
 
-      if ui.is_pressed(:char('a'), help: verb) { app.ask_to_approve() }
-      if ui.is_pressed(:char('r'), help: "related") { app.list_related() }
-      if ui.is_pressed(:char('x'), help: "decline") { app.ask_to_decline() }
-    } else if ui.is_pressed(:char('u'), help: "undo") {
-      app.ask_to_withdraw()
+        if ui.is_pressed(:char('u'), help: "undo") { app.ask_to_withdraw() }
+      }
     }
+
+    if ui.is_pressed(:char('h'), help: "history") { app.show_history() }
   }
 
+  if ui.is_pressed(:char('c'), help: "calendar") { app.show_calendar() }
+  if ui.is_pressed(:char('?'), help: "keys") { app.show_help() }
   if ui.is_pressed(:char('q'), help: "quit") { ui.quit() }
   if ui.is_pressed(:char('R')) { :reload } else { none }
+}
+
+fn handle_waiting_keys(edit app: App) {
+  if ui.is_pressed(:char('s')) { app.choose(:shorter) }
+  if ui.is_pressed(:char('d')) { app.choose(:dimmer) }
+  if ui.is_pressed(:char('l')) { app.choose(:later) }
+  if ui.is_pressed(:escape) { app.go_back() }
+  for (key, step) in step_keys {
+    if ui.is_pressed(key) { app.adjust(step) }
+  }
+
+  verb = if app.review?.is_substitute() == true { "offer" } else { "approve" }
+  if ui.is_pressed(:char('a'), help: verb) { app.ask_to_approve() }
+  if ui.is_pressed(:char('r'), help: "related") { app.list_related() }
+  if ui.is_pressed(:char('x'), help: "decline") { app.ask_to_decline() }
 }
 
 fn title_line(app: App) {

@@ -128,3 +128,36 @@ test "terms can be mixed, and Esc steps back through them" {
   expect screen_after("--s{escape}") == screen_after("--")
   expect screen_after(each("--{escape}", "-[]+")) == screen_after("")
 }
+
+test "the history, the calendar, the conditions and the keys each have a page" {
+  expect has_line(screen_after("h"), "7 Feb 2017 28 May 2017 80 53,760 Gallery 4 (Tue-Sun 7)")
+  expect has_line(screen_after("c"), "Mon 26 Apr T-305 leaves for Prairie Folk Art Center")
+  expect has_line(screen_after("?"), "r try a related object")
+  expect screen_after("{each("h", "c", "?")}{escape}") == screen_after("")
+
+  var desk = Desk(books_with_approval())
+  expect has_line(desk.press("{up}v"), "Brightness At most 40 lux")
+}
+
+type Columns = Int where 1 <= it <= 140
+type Rows = Int where 1 <= it <= 50
+
+test "whatever is pressed, only a showing that fits is sent to be saved" (
+  choices: List<u8>,
+  columns: Columns,
+  rows: Rows,
+) {
+  var desk = Desk(books_with_approval(), (columns, rows))
+  _ = desk.press("")
+  for choice in choices.first_items(30) {
+    events = desk.session.active_events()
+    desk.session.send_event(events[choice % events.size])
+    _ = desk.press("")
+  }
+
+  for action in desk.actions {
+    :save(:approve(request, object, showing)) = action else continue
+    var books = books_with_approval()
+    expect books.approve(request, object, showing, day("2027-01-07")) succeeds
+  }
+}

@@ -1,0 +1,49 @@
+// Pages of text that are only shown on the screen.
+import unicode
+import ./days
+import ./review { Review }
+
+pub const help = """
+  ↑ ↓   choose a request
+
+  s     try the longest showing that fits (shorter)
+  d     try the brightest lighting that fits (dimmer)
+  l     try the earliest start that fits (later)
+  ← →   open a week sooner or later
+  [ ]   close a week sooner or later
+  - +   dim or brighten, in steps of 5 lux
+  r     try a related object
+  esc   go back
+
+  a     approve the showing marked ▶, or offer it if the object is another
+  x     decline the request
+  u     undo a decision
+
+  h     the object's history     v  the conditions     c  the calendar
+  R     reload the files         q  quit
+
+  Each bar of the chart is the light in the rolling period that ends on that
+  date, and the dots above it are the light that's left. The row below the
+  bars has the showings, each with a line for its travel and rest.
+  """
+
+// Every other showing of the object, in order, including those that are too old for the chart.
+pub fn history(review: Review) -> Text {
+  care = review.object.care
+  heading = "{care.allowance_text()}, and {care.rest_days.with_noun("day", "days")} of rest after a showing\n\n"
+  if review.others.is_empty() { return heading + "It has no other showings.\n" }
+
+  var rows: List<List<Text>> = [["Opens", "Closes", "Lux", "Lux-hours", "Venue and hours"]]
+  for booking in review.others.sorted_by(each => each.showing.first) {
+    showing = booking.showing
+    rows.push([
+      days.text(showing.first),
+      days.text(showing.last),
+      showing.lux.with_commas(),
+      showing.light().with_commas(),
+      "{booking.venue} ({showing.hours})",
+    ])
+  }
+
+  heading + unicode.format_table(rows, [:right, :right, :right, :right])
+}
