@@ -18,7 +18,7 @@ pub type Action = save(Change) | reload
 pub data Candidate { object: Object, finding: Finding }
 
 pub type Dialog =
-  | confirm(Change)
+  | confirm(change: Change, crowded_out: List<Text>)
   | related(candidates: List<Candidate>, selected: Size)
   | page(title: Text, lines: Frozen<List<Text>>)
 
@@ -106,18 +106,19 @@ pub fn App.ask_to_approve(edit self) {
     return @warn("That doesn't fit. Try one of the offers above.")
   }
 
-  @dialog = :confirm(:approve(open.request, open.object.id, proposal))
+  crowded_out = standing.crowded_out(@books.value, open)
+  @dialog = :confirm(:approve(open.request, open.object.id, proposal), crowded_out)
 }
 
 pub fn App.ask_to_decline(edit self) {
   open = @review else return
-  @dialog = :confirm(:decline(open.request))
+  @dialog = :confirm(:decline(open.request), [])
 }
 
 pub fn App.ask_to_withdraw(edit self) {
   decision = @review?.decision else return
   if decision.has_begun(@today) { return @warn(Refusal.has_left.message) }
-  @dialog = :confirm(:withdraw(decision))
+  @dialog = :confirm(:withdraw(decision), [])
 }
 
 fn App.show_page(edit self, title: Str, text: Str) {

@@ -8,7 +8,7 @@ const width = ui.Length.fixed(72)
 
 pub fn show(edit app: App) -> Action? {
   match try copy app.dialog {
-    :confirm(change) => return confirm(edit app, change)
+    :confirm(change, crowded_out) => return confirm(edit app, change, crowded_out)
     :related(candidates, selected) => related(edit app, candidates, selected)
     :page(title, lines) => page(edit app, title, lines.value)
   }
@@ -55,7 +55,7 @@ fn related(edit app: App, candidates: [Candidate], selected: Size) {
   })
 }
 
-fn confirm(edit app: App, change: Change) -> Action? {
+fn confirm(edit app: App, change: Change, crowded_out: [Text]) -> Action? {
   var action: Action? = none
   ui.dialog("confirm", question(change), width: width, () => {
     match change {
@@ -72,6 +72,13 @@ fn confirm(edit app: App, change: Change) -> Action? {
       :withdraw(decision) => if decision.is_held() {
         ui.text("Its light and its dates will be free again, and its conditions will be deleted.")
       }
+    }
+
+    if not crowded_out.is_empty() {
+      ui.label(
+        "It leaves too little light or time for {crowded_out.join(", ")}",
+        style: palette.proposed,
+      )
     }
 
     ui.label("")

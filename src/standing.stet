@@ -2,6 +2,7 @@
 import extra/tui { Style }
 import ./budget { Budget }
 import ./days { Day }
+import ./exposure { Exposure }
 import ./ledger { Ledger, Request }
 import ./palette
 import ./review { Review }
@@ -74,4 +75,20 @@ pub fn diary(review: Review) -> Finding {
   good(
     "Free for travel, display and rest, {days.span_text(showing.leaves(), showing.rests_until(rest_days))}"
   )
+}
+
+// Returns the other waiting requests that fit now, but wouldn't if the proposal were approved.
+pub fn crowded_out(books: Ledger, review: Review) -> List<Text> {
+  before = review.budget.value
+  after = Budget { ..before, history: Exposure.new(before.history.showings + [review.proposal()]) }
+  var ids = List<Text>()
+  for other in books.requests {
+    if other.asked.object != review.object.id or other.id == review.request.id { continue }
+    if books.decision(other.id) is not none { continue }
+    if before.fits(other.asked.showing) and not after.fits(other.asked.showing) {
+      ids.push(other.id)
+    }
+  }
+
+  ids
 }

@@ -161,3 +161,8 @@ test "whatever is pressed, only a showing that fits is sent to be saved" (
     expect books.approve(request, object, showing, day("2027-01-07")) succeeds
   }
 }
+
+test "an approval first names the requests that it would crowd out" {
+  expect has_line(screen_after(down.repeat(4) + "a"), "too little light or time for R-06")
+  expect not screen_after(down + "a").contains("too little")
+}
