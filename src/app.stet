@@ -34,7 +34,7 @@ pub type App {
 pub fn App.new(take contents: Contents, today: Day) -> App {
   var app = App { books: Frozen.of(take contents.books), today }
   app.select(app.books.requests.find_where(each => app.books.decision(each.id) is none) else 0)
-  app.report_unwritten(contents.unwritten)
+  app.report_problems(contents.unwritten)
   app
 }
 
@@ -44,12 +44,25 @@ pub fn App.refresh(edit self, take contents: Contents, today: Day, message: Str)
   @today = today
   @select(@books.requests.find_where(each => each.id == @review?.request.id) else 0)
   @notice = Notice { text: message, is_problem: false }
-  @report_unwritten(contents.unwritten)
+  @report_problems(contents.unwritten)
 }
 
-fn App.report_unwritten(edit self, unwritten: Text?) {
-  reason = unwritten else return
-  @warn("Decisions are saved, but the conditions or the calendar couldn't be written: {reason}")
+fn App.report_problems(edit self, unwritten: Text?) {
+  if unwritten is some(reason) {
+    @warn("Decisions are saved, but the conditions or the calendar couldn't be written: {reason}")
+  }
+
+  ids = standing.double_booked(@books.value, @today)
+  if not ids.is_empty() {
+    others = if ids.size > 1 {
+      " and {(ids.size - 1).with_noun("other object", "other objects")}"
+    } else {
+      ""
+    }
+
+    earlier = if @notice is some(notice) { "{notice.text}\n" } else { "" }
+    @warn("{earlier}In showings.csv, dates, travel or rest overlap for {ids[0]}{others}.")
+  }
 }
 
 // Opens a request afresh, and forgets any terms that were being tried.

@@ -140,3 +140,19 @@ test "R reloads the files, and a mistake in them leaves the queue as it was" wit
     press(app, down + "ay", "Couldn't save. showings.csv: line 17")
   })
 }
+
+test "commitments that overlap are pointed out, and old overlaps aren't" with scenarios {
+  in_museum(() => {
+    with_old = concat([showings, "W-102,Tour,2022-06-01,2022-06-02,50,8,0\n"])
+    write_file("museum/showings.csv", with_old)
+    app = open_museum()
+    expect not screen(app).contains("overlap")
+
+    // The quilt rests until 2 December.
+    write_file("museum/showings.csv", concat([
+      with_old,
+      "T-305,Tour,2027-12-03,2027-12-09,50,8,1\n",
+    ]))
+    press(app, "R", "In showings.csv, dates, travel or rest overlap for T-305.")
+  })
+}
