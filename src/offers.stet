@@ -82,10 +82,15 @@ pub fn earliest(budget: Budget, asked: Showing) -> Day? {
   for first in asked.first..asked.latest_start() + 1 {
     invariant every done in asked.first..first { not budget.allows(moved(asked, done)) }
 
-    // A period that ruled out one day usually rules out the next, and so does the showing's own if
-    // it's too much by itself. Trying those two first saves looking at all the others.
+    // A period that ruled out one day usually rules out the next. If the showing is too much by
+    // itself, so does one that begins in its first week. Trying those saves looking at all the
+    // rest.
     tried = asked.moved_to(first)
-    if budget.is_overdrawn(obstacle, tried) or budget.is_overdrawn(first, tried) { continue }
+    if budget.is_overdrawn(obstacle, tried) { continue }
+    if any day in first..min(first + 7, tried.last + 1) { budget.is_overdrawn(day, tried) } {
+      continue
+    }
+
     if budget.is_too_soon(tried) or budget.clash(tried) is not none { continue }
     period = budget.overdrawn_period(tried) else return first
     obstacle = period.first
