@@ -30,6 +30,7 @@ pub fn span_text(first: AnyDay, last: AnyDay) -> Text {
 pub fn period_end(first: Int, years: Years) -> AnyDay {
   require first_day - 40_000 <= first <= last_day
   claim first + 365 * years - 1 <= result <= first + 366 * years - 1
+  claim is_anniversary(date(first), years, date(result + 1))
 
   start = date(first)
   proof time.date_round_trip_from_day(first)
@@ -37,7 +38,14 @@ pub fn period_end(first: Int, years: Years) -> AnyDay {
   anniversary = Date.of(start.year + years, start.month, start.day)
     else Date.of(start.year + years, 3, 1)
     else panic("every year has a 1 March")
+  proof time.epoch_day_round_trip(anniversary)
   anniversary.day_number() - 1
+}
+
+spec fn is_anniversary(start: Date, years: Int, later: Date) -> Bool {
+  is_missing = start.month == 2 and start.day == 29 and time.month_length(later.year, 2) == 28
+  later.year == start.year + years
+    and (later.month, later.day) == if is_missing { (3, 1) } else { (start.month, start.day) }
 }
 
 spec fn month_start(year: time.Year, month: time.Month) -> Int {

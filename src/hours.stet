@@ -1,4 +1,5 @@
 // A gallery's opening hours, which repeat every week.
+import time
 import ./days { AnyDay }
 
 pub type DayHours = Int where 0 <= it <= 24
@@ -17,7 +18,9 @@ pub spec fn Hours.of_day(self, day: Int) -> Int {
 
 pub fn Hours.on(self, day: AnyDay) -> DayHours {
   claim result == @of_day(day)
+  claim result == @by_weekday[days.date(day).weekday() - 1]
 
+  proof time.date_round_trip_from_day(day)
   @by_weekday[(day + 3).floor_mod(7)]
 }
 
