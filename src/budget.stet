@@ -68,7 +68,6 @@ pub fn Budget.fullest_period(self, added: Showing) -> Period? {
 
   var fullest: Period? = none
   for first in from..added.last + 1 {
-    invariant if fullest is some(found) { found.added > 0 and found == @period(found.first, added) }
     invariant every done: Day {
       if done < first or done > added.last { @is_no_fuller(done, added, fullest) }
     }

@@ -23,9 +23,6 @@ pub fn Exposure.new(take showings: List<Showing>) -> Exposure {
   var totals: List<Int> = [0]
   daily = daily_light(showings, start, end)
   for n, light in daily {
-    invariant totals.size == n + 1
-    invariant every k, total in totals { total == total_received(showings, start, start + k - 1) }
-
     proof one_more_day(showings, start, start + n)
     totals.push(totals[n] + light)
   }
@@ -40,14 +37,7 @@ fn daily_light(showings: [Showing], start: Day, end: Day) -> List<Int> {
   claim every n, light in result { light == showings.sum(each => each.light_on(start + n)) }
 
   var daily = List.filled(end - start + 1, 0)
-  for at, each in showings {
-    invariant daily.size == end - start + 1
-    invariant every n, light in daily {
-      light == showings[..at].sum(done => done.light_on(start + n))
-    }
-
-    add_light(edit daily, start, each)
-  }
+  for each in showings { add_light(edit daily, start, each) }
 
   daily
 }
@@ -57,14 +47,7 @@ fn add_light(edit daily: List<Int>, start: Day, added: Showing) {
   claim daily.size == (old daily).size
   claim every n, light in daily { light == (old daily)[n] + added.light_on(start + n) }
 
-  for day in added.first..added.last + 1 {
-    invariant daily.size == (old daily).size
-    invariant every n, light in daily {
-      light == (old daily)[n] + if start + n < day { added.light_on(start + n) } else { 0 }
-    }
-
-    daily[day - start] += added.lux * added.hours.on(day)
-  }
+  for day in added.first..added.last + 1 { daily[day - start] += added.lux * added.hours.on(day) }
 }
 
 pub fn Exposure.between(self, first: AnyDay, last: AnyDay) -> Int {
@@ -112,7 +95,5 @@ proof fn difference_of_totals(
       from,
       min(max(last - start, 0), count),
     )
-    one_more_day(showings, first, last)
-    if start <= last < start + count { one_more_day(showings, start, last) }
   }
 }

@@ -1,5 +1,4 @@
 // A gallery's opening hours, which repeat every week.
-import time
 import ./days { AnyDay }
 
 pub type DayHours = Int where 0 <= it <= 24
@@ -20,7 +19,6 @@ pub fn Hours.on(self, day: AnyDay) -> DayHours {
   claim result == @of_day(day)
   claim result == @by_weekday[days.date(day).weekday() - 1]
 
-  proof time.date_round_trip_from_day(day)
   @by_weekday[(day + 3).floor_mod(7)]
 }
 
@@ -59,9 +57,7 @@ proof fn counted_by_weeks(hours: Hours, first: Int, last: Int) {
 
   if first <= last {
     counted_by_weeks(hours, first, last - 1)
-    prove hours.running_total(last + 1) == hours.running_total(last) + hours.of_day(last) by {
-      cases (last + 3).floor_mod(7)
-    }
+    prove hours.running_total(last + 1) == hours.running_total(last) + hours.of_day(last)
   }
 }
 

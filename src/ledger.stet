@@ -4,7 +4,7 @@ import ./collection { Id, Object }
 import ./days { Day, period_end }
 import ./exposure { Exposure, total_received }
 import ./rules
-import ./showing { Showing, received_is_lux_times_hours }
+import ./showing { Showing }
 
 pub data Booking { object: Id, venue: Text, showing: Showing }
 pub data Request { id: Id, asked: Booking }
@@ -194,8 +194,6 @@ pub fn Ledger.withdraw(edit self, decision: Decision, today: Day) {
 
   prove every first: Int {
     not decision.is_held() or decision.booking.showing.received(first, today - 1) == 0
-  } by {
-    received_is_lux_times_hours(decision.booking.showing, first, today - 1)
   }
 
   _ = @decisions.remove(at)

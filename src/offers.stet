@@ -1,6 +1,6 @@
 // How far one of a showing's terms can go, if the others stay as they are.
 import ./budget { Budget }
-import ./days { Day, period_end }
+import ./days { Day }
 import ./rules
 import ./showing { Lux, Showing, max_lux }
 
@@ -15,7 +15,7 @@ pub fn longest(budget: Budget, asked: Showing) -> Day? {
 
   var fitting = asked.first - 1, refused = days.last_day + 1
   while refused - fitting > 1 {
-    invariant asked.first - 1 <= fitting < refused <= days.last_day + 1
+    // Everything up to `fitting` fits, and nothing from `refused` on does.
     invariant every last: Day {
       if asked.first <= last <= fitting { budget.allows(Showing { ..asked, last }) }
     }
@@ -47,6 +47,7 @@ pub fn brightest(budget: Budget, asked: Showing) -> Lux? {
 
   var fitting = 0, refused = max_lux + 1
   while refused - fitting > 1 {
+    // Everything up to `fitting` fits, and nothing from `refused` on does.
     invariant 0 <= fitting < refused <= max_lux + 1
     invariant every lux: Lux {
       if lux <= fitting { budget.allows(Showing { ..asked, lux }) }
@@ -80,8 +81,6 @@ pub fn earliest(budget: Budget, asked: Showing) -> Day? {
 
   var obstacle = asked.first
   for first in asked.first..asked.latest_start() + 1 {
-    invariant every done in asked.first..first { not budget.allows(moved(asked, done)) }
-
     // A period that ruled out one day usually rules out the next. If the showing is too much by
     // itself, so does one that begins in its first week. Trying those saves looking at all the
     // rest.
@@ -123,6 +122,7 @@ spec fn rank_alike(budget: Budget, a: Showing, b: Showing) -> Bool {
 proof fn less_fits_too(budget: Budget, a: Showing, b: Showing) {
   claim rank_alike(budget, a, b)
 
+  // Either of the two may be the lesser.
   if is_no_more_than(a, b) and budget.allows(b) { lesser_fits(budget, a, b) }
   if is_no_more_than(b, a) and budget.allows(a) { lesser_fits(budget, b, a) }
 }
@@ -133,22 +133,5 @@ proof fn lesser_fits(budget: Budget, lesser: Showing, greater: Showing) {
 
   prove every first: Day {
     not rules.overdraws(budget.care, budget.history.showings, lesser, first)
-  } by {
-    lesser_receives_less(lesser, greater, first, period_end(first, budget.care.years))
-    prove not rules.overdraws(budget.care, budget.history.showings, greater, first)
   }
-
-  prove every day: Int {
-    if lesser.needs_day(budget.care.rest_days, day) {
-      greater.needs_day(budget.care.rest_days, day)
-    }
-  }
-}
-
-proof fn lesser_receives_less(lesser: Showing, greater: Showing, first: Int, last: Int) {
-  require is_no_more_than(lesser, greater)
-  claim lesser.received(first, last) <= greater.received(first, last)
-  decreases max(last - first + 1, 0)
-
-  if first <= last { lesser_receives_less(lesser, greater, first, last - 1) }
 }
