@@ -5,6 +5,7 @@
 import time
 import extra/tui { Frame, Style }
 import ./budget { Budget }
+import ./collection { DarkDays }
 import ./days { AnyDay, Day, period_end }
 import ./palette
 import ./showing { Showing }
@@ -79,6 +80,11 @@ fn Scale.height(self, light: Int) -> Int {
   (light * 8 * @allowed_rows).ceil_div(@allowance)
 }
 
+// What an empty cell shows: the light that's left, the allowance, or nothing.
+fn Scale.backdrop(self, level: Int) -> Str {
+  if level < @allowed_rows { "·" } else if level == @allowed_rows { "_" } else { " " }
+}
+
 const blocks: [Str; 9] = [" ", "▁", "▂", "▃", "▄", "▅", "▆", "▇", "█"]
 
 fn draw_bar(edit plot: Frame, column: Size, bar: Bar, scale: Scale) {
@@ -97,16 +103,7 @@ fn draw_bar(edit plot: Frame, column: Size, bar: Bar, scale: Scale) {
     }
 
     (mark, style) = if filled == 0 {
-      (
-        if level < scale.allowed_rows {
-          "·"
-        } else if level == scale.allowed_rows {
-          "_"
-        } else {
-          " "
-        },
-        palette.muted,
-      )
+      (scale.backdrop(level), palette.muted)
     } else if level == scale.rows - 1 and height > 8 * scale.rows {
       ("▲", top)
     } else if filled == 8 and 0 < booked < 8 {
@@ -121,47 +118,32 @@ fn draw_bar(edit plot: Frame, column: Size, bar: Bar, scale: Scale) {
 
 // Travel and rest go down first, so that they never hide a display in the same column.
 fn draw_showings(edit plot: Frame, row: Int, budget: Budget, proposal: Showing, axis: Axis) {
+  others = budget.history.showings
   rest_days = budget.care.rest_days
-  for other in budget.history.showings {
-    draw_days(
-      edit plot,
-      row,
-      axis,
-      other.leaves(),
-      other.rests_until(rest_days),
-      "─",
-      palette.booked,
-    )
+  for other in others {
+    draw_run(edit plot, row, axis.away(other, rest_days), "─", palette.booked)
   }
 
-  draw_days(
-    edit plot,
-    row,
-    axis,
-    proposal.leaves(),
-    proposal.rests_until(rest_days),
-    "═",
-    palette.proposed,
-  )
-  for other in budget.history.showings {
-    draw_days(edit plot, row, axis, other.first, other.last, "■", palette.booked)
+  draw_run(edit plot, row, axis.away(proposal, rest_days), "═", palette.proposed)
+  for other in others {
+    draw_run(edit plot, row, axis.lit(other), "■", palette.booked)
   }
 
-  draw_days(edit plot, row, axis, proposal.first, proposal.last, "◆", palette.proposed)
+  draw_run(edit plot, row, axis.lit(proposal), "◆", palette.proposed)
 }
 
-fn draw_days(
-  edit plot: Frame,
-  row: Int,
-  axis: Axis,
-  first: AnyDay,
-  last: AnyDay,
-  mark: Str,
-  style: Style,
-) {
-  for column in max(axis.column(first), 0)..=min(axis.column(last), axis.columns - 1) {
-    plot.put(column, row, mark, style)
-  }
+// These give the first and the last column, which may be off the chart.
+fn Axis.lit(self, showing: Showing) -> (Int, Int) {
+  (@column(showing.first), @column(showing.last))
+}
+
+fn Axis.away(self, showing: Showing, rest_days: DarkDays) -> (Int, Int) {
+  (@column(showing.leaves()), @column(showing.rests_until(rest_days)))
+}
+
+fn draw_run(edit plot: Frame, row: Int, columns: (Int, Int), mark: Str, style: Style) {
+  (first, last) = columns
+  for column in max(first, 0)..=min(last, plot.columns - 1) { plot.put(column, row, mark, style) }
 }
 
 fn draw_years(edit plot: Frame, row: Int, today: Day, axis: Axis) {
