@@ -125,3 +125,13 @@ test "notes that were added to the decisions aren't silently dropped" {
   expect read_decisions(text, two_objects()) fails Mistake { .. }
   expect read_decisions(text.replace("ask Jo", ""), two_objects()).size == 1
 }
+
+// Curators have files in this form, so a later version has to go on reading it.
+test "the saved form of a decision" {
+  saved = "\u{feff}request,outcome,decided_on,object,venue,opens,closes,lux,hours,travel_days\r\n"
+    + "R1,offered,1970-01-02,B,'=Hall,2030-01-01,2030-02-01,70,Tue-Sun 7,4\r\n"
+  showing = shown("2030-01-01", "2030-02-01", 70, "Tue-Sun 7", travel_days: 4)
+  booking = Booking { object: "B", venue: "=Hall", showing }
+  decision = Decision { request: "R1", outcome: :offered, decided_on: 1, booking }
+  expect read_decisions(saved, two_objects()) == [decision]
+}
