@@ -13,3 +13,18 @@
 4. The longest showing, brightest lighting and earliest start that I'm shown do fit, and nothing longer, brighter or earlier does.
 5. A decision that I was told is saved stays saved, even if the program is killed or a colleague is deciding at the same time.
 6. The conditions and the calendar say what I approved, and there are never conditions for a showing that isn't held.
+
+## Other rules
+- A period ends on the eve of its anniversary. One that starts on 29 February runs to the end of a February that has no 29th.
+- Travel and rest are dark. Rest begins the day after the object is back.
+- A showing can't be approved if the object would have had to leave before today.
+- An offer is never longer, brighter or earlier than the request, and keeps its hours and travel. A limit beyond the request is only reported.
+- A showing on which the gallery never opens isn't put forward as an offer.
+- A request that's still waiting holds nothing. Before an approval, the program names the waiting requests that it would crowd out.
+- An approval or an offer can be undone up to the day that the object leaves. A request that was declined can always be put back.
+- Editing or deleting a request doesn't change its decision, so a new request needs a new id. Ids that differ only in their capitals count as duplicates.
+- If later records put an approval or an offer over the allowance or into a clash, it stays held, and the queue marks it "check!".
+- Commitments in showings.csv that overlap each other are all counted, and are pointed out unless they're over.
+- A mistake in any file stops the whole load, and names the file and the line. No row is skipped, apart from blank ones.
+- The conditions and the calendar are rewritten from the files at each start, reload and decision, so edits to them are lost. The calendar begins on 1 January of this year.
+- Dates run from 1800 to 2999, brightness from 1 to 200,000 lux, periods from 1 to 100 years, allowances to a trillion lux-hours, and travel and rest to 36,600 days. These keep the sums exact.

@@ -1,6 +1,87 @@
 # How Much Light Is Left
 
-A queue of exhibition requests, in the terminal, that charges fragile objects for the light they would receive. So far it lists the requests.
+Watercolors and textiles fade, so a museum gives each one an allowance of light over any run of several years. This is a queue of exhibition requests, in the terminal, that charges each request for the light it would give. It draws the request over the object's exposure history, with the longest showing, brightest lighting and earliest start that would fit. Approve one, or offer a related object, and it writes the conditions and a display calendar.
+
+```text
+ How Much Light Is Left                                     Today is 7 Jan 2027
+ Request Object              Venue                      Opens Standing
+ R-01    Harbor at Dawn      Northgate Art Galle… 14 Sep 2027 too much light  ┃
+ R-02    Summer Robe         Museum of Dress       1 Jun 2027 fits            ┃
+ R-03    Star Quilt          County Historical S…  2 Oct 2027 dates clash
+ R-04    Wedding Kimono      Silk Routes tour      4 Mar 2028 too much light
+ ──────────────────────────────────────────────────────────────────────────────
+ W-101 Harbor at Dawn  75,000 lux-hours in any 5 years  Watercolor
+ Light in the 5 years to each date:  ■ shown or booked  ◆ this one  ▲ over
+ 75,000 ______________________________▃▇▇▁____▃▃▃▃▃▃▃__________________________
+        ████··························████▃▃▃████████▄▄▄▄▄▄▄▄▄·················
+        ████·····▄▄▄▄▄▄▄▄▄▄▄▄▃▃▃▃▃▃▃▃▇▃▃▃█████████████████████▆················
+        █████▁▁▁▅████████████████████████▅███▅███████▁▁▁▁▁▁▁▁▁▁▂▁▁▁▁▁▁·········
+      0 ██████████████████████████████████████████████████████████████▂········
+                ■■───       ■■──     ◆◆◆══   ■■──
+          2022      2024     2026 ↑now 2028     2030      2032     2034
+ ✗ 15,000 lux-hours over the allowance from 4 Apr 2023 to 3 Apr 2028
+ ✓ Free for travel, display and rest, 9 Sep 2027 to 12 Jul 2028
+ ▶ esc As asked               14 Sep 2027 to 9 Jan 2028, 118 days at 60 lux
+     s Longest   79 days      14 Sep 2027 to 1 Dec 2027, 79 days at 60 lux
+     d Brightest 40 lux       14 Sep 2027 to 9 Jan 2028, 118 days at 40 lux
+     l Earliest  1 Jul 2030   1 Jul 2030 to 26 Oct 2030, 118 days at 60 lux
+
+ a approve  r related  x decline  h history  c calendar  ? keys  q quit
+```
+
+Each bar is the light in the rolling period that ends on that date: blue for what's been shown or booked, yellow for this request, and red where it goes over. The dots are the light that's left.
+
+## Running it
 
     stet build -o tmp/lightleft
-    tmp/lightleft example
+    cp -r example tmp/museum
+    tmp/lightleft tmp/museum --today 2027-01-07
+
+Press `s` for the longest showing that fits, then `a` and `y` to approve it. Leave out `--today` to use the real date. The screen needs about 80 columns by 24 rows.
+
+| Key | What it does |
+|-|-|
+| `↑` `↓` | Choose a request |
+| `s` `d` `l` | Try the shorter, dimmer or later showing |
+| `←` `→`, `[` `]`, `-` `+` | Move the start or the close by a week, or the brightness by 5 lux. The three limits follow, so a showing can give up a little of each |
+| `r` | Try a related object |
+| `Esc` | Go back |
+| `a` `x` `u` | Approve or offer, decline, or undo. Each asks for a `y` |
+| `h` `v` `c` | See the object's history, the conditions or the calendar |
+| `R` `?` `q` | Reload the files, list the keys, or quit |
+
+## The folder
+
+You keep three CSV files, as in [example/](example). They need all of these columns, and may have others.
+
+| File | Columns |
+|-|-|
+| objects.csv | `id`, `title`, `medium`, `group`, `allowance` (lux-hours), `years` (of the rolling period), `rest_days` (after each showing) |
+| showings.csv | `object`, `venue`, `opens`, `closes`, `lux`, `hours`, `travel_days` (each way) |
+| requests.csv | `id`, and the columns of showings.csv |
+
+- showings.csv has both past displays and future commitments.
+- Objects are related if they have the same `group`.
+- Dates are written 2027-09-14, and the closing day is on display.
+- `hours` is the whole hours of light a day, such as `8`, `Tue-Sun 7` or `Tue-Thu 7; Fri 10; Sat-Sun 7`. A day that isn't named is dark. Round part of an hour up.
+
+The program writes decisions.csv, a file in conditions/ for each approval or offer, and calendar.txt. An approval goes on counting from decisions.csv after the showing is over, so keep that file, and don't copy its rows to showings.csv.
+
+## What's proved
+
+These hold for any collection, once its files have been read.
+
+- No decision adds light to a rolling period and leaves it over the allowance. Light is lux times that weekday's hours, added up day by day over past displays, commitments, approvals and offers alike. A period is a run of calendar years, starting on any day.
+- No decision makes an object needed twice on one day, whether for travel, display or rest.
+- A waiting request can be approved, for its object or a related one, whenever the showing keeps those two rules and the object needn't have left already.
+- The longest showing and the brightest lighting fit, as does anything less, and nothing more does. The earliest start fits, and no day between the requested one and it does. When a search finds nothing, nothing would fit.
+- Undoing a decision never gives back light from before today.
+
+## What's only tested
+
+- Reading the files and saving decisions. That includes two curators deciding at once, and kills, power cuts and disk errors during a save.
+- The screen, the chart and the keys, including turning a limit into the offer that's approved. Whatever they propose goes through the proved rules before it's saved, against the files as they are then.
+- The text of the conditions and the calendar.
+- Speed. With 20,000 objects, 200,000 showings and 5,000 requests, loading and saving each take under a second.
+
+Arithmetic overflow and indexes are checked at run time.
