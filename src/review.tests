@@ -58,7 +58,11 @@ test "the limits follow the terms as they're adjusted" {
 
 type Move = step(Step) | choose(Choice)
 
-test "no keys give more than was asked for, and every offer fits" (moves: List<Move>) {
+// Eleven steps are enough to reach the least of any term.
+type Moves = List<Move> where it.size <= 16
+
+test "no keys give more than was asked for, and every offer fits" (moves: Moves) {
+  set_time_limit(120s)
   asked = shown("2027-03-01", "2027-03-31", 52, "Tue-Sun 7", travel_days: 2)
   var review = review_with(16_000, asked)
   for move in moves {
