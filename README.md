@@ -52,7 +52,7 @@ Press `s` for the longest showing that fits, then `a` and `y` to approve it. Lea
 
 ## The folder
 
-You keep three CSV files, as in [example/](example). They need all of these columns, and may have others.
+You keep three CSV files in UTF-8, as in [example/](example). They need all of these columns, and may have others.
 
 | File | Columns |
 |-|-|

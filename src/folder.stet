@@ -56,16 +56,18 @@ pub fn save(folder: Path, change: Change, today: Day) -> Contents {
 }
 
 fn load(folder: Path) -> Ledger {
-  objects = sheets.read_objects(io.read_text("{folder}/{sheets.objects_file}"))
-  recorded = sheets.read_showings(io.read_text("{folder}/{sheets.showings_file}"), objects)
-  requests = sheets.read_requests(io.read_text("{folder}/{sheets.requests_file}"), objects)
-  saved = io.read_text("{folder}/{sheets.decisions_file}") catch io.Error { reason: :missing, .. } {
+  objects = sheets.read_objects(read_sheet(folder, sheets.objects_file))
+  recorded = sheets.read_showings(read_sheet(folder, sheets.showings_file), objects)
+  requests = sheets.read_requests(read_sheet(folder, sheets.requests_file), objects)
+  saved = read_sheet(folder, sheets.decisions_file) catch io.Error { reason: :missing, .. } {
     sheets.write_decisions([])
   }
 
   decisions = sheets.read_decisions(saved, objects)
   Ledger.new(objects, recorded, requests, decisions)
 }
+
+fn read_sheet(folder: Path, file: Str) -> Text { sheets.decode(file, io.read("{folder}/{file}")) }
 
 pub fn conditions_name(request: Str) -> Text { "{request.percent_encode()}.txt" }
 

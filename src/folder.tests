@@ -75,6 +75,17 @@ test "damaged decisions are never replaced" {
   expect file("m/decisions.csv") == damaged
 }
 
+test "a letter in Windows-1252 is reported with its file and its line" {
+  _ = save("m", approval(0), today())
+  (name, line) =
+    each(("objects.csv", 3), ("showings.csv", 2), ("requests.csv", 4), ("decisions.csv", 3))
+  io.append_lines("m/{name}", concat(["Mus", [u8(0xe9)], "e\n"]))
+  expect open("m", today()) fails sheets.Mistake {
+    file: name,
+    message: "line {line}: a character isn't in UTF-8, so save the file as CSV UTF-8",
+  }
+}
+
 test "conditions go when their decision is deleted by hand, and the curator's own files stay" {
   _ = save("m", approval(0), today())
   io.save("m/conditions/R1 signed.txt", "")

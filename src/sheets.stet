@@ -51,6 +51,16 @@ const typed_cells = csv.RecordOptions { trim_cells: true }
 // `write_decisions` marks the cells that a spreadsheet would run as formulas.
 const saved_cells = csv.RecordOptions { trim_cells: true, unescape_formulas: true }
 
+// Another encoding isn't guessed at, since a wrong guess would change the names in the conditions.
+pub fn decode(file: Str, contents: [u8]) -> Text {
+  if contents.find_invalid_utf8() is some(at) {
+    line = 1 + contents[..at].count(byte => byte == '\n')
+    fail mistake_at(file, line, "a character isn't in UTF-8, so save the file as CSV UTF-8")
+  }
+
+  contents.utf8_lossy()
+}
+
 // Every column is required, since a misspelled heading would otherwise pass for a default.
 fn each_row(
   file: Str,
@@ -61,6 +71,7 @@ fn each_row(
   var line = 1
   {
     var reader = csv.named_reader(text, ',')
+    line = reader.line
     reader.rename_columns(name => name.trim().lower_ascii().replace(" ", "_"))
     for column in columns {
       if not reader.names.has(column) { fail BadRow { message: "no column is named {column}" } }

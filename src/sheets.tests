@@ -38,6 +38,23 @@ test "a missing column is a mistake even if there are no rows" {
   }
 }
 
+test "a mistake in headings that come after blank lines is on their own line" {
+  expect read_objects("\n\nid\n") fails Mistake { message: "line 3: no column is named title", .. }
+}
+
+test "UTF-8 is read as it is, and a mistake in it is on the line of the first bad byte" {
+  good = "\u{feff}id\r\nMusée\r\n"
+  expect decode("a.csv", good) == good
+
+  (contents, line) = each(
+    (concat([[u8(0xff), 0xfe], "i\0d\0\n\0"]), 1),  // UTF-16
+    (concat([good, [u8(0xe9)], "\n", [u8(0xe9)]]), 3),
+    (concat([good, "\n", [u8(0xc3)]]), 4),  // cut off in the middle of a letter
+  )
+  told = decode("a.csv", contents) catch e { "{e}" }
+  expect told.starts_with("a.csv: line {line}: ")
+}
+
 const showings_header = "object,venue,opens,closes,lux,hours,travel_days\n"
 
 fn two_objects() -> Map<Text, Object> { read_objects(objects_header + "A,,,,1,1,0\nB,,,,1,1,0\n") }
