@@ -1,6 +1,7 @@
 // The CSV files: three that a curator keeps in a spreadsheet, and one of her decisions.
 import csv
 import time { Date }
+import unicode
 import ./collection { Allowance, Care, DarkDays, Id, Object }
 import ./days { Day, Years }
 import ./hours { Hours }
@@ -192,8 +193,9 @@ pub fn write_decisions(decisions: [Decision]) -> Text {
 // A request's id names its file of conditions, and some disks can't tell capitals from small
 // letters.
 fn reserve_id(edit ids: Set<Text>, id: Str) {
-  if ids.has(id.lower_ascii()) { fail BadRow { message: "{id} is listed twice" } }
-  ids.add(id.lower_ascii())
+  key = unicode.fold_simple(id)
+  if ids.has(key) { fail BadRow { message: "{id} is listed twice" } }
+  ids.add(key)
 }
 
 // A row with a mistyped object isn't skipped, since its light would then go uncounted.

@@ -99,6 +99,15 @@ test "each request needs an id of its own" {
   }
 }
 
+test "accented capitals don't make a new id either" {
+  row = "A,Hall,2030-01-01,2030-01-02,50,8,0\n"
+  expect read_requests("id,{showings_header}É1,{row}E1,{row}", two_objects()).size == 2
+  expect read_requests("id,{showings_header}É1,{row}é1,{row}", two_objects()) fails Mistake {
+    message: "line 3: é1 is listed twice",
+    ..,
+  }
+}
+
 table Awkward | text: Str {
   formula     | "=A1"
   mark        | "'"
