@@ -4,12 +4,18 @@ import ./collection { Object }
 import ./days
 import ./ledger { Decision }
 
+const title = "CONDITIONS OF DISPLAY"
+const request_label = "Request"
+
 pub fn text(decision: Decision, object: Object) -> Text {
   require decision.is_held() and decision.booking.object == object.id
 
   terms = decision.booking.showing
   var rows: List<List<Text>> = [
-    ["Request", "{decision.request}, {decision.outcome.name} on {days.text(decision.decided_on)}"],
+    [
+      request_label,
+      "{decision.request}, {decision.outcome.name} on {days.text(decision.decided_on)}",
+    ],
     ["Venue", decision.booking.venue],
     ["Object", object.name()],
   ]
@@ -43,7 +49,7 @@ pub fn text(decision: Decision, object: Object) -> Text {
   ])
 
   """
-    CONDITIONS OF DISPLAY
+    {title}
 
     {unicode.format_table(rows, [])}
     The object is to be kept dark at all other times, including on days that
@@ -51,4 +57,13 @@ pub fn text(decision: Decision, object: Object) -> Text {
     hours or brighter light need a new approval.
 
     """
+}
+
+// Whether `text` wrote this for the request. An editor may have added lines or changed their ends.
+pub fn are_for(written: Str, request: Str) -> Bool {
+  // A table replaces some characters, so the id goes through one here too.
+  cell = unicode.format_table([["{request},"]], []).trim()
+  lines = written.lines()
+  lines.has(title)
+    and lines.any(line => line.strip_prefix(request_label)?.trim_start().starts_with(cell) == true)
 }

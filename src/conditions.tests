@@ -1,13 +1,13 @@
-import ./collection { Care }
+import ./collection { Care, Id }
 import ./fixtures { day, shown }
 import ./ledger { Booking, Outcome }
 
-fn conditions_for(outcome: Outcome, travel_days: Int, rest_days: Int) -> Text {
+fn conditions_for(outcome: Outcome, travel_days: Int, rest_days: Int, request: Str = "R1") -> Text {
   care = Care { allowance: 75_000, years: 5, rest_days }
   object = Object { id: "W1", title: "Harbor", medium: "Watercolor", group: "", care }
   showing = shown("2027-03-01", "2027-03-31", 50, "Tue-Sun 7", travel_days)
   booking = Booking { object: "W1", venue: "North\x1bgate", showing }
-  text(Decision { request: "R1", outcome, decided_on: day("2027-01-07"), booking }, object)
+  text(Decision { request, outcome, decided_on: day("2027-01-07"), booking }, object)
 }
 
 test "the conditions give every term of the showing" {
@@ -44,3 +44,16 @@ test "travel and rest are left out if there are none" {
   written = conditions_for(:approved, 0, 0)
   expect not written.contains("Travels") and not written.contains("Rests")
 }
+
+test "conditions are recognized, whatever their request's id" (id: Id) {
+  expect are_for(conditions_for(:approved, 3, 10, id), id)
+}
+
+test "conditions are recognized after an edit, and only for their own request" {
+  written = conditions_for(each(Outcome.approved, :offered), 0, 0, "R12")
+  expect are_for("\u{feff}Sent 8 Jan\r\n" + written.replace("\n", "\r\n"), "R12")
+  expect not are_for(written, each("R1", "R123", "12"))
+}
+
+// Curators have files that begin this way, so a later version has to go on recognizing them.
+expect are_for("CONDITIONS OF DISPLAY\n\nRequest       R1, approved on 7 Jan 2027\n", "R1")

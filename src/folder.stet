@@ -78,24 +78,33 @@ fn with_documents(folder: Path, take books: Ledger, today: Day) -> Contents {
 
 fn write_documents(folder: Path, books: Ledger, today: Day) {
   io.make_folders("{folder}/conditions")
-  var stale = Set.of(books.requests.map(request => conditions_name(request.id)))
-  for decision in books.decisions {
-    name = conditions_name(decision.request)
-    if decision.is_held() {
-      _ = stale.swap_remove(name)
-      object = books.object(decision.booking.object)
-      save_if_changed("{folder}/conditions/{name}", conditions.text(decision, object))
-    } else {
-      stale.add(name)
-    }
+
+  // Stale conditions go first, since on some disks r1.txt and R1.txt are the same file.
+  held = books.decisions.filter(each => each.is_held())
+  wanted = Set.of(held.map(each => conditions_name(each.request)))
+  ids = books.requests.map(each => each.id) + books.decisions.map(each => each.request)
+  reserved = Set.of(ids.map(id => conditions_name(id)))
+  for name in io.list_names("{folder}/conditions") {
+    if wanted.has(name) { continue }
+    path: Path = "{folder}/conditions/{name}"
+    if reserved.has(name) or is_own_file(path, name) { io.remove(path) }
   }
 
-  // These are left over only if decisions.csv was edited by hand. Other files are the curator's.
-  for name in io.list_names("{folder}/conditions") {
-    if stale.has(name) { io.remove("{folder}/conditions/{name}") }
+  for decision in held {
+    written = conditions.text(decision, books.object(decision.booking.object))
+    save_if_changed("{folder}/conditions/{conditions_name(decision.request)}", written)
   }
 
   save_if_changed("{folder}/calendar.txt", calendar.text(books, today))
+}
+
+// Whether the file has the conditions of the request that it's named for, which the CSV files may
+// no longer mention. Anything else is the curator's, including a copy under another name.
+fn is_own_file(path: Path, name: Str) -> Bool {
+  request = name.trim_suffix(".txt").percent_decode()?.utf8_lossy() else return false
+  conditions_name(request) == name
+    and io.stat(path)?.kind == :file
+    and conditions.are_for(io.read(path).utf8_lossy(), request)
 }
 
 fn save_if_changed(path: Path, text: Str) {

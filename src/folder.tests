@@ -94,6 +94,44 @@ test "conditions go when their decision is deleted by hand, and the curator's ow
   expect io.list_names("m/conditions") == ["R1 signed.txt"]
 }
 
+// Deletes the rows that begin with this id, as a curator would in a spreadsheet.
+fn delete_rows(path: Path, id: Str) {
+  kept = io.read_text(path).lines().filter(line => not line.replace("\"", "").starts_with("{id},"))
+  io.save(path, kept.join("\n") + "\n")
+}
+
+test "conditions go when their request and their decision are both deleted" {
+  change = approval(each(0, 1))
+  _ = save("m", change, today())
+  delete_rows("m/requests.csv", change.request_id())
+  expect open("m", today()).unwritten is none and io.list_names("m/conditions").size == 1
+
+  delete_rows("m/decisions.csv", change.request_id())
+  expect open("m", today()).unwritten is none and io.list_names("m/conditions") == []
+}
+
+test "a curator's notes, folders and copies of the conditions are never removed" {
+  _ = save("m", approval(0), today())
+  for name in ["R1-signed.txt", "R1.txt.bak", "R1", "R%31.txt", "R.txt"] {
+    io.copy_file("m/conditions/R1.txt", "m/conditions/{name}")
+  }
+
+  io.save("m/conditions/R7.txt", "Request  R7, by phone\n")
+  io.save("m/conditions/100%.txt", [u8(0xe9)])
+  io.make_folders("m/conditions/old.txt")
+  own = io.list_names("m/conditions").filter(name => name != "R1.txt")
+  delete_rows("m/requests.csv", "R1")
+  delete_rows("m/decisions.csv", "R1")
+  expect open("m", today()).unwritten is none and io.list_names("m/conditions") == own
+}
+
+test "conditions follow an id whose capitals were changed, whether or not the disk can tell" {
+  Fs.ignores_case = each(false, true)
+  _ = save("m", approval(0), today())
+  io.save("m/decisions.csv", io.read_text("m/decisions.csv").replace("R1,", "r1,"))
+  expect open("m", today()).unwritten is none and io.list_names("m/conditions") == ["r1.txt"]
+}
+
 test "a decision stands if the calendar can't be written" {
   io.make_folders("m/calendar.txt")
   expect save("m", approval(0), today()).unwritten is not none and held() == ["R1"]
