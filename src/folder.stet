@@ -71,15 +71,27 @@ fn read_sheet(folder: Path, file: Str) -> Text { sheets.decode(file, io.read("{f
 
 pub fn conditions_name(request: Str) -> Text { "{request.percent_encode()}.txt" }
 
+// A file that can't be written or removed doesn't keep the others out of date.
 fn with_documents(folder: Path, take books: Ledger, today: Day) -> Contents {
-  write_documents(folder, books, today) catch e { return Contents { books, unwritten: "{e}" } }
-  Contents { books, unwritten: none }
-}
-
-fn write_documents(folder: Path, books: Ledger, today: Day) {
-  io.make_folders("{folder}/conditions")
+  var problems = List<Text>()
+  io.make_folders("{folder}/conditions") catch e { problems.push("{e}") }
 
   // Stale conditions go first, since on some disks r1.txt and R1.txt are the same file.
+  remove_stale_conditions(folder, books, edit problems) catch e { problems.push("{e}") }
+  for decision in books.decisions.filter(each => each.is_held()) {
+    path: Path = "{folder}/conditions/{conditions_name(decision.request)}"
+    written = conditions.text(decision, books.object(decision.booking.object))
+    save_if_changed(path, written) catch e { problems.push("{e}") }
+  }
+
+  save_if_changed("{folder}/calendar.txt", calendar.text(books, today)) catch e {
+    problems.push("{e}")
+  }
+
+  Contents { books, unwritten: problems.first() }
+}
+
+fn remove_stale_conditions(folder: Path, books: Ledger, edit problems: List<Text>) {
   held = books.decisions.filter(each => each.is_held())
   wanted = Set.of(held.map(each => conditions_name(each.request)))
   ids = books.requests.map(each => each.id) + books.decisions.map(each => each.request)
@@ -87,15 +99,12 @@ fn write_documents(folder: Path, books: Ledger, today: Day) {
   for name in io.list_names("{folder}/conditions") {
     if wanted.has(name) { continue }
     path: Path = "{folder}/conditions/{name}"
-    if reserved.has(name) or is_own_file(path, name) { io.remove(path) }
+    {
+      if reserved.has(name) or is_own_file(path, name) { io.remove(path) }
+    } catch e {
+      problems.push("{e}")
+    }
   }
-
-  for decision in held {
-    written = conditions.text(decision, books.object(decision.booking.object))
-    save_if_changed("{folder}/conditions/{conditions_name(decision.request)}", written)
-  }
-
-  save_if_changed("{folder}/calendar.txt", calendar.text(books, today))
 }
 
 // Whether the file has the conditions of the request that it's named for, which the CSV files may

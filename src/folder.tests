@@ -137,6 +137,26 @@ test "a decision stands if the calendar can't be written" {
   expect save("m", approval(0), today()).unwritten is not none and held() == ["R1"]
 }
 
+test "the calendar and the other conditions are written even if one file can't be" {
+  io.save("m/objects.csv", io.read_text("m/objects.csv").replace("8000", "16000"))
+  _ = save("m", approval(0), today())
+  io.remove("m/conditions/R1.txt")
+  io.make_folders("m/conditions/R1.txt")
+  expect save("m", approval(1), today()).unwritten?.contains("R1.txt") == true
+  expect file("m/conditions/..%2FR2.txt") is not none
+  expect file("m/calendar.txt")?.contains("R2 approved") == true
+}
+
+test "stale conditions go even if another file can't be read" {
+  _ = save("m", approval(0), today())
+  io.save("m/conditions/Notes.txt", "")
+  Fs.denied = ["m/conditions/Notes.txt"]
+  io.remove("m/decisions.csv")
+  expect open("m", today()).unwritten?.contains("Notes.txt") == true
+  expect file("m/conditions/R1.txt") is none
+  expect file("m/calendar.txt")?.contains("R1") == false
+}
+
 test "two curators at once can't both spend the same light" {
   changes = [approval(0), approval(1)]
   saved = simulate(only: [], () => tasks.map_index(2, at => {
