@@ -23,6 +23,7 @@
 - A request that's still waiting holds nothing. Before an approval, the program names the waiting requests that it would crowd out.
 - An approval or an offer can be undone up to the day that the object leaves. A request that was declined can always be put back.
 - Editing or deleting a request doesn't change its decision, so a new request needs a new id. Ids that differ only in their capitals count as duplicates.
+- An approval or an offer whose request was deleted stays at the end of the queue, where it's checked and can be undone like any other. A declined one leaves the queue until its request is listed again.
 - If later records put an approval or an offer over the allowance or into a clash, it stays held, and the queue marks it "check!".
 - Commitments in showings.csv that overlap each other are all counted, and are pointed out unless they're over.
 - A mistake in any file stops the whole load, and names the file and the line. No row is skipped, apart from blank ones.

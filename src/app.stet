@@ -4,7 +4,7 @@ import ./collection { Object }
 import ./conditions
 import ./days { Day }
 import ./folder { Change, Contents }
-import ./ledger { Ledger, Refusal }
+import ./ledger { Ledger, Refusal, Request }
 import ./pages
 import ./review { Choice, Review, Step }
 import ./standing { Finding }
@@ -24,6 +24,7 @@ pub type Dialog =
 
 pub type App {
   pub readonly books: Frozen<Ledger>,
+  pub readonly queue: Frozen<List<Request>>,
   pub readonly today: Day,
   pub readonly selected: Size = 0,
   pub review: Review? = none,  // of the selected request, if there are any
@@ -32,8 +33,9 @@ pub type App {
 }
 
 pub fn App.new(take contents: Contents, today: Day) -> App {
-  var app = App { books: Frozen.of(take contents.books), today }
-  app.select(app.books.requests.find_where(each => app.books.decision(each.id) is none) else 0)
+  queue = Frozen.of(contents.books.queue())
+  var app = App { books: Frozen.of(take contents.books), queue, today }
+  app.select(app.queue.find_where(each => app.books.decision(each.id) is none) else 0)
   app.report_problems(contents.unwritten)
   app
 }
@@ -41,8 +43,9 @@ pub fn App.new(take contents: Contents, today: Day) -> App {
 // Shows what the folder holds now, and stays on the same request if it's still there.
 pub fn App.refresh(edit self, take contents: Contents, today: Day, message: Str) {
   @books = Frozen.of(take contents.books)
+  @queue = Frozen.of(@books.queue())
   @today = today
-  @select(@books.requests.find_where(each => each.id == @review?.request.id) else 0)
+  @select(@queue.find_where(each => each.id == @review?.request.id) else 0)
   @notice = Notice { text: message, is_problem: false }
   @report_problems(contents.unwritten)
 }
@@ -68,7 +71,7 @@ fn App.report_problems(edit self, unwritten: Text?) {
 // Opens a request afresh, and forgets any terms that were being tried.
 pub fn App.select(edit self, row: Size) {
   @selected = row
-  @review = @books.requests.get(row).map(request => Review(@books.value, request, @today))
+  @review = @queue.get(row).map(request => Review(@books.value, request, @today))
 }
 
 pub fn App.warn(edit self, text: Str) { @notice = Notice { text, is_problem: true } }
@@ -159,13 +162,15 @@ pub fn App.show_conditions(edit self) {
 }
 
 // What the curator is told once a change has been saved.
-pub fn outcome_message(change: Change) -> Text {
+pub fn outcome_message(change: Change, books: Ledger) -> Text {
   match change {
     :approve(request, object, _) => {
       verb = if object == request.asked.object { "Approved" } else { "Offered" }
       "{verb}. Wrote conditions/{folder.conditions_name(request.id)} and calendar.txt."
     }
     :decline(request) => "Declined {request.id}."
-    :withdraw(decision) => "{decision.request} is back in the queue."
+    :withdraw(decision) if books.has_request(decision.request) =>
+      "{decision.request} is back in the queue."
+    :withdraw(decision) => "{decision.request} is undone, and has left the queue."
   }
 }

@@ -2,6 +2,7 @@
 import extra/term_ui as ui
 import ./app { Action, App, Candidate }
 import ./folder { Change }
+import ./ledger { Ledger }
 import ./palette
 
 const width = ui.Length.fixed(72)
@@ -57,7 +58,7 @@ fn related(edit app: App, candidates: [Candidate], selected: Size) {
 
 fn confirm(edit app: App, change: Change, crowded_out: [Text]) -> Action? {
   var action: Action? = none
-  ui.dialog("confirm", question(change), width: width, () => {
+  ui.dialog("confirm", question(change, app.books.value), width: width, () => {
     match change {
       :approve(request, object, showing) => {
         ui.label(
@@ -90,12 +91,14 @@ fn confirm(edit app: App, change: Change, crowded_out: [Text]) -> Action? {
   action
 }
 
-fn question(change: Change) -> Text {
+fn question(change: Change, books: Ledger) -> Text {
   match change {
     :approve(request, object, _) if object != request.asked.object =>
       "Offer {object} for {request.id}?"
     :approve(request, _, _) => "Approve {request.id}?"
     :decline(request) => "Decline {request.id}?"
-    :withdraw(decision) => "Put {decision.request} back in the queue?"
+    :withdraw(decision) if books.has_request(decision.request) =>
+      "Put {decision.request} back in the queue?"
+    :withdraw(decision) => "Undo {decision.request}?"
   }
 }

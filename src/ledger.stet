@@ -109,6 +109,15 @@ pub fn Ledger.decision(self, request: Str) -> read Decision? {
   @decisions.first_where(each => each.request == request)
 }
 
+pub fn Ledger.has_request(self, id: Str) -> Bool { @requests.any(each => each.id == id) }
+
+// The requests, and then a stand-in for each one that was cleared away while it held a showing.
+pub fn Ledger.queue(self) -> List<Request> {
+  listed = Set.of(@requests.map(each => each.id))
+  cleared = @decisions.filter(each => each.is_held() and not listed.has(each.request))
+  @requests + cleared.map(each => Request { id: each.request, asked: each.booking })
+}
+
 // What is held for the request, or else what it asks for.
 pub fn Ledger.current_booking(self, request: Request) -> Booking {
   if @decision(request.id) is some(made) and made.is_held() { made.booking } else { request.asked }

@@ -83,3 +83,14 @@ test "an approval can't be withdrawn once the object has left, but a refusal can
   expect ledger.withdraw(ledger.decided("R1"), day("2028-03-02")) fails :has_left
   ledger.withdraw(ledger.decided("R2"), day("2028-03-02"))
 }
+
+test "a request that's cleared away stays in the queue only if it holds a showing" {
+  var ledger = museum()
+  ledger.give(first_request(), "B")
+  ledger.decline(second_request(), today())
+  expect ledger.queue() == ledger.requests
+
+  third = ledger.requests[2]
+  cleared = Ledger.new(ledger.objects, ledger.recorded, [third], ledger.decisions)
+  expect cleared.queue() == [third, request_for("R1", "B", "2028-03")]
+}

@@ -59,7 +59,9 @@ fn reload(options: Options, edit app: App) {
 // The date is read again, since the program may have been left open for days.
 fn save(options: Options, edit app: App, change: Change) {
   day = today(options)
-  app.refresh(folder.save(options.folder.path(), change, day), day, outcome_message(change))
+  contents = folder.save(options.folder.path(), change, day)
+  message = outcome_message(change, contents.books)
+  app.refresh(contents, day, message)
 }
 
 // Takes over the terminal, runs the view until it ends, and then puts the terminal back.

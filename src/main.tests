@@ -141,6 +141,27 @@ test "R reloads the files, and a mistake in them leaves the queue as it was" wit
   })
 }
 
+test "an approval whose request was deleted is still checked, and can be undone" with scenarios {
+  in_museum(() => {
+    app = open_museum()
+    press(app, down + "ay", "Approved. Wrote")
+    others = requests.utf8_lossy().lines().filter(line => not line.starts_with("R-02,"))
+    write_file("museum/requests.csv", others.join("\n"))
+    write_file("museum/showings.csv", concat([
+      showings,
+      "T-211,Hall,2027-07-01,2028-07-01,50,8,0\n",
+    ]))
+    press(app, "R", "Its request is no longer in requests.csv")
+    expect screen(app).contains("approved: check!")
+    expect screen(app).contains("68,200 lux-hours over") and screen(app).contains("for Hall")
+
+    press(app, "u", "Undo R-02?")
+    press(app, "y", "R-02 is undone, and has left the queue.")
+    expect approved_requests() == [] and read_file("museum/conditions/R-02.txt") is none
+    expect not screen(app).contains("Museum of Dress")
+  })
+}
+
 test "commitments that overlap are pointed out, and old overlaps aren't" with scenarios {
   in_museum(() => {
     with_old = concat([showings, "W-102,Tour,2022-06-01,2022-06-02,50,8,0\n"])

@@ -6,7 +6,7 @@ import ./chart
 import ./days
 import ./dialogs
 import ./folder
-import ./ledger { Decision }
+import ./ledger { Decision, Ledger }
 import ./palette
 import ./review { Choice, Review, Step }
 import ./standing { Finding }
@@ -40,7 +40,7 @@ pub fn show(edit app: App) -> Action? {
   ui.column(padding: (1, 0), () => {
     title_line(app)
     queue(edit app)
-    if app.review is some(open) { request_detail(open) } else { ui.spacer() }
+    if app.review is some(open) { request_detail(open, app.books.value) } else { ui.spacer() }
     notice_line(app)
     if app.dialog is none { ui.key_help() } else { ui.label("") }
   })
@@ -95,16 +95,17 @@ fn title_line(app: App) {
 
 fn queue(edit app: App) {
   books = copy app.books
-  if books.requests.is_empty() { return ui.text("There are no requests in requests.csv.") }
+  requests = copy app.queue
+  if requests.is_empty() { return ui.text("There are no requests in requests.csv.") }
 
   selected = ui.table_list(
     "queue",
     queue_columns,
-    books.requests.size,
+    requests.size,
     app.selected,
     height: :percent(22),
     (row, column) => {
-      request = books.requests[row]
+      request = requests[row]
       booking = books.current_booking(request)
       is_decided = books.decision(request.id) is not none
       style = if is_decided { palette.muted } else { palette.plain }
@@ -126,7 +127,7 @@ fn queue(edit app: App) {
   if selected != app.selected { app.select(selected) }
 }
 
-fn request_detail(open: Review) {
+fn request_detail(open: Review, books: Ledger) {
   ui.separator()
   ui.styled_text(
     [
@@ -146,14 +147,14 @@ fn request_detail(open: Review) {
   finding_line(standing.diary(open))
   ui.column(height: :fixed(Choice.all.size), () => {
     if open.decision is some(decision) {
-      decision_lines(decision)
+      decision_lines(decision, books)
     } else {
       for choice in Choice.all { option_line(open, choice) }
     }
   })
 }
 
-fn decision_lines(decision: Decision) {
+fn decision_lines(decision: Decision, books: Ledger) {
   ui.label(
     "{decision.request} was {decision.outcome.name} on {days.text(decision.decided_on)}",
     style: palette.strong,
@@ -164,6 +165,10 @@ fn decision_lines(decision: Decision) {
       "The conditions are in conditions/{folder.conditions_name(decision.request)}",
       style: palette.muted,
     )
+  }
+
+  if not books.has_request(decision.request) {
+    ui.label("Its request is no longer in requests.csv", style: palette.muted)
   }
 }
 

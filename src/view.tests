@@ -1,7 +1,6 @@
 // A Session runs the view with no terminal.
 import ./fixtures { day, example_books }
 import ./folder { Contents }
-import ./ledger { Ledger }
 
 const up = "\x1b[A"
 const down = "\x1b[B"
