@@ -5,6 +5,7 @@
 - **What if the records already put a period over its allowance?** They are loaded as they are, since the light has been received or promised. Nothing may add light to such a period, but a showing that lies outside it can be approved.
 - **May travel for one showing fall in the rest after another?** The safer reading is taken: it may not.
 - **Does an offer of a related object hold that object?** It does, exactly as an approval would, until it's withdrawn. Otherwise the same light could be promised twice.
+- **Does a showing fit if the gallery is closed on all of its days?** It does, since it takes no light, so such a request can be approved, and the screen says that the gallery is closed. For a showing of under a week, the earliest start may therefore fall on closed days, and then no later date is offered.
 
 ## Rules that must always hold
 1. No approval takes any rolling period over the object's allowance, counted as brightness times hours in whole numbers.
@@ -19,7 +20,7 @@
 - Travel and rest are dark. Rest begins the day after the object is back.
 - A showing can't be approved if the object would have had to leave before today.
 - An offer is never longer, brighter or earlier than the request, and keeps its hours and travel. A limit beyond the request is only reported.
-- A showing on which the gallery never opens isn't put forward as an offer.
+- A showing on which the gallery never opens isn't put forward as an offer, though its limit is still reported. "none fits" means that nothing does.
 - A request that's still waiting holds nothing. Before an approval, the program names the waiting requests that it would crowd out.
 - An approval or an offer can be undone up to the day that the object leaves. A request that was declined can always be put back.
 - Editing or deleting a request doesn't change its decision, so a new request needs a new id. Ids that differ only in their capitals count as duplicates.

@@ -78,7 +78,12 @@ pub fn App.warn(edit self, text: Str) { @notice = Notice { text, is_problem: tru
 
 pub fn App.choose(edit self, choice: Choice) {
   edit open = @review else return
-  if not open.choose(choice) { @warn("No {choice.name} showing would fit by itself.") }
+  if open.choose(choice) { return }
+  if open.at_limit(choice) is none {
+    @warn("No {choice.name} showing would fit by itself.")
+  } else {
+    @warn("The gallery would be closed on every day of that showing.")
+  }
 }
 
 pub fn App.adjust(edit self, step: Step) {

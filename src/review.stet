@@ -59,18 +59,23 @@ fn Review.of(books: Ledger, request: Request, object: Str, terms: Showing, today
 
 pub fn Review.is_substitute(self) -> Bool { @object.id != @request.asked.object }
 
-// Returns the showing that a choice stands for. It's never longer or brighter than was asked for,
-// even if there's room, and a showing on which the gallery never opens is no offer.
-pub fn Review.option(self, choice: Choice) -> Showing? {
+// Returns the terms with one of them taken to its limit, or none if nothing fits. It's never longer
+// or brighter than was asked for, even if there's room.
+pub fn Review.at_limit(self, choice: Choice) -> Showing? {
   asked = @request.asked.showing
-  offer = match choice {
-    :unchanged => return @terms
+  match choice {
+    :unchanged => @terms
     :shorter => @terms.ending_on(min(try @limits.last, @terms.first + asked.day_count() - 1))
     :dimmer => @terms.lit_at(min(try @limits.lux, asked.lux))
     :later => @terms.moved_to(try @limits.first)
   }
+}
 
-  if offer.light() > 0 { offer } else { none }
+// Returns the showing that a choice stands for. A change that leaves the gallery closed on all of
+// its days is no offer.
+pub fn Review.option(self, choice: Choice) -> Showing? {
+  offer = try @at_limit(choice)
+  if offer == @terms or offer.light() > 0 { offer } else { none }
 }
 
 // The showing that's on the chart, and that an approval would be for.

@@ -205,7 +205,8 @@ fn option_line(open: Review, choice: Choice) {
   style = if is_chosen { Style { ..palette.proposed, bold: true } } else { palette.plain }
   limit = limit_text(open, choice).pad_end(13)
   (detail, detail_style) = match open.option(choice) {
-    none => ("none fits", palette.muted)
+    none if open.at_limit(choice) is none => ("none fits", palette.muted)
+    none => ("{limit}but the gallery would never open", palette.muted)
     some(showing) if choice != :unchanged and showing == open.terms =>
       ("{limit}no change is needed", style)
     some(showing) => (limit + showing.text(), style)

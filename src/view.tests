@@ -1,6 +1,7 @@
 // A Session runs the view with no terminal.
 import ./fixtures { day, example_books }
 import ./folder { Contents }
+import ./sheets
 
 const up = "\x1b[A"
 const down = "\x1b[B"
@@ -57,8 +58,34 @@ test "a request that fits shows how much room it has" {
 
 test "a clash names the other showing, and a notice lasts for one key" {
   expect has_line(screen_after(down + down), "26 Apr 2027 to 2 Dec 2027 for Prairie")
+  expect has_line(screen_after(down + down), "d Brightest none fits")
   expect screen_after(down + down + "d").contains("No dimmer showing would fit")
   expect not screen_after(down + down + "dl").contains("No dimmer")
+}
+
+// The example's objects and showings, with just this row of requests.csv.
+fn books_asked(row: Str) -> Ledger {
+  books = example_books()
+  text = "id,object,venue,opens,closes,lux,hours,travel_days\n{row}\n"
+  Ledger.new(books.objects, books.recorded, sheets.read_requests(text, books.objects), [])
+}
+
+test "a request for a day on which the gallery is closed fits, and its limits agree" {
+  var desk = Desk(books_asked("R-9,W-102,X,2027-06-07,2027-06-07,50,Tue-Sun 7,0"))
+  screen = desk.press(each("", "s", "d", "l"))
+  expect has_line(screen, "7 Jun 2027 fits") and desk.app.notice is none
+  expect has_line(screen, "s Longest 250 days no change is needed")
+  expect has_line(screen, "d Brightest 200,000 lux no change is needed")
+  expect has_line(screen, "l Earliest 7 Jun 2027 no change is needed")
+}
+
+test "a limit that fits only because the gallery is closed is reported, but isn't offered" {
+  // The print has no light for one day at 9,000 lux. 7 June 2027 is a Monday.
+  (opens, key, limit) = each(("07", "s", "s Longest 1 day"), ("08", "l", "l Earliest 14 Jun 2027"))
+  var desk = Desk(books_asked("R-9,P-412,X,2027-06-{opens},2027-06-08,9000,Tue-Sun 7,0"))
+  screen = desk.press(key)
+  expect has_line(screen, "{limit} but the gallery would never open")
+  expect has_line(screen, "closed on every day of that showing") and has_line(screen, "▶ esc")
 }
 
 test "an empty queue says so" {
