@@ -1,7 +1,7 @@
 # Notes
 
 ## Open questions
-- **Is "earliest start" allowed to be before the date that was asked for?** The spec offers "later" showings, so the search begins at the requested date and only goes forward.
+- **Is "earliest start" allowed to be before the date that was asked for?** The spec offers "later" showings, so the search begins at the requested date and only goes forward. It begins there even after I've moved the start.
 - **What if the records already put a period over its allowance?** They are loaded as they are, since the light has been received or promised. Nothing may add light to such a period, but a showing that lies outside it can be approved.
 - **May travel for one showing fall in the rest after another?** The safer reading is taken: it may not.
 - **Does an offer of a related object hold that object?** It does, exactly as an approval would, until it's withdrawn. Otherwise the same light could be promised twice.

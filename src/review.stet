@@ -17,18 +17,19 @@ pub type Review {
   pub readonly object: Object,
   pub readonly others: Frozen<List<Booking>>,  // in the order of the budget's history
   pub readonly budget: Frozen<Budget>,
+  pub readonly asked: Showing,  // or what is held, once the request has been given a showing
   pub readonly terms: Showing,
   pub readonly limits: Limits,
   pub readonly choice: Choice = :unchanged,
 }
   // The limits are never left over from other terms or another object.
-  claim @limits == limits_of(@budget.value, @terms)
+  claim @limits == limits_of(@budget.value, @terms, @asked)
 
-fn limits_of(budget: Budget, terms: Showing) -> Limits {
+fn limits_of(budget: Budget, terms: Showing, asked: Showing) -> Limits {
   Limits {
     last: offers.longest(budget, terms),
     lux: offers.brightest(budget, terms),
-    first: offers.earliest(budget, terms),
+    first: offers.earliest(budget, terms.moved_to(asked.first)),
   }
 }
 
@@ -43,16 +44,17 @@ pub fn Review.with_object(books: Ledger, request: Request, object: Str, today: D
   Review.of(books, request, object, request.asked.showing, today)
 }
 
-fn Review.of(books: Ledger, request: Request, object: Str, terms: Showing, today: Day) -> Review {
+fn Review.of(books: Ledger, request: Request, object: Str, asked: Showing, today: Day) -> Review {
   budget = books.budget(object, request.id, today)
-  limits = limits_of(budget, terms)
+  limits = limits_of(budget, asked, asked)
   Review {
     request,
     decision: books.decision(request.id),
     object: books.object(object),
     others: Frozen.of(books.other_bookings(object, request.id)),
     budget: Frozen.of(budget),
-    terms,
+    asked,
+    terms: asked,
     limits,
   }
 }
@@ -62,11 +64,10 @@ pub fn Review.is_substitute(self) -> Bool { @object.id != @request.asked.object 
 // Returns the terms with one of them taken to its limit, or none if nothing fits. It's never longer
 // or brighter than was asked for, even if there's room.
 pub fn Review.at_limit(self, choice: Choice) -> Showing? {
-  asked = @request.asked.showing
   match choice {
     :unchanged => @terms
-    :shorter => @terms.ending_on(min(try @limits.last, @terms.first + asked.day_count() - 1))
-    :dimmer => @terms.lit_at(min(try @limits.lux, asked.lux))
+    :shorter => @terms.ending_on(min(try @limits.last, @terms.first + @asked.day_count() - 1))
+    :dimmer => @terms.lit_at(min(try @limits.lux, @asked.lux))
     :later => @terms.moved_to(try @limits.first)
   }
 }
@@ -100,8 +101,8 @@ const days_step = 7
 pub fn Review.adjust(edit self, step: Step) {
   require @decision is none
 
-  terms = stepped(@proposal(), @request.asked.showing, step)
-  limits = limits_of(@budget.value, terms)
+  terms = stepped(@proposal(), @asked, step)
+  limits = limits_of(@budget.value, terms, @asked)
   (@terms, @limits, @choice) = (terms, limits, :unchanged)
 }
 

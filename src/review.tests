@@ -56,6 +56,21 @@ test "the limits follow the terms as they're adjusted" {
   expect review.choose(:shorter) and review.proposal() == shown("2027-03-01", "2027-03-25", 40)
 }
 
+test "the earliest start is found from the requested date, even after a step later" {
+  var review = review_with(32_800, march())
+  review.adjust(:later)
+  expect review.limits.first == march().first
+  expect review.choose(:later) and review.proposal() == march()
+}
+
+test "a decided request opens even if its dates were edited since" {
+  var books = books_with(16_000, march())
+  books.approve(books.requests[0], "A", march().lit_at(30), day("2027-01-07"))
+  edited = books_with(16_000, shown("2999-12-31", "2999-12-31", 1)).requests
+  now = Ledger.new(books.objects, books.recorded, edited, books.decisions)
+  expect Review(now, edited[0], day("2027-01-07")).option(each(Choice.all)) == march().lit_at(30)
+}
+
 type Move = step(Step) | choose(Choice)
 
 // Eleven steps are enough to reach the least of any term.

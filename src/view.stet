@@ -199,7 +199,7 @@ table choice_label(choice: Choice) -> (Str, Str) {
 }
 
 fn option_line(open: Review, choice: Choice) {
-  is_adjusted = choice == :unchanged and open.terms != open.request.asked.showing
+  is_adjusted = choice == :unchanged and open.terms != open.asked
   (key, title) = if is_adjusted { ("esc", "Adjusted") } else { choice_label(choice) }
   is_chosen = choice == open.choice
   style = if is_chosen { Style { ..palette.proposed, bold: true } } else { palette.plain }
