@@ -36,6 +36,8 @@ pub type Ledger {
   pub readonly requests: List<Request>,
   pub readonly decisions: List<Decision>,
 }
+  claim is_keyed_by_id(@objects)
+  claim is_one_per_request(@decisions)
   // Nothing that a curator does adds light to a period and leaves it over the allowance.
   claim every method {
     every id, object in @objects {
@@ -61,6 +63,14 @@ pub type Ledger {
       and identical(@recorded, old @recorded)
       and @requests == old @requests
   }
+
+pub spec fn is_keyed_by_id(objects: Map<Text, Object>) -> Bool {
+  every id, object in objects { object.id == id }
+}
+
+pub spec fn is_one_per_request(decisions: [Decision]) -> Bool {
+  every each in decisions { decisions.count(other => other.request == each.request) == 1 }
+}
 
 // Every showing of the object, whether it's past, committed, approved or offered.
 pub spec fn Ledger.showings(self, id: Text) -> [Showing] {
@@ -98,6 +108,8 @@ pub fn Ledger.new(
   take requests: List<Request>,
   take decisions: List<Decision>,
 ) -> Ledger {
+  proved require is_keyed_by_id(objects) and is_one_per_request(decisions)
+
   Ledger { objects, recorded, requests, decisions }
 }
 

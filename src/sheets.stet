@@ -98,6 +98,8 @@ fn mistake_at(file: Str, line: Int, message: Str) -> Mistake {
 }
 
 pub fn read_objects(text: Str) -> Map<Text, Object> {
+  claim if succeeds { ledger.is_keyed_by_id(result) }
+
   var objects = Map<Text, Object>()
   each_row(objects_file, text, csv.column_names<ObjectRow>(), reader => {
     row = reader.decode<ObjectRow>(typed_cells)
@@ -143,9 +145,14 @@ fn decision_columns() -> List<Text> {
 }
 
 pub fn read_decisions(text: Str, objects: Map<Text, Object>) -> List<Decision> {
+  claim if succeeds { ledger.is_one_per_request(result) }
+
   var decisions = List<Decision>(), ids = Set<Text>()
   columns = decision_columns()
   each_row(decisions_file, text, columns, reader => {
+    invariant ledger.is_one_per_request(decisions)
+    invariant every each in decisions { ids.has(unicode.fold_simple(each.request)) }
+
     for at, name in reader.names {
       if not columns.has(name) and not reader.row[at].is_blank() {
         fail BadRow {
@@ -156,6 +163,7 @@ pub fn read_decisions(text: Str, objects: Map<Text, Object>) -> List<Decision> {
 
     row = reader.decode<DecisionRow>(saved_cells)
     reserve_id(edit ids, row.request)
+    prove every each in decisions { each.request != row.request }
     decisions.push(Decision {
       request: row.request,
       outcome: row.outcome,
