@@ -78,7 +78,15 @@ pub spec fn Ledger.showings(self, id: Text) -> [Showing] {
     + @decisions.filter(each => each.holds(id)).map(each => each.booking.showing)
 }
 
-// The lux-hours that they give the object from `first` to `last`.
+// The same, apart from the one that's held for this request.
+pub spec fn Ledger.showings_apart_from(self, id: Text, request: Text) -> [Showing] {
+  (@recorded.get(id) else []).map(booking => booking.showing)
+    + @decisions
+      .filter(each => each.holds(id) and each.request != request)
+      .map(each => each.booking.showing)
+}
+
+// The lux-hours that all of its showings give the object from `first` to `last`.
 pub spec fn Ledger.light(self, id: Text, first: Int, last: Int) -> Int {
   claim result == total_received(@showings(id), first, last)
 
@@ -100,6 +108,44 @@ pub spec fn Ledger.demands(self, id: Text, rest_days: Int, day: Int) -> Int {
 
 spec fn Decision.holds(self, id: Text) -> Bool {
   @outcome is not :declined and @booking.object == id
+}
+
+// A held showing and the history that it's checked against make up the whole, with nothing left out
+// and nothing counted twice.
+pub proof fn history_lacks_only_its_own(books: Ledger, made: Decision) {
+  require books.decisions.has(made) and made.is_held()
+
+  spec id = made.booking.object
+  spec others = books.showings_apart_from(id, made.request)
+  claim every first: Int {
+    every last: Int {
+      books.light(id, first, last)
+        == total_received(others, first, last) + made.booking.showing.received(first, last)
+    }
+  }
+
+  claim every rest_days: Int {
+    every day: Int {
+      books.demands(id, rest_days, day)
+        == others.count(each => each.needs_day(rest_days, day))
+          + if made.booking.showing.needs_day(rest_days, day) { 1 } else { 0 }
+    }
+  }
+
+  // Taking the decision out of the list leaves none for its request.
+  at = books.decisions.find(made) else return
+  before = books.decisions[..at]
+  after = books.decisions[at + 1..]
+  prove books.decisions == before + [made] + after
+  prove (before + after).count(each => each.request == made.request) == 0
+  prove every each in before + after { each.request != made.request }
+  prove books.decisions.filter(each => each.holds(id) and each.request != made.request)
+    == (before + after).filter(each => each.holds(id))
+  recorded = (books.recorded.get(id) else []).map(booking => booking.showing)
+  earlier = before.filter(each => each.holds(id)).map(each => each.booking.showing)
+  later = after.filter(each => each.holds(id)).map(each => each.booking.showing)
+  prove others == recorded + earlier + later
+  prove books.showings(id) == recorded + earlier + [made.booking.showing] + later
 }
 
 pub fn Ledger.new(
@@ -125,6 +171,13 @@ pub fn Ledger.has_request(self, id: Str) -> Bool { @requests.any(each => each.id
 
 // The requests, and then a stand-in for each one that was cleared away while it held a showing.
 pub fn Ledger.queue(self) -> List<Request> {
+  claim result.size >= @requests.size and result[..@requests.size] == @requests
+  claim every each in @decisions {
+    if each.is_held() {
+      any row in result { row.id == each.request }
+    }
+  }
+
   listed = Set.of(@requests.map(each => each.id))
   cleared = @decisions.filter(each => each.is_held() and not listed.has(each.request))
   @requests + cleared.map(each => Request { id: each.request, asked: each.booking })
@@ -146,6 +199,7 @@ pub fn Ledger.other_bookings(self, id: Str, request: Str) -> List<Booking> {
 // What the object has left for this request. Its history is in the order of `other_bookings`.
 pub fn Ledger.budget(self, id: Str, request: Str, today: Day) -> Budget {
   claim result.care == @object(id).care and result.today == today
+  claim result.history.showings == @showings_apart_from(id, request)
   claim if @decision(request) is none { result.history.showings == @showings(id) }
 
   history = Exposure.new(@other_bookings(id, request).map(booking => booking.showing))

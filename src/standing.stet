@@ -1,11 +1,13 @@
 // How a showing stands against an object's allowance and diary, in words.
 import extra/tui { Style }
 import ./budget { Budget }
-import ./days { Day }
+import ./collection { Care }
+import ./days { Day, period_end }
 import ./exposure { Exposure }
-import ./ledger { Ledger, Request }
+import ./ledger { Booking, Decision, Ledger, Request }
 import ./palette
 import ./review { Review }
+import ./rules
 import ./showing { Showing }
 
 pub data Finding { text: Text, is_good: Bool }
@@ -20,6 +22,8 @@ fn bad(text: Str) -> Finding { Finding { text, is_good: false } }
 
 // A few words, for a list.
 pub fn summary(budget: Budget, showing: Showing) -> Finding {
+  claim result.is_good == budget.allows(showing) and result.is_good == (result.text == "fits")
+
   if budget.is_too_soon(showing) {
     bad("date has passed")
   } else {
@@ -28,16 +32,68 @@ pub fn summary(budget: Budget, showing: Showing) -> Finding {
 }
 
 fn conflict(budget: Budget, showing: Showing) -> Finding? {
+  claim (result is none)
+    == (rules.stays_within_allowance(budget.care, budget.history.showings, showing)
+      and rules.keeps_clear(budget.care, budget.history.showings, showing))
+
   if budget.overdrawn_period(showing) is not none { return bad("too much light") }
   if budget.clash(showing) is not none { return bad("dates clash") }
   none
 }
 
+// Whether all of the object's showings, including this one, overfill a period that it lights.
+spec fn is_overlit(books: Ledger, held: Booking, care: Care) -> Bool {
+  any first: Day {
+    held.showing.received(first, period_end(first, care.years)) > 0
+      and books.light(held.object, first, period_end(first, care.years)) > care.allowance
+  }
+}
+
+// Whether they need the object twice on a day that this one needs it.
+spec fn is_needed_twice(books: Ledger, held: Booking, care: Care) -> Bool {
+  any day: Int {
+    held.showing.needs_day(care.rest_days, day)
+      and books.demands(held.object, care.rest_days, day) > 1
+  }
+}
+
+proof fn history_shows_trouble(books: Ledger, made: Decision, care: Care) {
+  require books.decisions.has(made) and made.is_held()
+
+  spec others = books.showings_apart_from(made.booking.object, made.request)
+  claim is_overlit(books, made.booking, care)
+    == not rules.stays_within_allowance(care, others, made.booking.showing)
+  claim is_needed_twice(books, made.booking, care)
+    == not rules.keeps_clear(care, others, made.booking.showing)
+
+  ledger.history_lacks_only_its_own(books, made)
+}
+
 // A showing that's held is checked again, since the records may have changed since its approval.
 pub fn of_request(books: Ledger, request: Request, today: Day) -> Finding {
+  claim match books.decision(request.id) {
+    none => (result.text == "fits") == rules.fits(
+      books.object(request.asked.object).care,
+      books.showings(request.asked.object),
+      today,
+      request.asked.showing,
+    )
+    some(made) => {
+      care = books.object(made.booking.object).care
+      if made.is_held()
+          and (is_overlit(books, made.booking, care)
+            or is_needed_twice(books, made.booking, care)) {
+        not result.is_good and result.text == "{made.outcome.name}: check!"
+      } else {
+        result.is_good
+      }
+    }
+  }
+
   booking = books.current_booking(request)
   budget = books.budget(booking.object, request.id, today)
   decision = books.decision(request.id) else return summary(budget, booking.showing)
+  proof if decision.is_held() { history_shows_trouble(books, decision, budget.care) }
   if decision.is_held() and conflict(budget, booking.showing) is not none {
     return bad("{decision.outcome.name}: check!")
   }
