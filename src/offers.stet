@@ -98,7 +98,7 @@ pub fn earliest(budget: Budget, asked: Showing) -> Day? {
   none
 }
 
-spec fn moved(asked: Showing, first: Int) -> Showing {
+pub spec fn moved(asked: Showing, first: Int) -> Showing {
   require asked.first <= first <= asked.latest_start()
 
   Showing { ..asked, first, last: asked.last + (first - asked.first) }

@@ -22,29 +22,112 @@ pub type Review {
   pub readonly limits: Limits,
   pub readonly choice: Choice = :unchanged,
 }
+  claim @budget.care == @object.care
+  claim @others.map(each => each.showing) == @budget.history.showings
+  claim if @decision is none { @asked == @request.asked.showing }
+  claim is_within(@terms, @asked)
   // The limits are never left over from other terms or another object.
   claim @limits == limits_of(@budget.value, @terms, @asked)
+  claim @limits.are_exact(@budget.value, @terms, @asked)
+
+// Whether a showing is no longer, brighter or earlier than another, and has its hours and travel.
+pub spec fn is_within(given: Showing, asked: Showing) -> Bool {
+  given.last - given.first <= asked.last - asked.first
+    and given.lux <= asked.lux
+    and given.first >= asked.first
+    and given.hours == asked.hours
+    and given.travel_days == asked.travel_days
+}
+
+// Whether `other` differs from the terms only in the way that the choice is about.
+spec fn is_variation(other: Showing, terms: Showing, choice: Choice) -> Bool {
+  has_same_length = other.last - other.first == terms.last - terms.first
+  (choice == :shorter or has_same_length)
+    and (choice == :dimmer or other.lux == terms.lux)
+    and (choice == :later or other.first == terms.first)
+    and other.hours == terms.hours
+    and other.travel_days == terms.travel_days
+}
+
+// Whether each limit fits, and nothing beyond it does, back to the date that was asked for.
+spec fn Limits.are_exact(self, budget: Budget, terms: Showing, asked: Showing) -> Bool {
+  is_longest = (@last else terms.first) >= terms.first and every other: Showing {
+    if is_variation(other, terms, :shorter) {
+      budget.allows(other) == (@last is some(last) and other.last <= last)
+    }
+  }
+
+  is_brightest = every other: Showing {
+    if is_variation(other, terms, :dimmer) {
+      budget.allows(other) == (@lux is some(lux) and other.lux <= lux)
+    }
+  }
+
+  is_earliest = asked.first <= (@first else asked.first) <= terms.latest_start()
+    and every other: Showing {
+      if is_variation(other, terms, :later) and other.first >= asked.first {
+        if budget.allows(other) {
+          @first is some(first) and first <= other.first
+        } else {
+          @first != other.first
+        }
+      }
+    }
+
+  is_longest and is_brightest and is_earliest
+}
+
+// Whether the review's object, history and decision are what the ledger has for its request.
+pub spec fn Review.is_from(self, books: Ledger, today: Day) -> Bool {
+  books.objects.get(@object.id) == @object
+    and @budget.history.showings == books.showings_apart_from(@object.id, @request.id)
+    and (@decision is not none or @budget.history.showings == books.showings(@object.id))
+    and @budget.today == today
+    and @decision == books.decision(@request.id)
+}
 
 fn limits_of(budget: Budget, terms: Showing, asked: Showing) -> Limits {
-  Limits {
-    last: offers.longest(budget, terms),
-    lux: offers.brightest(budget, terms),
-    first: offers.earliest(budget, terms.moved_to(asked.first)),
+  claim result.are_exact(budget, terms, asked)
+
+  soonest = terms.moved_to(asked.first)
+  first = offers.earliest(budget, soonest)
+  prove every other: Showing {
+    if is_variation(other, terms, :later) and other.first >= asked.first {
+      other.first <= soonest.latest_start() and other == offers.moved(soonest, other.first)
+    }
   }
+
+  prove every other: Showing {
+    if is_variation(other, terms, :later) and other.first >= asked.first and budget.allows(other) {
+      first is some(found) and found <= other.first
+    }
+  }
+
+  Limits { last: offers.longest(budget, terms), lux: offers.brightest(budget, terms), first }
 }
 
 // Opens a request as it was asked for, or as it was decided.
 pub fn Review.new(books: Ledger, request: Request, today: Day) -> Review {
+  claim result.request == request and result.is_from(books, today)
+  claim result.object.id == books.current_booking(request).object
+  claim result.terms == books.current_booking(request).showing and result.choice == :unchanged
+
   booking = books.current_booking(request)
   Review.of(books, request, booking.object, booking.showing, today)
 }
 
 // Opens a waiting request as it was asked for, but with another object.
 pub fn Review.with_object(books: Ledger, request: Request, object: Str, today: Day) -> Review {
+  claim result.request == request and result.is_from(books, today)
+  claim result.object.id == object
+  claim result.terms == request.asked.showing and result.choice == :unchanged
+
   Review.of(books, request, object, request.asked.showing, today)
 }
 
 fn Review.of(books: Ledger, request: Request, object: Str, asked: Showing, today: Day) -> Review {
+  proved require books.decision(request.id) is not none or asked == request.asked.showing
+
   budget = books.budget(object, request.id, today)
   limits = limits_of(budget, asked, asked)
   Review {
@@ -64,6 +147,28 @@ pub fn Review.is_substitute(self) -> Bool { @object.id != @request.asked.object 
 // Returns the terms with one of them taken to its limit, or none if nothing fits. It's never longer
 // or brighter than was asked for, even if there's room.
 pub fn Review.at_limit(self, choice: Choice) -> Showing? {
+  claim if result is some(offer) {
+    is_within(offer, @asked) and is_variation(offer, @terms, choice)
+  }
+
+  claim if result is some(offer) { choice == :unchanged or @budget.allows(offer) }
+
+  // It gives up no more than it has to.
+  claim every other: Showing {
+    if is_variation(other, @terms, choice) and is_within(other, @asked) and @budget.allows(other) {
+      result is some(offer) and is_within(other, offer)
+    }
+  }
+
+  // Nor is it none if anything would fit, even beyond the request.
+  claim every other: Showing {
+    if is_variation(other, @terms, choice)
+        and other.first >= @asked.first
+        and @budget.allows(other) {
+      result is not none
+    }
+  }
+
   match choice {
     :unchanged => @terms
     :shorter => @terms.ending_on(min(try @limits.last, @terms.first + @asked.day_count() - 1))
@@ -75,12 +180,26 @@ pub fn Review.at_limit(self, choice: Choice) -> Showing? {
 // Returns the showing that a choice stands for. A change that leaves the gallery closed on all of
 // its days is no offer.
 pub fn Review.option(self, choice: Choice) -> Showing? {
+  claim if result is some(offer) {
+    is_within(offer, @asked) and (choice == :unchanged or @budget.allows(offer))
+  }
+
+  claim if result is some(offer) {
+    offer == @terms or offer.received(offer.first, offer.last) > 0
+  }
+
+  claim if @at_limit(choice) is some(offer) and offer.received(offer.first, offer.last) > 0 {
+    result == offer
+  }
+
   offer = try @at_limit(choice)
   if offer == @terms or offer.light() > 0 { offer } else { none }
 }
 
 // The showing that's on the chart, and that an approval would be for.
 pub fn Review.proposal(self) -> Showing {
+  claim is_within(result, @asked) and (@choice == :unchanged or @budget.allows(result))
+
   @option(@choice) else panic("only a choice that has a showing is taken")
 }
 
@@ -108,6 +227,9 @@ pub fn Review.adjust(edit self, step: Step) {
 
 // Steps stop at what was asked for.
 fn stepped(terms: Showing, asked: Showing, step: Step) -> Showing {
+  proved require is_within(terms, asked)
+  claim is_within(result, asked)
+
   latest_close = min(terms.first + asked.day_count() - 1, days.last_day)
   match step {
     :sooner => terms.moved_to(max(terms.first - days_step, asked.first))
