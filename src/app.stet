@@ -26,28 +26,43 @@ pub type App {
   pub readonly books: Frozen<Ledger>,
   pub readonly queue: Frozen<List<Request>>,
   pub readonly today: Day,
-  pub readonly selected: Size = 0,
-  pub review: Review? = none,  // of the selected request, if there are any
+  pub readonly selected: Size,
+  pub readonly review: Review?,  // of the selected request, if there are any
   pub dialog: Dialog? = none,
   pub notice: Notice? = none,
 }
+  claim @queue.value == @books.queue()
+  // What's on the screen is never left over from another request, or from before a reload.
+  claim @review?.request == @queue.get(@selected)
+  claim if @review is some(open) { open.is_from(@books.value, @today) }
 
 pub fn App.new(take contents: Contents, today: Day) -> App {
-  queue = Frozen.of(contents.books.queue())
-  var app = App { books: Frozen.of(take contents.books), queue, today }
-  app.select(app.queue.find_where(each => app.books.decision(each.id) is none) else 0)
+  claim identical(result.books.value, (old contents).books) and result.today == today
+
+  books = Frozen.of(take contents.books)
+  queue = Frozen.of(books.queue())
+  selected = queue.find_where(each => books.decision(each.id) is none) else 0
+  review = review_of_row(books.value, queue.value, selected, today)
+  var app = App { books, queue, today, selected, review }
   app.report_problems(contents.unwritten)
   app
 }
 
 // Shows what the folder holds now, and stays on the same request if it's still there.
 pub fn App.refresh(edit self, take contents: Contents, today: Day, message: Str) {
+  claim identical(@books.value, (old contents).books) and @today == today
+
   @books = Frozen.of(take contents.books)
   @queue = Frozen.of(@books.queue())
   @today = today
-  @select(@queue.find_where(each => each.id == @review?.request.id) else 0)
+  @selected = @queue.find_where(each => each.id == @review?.request.id) else 0
+  @review = review_of_row(@books.value, @queue.value, @selected, today)
   @notice = Notice { text: message, is_problem: false }
   @report_problems(contents.unwritten)
+}
+
+fn review_of_row(books: Ledger, queue: [Request], row: Size, today: Day) -> Review? {
+  Review(books, try queue.get(row), today)
 }
 
 fn App.report_problems(edit self, unwritten: Text?) {
@@ -71,7 +86,7 @@ fn App.report_problems(edit self, unwritten: Text?) {
 // Opens a request afresh, and forgets any terms that were being tried.
 pub fn App.select(edit self, row: Size) {
   @selected = row
-  @review = @queue.get(row).map(request => Review(@books.value, request, @today))
+  @review = review_of_row(@books.value, @queue.value, row, @today)
 }
 
 pub fn App.warn(edit self, text: Str) { @notice = Notice { text, is_problem: true } }
@@ -121,6 +136,14 @@ pub fn App.try_object(edit self, object: Str) {
 }
 
 pub fn App.ask_to_approve(edit self) {
+  // The question is about the object and the showing on the screen, and is asked if they fit.
+  claim if @review is some(open) and open.budget.allows(open.proposal()) {
+    @dialog is some(:confirm(:approve(request, object, showing), _))
+      and (request, object, showing) == (open.request, open.object.id, open.proposal())
+  } else {
+    identical(@dialog, old @dialog)
+  }
+
   open = @review else return
   proposal = open.proposal()
   if not open.budget.fits(proposal) {

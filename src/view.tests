@@ -1,6 +1,7 @@
 // A Session runs the view with no terminal.
 import ./fixtures { day, example_books }
 import ./folder { Contents }
+import ./offers
 import ./sheets
 
 const up = "\x1b[A"
@@ -186,6 +187,61 @@ test "whatever is pressed, only a showing that fits is sent to be saved" (
     var books = books_with_approval()
     expect books.approve(request, object, showing, day("2027-01-07")) succeeds
   }
+}
+
+table Press    | keys: Str {
+  next_request | down
+  shorter      | "s"
+  dimmer       | "d"
+  later        | "l"
+  open_sooner  | "\x1b[D"
+  open_later   | "\x1b[C"
+  close_sooner | "["
+  dim          | "-"
+  relative     | "r\r"
+  another      | "r\x1b[B\r"
+  back         | escape
+}
+
+type Presses = List<Press> where it.size <= 6
+
+// Returns the words that follow a line's title, such as "Longest".
+fn words_after(screen: Str, title: Str) -> List<Text> {
+  line = screen.lines().first_where(each => each.contains(title)) else panic("it isn't drawn")
+  (line.cut_text(title).1 else "").words().map(word => word.replace(",", ""))
+}
+
+fn number(word: Str) -> Int { word.to_int() else panic("that's no number") }
+
+test "the limits as drawn are what the ledger would accept for the object as drawn" (
+  presses: Presses,
+) {
+  set_time_limit(120s)
+  var desk = Desk()
+  var screen = desk.press("")
+  for press in presses { screen = desk.press(press.keys) }
+
+  books = example_books()
+  open = desk.app.review else panic("there are requests")
+  terms = open.terms
+  expect has_line(screen, terms.text())
+  drawn = books.objects.values().filter(each => screen.contains("{each.name()}  "))
+  expect drawn.size == 1
+  budget = books.budget(drawn[0].id, open.request.id, day("2027-01-07"))
+
+  longest = words_after(screen, "Longest")
+  length = if longest == ["none", "fits"] { 0 } else { number(longest[0]) }
+  expect length == 0 or budget.fits(terms.ending_on(terms.first + length - 1))
+  expect terms.first + length > days.last_day
+    or not budget.fits(terms.ending_on(terms.first + length))
+
+  brightest = words_after(screen, "Brightest")
+  lux = if brightest == ["none", "fits"] { 0 } else { number(brightest[0]) }
+  expect lux == 0 or budget.fits(terms.lit_at(lux))
+  expect not budget.fits(terms.lit_at(lux + 1))
+
+  earliest = offers.earliest(budget, terms.moved_to(open.request.asked.showing.first))
+  expect has_line(screen, "Earliest {earliest.map(first => days.text(first)) else "none fits"}")
 }
 
 test "an approval first names the requests that it would crowd out" {
