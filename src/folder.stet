@@ -26,6 +26,22 @@ pub fn Change.request_id(self) -> Text {
   }
 }
 
+// Whether `now` has the decisions of `was` with this change made, and no other.
+spec fn Change.leads_to(self, was: [Decision], now: [Decision]) -> Bool {
+  adds_one = now.size == was.size + 1 and now[..was.size] == was
+  match self {
+    :approve(request, object, showing) => adds_one
+      and now.last() is some(made)
+      and made.request == request.id
+      and made.is_held()
+      and made.booking.object == object
+      and made.booking.showing == showing
+    :decline(request) =>
+      adds_one and now.last() is some(made) and made.request == request.id and not made.is_held()
+    :withdraw(decision) => is_permutation(now + [decision], was)
+  }
+}
+
 // What the folder holds. `unwritten` says why the conditions or the calendar are out of date.
 pub data Contents { books: Ledger, unwritten: Text? }
 
@@ -37,6 +53,19 @@ pub fn open(folder: Path, today: Day) -> Contents {
 // The change is judged against the files as they are now, since a colleague may have made a
 // decision or added a commitment since they were last read.
 pub fn save(folder: Path, change: Change, today: Day) -> Contents {
+  claim before load(_) { io.lock returned _ }
+  claim before write_record(_, now, _) {
+    last load returned was and change.leads_to(was.decisions, now.decisions)
+  }
+
+  claim if succeeds {
+    last write_record(_, now, _) returned _ and identical(now, result.books)
+  }
+
+  claim before with_documents(_, now, _) {
+    last write_record(_, saved, _) returned _ and identical(saved, now)
+  }
+
   _lock = io.lock("{folder}/", patience)
   var books = load(folder)
   match change {
@@ -45,14 +74,25 @@ pub fn save(folder: Path, change: Change, today: Day) -> Contents {
     :withdraw(decision) => books.withdraw(decision, today)
   }
 
+  write_record(folder, books, change.request_id())
+  with_documents(folder, books, today)
+}
+
+// Replaces decisions.csv, after a change to this request's decision.
+fn write_record(folder: Path, books: Ledger, request: Str) {
+  claim if succeeds {
+    any io.save(_, contents, is_durable) returned _ {
+      is_durable and contents == sheets.write_decisions(books.decisions).bytes
+    }
+  }
+
   // A file that couldn't be loaded again is never saved.
   saved = sheets.write_decisions(books.decisions)
   _ = sheets.read_decisions(saved, books.objects)
 
   // Old conditions go first, so that they can't outlive their decision.
-  io.remove("{folder}/conditions/{conditions_name(change.request_id())}")
+  io.remove("{folder}/conditions/{conditions_name(request)}")
   io.save("{folder}/{sheets.decisions_file}", saved)
-  with_documents(folder, books, today)
 }
 
 fn load(folder: Path) -> Ledger {

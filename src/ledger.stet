@@ -38,26 +38,8 @@ pub type Ledger {
 }
   claim is_keyed_by_id(@objects)
   claim is_one_per_request(@decisions)
-  // Nothing that a curator does adds light to a period and leaves it over the allowance.
-  claim every method {
-    every id, object in @objects {
-      every first: Day {
-        @light(id, first, period_end(first, object.care.years)) <= max(
-          object.care.allowance,
-          (old self).light(id, first, period_end(first, object.care.years)),
-        )
-      }
-    }
-  }
-  // Nor does it book an object for a day on which it's already needed.
-  claim every method {
-    every id, object in @objects {
-      every day: Int {
-        @demands(id, object.care.rest_days, day)
-          <= max(1, (old self).demands(id, object.care.rest_days, day))
-      }
-    }
-  }
+  claim every method { keeps_allowances(old self, self) }
+  claim every method { keeps_days_apart(old self, self) }
   claim every method {
     identical(@objects, old @objects)
       and identical(@recorded, old @recorded)
@@ -70,6 +52,26 @@ pub spec fn is_keyed_by_id(objects: Map<Text, Object>) -> Bool {
 
 pub spec fn is_one_per_request(decisions: [Decision]) -> Bool {
   every each in decisions { decisions.count(other => other.request == each.request) == 1 }
+}
+
+// Whether going from `was` to `now` adds no light to a period that it leaves over the allowance.
+pub spec fn keeps_allowances(was: Ledger, now: Ledger) -> Bool {
+  every id, object in was.objects {
+    every first: Day {
+      now.light(id, first, period_end(first, object.care.years))
+        <= max(object.care.allowance, was.light(id, first, period_end(first, object.care.years)))
+    }
+  }
+}
+
+// Whether it books no object for a day on which it's already needed.
+pub spec fn keeps_days_apart(was: Ledger, now: Ledger) -> Bool {
+  every id, object in was.objects {
+    every day: Int {
+      now.demands(id, object.care.rest_days, day)
+        <= max(1, was.demands(id, object.care.rest_days, day))
+    }
+  }
 }
 
 // Every showing of the object, whether it's past, committed, approved or offered.
@@ -237,6 +239,18 @@ pub fn Ledger.approve(edit self, request: Request, object: Id, showing: Showing,
 pub fn Ledger.decline(edit self, request: Request, today: Day) {
   claim succeeds == old @is_waiting(request)
   claim every id: Text { @showings(id) == (old self).showings(id) }
+  claim if fails { @decisions == old @decisions }
+  claim if succeeds {
+    @decisions
+      == old @decisions + [
+        Decision {
+          request: request.id,
+          outcome: :declined,
+          decided_on: today,
+          booking: request.asked,
+        },
+      ]
+  }
 
   @ensure_waiting(request)
   @decisions.push(Decision {

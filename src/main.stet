@@ -13,7 +13,22 @@ import extra/term_ui as ui
 import ./app { Action, App, outcome_message }
 import ./days { Day }
 import ./folder { Change }
+import ./ledger
 import ./view
+
+// Whatever a key does, the decisions that are saved keep the rules against the files as last read.
+claim before folder.write_record(_, now, _) inside perform {
+  last folder.load returned was
+    and ledger.keeps_allowances(was, now)
+    and ledger.keeps_days_apart(was, now)
+}
+
+claim never uses files except [files.read, io.lock, folder.write_record, folder.with_documents]
+
+// The curator is told of a change only once it has been saved.
+claim before outcome_message(told, _) inside perform {
+  last folder.save(_, saved, _) returned _ and saved == told
+}
 
 // Decides exhibition requests by the light that each object has left.
 data Options {
