@@ -1,7 +1,7 @@
 import sim
 import system { FakeDisk }
 import tasks
-import ./fixtures { day }
+import ./fixtures { day, shown }
 
 // The object has the light for one of the two requests.
 fn museum_disk() -> FakeDisk {
@@ -187,4 +187,122 @@ test "whatever fails, conditions never stand without their decision" {
   expect open("m", today()).unwritten is none
   expect (file("m/conditions/R1.txt") is not none) == (held() == ["R1"])
   expect file("m/calendar.txt")?.contains("R1") == (held() == ["R1"])
+}
+
+// Each object has the light for two of the four requests, and R1 and R2 want the same days.
+fn stock_two_objects() {
+  io.save(
+    "m/objects.csv",
+    "id,title,medium,group,allowance,years,rest_days\nA,Dawn,,Sea,16000,5,0\nB,Fog,,Sea,16000,5,0\n",
+  )
+  list_requests(Wish.all)
+}
+
+table Wish | id: Str | opens: Str   | closes: Str  | span: Str {
+  first    | "R1"    | "2028-03-01" | "2028-03-10" | "1 Mar 2028 to 10 Mar 2028"
+  rival    | "R2"    | "2028-03-10" | "2028-03-19" | "10 Mar 2028 to 19 Mar 2028"
+  third    | "R3"    | "2029-03-01" | "2029-03-10" | "1 Mar 2029 to 10 Mar 2029"
+  fourth   | "R4"    | "2030-03-01" | "2030-03-10" | "1 Mar 2030 to 10 Mar 2030"
+}
+
+fn list_requests(wishes: [Wish]) {
+  rows = wishes.map(wish => "{wish.id},A,Hall,{wish.opens},{wish.closes},100,8,0\n")
+  io.save("m/requests.csv", "id,object,venue,opens,closes,lux,hours,travel_days\n" + rows.join(""))
+}
+
+fn Wish.request(self) -> Request {
+  showing = shown(@opens, @closes, 100)
+  Request { id: @id, asked: ledger.Booking { object: "A", venue: "Hall", showing } }
+}
+
+fn Wish.given(self, object: Id) -> Change { :approve(@request(), object, @request().asked.showing) }
+
+// `holds` has the object that each request should hold.
+fn expect_documents(holds: Map<Wish, Text>) {
+  expect held().sorted() == holds.map((wish, _) => "{wish.id}").sorted()
+  expect io.list_names("m/conditions") == holds.map((wish, _) => "{wish.id}.txt").sorted()
+  openings = io.read_text("m/calendar.txt").lines().filter(line => line.contains("opens at"))
+  expect openings.size == holds.size
+  for wish, object in holds {
+    (name, outcome) = if object == "A" { ("A Dawn", "approved") } else { ("B Fog", "offered") }
+    written = io.read_text("m/conditions/{wish.id}.txt")
+    expect written.contains("{wish.id}, {outcome}") and written.contains(name)
+    expect written.contains(wish.span)
+    expect openings.any(
+      line => line.ends_with("{object}  opens at Hall, 100 lux, {wish.id} {outcome}")
+    )
+  }
+}
+
+type Deed = approve | offer | decline | undo | delete_request | relist_request | delete_decision
+type Deeds = List<(Deed, Wish)> where it.size <= 16
+
+test "the files agree with a plain list, through decisions and edits by hand" (deeds: Deeds) {
+  set_time_limit(120s)
+  stock_two_objects()
+  _ = open("m", today())
+  var listed = Set.of(Wish.all), declined = Set<Wish>(), holds = Map<Wish, Text>()
+  for (deed, wish) in deeds {
+    is_waiting = listed.has(wish) and not declined.has(wish) and not holds.has(wish)
+    match deed {
+      :approve | :offer => {
+        object: Id = if deed == :approve { "A" } else { "B" }
+        sharing = holds.keys().filter(other => holds[other] == object) + [wish]
+        fits = sharing.size <= 2 and not (sharing.has(:first) and sharing.has(:rival))
+        expect is_saved(wish.given(object)) == (is_waiting and fits)
+        if is_waiting and fits { holds[wish] = object }
+      }
+      :decline => {
+        expect is_saved(:decline(wish.request())) == is_waiting
+        if is_waiting { declined.add(wish) }
+      }
+      :undo => if load("m").decision(wish.id) is some(made) { expect is_saved(:withdraw(made)) }
+      :delete_request => _ = listed.swap_remove(wish)
+      :relist_request => listed.add(wish)
+      :delete_decision => if io.exists("m/decisions.csv") {
+        delete_rows("m/decisions.csv", wish.id)
+      }
+    }
+
+    if deed is :undo | :delete_decision {
+      _ = declined.swap_remove(wish)
+      _ = holds.swap_remove(wish)
+    }
+
+    // Only an edit by hand has to wait for a reload.
+    if deed != :delete_decision { expect_documents(holds) }
+    list_requests(listed.keys())
+    contents = open("m", today())
+    expect contents.unwritten is none
+    queued = Wish.all.filter(each => listed.has(each) or holds.has(each))
+    expect contents.books.queue().map(row => "{row.id}").sorted() == queued.map(each => "{each.id}")
+    expect_documents(holds)
+  }
+}
+
+fn is_saved(change: Change) -> Bool {
+  _ = save("m", change, today()) catch ledger.Refusal(_) { return false }
+  true
+}
+
+test "an approval, an undo and a reload at the same time lose nothing of each other's" {
+  stock_two_objects()
+  made = save("m", Wish.first.given("A"), today()).books.decisions[0]
+  contents = simulate(only: [], () => tasks.map_index(3, at => match at {
+    0 => save("m", Wish.third.given("B"), today())
+    1 => save("m", :withdraw(made), today())
+    else => open("m", today())
+  }))
+
+  expect contents.all(each => each.unwritten is none)
+  expect_documents(Map.of_pairs([(Wish.third, "B")]))
+}
+
+test "a decision and its documents outlast a power cut straight after the save" {
+  stock_two_objects()
+  made = save("m", Wish.first.given("A"), today()).books.decisions[0]
+  _ = save("m", Wish.third.given("B"), today())
+  _ = save("m", :withdraw(made), today())
+  Disk.restart(each(0..10))
+  expect_documents(Map.of_pairs([(Wish.third, "B")]))
 }
