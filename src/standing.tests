@@ -1,3 +1,4 @@
+import ./collection { Id, Object }
 import ./fixtures { day, example_books, shown }
 
 fn today() -> Day { day("2027-01-07") }
@@ -49,4 +50,83 @@ test "a request that was declined is never marked" {
   var books = example_books()
   books.decline(books.requests[0], today())
   expect of_request(books, books.requests[0], today()) == good("declined")
+}
+
+type Week = Int where 0 <= it <= 30
+type Few = Int where 0 <= it <= 4
+
+// Showings on a coarse grid often touch or tie. Today is in its first week.
+data Visit { week: Week, extra_weeks: Few, travel_days: Few }
+type Visits = List<Visit> where it.size <= 5
+
+fn Visit.booking(self, object: Id) -> Booking {
+  first = day("2027-01-01") + 7 * @week
+  plain = shown("2027-01-01", "2027-01-01", 100, travel_days: @travel_days)
+  Booking { object, venue: "", showing: Showing { ..plain, first, last: first + 7 * @extra_weeks } }
+}
+
+// Each object has the light for 40 days.
+fn books_of(recorded: [Visit], requests: [Request], rest_days: Few) -> Ledger {
+  care = Care { allowance: 32_000, years: 1, rest_days }
+  var objects = Map<Text, Object>()
+  for id in ["A", "B"] {
+    objects[id] = Object { id, title: "", medium: "", group: "Sea", care }
+  }
+
+  Ledger.new(
+    objects,
+    Map.of_pairs([("A", recorded.map(each => each.booking("A")))]),
+    copy requests,
+    [],
+  )
+}
+
+test "commitments are pointed out if they need an object twice on some day from today on" (
+  visits: Visits,
+  rest_days: Few,
+  weeks_later: Week,
+) {
+  now = today() + 7 * weeks_later
+  showings = visits.map(visit => visit.booking("A").showing)
+  is_twice = any on in now..now + 300 {
+    showings.count(
+      each => each.first - each.travel_days <= on <= each.last + each.travel_days + rest_days
+    ) > 1
+  }
+
+  expect double_booked(books_of(visits, [], rest_days), now) == if is_twice { ["A"] } else { [] }
+}
+
+fn can_approve(books: Ledger, request: Request) -> Bool {
+  var tried = copy books
+  tried.approve(request, request.asked.object, request.asked.showing, today()) catch _ {
+    return false
+  }
+
+  true
+}
+
+test "the requests that are said to be crowded out are those that could no longer be approved" (
+  visits: [(Visit, Bool); 4],
+  is_offer: Bool,
+  declines_last: Bool,
+) {
+  var requests = List<Request>()
+  for at, (visit, is_for_a) in visits {
+    requests.push(Request {
+      id: "R{at}",
+      asked: visit.booking(if is_for_a or at == 0 { "A" } else { "B" }),
+    })
+  }
+
+  var books = books_of([], requests, 3)
+  if declines_last { books.decline(requests[3], today()) }
+  review = Review.with_object(books, requests[0], if is_offer { "B" } else { "A" }, today())
+  var after = copy books
+  after.approve(requests[0], review.object.id, review.proposal(), today()) catch :does_not_fit {
+    return
+  }
+
+  lost = requests[1..].filter(each => can_approve(books, each) and not can_approve(after, each))
+  expect crowded_out(books, review) == lost.map(each => "{each.id}")
 }
