@@ -45,3 +45,8 @@ test "an offer is on the calendar, and a request that was declined isn't" {
   expect calendar_of([], [winter_loan(:offered)]).contains("R1 offered")
   expect calendar_of([], [winter_loan(:declined)]).contains("Nothing is booked.")
 }
+
+test "the calendar has 1 January of this year, and not the day before" {
+  written = calendar_of([shown("2026-12-31", "2027-01-01", 50)], [])
+  expect written.contains("Fri  1 Jan  W1  closes at Hall") and not written.contains("opens")
+}

@@ -75,6 +75,21 @@ test "damaged decisions are never replaced" {
   expect file("m/decisions.csv") == damaged
 }
 
+test "decisions that can't be read aren't taken to be none" {
+  _ = save("m", approval(0), today())
+  Fs.denied = ["m/decisions.csv"]
+  expect open("m", today()) fails io.Error { reason: :denied, .. }
+  expect file("m/conditions/R1.txt") is not none
+}
+
+test "nothing is read or written while a colleague is using the folder" {
+  change = approval(0)
+  _lock = io.lock("m/")
+  expect open("m", today()) fails io.Error { reason: :busy, .. }
+  expect save("m", change, today()) fails io.Error { reason: :busy, .. }
+  expect file("m/decisions.csv") is none and file("m/calendar.txt") is none
+}
+
 test "a letter in Windows-1252 is reported with its file and its line" {
   _ = save("m", approval(0), today())
   (name, line) =
@@ -107,6 +122,13 @@ test "conditions go when their request and their decision are both deleted" {
   expect open("m", today()).unwritten is none and io.list_names("m/conditions").size == 1
 
   delete_rows("m/decisions.csv", change.request_id())
+  expect open("m", today()).unwritten is none and io.list_names("m/conditions") == []
+}
+
+test "conditions that were rewritten beyond recognition go if their request is still listed" {
+  _ = save("m", approval(0), today())
+  io.save("m/conditions/R1.txt", "100 lux is fine\n")
+  io.remove("m/decisions.csv")
   expect open("m", today()).unwritten is none and io.list_names("m/conditions") == []
 }
 

@@ -97,6 +97,9 @@ test "of two curators who approve rival requests at once, one is refused" with s
     expect apps.count(app => screen(app).contains("Approved. Wrote")) == 1
     expect apps.count(app => screen(app).contains("doesn't fit with what the files hold now")) == 1
     expect approved_requests().size == 1
+
+    // The one who was refused now sees the light that the other has spent.
+    expect apps.count(app => screen(app).contains("lux-hours over the allowance")) == 1
   })
 }
 
@@ -119,6 +122,34 @@ test "whatever fails, an approval that was reported is kept with its documents" 
     expect approved_requests().has("R-01") and (is_kept or not was_reported)
     expect (read_file("museum/conditions/R-02.txt") is not none) == is_kept
     expect read_file("museum/calendar.txt")?.contains("R-02") == is_kept
+  })
+}
+
+// With no --today, the date is the simulated clock's, which starts on 1 March 2027.
+test "a program that was left open goes by the date that it is now" with scenarios {
+  in_museum(() => {
+    app = start_command("museum", has_terminal: true)
+    press(app, "", "Today is 1 Mar 2027")
+    press(app, down + "ay", "Approved. Wrote")
+    press(app, "u", "Put R-02 back in the queue?")
+
+    // The robe leaves on 29 May.
+    scenarios.move_clock(90 * 24h)
+    press(app, "y", "The object has already left")
+    expect screen(app).contains("Today is 30 May 2027") and approved_requests() == ["R-02"]
+
+    press(app, "u", "The object has already left")
+    expect not screen(app).contains("back in the queue?")
+    expect screen(app).contains("✓ Free for travel")
+  })
+}
+
+test "the curator is told if a document couldn't be written" with scenarios {
+  in_museum(() => {
+    app = open_museum()
+    scenarios.main_host().edit_disk(disk => disk.denied = ["museum/calendar.txt"])
+    press(app, "day", "Decisions are saved, but the conditions or the calendar")
+    expect not screen(app).contains("Wrote") and approved_requests() == ["R-01"]
   })
 }
 

@@ -53,6 +53,19 @@ test "a key tries an offer, and Esc goes back" {
   expect screen_after("l{escape}") == screen_after("")
 }
 
+test "each offer's line has its own terms, and its length counts from the start that's tried" {
+  screen = screen_after("")
+  expect has_line(screen, "40 lux 14 Sep 2027 to 9 Jan 2028, 118 days at 40 lux")
+  expect has_line(screen, "1 Jul 2030 1 Jul 2030 to 26 Oct 2030, 118 days at 60 lux")
+  expect has_line(screen_after("\x1b[C"), "Longest 79 days 21 Sep 2027 to 8 Dec 2027, 79 days")
+}
+
+test "the chart is of the offer that's chosen" {
+  // The row of the allowance has bars in it only if something goes over.
+  expect not has_line(screen_after(""), "75,000 {"_".repeat(71)}")
+  expect has_line(screen_after(each("s", "d", "l")), "75,000 {"_".repeat(71)}")
+}
+
 test "a request that fits shows how much room it has" {
   expect has_line(screen_after(down), "d Brightest 160 lux no change is needed")
 }
@@ -136,6 +149,7 @@ test "related objects are listed with their standing, and one can be offered" {
 
   request = example_books().requests[0]
   expect actions_after("r\ray") == [:save(:approve(request, "W-102", request.asked.showing))]
+  expect has_line(screen_after("r\ra"), "W-102 Harbor in Fog, for Northgate")
   expect screen_after("r\r{escape}") == screen_after("")
 }
 
