@@ -138,6 +138,8 @@ test "a program that was left open goes by the date that it is now" with scenari
     press(app, "y", "The object has already left")
     expect screen(app).contains("Today is 30 May 2027") and approved_requests() == ["R-02"]
 
+    // Now that it knows the date, it doesn't even ask.
+    press(app, "R", "Reloaded the files.")
     press(app, "u", "The object has already left")
     expect not screen(app).contains("back in the queue?")
     expect screen(app).contains("✓ Free for travel")
