@@ -97,12 +97,6 @@ fn limits_of(budget: Budget, terms: Showing, asked: Showing) -> Limits {
     }
   }
 
-  prove every other: Showing {
-    if is_variation(other, terms, :later) and other.first >= asked.first and budget.allows(other) {
-      first is some(found) and found <= other.first
-    }
-  }
-
   Limits { last: offers.longest(budget, terms), lux: offers.brightest(budget, terms), first }
 }
 

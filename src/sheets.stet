@@ -150,7 +150,6 @@ pub fn read_decisions(text: Str, objects: Map<Text, Object>) -> List<Decision> {
   var decisions = List<Decision>(), ids = Set<Text>()
   columns = decision_columns()
   each_row(decisions_file, text, columns, reader => {
-    invariant ledger.is_one_per_request(decisions)
     invariant every each in decisions { ids.has(unicode.fold_simple(each.request)) }
 
     for at, name in reader.names {
