@@ -71,17 +71,41 @@ The program writes decisions.csv, a file in conditions/ for each approval or off
 
 These hold for any collection, once its files have been read.
 
+**Decisions**
 - No decision adds light to a rolling period and leaves it over the allowance. Light is lux times that weekday's hours, added up day by day over past displays, commitments, approvals and offers alike. A period is a run of calendar years, starting on any day.
 - No decision makes an object needed twice on one day, whether for travel, display or rest.
-- A waiting request can be approved, for its object or a related one, whenever the showing keeps those two rules and the object needn't have left already.
-- The longest showing and the brightest lighting fit, as does anything less, and nothing more does. The earliest start fits, and no day between the requested one and it does. When a search finds nothing, nothing would fit.
+- The rules accept an approval of a waiting request, for its object or a related one, whenever the showing keeps those two rules and the object needn't have left already. Which objects count as related is only tested.
 - Undoing a decision never gives back light from before today.
+
+**Limits and offers**
+- The three limits are worked out from the object that's open, with its own allowance and all of its other showings, as last read. They're never left over from another request, other terms or an earlier reload.
+- The longest showing and the brightest lighting fit, as does anything less, and nothing more does. The earliest start fits, and no day between the requested one and it does. When there's no limit to show, nothing would fit.
+- Each offer fits, changes one term, and gives up no more of it than it has to. Neither an offer nor adjusted terms are longer, brighter or earlier than the request, and they keep its hours and travel.
+- The question before an approval is about the object and the showing that are open, and it's asked exactly when they fit.
+
+**The queue**
+- Every request has a row, and so does every approval or offer whose request was deleted.
+- A waiting request is said to fit exactly when it does, as asked.
+- An approval or an offer is marked "check!" exactly when its object's showings, this one included, take a period that it lights over the allowance, or need the object twice on one of its days.
+
+These stop at the values that the screen is drawn from. Drawing them, and which key does what, are only tested.
+
+**Saving**
+- Whatever is saved keeps the first two rules against the files as they were read for that save. It adds or undoes the one decision, and keeps all the others.
+- A decision is reported as made only after a durable write of the decisions has succeeded.
+
+These stop at the calls to the disk. They don't say that a save succeeds, that the file reads back, or that the lock is held throughout. The code that writes the conditions and the calendar is outside them.
 
 ## What's only tested
 
-- Reading the files and saving decisions. That includes two curators deciding at once, and kills, power cuts and disk errors during a save.
-- The screen, the chart and the keys, including turning a limit into the offer that's approved. Whatever they propose goes through the proved rules before it's saved, against the files as they are then.
-- The text of the conditions and the calendar.
-- Speed. With 20,000 objects, 200,000 showings and 5,000 requests, loading and saving each take under a second.
+- Reading the files, and the file and line that a mistake is reported at. Only this much is proved: objects are filed under their own ids, and no request has two decisions.
+- That a valid decision is saved and stays saved. That includes curators deciding and reloading at once, and kills, power cuts and disk errors during a save.
+- The conditions and the calendar: their text, that they follow the decisions, and that conditions go when their showing is no longer held. Generated runs compare the folder with a plain list, through decisions and edits by hand.
+- The screen, the chart and the keys. A generated test reads the limits back from the drawn screen.
+- Today's date, including in a program that's left open.
+- The warnings about crowded-out requests and overlapping commitments.
+- Speed. With 20,000 objects, 200,000 showings and 5,000 requests, loading and saving each take under a second. test/large.py prints the times, but doesn't fail on them.
 
-Arithmetic overflow and indexes are checked at run time.
+## What's checked at run time
+
+Arithmetic overflow, indexes and the ranges of numbers and dates are checked as the program runs. So is that an object that's named exists, and that the chosen offer has a showing. The proofs say nothing about a step that fails one of those checks. Each save also reads its own text back before it writes, and is refused if that wouldn't load.
