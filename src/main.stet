@@ -23,6 +23,7 @@ claim before folder.write_record(_, now, _) inside perform {
     and ledger.keeps_days_apart(was, now)
 }
 
+claim never uses folder.write_record except [folder.save]
 claim never uses files except [files.read, io.lock, folder.write_record, folder.with_documents]
 
 // The curator is told of a change only once it has been saved.

@@ -174,6 +174,7 @@ pub fn Review.at_limit(self, choice: Choice) -> Showing? {
 // Returns the showing that a choice stands for. A change that leaves the gallery closed on all of
 // its days is no offer.
 pub fn Review.option(self, choice: Choice) -> Showing? {
+  claim result is none or result == @at_limit(choice)
   claim if result is some(offer) {
     is_within(offer, @asked) and (choice == :unchanged or @budget.allows(offer))
   }
@@ -192,6 +193,7 @@ pub fn Review.option(self, choice: Choice) -> Showing? {
 
 // The showing that's on the chart, and that an approval would be for.
 pub fn Review.proposal(self) -> Showing {
+  claim result == @option(@choice)
   claim is_within(result, @asked) and (@choice == :unchanged or @budget.allows(result))
 
   @option(@choice) else panic("only a choice that has a showing is taken")
