@@ -28,6 +28,7 @@
 - If later records put an approval or an offer over the allowance or into a clash, it stays held, and the queue marks it "check!".
 - Commitments in showings.csv that overlap each other are all counted, and are pointed out unless they're over.
 - A mistake in any file stops the whole load, and names the file and the line. No row is skipped, apart from blank ones.
+- If the disk reports an error while the decisions are being made durable, a start or a reload is refused, so that nothing is shown as decided that a power cut could take back.
 - The conditions and the calendar are rewritten from the files at each start, reload and decision, so edits to them are lost. If one of them can't be written or removed, the program says so and goes on with the rest. The calendar begins on 1 January of this year.
 - A file in conditions/ is removed if it's named for a request that isn't held, and either the CSV files list that request or the file has its conditions. Any other file there is left alone, including a copy under another name.
 - Dates run from 1800 to 2999, brightness from 1 to 200,000 lux, periods from 1 to 100 years, allowances to a trillion lux-hours, and travel and rest to 36,600 days. These keep the sums exact.

@@ -99,7 +99,7 @@ These stop at the calls to the disk. They don't say that a save succeeds, that t
 ## What's only tested
 
 - Reading the files, and the file and line that a mistake is reported at. Only this much is proved: objects are filed under their own ids, and no request has two decisions.
-- That a valid decision is saved and stays saved. That includes curators deciding and reloading at once, and kills, power cuts and disk errors during a save.
+- That a valid decision is saved and stays saved. That includes curators deciding and reloading at once, and kills, power cuts and disk errors during a save, and a reload after one that was cut short.
 - The conditions and the calendar: their text, that they follow the decisions, and that conditions go when their showing is no longer held. Generated runs compare the folder with a plain list, through decisions and edits by hand.
 - The screen, the chart and the keys. A generated test reads the limits back from the drawn screen.
 - Today's date, including in a program that's left open.

@@ -46,7 +46,12 @@ spec fn Change.leads_to(self, was: [Decision], now: [Decision]) -> Bool {
 pub data Contents { books: Ledger, unwritten: Text? }
 
 pub fn open(folder: Path, today: Day) -> Contents {
+  claim before with_documents(_, _, _) { io.sync_parent returned _ }
+
   _lock = io.lock("{folder}/", patience)
+
+  // A save that was cut short may have left decisions that a power cut would still take back.
+  io.sync_parent("{folder}/{sheets.decisions_file}")
   with_documents(folder, load(folder), today)
 }
 

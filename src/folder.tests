@@ -328,3 +328,34 @@ test "a decision and its documents outlast a power cut straight after the save" 
   Disk.restart(each(0..10))
   expect_documents(Map.of_pairs([(Wish.third, "B")]))
 }
+
+// Leaves R1 approved, as a save does if it's killed or fails just before it syncs the folder.
+fn approve_without_last_sync() {
+  var books = load("m")
+  books.approve(books.requests[0], "A", books.requests[0].asked.showing, today())
+  io.save("m/next", sheets.write_decisions(books.decisions))
+  io.rename("m/next", "m/decisions.csv", durable: false)
+}
+
+test "a decision that a reload has shown outlasts a power cut, even if its save was cut short" {
+  _ = open("m", today())
+  approve_without_last_sync()
+  Fs.denied = ["m/calendar.txt"]  // Writing this would sync the folder too.
+  expect open("m", today()).books.decisions.size == 1
+  Disk.restart(each(0..10))
+  expect held() == ["R1"]
+}
+
+test "a decision that can't be made durable isn't shown, and gets no conditions" {
+  _ = open("m", today())
+  approve_without_last_sync()
+  Fs.failing_syncs = 1
+  expect open("m", today()) fails io.Error { .. }
+  expect file("m/conditions/R1.txt") is none
+}
+
+test "a disk that can't sync a folder can still be used" {
+  Fs.can_sync_folders = false
+  _ = save("m", approval(0), today())
+  expect open("m", today()).books.decisions.size == 1
+}

@@ -24,7 +24,14 @@ claim before folder.write_record(_, now, _) inside perform {
 }
 
 claim never uses folder.write_record except [folder.save]
-claim never uses files except [files.read, io.lock, folder.write_record, folder.with_documents]
+
+claim never uses files except [
+  files.read,
+  io.lock,
+  io.sync_parent,
+  folder.write_record,
+  folder.with_documents,
+]
 
 // The curator is told of a change only once it has been saved.
 claim before outcome_message(told, _) inside perform {
