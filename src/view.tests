@@ -141,6 +141,14 @@ test "the queue opens at the first request that's waiting, and a decided one can
   expect desk.actions == [:save(:withdraw(desk.app.books.decisions[0]))]
 }
 
+test "an approval's row names the object that was approved, after its request is edited" {
+  edited = books_asked("R-01,T-210,Northgate Art Gallery,2027-09-14,2028-01-09,60,8,5")
+  decisions = books_with_approval().decisions
+  var desk = Desk(Ledger.new(edited.objects, edited.recorded, edited.requests, decisions))
+  screen = desk.press("")
+  expect has_line(screen, "R-01 Harbor at Dawn") and not screen.contains("Wedding Kimono")
+}
+
 test "related objects are listed with their standing, and one can be offered" {
   screen = screen_after("r")
   expect has_line(screen, "W-102 Harbor in Fog Watercolor fits")
