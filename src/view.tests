@@ -149,6 +149,28 @@ test "an approval's row names the object that was approved, after its request is
   expect has_line(screen, "R-01 Harbor at Dawn") and not screen.contains("Wedding Kimono")
 }
 
+test "a row that holds a showing says what its conditions do, whatever its request says now" {
+  is_offer = each(false, true)
+  var books = example_books()
+  request = books.requests[0]
+  (object, standing) = if is_offer { ("W-102", "offered W-102") } else { ("W-101", "approved") }
+  later = request.asked.showing.moved_to(day("2031-01-07"))
+  books.approve(request, object, later, day("2027-01-07"))
+
+  // It's rewritten as each request in the example, and then deleted.
+  var requests = List<ledger.Request>()
+  if books.requests.get(each(0..=6)) is some(other) {
+    requests.push(ledger.Request { ..other, id: request.id })
+  }
+
+  var desk = Desk(Ledger.new(books.objects, books.recorded, requests, books.decisions), (120, 24))
+  screen = desk.press("")
+  expect has_line(screen, "Northgate Art Gallery 7 Jan 2031 {standing}")
+
+  // An offer's standing names the object that it holds, and an approval's doesn't.
+  expect is_offer or has_line(screen, "R-01 Harbor at Dawn Northgate")
+}
+
 test "related objects are listed with their standing, and one can be offered" {
   screen = screen_after("r")
   expect has_line(screen, "W-102 Harbor in Fog Watercolor fits")
