@@ -107,11 +107,16 @@ fn queue(edit app: App) {
     (row, column) => {
       request = requests[row]
       booking = books.current_booking(request)
-      is_decided = books.decision(request.id) is not none
+      outcome = books.decision(request.id)?.outcome
+      is_decided = outcome is not none
       style = if is_decided { palette.muted } else { palette.plain }
       match column {
         0 => ui.label(request.id, style: style)
-        1 => ui.label(books.object(request.asked.object).title, style: style)
+        1 => {
+          // An offer's standing names the object that it holds, so this is the one it replaces.
+          object = if outcome == :offered { request.asked.object } else { booking.object }
+          ui.label(books.object(object).title, style: style)
+        }
         2 => ui.label(booking.venue, style: style)
         3 => ui.label(days.text(booking.showing.first), style: style, align: :right)
         else => {
