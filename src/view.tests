@@ -102,6 +102,15 @@ test "a limit that fits only because the gallery is closed is reported, but isn'
   expect has_line(screen, "closed on every day of that showing") and has_line(screen, "▶ esc")
 }
 
+test "a short showing is offered a later date on which the gallery opens" {
+  (row, offer) = each(
+    ("G-1,W-101,Gala,2027-09-18,2027-09-18,6000,Sat 6,0", "22 Apr 2028 22 Apr 2028, 1 day"),
+    ("G-2,W-102,Fair,2027-01-02,2027-01-03,50,Sat-Sun 6,0", "8 Jan 2027 8 Jan 2027 to 9 Jan 2027"),
+  )
+  var desk = Desk(books_asked(row))
+  expect has_line(desk.press("l"), "▶ l Earliest {offer}")
+}
+
 test "an empty queue says so" {
   var desk = Desk(Ledger.new(Map(), Map(), [], []))
   expect desk.press("s{down}").contains("There are no requests")
