@@ -187,6 +187,16 @@ pub fn Review.option(self, choice: Choice) -> Showing? {
     result == offer
   }
 
+  // The curator is never left without an offer while a real showing of that kind would fit.
+  claim every other: Showing {
+    if is_variation(other, @terms, choice)
+        and is_within(other, @asked)
+        and @budget.allows(other)
+        and other.is_lit() {
+      result is some(offer) and offer.is_lit()
+    }
+  }
+
   offer = try @at_limit(choice)
   if offer == @terms or offer.light() > 0 { offer } else { none }
 }

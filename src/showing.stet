@@ -27,6 +27,9 @@ pub spec fn Showing.received(self, first: Int, last: Int) -> Int {
   if last < first { 0 } else { @received(first, last - 1) + @light_on(last) }
 }
 
+// Whether the gallery opens on any of its days.
+pub spec fn Showing.is_lit(self) -> Bool { @received(@first, @last) > 0 }
+
 // Whether the showing needs the object on this day, for travel, display or the rest that follows.
 pub spec fn Showing.needs_day(self, rest_days: Int, day: Int) -> Bool {
   @first - @travel_days <= day <= @last + @travel_days + rest_days
