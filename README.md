@@ -79,8 +79,10 @@ These hold for any collection, once its files have been read.
 
 **Limits and offers**
 - The three limits are worked out from the object that's open, with its own allowance and all of its other showings, as last read. They're never left over from another request, other terms or an earlier reload.
-- The longest showing and the brightest lighting fit, as does anything less, and nothing more does. The earliest start fits, and no day between the requested one and it does. When there's no limit to show, nothing would fit.
+- The longest showing and the brightest lighting fit, as does anything less, and nothing more does. When there's no limit to show, nothing would fit.
+- The earliest start is the first day, from the requested one, on which the showing fits and the gallery opens at least once. If there's no such day, it's the first on which the showing fits.
 - Each offer fits, changes one term, and gives up no more of it than it has to. Neither an offer nor adjusted terms are longer, brighter or earlier than the request, and they keep its hours and travel.
+- There's a shorter, a dimmer or a later offer whenever such a showing would fit with the gallery open.
 - The question before an approval is about the object and the showing that are open, and it's asked exactly when they fit.
 
 **The queue**

@@ -51,6 +51,10 @@ fn light_by_day(plans: [Plan]) -> List<Int> {
   light
 }
 
+fn Plan.is_lit(self) -> Bool { light_by_day([self]).sum() > 0 }
+
+fn Plan.delayed(self, days: Int) -> Plan { Plan { ..self, start: @start + days } }
+
 fn busy_days(plan: Plan, care: Care) -> Set<Int> {
   var busy = Set<Int>()
   for at in plan.start - plan.travel..plan.start + plan.length + plan.travel + care.rest_days {
@@ -113,7 +117,19 @@ test "the verdict and the three limits agree with the model" (
   // If no start fits, try one by which the history has left every period.
   delay = offers.earliest(budget, asked).map(first => first - asked.first)
   limit = delay else 1200
+  finds_lit = delay is not none and plan.delayed(limit).is_lit()
   for tried in [0, limit / 2, max(limit - 1, 0), limit] {
-    expect model_fits(care, history, Plan { ..plan, start: plan.start + tried }) == (delay == tried)
+    later = plan.delayed(tried)
+    is_passed_over = finds_lit and not later.is_lit()
+    expect (model_fits(care, history, later) and not is_passed_over) == (delay == tried)
+  }
+
+  // It settles for closed days only if the gallery can't open in a week that's clear of the
+  // history.
+  if not finds_lit {
+    for tried in 1200..1207 {
+      later = plan.delayed(tried)
+      expect not (later.is_lit() and model_fits(care, history, later))
+    }
   }
 }

@@ -70,37 +70,64 @@ pub fn brightest(budget: Budget, asked: Showing) -> Lux? {
   Lux.of(fitting)
 }
 
-// Returns the first day, from the one that was asked for, on which the whole showing could open.
+// Returns the first day, from the one that was asked for, on which the whole showing could open. A
+// start that leaves the gallery closed on all of its days is passed over, unless no other fits.
 pub fn earliest(budget: Budget, asked: Showing) -> Day? {
   claim if result is some(first) {
     asked.first <= first <= asked.latest_start() and budget.allows(moved(asked, first))
   }
 
   claim every first in asked.first..asked.latest_start() + 1 {
-    if budget.allows(moved(asked, first)) { result is some(found) and found <= first }
+    if budget.allows(moved(asked, first)) {
+      result is some(found) and starts_as_well(moved(asked, found), moved(asked, first))
+    }
   }
 
-  var obstacle = asked.first
+  var obstacle = asked.first, first_unlit: Day? = none
   for first in asked.first..asked.latest_start() + 1 {
+    invariant if first_unlit is some(kept) {
+      asked.first <= kept < first
+        and budget.allows(moved(asked, kept))
+        and not moved(asked, kept).is_lit()
+    }
+
+    // Every start so far that fits is on closed days, and the first of them has been kept.
+    invariant every done in asked.first..first {
+      if budget.allows(moved(asked, done)) {
+        not moved(asked, done).is_lit() and first_unlit is some(kept) and kept <= done
+      }
+    }
+
+    tried = asked.moved_to(first)
+    is_lit = tried.light() > 0
+    if not is_lit and first_unlit is not none { continue }
+
     // A period that ruled out one day usually rules out the next. If the showing is too much by
     // itself, so does one that begins in its first week. Trying those saves looking at all the
     // rest.
-    tried = asked.moved_to(first)
     if budget.is_overdrawn(obstacle, tried) { continue }
     if any day in first..min(first + 7, tried.last + 1) { budget.is_overdrawn(day, tried) } {
       continue
     }
 
     if budget.is_too_soon(tried) or budget.clash(tried) is not none { continue }
-    period = budget.overdrawn_period(tried) else return first
-    obstacle = period.first
+    match budget.overdrawn_period(tried) {
+      some(period) => obstacle = period.first
+      none if is_lit => return first
+      none => first_unlit = first
+    }
   }
 
-  none
+  first_unlit
+}
+
+// Any start on which the gallery opens is better than one on which it doesn't, and then the sooner.
+pub spec fn starts_as_well(one: Showing, other: Showing) -> Bool {
+  if one.is_lit() == other.is_lit() { one.first <= other.first } else { one.is_lit() }
 }
 
 pub spec fn moved(asked: Showing, first: Int) -> Showing {
-  require asked.first <= first <= asked.latest_start()
+  require days.first_day <= first <= asked.latest_start()
 
   Showing { ..asked, first, last: asked.last + (first - asked.first) }
 }

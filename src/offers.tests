@@ -56,3 +56,10 @@ test "waiting doesn't help a showing that's too much by itself" {
   expect earliest(budget_of(12_399, 5, 0, []), march()) is none
   expect earliest(budget_of(12_400, 5, 0, []), march()) == march().first
 }
+
+test "a start on closed days is passed over, unless no other fits" {
+  // 2 March 2027 is a Tuesday, and the showing takes 400 lux-hours.
+  tuesday = shown("2027-03-02", "2027-03-02", 50, "Tue 8")
+  expect earliest(budget_of(8000, 5, 0, [past_display()]), tuesday) == day("2030-03-05")
+  expect earliest(budget_of(399, 5, 0, []), tuesday) == day("2027-03-03")
+}

@@ -67,7 +67,7 @@ spec fn Limits.are_exact(self, budget: Budget, terms: Showing, asked: Showing) -
     and every other: Showing {
       if is_variation(other, terms, :later) and other.first >= asked.first {
         if budget.allows(other) {
-          @first is some(first) and first <= other.first
+          @first is some(first) and offers.starts_as_well(offers.moved(terms, first), other)
         } else {
           @first != other.first
         }
@@ -147,10 +147,12 @@ pub fn Review.at_limit(self, choice: Choice) -> Showing? {
 
   claim if result is some(offer) { choice == :unchanged or @budget.allows(offer) }
 
-  // It gives up no more than it has to.
+  // It gives up no more than it has to, though it may wait for a day on which the gallery opens.
   claim every other: Showing {
     if is_variation(other, @terms, choice) and is_within(other, @asked) and @budget.allows(other) {
-      result is some(offer) and is_within(other, offer)
+      result is some(offer)
+        and (is_within(other, offer)
+          or (choice == :later and offer.is_lit() and not other.is_lit()))
     }
   }
 
@@ -179,13 +181,9 @@ pub fn Review.option(self, choice: Choice) -> Showing? {
     is_within(offer, @asked) and (choice == :unchanged or @budget.allows(offer))
   }
 
-  claim if result is some(offer) {
-    offer == @terms or offer.received(offer.first, offer.last) > 0
-  }
+  claim if result is some(offer) { offer == @terms or offer.is_lit() }
 
-  claim if @at_limit(choice) is some(offer) and offer.received(offer.first, offer.last) > 0 {
-    result == offer
-  }
+  claim if @at_limit(choice) is some(offer) and offer.is_lit() { result == offer }
 
   // The curator is never left without an offer while a real showing of that kind would fit.
   claim every other: Showing {

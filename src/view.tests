@@ -90,7 +90,7 @@ test "a request for a day on which the gallery is closed fits, and its limits ag
   expect has_line(screen, "7 Jun 2027 fits") and desk.app.notice is none
   expect has_line(screen, "s Longest 250 days no change is needed")
   expect has_line(screen, "d Brightest 200,000 lux no change is needed")
-  expect has_line(screen, "l Earliest 7 Jun 2027 no change is needed")
+  expect has_line(screen, "l Earliest 8 Jun 2027 8 Jun 2027, 1 day at 50 lux")
 }
 
 test "a limit that fits only because the gallery is closed is reported, but isn't offered" {
