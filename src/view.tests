@@ -301,3 +301,21 @@ test "an approval first names the requests that it would crowd out" {
   expect has_line(screen_after(down.repeat(4) + "a"), "too little light or time for R-06")
   expect not screen_after(down + "a").contains("too little")
 }
+
+test "all the requests that would be crowded out are named, though they take more than a line" {
+  ids = ["LOAN-2027-01", "LOAN-2027-02", "LOAN-2027-03", "LOAN-2027-04"]
+  rows = ids.map(id => "{id},W-102,Hall,2027-09-10,2027-10-18,50,8,0")
+  var desk = Desk(books_asked(rows.join("\n")))
+  expect in_box(desk.press("a")).contains("time for {ids[1..].join(", ")}")
+}
+
+test "the end of a long line of the history can be read" {
+  screen = screen_after("h\x1b[C")
+  expect has_line(screen, "Port Ellery Maritime Museum (Tue-Sun 7)")
+}
+
+// Returns the words inside the dialog, as one line.
+fn in_box(screen: Str) -> Text {
+  rows = screen.lines().filter_map(line => line.split_text("│").get(1))
+  rows.join(" ").words().list().join(" ")
+}
