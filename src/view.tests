@@ -314,6 +314,43 @@ test "the end of a long line of the history can be read" {
   expect has_line(screen, "Port Ellery Maritime Museum (Tue-Sun 7)")
 }
 
+type WordCount = Int where 1 <= it <= 30
+
+// As in "Hall-1 Hall-2 Hall-3".
+fn numbered(word: Str, count: WordCount) -> List<Text> {
+  List.filled_by(count, at => "{word}-{at + 1}")
+}
+
+test "a question gives its venue and its rivals in full" (words: WordCount, rivals: WordCount) {
+  venue = numbered("Hall", words).join(" ")
+  ids = numbered("LOAN-2027", rivals)
+  rows = (["R"] + ids).map(id => "{id},W-102,{venue},2027-09-10,2027-10-18,50,8,0")
+  var desk = Desk(books_asked(rows.join("\n")))
+  question = in_box(desk.press("a"))
+  expect question.contains(venue) and question.contains(ids.join(", "))
+  expect in_box(desk.press("nx")).contains(venue)
+}
+
+test "every word of a venue can be brought into view on each page" (words: WordCount) {
+  venue = numbered("Hall", words)
+  rows =
+    ["2027", "2029"].map(year => "{year},W-102,{venue.join(" ")},{year}-03-01,{year}-03-01,50,8,0")
+  var books = books_asked(rows.join("\n"))
+  for request in copy books.requests {
+    books.approve(request, "W-102", request.asked.showing, day("2027-01-07"))
+  }
+
+  var desk = Desk(books)
+  opened = desk.press(each("h", "v", "c"))
+  var seen = Set.of(in_box(opened).words().map(word => "{word}"))
+  for _ in 0..20 {
+    seen.extend(in_box(desk.press("\x1b[C")).replace(",", "").words().map(word => "{word}"))
+  }
+
+  expect venue.all(word => seen.has(word))
+  expect desk.press("\x1b[D".repeat(20)) == opened
+}
+
 // Returns the words inside the dialog, as one line.
 fn in_box(screen: Str) -> Text {
   rows = screen.lines().filter_map(line => line.split_text("│").get(1))
