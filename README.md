@@ -47,7 +47,7 @@ Press `s` for the longest showing that fits, then `a` and `y` to approve it. Lea
 | `r` | Try a related object |
 | `Esc` | Go back |
 | `a` `x` `u` | Approve or offer, decline, or undo. Each asks for a `y` |
-| `h` `v` `c` | See the object's history, the conditions or the calendar |
+| `h` `v` `c` | See the object's history, the conditions or the calendar. The arrows scroll them |
 | `R` `?` `q` | Reload the files, list the keys, or quit |
 
 ## The folder

@@ -20,7 +20,7 @@ pub data Candidate { object: Object, finding: Finding }
 pub type Dialog =
   | confirm(change: Change, crowded_out: List<Text>)
   | related(candidates: List<Candidate>, selected: Size)
-  | page(title: Text, lines: Frozen<List<Text>>)
+  | page(title: Text, lines: Frozen<List<Text>>, first_column: Size)
 
 pub type App {
   pub readonly books: Frozen<Ledger>,
@@ -168,7 +168,7 @@ pub fn App.ask_to_withdraw(edit self) {
 fn App.show_page(edit self, title: Str, text: Str) {
   var lines = List<Text>()
   for line in text.lines() { lines.push(line) }
-  @dialog = :page(title, Frozen.of(lines))
+  @dialog = :page(title, Frozen.of(lines), 0)
 }
 
 pub fn App.show_help(edit self) { @show_page("Keys", pages.help) }

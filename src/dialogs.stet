@@ -1,5 +1,6 @@
 // The boxes that open over the queue.
 import extra/term_ui as ui
+import extra/tui
 import ./app { Action, App, Candidate }
 import ./folder { Change }
 import ./ledger { Ledger }
@@ -11,15 +12,29 @@ pub fn show(edit app: App) -> Action? {
   match try copy app.dialog {
     :confirm(change, crowded_out) => return confirm(edit app, change, crowded_out)
     :related(candidates, selected) => related(edit app, candidates, selected)
-    :page(title, lines) => page(edit app, title, lines.value)
+    :page(title, lines, first_column) => page(edit app, title, lines, first_column)
   }
 
   none
 }
 
-fn page(edit app: App, title: Str, lines: [Text]) {
+const sideways_step = 10
+
+// A page's lines are tables and strips of months, so they scroll sideways and aren't wrapped.
+fn page(edit app: App, title: Str, lines: Frozen<List<Text>>, first_column: Size) {
   ui.dialog("page", title, width: :percent(100), height: :percent(100), () => {
-    ui.scroll_list("lines", lines.size, at => ui.label(lines[at]))
+    ui.scroll_list("lines", lines.size, at => ui.label(lines[at], first_column: first_column))
+    if ui.is_pressed(:left, help: "see the start") {
+      app.dialog = :page(title, lines, max(first_column - sideways_step, 0))
+    }
+
+    if ui.is_pressed(:right, help: "see the rest") {
+      next = first_column + sideways_step
+      if lines.any(line => tui.display_width(line) > next) {
+        app.dialog = :page(title, lines, next)
+      }
+    }
+
     if ui.is_pressed(:escape, help: "back") or ui.is_pressed(:char('q')) { app.dialog = none }
     ui.key_help()
   })
@@ -61,7 +76,7 @@ fn confirm(edit app: App, change: Change, crowded_out: [Text]) -> Action? {
   ui.dialog("confirm", question(change, app.books.value), width: width, () => {
     match change {
       :approve(request, object, showing) => {
-        ui.label(
+        ui.text(
           "{app.books.object(object).name()}, for {request.asked.venue}",
           style: palette.strong,
         )
@@ -69,14 +84,14 @@ fn confirm(edit app: App, change: Change, crowded_out: [Text]) -> Action? {
         ui.text("Hours a day: {showing.hours}")
         ui.label("This uses {showing.light().with_commas()} lux-hours.")
       }
-      :decline(request) => ui.label("It's from {request.asked.venue}.")
+      :decline(request) => ui.text("It's from {request.asked.venue}.")
       :withdraw(decision) => if decision.is_held() {
         ui.text("Its light and its dates will be free again, and its conditions will be deleted.")
       }
     }
 
     if not crowded_out.is_empty() {
-      ui.label(
+      ui.text(
         "It leaves too little light or time for {crowded_out.join(", ")}",
         style: palette.proposed,
       )

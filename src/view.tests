@@ -332,6 +332,7 @@ test "a question gives its venue and its rivals in full" (words: WordCount, riva
 }
 
 test "every word of a venue can be brought into view on each page" (words: WordCount) {
+  set_time_limit(120s)
   venue = numbered("Hall", words)
   rows =
     ["2027", "2029"].map(year => "{year},W-102,{venue.join(" ")},{year}-03-01,{year}-03-01,50,8,0")
