@@ -155,6 +155,17 @@ test "the curator is told if a document couldn't be written" with scenarios {
   })
 }
 
+test "an undo that fails on a full disk says that the conditions are missing" with scenarios {
+  in_museum(() => {
+    app = open_museum()
+    press(app, "day", "Approved. Wrote")
+    scenarios.main_host().edit_disk(disk => disk.max_file_size = 0)
+    press(app, "uy", "Couldn't save.")
+    expect approved_requests() == ["R-01"] and read_file("museum/conditions/R-01.txt") is none
+    expect screen(app).contains("the conditions or the calendar couldn't be written")
+  })
+}
+
 test "R reloads the files, and a mistake in them leaves the queue as it was" with scenarios {
   in_museum(() => {
     app = open_museum()
