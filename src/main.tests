@@ -166,6 +166,32 @@ test "an undo that fails on a full disk says that the conditions are missing" wi
   })
 }
 
+test "wherever the disk gives out, the curator is told of all that's left undone" with scenarios {
+  set_time_limit(120s)
+  in_museum(() => {
+    app = open_museum()
+    is_undo = each(false, true)
+    if is_undo { press(app, "day", "Approved. Wrote") }
+    if each(false, true) {
+      size = each(0, 400, 1000)  // Room for no file, for the decisions, and for the conditions.
+      scenarios.main_host().edit_disk(disk => disk.max_file_size = size)
+    } else {
+      syncs = each(0..8)
+      scenarios.main_host().edit_disk(disk => disk.syncs_before_failure = syncs)
+    }
+
+    app.type_text(if is_undo { "uy" } else { "day" })
+    _ = tasks.sleep(1m)
+    told = screen(app).words().list().join(" ")
+    is_held = approved_requests() == ["R-01"]
+    expect is_held != is_undo or told.contains("Couldn't save.")
+
+    are_current = (read_file("museum/conditions/R-01.txt") is not none) == is_held
+      and read_file("museum/calendar.txt")?.contains("R-01") == is_held
+    expect are_current or told.contains("the conditions or the calendar")
+  })
+}
+
 test "R reloads the files, and a mistake in them leaves the queue as it was" with scenarios {
   in_museum(() => {
     app = open_museum()
