@@ -49,7 +49,7 @@ pub fn App.new(take contents: Contents, today: Day) -> App {
 }
 
 // Shows what the folder holds now, and stays on the same request if it's still there.
-pub fn App.refresh(edit self, take contents: Contents, today: Day, message: Str) {
+pub fn App.refresh(edit self, take contents: Contents, today: Day, take notice: Notice) {
   claim identical(@books.value, (old contents).books) and @today == today
 
   @books = Frozen.of(take contents.books)
@@ -57,7 +57,7 @@ pub fn App.refresh(edit self, take contents: Contents, today: Day, message: Str)
   @today = today
   @selected = @queue.find_where(each => each.id == @review?.request.id) else 0
   @review = review_of_row(@books.value, @queue.value, @selected, today)
-  @notice = Notice { text: message, is_problem: false }
+  @notice = notice
   @report_problems(contents.unwritten)
 }
 
@@ -67,7 +67,14 @@ fn review_of_row(books: Ledger, queue: [Request], row: Size, today: Day) -> Revi
 
 fn App.report_problems(edit self, unwritten: Text?) {
   if unwritten is some(reason) {
-    @warn("Decisions are saved, but the conditions or the calendar couldn't be written: {reason}")
+    // A failure stays on the screen, but not the news that the documents were written.
+    lead = if @notice is some(notice) and notice.is_problem {
+      "{notice.text}\nAlso,"
+    } else {
+      "Decisions are saved, but"
+    }
+
+    @warn("{lead} the conditions or the calendar couldn't be written: {reason}")
   }
 
   ids = standing.double_booked(@books.value, @today)

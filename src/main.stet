@@ -10,7 +10,7 @@ import terminal
 import time
 import zone
 import extra/term_ui as ui
-import ./app { Action, App, outcome_message }
+import ./app { Action, App, Notice, outcome_message }
 import ./days { Day }
 import ./folder { Change }
 import ./ledger
@@ -64,27 +64,34 @@ fn open(options: Options) -> App {
 
 fn perform(options: Options, edit app: App, action: Action) {
   match action {
-    :reload => reload(options, edit app) catch e { app.warn("Couldn't reload. {e}") }
+    :reload => {
+      notice = Notice { text: "Reloaded the files.", is_problem: false }
+      reload(options, edit app, notice) catch e { app.warn("Couldn't reload. {e}") }
+    }
     :save(change) => save(options, edit app, change) catch e {
       // The files may have changed, so show them as they are. If that fails too, the first failure
       // is the one to report.
-      reload(options, edit app) catch _ {}
-      app.warn("Couldn't save. {e}")
+      text = "Couldn't save. {e}"
+      reload(options, edit app, Notice { text, is_problem: true }) catch _ {
+        app.warn(
+          "{text}\nUntil a reload, the queue, the conditions or the calendar may be out of date."
+        )
+      }
     }
   }
 }
 
-fn reload(options: Options, edit app: App) {
+fn reload(options: Options, edit app: App, take notice: Notice) {
   day = today(options)
-  app.refresh(folder.open(options.folder.path(), day), day, "Reloaded the files.")
+  app.refresh(folder.open(options.folder.path(), day), day, notice)
 }
 
 // The date is read again, since the program may have been left open for days.
 fn save(options: Options, edit app: App, change: Change) {
   day = today(options)
   contents = folder.save(options.folder.path(), change, day)
-  message = outcome_message(change, contents.books)
-  app.refresh(contents, day, message)
+  text = outcome_message(change, contents.books)
+  app.refresh(contents, day, Notice { text, is_problem: false })
 }
 
 // Takes over the terminal, runs the view until it ends, and then puts the terminal back.
