@@ -67,6 +67,21 @@ test "a decision still counts after its request is cleared away" {
   expect held() == ["R1"]
 }
 
+test "a request whose id could never be saved is reported with its line" {
+  _ = save("m", approval(0), today())
+  id = each("r1", "Заявка Государственного Русского музея на осень 2027")
+  io.save("m/requests.csv", io.read_text("m/requests.csv").replace("../R2,", "{id},"))
+  delete_rows("m/requests.csv", "R1")
+  told = {
+    _ = open("m", today())
+    "no mistake"
+  } catch e {
+    "{e}"
+  }
+
+  expect told.starts_with("requests.csv: line 2: {id} ")
+}
+
 test "damaged decisions are never replaced" {
   change = approval(0)
   damaged = each("", "shopping list\n")
