@@ -82,6 +82,39 @@ test "a request whose id could never be saved is reported with its line" {
   expect told.starts_with("requests.csv: line 2: {id} ")
 }
 
+// `bytes` is what each takes up in a file's name, which has room for 255 with its ".txt".
+table Letter | text: Str | bytes: Int {
+  capital    | "R"       | 1
+  small      | "r"       | 1
+  dot        | "."       | 1
+  slash      | "/"       | 3
+  accented   | "é"       | 6
+  chinese    | "光"      | 9
+}
+
+test "a request is either reported when it's loaded, or can be decided in every way" {
+  letter = each(Letter.all)
+  longest = 251 / letter.bytes
+  count = each(1, 2, longest, longest + 1)
+  id = letter.text.repeat(count)
+
+  // RR was declined, and its row has been given to the new request.
+  io.save("m/requests.csv", io.read_text("m/requests.csv").replace("R1,", "RR,"))
+  _ = save("m", :decline(load("m").requests[0]), today())
+  io.save("m/requests.csv", io.read_text("m/requests.csv").replace("RR,", "{id},"))
+  books = open("m", today()).books catch sheets.Mistake(mistake) {
+    expect "{mistake}".starts_with("requests.csv: line 2: ") and (id == "rr" or count > longest)
+    return
+  }
+
+  if books.decision(id) is some(made) { expect is_saved(:withdraw(made)) }
+  for change in [approval(0), :decline(books.requests[0])] {
+    contents = save("m", change, today())
+    expect contents.unwritten is none
+    expect is_saved(:withdraw(contents.books.decision(id) else panic("it was just saved")))
+  }
+}
+
 test "damaged decisions are never replaced" {
   change = approval(0)
   damaged = each("", "shopping list\n")
