@@ -23,7 +23,8 @@
 - A showing on which the gallery never opens isn't put forward as an offer, though its limit is still reported. "none fits" means that nothing does.
 - A request that's still waiting holds nothing. Before an approval, the program names the waiting requests that it would crowd out.
 - An approval or an offer can be undone up to the day that the object leaves. A request that was declined can always be put back.
-- Editing or deleting a request doesn't change its decision, so a new request needs a new id. Ids that differ only in their capitals count as duplicates.
+- Editing or deleting a request doesn't change its decision, so a new request needs a new id.
+- Request ids that differ only in their capitals count as duplicates, within requests.csv and against decisions.csv. An id also has to fit in a file's name, which is 251 plain letters or about 27 Chinese ones.
 - An approval or an offer whose request was deleted stays at the end of the queue, where it's checked and can be undone like any other. A declined one leaves the queue until its request is listed again.
 - If later records put an approval or an offer over the allowance or into a clash, it stays held, and the queue marks it "check!".
 - Commitments in showings.csv that overlap each other are all counted, and are pointed out unless they're over.

@@ -193,7 +193,7 @@ pub fn App.show_conditions(edit self) {
   open = @review else return
   decision = open.decision else return
   if not decision.is_held() { return }
-  @show_page(folder.conditions_name(decision.request), conditions.text(decision, open.object))
+  @show_page(conditions.file_name(decision.request), conditions.text(decision, open.object))
 }
 
 // What the curator is told once a change has been saved.
@@ -201,7 +201,7 @@ pub fn outcome_message(change: Change, books: Ledger) -> Text {
   match change {
     :approve(request, object, _) => {
       verb = if object == request.asked.object { "Approved" } else { "Offered" }
-      "{verb}. Wrote conditions/{folder.conditions_name(request.id)} and calendar.txt."
+      "{verb}. Wrote conditions/{conditions.file_name(request.id)} and calendar.txt."
     }
     :decline(request) => "Declined {request.id}."
     :withdraw(decision) if books.has_request(decision.request) =>

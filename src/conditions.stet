@@ -7,6 +7,8 @@ import ./ledger { Decision }
 const title = "CONDITIONS OF DISPLAY"
 const request_label = "Request"
 
+pub fn file_name(request: Str) -> Text { "{request.percent_encode()}.txt" }
+
 pub fn text(decision: Decision, object: Object) -> Text {
   require decision.is_held() and decision.booking.object == object.id
 

@@ -96,25 +96,23 @@ fn write_record(folder: Path, books: Ledger, request: Str) {
   _ = sheets.read_decisions(saved, books.objects)
 
   // Old conditions go first, so that they can't outlive their decision.
-  io.remove("{folder}/conditions/{conditions_name(request)}")
+  io.remove("{folder}/conditions/{conditions.file_name(request)}")
   io.save("{folder}/{sheets.decisions_file}", saved)
 }
 
 fn load(folder: Path) -> Ledger {
   objects = sheets.read_objects(read_sheet(folder, sheets.objects_file))
   recorded = sheets.read_showings(read_sheet(folder, sheets.showings_file), objects)
-  requests = sheets.read_requests(read_sheet(folder, sheets.requests_file), objects)
   saved = read_sheet(folder, sheets.decisions_file) catch io.Error { reason: :missing, .. } {
     sheets.write_decisions([])
   }
 
   decisions = sheets.read_decisions(saved, objects)
+  requests = sheets.read_requests(read_sheet(folder, sheets.requests_file), objects, decisions)
   Ledger.new(objects, recorded, requests, decisions)
 }
 
 fn read_sheet(folder: Path, file: Str) -> Text { sheets.decode(file, io.read("{folder}/{file}")) }
-
-pub fn conditions_name(request: Str) -> Text { "{request.percent_encode()}.txt" }
 
 // A file that can't be written or removed doesn't keep the others out of date.
 fn with_documents(folder: Path, take books: Ledger, today: Day) -> Contents {
@@ -124,7 +122,7 @@ fn with_documents(folder: Path, take books: Ledger, today: Day) -> Contents {
   // Stale conditions go first, since on some disks r1.txt and R1.txt are the same file.
   remove_stale_conditions(folder, books, edit problems) catch e { problems.push("{e}") }
   for decision in books.decisions.filter(each => each.is_held()) {
-    path: Path = "{folder}/conditions/{conditions_name(decision.request)}"
+    path: Path = "{folder}/conditions/{conditions.file_name(decision.request)}"
     written = conditions.text(decision, books.object(decision.booking.object))
     save_if_changed(path, written) catch e { problems.push("{e}") }
   }
@@ -138,9 +136,9 @@ fn with_documents(folder: Path, take books: Ledger, today: Day) -> Contents {
 
 fn remove_stale_conditions(folder: Path, books: Ledger, edit problems: List<Text>) {
   held = books.decisions.filter(each => each.is_held())
-  wanted = Set.of(held.map(each => conditions_name(each.request)))
+  wanted = Set.of(held.map(each => conditions.file_name(each.request)))
   ids = books.requests.map(each => each.id) + books.decisions.map(each => each.request)
-  reserved = Set.of(ids.map(id => conditions_name(id)))
+  reserved = Set.of(ids.map(id => conditions.file_name(id)))
   for name in io.list_names("{folder}/conditions") {
     if wanted.has(name) { continue }
     path: Path = "{folder}/conditions/{name}"
@@ -156,7 +154,7 @@ fn remove_stale_conditions(folder: Path, books: Ledger, edit problems: List<Text
 // no longer mention. Anything else is the curator's, including a copy under another name.
 fn is_own_file(path: Path, name: Str) -> Bool {
   request = name.trim_suffix(".txt").percent_decode()?.utf8_lossy() else return false
-  conditions_name(request) == name
+  conditions.file_name(request) == name
     and io.stat(path)?.kind == :file
     and conditions.are_for(io.read(path).utf8_lossy(), request)
 }

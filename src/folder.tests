@@ -59,11 +59,14 @@ test "a commitment that was added since the request was seen is counted" {
 
 test "a decision still counts after its request is cleared away" {
   _ = save("m", approval(0), today())
-  io.save("m/requests.csv", io.read_text("m/requests.csv").replace("R1,", "r1,"))
+  io.save("m/requests.csv", io.read_text("m/requests.csv").replace("R1,", "R3,"))
   expect save("m", approval(0), today()) fails ledger.Refusal.does_not_fit
 
   // A second decision whose id differs only in its capitals would make the file unreadable.
-  expect save("m", :decline(load("m").requests[0]), today()) fails sheets.Mistake { .. }
+  request = Request { ..load("m").requests[0], id: "r1" }
+  io.save("m/requests.csv", io.read_text("m/requests.csv").replace("R3,", "r1,"))
+  expect save("m", :decline(request), today()) fails sheets.Mistake { .. }
+  delete_rows("m/requests.csv", "r1")
   expect held() == ["R1"]
 }
 
@@ -198,7 +201,10 @@ test "a curator's notes, folders and copies of the conditions are never removed"
 test "conditions follow an id whose capitals were changed, whether or not the disk can tell" {
   Fs.ignores_case = each(false, true)
   _ = save("m", approval(0), today())
-  io.save("m/decisions.csv", io.read_text("m/decisions.csv").replace("R1,", "r1,"))
+  for name in ["requests.csv", "decisions.csv"] {
+    io.save("m/{name}", io.read_text("m/{name}").replace("R1,", "r1,"))
+  }
+
   expect open("m", today()).unwritten is none and io.list_names("m/conditions") == ["r1.txt"]
 }
 

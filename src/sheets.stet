@@ -3,6 +3,7 @@ import csv
 import time { Date }
 import unicode
 import ./collection { Allowance, Care, DarkDays, Id, Object }
+import ./conditions
 import ./days { Day, Years }
 import ./hours { Hours }
 import ./ledger { Booking, Decision, Outcome, Request }
@@ -128,12 +129,22 @@ pub fn read_showings(text: Str, objects: Map<Text, Object>) -> Map<Text, List<Bo
   recorded
 }
 
-pub fn read_requests(text: Str, objects: Map<Text, Object>) -> List<Request> {
+// A request that couldn't be saved beside these decisions is a mistake.
+pub fn read_requests(
+  text: Str,
+  objects: Map<Text, Object>,
+  decisions: [Decision] = [],
+) -> List<Request> {
+  decided = Map.of(decisions, each => (unicode.fold_simple(each.request), each.request))
   var requests = List<Request>(), ids = Set<Text>()
   columns = csv.column_names<RequestRow>() + csv.column_names<BookingRow>()
   each_row(requests_file, text, columns, reader => {
     id = reader.decode<RequestRow>(typed_cells).id
     reserve_id(edit ids, id)
+    if decided.get(unicode.fold_simple(id)) is some(other) and other != id {
+      fail BadRow { message: "{id} differs only in its capitals from {other} in {decisions_file}" }
+    }
+
     requests.push(Request { id, asked: read_booking(reader, typed_cells, objects) })
   })
 
@@ -197,9 +208,16 @@ pub fn write_decisions(decisions: [Decision]) -> Text {
   "\u{feff}{writer.take_text()}"
 }
 
+// The longest name that the usual disks allow.
+const max_name_bytes = 255
+
 // A request's id names its file of conditions, and some disks can't tell capitals from small
 // letters.
 fn reserve_id(edit ids: Set<Text>, id: Str) {
+  if conditions.file_name(id).size > max_name_bytes {
+    fail BadRow { message: "{id} is too long for an id, which has to name a file" }
+  }
+
   key = unicode.fold_simple(id)
   if ids.has(key) { fail BadRow { message: "{id} is listed twice" } }
   ids.add(key)

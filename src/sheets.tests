@@ -124,7 +124,8 @@ table Awkward | text: Str {
 // The text goes through a request first, as all of a decision's text does.
 fn reads_back(text: Str, terms: Showing, outcome: Outcome, decided_on: Day) -> Bool {
   var writer = csv.Writer.for_programs(',')
-  writer.write_row([text + "1", "A", text, "2030-01-01", "2030-01-02", "50", "8", "0"])
+  id = "{text.first_bytes(83)}1"  // Each byte may take three in a file's name.
+  writer.write_row([id, "A", text, "2030-01-01", "2030-01-02", "50", "8", "0"])
   request = read_requests("id,{showings_header}{writer.take_text()}", two_objects())[0]
 
   booking = Booking { ..request.asked, showing: terms }

@@ -3,9 +3,9 @@ import extra/term_ui as ui
 import extra/tui { Key, Run, Style }
 import ./app { Action, App }
 import ./chart
+import ./conditions
 import ./days
 import ./dialogs
-import ./folder
 import ./ledger { Decision, Ledger }
 import ./palette
 import ./review { Choice, Review, Step }
@@ -167,7 +167,7 @@ fn decision_lines(decision: Decision, books: Ledger) {
   ui.label(decision.booking.showing.text())
   if decision.is_held() {
     ui.label(
-      "The conditions are in conditions/{folder.conditions_name(decision.request)}",
+      "The conditions are in conditions/{conditions.file_name(decision.request)}",
       style: palette.muted,
     )
   }
