@@ -1,6 +1,12 @@
 # Notes
 
 ## Open questions
+- **Should a lost decisions.csv stop the program?** If it's missing, or an older copy replaces it, the approvals that it lacks are taken to be undone. Their conditions are removed without a warning, and their light can be promised again. Stopping to ask would be safer, but would make deleting a decision by hand harder.
+- **Should the queue say when a decided request has been edited?** It doesn't. If a borrower's new dates, or a new request, are put under an id that's decided, the row keeps its old standing and the new terms aren't judged until it's undone.
+- **Should a later offer keep the weekdays that were asked for?** It keeps the number of days, so it may have fewer open ones. A Saturday and Sunday can become a Friday and Saturday, though the gallery is closed on Fridays.
+- **Should an offer lapse?** Nothing records the borrower's answer. An offer that nobody undoes before its leaving day is charged for good.
+- **Should `--today` be allowed to go back?** It's trusted, so an earlier date lets a showing that has begun be undone, which gives back its light.
+- **Should the calendar stop after some years?** It runs to the last booking. With 500 objects on display until 2999, it's 90 MB, and each start or decision takes about 9 seconds.
 - **Is "earliest start" allowed to be before the date that was asked for?** The spec offers "later" showings, so the search begins at the requested date and only goes forward. It begins there even after I've moved the start.
 - **What if the records already put a period over its allowance?** They are loaded as they are, since the light has been received or promised. Nothing may add light to such a period, but a showing that lies outside it can be approved.
 - **May travel for one showing fall in the rest after another?** The safer reading is taken: it may not.
@@ -31,5 +37,7 @@
 - A mistake in any file stops the whole load, and names the file and the line. No row is skipped, apart from blank ones.
 - If the disk reports an error while the decisions are being made durable, a start or a reload is refused, so that nothing is shown as decided that a power cut could take back.
 - The conditions and the calendar are rewritten from the files at each start, reload and decision, so edits to them are lost. If one of them can't be written or removed, the program says so and goes on with the rest. The calendar begins on 1 January of this year.
+- A decision or an undo is refused if conditions/ can't be cleared of that request's file, so that old conditions can't outlive it.
+- A link that leads out of the folder isn't followed.
 - A file in conditions/ is removed if it's named for a request that isn't held, and either the CSV files list that request or the file has its conditions. Any other file there is left alone, including a copy under another name.
 - Dates run from 1800 to 2999, brightness from 1 to 200,000 lux, periods from 1 to 100 years, allowances to a trillion lux-hours, and travel and rest to 36,600 days. These keep the sums exact.

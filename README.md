@@ -69,7 +69,7 @@ The program writes decisions.csv, a file in conditions/ for each approval or off
 
 ## What's proved
 
-These hold for any collection, once its files have been read.
+These hold for any collection, once its files have been read. They take the files and today's date on trust, so an approval that's missing from decisions.csv isn't counted.
 
 **Decisions**
 - No decision adds light to a rolling period and leaves it over the allowance. Light is lux times that weekday's hours, added up day by day over past displays, commitments, approvals and offers alike. A period is a run of calendar years, starting on any day.
@@ -81,7 +81,7 @@ These hold for any collection, once its files have been read.
 - The three limits are worked out from the object that's open, with its own allowance and all of its other showings, as last read. They're never left over from another request, other terms or an earlier reload.
 - The longest showing and the brightest lighting fit, as does anything less, and nothing more does. When there's no limit to show, nothing would fit.
 - The earliest start is the first day, from the requested one, on which the showing fits and the gallery opens at least once. If there's no such day, it's the first on which the showing fits.
-- Each offer fits, changes one term, and gives up no more of it than it has to. Neither an offer nor adjusted terms are longer, brighter or earlier than the request, and they keep its hours and travel.
+- Each offer fits, changes one term, and gives up no more of it than it has to, though a later one waits for a day on which the gallery opens. Neither an offer nor adjusted terms are longer, brighter or earlier than the request, and they keep its hours and travel.
 - There's a shorter, a dimmer or a later offer whenever such a showing would fit with the gallery open.
 - The question before an approval is about the object and the showing that are open, and it's asked exactly when they fit.
 
@@ -90,7 +90,7 @@ These hold for any collection, once its files have been read.
 - A waiting request is said to fit exactly when it does, as asked.
 - An approval or an offer is marked "check!" exactly when its object's showings, this one included, take a period that it lights over the allowance, or need the object twice on one of its days.
 
-These stop at the values that the screen is drawn from. Drawing them, and which key does what, are only tested.
+These stop at the values that the screen is drawn from. Drawing them, the other columns of the queue, and which key does what, are only tested.
 
 **Saving**
 - Whatever is saved keeps the first two rules against the files as they were read for that save. It adds or undoes the one decision, and keeps all the others.
@@ -102,6 +102,7 @@ These stop at the calls to the disk. They don't say that a save succeeds, that t
 
 - Reading the files, and the file and line that a mistake is reported at. Only this much is proved: objects are filed under their own ids, and no request has two decisions.
 - That a valid decision is saved and stays saved. That includes curators deciding and reloading at once, and kills, power cuts and disk errors during a save, and a reload after one that was cut short.
+- That the curator is told when a save fails or a document is left out of date.
 - The conditions and the calendar: their text, that they follow the decisions, and that conditions go when their showing is no longer held. Generated runs compare the folder with a plain list, through decisions and edits by hand.
 - The screen, the chart and the keys. A generated test reads the limits back from the drawn screen.
 - Today's date, including in a program that's left open.
