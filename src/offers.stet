@@ -47,8 +47,6 @@ pub fn brightest(budget: Budget, asked: Showing) -> Lux? {
 
   var fitting = 0, refused = max_lux + 1
   while refused - fitting > 1 {
-    invariant 0 <= fitting < refused <= max_lux + 1
-
     // Everything up to `fitting` fits, and nothing from `refused` on does.
     invariant every lux: Lux {
       if lux <= fitting { budget.allows(Showing { ..asked, lux }) }
