@@ -3,7 +3,8 @@ import csv
 import tasks
 import extra/tui
 import server/scenarios {
-  CommandResult, HostProcess, becomes_true, read_file, run_command, start_command, write_file,
+  CommandResult, HostProcess, becomes_true, read_file, remove_file, run_command, start_command,
+  write_file,
 }
 
 const objects: [u8] = embed "../example/objects.csv"
@@ -182,7 +183,7 @@ test "wherever the disk gives out, the curator is told of all that's left undone
 
     app.type_text(if is_undo { "uy" } else { "day" })
     _ = tasks.sleep(1m)
-    told = screen(app).words().list().join(" ")
+    told = screen_words(app)
     is_held = approved_requests() == ["R-01"]
     expect is_held != is_undo or told.contains("Couldn't save.")
 
@@ -245,5 +246,74 @@ test "commitments that overlap are pointed out, and old overlaps aren't" with sc
       "T-305,Tour,2027-12-03,2027-12-09,50,8,1\n",
     ]))
     press(app, "R", "In showings.csv, dates, travel or rest overlap for T-305.")
+  })
+}
+
+// The words on the screen, as one line.
+fn screen_words(app: HostProcess) -> Text { screen(app).words().list().join(" ") }
+
+fn has_row(app: HostProcess, id: Str, standing: Str) -> Bool {
+  screen(app)
+    .lines()
+    .any(
+      line => line.starts_with(" {id} ")
+        and line.replace("┃", "").trim_end().ends_with(" {standing}")
+    )
+}
+
+fn museum_files() -> Map<Text, List<u8>> {
+  scenarios.main_host().edit_disk(disk => copy disk.files)
+}
+
+fn saved_decisions() -> Text {
+  read_file("museum/decisions.csv") else panic("none are saved")
+}
+
+test "it won't start while an approval is lost, and does once it's restored" with scenarios {
+  in_museum(() => {
+    app = open_museum()
+    press(app, down.repeat(4) + "ay", "Approved. Wrote conditions/R-05.txt")
+    app.type_text("q")
+    expect app.wait_for_exit(1s) == 0
+    saved = saved_decisions()
+    remove_file("museum/decisions.csv")
+
+    before = museum_files()
+    expect run_command("museum --today 2027-01-07") == CommandResult {
+      exit_code: 1,
+      stderr: "lightleft: decisions.csv has no approval or offer for R-05, whose conditions are in conditions/. Restore decisions.csv, or delete those conditions to give the showings up.\n",
+    }
+
+    expect museum_files() == before
+
+    write_file("museum/decisions.csv", saved)
+    again = open_museum()
+    press(again, down.repeat(5), "1 Feb 2028 to 14 Apr 2028")
+    expect has_row(again, "R-05", "approved") and has_row(again, "R-06", "too much light")
+  })
+}
+
+test "an older decisions.csv stops everything until the lost showing is given up" with scenarios {
+  in_museum(() => {
+    app = open_museum()
+    press(app, down + "ay", "Approved. Wrote conditions/R-02.txt")
+    older = saved_decisions()
+    press(app, down.repeat(3) + "ay", "Approved. Wrote conditions/R-05.txt")
+    write_file("museum/decisions.csv", older)
+
+    before = museum_files()
+    for (keys, lead) in [("\x1b[A\x1b[Axy", "Couldn't save."), ("R", "Couldn't reload.")] {
+      press(app, keys, lead)
+      expect screen_words(app).contains(
+        "{lead} decisions.csv has no approval or offer for R-05, whose conditions are in conditions/. Restore decisions.csv, or delete those conditions to give the showings up."
+      )
+      expect museum_files() == before
+    }
+
+    remove_file("museum/conditions/R-05.txt")
+    press(app, "R", "Reloaded the files.")
+    expect has_row(app, "R-02", "approved")
+    press(app, down + down, "5 Apr 2027 to 25 Jun 2027")
+    expect has_row(app, "R-05", "fits")
   })
 }
