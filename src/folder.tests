@@ -310,27 +310,47 @@ fn expect_documents(holds: Map<Wish, Text>) {
   }
 }
 
-type Deed = approve | offer | decline | undo | delete_request | relist_request | delete_decision
-type Deeds = List<(Deed, Wish)> where it.size <= 16
+type Deed =
+  | approve
+  | offer
+  | decline
+  | undo
+  | delete_request
+  | relist_request
+  | delete_decision
+  | delete_all_decisions
+  | use_older_decisions
+
+// What the curator does if a deed loses a showing.
+type Remedy = restore | give_up
+type Deeds = List<(Deed, Wish, Remedy)> where it.size <= 16
+
+// A version of decisions.csv, and what it says.
+data Record { saved: Text? = none, declined: Set<Wish> = Set(), holds: Map<Wish, Text> = Map() }
+
+fn Record.put_back(self) {
+  if @saved is some(text) { io.save("m/decisions.csv", text) } else { io.remove("m/decisions.csv") }
+}
 
 test "the files agree with a plain list, through decisions and edits by hand" (deeds: Deeds) {
   set_time_limit(120s)
   stock_two_objects()
   _ = open("m", today())
-  var listed = Set.of(Wish.all), declined = Set<Wish>(), holds = Map<Wish, Text>()
-  for (deed, wish) in deeds {
-    is_waiting = listed.has(wish) and not declined.has(wish) and not holds.has(wish)
+  var listed = Set.of(Wish.all), record = Record {}, versions: List<Record> = [Record {}]
+  for (deed, wish, remedy) in deeds {
+    was = copy record
+    is_waiting = listed.has(wish) and not was.declined.has(wish) and not was.holds.has(wish)
     match deed {
       :approve | :offer => {
         object: Id = if deed == :approve { "A" } else { "B" }
-        sharing = holds.keys().filter(other => holds[other] == object) + [wish]
+        sharing = was.holds.keys().filter(other => was.holds[other] == object) + [wish]
         fits = sharing.size <= 2 and not (sharing.has(:first) and sharing.has(:rival))
         expect is_saved(wish.given(object)) == (is_waiting and fits)
-        if is_waiting and fits { holds[wish] = object }
+        if is_waiting and fits { record.holds[wish] = object }
       }
       :decline => {
         expect is_saved(:decline(wish.request())) == is_waiting
-        if is_waiting { declined.add(wish) }
+        if is_waiting { record.declined.add(wish) }
       }
       :undo => if load("m").decision(wish.id) is some(made) { expect is_saved(:withdraw(made)) }
       :delete_request => _ = listed.swap_remove(wish)
@@ -338,22 +358,67 @@ test "the files agree with a plain list, through decisions and edits by hand" (d
       :delete_decision => if io.exists("m/decisions.csv") {
         delete_rows("m/decisions.csv", wish.id)
       }
+      :delete_all_decisions | :use_older_decisions => {
+        record = versions[if deed == :use_older_decisions { Int(wish) % versions.size } else { 0 }]
+        record.put_back()
+      }
     }
 
     if deed is :undo | :delete_decision {
-      _ = declined.swap_remove(wish)
-      _ = holds.swap_remove(wish)
+      _ = record.declined.swap_remove(wish)
+      _ = record.holds.swap_remove(wish)
     }
 
-    // Only an edit by hand has to wait for a reload.
-    if deed != :delete_decision { expect_documents(holds) }
+    record.saved = file("m/decisions.csv")
     list_requests(listed.keys())
+    if deed is :delete_decision | :delete_all_decisions | :use_older_decisions {
+      lost = Wish.all.filter(each => was.holds.has(each) and not record.holds.has(each))
+      if remedy == :give_up {
+        for at, given_up in lost {
+          expect_standstill(lost[at..])
+          io.remove("m/conditions/{given_up.id}.txt")
+        }
+      } else if not lost.is_empty() {
+        expect_standstill(lost)
+        record = was
+        record.put_back()
+      }
+    } else {
+      expect_documents(record.holds)  // Only an edit by hand has to wait for a reload.
+    }
+
     contents = open("m", today())
     expect contents.unwritten is none
-    queued = Wish.all.filter(each => listed.has(each) or holds.has(each))
+    queued = Wish.all.filter(each => listed.has(each) or record.holds.has(each))
     expect contents.books.queue().map(row => "{row.id}").sorted() == queued.map(each => "{each.id}")
-    expect_documents(holds)
+    expect_documents(record.holds)
+    versions.push_unique(record)
   }
+}
+
+// Returns what the curator is told if the change is refused, or with no change, if a reload is.
+fn refusal(change: Change? = none) -> Text {
+  {
+    _ = if change is some(made) { save("m", made, today()) } else { open("m", today()) }
+    "it went ahead"
+  } catch e {
+    "{e}"
+  }
+}
+
+// Whatever is tried, it's refused for just these requests, and no file changes.
+fn expect_standstill(lost: [Wish]) {
+  before = copy Fs.files
+  named = " for {lost.map(wish => "{wish.id}").join(", ")}, whose"
+  expect refusal().contains(named)
+
+  var changes = load("m").decisions.map(made => Change.withdraw(made))
+  for wish in Wish.all {
+    changes.append([wish.given("A"), wish.given("B"), :decline(wish.request())])
+  }
+
+  for change in changes { expect refusal(change).contains(named) }
+  expect Fs.files == before
 }
 
 fn is_saved(change: Change) -> Bool {
