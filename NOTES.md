@@ -1,7 +1,7 @@
 # Notes
 
 ## Open questions
-- **Should a lost decisions.csv stop the program?** If it's missing, or an older copy replaces it, the approvals that it lacks are taken to be undone. Their conditions are removed without a warning, and their light can be promised again. Stopping to ask would be safer, but would make deleting a decision by hand harder.
+- **Should a file in conditions/ that can't be read stop a decision?** It does, if its name could be that of a request that isn't held, since it may be a lost showing's conditions. So does a conditions/ that can't be listed. A start or a reload only warns, unless the CSV files list that request.
 - **Should the queue say when a decided request has been edited?** It doesn't. If a borrower's new dates, or a new request, are put under an id that's decided, the row keeps its old standing and the new terms aren't judged until it's undone.
 - **Should a later offer keep the weekdays that were asked for?** It keeps the number of days, so it may have fewer open ones. A Saturday and Sunday can become a Friday and Saturday, though the gallery is closed on Fridays.
 - **Should an offer lapse?** Nothing records the borrower's answer. An offer that nobody undoes before its leaving day is charged for good.
@@ -19,7 +19,8 @@
 3. An object is never needed for two things on one day: its travel and rest days never overlap another showing, or that showing's travel and rest.
 4. The longest showing, brightest lighting and earliest start that I'm shown do fit, and nothing longer, brighter or earlier does. A start that leaves the gallery closed on all of its days is passed over, unless no other fits.
 5. A decision that I was told is saved stays saved, even if the program is killed or a colleague is deciding at the same time.
-6. The conditions and the calendar say what I approved, and there are never conditions for a showing that isn't held.
+6. The conditions and the calendar say what I approved, and there are never conditions for a showing that isn't held, except as in rule 7.
+7. While conditions exist for a showing that decisions.csv has lost, nothing is decided and those conditions aren't deleted. The program's own saves and undos never bring that about, even when they're cut short or made by two curators at once.
 
 ## Other rules
 - A period ends on the eve of its anniversary. One that starts on 29 February runs to the end of a February that has no 29th.
@@ -39,5 +40,5 @@
 - The conditions and the calendar are rewritten from the files at each start, reload and decision, so edits to them are lost. If one of them can't be written or removed, the program says so and goes on with the rest. The calendar begins on 1 January of this year.
 - A decision or an undo is refused if conditions/ can't be cleared of that request's file, so that old conditions can't outlive it.
 - A link that leads out of the folder isn't followed.
-- A file in conditions/ is removed if it's named for a request that isn't held, and either the CSV files list that request or the file has its conditions. Any other file there is left alone, including a copy under another name.
+- A file in conditions/ counts as a request's conditions if it has that request's name, the title and the line that names the request. Any other file that has the name of a listed request that isn't held is removed, and so are the conditions of an id whose capitals were changed. The rest are left alone, including a copy under another name.
 - Dates run from 1800 to 2999, brightness from 1 to 200,000 lux, periods from 1 to 100 years, allowances to a trillion lux-hours, and travel and rest to 36,600 days. These keep the sums exact.

@@ -67,6 +67,8 @@ You keep three CSV files in UTF-8, as in [example/](example). They need all of t
 
 The program writes decisions.csv, a file in conditions/ for each approval or offer, and calendar.txt. An approval goes on counting from decisions.csv after the showing is over, so keep that file, and don't copy its rows to showings.csv.
 
+If conditions/ has a request's conditions and decisions.csv holds no approval or offer for it, the program names the request and refuses to start, reload, decide or undo. It changes no file. Restore decisions.csv, or delete those conditions to give the showing up. A loss can't be noticed if the conditions went too, or if an older copy of decisions.csv holds another showing for that request.
+
 ## What's proved
 
 These hold for any collection, once its files have been read. They take the files and today's date on trust, so an approval that's missing from decisions.csv isn't counted.
@@ -94,6 +96,7 @@ These stop at the values that the screen is drawn from. Drawing them, the other 
 
 **Saving**
 - Whatever is saved keeps the first two rules against the files as they were read for that save. It adds or undoes the one decision, and keeps all the others.
+- Nothing is saved, and no document is written or removed, until the check for lost showings has passed on the decisions as read. That check changes no file. That it finds every lost showing is only tested.
 - A decision is reported as made only after a durable write of the decisions has succeeded.
 
 These stop at the calls to the disk. They don't say that a save succeeds, that the file reads back, or that the lock is held throughout. The code that writes the conditions and the calendar is outside them.
@@ -102,8 +105,9 @@ These stop at the calls to the disk. They don't say that a save succeeds, that t
 
 - Reading the files, and the file and line that a mistake is reported at. Only this much is proved: objects are filed under their own ids, and no request has two decisions.
 - That a valid decision is saved and stays saved. That includes curators deciding and reloading at once, and kills, power cuts and disk errors during a save, and a reload after one that was cut short.
+- That a lost showing is noticed and named, and that the program's own saves never look like a loss.
 - That the curator is told when a save fails or a document is left out of date.
-- The conditions and the calendar: their text, that they follow the decisions, and that conditions go when their showing is no longer held. Generated runs compare the folder with a plain list, through decisions and edits by hand.
+- The conditions and the calendar: their text, that they follow the decisions, and that conditions go when their showing is undone. Generated runs compare the folder with a plain list, through decisions and edits by hand.
 - The screen, the chart and the keys. A generated test reads the limits back from the drawn screen.
 - Today's date, including in a program that's left open.
 - The warnings about crowded-out requests and overlapping commitments.

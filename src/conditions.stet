@@ -9,6 +9,12 @@ const request_label = "Request"
 
 pub fn file_name(request: Str) -> Text { "{request.percent_encode()}.txt" }
 
+// Returns the request whose conditions would have this name.
+pub fn request_named_by(name: Str) -> Text? {
+  request = try name.trim_suffix(".txt").percent_decode()?.utf8_lossy()
+  if file_name(request) == name { request } else { none }
+}
+
 pub fn text(decision: Decision, object: Object) -> Text {
   require decision.is_held() and decision.booking.object == object.id
 
@@ -61,11 +67,12 @@ pub fn text(decision: Decision, object: Object) -> Text {
     """
 }
 
-// Whether `text` wrote this for the request. An editor may have added lines or changed their ends.
+// Whether `text` wrote this for the request. An editor may have added lines or a byte-order mark,
+// or changed the ends of lines.
 pub fn are_for(written: Str, request: Str) -> Bool {
   // A table replaces some characters, so the id goes through one here too.
   cell = unicode.format_table([["{request},"]], []).trim()
-  lines = written.lines()
+  lines = written.trim_prefix("\u{feff}").lines()
   lines.has(title)
     and lines.any(line => line.strip_prefix(request_label)?.trim_start().starts_with(cell) == true)
 }

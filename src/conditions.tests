@@ -49,9 +49,14 @@ test "conditions are recognized, whatever their request's id" (id: Id) {
   expect are_for(conditions_for(:approved, 3, 10, id), id)
 }
 
+test "a file's name gives back its request" (id: Id) {
+  expect request_named_by(file_name(id)) == id
+}
+
 test "conditions are recognized after an edit, and only for their own request" {
   written = conditions_for(each(Outcome.approved, :offered), 0, 0, "R12")
   expect are_for("\u{feff}Sent 8 Jan\r\n" + written.replace("\n", "\r\n"), "R12")
+  expect are_for("\u{feff}" + written, "R12")
   expect not are_for(written, each("R1", "R123", "12"))
 }
 

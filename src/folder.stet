@@ -2,7 +2,11 @@
 //
 // decisions.csv is the record, and is replaced in one step. The conditions and the calendar are
 // made from it, so whatever a crash leaves undone is finished when the folder is next opened.
+// Conditions are written after their decision and removed before it, so if they're ever found
+// without it, the record has been lost.
+import file_details
 import io
+import unicode
 import ./calendar
 import ./collection { Id }
 import ./conditions
@@ -45,14 +49,38 @@ spec fn Change.leads_to(self, was: [Decision], now: [Decision]) -> Bool {
 // What the folder holds. `unwritten` says why the conditions or the calendar are out of date.
 pub data Contents { books: Ledger, unwritten: Text? }
 
+// Why decisions.csv can't be trusted to have every showing that was promised.
+type Loss = found(requests: List<Text>) | possible(cause: io.Error)
+
+const max_named = 5
+
+Loss is Shown {
+  fn text(self) -> Text {
+    match self {
+      :found(requests) => {
+        named = requests.first_items(max_named).join(", ")
+        more = if requests.size > max_named { " and {requests.size - max_named} more" } else { "" }
+        "{sheets.decisions_file} has no approval or offer for {named}{more}, whose conditions are in conditions/. "
+          + "Restore {sheets.decisions_file}, or delete those conditions to give the showings up."
+      }
+      :possible(cause) => "The conditions can't be checked against {sheets.decisions_file}: {cause}"
+    }
+  }
+}
+
 pub fn open(folder: Path, today: Day) -> Contents {
-  claim before with_documents(_, _, _) { io.sync_parent returned _ }
+  claim before with_documents(_, _, _, _) { io.sync_parent returned _ }
+  claim before with_documents(_, now, _, _) {
+    last check_conditions(_, checked) returned _ and identical(checked, now)
+  }
 
   _lock = io.lock("{folder}/", patience)
 
   // A save that was cut short may have left decisions that a power cut would still take back.
   io.sync_parent("{folder}/{sheets.decisions_file}")
-  with_documents(folder, load(folder), today)
+  books = load(folder)
+  leftovers = check_conditions(folder, books)
+  with_documents(folder, books, leftovers, today)
 }
 
 // The change is judged against the files as they are now, since a colleague may have made a
@@ -63,28 +91,41 @@ pub fn save(folder: Path, change: Change, today: Day) -> Contents {
     last load returned was and change.leads_to(was.decisions, now.decisions)
   }
 
+  // Nothing is decided until all of the conditions have been checked against those decisions.
+  claim before write_record(_, _, _) {
+    last load returned was
+      and last check_conditions(_, checked) returned leftovers
+      and identical(checked, was)
+      and leftovers.unreadable is none
+  }
+
   claim if succeeds {
     last write_record(_, now, _) returned _ and identical(now, result.books)
   }
 
-  claim before with_documents(_, now, _) {
+  claim before with_documents(_, now, _, _) {
     last write_record(_, saved, _) returned _ and identical(saved, now)
   }
 
   _lock = io.lock("{folder}/", patience)
   var books = load(folder)
+  leftovers = check_conditions(folder, books)
+  if leftovers.unreadable is some(cause) { fail Loss.possible(cause) }
   match change {
     :approve(request, object, showing) => books.approve(request, object, showing, today)
     :decline(request) => books.decline(request, today)
     :withdraw(decision) => books.withdraw(decision, today)
   }
 
-  write_record(folder, books, change.request_id())
-  with_documents(folder, books, today)
+  // The request's conditions may also be there under other capitals.
+  request = change.request_id()
+  others = leftovers.stale.filter(id => unicode.fold_simple(id) == unicode.fold_simple(request))
+  write_record(folder, books, [request] + others)
+  with_documents(folder, books, leftovers, today)
 }
 
-// Replaces decisions.csv, after a change to this request's decision.
-fn write_record(folder: Path, books: Ledger, request: Str) {
+// Replaces decisions.csv, after a change to the decision of the request that has these ids.
+fn write_record(folder: Path, books: Ledger, ids: [Text]) {
   claim if succeeds {
     any io.save(_, contents, is_durable) returned _ {
       is_durable and contents == sheets.write_decisions(books.decisions).bytes
@@ -96,7 +137,7 @@ fn write_record(folder: Path, books: Ledger, request: Str) {
   _ = sheets.read_decisions(saved, books.objects)
 
   // Old conditions go first, so that they can't outlive their decision.
-  io.remove("{folder}/conditions/{conditions.file_name(request)}")
+  for id in ids { io.remove(conditions_path(folder, id)) }
   io.save("{folder}/{sheets.decisions_file}", saved)
 }
 
@@ -115,16 +156,21 @@ fn load(folder: Path) -> Ledger {
 fn read_sheet(folder: Path, file: Str) -> Text { sheets.decode(file, io.read("{folder}/{file}")) }
 
 // A file that can't be written or removed doesn't keep the others out of date.
-fn with_documents(folder: Path, take books: Ledger, today: Day) -> Contents {
+fn with_documents(folder: Path, take books: Ledger, leftovers: Leftovers, today: Day) -> Contents {
   var problems = List<Text>()
   io.make_folders("{folder}/conditions") catch e { problems.push("{e}") }
+  if leftovers.unreadable is some(cause) { problems.push("{cause}") }
 
   // Stale conditions go first, since on some disks r1.txt and R1.txt are the same file.
-  remove_stale_conditions(folder, books, edit problems) catch e { problems.push("{e}") }
+  for request in leftovers.stale {
+    io.remove(conditions_path(folder, request)) catch e { problems.push("{e}") }
+  }
+
   for decision in books.decisions.filter(each => each.is_held()) {
-    path: Path = "{folder}/conditions/{conditions.file_name(decision.request)}"
     written = conditions.text(decision, books.object(decision.booking.object))
-    save_if_changed(path, written) catch e { problems.push("{e}") }
+    save_if_changed(conditions_path(folder, decision.request), written) catch e {
+      problems.push("{e}")
+    }
   }
 
   save_if_changed("{folder}/calendar.txt", calendar.text(books, today)) catch e {
@@ -134,29 +180,58 @@ fn with_documents(folder: Path, take books: Ledger, today: Day) -> Contents {
   Contents { books, unwritten: problems.first() }
 }
 
-fn remove_stale_conditions(folder: Path, books: Ledger, edit problems: List<Text>) {
-  held = books.decisions.filter(each => each.is_held())
-  wanted = Set.of(held.map(each => conditions.file_name(each.request)))
-  ids = books.requests.map(each => each.id) + books.decisions.map(each => each.request)
-  reserved = Set.of(ids.map(id => conditions.file_name(id)))
-  for name in io.list_names("{folder}/conditions") {
-    if wanted.has(name) { continue }
-    path: Path = "{folder}/conditions/{name}"
-    {
-      if reserved.has(name) or is_own_file(path, name) { io.remove(path) }
-    } catch e {
-      problems.push("{e}")
+fn conditions_path(folder: Path, request: Str) -> Path {
+  "{folder}/conditions/{conditions.file_name(request)}"
+}
+
+// What's in conditions/ for no held showing. `stale` has the requests whose files are to go.
+data Leftovers { stale: List<Text> = [], unreadable: io.Error? = none }
+
+// Fails if there are conditions for a showing that the decisions have lost.
+fn check_conditions(folder: Path, books: Ledger) -> Leftovers {
+  claim never uses files except [files.read]
+
+  names = io.list_names("{folder}/conditions") catch e {
+    return if e.reason is :missing { Leftovers {} } else { Leftovers { unreadable: e } }
+  }
+
+  held = Set.of(books.decisions.filter(each => each.is_held()).map(each => "{each.request}"))
+  held_in_any_capitals = Set.of(held.map(id => unicode.fold_simple(id)))
+  listed = Set.of(books.requests.map(each => each.id) + books.decisions.map(each => each.request))
+  var leftovers = Leftovers {}, lost = List<Text>()
+  for request in names.filter_map(name => conditions.request_named_by(name)) {
+    if held.has(request) { continue }
+    is_own = is_own_file(conditions_path(folder, request), request) catch e {
+      if listed.has(request) { fail Loss.possible(e) }
+      leftovers.unreadable = e
+      continue
+    }
+
+    if is_own and not held_in_any_capitals.has(unicode.fold_simple(request)) {
+      lost.push(request)
+    } else if is_own or listed.has(request) {
+      leftovers.stale.push(request)
     }
   }
+
+  if not lost.is_empty() { fail Loss.found(lost) }
+  leftovers
 }
 
 // Whether the file has the conditions of the request that it's named for, which the CSV files may
 // no longer mention. Anything else is the curator's, including a copy under another name.
-fn is_own_file(path: Path, name: Str) -> Bool {
-  request = name.trim_suffix(".txt").percent_decode()?.utf8_lossy() else return false
-  conditions.file_name(request) == name
-    and io.stat(path)?.kind == :file
-    and conditions.are_for(io.read(path).utf8_lossy(), request)
+fn is_own_file(path: Path, request: Str) -> Bool {
+  {
+    io.stat(path)?.kind == :file and conditions.are_for(io.read(path).utf8_lossy(), request)
+  } catch e {
+    // A link that leads out of the folder can't be read, and the program never wrote through it.
+    if e.reason is :denied and is_link(path) { false } else { fail e }
+  }
+}
+
+fn is_link(path: Path) -> Bool {
+  _ = file_details.link_target(path) catch _ { return false }
+  true
 }
 
 fn save_if_changed(path: Path, text: Str) {

@@ -152,12 +152,15 @@ test "a letter in Windows-1252 is reported with its file and its line" {
   }
 }
 
-test "conditions go when their decision is deleted by hand, and the curator's own files stay" {
+test "the first five lost showings are named, and the rest are counted" {
+  (count, named) = each((5, "L1, L2, L3, L4, L5"), (7, "L1, L2, L3, L4, L5 and 2 more"))
   _ = save("m", approval(0), today())
-  io.save("m/conditions/R1 signed.txt", "")
-  io.remove("m/decisions.csv")
-  _ = open("m", today())
-  expect io.list_names("m/conditions") == ["R1 signed.txt"]
+  written = io.read_text("m/conditions/R1.txt")
+  for n in 1..=count {
+    io.save("m/conditions/L{n}.txt", written.replace("R1,", "L{n},"))
+  }
+
+  expect refusal().contains(" for {named}, whose")
 }
 
 // Deletes the rows that begin with this id, as a curator would in a spreadsheet.
@@ -166,14 +169,56 @@ fn delete_rows(path: Path, id: Str) {
   io.save(path, kept.join("\n") + "\n")
 }
 
-test "conditions go when their request and their decision are both deleted" {
+test "a showing is missed even if its request was deleted too" {
   change = approval(each(0, 1))
   _ = save("m", change, today())
   delete_rows("m/requests.csv", change.request_id())
   expect open("m", today()).unwritten is none and io.list_names("m/conditions").size == 1
 
   delete_rows("m/decisions.csv", change.request_id())
-  expect open("m", today()).unwritten is none and io.list_names("m/conditions") == []
+  expect refusal().contains(" for {change.request_id()}, whose")
+  expect io.list_names("m/conditions").size == 1
+}
+
+test "a showing is missed if an older copy of the decisions declines it" {
+  declined = save("m", :decline(load("m").requests[0]), today()).books.decisions[0]
+  older = io.read("m/decisions.csv")
+  _ = save("m", :withdraw(declined), today())
+  _ = save("m", approval(0), today())
+  io.save("m/decisions.csv", older)
+  expect refusal().contains(" for R1, whose") and refusal(:withdraw(declined)) == refusal()
+}
+
+test "conditions that can't be read aren't taken to be none" {
+  rival = approval(1)
+  _ = save("m", approval(0), today())
+  io.remove("m/decisions.csv")
+  is_listed = each(true, false)
+  if not is_listed { delete_rows("m/requests.csv", "R1") }
+  Fs.denied = ["m/conditions/R1.txt"]
+  expect save("m", rival, today()) fails Loss.possible(_)
+
+  // For all that a start can tell, a file that's named for no request is the curator's.
+  if is_listed {
+    expect open("m", today()) fails Loss.possible(_)
+  } else {
+    expect open("m", today()).unwritten?.contains("R1.txt") == true
+  }
+
+  expect file("m/conditions/R1.txt") is not none and file("m/decisions.csv") is none
+}
+
+test "nothing is decided while conditions/ can't be listed" {
+  io.save("m/conditions", "")
+  expect open("m", today()).unwritten is not none
+  expect save("m", approval(0), today()) fails Loss.possible(_)
+}
+
+test "a link that leads out of the folder isn't taken for conditions" {
+  _ = open("m", today())
+  io.save("policy.txt", "")
+  file_details.make_symlink("../../policy.txt", "m/conditions/policy.txt")
+  expect save("m", approval(0), today()).unwritten is none
 }
 
 test "conditions that were rewritten beyond recognition go if their request is still listed" {
@@ -192,20 +237,34 @@ test "a curator's notes, folders and copies of the conditions are never removed"
   io.save("m/conditions/R7.txt", "Request  R7, by phone\n")
   io.save("m/conditions/100%.txt", [u8(0xe9)])
   io.make_folders("m/conditions/old.txt")
-  own = io.list_names("m/conditions").filter(name => name != "R1.txt")
+  io.remove("m/conditions/R1.txt")
+  own = io.list_names("m/conditions")
   delete_rows("m/requests.csv", "R1")
   delete_rows("m/decisions.csv", "R1")
   expect open("m", today()).unwritten is none and io.list_names("m/conditions") == own
 }
 
-test "conditions follow an id whose capitals were changed, whether or not the disk can tell" {
-  Fs.ignores_case = each(false, true)
+fn approve_and_change_capitals() {
   _ = save("m", approval(0), today())
   for name in ["requests.csv", "decisions.csv"] {
     io.save("m/{name}", io.read_text("m/{name}").replace("R1,", "r1,"))
   }
+}
 
+test "conditions follow an id whose capitals were changed, whether or not the disk can tell" {
+  Fs.ignores_case = each(false, true)
+  approve_and_change_capitals()
   expect open("m", today()).unwritten is none and io.list_names("m/conditions") == ["r1.txt"]
+}
+
+test "an undo that's cut short doesn't leave conditions behind under other capitals" {
+  approve_and_change_capitals()
+  made = load("m").decisions[0]
+  simulate(() => sim.with_crashes(() => {
+    _ = save("m", :withdraw(made), today()) catch _ {}  // It may fail, but the folder has to open.
+  }))
+
+  expect open("m", today()).unwritten is none
 }
 
 test "a decision stands if the calendar can't be written" {
@@ -225,6 +284,7 @@ test "the calendar and the other conditions are written even if one file can't b
 
 test "stale conditions go even if another file can't be read" {
   _ = save("m", approval(0), today())
+  io.save("m/conditions/R1.txt", "100 lux is fine\n")
   io.save("m/conditions/Notes.txt", "")
   Fs.denied = ["m/conditions/Notes.txt"]
   io.remove("m/decisions.csv")
@@ -437,6 +497,20 @@ test "an approval, an undo and a reload at the same time lose nothing of each ot
 
   expect contents.all(each => each.unwritten is none)
   expect_documents(Map.of_pairs([(Wish.third, "B")]))
+}
+
+test "whatever fails while two curators decide and undo, no showing seems to be lost" {
+  set_time_limit(120s)
+  stock_two_objects()
+  made = save("m", Wish.first.given("A"), today()).books.decisions[0]
+  changes = [Change.withdraw(made), Wish.rival.given("B")]
+  told = simulate(() => tasks.map_index(2, at => sim.with_crashes(() => {
+    refusal(changes[at]) + refusal()
+  })))
+
+  expect not told.any(text => text.contains("Restore"))
+  Disk.restart(Sim.below(9))
+  expect open("m", today()).unwritten is none
 }
 
 test "a decision and its documents outlast a power cut straight after the save" {
