@@ -180,6 +180,62 @@ test "a row that holds a showing says what its conditions do, whatever its reque
   expect is_offer or has_line(screen, "R-01 Harbor at Dawn Northgate")
 }
 
+// A request's cells, as they were when it was decided and as they might be edited.
+table Term | was: Str     | edited: Str  | drawn: Str {
+  object   | "W-102"      | "W-103"      | "W-103 for"
+  venue    | "Hall"       | "Annex"      | "for Annex"
+  opens    | "2035-03-06" | "2035-03-07" | "7 Mar 2035 to"
+  closes   | "2035-03-30" | "2035-03-29" | "to 29 Mar 2035"
+  lux      | "50"         | "40"         | "at 40 lux"
+  hours    | "Tue-Sun 7"  | "Tue-Sat 7"  | "Tue-Sat 7"
+  travel   | "2"          | "3"          | "3 travel days"
+}
+
+fn books_edited(edits: [Term]) -> Ledger {
+  cells = Term.all.map(term => if edits.has(term) { term.edited } else { term.was })
+  books_asked("R-9,{cells.join(",")}")
+}
+
+// The decisions go through their file, as they do at a restart.
+fn reloaded(decided: Ledger, edited: Ledger) -> Ledger {
+  decisions = sheets.read_decisions(sheets.write_decisions(decided.decisions), edited.objects)
+  Ledger.new(edited.objects, edited.recorded, edited.requests, decisions)
+}
+
+test "whichever terms are edited, a decided request is marked unless it asks for what it holds" (
+  outcome: ledger.Outcome,
+  is_dimmed: Bool,
+  picks: [Term?; 3],
+) {
+  set_time_limit(120s)
+  var books = books_edited([])
+  request = books.requests[0]
+  var given = List<Term>()
+  if outcome == :declined {
+    books.decline(request, day("2027-01-07"))
+  } else {
+    given =
+      Term.all.filter(term => term == :lux and is_dimmed or term == :object and outcome == :offered)
+    held = books_edited(given).requests[0].asked
+    books.approve(request, held.object, held.showing, day("2027-01-07"))
+  }
+
+  edits = each(Term.all.filter(term => picks.has(term)), given)
+  var desk = Desk(reloaded(books, books_edited(edits)))
+  screen = desk.press("")
+  is_changed = edits != [] and edits != given
+  expect has_line(screen, "2035 {outcome.name}: changed!") == is_changed
+  expect has_line(screen, "needs an undo or a new id to be judged") == is_changed
+  if not is_changed { return }
+
+  // Each term is drawn on both sides, as it stands on that side.
+  (decided, asked) = (screen.cut_text("Decided").1 else "").cut_text("Now asks")
+  for term in Term.all {
+    expect decided.contains(term.drawn) == given.has(term)
+    expect asked?.contains(term.drawn) == edits.has(term)
+  }
+}
+
 test "related objects are listed with their standing, and one can be offered" {
   screen = screen_after("r")
   expect has_line(screen, "W-102 Harbor in Fog Watercolor fits")
