@@ -2,7 +2,6 @@
 
 ## Open questions
 - **Should a file in conditions/ that can't be read stop a decision?** It does, if its name could be that of a request that isn't held, since it may be a lost showing's conditions. So does a conditions/ that can't be listed. A start or a reload only warns, unless the CSV files list that request.
-- **Should the queue say when a decided request has been edited?** It doesn't. If a borrower's new dates, or a new request, are put under an id that's decided, the row keeps its old standing and the new terms aren't judged until it's undone.
 - **Should a later offer keep the weekdays that were asked for?** It keeps the number of days, so it may have fewer open ones. A Saturday and Sunday can become a Friday and Saturday, though the gallery is closed on Fridays.
 - **Should an offer lapse?** Nothing records the borrower's answer. An offer that nobody undoes before its leaving day is charged for good.
 - **Should `--today` be allowed to go back?** It's trusted, so an earlier date lets a showing that has begun be undone, which gives back its light.
@@ -21,6 +20,7 @@
 5. A decision that I was told is saved stays saved, even if the program is killed or a colleague is deciding at the same time.
 6. The conditions and the calendar say what I approved, and there are never conditions for a showing that isn't held, except as in rule 7.
 7. While conditions exist for a showing that decisions.csv has lost, nothing is decided and those conditions aren't deleted. The program's own saves and undos never bring that about, even when they're cut short or made by two curators at once.
+8. A request that has changed since its decision is never shown as simply decided, unless it now asks for exactly what is held, or the decision is from before the program recorded what was asked for.
 
 ## Other rules
 - A period ends on the eve of its anniversary. One that starts on 29 February runs to the end of a February that has no 29th.

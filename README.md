@@ -69,6 +69,8 @@ The program writes decisions.csv, a file in conditions/ for each approval or off
 
 If conditions/ has a request's conditions and decisions.csv holds no approval or offer for it, the program names the request and refuses to start, reload, decide or undo. It changes no file. Restore decisions.csv, or delete those conditions to give the showing up. A loss can't be noticed if the conditions went too, or if an older copy of decisions.csv holds another showing for that request.
 
+If a decided request's object, venue, dates, lux, hours or travel are edited, the queue marks it, as in "approved: changed!", and shows what it now asks for below what was decided. The decision, its light and its conditions stay, and the new terms need an undo or a new id to be judged. There's no mark if it now asks for exactly what is held, and "check!" is shown in its place if both apply. What was asked for is kept in the `asked_` columns of decisions.csv. Decisions from before those columns existed are never marked.
+
 ## What's proved
 
 These hold for any collection, once its files have been read. They take the files and today's date on trust, so an approval that's missing from decisions.csv isn't counted.
@@ -91,6 +93,7 @@ These hold for any collection, once its files have been read. They take the file
 - Every request has a row, and so does every approval or offer whose request was deleted.
 - A waiting request is said to fit exactly when it does, as asked.
 - An approval or an offer is marked "check!" exactly when its object's showings, this one included, take a period that it lights over the allowance, or need the object twice on one of its days.
+- Any other decision is marked "changed!" exactly when its request differs both from what the decision recorded as asked for and from anything that it holds. Every new decision records what its request asked for.
 
 These stop at the values that the screen is drawn from. Drawing them, the other columns of the queue, and which key does what, are only tested.
 
@@ -108,6 +111,7 @@ These stop at the calls to the disk. They don't say that a save succeeds, that t
 - That a lost showing is noticed and named, and that the program's own saves never look like a loss.
 - That the curator is told when a save fails or a document is left out of date.
 - The conditions and the calendar: their text, that they follow the decisions, and that conditions go when their showing is undone. Generated runs compare the folder with a plain list, through decisions and edits by hand.
+- That the mark on a changed request survives a restart, and that the same hours written differently don't count as a change.
 - The screen, the chart and the keys. A generated test reads the limits back from the drawn screen.
 - Today's date, including in a program that's left open.
 - The warnings about crowded-out requests and overlapping commitments.

@@ -7,7 +7,10 @@ fn conditions_for(outcome: Outcome, travel_days: Int, rest_days: Int, request: S
   object = Object { id: "W1", title: "Harbor", medium: "Watercolor", group: "", care }
   showing = shown("2027-03-01", "2027-03-31", 50, "Tue-Sun 7", travel_days)
   booking = Booking { object: "W1", venue: "North\x1bgate", showing }
-  text(Decision { request, outcome, decided_on: day("2027-01-07"), booking }, object)
+  text(
+    Decision { request, outcome, decided_on: day("2027-01-07"), booking, asked: booking },
+    object,
+  )
 }
 
 test "the conditions give every term of the showing" {

@@ -37,11 +37,15 @@ spec fn Change.leads_to(self, was: [Decision], now: [Decision]) -> Bool {
     :approve(request, object, showing) => adds_one
       and now.last() is some(made)
       and made.request == request.id
+      and made.asked == request.asked
       and made.is_held()
       and made.booking.object == object
       and made.booking.showing == showing
-    :decline(request) =>
-      adds_one and now.last() is some(made) and made.request == request.id and not made.is_held()
+    :decline(request) => adds_one
+      and now.last() is some(made)
+      and made.request == request.id
+      and made.asked == request.asked
+      and not made.is_held()
     :withdraw(decision) => is_permutation(now + [decision], was)
   }
 }

@@ -13,9 +13,22 @@ pub data Request { id: Id, asked: Booking }
 pub type Outcome = approved | offered | declined
 
 // A decision has all of its terms, so it still counts if its request is edited or cleared away.
-pub data Decision { request: Id, outcome: Outcome, decided_on: Day, booking: Booking }
+pub data Decision {
+  request: Id,
+  outcome: Outcome,
+  decided_on: Day,
+  booking: Booking,
+  asked: Booking?,  // what its request asked for that day, which older files don't say
+}
 
 pub fn Decision.is_held(self) -> Bool { @outcome is not :declined }
+
+// Whether the request now asks for something that this decision didn't judge.
+pub fn Decision.is_outdated_by(self, request: Request) -> Bool {
+  @asked is some(asked)
+    and request.asked != asked
+    and not (@is_held() and request.asked == @booking)
+}
 
 pub table Refusal  | message: Str {
   request_changed  | "That request has changed in the files."
@@ -223,6 +236,7 @@ pub fn Ledger.approve(edit self, request: Request, object: Id, showing: Showing,
           outcome: if object == request.asked.object { :approved } else { :offered },
           decided_on: today,
           booking: Booking { object, venue: request.asked.venue, showing },
+          asked: request.asked,
         },
       ]
   }
@@ -233,7 +247,13 @@ pub fn Ledger.approve(edit self, request: Request, object: Id, showing: Showing,
 
   outcome: Outcome = if object == request.asked.object { :approved } else { :offered }
   booking = Booking { object, venue: request.asked.venue, showing }
-  @decisions.push(Decision { request: request.id, outcome, decided_on: today, booking })
+  @decisions.push(Decision {
+    request: request.id,
+    outcome,
+    decided_on: today,
+    booking,
+    asked: request.asked,
+  })
 }
 
 pub fn Ledger.decline(edit self, request: Request, today: Day) {
@@ -248,6 +268,7 @@ pub fn Ledger.decline(edit self, request: Request, today: Day) {
           outcome: :declined,
           decided_on: today,
           booking: request.asked,
+          asked: request.asked,
         },
       ]
   }
@@ -258,6 +279,7 @@ pub fn Ledger.decline(edit self, request: Request, today: Day) {
     outcome: :declined,
     decided_on: today,
     booking: request.asked,
+    asked: request.asked,
   })
 }
 

@@ -45,6 +45,18 @@ data BookingRow is csv.Csv {
 data RequestRow is csv.Csv { id: Id }
 data DecisionRow is csv.Csv { request: Id, outcome: Outcome, decided_on: Date }
 
+// What a decision's request asked for. Older files lack these columns, and their decisions are
+// saved again with the cells blank.
+data AskedRow is csv.Csv {
+  asked_object: Id,
+  asked_venue: Text,
+  asked_opens: Date,
+  asked_closes: Date,
+  asked_lux: Lux,
+  asked_hours: Hours,
+  asked_travel_days: DarkDays,
+}
+
 // What's wrong with a row whose cells are each valid.
 type BadRow { message: Text }
 
@@ -151,16 +163,18 @@ pub fn read_requests(
   requests
 }
 
-fn decision_columns() -> List<Text> {
+fn required_decision_columns() -> List<Text> {
   csv.column_names<DecisionRow>() + csv.column_names<BookingRow>()
 }
+
+fn decision_columns() -> List<Text> { required_decision_columns() + csv.column_names<AskedRow>() }
 
 pub fn read_decisions(text: Str, objects: Map<Text, Object>) -> List<Decision> {
   claim if succeeds { ledger.is_one_per_request(result) }
 
   var decisions = List<Decision>(), ids = Set<Text>()
   columns = decision_columns()
-  each_row(decisions_file, text, columns, reader => {
+  each_row(decisions_file, text, required_decision_columns(), reader => {
     invariant every each in decisions { ids.has(unicode.fold_simple(each.request)) }
 
     for at, name in reader.names {
@@ -179,6 +193,7 @@ pub fn read_decisions(text: Str, objects: Map<Text, Object>) -> List<Decision> {
       outcome: row.outcome,
       decided_on: read_day("decided_on", row.decided_on),
       booking: read_booking(reader, saved_cells, objects),
+      asked: read_asked(reader),
     })
   })
 
@@ -189,23 +204,27 @@ pub fn write_decisions(decisions: [Decision]) -> Text {
   var writer = csv.Writer.for_people(',')
   writer.write_row(decision_columns())
   for decision in decisions {
-    terms = decision.booking.showing
-    writer.write_row([
-      decision.request,
-      decision.outcome.name,
-      "{days.date(decision.decided_on)}",
-      decision.booking.object,
-      decision.booking.venue,
-      "{days.date(terms.first)}",
-      "{days.date(terms.last)}",
-      "{terms.lux}",
-      "{terms.hours}",
-      "{terms.travel_days}",
-    ])
+    made: List<Text> = [decision.request, decision.outcome.name, "{days.date(decision.decided_on)}"]
+    asked: List<Text> = decision.asked.map(booking => booking_cells(booking))
+      else List.filled(csv.column_names<AskedRow>().size, "")
+    writer.write_row(made + booking_cells(decision.booking) + asked)
   }
 
   // Without this mark, Excel gets accented letters wrong.
   "\u{feff}{writer.take_text()}"
+}
+
+fn booking_cells(booking: Booking) -> List<Text> {
+  terms = booking.showing
+  [
+    booking.object,
+    booking.venue,
+    "{days.date(terms.first)}",
+    "{days.date(terms.last)}",
+    "{terms.lux}",
+    "{terms.hours}",
+    "{terms.travel_days}",
+  ]
 }
 
 // The longest name that the usual disks allow.
@@ -234,12 +253,34 @@ fn read_booking(
     fail BadRow { message: "{row.object} isn't in {objects_file}" }
   }
 
-  first = read_day("opens", row.opens)
-  last = read_day("closes", row.closes)
-  if last < first { fail BadRow { message: "it closes before it opens" } }
-
+  (first, last) = read_span("", row.opens, row.closes)
   terms = Showing { first, last, lux: row.lux, hours: row.hours, travel_days: row.travel_days }
   Booking { object: row.object, venue: row.venue, showing: terms }
+}
+
+// This holds no light, so its object may have left the collection since.
+fn read_asked(reader: csv.Reader) -> Booking? {
+  if csv.column_names<AskedRow>().all(name => (reader.get(name) else "").is_blank()) { return none }
+
+  row = reader.decode<AskedRow>(saved_cells)
+  (first, last) = read_span("asked_", row.asked_opens, row.asked_closes)
+  terms = Showing {
+    first,
+    last,
+    lux: row.asked_lux,
+    hours: row.asked_hours,
+    travel_days: row.asked_travel_days,
+  }
+
+  Booking { object: row.asked_object, venue: row.asked_venue, showing: terms }
+}
+
+// `prefix` is what the names of the two columns begin with.
+fn read_span(prefix: Str, opens: Date, closes: Date) -> (Day, Day) {
+  first = read_day("{prefix}opens", opens)
+  last = read_day("{prefix}closes", closes)
+  if last < first { fail BadRow { message: "it closes before it opens" } }
+  (first, last)
 }
 
 fn read_day(column: Str, date: Date) -> Day {

@@ -129,7 +129,10 @@ fn reads_back(text: Str, terms: Showing, outcome: Outcome, decided_on: Day) -> B
   request = read_requests("id,{showings_header}{writer.take_text()}", two_objects())[0]
 
   booking = Booking { ..request.asked, showing: terms }
-  decisions = [Decision { request: request.id, outcome, decided_on, booking }]
+  decision = Decision { request: request.id, outcome, decided_on, booking, asked: request.asked }
+  decisions = [
+    each(decision, Decision { ..decision, asked: booking }, Decision { ..decision, asked: none }),
+  ]
   read_decisions(write_decisions(decisions), two_objects()) == decisions
 }
 
@@ -154,11 +157,36 @@ test "notes that were added to the decisions aren't silently dropped" {
 }
 
 // Curators have files in this form, so a later version has to go on reading it.
-test "the saved form of a decision" {
+test "the older saved form of a decision" {
   saved = "\u{feff}request,outcome,decided_on,object,venue,opens,closes,lux,hours,travel_days\r\n"
     + "R1,offered,1970-01-02,B,'=Hall,2030-01-01,2030-02-01,70,Tue-Sun 7,4\r\n"
   showing = shown("2030-01-01", "2030-02-01", 70, "Tue-Sun 7", travel_days: 4)
   booking = Booking { object: "B", venue: "=Hall", showing }
-  decision = Decision { request: "R1", outcome: :offered, decided_on: 1, booking }
+  decision = Decision { request: "R1", outcome: :offered, decided_on: 1, booking, asked: none }
   expect read_decisions(saved, two_objects()) == [decision]
+}
+
+// Z isn't in the collection.
+const saved_with_asked =
+  "\u{feff}request,outcome,decided_on,object,venue,opens,closes,lux,hours,travel_days,"
+    + "asked_object,asked_venue,asked_opens,asked_closes,asked_lux,asked_hours,asked_travel_days\r\n"
+    + "R1,offered,1970-01-02,B,Hall,2030-01-01,2030-02-01,70,Tue-Sun 7,4,"
+    + "Z,Annex,2029-01-01,2029-03-01,80,Mon-Sun 8,5\r\n"
+
+test "the saved form of a decision has what was asked for, even if that object has gone" {
+  decisions = read_decisions(saved_with_asked, two_objects())
+  showing = shown("2029-01-01", "2029-03-01", 80, travel_days: 5)
+  expect decisions[0].asked == Booking { object: "Z", venue: "Annex", showing }
+  expect write_decisions(decisions) == saved_with_asked
+}
+
+test "a damaged record of what was asked for isn't taken to be none" {
+  (cell, damaged, message) = each(
+    (",Z,", ",,", "asked_object can't be blank"),
+    (",80,", ",,", "asked_lux is empty"),
+    ("2029-03-01", "3029-03-01", "asked_closes must be in the years"),
+  )
+  text = saved_with_asked.replace(cell, damaged)
+  told = "{read_decisions(text, two_objects()).size} read" catch e { "{e}" }
+  expect told.starts_with("decisions.csv: line 2: {message}")
 }

@@ -69,6 +69,12 @@ proof fn history_shows_trouble(books: Ledger, made: Decision, care: Care) {
   ledger.history_lacks_only_its_own(books, made)
 }
 
+// Whether the request differs from what it's known to have asked for, and from anything it holds.
+spec fn has_changed(request: Request, made: Decision) -> Bool {
+  held: Booking? = if made.outcome is :approved | :offered { made.booking } else { none }
+  made.asked is not none and made.asked != request.asked and held != request.asked
+}
+
 // A showing that's held is checked again, since the records may have changed since its approval.
 pub fn of_request(books: Ledger, request: Request, today: Day) -> Finding {
   claim match books.decision(request.id) {
@@ -84,6 +90,8 @@ pub fn of_request(books: Ledger, request: Request, today: Day) -> Finding {
           and (is_overlit(books, made.booking, care)
             or is_needed_twice(books, made.booking, care)) {
         not result.is_good and result.text == "{made.outcome.name}: check!"
+      } else if has_changed(request, made) {
+        not result.is_good and result.text == "{made.outcome.name}: changed!"
       } else {
         result.is_good
       }
@@ -97,6 +105,8 @@ pub fn of_request(books: Ledger, request: Request, today: Day) -> Finding {
   if decision.is_held() and conflict(budget, booking.showing) is not none {
     return bad("{decision.outcome.name}: check!")
   }
+
+  if decision.is_outdated_by(request) { return bad("{decision.outcome.name}: changed!") }
 
   good(
     if decision.outcome is :offered { "offered {booking.object}" } else { decision.outcome.name }

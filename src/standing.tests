@@ -39,6 +39,15 @@ test "a held showing isn't marked for its own light and dates, or because it's o
   expect standing_of_robe(books_holding("T-211"), on) == good("approved")
 }
 
+test "a showing that has to be checked says so, even if its request has changed too" {
+  books = books_holding("T-211")
+  edited = Request { id: "R-02", asked: Booking { ..books.requests[1].asked, venue: "Annex" } }
+  expect of_request(books, edited, today()) == bad("approved: changed!")
+
+  overlit = with_record(books, "T-211", shown("2025-06-01", "2025-06-30", 1000))
+  expect of_request(overlit, edited, today()) == bad("approved: check!")
+}
+
 test "two decisions that were edited into a clash are both marked" {
   books = books_holding("T-211")
   decisions = books.decisions + [Decision { ..books.decisions[0], request: "R-04" }]
@@ -46,7 +55,7 @@ test "two decisions that were edited into a clash are both marked" {
   expect of_request(edited, edited.requests[each(1, 3)], today()) == bad("approved: check!")
 }
 
-test "a request that was declined is never marked" {
+test "a request that was declined is never marked for its light" {
   var books = example_books()
   books.decline(books.requests[0], today())
   expect of_request(books, books.requests[0], today()) == good("declined")

@@ -6,7 +6,7 @@ import ./chart
 import ./conditions
 import ./days
 import ./dialogs
-import ./ledger { Decision, Ledger }
+import ./ledger { Booking, Decision, Ledger }
 import ./palette
 import ./review { Choice, Review, Step }
 import ./standing { Finding }
@@ -16,7 +16,7 @@ const queue_columns = [
   ui.TableColumn { title: "Object" },
   ui.TableColumn { title: "Venue" },
   ui.TableColumn { title: "Opens", width: :fixed(11), align: :right },
-  ui.TableColumn { title: "Standing", width: :fixed(16) },
+  ui.TableColumn { title: "Standing", width: :fixed(18) },
 ]
 
 const step_keys: [(Key, Step); 7] = [
@@ -150,6 +150,10 @@ fn request_detail(open: Review, books: Ledger) {
   )
   finding_line(standing.light(open.budget.value, open.proposal()))
   finding_line(standing.diary(open))
+  if open.decision is some(made) and made.is_outdated_by(open.request) {
+    return changed_lines(made, open.request.asked)
+  }
+
   ui.column(height: :fixed(Choice.all.size), () => {
     if open.decision is some(decision) {
       decision_lines(decision, books)
@@ -159,11 +163,36 @@ fn request_detail(open: Review, books: Ledger) {
   })
 }
 
-fn decision_lines(decision: Decision, books: Ledger) {
+fn decision_heading(decision: Decision) {
   ui.label(
     "{decision.request} was {decision.outcome.name} on {days.text(decision.decided_on)}",
     style: palette.strong,
   )
+}
+
+// These take their extra rows from the chart.
+fn changed_lines(decision: Decision, asked: Booking) {
+  decision_heading(decision)
+  ui.text("It has changed since, and needs an undo or a new id to be judged.", style: palette.bad)
+  booking_lines("Decided", decision.booking, palette.plain)
+  booking_lines("Now asks", asked, palette.proposed)
+}
+
+fn booking_lines(title: Str, booking: Booking, style: Style) {
+  showing = booking.showing
+  travel = showing.travel_days.with_noun("travel day", "travel days")
+  ui.row(() => {
+    ui.label(title, style: style, width: :fixed(10))
+    ui.text(
+      "{showing.text()}\n{booking.object} for {booking.venue}, {showing.hours}, {travel}",
+      style: style,
+      width: :fill,
+    )
+  })
+}
+
+fn decision_lines(decision: Decision, books: Ledger) {
+  decision_heading(decision)
   ui.label(decision.booking.showing.text())
   if decision.is_held() {
     ui.label(

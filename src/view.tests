@@ -168,13 +168,16 @@ test "a row that holds a showing says what its conditions do, whatever its reque
 
   // It's rewritten as each request in the example, and then deleted.
   var requests = List<ledger.Request>()
-  if books.requests.get(each(0..=6)) is some(other) {
+  at = each(0..=6)
+  if books.requests.get(at) is some(other) {
     requests.push(ledger.Request { ..other, id: request.id })
   }
 
   var desk = Desk(Ledger.new(books.objects, books.recorded, requests, books.decisions), (120, 24))
   screen = desk.press("")
-  expect has_line(screen, "Northgate Art Gallery 7 Jan 2031 {standing}")
+  marked = if 1 <= at <= 5 { "{books.decisions[0].outcome.name}: changed!" } else { standing }
+  expect has_line(screen, "Northgate Art Gallery 7 Jan 2031 {marked}")
+  expect has_line(screen, "{object} Harbor")
 
   // An offer's standing names the object that it holds, and an approval's doesn't.
   expect is_offer or has_line(screen, "R-01 Harbor at Dawn Northgate")
