@@ -397,3 +397,30 @@ test "decisions in the older form are never marked, even after another is saved"
     expect has_row(app, "R-02", "approved") and has_row(app, "R-03", "declined")
   })
 }
+
+test "a weekend is offered a later weekend, or nothing" with scenarios {
+  in_museum(() => {
+    write_file("museum/requests.csv", concat([
+      requests,
+      "G-2,W-101,Open weekend,2027-09-18,2027-09-19,3000,Sat-Sun 6,0\n",
+    ]))
+    app = open_museum()
+    press(app, down.repeat(6) + "l", "▶   l")
+    expect screen_words(app).contains("Earliest 22 Apr 2028 22 Apr 2028 to 23 Apr 2028, 2 days")
+
+    edit_requests(app, ",3000,", ",7000,")
+    expect screen_words(app).contains("Earliest none fits")
+  })
+}
+
+test "a long showing's earliest start keeps all of its open days" with scenarios {
+  in_museum(() => {
+    app = open_museum()
+    expect screen_words(app).contains("Earliest 9 Jul 2030 9 Jul 2030 to 3 Nov 2030")
+    press(app, down + down, "T-305 Star Quilt")
+    expect screen_words(app).contains("Earliest 9 Dec 2027")
+
+    edit_requests(app, "Thu-Sun 5", "5")
+    expect screen_words(app).contains("Earliest 5 Dec 2027")
+  })
+}
