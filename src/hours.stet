@@ -38,6 +38,15 @@ pub fn Hours.between(self, first: AnyDay, last: AnyDay) -> Int {
   @total_before(last + 1) - @total_before(first)
 }
 
+// How many of the days from `first` to `last` have any hours, counted a day at a time.
+pub spec fn Hours.counted_open(self, first: Int, last: Int) -> Int {
+  claim result >= 0
+  decreases max(last - first + 1, 0)
+
+  if last < first { return 0 }
+  @counted_open(first, last - 1) + if @of_day(last) > 0 { 1 } else { 0 }
+}
+
 // The hours from a fixed Monday up to the eve of `day`, which are negative before that Monday.
 spec fn Hours.running_total(self, day: Int) -> Int {
   (day + 3).floor_div(7) * @by_weekday.sum() + @by_weekday[..(day + 3).floor_mod(7)].sum()

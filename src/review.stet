@@ -183,6 +183,9 @@ pub fn Review.option(self, choice: Choice) -> Showing? {
 
   claim if result is some(offer) { offer == @terms or offer.is_lit() }
 
+  // The borrower never loses an open day by waiting.
+  claim if choice == :later and result is some(offer) { offer.keeps_open_days(@asked.first) }
+
   claim if @at_limit(choice) is some(offer) and offer.is_lit() { result == offer }
 
   // The curator is never left without an offer while a real showing of that kind would fit.

@@ -30,6 +30,11 @@ pub spec fn Showing.received(self, first: Int, last: Int) -> Int {
 // Whether the gallery opens on any of its days.
 pub spec fn Showing.is_lit(self) -> Bool { @received(@first, @last) > 0 }
 
+// Whether it has as many open days as a showing of its length would have from `start`.
+pub spec fn Showing.keeps_open_days(self, start: Int) -> Bool {
+  @hours.counted_open(@first, @last) >= @hours.counted_open(start, start + (@last - @first))
+}
+
 // Whether the showing needs the object on this day, for travel, display or the rest that follows.
 pub spec fn Showing.needs_day(self, rest_days: Int, day: Int) -> Bool {
   @first - @travel_days <= day <= @last + @travel_days + rest_days
