@@ -2,21 +2,12 @@
 
 ## Open questions
 - **Should a file in conditions/ that can't be read stop a decision?** It does, if its name could be that of a request that isn't held, since it may be a lost showing's conditions. So does a conditions/ that can't be listed. A start or a reload only warns, unless the CSV files list that request.
-- **Should a later offer keep the weekdays that were asked for?** It keeps the number of days, so it may have fewer open ones. A Saturday and Sunday can become a Friday and Saturday, though the gallery is closed on Fridays.
-- **Should an offer lapse?** Nothing records the borrower's answer. An offer that nobody undoes before its leaving day is charged for good.
-- **Should `--today` be allowed to go back?** It's trusted, so an earlier date lets a showing that has begun be undone, which gives back its light.
-- **Should the calendar stop after some years?** It runs to the last booking. With 500 objects on display until 2999, it's 90 MB, and each start or decision takes about 9 seconds.
-- **Is "earliest start" allowed to be before the date that was asked for?** The spec offers "later" showings, so the search begins at the requested date and only goes forward. It begins there even after I've moved the start.
-- **What if the records already put a period over its allowance?** They are loaded as they are, since the light has been received or promised. Nothing may add light to such a period, but a showing that lies outside it can be approved.
-- **May travel for one showing fall in the rest after another?** The safer reading is taken: it may not.
-- **Does an offer of a related object hold that object?** It does, exactly as an approval would, until it's withdrawn. Otherwise the same light could be promised twice.
-- **Does a showing fit if the gallery is closed on all of its days?** It does, since it takes no light, so such a request can be approved, and the screen says that the gallery is closed.
 
 ## Rules that must always hold
 1. No approval takes any rolling period over the object's allowance, counted as brightness times hours in whole numbers.
 2. Light that is promised counts as fully as light that was received.
 3. An object is never needed for two things on one day: its travel and rest days never overlap another showing, or that showing's travel and rest.
-4. The longest showing, brightest lighting and earliest start that I'm shown do fit, and nothing longer, brighter or earlier does. A start that leaves the gallery closed on all of its days is passed over, unless no other fits.
+4. The longest showing, brightest lighting and earliest start that I'm shown do fit, and nothing longer or brighter does. A later offer never has fewer open days than the showing that it moves had from the requested start, and no earlier start would do. An open day is one with any hours.
 5. A decision that I was told is saved stays saved, even if the program is killed or a colleague is deciding at the same time.
 6. The conditions and the calendar say what I approved, and there are never conditions for a showing that isn't held, except as in rule 7.
 7. While conditions exist for a showing that decisions.csv has lost, nothing is decided and those conditions aren't deleted. The program's own saves and undos never bring that about, even when they're cut short or made by two curators at once.
@@ -24,11 +15,16 @@
 
 ## Other rules
 - A period ends on the eve of its anniversary. One that starts on 29 February runs to the end of a February that has no 29th.
-- Travel and rest are dark. Rest begins the day after the object is back.
+- Records that already put a period over its allowance are loaded as they are. Nothing may add light to such a period, but a showing that lies outside it can be approved.
+- Travel and rest are dark. Rest begins the day after the object is back, and travel for one showing can't fall in the rest after another.
+- A showing fits even if the gallery is closed on all of its days, since it takes no light. It can be approved, and the screen says that the gallery is closed.
+- `--today` is trusted, so an earlier date lets a showing that has begun be undone, which gives back its light.
 - A showing can't be approved if the object would have had to leave before today.
 - An offer is never longer, brighter or earlier than the request, and keeps its hours and travel. A limit beyond the request is only reported.
-- A showing on which the gallery never opens isn't put forward as an offer, though its limit is still reported. "none fits" means that nothing does.
+- The earliest start is sought from the requested date, and only forward, even after I've moved the start. Its open days may fall on other weekdays.
+- A showing on which the gallery never opens isn't put forward as an offer, though its limit is still reported. "none fits" means that nothing does, or for the earliest start, nothing with as many open days.
 - A request that's still waiting holds nothing. Before an approval, the program names the waiting requests that it would crowd out.
+- An offer of a related object holds that object, exactly as an approval would, until it's undone. It never lapses.
 - An approval or an offer can be undone up to the day that the object leaves. A request that was declined can always be put back.
 - Editing or deleting a request doesn't change its decision, so a new request needs a new id.
 - Request ids that differ only in their capitals count as duplicates, within requests.csv and against decisions.csv. An id also has to fit in a file's name, which is 251 plain letters or about 27 Chinese ones.
@@ -37,7 +33,7 @@
 - Commitments in showings.csv that overlap each other are all counted, and are pointed out unless they're over.
 - A mistake in any file stops the whole load, and names the file and the line. No row is skipped, apart from blank ones.
 - If the disk reports an error while the decisions are being made durable, a start or a reload is refused, so that nothing is shown as decided that a power cut could take back.
-- The conditions and the calendar are rewritten from the files at each start, reload and decision, so edits to them are lost. If one of them can't be written or removed, the program says so and goes on with the rest. The calendar begins on 1 January of this year.
+- The conditions and the calendar are rewritten from the files at each start, reload and decision, so edits to them are lost. If one of them can't be written or removed, the program says so and goes on with the rest. The calendar begins on 1 January of this year, and runs to the last booking.
 - A decision or an undo is refused if conditions/ can't be cleared of that request's file, so that old conditions can't outlive it.
 - A link that leads out of the folder isn't followed.
 - A file in conditions/ counts as a request's conditions if it has that request's name, the title and the line that names the request. Any other file that has the name of a listed request that isn't held is removed, and so are the conditions of an id whose capitals were changed. The rest are left alone, including a copy under another name.

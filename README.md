@@ -4,19 +4,19 @@ Watercolors and textiles fade, so a museum gives each one an allowance of light 
 
 ```text
  How Much Light Is Left                                     Today is 7 Jan 2027
- Request Object              Venue                      Opens Standing
- R-01    Harbor at Dawn      Northgate Art Galle… 14 Sep 2027 too much light  ┃
- R-02    Summer Robe         Museum of Dress       1 Jun 2027 fits            ┃
- R-03    Star Quilt          County Historical S…  2 Oct 2027 dates clash
- R-04    Wedding Kimono      Silk Routes tour      4 Mar 2028 too much light
+ Request Object             Venue                     Opens Standing
+ R-01    Harbor at Dawn     Northgate Art Gall… 14 Sep 2027 too much light    ┃
+ R-02    Summer Robe        Museum of Dress      1 Jun 2027 fits              ┃
+ R-03    Star Quilt         County Historical …  2 Oct 2027 dates clash
+ R-04    Wedding Kimono     Silk Routes tour     4 Mar 2028 too much light
  ──────────────────────────────────────────────────────────────────────────────
  W-101 Harbor at Dawn  75,000 lux-hours in any 5 years  Watercolor
  Light in the 5 years to each date:  ■ shown or booked  ◆ this one  ▲ over
- 75,000 ______________________________▃▇▇▁____▃▃▃▃▃▃▃__________________________
+ 75,000 ______________________________▄▇▇____▁▃▃▃▃▃▃▃__________________________
         ████··························████▃▃▃████████▄▄▄▄▄▄▄▄▄·················
-        ████·····▄▄▄▄▄▄▄▄▄▄▄▄▃▃▃▃▃▃▃▃▇▃▃▃█████████████████████▆················
-        █████▁▁▁▅████████████████████████▅███▅███████▁▁▁▁▁▁▁▁▁▁▂▁▁▁▁▁▁·········
-      0 ██████████████████████████████████████████████████████████████▂········
+        ████·····▄▄▄▄▄▄▄▄▄▄▄▄▃▃▃▃▃▃▃▃▇▃▃▃█████████████████████▅················
+        █████▁▁▁▅████████████████████████▄███▅███████▁▁▁▁▁▁▁▁▁▁▁▁▁▁▁▁▁·········
+      0 ██████████████████████████████████████████████████████████████▁········
                 ■■───       ■■──     ◆◆◆══   ■■──
           2022      2024     2026 ↑now 2028     2030      2032     2034
  ✗ 15,000 lux-hours over the allowance from 4 Apr 2023 to 3 Apr 2028
@@ -24,7 +24,7 @@ Watercolors and textiles fade, so a museum gives each one an allowance of light 
  ▶ esc As asked               14 Sep 2027 to 9 Jan 2028, 118 days at 60 lux
      s Longest   79 days      14 Sep 2027 to 1 Dec 2027, 79 days at 60 lux
      d Brightest 40 lux       14 Sep 2027 to 9 Jan 2028, 118 days at 40 lux
-     l Earliest  1 Jul 2030   1 Jul 2030 to 26 Oct 2030, 118 days at 60 lux
+     l Earliest  9 Jul 2030   9 Jul 2030 to 3 Nov 2030, 118 days at 60 lux
 
  a approve  r related  x decline  h history  c calendar  ? keys  q quit
 ```
@@ -42,7 +42,7 @@ Press `s` for the longest showing that fits, then `a` and `y` to approve it. Lea
 | Key | What it does |
 |-|-|
 | `↑` `↓` | Choose a request |
-| `s` `d` `l` | Try the shorter, dimmer or later showing |
+| `s` `d` `l` | Try the shorter, dimmer or later showing. A later one has at least as many open days, which are days with any hours |
 | `←` `→`, `[` `]`, `-` `+` | Move the start or the close by a week, or the brightness by 5 lux. The three limits follow, so a showing can give up a little of each |
 | `r` | Try a related object |
 | `Esc` | Go back |
@@ -84,9 +84,9 @@ These hold for any collection, once its files have been read. They take the file
 **Limits and offers**
 - The three limits are worked out from the object that's open, with its own allowance and all of its other showings, as last read. They're never left over from another request, other terms or an earlier reload.
 - The longest showing and the brightest lighting fit, as does anything less, and nothing more does. When there's no limit to show, nothing would fit.
-- The earliest start is the first day, from the requested one, on which the showing fits and the gallery opens at least once. If there's no such day, it's the first on which the showing fits.
-- Each offer fits, changes one term, and gives up no more of it than it has to, though a later one waits for a day on which the gallery opens. Neither an offer nor adjusted terms are longer, brighter or earlier than the request, and they keep its hours and travel.
-- There's a shorter, a dimmer or a later offer whenever such a showing would fit with the gallery open.
+- The earliest start is the first day, from the requested one, on which the showing fits and has at least as many open days as the same length has from the requested start. When there's none to show, no day would do.
+- Each offer fits, changes one term, and gives up no more of it than it has to. A later one never has fewer open days. Neither an offer nor adjusted terms are longer, brighter or earlier than the request, and they keep its hours and travel.
+- There's a shorter or a dimmer offer whenever such a showing would fit with the gallery open. There's a later one whenever a start with as many open days would fit, if the showing had any from the requested start.
 - The question before an approval is about the object and the showing that are open, and it's asked exactly when they fit.
 
 **The queue**

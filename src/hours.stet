@@ -1,4 +1,5 @@
 // A gallery's opening hours, which repeat every week.
+import arrays
 import ./days { AnyDay }
 
 pub type DayHours = Int where 0 <= it <= 24
@@ -40,11 +41,27 @@ pub fn Hours.between(self, first: AnyDay, last: AnyDay) -> Int {
 
 // How many of the days from `first` to `last` have any hours, counted a day at a time.
 pub spec fn Hours.counted_open(self, first: Int, last: Int) -> Int {
-  claim result >= 0
+  claim result >= 0 and (result > 0) == (@counted(first, last) > 0)
   decreases max(last - first + 1, 0)
 
   if last < first { return 0 }
   @counted_open(first, last - 1) + if @of_day(last) > 0 { 1 } else { 0 }
+}
+
+pub fn Hours.open_days(self, first: AnyDay, last: AnyDay) -> Int {
+  claim result == @counted_open(first, last)
+
+  one_a_day = Hours { by_weekday: arrays.map(@by_weekday, hours => min(hours, 1)) }
+  proof counts_open_days(one_a_day, self, first, last)
+  one_a_day.between(first, last)
+}
+
+proof fn counts_open_days(one_a_day: Hours, hours: Hours, first: Int, last: Int) {
+  require every at in 0..7 { one_a_day.by_weekday[at] == min(hours.by_weekday[at], 1) }
+  claim one_a_day.counted(first, last) == hours.counted_open(first, last)
+  decreases max(last - first + 1, 0)
+
+  if first <= last { counts_open_days(one_a_day, hours, first, last - 1) }
 }
 
 // The hours from a fixed Monday up to the eve of `day`, which are negative before that Monday.

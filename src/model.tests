@@ -51,7 +51,7 @@ fn light_by_day(plans: [Plan]) -> List<Int> {
   light
 }
 
-fn Plan.is_lit(self) -> Bool { light_by_day([self]).sum() > 0 }
+fn Plan.open_days(self) -> Int { light_by_day([self]).count(light => light > 0) }
 
 fn Plan.delayed(self, days: Int) -> Plan { Plan { ..self, start: @start + days } }
 
@@ -114,22 +114,12 @@ test "the verdict and the three limits agree with the model" (
     expect model_fits(care, history, Plan { ..plan, lux: tried }) == (tried == lux)
   }
 
-  // If no start fits, try one by which the history has left every period.
+  // If no start fits, try a week by which the history has left every period.
   delay = offers.earliest(budget, asked).map(first => first - asked.first)
-  limit = delay else 1200
-  finds_lit = delay is not none and plan.delayed(limit).is_lit()
-  for tried in [0, limit / 2, max(limit - 1, 0), limit] {
+  limit = delay else 1207
+  for tried in [0, limit / 2] + List.filled_by(8, back => max(limit - back, 0)) {
     later = plan.delayed(tried)
-    is_passed_over = finds_lit and not later.is_lit()
-    expect (model_fits(care, history, later) and not is_passed_over) == (delay == tried)
-  }
-
-  // It settles for closed days only if the gallery can't open in a week that's clear of the
-  // history.
-  if not finds_lit {
-    for tried in 1200..1207 {
-      later = plan.delayed(tried)
-      expect not (later.is_lit() and model_fits(care, history, later))
-    }
+    would_do = later.open_days() >= plan.open_days() and model_fits(care, history, later)
+    expect would_do == (delay == tried)
   }
 }

@@ -68,37 +68,29 @@ pub fn brightest(budget: Budget, asked: Showing) -> Lux? {
   Lux.of(fitting)
 }
 
-// Returns the first day, from the one that was asked for, on which the whole showing could open. A
-// start that leaves the gallery closed on all of its days is passed over, unless no other fits.
+// Returns the first day, from the one that was asked for, on which the whole showing could open and
+// have at least as many open days.
 pub fn earliest(budget: Budget, asked: Showing) -> Day? {
   claim if result is some(first) {
-    asked.first <= first <= asked.latest_start() and budget.allows(moved(asked, first))
+    asked.first <= first <= asked.latest_start()
+      and would_do(budget, moved(asked, first), asked.first)
   }
 
   claim every first in asked.first..asked.latest_start() + 1 {
-    if budget.allows(moved(asked, first)) {
-      result is some(found) and starts_as_well(moved(asked, found), moved(asked, first))
+    if would_do(budget, moved(asked, first), asked.first) {
+      result is some(found) and found <= first
     }
   }
 
-  var obstacle = asked.first, first_unlit: Day? = none
+  open_days = asked.open_days()
+  var obstacle = asked.first
   for first in asked.first..asked.latest_start() + 1 {
-    invariant if first_unlit is some(kept) {
-      asked.first <= kept < first
-        and budget.allows(moved(asked, kept))
-        and not moved(asked, kept).is_lit()
-    }
-
-    // Every start so far that fits is on closed days, and the first of them has been kept.
     invariant every done in asked.first..first {
-      if budget.allows(moved(asked, done)) {
-        not moved(asked, done).is_lit() and first_unlit is some(kept) and kept <= done
-      }
+      not would_do(budget, moved(asked, done), asked.first)
     }
 
     tried = asked.moved_to(first)
-    is_lit = tried.light() > 0
-    if not is_lit and first_unlit is not none { continue }
+    if tried.open_days() < open_days { continue }
 
     // A period that ruled out one day usually rules out the next. If the showing is too much by
     // itself, so does one that begins in its first week. Trying those saves looking at all the
@@ -109,19 +101,16 @@ pub fn earliest(budget: Budget, asked: Showing) -> Day? {
     }
 
     if budget.is_too_soon(tried) or budget.clash(tried) is not none { continue }
-    match budget.overdrawn_period(tried) {
-      some(period) => obstacle = period.first
-      none if is_lit => return first
-      none => first_unlit = first
-    }
+    period = budget.overdrawn_period(tried) else return first
+    obstacle = period.first
   }
 
-  first_unlit
+  none
 }
 
-// Any start on which the gallery opens is better than one on which it doesn't, and then the sooner.
-pub spec fn starts_as_well(one: Showing, other: Showing) -> Bool {
-  if one.is_lit() == other.is_lit() { one.first <= other.first } else { one.is_lit() }
+// Whether a showing could be offered in place of one of its length from the requested start.
+pub spec fn would_do(budget: Budget, later: Showing, requested: Int) -> Bool {
+  budget.allows(later) and later.keeps_open_days(requested)
 }
 
 pub spec fn moved(asked: Showing, first: Int) -> Showing {

@@ -57,9 +57,17 @@ test "waiting doesn't help a showing that's too much by itself" {
   expect earliest(budget_of(12_400, 5, 0, []), march()) == march().first
 }
 
-test "a start on closed days is passed over, unless no other fits" {
+test "a start with fewer open days is passed over, even if no other fits" {
   // 2 March 2027 is a Tuesday, and the showing takes 400 lux-hours.
   tuesday = shown("2027-03-02", "2027-03-02", 50, "Tue 8")
   expect earliest(budget_of(8000, 5, 0, [past_display()]), tuesday) == day("2030-03-05")
-  expect earliest(budget_of(399, 5, 0, []), tuesday) == day("2027-03-03")
+  expect earliest(budget_of(399, 5, 0, []), tuesday) is none
+}
+
+test "a later start may have more open days, or other ones" {
+  // 7 March 2027 is a Sunday, so one of these two days is open.
+  sunday = shown("2027-03-07", "2027-03-08", 50, "Sat-Sun 8")
+  (busy_until, first) = each(("2027-03-07", "2027-03-12"), ("2027-03-12", "2027-03-13"))
+  budget = budget_of(99_000, 5, 0, [shown("2027-03-01", busy_until, 1)])
+  expect earliest(budget, sunday) == day(first)
 }

@@ -8,7 +8,7 @@ pub const help = """
 
   s     try the longest showing that fits (shorter)
   d     try the brightest lighting that fits (dimmer)
-  l     try the earliest start that fits (later)
+  l     try the earliest start that fits and has as many open days (later)
   ← →   open a week sooner or later
   [ ]   close a week sooner or later
   - +   dim or brighten, in steps of 5 lux

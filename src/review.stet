@@ -49,7 +49,8 @@ spec fn is_variation(other: Showing, terms: Showing, choice: Choice) -> Bool {
     and other.travel_days == terms.travel_days
 }
 
-// Whether each limit fits, and nothing beyond it does, back to the date that was asked for.
+// Whether each limit fits, and nothing beyond it does. A start also has to keep the open days, and
+// is sought from the date that was asked for.
 spec fn Limits.are_exact(self, budget: Budget, terms: Showing, asked: Showing) -> Bool {
   is_longest = (@last else terms.first) >= terms.first and every other: Showing {
     if is_variation(other, terms, :shorter) {
@@ -66,8 +67,8 @@ spec fn Limits.are_exact(self, budget: Budget, terms: Showing, asked: Showing) -
   is_earliest = asked.first <= (@first else asked.first) <= terms.latest_start()
     and every other: Showing {
       if is_variation(other, terms, :later) and other.first >= asked.first {
-        if budget.allows(other) {
-          @first is some(first) and offers.starts_as_well(offers.moved(terms, first), other)
+        if offers.would_do(budget, other, asked.first) {
+          @first is some(first) and first <= other.first
         } else {
           @first != other.first
         }
@@ -138,29 +139,28 @@ fn Review.of(books: Ledger, request: Request, object: Str, asked: Showing, today
 
 pub fn Review.is_substitute(self) -> Bool { @object.id != @request.asked.object }
 
+// Whether `other` is of the kind that the choice offers. A later one has to keep its open days.
+spec fn Review.is_of_kind(self, other: Showing, choice: Choice) -> Bool {
+  is_variation(other, @terms, choice) and (choice != :later or other.keeps_open_days(@asked.first))
+}
+
 // Returns the terms with one of them taken to its limit, or none if nothing fits. It's never longer
 // or brighter than was asked for, even if there's room.
 pub fn Review.at_limit(self, choice: Choice) -> Showing? {
-  claim if result is some(offer) {
-    is_within(offer, @asked) and is_variation(offer, @terms, choice)
-  }
+  claim if result is some(offer) { is_within(offer, @asked) and @is_of_kind(offer, choice) }
 
   claim if result is some(offer) { choice == :unchanged or @budget.allows(offer) }
 
-  // It gives up no more than it has to, though it may wait for a day on which the gallery opens.
+  // It gives up no more than it has to.
   claim every other: Showing {
-    if is_variation(other, @terms, choice) and is_within(other, @asked) and @budget.allows(other) {
-      result is some(offer)
-        and (is_within(other, offer)
-          or (choice == :later and offer.is_lit() and not other.is_lit()))
+    if @is_of_kind(other, choice) and is_within(other, @asked) and @budget.allows(other) {
+      result is some(offer) and is_within(other, offer)
     }
   }
 
   // Nor is it none if anything would fit, even beyond the request.
   claim every other: Showing {
-    if is_variation(other, @terms, choice)
-        and other.first >= @asked.first
-        and @budget.allows(other) {
+    if @is_of_kind(other, choice) and other.first >= @asked.first and @budget.allows(other) {
       result is not none
     }
   }
@@ -188,17 +188,21 @@ pub fn Review.option(self, choice: Choice) -> Showing? {
 
   claim if @at_limit(choice) is some(offer) and offer.is_lit() { result == offer }
 
-  // The curator is never left without an offer while a real showing of that kind would fit.
+  // The curator is never left without an offer while a real showing of that kind would fit. But if
+  // the gallery is closed on all the days from the requested start, so may it be from the earliest.
   claim every other: Showing {
-    if is_variation(other, @terms, choice)
+    if @is_of_kind(other, choice)
         and is_within(other, @asked)
         and @budget.allows(other)
-        and other.is_lit() {
+        and other.is_lit()
+        and (choice != :later or @terms.moved_to(@asked.first).is_lit()) {
       result is some(offer) and offer.is_lit()
     }
   }
 
   offer = try @at_limit(choice)
+  proof showing.lit_if_open(offer)
+  proof showing.lit_if_open(@terms.moved_to(@asked.first))
   if offer == @terms or offer.light() > 0 { offer } else { none }
 }
 

@@ -55,9 +55,17 @@ pub proof fn received_is_lux_times_hours(showing: Showing, first: Int, last: Int
   if first <= last { received_is_lux_times_hours(showing, first, last - 1) }
 }
 
+pub proof fn lit_if_open(showing: Showing) {
+  claim showing.is_lit() == (showing.hours.counted_open(showing.first, showing.last) > 0)
+
+  received_is_lux_times_hours(showing, showing.first, showing.last)
+}
+
 pub fn Showing.light(self) -> Int { @light_between(@first, @last) }
 
 pub fn Showing.day_count(self) -> Int { @last - @first + 1 }
+
+pub fn Showing.open_days(self) -> Int { @hours.open_days(@first, @last) }
 
 pub fn Showing.leaves(self) -> AnyDay { @first - @travel_days }
 

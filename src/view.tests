@@ -45,7 +45,7 @@ test "a request appears with its longest showing, brightest lighting and earlies
   expect has_line(screen, "✗ 15,000 lux-hours over the allowance from 4 Apr 2023 to 3 Apr 2028")
   expect has_line(screen, "▶ esc As asked 14 Sep 2027 to 9 Jan 2028, 118 days at 60 lux")
   expect has_line(screen, "s Longest 79 days 14 Sep 2027 to 1 Dec 2027")
-  expect has_line(screen, "d Brightest 40 lux") and has_line(screen, "l Earliest 1 Jul 2030")
+  expect has_line(screen, "d Brightest 40 lux") and has_line(screen, "l Earliest 9 Jul 2030")
 }
 
 test "a key tries an offer, and Esc goes back" {
@@ -56,7 +56,7 @@ test "a key tries an offer, and Esc goes back" {
 test "each offer's line has its own terms, and its length counts from the start that's tried" {
   screen = screen_after("")
   expect has_line(screen, "40 lux 14 Sep 2027 to 9 Jan 2028, 118 days at 40 lux")
-  expect has_line(screen, "1 Jul 2030 1 Jul 2030 to 26 Oct 2030, 118 days at 60 lux")
+  expect has_line(screen, "9 Jul 2030 9 Jul 2030 to 3 Nov 2030, 118 days at 60 lux")
   expect has_line(screen_after("\x1b[C"), "Longest 79 days 21 Sep 2027 to 8 Dec 2027, 79 days")
 }
 
@@ -90,22 +90,31 @@ test "a request for a day on which the gallery is closed fits, and its limits ag
   expect has_line(screen, "7 Jun 2027 fits") and desk.app.notice is none
   expect has_line(screen, "s Longest 250 days no change is needed")
   expect has_line(screen, "d Brightest 200,000 lux no change is needed")
-  expect has_line(screen, "l Earliest 8 Jun 2027 8 Jun 2027, 1 day at 50 lux")
+  expect has_line(screen, "l Earliest 7 Jun 2027 no change is needed")
 }
 
 test "a limit that fits only because the gallery is closed is reported, but isn't offered" {
-  // The print has no light for one day at 9,000 lux. 7 June 2027 is a Monday.
-  (opens, key, limit) = each(("07", "s", "s Longest 1 day"), ("08", "l", "l Earliest 14 Jun 2027"))
-  var desk = Desk(books_asked("R-9,P-412,X,2027-06-{opens},2027-06-08,9000,Tue-Sun 7,0"))
+  // The print has no light for one day at 9,000 lux. 4 January and 7 June 2027 are Mondays.
+  (dates, key, limit) = each(
+    ("2027-06-07,2027-06-08", "s", "s Longest 1 day"),
+    ("2027-01-04,2027-01-04", "l", "l Earliest 11 Jan 2027"),
+  )
+  var desk = Desk(books_asked("R-9,P-412,X,{dates},9000,Tue-Sun 7,0"))
   screen = desk.press(key)
   expect has_line(screen, "{limit} but the gallery would never open")
   expect has_line(screen, "closed on every day of that showing") and has_line(screen, "▶ esc")
 }
 
+test "an open day has no earliest start if only a closed one would fit" {
+  var desk = Desk(books_asked("R-9,P-412,X,2027-06-08,2027-06-08,9000,Tue-Sun 7,0"))
+  screen = desk.press("l")
+  expect has_line(screen, "l Earliest none fits") and has_line(screen, "No later showing would fit")
+}
+
 test "a short showing is offered a later date on which the gallery opens" {
   (row, offer) = each(
     ("G-1,W-101,Gala,2027-09-18,2027-09-18,6000,Sat 6,0", "22 Apr 2028 22 Apr 2028, 1 day"),
-    ("G-2,W-102,Fair,2027-01-02,2027-01-03,50,Sat-Sun 6,0", "8 Jan 2027 8 Jan 2027 to 9 Jan 2027"),
+    ("G-2,W-102,Fair,2027-01-02,2027-01-03,50,Sat-Sun 6,0", "9 Jan 2027 9 Jan 2027 to 10 Jan 2027"),
   )
   var desk = Desk(books_asked(row))
   expect has_line(desk.press("l"), "▶ l Earliest {offer}")
