@@ -52,16 +52,7 @@ pub fn Hours.open_days(self, first: AnyDay, last: AnyDay) -> Int {
   claim result == @counted_open(first, last)
 
   one_a_day = Hours { by_weekday: arrays.map(@by_weekday, hours => min(hours, 1)) }
-  proof counts_open_days(one_a_day, self, first, last)
   one_a_day.between(first, last)
-}
-
-proof fn counts_open_days(one_a_day: Hours, hours: Hours, first: Int, last: Int) {
-  require every at in 0..7 { one_a_day.by_weekday[at] == min(hours.by_weekday[at], 1) }
-  claim one_a_day.counted(first, last) == hours.counted_open(first, last)
-  decreases max(last - first + 1, 0)
-
-  if first <= last { counts_open_days(one_a_day, hours, first, last - 1) }
 }
 
 // The hours from a fixed Monday up to the eve of `day`, which are negative before that Monday.
