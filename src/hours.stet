@@ -1,5 +1,4 @@
 // A gallery's opening hours, which repeat every week.
-import arrays
 import ./days { AnyDay }
 
 pub type DayHours = Int where 0 <= it <= 24
@@ -51,7 +50,8 @@ pub spec fn Hours.counted_open(self, first: Int, last: Int) -> Int {
 pub fn Hours.open_days(self, first: AnyDay, last: AnyDay) -> Int {
   claim result == @counted_open(first, last)
 
-  one_a_day = Hours { by_weekday: arrays.map(@by_weekday, hours => min(hours, 1)) }
+  var one_a_day = copy self
+  for edit hours in one_a_day.by_weekday { hours = min(hours, 1) }
   one_a_day.between(first, last)
 }
 
