@@ -92,8 +92,10 @@ pub fn of_request(books: Ledger, request: Request, today: Day) -> Finding {
         not result.is_good and result.text == "{made.outcome.name}: check!"
       } else if has_changed(request, made) {
         not result.is_good and result.text == "{made.outcome.name}: changed!"
+      } else if made.outcome is :offered {
+        result.is_good and result.text == "offered {made.booking.object}"
       } else {
-        result.is_good
+        result.is_good and result.text == made.outcome.name
       }
     }
   }
