@@ -1,7 +1,7 @@
 # Notes
 
 ## Open questions
-- **Should a file in conditions/ that can't be read stop a decision?** It does, if its name could be that of a request that isn't held, since it may be a lost showing's conditions. So does a conditions/ that can't be listed. A start or a reload only warns, unless the CSV files list that request.
+None.
 
 ## Rules that must always hold
 1. No approval takes any rolling period over the object's allowance, counted as brightness times hours in whole numbers.
@@ -11,7 +11,9 @@
 5. A decision that I was told is saved stays saved, even if the program is killed or a colleague is deciding at the same time.
 6. The conditions and the calendar say what I approved, and there are never conditions for a showing that isn't held, except as in rule 7.
 7. While conditions exist for a showing that decisions.csv has lost, nothing is decided and those conditions aren't deleted. The program's own saves and undos never bring that about, even when they're cut short or made by two curators at once.
-8. A request that has changed since its decision is never shown as simply decided, unless it now asks for exactly what is held, or the decision is from before the program recorded what was asked for.
+8. A request that has changed since its decision is never shown as simply decided, unless it now asks for exactly what is held, or the decision is from before the program recorded what was asked for. A rotation holds its whole run, with any one of its objects.
+9. A rotation has exactly one object on display on every day of its run, and is held whole or not at all, even after a kill or a colleague's decision.
+10. If any rotation with the object on the screen fits, `o` proposes one that fits, with the fewest turns.
 
 ## Other rules
 - A period ends on the eve of its anniversary. One that starts on 29 February runs to the end of a February that has no 29th.
@@ -25,7 +27,12 @@
 - A showing on which the gallery never opens isn't put forward as an offer, though its limit is still reported. "none fits" means that nothing does, or for the earliest start, nothing with as many open days.
 - A request that's still waiting holds nothing. Before an approval, the program names the waiting requests that it would crowd out.
 - An offer of a related object holds that object, exactly as an approval would, until it's undone. It never lapses.
-- An approval or an offer can be undone up to the day that the object leaves. A request that was declined can always be put back.
+- Each turn of a rotation holds its object as an approval does, and what these notes say of an approval goes for a rotation too.
+- A rotation needn't include the object that was asked for, if another is on the screen or is put in its place.
+- A changeover's date is the day on which the next turn opens.
+- A rotation that hasn't been approved is forgotten, as adjusted terms are, at a reload, a refused save or a move to another request.
+- A rotation's rows in decisions.csv may be in any order. They're refused if they differ in their terms, or break any other rule of a rotation's turns, but not because the objects have left their group since.
+- An approval or an offer can be undone up to the day that the object leaves, and a rotation, all at once, up to the day that its first object does. A request that was declined can always be put back.
 - Editing or deleting a request doesn't change its decision, so a new request needs a new id.
 - Request ids that differ only in their capitals count as duplicates, within requests.csv and against decisions.csv. An id also has to fit in a file's name, which is 251 plain letters or about 27 Chinese ones.
 - An approval or an offer whose request was deleted stays at the end of the queue, where it's checked and can be undone like any other. A declined one leaves the queue until its request is listed again.
@@ -35,6 +42,7 @@
 - If the disk reports an error while the decisions are being made durable, a start or a reload is refused, so that nothing is shown as decided that a power cut could take back.
 - The conditions and the calendar are rewritten from the files at each start, reload and decision, so edits to them are lost. If one of them can't be written or removed, the program says so and goes on with the rest. The calendar begins on 1 January of this year, and runs to the last booking.
 - A decision or an undo is refused if conditions/ can't be cleared of that request's file, so that old conditions can't outlive it.
+- A file in conditions/ that can't be read stops a decision or an undo, if its name could be that of a request that isn't held, since it may be a lost showing's conditions. So does a conditions/ that can't be listed. A start or a reload only warns, unless the CSV files list that request.
 - A link that leads out of the folder isn't followed.
 - A file in conditions/ counts as a request's conditions if it has that request's name, the title and the line that names the request. Any other file that has the name of a listed request that isn't held is removed, and so are the conditions of an id whose capitals were changed. The rest are left alone, including a copy under another name.
 - Dates run from 1800 to 2999, brightness from 1 to 200,000 lux, periods from 1 to 100 years, allowances to a trillion lux-hours, and travel and rest to 36,600 days. These keep the sums exact.
