@@ -32,7 +32,7 @@ pub fn text(books: Ledger, today: Day) -> Text {
 
   for decision in books.decisions.filter(each => each.is_held()) {
     note = ", {decision.request} {decision.outcome.name}"
-    calendar.add(books.object(decision.booking.object), decision.booking, note)
+    for booking in decision.bookings { calendar.add(books.object(booking.object), booking, note) }
   }
 
   var out = "DISPLAY CALENDAR   {Use.display.mark} on display   {Use.travel.mark} travel   {Use.rest.mark} rest\n"

@@ -15,7 +15,13 @@ fn calendar_of(recorded: [Showing], decisions: List<Decision>) -> Text {
 fn winter_loan(outcome: Outcome) -> Decision {
   showing = shown("2027-11-01", "2028-01-31", 40, travel_days: 6)
   booking = Booking { object: "W1", venue: "Northgate", showing }
-  Decision { request: "R1", outcome, decided_on: day("2027-06-01"), booking, asked: booking }
+  Decision {
+    request: "R1",
+    outcome,
+    decided_on: day("2027-06-01"),
+    bookings: [booking],
+    asked: booking,
+  }
 }
 
 test "the calendar has commitments and approvals, from the start of this year" {

@@ -16,15 +16,15 @@ pub fn request_named_by(name: Str) -> Text? {
 }
 
 pub fn text(decision: Decision, object: Object) -> Text {
-  require decision.is_held() and decision.booking.object == object.id
+  require decision.is_held() and decision.bookings[0].object == object.id
 
-  terms = decision.booking.showing
+  terms = decision.bookings[0].showing
   var rows: List<List<Text>> = [
     [
       request_label,
       "{decision.request}, {decision.outcome.name} on {days.text(decision.decided_on)}",
     ],
-    ["Venue", decision.booking.venue],
+    ["Venue", decision.bookings[0].venue],
     ["Object", object.name()],
   ]
   if not object.medium.is_empty() { rows.push(["", object.medium]) }

@@ -8,7 +8,13 @@ fn conditions_for(outcome: Outcome, travel_days: Int, rest_days: Int, request: S
   showing = shown("2027-03-01", "2027-03-31", 50, "Tue-Sun 7", travel_days)
   booking = Booking { object: "W1", venue: "North\x1bgate", showing }
   text(
-    Decision { request, outcome, decided_on: day("2027-01-07"), booking, asked: booking },
+    Decision {
+      request,
+      outcome,
+      decided_on: day("2027-01-07"),
+      bookings: [booking],
+      asked: booking,
+    },
     object,
   )
 }

@@ -39,8 +39,9 @@ spec fn Change.leads_to(self, was: [Decision], now: [Decision]) -> Bool {
       and made.request == request.id
       and made.asked == request.asked
       and made.is_held()
-      and made.booking.object == object
-      and made.booking.showing == showing
+      and made.bookings is [held]
+      and held.object == object
+      and held.showing == showing
     :decline(request) => adds_one
       and now.last() is some(made)
       and made.request == request.id
@@ -171,7 +172,7 @@ fn with_documents(folder: Path, take books: Ledger, leftovers: Leftovers, today:
   }
 
   for decision in books.decisions.filter(each => each.is_held()) {
-    written = conditions.text(decision, books.object(decision.booking.object))
+    written = conditions.text(decision, books.object(decision.bookings[0].object))
     save_if_changed(conditions_path(folder, decision.request), written) catch e {
       problems.push("{e}")
     }

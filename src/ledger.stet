@@ -17,9 +17,9 @@ pub data Decision {
   request: Id,
   outcome: Outcome,
   decided_on: Day,
-  booking: Booking,
+  bookings: List<Booking>,
   asked: Booking?,  // what its request asked for that day, which older files don't say
-}
+} where bookings.size == 1
 
 pub fn Decision.is_held(self) -> Bool { @outcome is not :declined }
 
@@ -27,7 +27,7 @@ pub fn Decision.is_held(self) -> Bool { @outcome is not :declined }
 pub fn Decision.is_outdated_by(self, request: Request) -> Bool {
   @asked is some(asked)
     and request.asked != asked
-    and not (@is_held() and request.asked == @booking)
+    and not (@is_held() and @bookings.has(request.asked))
 }
 
 pub table Refusal  | message: Str {
@@ -90,15 +90,13 @@ pub spec fn keeps_days_apart(was: Ledger, now: Ledger) -> Bool {
 // Every showing of the object, whether it's past, committed, approved or offered.
 pub spec fn Ledger.showings(self, id: Text) -> [Showing] {
   (@recorded.get(id) else []).map(booking => booking.showing)
-    + @decisions.filter(each => each.holds(id)).map(each => each.booking.showing)
+    + @decisions.flat_map(each => each.showings(id))
 }
 
 // The same, apart from the one that's held for this request.
 pub spec fn Ledger.showings_apart_from(self, id: Text, request: Text) -> [Showing] {
   (@recorded.get(id) else []).map(booking => booking.showing)
-    + @decisions
-      .filter(each => each.holds(id) and each.request != request)
-      .map(each => each.booking.showing)
+    + @decisions.filter(each => each.request != request).flat_map(each => each.showings(id))
 }
 
 // The lux-hours that all of its showings give the object from `first` to `last`.
@@ -106,11 +104,7 @@ pub spec fn Ledger.light(self, id: Text, first: Int, last: Int) -> Int {
   claim result == total_received(@showings(id), first, last)
 
   (@recorded.get(id) else []).sum(booking => booking.showing.received(first, last))
-    + @decisions.sum(each => if each.holds(id) {
-      each.booking.showing.received(first, last)
-    } else {
-      0
-    })
+    + @decisions.sum(each => total_received(each.showings(id), first, last))
 }
 
 // How many of them need the object on this day.
@@ -118,24 +112,27 @@ pub spec fn Ledger.demands(self, id: Text, rest_days: Int, day: Int) -> Int {
   claim result == @showings(id).count(each => each.needs_day(rest_days, day))
 
   (@recorded.get(id) else []).count(booking => booking.showing.needs_day(rest_days, day))
-    + @decisions.count(each => each.holds(id) and each.booking.showing.needs_day(rest_days, day))
+    + @decisions.sum(each => each.showings(id).count(held => held.needs_day(rest_days, day)))
 }
 
-spec fn Decision.holds(self, id: Text) -> Bool {
-  @outcome is not :declined and @booking.object == id
+// The showings for which it holds this object.
+spec fn Decision.showings(self, id: Text) -> [Showing] {
+  @bookings
+    .filter(each => @outcome is not :declined and each.object == id)
+    .map(each => each.showing)
 }
 
 // A held showing and the history that it's checked against make up the whole, with nothing left out
 // and nothing counted twice.
-pub proof fn history_lacks_only_its_own(books: Ledger, made: Decision) {
-  require books.decisions.has(made) and made.is_held()
+pub proof fn history_lacks_only_its_own(books: Ledger, made: Decision, held: Booking) {
+  require books.decisions.has(made) and made.is_held() and made.bookings.has(held)
 
-  spec id = made.booking.object
+  spec id = held.object
   spec others = books.showings_apart_from(id, made.request)
   claim every first: Int {
     every last: Int {
       books.light(id, first, last)
-        == total_received(others, first, last) + made.booking.showing.received(first, last)
+        == total_received(others, first, last) + held.showing.received(first, last)
     }
   }
 
@@ -143,7 +140,7 @@ pub proof fn history_lacks_only_its_own(books: Ledger, made: Decision) {
     every day: Int {
       books.demands(id, rest_days, day)
         == others.count(each => each.needs_day(rest_days, day))
-          + if made.booking.showing.needs_day(rest_days, day) { 1 } else { 0 }
+          + if held.showing.needs_day(rest_days, day) { 1 } else { 0 }
     }
   }
 
@@ -154,13 +151,12 @@ pub proof fn history_lacks_only_its_own(books: Ledger, made: Decision) {
   prove books.decisions == before + [made] + after
   prove (before + after).count(each => each.request == made.request) == 0
   prove every each in before + after { each.request != made.request }
-  prove books.decisions.filter(each => each.holds(id) and each.request != made.request)
-    == (before + after).filter(each => each.holds(id))
+  prove books.decisions.filter(each => each.request != made.request) == before + after
   recorded = (books.recorded.get(id) else []).map(booking => booking.showing)
-  earlier = before.filter(each => each.holds(id)).map(each => each.booking.showing)
-  later = after.filter(each => each.holds(id)).map(each => each.booking.showing)
+  earlier = before.flat_map(each => each.showings(id))
+  later = after.flat_map(each => each.showings(id))
   prove others == recorded + earlier + later
-  prove books.showings(id) == recorded + earlier + [made.booking.showing] + later
+  prove books.showings(id) == recorded + earlier + [held.showing] + later
 }
 
 pub fn Ledger.new(
@@ -195,20 +191,28 @@ pub fn Ledger.queue(self) -> List<Request> {
 
   listed = Set.of(@requests.map(each => each.id))
   cleared = @decisions.filter(each => each.is_held() and not listed.has(each.request))
-  @requests + cleared.map(each => Request { id: each.request, asked: each.booking })
+  @requests + cleared.map(each => Request { id: each.request, asked: each.bookings[0] })
 }
 
 // What is held for the request, or else what it asks for.
 pub fn Ledger.current_booking(self, request: Request) -> Booking {
-  if @decision(request.id) is some(made) and made.is_held() { made.booking } else { request.asked }
+  if @decision(request.id) is some(made) and made.is_held() {
+    made.bookings[0]
+  } else {
+    request.asked
+  }
 }
 
 // Returns the object's bookings, apart from the one that's held for this request.
 pub fn Ledger.other_bookings(self, id: Str, request: Str) -> List<Booking> {
-  held = @decisions.filter(
-    each => each.is_held() and each.booking.object == id and each.request != request
-  )
-  (copy @recorded.get(id) else []) + held.map(each => each.booking)
+  var bookings = copy @recorded.get(id) else []
+  for made in @decisions {
+    if made.is_held() and made.request != request {
+      bookings.append(made.bookings.filter(each => each.object == id))
+    }
+  }
+
+  bookings
 }
 
 // What the object has left for this request. Its history is in the order of `other_bookings`.
@@ -235,7 +239,7 @@ pub fn Ledger.approve(edit self, request: Request, object: Id, showing: Showing,
           request: request.id,
           outcome: if object == request.asked.object { :approved } else { :offered },
           decided_on: today,
-          booking: Booking { object, venue: request.asked.venue, showing },
+          bookings: [Booking { object, venue: request.asked.venue, showing }],
           asked: request.asked,
         },
       ]
@@ -251,7 +255,7 @@ pub fn Ledger.approve(edit self, request: Request, object: Id, showing: Showing,
     request: request.id,
     outcome,
     decided_on: today,
-    booking,
+    bookings: [booking],
     asked: request.asked,
   })
 }
@@ -267,7 +271,7 @@ pub fn Ledger.decline(edit self, request: Request, today: Day) {
           request: request.id,
           outcome: :declined,
           decided_on: today,
-          booking: request.asked,
+          bookings: [request.asked],
           asked: request.asked,
         },
       ]
@@ -278,13 +282,13 @@ pub fn Ledger.decline(edit self, request: Request, today: Day) {
     request: request.id,
     outcome: :declined,
     decided_on: today,
-    booking: request.asked,
+    bookings: [request.asked],
     asked: request.asked,
   })
 }
 
 pub fn Decision.has_begun(self, today: Day) -> Bool {
-  @is_held() and @booking.showing.leaves() < today
+  @is_held() and @bookings.any(each => each.showing.leaves() < today)
 }
 
 // Puts a request back in the queue. `decision` is the one that the curator saw.
@@ -304,7 +308,8 @@ pub fn Ledger.withdraw(edit self, decision: Decision, today: Day) {
   if decision.has_begun(today) { fail Refusal.has_left }
 
   prove every first: Int {
-    not decision.is_held() or decision.booking.showing.received(first, today - 1) == 0
+    not decision.is_held()
+      or every held in decision.bookings { held.showing.received(first, today - 1) == 0 }
   }
 
   _ = @decisions.remove(at)

@@ -192,7 +192,7 @@ pub fn read_decisions(text: Str, objects: Map<Text, Object>) -> List<Decision> {
       request: row.request,
       outcome: row.outcome,
       decided_on: read_day("decided_on", row.decided_on),
-      booking: read_booking(reader, saved_cells, objects),
+      bookings: [read_booking(reader, saved_cells, objects)],
       asked: read_asked(reader),
     })
   })
@@ -207,7 +207,9 @@ pub fn write_decisions(decisions: [Decision]) -> Text {
     made: List<Text> = [decision.request, decision.outcome.name, "{days.date(decision.decided_on)}"]
     asked: List<Text> = decision.asked.map(booking => booking_cells(booking))
       else List.filled(csv.column_names<AskedRow>().size, "")
-    writer.write_row(made + booking_cells(decision.booking) + asked)
+    for booking in decision.bookings {
+      writer.write_row((copy made) + booking_cells(booking) + (copy asked))
+    }
   }
 
   // Without this mark, Excel gets accented letters wrong.

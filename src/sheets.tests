@@ -129,7 +129,14 @@ fn reads_back(text: Str, terms: Showing, outcome: Outcome, decided_on: Day) -> B
   request = read_requests("id,{showings_header}{writer.take_text()}", two_objects())[0]
 
   booking = Booking { ..request.asked, showing: terms }
-  decision = Decision { request: request.id, outcome, decided_on, booking, asked: request.asked }
+  decision = Decision {
+    request: request.id,
+    outcome,
+    decided_on,
+    bookings: [booking],
+    asked: request.asked,
+  }
+
   decisions = [
     each(decision, Decision { ..decision, asked: booking }, Decision { ..decision, asked: none }),
   ]
@@ -162,7 +169,14 @@ test "the older saved form of a decision" {
     + "R1,offered,1970-01-02,B,'=Hall,2030-01-01,2030-02-01,70,Tue-Sun 7,4\r\n"
   showing = shown("2030-01-01", "2030-02-01", 70, "Tue-Sun 7", travel_days: 4)
   booking = Booking { object: "B", venue: "=Hall", showing }
-  decision = Decision { request: "R1", outcome: :offered, decided_on: 1, booking, asked: none }
+  decision = Decision {
+    request: "R1",
+    outcome: :offered,
+    decided_on: 1,
+    bookings: [booking],
+    asked: none,
+  }
+
   expect read_decisions(saved, two_objects()) == [decision]
 }
 

@@ -57,22 +57,21 @@ spec fn is_needed_twice(books: Ledger, held: Booking, care: Care) -> Bool {
   }
 }
 
-proof fn history_shows_trouble(books: Ledger, made: Decision, care: Care) {
-  require books.decisions.has(made) and made.is_held()
+proof fn history_shows_trouble(books: Ledger, made: Decision, held: Booking, care: Care) {
+  require books.decisions.has(made) and made.is_held() and made.bookings.has(held)
 
-  spec others = books.showings_apart_from(made.booking.object, made.request)
-  claim is_overlit(books, made.booking, care)
-    == not rules.stays_within_allowance(care, others, made.booking.showing)
-  claim is_needed_twice(books, made.booking, care)
-    == not rules.keeps_clear(care, others, made.booking.showing)
+  spec others = books.showings_apart_from(held.object, made.request)
+  claim is_overlit(books, held, care)
+    == not rules.stays_within_allowance(care, others, held.showing)
+  claim is_needed_twice(books, held, care) == not rules.keeps_clear(care, others, held.showing)
 
-  ledger.history_lacks_only_its_own(books, made)
+  ledger.history_lacks_only_its_own(books, made, held)
 }
 
 // Whether the request differs from what it's known to have asked for, and from anything it holds.
 spec fn has_changed(request: Request, made: Decision) -> Bool {
-  held: Booking? = if made.outcome is :approved | :offered { made.booking } else { none }
-  made.asked is not none and made.asked != request.asked and held != request.asked
+  is_given = made.outcome is :approved | :offered and made.bookings == [request.asked]
+  made.asked is not none and made.asked != request.asked and not is_given
 }
 
 // A showing that's held is checked again, since the records may have changed since its approval.
@@ -85,33 +84,45 @@ pub fn of_request(books: Ledger, request: Request, today: Day) -> Finding {
       request.asked.showing,
     )
     some(made) => {
-      care = books.object(made.booking.object).care
-      if made.is_held()
-          and (is_overlit(books, made.booking, care)
-            or is_needed_twice(books, made.booking, care)) {
+      is_in_trouble = any held in made.bookings {
+        is_overlit(books, held, books.object(held.object).care)
+          or is_needed_twice(books, held, books.object(held.object).care)
+      }
+
+      if made.is_held() and is_in_trouble {
         not result.is_good and result.text == "{made.outcome.name}: check!"
       } else if has_changed(request, made) {
         not result.is_good and result.text == "{made.outcome.name}: changed!"
       } else if made.outcome is :offered {
-        result.is_good and result.text == "offered {made.booking.object}"
+        result.is_good and result.text == "offered {made.bookings[0].object}"
       } else {
         result.is_good and result.text == made.outcome.name
       }
     }
   }
 
-  booking = books.current_booking(request)
-  budget = books.budget(booking.object, request.id, today)
-  decision = books.decision(request.id) else return summary(budget, booking.showing)
-  proof if decision.is_held() { history_shows_trouble(books, decision, budget.care) }
-  if decision.is_held() and conflict(budget, booking.showing) is not none {
-    return bad("{decision.outcome.name}: check!")
+  asked = request.asked
+  decision = books.decision(request.id)
+    else return summary(books.budget(asked.object, request.id, today), asked.showing)
+
+  if decision.is_held() {
+    for held in decision.bookings {
+      budget = books.budget(held.object, request.id, today)
+      proof history_shows_trouble(books, decision, held, budget.care)
+      if conflict(budget, held.showing) is not none {
+        return bad("{decision.outcome.name}: check!")
+      }
+    }
   }
 
   if decision.is_outdated_by(request) { return bad("{decision.outcome.name}: changed!") }
 
   good(
-    if decision.outcome is :offered { "offered {booking.object}" } else { decision.outcome.name }
+    if decision.outcome is :offered {
+      "offered {decision.bookings[0].object}"
+    } else {
+      decision.outcome.name
+    }
   )
 }
 

@@ -174,7 +174,7 @@ fn decision_heading(decision: Decision) {
 fn changed_lines(decision: Decision, asked: Booking) {
   decision_heading(decision)
   ui.text("It has changed since, and needs an undo or a new id to be judged.", style: palette.bad)
-  booking_lines("Decided", decision.booking, palette.plain)
+  booking_lines("Decided", decision.bookings[0], palette.plain)
   booking_lines("Now asks", asked, palette.proposed)
 }
 
@@ -193,7 +193,7 @@ fn booking_lines(title: Str, booking: Booking, style: Style) {
 
 fn decision_lines(decision: Decision, books: Ledger) {
   decision_heading(decision)
-  ui.label(decision.booking.showing.text())
+  ui.label(decision.bookings[0].showing.text())
   if decision.is_held() {
     ui.label(
       "The conditions are in conditions/{conditions.file_name(decision.request)}",
