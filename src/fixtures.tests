@@ -5,7 +5,7 @@ import ./collection { Care }
 import ./days { Day }
 import ./exposure { Exposure }
 import ./hours { Hours }
-import ./ledger { Ledger }
+import ./ledger { Booking, Ledger }
 import ./sheets
 import ./showing { Showing }
 
@@ -16,6 +16,18 @@ pub fn day(iso: Str) -> Day {
 pub fn shown(first: Str, last: Str, lux: Int, weekly: Str = "8", travel_days: Int = 0) -> Showing {
   hours = Hours.read(weekly) else panic("those aren't hours")
   Showing { first: day(first), last: day(last), lux, hours, travel_days }
+}
+
+// Each object has that many days, one after another, at 400 lux-hours a day.
+pub fn turns_of(opens: Str, lengths: [(Str, Int)]) -> List<Booking> {
+  var turns = List<Booking>(), first = day(opens)
+  for (object, length) in lengths {
+    showing = Showing { ..shown(opens, opens, 50), first, last: first + length - 1 }
+    turns.push(Booking { object, venue: "Hall", showing })
+    first += length
+  }
+
+  turns
 }
 
 // Today is 7 January 2027.

@@ -1,0 +1,41 @@
+// A run that's divided into turns, so that several objects share its light.
+import ./ledger { Booking }
+import ./showing { Showing }
+
+pub const week = 7
+pub const max_turns = 4
+
+// Whether these bookings, in this order, are the turns of one run.
+pub fn is_rotation(turns: [Booking]) -> Bool {
+  2 <= turns.size <= max_turns
+    and turns.all(turn => turn.showing.day_count() >= week)
+    and every at in 1..turns.size { takes_over(turns[at], turns[at - 1]) }
+    and every at in 1..turns.size {
+      every earlier in 0..at { turns[earlier].object != turns[at].object }
+    }
+}
+
+fn takes_over(next: Booking, previous: Booking) -> Bool {
+  next.showing.first == previous.showing.last + 1
+    and previous.showing.day_count() % week == 0
+    and next.venue == previous.venue
+    and next.showing.lux == previous.showing.lux
+    and next.showing.hours == previous.showing.hours
+    and next.showing.travel_days == previous.showing.travel_days
+}
+
+// The whole run, from the first turn's opening to the last one's close.
+pub fn run_of(turns: [Booking]) -> Showing {
+  require turns.size == 1 or is_rotation(turns)
+
+  turns[0].showing.ending_on(turns[turns.size - 1].showing.last)
+}
+
+// The wall is never empty, and never has two objects.
+pub proof fn one_object_a_day(turns: [Booking]) {
+  require is_rotation(turns)
+  claim every day: Int {
+    turns.count(turn => turn.showing.first <= day <= turn.showing.last)
+      == if run_of(turns).first <= day <= run_of(turns).last { 1 } else { 0 }
+  }
+}
