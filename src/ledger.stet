@@ -3,6 +3,7 @@ import ./budget { Budget }
 import ./collection { Id, Object }
 import ./days { Day, period_end }
 import ./exposure { Exposure, total_received }
+import ./rotation
 import ./rules
 import ./showing { Showing }
 
@@ -10,16 +11,16 @@ pub data Booking { object: Id, venue: Text, showing: Showing }
 pub data Request { id: Id, asked: Booking }
 
 // `offered` is for a related object in place of the one that was asked for.
-pub type Outcome = approved | offered | declined
+pub type Outcome = approved | offered | declined | rotation
 
 // A decision has all of its terms, so it still counts if its request is edited or cleared away.
 pub data Decision {
   request: Id,
   outcome: Outcome,
   decided_on: Day,
-  bookings: List<Booking>,
-  asked: Booking?,  // what its request asked for that day, which older files don't say
-} where bookings.size == 1
+  bookings: List<Booking>,  // one, or a rotation's turns
+  asked: Booking?,          // what its request asked for that day, which older files don't say
+} where if outcome is :rotation { rotation.is_rotation(bookings) } else { bookings.size == 1 }
 
 pub fn Decision.is_held(self) -> Bool { @outcome is not :declined }
 
@@ -27,7 +28,12 @@ pub fn Decision.is_held(self) -> Bool { @outcome is not :declined }
 pub fn Decision.is_outdated_by(self, request: Request) -> Bool {
   @asked is some(asked)
     and request.asked != asked
-    and not (@is_held() and @bookings.has(request.asked))
+    and not (@is_held() and @bookings.any(each => @whole_run(each) == request.asked))
+}
+
+// One of its bookings, as it would be if that object took the whole run.
+fn Decision.whole_run(self, booking: Booking) -> Booking {
+  Booking { ..booking, showing: rotation.run_of(@bookings) }
 }
 
 pub table Refusal  | message: Str {
@@ -191,10 +197,11 @@ pub fn Ledger.queue(self) -> List<Request> {
 
   listed = Set.of(@requests.map(each => each.id))
   cleared = @decisions.filter(each => each.is_held() and not listed.has(each.request))
-  @requests + cleared.map(each => Request { id: each.request, asked: each.bookings[0] })
+  @requests
+    + cleared.map(each => Request { id: each.request, asked: each.whole_run(each.bookings[0]) })
 }
 
-// What is held for the request, or else what it asks for.
+// What is held for the request, which for a rotation is its first turn, or else what it asks for.
 pub fn Ledger.current_booking(self, request: Request) -> Booking {
   if @decision(request.id) is some(made) and made.is_held() {
     made.bookings[0]
@@ -258,6 +265,48 @@ pub fn Ledger.approve(edit self, request: Request, object: Id, showing: Showing,
     bookings: [booking],
     asked: request.asked,
   })
+}
+
+// Holds the objects for all of a rotation's turns, or for none.
+pub fn Ledger.rotate(edit self, request: Request, turns: [Booking], today: Day) {
+  require rotation.is_rotation(turns)
+  claim succeeds
+    == (old @is_waiting(request)
+      and every turn in turns { (old self).can_take(request, turn, today) })
+  claim if fails { @decisions == old @decisions }
+  claim if succeeds {
+    @decisions
+      == old @decisions + [
+        Decision {
+          request: request.id,
+          outcome: :rotation,
+          decided_on: today,
+          bookings: turns,
+          asked: request.asked,
+        },
+      ]
+  }
+
+  @ensure_waiting(request)
+  for turn in turns {
+    if not @can_stand_for(turn.object, request.asked.object) { fail Refusal.not_related }
+    if not @budget(turn.object, request.id, today).fits(turn.showing) { fail Refusal.does_not_fit }
+  }
+
+  @decisions.push(Decision {
+    request: request.id,
+    outcome: :rotation,
+    decided_on: today,
+    bookings: copy turns,
+    asked: request.asked,
+  })
+}
+
+// Whether the turn's object may stand for the request, and has the light and the days for it.
+pub spec fn Ledger.can_take(self, request: Request, turn: Booking, today: Day) -> Bool {
+  @can_stand_for(turn.object, request.asked.object)
+    and @objects.get(turn.object) is some(object)
+    and rules.fits(object.care, @showings(turn.object), today, turn.showing)
 }
 
 pub fn Ledger.decline(edit self, request: Request, today: Day) {

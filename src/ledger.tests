@@ -1,5 +1,5 @@
 import ./collection { Care }
-import ./fixtures { day, shown }
+import ./fixtures { day, shown, turns_of }
 
 fn today() -> Day { day("2027-01-07") }
 
@@ -93,4 +93,49 @@ test "a request that's cleared away stays in the queue only if it holds a showin
   third = ledger.requests[2]
   cleared = Ledger.new(ledger.objects, ledger.recorded, [third], ledger.decisions)
   expect cleared.queue() == [third, request_for("R1", "B", "2028-03")]
+}
+
+// A has the light for 20 days of this, and B for 40.
+fn two_turns(days_of_a: Int, other: Str = "B") -> List<Booking> {
+  turns_of("2028-03-01", [("A", days_of_a), (other, 28)])
+}
+
+test "each turn of a rotation holds its object, and an undo frees them all" {
+  var ledger = museum()
+  ledger.rotate(first_request(), two_turns(7), today())
+  expect ledger.decisions.size == 1 and ledger.decided("R1").outcome == :rotation
+  expect ledger.other_bookings("B", "R2") == two_turns(7)[1..]
+  object: Id = each("A", "B")
+  expect ledger.give(second_request(), object) fails :does_not_fit
+
+  ledger.withdraw(ledger.decided("R1"), today())
+  ledger.give(second_request(), object)
+}
+
+test "no turn is held if any of them is refused" {
+  var ledger = museum()
+  expect ledger.rotate(first_request(), two_turns(21), today()) fails :does_not_fit
+  expect ledger.rotate(
+    first_request(),
+    two_turns(7, each("C", "unknown")),
+    today(),
+  ) fails :not_related
+  ledger.give(second_request(), "B")
+  expect ledger.rotate(first_request(), two_turns(7), today()) fails :does_not_fit
+  expect ledger.rotate(second_request(), two_turns(7), today()) fails :already_decided
+  expect ledger.decisions.size == 1
+}
+
+test "a rotation can be undone up to the day that its first object leaves" {
+  var ledger = museum()
+  ledger.rotate(first_request(), two_turns(7), today())
+  expect ledger.withdraw(ledger.decided("R1"), day("2028-03-02")) fails :has_left
+  ledger.withdraw(ledger.decided("R1"), day("2028-03-01"))
+}
+
+test "a rotation whose request is cleared away stays in the queue, and hasn't changed" {
+  var ledger = museum()
+  ledger.rotate(first_request(), two_turns(7), today())
+  queue = Ledger.new(ledger.objects, ledger.recorded, [], ledger.decisions).queue()
+  expect queue.size == 1 and not ledger.decided("R1").is_outdated_by(queue[0])
 }

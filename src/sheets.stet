@@ -7,6 +7,7 @@ import ./conditions
 import ./days { Day, Years }
 import ./hours { Hours }
 import ./ledger { Booking, Decision, Outcome, Request }
+import ./rotation
 import ./showing { Lux, Showing }
 
 pub const objects_file = "objects.csv"
@@ -55,6 +56,20 @@ data AskedRow is csv.Csv {
   asked_lux: Lux,
   asked_hours: Hours,
   asked_travel_days: DarkDays,
+}
+
+// A rotation has a row for each turn, and each says how many there are, so that none can go missing
+// unnoticed. These cells are blank in other rows, and older files lack the columns.
+data TurnRow is csv.Csv { turn: Int? = none, turns: Int? = none }
+
+// One row of decisions.csv.
+data SavedRow {
+  line: Int,
+  made: DecisionRow,
+  decided_on: Day,
+  booking: Booking,
+  asked: Booking?,
+  place: TurnRow,
 }
 
 // What's wrong with a row whose cells are each valid.
@@ -167,16 +182,26 @@ fn required_decision_columns() -> List<Text> {
   csv.column_names<DecisionRow>() + csv.column_names<BookingRow>()
 }
 
-fn decision_columns() -> List<Text> { required_decision_columns() + csv.column_names<AskedRow>() }
+fn decision_columns() -> List<Text> {
+  required_decision_columns() + csv.column_names<AskedRow>() + csv.column_names<TurnRow>()
+}
 
 pub fn read_decisions(text: Str, objects: Map<Text, Object>) -> List<Decision> {
   claim if succeeds { ledger.is_one_per_request(result) }
 
-  var decisions = List<Decision>(), ids = Set<Text>()
+  var decisions = List<Decision>()
+  for request, rows in read_saved_rows(text, objects) {
+    decisions.push(join_rows(request, rows.sorted_by(row => row.place.turn else 0)))
+  }
+
+  decisions
+}
+
+// Returns the rows of each request. A spreadsheet may have sorted a rotation's apart.
+fn read_saved_rows(text: Str, objects: Map<Text, Object>) -> Map<Text, List<SavedRow>> {
+  var by_request = Map<Text, List<SavedRow>>(), ids = Set<Text>()
   columns = decision_columns()
   each_row(decisions_file, text, required_decision_columns(), reader => {
-    invariant every each in decisions { ids.has(unicode.fold_simple(each.request)) }
-
     for at, name in reader.names {
       if not columns.has(name) and not reader.row[at].is_blank() {
         fail BadRow {
@@ -185,19 +210,71 @@ pub fn read_decisions(text: Str, objects: Map<Text, Object>) -> List<Decision> {
       }
     }
 
-    row = reader.decode<DecisionRow>(saved_cells)
-    reserve_id(edit ids, row.request)
-    prove every each in decisions { each.request != row.request }
-    decisions.push(Decision {
-      request: row.request,
-      outcome: row.outcome,
-      decided_on: read_day("decided_on", row.decided_on),
-      bookings: [read_booking(reader, saved_cells, objects)],
+    made = reader.decode<DecisionRow>(saved_cells)
+    is_another_turn = made.outcome is :rotation and by_request.has(made.request)
+    if not is_another_turn { reserve_id(edit ids, made.request) }
+    row = SavedRow {
+      line: reader.line,
+      made,
+      decided_on: read_day("decided_on", made.decided_on),
+      booking: read_booking(reader, saved_cells, objects),
       asked: read_asked(reader),
-    })
+      place: if is_blank(reader, csv.column_names<TurnRow>()) {
+        TurnRow {}
+      } else {
+        reader.decode<TurnRow>(saved_cells)
+      },
+    }
+
+    by_request.get_or_insert(row.made.request, []).push(row)
   })
 
-  decisions
+  by_request
+}
+
+// `rows` are in the order of their turns.
+fn join_rows(request: Str, rows: [SavedRow]) -> Decision {
+  claim if succeeds { result.request == request }
+
+  first = rows[0]
+  bookings = rows.map(row => row.booking)
+  is_plain = rows.size == 1 and first.made.outcome is not :rotation and first.place == TurnRow {}
+  if not is_plain and rotation_flaw(rows, bookings) is some(flaw) {
+    fail mistake_at(decisions_file, first.line, "{request}'s rotation {flaw}")
+  }
+
+  Decision {
+    request,
+    outcome: first.made.outcome,
+    decided_on: first.decided_on,
+    bookings,
+    asked: first.asked,
+  }
+}
+
+fn rotation_flaw(rows: [SavedRow], turns: [Booking]) -> Text? {
+  for at, row in rows {
+    if row.place.turns is some(count) and count > rows.size {
+      return "has only {rows.size} of its {count} turns"
+    }
+
+    if row.place != TurnRow { turn: at + 1, turns: rows.size } {
+      return "doesn't have each of its turns once"
+    }
+
+    if row.made.outcome is not :rotation or row.made != rows[0].made or row.asked != rows[0].asked {
+      return "has rows that aren't of one decision"
+    }
+  }
+
+  for at in 1..turns.size {
+    days_between = turns[at].showing.first - turns[at - 1].showing.last - 1
+    if days_between > 0 { return "has a gap between turns {at} and {at + 1}" }
+    if days_between < 0 { return "has an overlap between turns {at} and {at + 1}" }
+  }
+
+  if rotation.is_rotation(turns) { return none }
+  "needs two to four objects on the same terms, for a week or more each, and for whole weeks before the last"
 }
 
 pub fn write_decisions(decisions: [Decision]) -> Text {
@@ -207,8 +284,14 @@ pub fn write_decisions(decisions: [Decision]) -> Text {
     made: List<Text> = [decision.request, decision.outcome.name, "{days.date(decision.decided_on)}"]
     asked: List<Text> = decision.asked.map(booking => booking_cells(booking))
       else List.filled(csv.column_names<AskedRow>().size, "")
-    for booking in decision.bookings {
-      writer.write_row((copy made) + booking_cells(booking) + (copy asked))
+    for at, booking in decision.bookings {
+      place: List<Text> = if decision.outcome is :rotation {
+        ["{at + 1}", "{decision.bookings.size}"]
+      } else {
+        ["", ""]
+      }
+
+      writer.write_row((copy made) + booking_cells(booking) + (copy asked) + place)
     }
   }
 
@@ -260,9 +343,14 @@ fn read_booking(
   Booking { object: row.object, venue: row.venue, showing: terms }
 }
 
+// Whether the row has nothing in these columns, which the file may lack.
+fn is_blank(reader: csv.Reader, columns: [Text]) -> Bool {
+  columns.all(name => (reader.get(name) else "").is_blank())
+}
+
 // This holds no light, so its object may have left the collection since.
 fn read_asked(reader: csv.Reader) -> Booking? {
-  if csv.column_names<AskedRow>().all(name => (reader.get(name) else "").is_blank()) { return none }
+  if is_blank(reader, csv.column_names<AskedRow>()) { return none }
 
   row = reader.decode<AskedRow>(saved_cells)
   (first, last) = read_span("asked_", row.asked_opens, row.asked_closes)

@@ -1,4 +1,4 @@
-import ./fixtures { shown }
+import ./fixtures { shown, turns_of }
 
 const objects_header = "id,title,medium,group,allowance,years,rest_days\n"
 
@@ -121,6 +121,14 @@ table Awkward | text: Str {
   accent      | "é"
 }
 
+// A fortnight on these terms.
+fn two_turns(booking: Booking) -> List<Booking> {
+  turns_of("2030-01-01", [("A", 7), ("B", 7)]).map(turn => {
+    showing = Showing { ..booking.showing, first: turn.showing.first, last: turn.showing.last }
+    Booking { ..booking, object: turn.object, showing }
+  })
+}
+
 // The text goes through a request first, as all of a decision's text does.
 fn reads_back(text: Str, terms: Showing, outcome: Outcome, decided_on: Day) -> Bool {
   var writer = csv.Writer.for_programs(',')
@@ -129,13 +137,8 @@ fn reads_back(text: Str, terms: Showing, outcome: Outcome, decided_on: Day) -> B
   request = read_requests("id,{showings_header}{writer.take_text()}", two_objects())[0]
 
   booking = Booking { ..request.asked, showing: terms }
-  decision = Decision {
-    request: request.id,
-    outcome,
-    decided_on,
-    bookings: [booking],
-    asked: request.asked,
-  }
+  bookings: List<Booking> = if outcome is :rotation { two_turns(booking) } else { [booking] }
+  decision = Decision { request: request.id, outcome, decided_on, bookings, asked: request.asked }
 
   decisions = [
     each(decision, Decision { ..decision, asked: booking }, Decision { ..decision, asked: none }),
@@ -191,7 +194,8 @@ test "the saved form of a decision has what was asked for, even if that object h
   decisions = read_decisions(saved_with_asked, two_objects())
   showing = shown("2029-01-01", "2029-03-01", 80, travel_days: 5)
   expect decisions[0].asked == Booking { object: "Z", venue: "Annex", showing }
-  expect write_decisions(decisions) == saved_with_asked
+  expect write_decisions(decisions)
+    == saved_with_asked.replace("days\r", "days,turn,turns\r").replace("5\r", "5,,\r")
 }
 
 test "a damaged record of what was asked for isn't taken to be none" {
@@ -203,4 +207,84 @@ test "a damaged record of what was asked for isn't taken to be none" {
   text = saved_with_asked.replace(cell, damaged)
   told = "{read_decisions(text, two_objects()).size} read" catch e { "{e}" }
   expect told.starts_with("decisions.csv: line 2: {message}")
+}
+
+fn three_objects() -> Map<Text, Object> {
+  read_objects(objects_header + "A,,,,1,1,0\nB,,,,1,1,0\nC,,,,1,1,0\n")
+}
+
+const asked_cells = "A,Hall,2030-01-01,2030-01-31,50,Mon-Sun 8,0"
+
+// Curators have files in this form, so a later version has to go on reading it.
+const rotation_rows: [Str; 3] = [
+  "G-3,rotation,1970-01-02,B,Hall,2030-01-01,2030-01-14,50,Mon-Sun 8,0,{asked_cells},1,3",
+  "G-3,rotation,1970-01-02,A,Hall,2030-01-15,2030-01-21,50,Mon-Sun 8,0,{asked_cells},2,3",
+  "G-3,rotation,1970-01-02,C,Hall,2030-01-22,2030-01-31,50,Mon-Sun 8,0,{asked_cells},3,3",
+]
+
+fn saved_rows(rows: [Str]) -> Text { write_decisions([]) + rows.map(row => "{row}\r\n").join("") }
+
+fn decisions_mistake(text: Str) -> Text {
+  _ = read_decisions(text, three_objects()) catch e { return "{e}" }
+  "no mistake"
+}
+
+test "a rotation is saved as a row for each turn, and is one decision in whatever order they are" {
+  [first, second, third] = rotation_rows
+  decisions = read_decisions(saved_rows(rotation_rows), three_objects())
+  expect decisions.size == 1 and decisions[0].outcome == :rotation
+  expect decisions[0].bookings == turns_of("2030-01-01", [("B", 14), ("A", 7), ("C", 10)])
+  expect write_decisions(decisions) == saved_rows(rotation_rows)
+
+  other = "R1,declined,1970-01-02,{asked_cells},{asked_cells},,"
+  expect read_decisions(saved_rows([third, other, first, second]), three_objects())[..1]
+    == decisions
+}
+
+test "part of a rotation is refused, whichever turns are left" {
+  var rows = List<Str>()
+  for row in rotation_rows {
+    if each(true, false) { rows.push(row) }
+  }
+
+  expect decisions_mistake(saved_rows(rows)) == match rows.size {
+    0 | 3 => "no mistake"
+    else => "decisions.csv: line 2: G-3's rotation has only {rows.size} of its 3 turns"
+  }
+}
+
+test "a rotation that was edited into something else is refused" {
+  (was, edited, message) = each(
+    ("2030-01-15,", "2030-01-16,", "has a gap between turns 1 and 2"),
+    ("2030-01-21,", "2030-01-22,", "has an overlap between turns 2 and 3"),
+    (",2,3\r", ",1,3\r", "doesn't have each of its turns once"),
+    (",2,3\r", ",,\r", "doesn't have each of its turns once"),
+    (",3\r", ",2\r", "doesn't have each of its turns once"),
+    ("01-02,C", "01-03,C", "has rows that aren't of one decision"),
+    ("rotation,1970-01-02,B", "approved,1970-01-02,B", "has rows that aren't of one decision"),
+    ("0,2,3\r", "1,2,3\r", "has rows that aren't of one decision"),
+    (",C,", ",B,", "needs two to four objects"),
+    ("2030-01-21,50", "2030-01-21,60", "needs two to four objects"),
+    ("22,2030-01-31", "22,2030-01-27", "needs two to four objects"),
+  )
+  told = decisions_mistake(saved_rows(rotation_rows).replace(was, edited))
+  expect told.starts_with("decisions.csv: line ") and told.contains(": G-3's rotation {message}")
+}
+
+test "one turn doesn't pass for a whole decision" {
+  row = rotation_rows[0]
+  edited = each(
+    row.replace("rotation", "approved"),
+    row.replace(",1,3", ",,"),
+    row.replace(",1,3", ",1,1"),
+  )
+  expect decisions_mistake(saved_rows([edited]))
+    .starts_with("decisions.csv: line 2: G-3's rotation ")
+}
+
+test "a request has no other decision beside its rotation" {
+  (id, outcome) = each(("G-3", "declined"), ("g-3", "rotation"))
+  other = "{id},{outcome},1970-01-02,{asked_cells},{asked_cells},,\r\n"
+  expect decisions_mistake(saved_rows(rotation_rows) + other)
+    == "decisions.csv: line 5: {id} is listed twice"
 }

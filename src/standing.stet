@@ -7,6 +7,7 @@ import ./exposure { Exposure }
 import ./ledger { Booking, Decision, Ledger, Request }
 import ./palette
 import ./review { Review }
+import ./rotation
 import ./rules
 import ./showing { Showing }
 
@@ -70,7 +71,15 @@ proof fn history_shows_trouble(books: Ledger, made: Decision, held: Booking, car
 
 // Whether the request differs from what it's known to have asked for, and from anything it holds.
 spec fn has_changed(request: Request, made: Decision) -> Bool {
-  is_given = made.outcome is :approved | :offered and made.bookings == [request.asked]
+  is_given = match made.outcome {
+    :approved | :offered => made.bookings == [request.asked]
+    :rotation => request.asked.showing == rotation.run_of(made.bookings)
+      and any turn in made.bookings {
+        turn.object == request.asked.object and turn.venue == request.asked.venue
+      }
+    :declined => false
+  }
+
   made.asked is not none and made.asked != request.asked and not is_given
 }
 

@@ -1,5 +1,5 @@
 import ./collection { Id, Object }
-import ./fixtures { day, example_books, shown }
+import ./fixtures { day, example_books, shown, turns_of }
 
 fn today() -> Day { day("2027-01-07") }
 
@@ -53,6 +53,16 @@ test "two decisions that were edited into a clash are both marked" {
   decisions = books.decisions + [Decision { ..books.decisions[0], request: "R-04" }]
   edited = Ledger.new(books.objects, books.recorded, books.requests, decisions)
   expect of_request(edited, edited.requests[each(1, 3)], today()) == bad("approved: check!")
+}
+
+test "a rotation is marked for the light or the dates of any of its turns" {
+  var books = example_books()
+  books.rotate(books.requests[1], turns_of("2027-06-01", [("T-210", 7), ("T-211", 9)]), today())
+  expect standing_of_robe(books) == good("rotation")
+
+  record = each(shown("2025-06-01", "2025-06-30", 1000), shown("2027-08-01", "2027-08-01", 1))
+  expect standing_of_robe(with_record(books, each("T-210", "T-211"), record))
+    == bad("rotation: check!")
 }
 
 test "a request that was declined is never marked for its light" {

@@ -9,6 +9,7 @@ import ./dialogs
 import ./ledger { Booking, Decision, Ledger }
 import ./palette
 import ./review { Choice, Review, Step }
+import ./rotation
 import ./standing { Finding }
 
 const queue_columns = [
@@ -174,17 +175,18 @@ fn decision_heading(decision: Decision) {
 fn changed_lines(decision: Decision, asked: Booking) {
   decision_heading(decision)
   ui.text("It has changed since, and needs an undo or a new id to be judged.", style: palette.bad)
-  booking_lines("Decided", decision.bookings[0], palette.plain)
-  booking_lines("Now asks", asked, palette.proposed)
+  booking_lines("Decided", decision.bookings, palette.plain)
+  booking_lines("Now asks", [asked], palette.proposed)
 }
 
-fn booking_lines(title: Str, booking: Booking, style: Style) {
-  showing = booking.showing
+fn booking_lines(title: Str, bookings: [Booking], style: Style) {
+  showing = rotation.run_of(bookings)
+  objects = bookings.map(each => "{each.object}").join(", ")
   travel = showing.travel_days.with_noun("travel day", "travel days")
   ui.row(() => {
     ui.label(title, style: style, width: :fixed(10))
     ui.text(
-      "{showing.text()}\n{booking.object} for {booking.venue}, {showing.hours}, {travel}",
+      "{showing.text()}\n{objects} for {bookings[0].venue}, {showing.hours}, {travel}",
       style: style,
       width: :fill,
     )

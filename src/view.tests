@@ -3,6 +3,7 @@ import ./fixtures { day, example_books }
 import ./folder { Contents }
 import ./offers
 import ./sheets
+import ./showing { Showing }
 
 const up = "\x1b[A"
 const down = "\x1b[B"
@@ -226,16 +227,30 @@ test "whichever terms are edited, a decided request is marked unless it asks for
   if outcome == :declined {
     books.decline(request, day("2027-01-07"))
   } else {
-    given =
-      Term.all.filter(term => term == :lux and is_dimmed or term == :object and outcome == :offered)
+    given = Term.all.filter(
+      term => term == :lux and is_dimmed or term == :object and outcome != :approved
+    )
     held = books_edited(given).requests[0].asked
-    books.approve(request, held.object, held.showing, day("2027-01-07"))
+    if outcome == :rotation {
+      first = Booking {
+        ..held,
+        object: "W-102",
+        showing: held.showing.ending_on(day("2035-03-12")),
+      }
+
+      second = Booking { ..held, showing: Showing { ..held.showing, first: day("2035-03-13") } }
+      books.rotate(request, [first, second], day("2027-01-07"))
+    } else {
+      books.approve(request, held.object, held.showing, day("2027-01-07"))
+    }
   }
 
-  edits = each(Term.all.filter(term => picks.has(term)), given)
+  // A rotation holds its run with either of its objects.
+  also_given = given.filter(term => outcome != :rotation or term != :object)
+  edits = each(Term.all.filter(term => picks.has(term)), given, also_given)
   var desk = Desk(reloaded(books, books_edited(edits)))
   screen = desk.press("")
-  is_changed = edits != [] and edits != given
+  is_changed = edits != [] and edits != given and edits != also_given
   expect has_line(screen, "2035 {outcome.name}: changed!") == is_changed
   expect has_line(screen, "needs an undo or a new id to be judged") == is_changed
   if not is_changed { return }
