@@ -193,7 +193,10 @@ pub fn App.show_conditions(edit self) {
   open = @review else return
   decision = open.decision else return
   if not decision.is_held() { return }
-  @show_page(conditions.file_name(decision.request), conditions.text(decision, open.object))
+  @show_page(
+    conditions.file_name(decision.request),
+    conditions.text(decision, @books.objects_of(decision)),
+  )
 }
 
 // What the curator is told once a change has been saved.
@@ -203,6 +206,8 @@ pub fn outcome_message(change: Change, books: Ledger) -> Text {
       verb = if object == request.asked.object { "Approved" } else { "Offered" }
       "{verb}. Wrote conditions/{conditions.file_name(request.id)} and calendar.txt."
     }
+    :rotate(request, _) =>
+      "Approved. Wrote conditions/{conditions.file_name(request.id)} and calendar.txt."
     :decline(request) => "Declined {request.id}."
     :withdraw(decision) if books.has_request(decision.request) =>
       "{decision.request} is back in the queue."

@@ -31,8 +31,19 @@ pub fn text(books: Ledger, today: Day) -> Text {
   }
 
   for decision in books.decisions.filter(each => each.is_held()) {
-    note = ", {decision.request} {decision.outcome.name}"
-    for booking in decision.bookings { calendar.add(books.object(booking.object), booking, note) }
+    for at, booking in decision.bookings {
+      turn = if decision.outcome is :rotation {
+        ", turn {at + 1} of {decision.bookings.size}"
+      } else {
+        ""
+      }
+
+      calendar.add(
+        books.object(booking.object),
+        booking,
+        ", {decision.request} {decision.outcome.name}{turn}",
+      )
+    }
   }
 
   var out = "DISPLAY CALENDAR   {Use.display.mark} on display   {Use.travel.mark} travel   {Use.rest.mark} rest\n"

@@ -1,8 +1,10 @@
-// The conditions that go to the borrower with an approval or an offer.
+// The conditions that go to the borrower with an approval, an offer or a rotation.
 import unicode
 import ./collection { Object }
 import ./days
-import ./ledger { Decision }
+import ./ledger { Booking, Decision }
+import ./rotation
+import ./showing { Showing }
 
 const title = "CONDITIONS OF DISPLAY"
 const request_label = "Request"
@@ -15,28 +17,65 @@ pub fn request_named_by(name: Str) -> Text? {
   if file_name(request) == name { request } else { none }
 }
 
-pub fn text(decision: Decision, object: Object) -> Text {
-  require decision.is_held() and decision.bookings[0].object == object.id
+// `objects` has the object of each booking.
+pub fn text(decision: Decision, objects: [Object]) -> Text {
+  require decision.is_held()
+    and decision.bookings.map(each => each.object) == objects.map(each => each.id)
 
-  terms = decision.bookings[0].showing
-  var rows: List<List<Text>> = [
-    [
-      request_label,
-      "{decision.request}, {decision.outcome.name} on {days.text(decision.decided_on)}",
-    ],
+  var rows: Rows = [
+    [request_label, "{decision.request}, {decision.verb()} on {days.text(decision.decided_on)}"],
     ["Venue", decision.bookings[0].venue],
-    ["Object", object.name()],
   ]
-  if not object.medium.is_empty() { rows.push(["", object.medium]) }
-  if decision.outcome is :offered { rows.push(["", "In place of the object that was asked for"]) }
-  rows.push([])
+  if decision.outcome is :rotation {
+    rows.append(rotation_rows(decision.bookings, objects))
+  } else {
+    rows.append(object_rows("Object", objects[0]))
+    if decision.outcome is :offered { rows.push(["", "In place of the object that was asked for"]) }
+    rows.append(showing_rows(decision.bookings[0].showing, objects[0]))
+  }
 
+  subject = if decision.outcome is :rotation { "Each" } else { "The" }
+  """
+    {title}
+
+    {unicode.format_table(rows, [])}
+    {subject} object is to be kept dark at all other times, including on days that
+    have no hours above, and while it travels and rests. Other dates, more
+    hours or brighter light need a new approval.
+
+    """
+}
+
+type Rows = List<List<Text>>
+
+fn rotation_rows(turns: [Booking], objects: [Object]) -> Rows {
+  var rows: Rows = [["Whole run", display_text(rotation.run_of(turns))]]
+  for at in 1..turns.size {
+    opens = days.text(turns[at].showing.first)
+    rows.push(["Changeover", "{opens}, from {turns[at - 1].object} to {turns[at].object}"])
+  }
+
+  for at, turn in turns {
+    rows.push([])
+    rows.append(object_rows("Turn {at + 1}", objects[at]) + showing_rows(turn.showing, objects[at]))
+  }
+
+  rows
+}
+
+fn object_rows(label: Str, object: Object) -> Rows {
+  var rows: Rows = [[label, object.name()]]
+  if not object.medium.is_empty() { rows.push(["", object.medium]) }
+  rows
+}
+
+fn showing_rows(terms: Showing, object: Object) -> Rows {
+  var rows: Rows = [[]]
   if terms.travel_days > 0 {
     rows.push(["Travels out", days.span_text(terms.leaves(), terms.first - 1)])
   }
 
-  length = terms.day_count().with_noun("day", "days")
-  rows.push(["On display", "{days.span_text(terms.first, terms.last)} ({length})"])
+  rows.push(["On display", display_text(terms)])
   if terms.travel_days > 0 {
     rows.push(["Travels back", days.span_text(terms.last + 1, terms.is_back())])
   }
@@ -55,16 +94,11 @@ pub fn text(decision: Decision, object: Object) -> Text {
     ["Light in all", "At most {terms.light().with_commas()} lux-hours"],
     ["Allowance", object.care.allowance_text()],
   ])
+  rows
+}
 
-  """
-    {title}
-
-    {unicode.format_table(rows, [])}
-    The object is to be kept dark at all other times, including on days that
-    have no hours above, and while it travels and rests. Other dates, more
-    hours or brighter light need a new approval.
-
-    """
+fn display_text(terms: Showing) -> Text {
+  "{days.span_text(terms.first, terms.last)} ({terms.day_count().with_noun("day", "days")})"
 }
 
 // Whether `text` wrote this for the request. An editor may have added lines or a byte-order mark,

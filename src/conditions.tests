@@ -1,6 +1,6 @@
 import ./collection { Care, Id }
-import ./fixtures { day, shown }
-import ./ledger { Booking, Outcome }
+import ./fixtures { day, example_books, shown }
+import ./ledger { Outcome }
 
 fn conditions_for(outcome: Outcome, travel_days: Int, rest_days: Int, request: Str = "R1") -> Text {
   care = Care { allowance: 75_000, years: 5, rest_days }
@@ -15,7 +15,7 @@ fn conditions_for(outcome: Outcome, travel_days: Int, rest_days: Int, request: S
       bookings: [booking],
       asked: booking,
     },
-    object,
+    [object],
   )
 }
 
@@ -39,6 +39,60 @@ test "the conditions give every term of the showing" {
     Allowance     75,000 lux-hours in any 5 years
 
     The object is to be kept dark at all other times, including on days that
+    have no hours above, and while it travels and rests. Other dates, more
+    hours or brighter light need a new approval.
+
+    """
+}
+
+test "a rotation's conditions give each turn's terms, and the changeover" {
+  var books = example_books()
+  request = books.requests[3]
+  turns = [("T-210", "2028-03-04", "2028-04-07"), ("T-211", "2028-04-08", "2028-08-27")].map(
+    ((object, opens, closes)) => Booking {
+      ..request.asked,
+      object,
+      showing: shown(opens, closes, 75, "9", 10),
+    }
+  )
+  books.rotate(request, turns, day("2027-01-07"))
+  written = text(books.decisions[0], books.objects_of(books.decisions[0]))
+  expect are_for(written, "R-04")
+  expect written == """
+    CONDITIONS OF DISPLAY
+
+    Request       R-04, approved as a rotation on 7 Jan 2027
+    Venue         Silk Routes tour
+    Whole run     4 Mar 2028 to 27 Aug 2028 (177 days)
+    Changeover    8 Apr 2028, from T-210 to T-211
+
+    Turn 1        T-210 Wedding Kimono
+                  Safflower-dyed silk
+
+    Travels out   23 Feb 2028 to 3 Mar 2028
+    On display    4 Mar 2028 to 7 Apr 2028 (35 days)
+    Travels back  8 Apr 2028 to 17 Apr 2028
+    Rests         18 Apr 2028 to 17 Apr 2029
+
+    Brightness    At most 75 lux on the object
+    Hours a day   At most Mon-Sun 9
+    Light in all  At most 23,625 lux-hours
+    Allowance     60,000 lux-hours in any 10 years
+
+    Turn 2        T-211 Summer Robe
+                  Indigo-dyed ramie
+
+    Travels out   29 Mar 2028 to 7 Apr 2028
+    On display    8 Apr 2028 to 27 Aug 2028 (142 days)
+    Travels back  28 Aug 2028 to 6 Sep 2028
+    Rests         7 Sep 2028 to 4 Jan 2029
+
+    Brightness    At most 75 lux on the object
+    Hours a day   At most Mon-Sun 9
+    Light in all  At most 95,850 lux-hours
+    Allowance     150,000 lux-hours in any 5 years
+
+    Each object is to be kept dark at all other times, including on days that
     have no hours above, and while it travels and rests. Other dates, more
     hours or brighter light need a new approval.
 

@@ -2,9 +2,11 @@
 import extra/term_ui as ui
 import extra/tui
 import ./app { Action, App, Candidate }
+import ./days
 import ./folder { Change }
 import ./ledger { Ledger }
 import ./palette
+import ./rotation
 
 const width = ui.Length.fixed(72)
 
@@ -84,6 +86,15 @@ fn confirm(edit app: App, change: Change, crowded_out: [Text]) -> Action? {
         ui.text("Hours a day: {showing.hours}")
         ui.label("This uses {showing.light().with_commas()} lux-hours.")
       }
+      :rotate(request, turns) => {
+        ui.text("For {request.asked.venue}", style: palette.strong)
+        ui.label(rotation.run_of(turns).text())
+        ui.text("Hours a day: {turns[0].showing.hours}")
+        for turn in turns {
+          dates = days.span_text(turn.showing.first, turn.showing.last)
+          ui.text("{turn.object}, {dates}, uses {turn.showing.light().with_commas()} lux-hours.")
+        }
+      }
       :decline(request) => ui.text("It's from {request.asked.venue}.")
       :withdraw(decision) => if decision.is_held() {
         ui.text("Its light and its dates will be free again, and its conditions will be deleted.")
@@ -111,6 +122,7 @@ fn question(change: Change, books: Ledger) -> Text {
     :approve(request, object, _) if object != request.asked.object =>
       "Offer {object} for {request.id}?"
     :approve(request, _, _) => "Approve {request.id}?"
+    :rotate(request, _) => "Approve a rotation for {request.id}?"
     :decline(request) => "Decline {request.id}?"
     :withdraw(decision) if books.has_request(decision.request) =>
       "Put {decision.request} back in the queue?"

@@ -11,7 +11,7 @@ import ./calendar
 import ./collection { Id }
 import ./conditions
 import ./days { Day }
-import ./ledger { Decision, Ledger, Request }
+import ./ledger { Booking, Decision, Ledger, Request }
 import ./sheets
 import ./showing { Showing }
 
@@ -20,12 +20,13 @@ const patience = 10s
 
 pub type Change =
   | approve(request: Request, object: Id, showing: Showing)
+  | rotate(request: Request, turns: List<Booking>)
   | decline(request: Request)
   | withdraw(decision: Decision)
 
 pub fn Change.request_id(self) -> Text {
   match self {
-    :approve(request, _, _) | :decline(request) => request.id
+    :approve(request, _, _) | :rotate(request, _) | :decline(request) => request.id
     :withdraw(decision) => decision.request
   }
 }
@@ -42,6 +43,12 @@ spec fn Change.leads_to(self, was: [Decision], now: [Decision]) -> Bool {
       and made.bookings is [held]
       and held.object == object
       and held.showing == showing
+    :rotate(request, turns) => adds_one
+      and now.last() is some(made)
+      and made.request == request.id
+      and made.asked == request.asked
+      and made.outcome is :rotation
+      and made.bookings == turns
     :decline(request) => adds_one
       and now.last() is some(made)
       and made.request == request.id
@@ -118,6 +125,7 @@ pub fn save(folder: Path, change: Change, today: Day) -> Contents {
   if leftovers.unreadable is some(cause) { fail Loss.possible(cause) }
   match change {
     :approve(request, object, showing) => books.approve(request, object, showing, today)
+    :rotate(request, turns) => books.rotate(request, turns, today)
     :decline(request) => books.decline(request, today)
     :withdraw(decision) => books.withdraw(decision, today)
   }
@@ -172,7 +180,7 @@ fn with_documents(folder: Path, take books: Ledger, leftovers: Leftovers, today:
   }
 
   for decision in books.decisions.filter(each => each.is_held()) {
-    written = conditions.text(decision, books.object(decision.bookings[0].object))
+    written = conditions.text(decision, books.objects_of(decision))
     save_if_changed(conditions_path(folder, decision.request), written) catch e {
       problems.push("{e}")
     }

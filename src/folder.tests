@@ -1,7 +1,7 @@
 import sim
 import system { FakeDisk }
 import tasks
-import ./fixtures { day, shown }
+import ./fixtures { day, shown, turns_of }
 
 // The object has the light for one of the two requests.
 fn museum_disk() -> FakeDisk {
@@ -474,7 +474,7 @@ fn expect_standstill(lost: [Wish]) {
 
   var changes = load("m").decisions.map(made => Change.withdraw(made))
   for wish in Wish.all {
-    changes.append([wish.given("A"), wish.given("B"), :decline(wish.request())])
+    changes.append([wish.given("A"), wish.given("B"), rotation_for(wish), :decline(wish.request())])
   }
 
   for change in changes { expect refusal(change).contains(named) }
@@ -551,4 +551,72 @@ test "a disk that can't sync a folder can still be used" {
   Fs.can_sync_folders = false
   _ = save("m", approval(0), today())
   expect open("m", today()).books.decisions.size == 1
+}
+
+// This takes all of the light of both objects.
+fn rotation_for(wish: Wish, objects: [Str; 2] = ["A", "B"]) -> Change {
+  :rotate(wish.request(), turns_of(wish.opens, [(objects[0], 35), (objects[1], 35)]))
+}
+
+fn held_objects() -> List<Text> {
+  load("m").decisions.flat_map(made => made.bookings.map(each => "{each.object}"))
+}
+
+test "a rotation has one file of conditions and each turn in the calendar, until it's undone" {
+  stock_two_objects()
+  made = save("m", rotation_for(:first), today()).books.decisions[0]
+  expect load("m").decisions == [made] and io.list_names("m/conditions") == ["R1.txt"]
+  calendar = io.read_text("m/calendar.txt")
+  expect calendar.contains("1 Mar  A  opens at Hall, 50 lux, R1 rotation, turn 1 of 2")
+  expect calendar.contains("5 Apr  B  opens at Hall, 50 lux, R1 rotation, turn 2 of 2")
+
+  _ = save("m", :withdraw(made), today())
+  expect_documents(Map())
+}
+
+test "a rotation whose rows have all gone is missed like any other showing" {
+  stock_two_objects()
+  _ = save("m", rotation_for(:first), today())
+  delete_rows("m/decisions.csv", "R1")
+  expect_standstill([:first])
+}
+
+test "of a rotation and a colleague's claim on one of its objects, just one is held, and whole" {
+  stock_two_objects()
+  (rival, rivals_objects): (Change, List<Text>) = each(
+    (Wish.third.given("A"), ["A"]),
+    (Wish.third.given("B"), ["B"]),
+    (rotation_for(:third, ["B", "A"]), ["B", "A"]),
+  )
+  changes = [rotation_for(:first), rival]
+  saved = simulate(only: [], () => tasks.map_index(2, at => is_saved(changes[at])))
+  expect saved[0] != saved[1]
+  expect held_objects() == if saved[0] { ["A", "B"] } else { rivals_objects }
+}
+
+fn has_all_turns_or_none() -> Bool {
+  count = (file("m/decisions.csv") else "").lines().count(line => line.starts_with("R1,rotation,"))
+  count == 2 or count == 0 and file("m/conditions/R1.txt") is none
+}
+
+test "whatever fails while a rotation is saved or undone, it's held whole or not at all" {
+  set_time_limit(120s)
+  stock_two_objects()
+  is_undo = each(false, true)
+  var change = rotation_for(:first)
+  if is_undo {
+    change = :withdraw(save("m", change, today()).books.decisions[0])
+  }
+
+  told = always(has_all_turns_or_none, () => {
+    outcome = simulate(() => sim.with_crashes(() => refusal(change)))
+    Disk.restart(Sim.below(9))
+    outcome
+  })
+
+  expect open("m", today()).unwritten is none
+  is_held = held_objects() == ["A", "B"]
+  expect is_held or held_objects() == []
+  expect told != "it went ahead" or is_held != is_undo
+  expect (file("m/conditions/R1.txt") is not none) == is_held
 }

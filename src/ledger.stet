@@ -24,6 +24,11 @@ pub data Decision {
 
 pub fn Decision.is_held(self) -> Bool { @outcome is not :declined }
 
+// As in "R-01 was approved".
+pub fn Decision.verb(self) -> Str {
+  if @outcome is :rotation { "approved as a rotation" } else { @outcome.name }
+}
+
 // Whether the request now asks for something that this decision didn't judge.
 pub fn Decision.is_outdated_by(self, request: Request) -> Bool {
   @asked is some(asked)
@@ -178,6 +183,11 @@ pub fn Ledger.new(
 
 pub fn Ledger.object(self, id: Str) -> read Object {
   @objects.get(id) else panic("files that name an unknown object aren't loaded")
+}
+
+// The object of each of the decision's bookings.
+pub fn Ledger.objects_of(self, decision: Decision) -> List<Object> {
+  decision.bookings.map(each => @object(each.object))
 }
 
 pub fn Ledger.decision(self, request: Str) -> read Decision? {

@@ -166,7 +166,7 @@ fn request_detail(open: Review, books: Ledger) {
 
 fn decision_heading(decision: Decision) {
   ui.label(
-    "{decision.request} was {decision.outcome.name} on {days.text(decision.decided_on)}",
+    "{decision.request} was {decision.verb()} on {days.text(decision.decided_on)}",
     style: palette.strong,
   )
 }
