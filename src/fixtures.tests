@@ -47,3 +47,10 @@ pub fn example_books() -> Ledger {
   requests = sheets.read_requests(example_requests, objects)
   Ledger.new(objects, recorded, requests, [])
 }
+
+// The example's objects and showings, with just this row of requests.csv.
+pub fn books_asked(row: Str) -> Ledger {
+  books = example_books()
+  text = "id,object,venue,opens,closes,lux,hours,travel_days\n{row}\n"
+  Ledger.new(books.objects, books.recorded, sheets.read_requests(text, books.objects), [])
+}

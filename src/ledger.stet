@@ -185,6 +185,17 @@ pub fn Ledger.object(self, id: Str) -> read Object {
   @objects.get(id) else panic("files that name an unknown object aren't loaded")
 }
 
+// The object and those that are related to it, in the order of objects.csv.
+pub fn Ledger.group(self, id: Str) -> List<Id> {
+  asked = @object(id)
+  var ids = List<Id>()
+  for _, object in @objects {
+    if object.id == id or object.is_related_to(asked) { ids.push(object.id) }
+  }
+
+  ids
+}
+
 // The object of each of the decision's bookings.
 pub fn Ledger.objects_of(self, decision: Decision) -> List<Object> {
   decision.bookings.map(each => @object(each.object))

@@ -1,5 +1,5 @@
 // A Session runs the view with no terminal.
-import ./fixtures { day, example_books }
+import ./fixtures { books_asked, day, example_books }
 import ./folder { Contents }
 import ./offers
 import ./sheets
@@ -76,13 +76,6 @@ test "a clash names the other showing, and a notice lasts for one key" {
   expect has_line(screen_after(down + down), "d Brightest none fits")
   expect screen_after(down + down + "d").contains("No dimmer showing would fit")
   expect not screen_after(down + down + "dl").contains("No dimmer")
-}
-
-// The example's objects and showings, with just this row of requests.csv.
-fn books_asked(row: Str) -> Ledger {
-  books = example_books()
-  text = "id,object,venue,opens,closes,lux,hours,travel_days\n{row}\n"
-  Ledger.new(books.objects, books.recorded, sheets.read_requests(text, books.objects), [])
 }
 
 test "a request for a day on which the gallery is closed fits, and its limits agree" {
