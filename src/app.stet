@@ -4,9 +4,11 @@ import ./collection { Object }
 import ./conditions
 import ./days { Day }
 import ./folder { Change, Contents }
-import ./ledger { Ledger, Refusal, Request }
+import ./ledger { Booking, Ledger, Refusal, Request }
 import ./pages
+import ./planner
 import ./review { Choice, Review, Step }
+import ./rotation { Rotation }
 import ./standing { Finding }
 
 pub data Notice { text: Text, is_problem: Bool }
@@ -27,7 +29,8 @@ pub type App {
   pub readonly queue: Frozen<List<Request>>,
   pub readonly today: Day,
   pub readonly selected: Size,
-  pub readonly review: Review?,  // of the selected request, if there are any
+  pub readonly review: Review?,      // of the selected request, if there are any
+  pub readonly rotation: Rotation?,  // held for that request, or being tried in place of its terms
   pub dialog: Dialog? = none,
   pub notice: Notice? = none,
 }
@@ -43,7 +46,7 @@ pub fn App.new(take contents: Contents, today: Day) -> App {
   queue = Frozen.of(books.queue())
   selected = queue.find_where(each => books.decision(each.id) is none) else 0
   review = review_of_row(books.value, queue.value, selected, today)
-  var app = App { books, queue, today, selected, review }
+  var app = App { books, queue, today, selected, review, rotation: held_rotation(review) }
   app.report_problems(contents.unwritten)
   app
 }
@@ -57,12 +60,18 @@ pub fn App.refresh(edit self, take contents: Contents, today: Day, take notice: 
   @today = today
   @selected = @queue.find_where(each => each.id == @review?.request.id) else 0
   @review = review_of_row(@books.value, @queue.value, @selected, today)
+  @rotation = held_rotation(@review)
   @notice = notice
   @report_problems(contents.unwritten)
 }
 
 fn review_of_row(books: Ledger, queue: [Request], row: Size, today: Day) -> Review? {
   Review(books, try queue.get(row), today)
+}
+
+fn held_rotation(review: Review?) -> Rotation? {
+  made = try review?.decision
+  if made.outcome is :rotation { Rotation(made.bookings) } else { none }
 }
 
 fn App.report_problems(edit self, unwritten: Text?) {
@@ -94,6 +103,7 @@ fn App.report_problems(edit self, unwritten: Text?) {
 pub fn App.select(edit self, row: Size) {
   @selected = row
   @review = review_of_row(@books.value, @queue.value, row, @today)
+  @rotation = held_rotation(@review)
 }
 
 pub fn App.warn(edit self, text: Str) { @notice = Notice { text, is_problem: true } }
@@ -112,9 +122,41 @@ pub fn App.adjust(edit self, step: Step) {
   if edit @review is some(open) { open.adjust(step) }
 }
 
-// Goes back from an offer to the terms that it came from, and from those to the request itself.
+// Goes back from a rotation or an offer to the terms that it came from, and from those to the
+// request itself.
 pub fn App.go_back(edit self) {
-  if @review?.choice == :unchanged { @select(@selected) } else { @choose(:unchanged) }
+  if @rotation is not none and @review?.decision is none {
+    @rotation = none
+  } else if @review?.choice == :unchanged {
+    @select(@selected)
+  } else {
+    @choose(:unchanged)
+  }
+}
+
+pub fn App.propose_rotation(edit self) {
+  open = @review else return
+  if open.decision is not none { return }
+  asked = open.request.asked
+  run = open.proposal()
+  if @books.group(asked.object).size < 2 {
+    return @warn("There's no related object to rotate with {asked.object}.")
+  }
+
+  if run.day_count() < 2 * rotation.week {
+    return @warn("The run is under 14 days, which is too short for a rotation.")
+  }
+
+  wanted = Booking { object: open.object.id, venue: asked.venue, showing: run }
+  turns = planner.propose(@books.value, open.request, wanted, @today) else return @warn(
+    "No rotation fits these dates at {run.lux.with_commas()} lux with {wanted.object} in it."
+  )
+
+  @rotation = Rotation(turns)
+}
+
+pub fn App.choose_turn(edit self, at: Size) {
+  if edit @rotation is some(shown) { shown.choose(at) }
 }
 
 // Those that would fit come first.
@@ -186,7 +228,9 @@ pub fn App.show_calendar(edit self) {
 
 pub fn App.show_history(edit self) {
   open = @review else return
-  @show_page(open.object.name(), pages.history(open))
+  object = @books.object(@rotation?.turn().object else open.object.id)
+  others = @books.other_bookings(object.id, open.request.id)
+  @show_page(object.name(), pages.history(object.care, others))
 }
 
 pub fn App.show_conditions(edit self) {

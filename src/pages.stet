@@ -1,7 +1,8 @@
 // Pages of text that are only shown on the screen.
 import unicode
+import ./collection { Care }
 import ./days
-import ./review { Review }
+import ./ledger { Booking }
 
 pub const help = """
   ↑ ↓   choose a request
@@ -13,6 +14,7 @@ pub const help = """
   [ ]   close a week sooner or later
   - +   dim or brighten, in steps of 5 lux
   r     try a related object
+  o     propose a rotation, in which related objects take turns
   esc   go back
 
   a     approve the showing marked ▶, or offer it if the object is another
@@ -22,19 +24,21 @@ pub const help = """
   h     the object's history     v  the conditions     c  the calendar
   R     reload the files         q  quit
 
+  In a rotation:
+  1-4   choose a turn, for the chart and the history
+
   Each bar of the chart is the light in the rolling period that ends on that
   date, and the dots above it are the light that's left. The row below the
   bars has the showings, each with a line for its travel and rest.
   """
 
 // Every other showing of the object, in order, including those that are too old for the chart.
-pub fn history(review: Review) -> Text {
-  care = review.object.care
+pub fn history(care: Care, others: [Booking]) -> Text {
   heading = "{care.allowance_text()}, and {care.rest_days.with_noun("day", "days")} of rest after a showing\n\n"
-  if review.others.is_empty() { return heading + "It has no other showings.\n" }
+  if others.is_empty() { return heading + "It has no other showings.\n" }
 
   var rows: List<List<Text>> = [["Opens", "Closes", "Lux", "Lux-hours", "Venue and hours"]]
-  for booking in review.others.sorted_by(each => each.showing.first) {
+  for booking in others.sorted_by(each => each.showing.first) {
     showing = booking.showing
     rows.push([
       days.text(showing.first),

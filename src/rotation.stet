@@ -31,6 +31,22 @@ pub fn run_of(turns: [Booking]) -> Showing {
   turns[0].showing.ending_on(turns[turns.size - 1].showing.last)
 }
 
+// A rotation as it's shown, with the turn that the chart is of.
+pub type Rotation { pub readonly turns: List<Booking>, pub readonly chosen: Size = 0 }
+  claim is_rotation(@turns) and @chosen < @turns.size
+
+pub fn Rotation.new(take turns: List<Booking>) -> Rotation {
+  require is_rotation(turns)
+
+  Rotation { turns }
+}
+
+pub fn Rotation.turn(self) -> read Booking { @turns[@chosen] }
+
+pub fn Rotation.choose(edit self, at: Size) {
+  if at < @turns.size { @chosen = at }
+}
+
 // The wall is never empty, and never has two objects.
 pub proof fn one_object_a_day(turns: [Booking]) {
   require is_rotation(turns)

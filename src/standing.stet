@@ -32,6 +32,24 @@ pub fn summary(budget: Budget, showing: Showing) -> Finding {
   }
 }
 
+// A few words on one turn of a rotation: the lux-hours that it leaves, or why it doesn't fit.
+pub fn of_turn(budget: Budget, showing: Showing, is_waiting: Bool) -> Finding {
+  claim if is_waiting {
+    result.is_good == budget.allows(showing)
+  } else {
+    result.is_good == (conflict(budget, showing) is none)
+  }
+
+  if is_waiting and budget.is_too_soon(showing) { return bad("date has passed") }
+  if budget.overdrawn_period(showing) is some(period) {
+    return bad("over by {(period.total() - budget.care.allowance).with_commas()}")
+  }
+
+  if budget.clash(showing) is not none { return bad("dates clash") }
+  period = budget.fullest_period(showing) else return good("gallery closed")
+  good("{(budget.care.allowance - period.total()).with_commas()} left")
+}
+
 fn conflict(budget: Budget, showing: Showing) -> Finding? {
   claim (result is none)
     == (rules.stays_within_allowance(budget.care, budget.history.showings, showing)
@@ -147,15 +165,15 @@ pub fn light(budget: Budget, showing: Showing) -> Finding {
   good("{left.with_commas()} lux-hours left in the fullest period, {dates}")
 }
 
-pub fn diary(review: Review) -> Finding {
-  showing = review.proposal()
-  rest_days = review.object.care.rest_days
-  if review.decision is none and review.budget.is_too_soon(showing) {
+// `others` are the bookings of the budget's history.
+pub fn diary(budget: Budget, others: [Booking], showing: Showing, is_waiting: Bool) -> Finding {
+  rest_days = budget.care.rest_days
+  if is_waiting and budget.is_too_soon(showing) {
     return bad("It would have had to leave on {days.text(showing.leaves())}")
   }
 
-  if review.budget.clash(showing) is some(at) {
-    other = review.others[at]
+  if budget.clash(showing) is some(at) {
+    other = others[at]
     dates = days.span_text(other.showing.leaves(), other.showing.rests_until(rest_days))
     return bad("Booked, with travel and rest, {dates} for {other.venue}")
   }

@@ -2,14 +2,17 @@
 import extra/term_ui as ui
 import extra/tui { Key, Run, Style }
 import ./app { Action, App }
+import ./budget { Budget }
 import ./chart
+import ./collection { Object }
 import ./conditions
-import ./days
+import ./days { Day }
 import ./dialogs
 import ./ledger { Booking, Decision, Ledger }
 import ./palette
 import ./review { Choice, Review, Step }
-import ./rotation
+import ./rotation { Rotation }
+import ./showing { Showing }
 import ./standing { Finding }
 
 const queue_columns = [
@@ -30,6 +33,8 @@ const step_keys: [(Key, Step); 7] = [
   (:char('='), :brighter),  // + without Shift
 ]
 
+const turn_keys: [Char; rotation.max_turns] = ['1', '2', '3', '4']
+
 // This runs again after every key, so the state changes only inside handlers.
 pub fn show(edit app: App) -> Action? {
   // A notice lasts until the next key, which then goes on to its handler.
@@ -41,17 +46,31 @@ pub fn show(edit app: App) -> Action? {
   ui.column(padding: (1, 0), () => {
     title_line(app)
     queue(edit app)
-    if app.review is some(open) { request_detail(open, app.books.value) } else { ui.spacer() }
+    match (app.review, app.rotation) {
+      (some(open), some(shown)) => rotation_detail(open, shown, app.books.value, app.today)
+      (some(open), none) => request_detail(open, app.books.value)
+      (none, _) => ui.spacer()
+    }
+
     notice_line(app)
-    if app.dialog is none { ui.key_help() } else { ui.label("") }
   })
+
+  // The hints for a waiting request take all 80 columns.
+  if app.dialog is none { ui.key_help() } else { ui.label("") }
 
   if app.dialog is none { handle_keys(edit app) } else { dialogs.show(edit app) }
 }
 
 fn handle_keys(edit app: App) -> Action? {
   if app.review is not none {
+    if app.rotation is not none {
+      for at, key in turn_keys {
+        if ui.is_pressed(:char(key)) { app.choose_turn(at) }
+      }
+    }
+
     match app.review?.decision?.outcome {
+      none if app.rotation is not none => handle_rotation_keys(edit app)
       none => handle_waiting_keys(edit app)
       some(outcome) => {
         if outcome != :declined and ui.is_pressed(:char('v'), help: "conditions") {
@@ -83,7 +102,13 @@ fn handle_waiting_keys(edit app: App) {
   verb = if app.review?.is_substitute() == true { "offer" } else { "approve" }
   if ui.is_pressed(:char('a'), help: verb) { app.ask_to_approve() }
   if ui.is_pressed(:char('r'), help: "related") { app.list_related() }
+  if ui.is_pressed(:char('o'), help: "rotate") { app.propose_rotation() }
   if ui.is_pressed(:char('x'), help: "decline") { app.ask_to_decline() }
+}
+
+fn handle_rotation_keys(edit app: App) {
+  if ui.is_pressed(:char('x')) { app.ask_to_decline() }
+  if ui.is_pressed(:escape, help: "back") { app.go_back() }
 }
 
 fn title_line(app: App) {
@@ -115,7 +140,13 @@ fn queue(edit app: App) {
         0 => ui.label(request.id, style: style)
         1 => {
           // An offer's standing names the object that it holds, so this is the one it replaces.
-          object = if outcome == :offered { request.asked.object } else { booking.object }
+          // A rotation holds several, so it too goes by the one that was asked for.
+          object = if outcome is some(:offered | :rotation) {
+            request.asked.object
+          } else {
+            booking.object
+          }
+
           ui.label(books.object(object).title, style: style)
         }
         2 => ui.label(booking.venue, style: style)
@@ -133,24 +164,31 @@ fn queue(edit app: App) {
   if selected != app.selected { app.select(selected) }
 }
 
-fn request_detail(open: Review, books: Ledger) {
+fn object_chart(lead: Str, object: Object, budget: Budget, showing: Showing, latest_close: Day) {
   ui.separator()
   ui.styled_text(
     [
-      Run { text: if open.is_substitute() { "Instead: " } else { "" }, style: palette.proposed },
-      Run { text: open.object.name(), style: palette.strong },
-      Run { text: "  {open.object.care.allowance_text()}" },
-      Run { text: "  {open.object.medium}", style: palette.muted },
+      Run { text: lead, style: palette.proposed },
+      Run { text: object.name(), style: palette.strong },
+      Run { text: "  {object.care.allowance_text()}" },
+      Run { text: "  {object.medium}", style: palette.muted },
     ],
     wraps: false,
   )
-  chart_key(open)
+  chart_key(object)
+  ui.canvas((edit frame) => chart.draw(edit frame, budget, showing, latest_close))
+}
+
+fn finding_lines(budget: Budget, others: [Booking], showing: Showing, is_waiting: Bool) {
+  finding_line(standing.light(budget, showing))
+  finding_line(standing.diary(budget, others, showing, is_waiting))
+}
+
+fn request_detail(open: Review, books: Ledger) {
+  lead = if open.is_substitute() { "Instead: " } else { "" }
   latest_close = (open.option(:later) else open.terms).last
-  ui.canvas(
-    (edit frame) => chart.draw(edit frame, open.budget.value, open.proposal(), latest_close)
-  )
-  finding_line(standing.light(open.budget.value, open.proposal()))
-  finding_line(standing.diary(open))
+  object_chart(lead, open.object, open.budget.value, open.proposal(), latest_close)
+  finding_lines(open.budget.value, open.others.value, open.proposal(), open.decision is none)
   if open.decision is some(made) and made.is_outdated_by(open.request) {
     return changed_lines(made, open.request.asked)
   }
@@ -162,6 +200,76 @@ fn request_detail(open: Review, books: Ledger) {
       for choice in Choice.all { option_line(open, choice) }
     }
   })
+}
+
+fn rotation_detail(open: Review, shown: Rotation, books: Ledger, today: Day) {
+  Booking { object, showing, .. } = shown.turn()
+  budgets = shown.turns.map(turn => books.budget(turn.object, open.request.id, today))
+  budget = budgets[shown.chosen]
+  run = rotation.run_of(shown.turns)
+  is_waiting = open.decision is none
+  object_chart("Turn {shown.chosen + 1}: ", books.object(object), budget, showing, run.last)
+
+  // With four turns, there's room for either the findings or the request's new terms.
+  if open.decision is some(made) and made.is_outdated_by(open.request) {
+    turn_lines(shown, budgets, books, is_waiting)
+    ui.text(
+      "It has changed since its approval, and needs an undo or a new id to be judged.",
+      style: palette.bad,
+    )
+    booking_lines("Decided", made.bookings, palette.plain)
+    return booking_lines("Now asks", [open.request.asked], palette.proposed)
+  }
+
+  finding_lines(budget, books.other_bookings(object, open.request.id), showing, is_waiting)
+  if open.decision is some(made) {
+    decision_heading(made)
+    cleared_line(made, books)
+  }
+
+  ui.row(gap: 1, () => {
+    ui.label("Rotation, {run.text()}", width: :fill)
+    ui.label("lux-hours", style: palette.muted)
+  })
+
+  turn_lines(shown, budgets, books, is_waiting)
+}
+
+// The objects' names get whatever width the rest leaves.
+fn turn_lines(shown: Rotation, budgets: [Budget], books: Ledger, is_waiting: Bool) {
+  styles = List.filled_by(shown.turns.size, at => choice_style(at == shown.chosen))
+  ui.row(gap: 2, () => {
+    ui.column(
+      width: :fill,
+      () => for at, turn in shown.turns {
+        mark = if at == shown.chosen { "▶" } else { " " }
+        ui.label("{mark} {at + 1} {books.object(turn.object).name()}", style: styles[at])
+      },
+    )
+    ui.column(
+      () => for at, turn in shown.turns {
+        ui.label(days.span_text(turn.showing.first, turn.showing.last), style: styles[at])
+      }
+    )
+    ui.column(
+      () => for at, turn in shown.turns {
+        ui.label(
+          turn.showing.day_count().with_noun("day", "days"),
+          style: styles[at],
+          align: :right,
+        )
+      }
+    )
+    ui.column(
+      () => for at, turn in shown.turns {
+        finding_line(standing.of_turn(budgets[at], turn.showing, is_waiting))
+      }
+    )
+  })
+}
+
+fn choice_style(is_chosen: Bool) -> Style {
+  if is_chosen { Style { ..palette.proposed, bold: true } } else { palette.plain }
 }
 
 fn decision_heading(decision: Decision) {
@@ -181,7 +289,7 @@ fn changed_lines(decision: Decision, asked: Booking) {
 
 fn booking_lines(title: Str, bookings: [Booking], style: Style) {
   showing = rotation.run_of(bookings)
-  objects = bookings.map(each => "{each.object}").join(", ")
+  objects: Text = if bookings is [only] { only.object } else { "{bookings.size} turns" }
   travel = showing.travel_days.with_noun("travel day", "travel days")
   ui.row(() => {
     ui.label(title, style: style, width: :fixed(10))
@@ -203,18 +311,19 @@ fn decision_lines(decision: Decision, books: Ledger) {
     )
   }
 
+  cleared_line(decision, books)
+}
+
+fn cleared_line(decision: Decision, books: Ledger) {
   if not books.has_request(decision.request) {
     ui.label("Its request is no longer in requests.csv", style: palette.muted)
   }
 }
 
-fn chart_key(open: Review) {
+fn chart_key(object: Object) {
   ui.styled_text(
     [
-      Run {
-        text: "Light in the {open.object.care.period_text()} to each date:",
-        style: palette.muted,
-      },
+      Run { text: "Light in the {object.care.period_text()} to each date:", style: palette.muted },
       Run { text: "  ■ shown or booked", style: palette.booked },
       Run { text: "  ◆ this one", style: palette.proposed },
       Run { text: "  ▲ over", style: palette.bad },
@@ -238,7 +347,7 @@ fn option_line(open: Review, choice: Choice) {
   is_adjusted = choice == :unchanged and open.terms != open.asked
   (key, title) = if is_adjusted { ("esc", "Adjusted") } else { choice_label(choice) }
   is_chosen = choice == open.choice
-  style = if is_chosen { Style { ..palette.proposed, bold: true } } else { palette.plain }
+  style = choice_style(is_chosen)
   limit = limit_text(open, choice).pad_end(13)
   (detail, detail_style) = match open.option(choice) {
     none if open.at_limit(choice) is none => ("none fits", palette.muted)

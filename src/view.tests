@@ -248,10 +248,11 @@ test "whichever terms are edited, a decided request is marked unless it asks for
   expect has_line(screen, "needs an undo or a new id to be judged") == is_changed
   if not is_changed { return }
 
-  // Each term is drawn on both sides, as it stands on that side.
+  // Each term is drawn on both sides, as it stands on that side. A rotation's objects are above.
+  expect (has_line(screen, "1 W-102") and has_line(screen, "2 W-103")) == (outcome == :rotation)
   (decided, asked) = (screen.cut_text("Decided").1 else "").cut_text("Now asks")
   for term in Term.all {
-    expect decided.contains(term.drawn) == given.has(term)
+    expect decided.contains(term.drawn) == also_given.has(term)
     expect asked?.contains(term.drawn) == edits.has(term)
   }
 }
@@ -432,4 +433,113 @@ test "every word of a venue can be brought into view on each page" (words: WordC
 fn in_box(screen: Str) -> Text {
   rows = screen.lines().filter_map(line => line.split_text("│").get(1))
   rows.join(" ").words().list().join(" ")
+}
+
+test "the hints and the help have the key for a rotation" {
+  expect screen_after("").lines()[23]
+    == "a approve  r related  o rotate  x decline  h history  c calendar  ? keys  q quit"
+  expect has_line(screen_after("?"), "o propose a rotation")
+}
+
+test "a rotation lists each turn's object, dates and days, and the light that it leaves" {
+  screen = screen_after(down.repeat(3) + "o")
+  expect has_line(screen, "▶ 1 T-210 Wedding Kimono 4 Mar 2028 to 7 Apr 2028 35 days ✓ 675 left")
+  expect has_line(screen, "2 T-211 Summer Robe 8 Apr 2028 to 27 Aug 2028 142 days ✓ 18,450 left")
+}
+
+const harbor_year = "G-3,W-101,Harbor year,2027-09-14,2028-09-10,60,Tue-Sun 7,2"
+
+test "a year has three turns, and an object that's resting has the second" {
+  var desk = Desk(books_asked(harbor_year))
+  screen = desk.press("o")
+  expect has_line(screen, "14 Sep 2027 to 3 Apr 2028 203 days ✓ 1,920 left")
+  expect has_line(screen, "4 Apr 2028 to 17 Jul 2028 105 days ✓ 1,500 left")
+  expect has_line(screen, "18 Jul 2028 to 10 Sep 2028 55 days ✓ 2,340 left")
+
+  desk = Desk(books_asked("G-4,W-101,Winter harbors,2029-11-06,2030-02-24,50,Tue-Sun 7,2"))
+  expect has_line(desk.press(""), "6 Nov 2029 dates clash")
+  expect has_line(desk.press("o"), "2 W-101 Harbor at Dawn 1 Jan 2030 to 24 Feb 2030")
+}
+
+test "the curator is told why there's no rotation" {
+  (was, edited, reason) = each(
+    ("W-101", "T-305", "There's no related object to rotate with T-305."),
+    ("2028-09-10", "2027-09-26", "The run is under 14 days"),
+    (",60,", ",70,", "No rotation fits"),
+  )
+  var desk = Desk(books_asked(harbor_year.replace(was, edited)))
+  expect has_line(desk.press("o"), reason) and desk.app.rotation is none
+}
+
+test "a rotation is for the brightness on the screen" {
+  var books = example_books()
+  books.approve(books.requests[1], "T-211", books.requests[1].asked.showing, day("2027-01-07"))
+  var desk = Desk(books)
+  for keys in [down.repeat(3) + "o", "-o", "-o"] {
+    expect has_line(desk.press(keys), "No rotation fits")
+  }
+
+  screen = desk.press("-o")
+  expect has_line(screen, "1 T-211 Summer Robe 4 Mar 2028 to 14 Jul 2028 133 days ✓ 6,780 left")
+  expect has_line(screen, "2 T-210 Wedding Kimono 15 Jul 2028 to 27 Aug 2028 44 days ✓ 540 left")
+}
+
+test "a rotation is for the offer and the object on the screen" {
+  expect has_line(screen_after("so"), "Rotation, 14 Sep 2027 to 1 Dec 2027, 79 days at 60 lux")
+  expect has_line(screen_after("r{down}\ro"), "W-103 Boats Drawn Up")
+}
+
+test "the chart and the history follow the turn that's chosen" {
+  expect has_line(screen_after("o"), "Turn 1: W-101") and has_line(screen_after("oh"), "7 Feb 2017")
+  screen = screen_after("o2")
+  expect has_line(screen, "Turn 2: W-102") and has_line(screen, "▶ 2 W-102")
+  expect has_line(screen, "✓ 58,800 lux-hours left") and has_line(screen, "■■─── ◆◆═══")
+  expect has_line(screen_after("o2h"), "1 Mar 2022 29 May 2022")
+  expect screen_after("o234") == screen and screen_after("o21") == screen_after("o")
+}
+
+test "Esc goes back to the terms that she had, and their other keys do nothing to a rotation" {
+  terms = each("", "--s", "r\r-")
+  expect screen_after("{terms}o2{escape}") == screen_after(terms)
+  expect screen_after("{terms}o2sdl-+=o\x1b[C\x1b[D\x1b[C") == screen_after("{terms}o2")
+  expect screen_after("{terms}osdl-\x1b[C{escape}") == screen_after(terms)
+}
+
+test "a rotation isn't carried to another request" {
+  expect screen_after("o{down}") == screen_after(down)
+}
+
+// Each object has the light for 14 weeks of a year's run.
+fn books_of_four(venue: Str = "Hall") -> Ledger {
+  rows = ["a", "b", "c", "d"].map(letter => "1985.123.45{letter},Harbor at Dawn,,Sea,40000,5,180\n")
+  objects = sheets.read_objects("id,title,medium,group,allowance,years,rest_days\n" + rows.join(""))
+  showing = fixtures.shown("2027-09-14", "2028-09-10", 50)
+  request = ledger.Request { id: "G", asked: Booking { object: "1985.123.45a", venue, showing } }
+  Ledger.new(objects, Map(), [request], [])
+}
+
+test "four turns and the chart are readable in 80 by 24, however the request stands" {
+  var books = books_of_four()
+  var desk = Desk(books)
+  _ = desk.press("o")
+  books.rotate(books.requests[0], desk.app.rotation?.turns else [], day("2027-01-07"))
+  (requests, words) = each(
+    (none, "Rotation, 14 Sep 2027 to 10 Sep 2028, 363 days at 50 lux"),
+    (some(books.requests), "G was approved as a rotation on 7 Jan 2027"),
+    (some(books_of_four("Annex").requests), "1985.123.45a for Annex"),
+    (some([]), "Its request is no longer in requests.csv"),
+  )
+  if requests is some(listed) {
+    desk = Desk(Ledger.new(books.objects, Map(), listed, books.decisions))
+  }
+
+  screen = desk.press("4")
+  expect has_line(screen, words) and has_line(screen, "↑now") and has_line(screen, "q quit")
+  expect has_line(screen, "1 1985.123.45a Harbor a… 14 Sep 2027 to 20 Dec 2027 98 days ✓ 800 left")
+  expect has_line(screen, "21 Dec 2027 to 27 Mar 2028 98 days ✓ 800 left")
+  expect has_line(screen, "28 Mar 2028 to 3 Jul 2028 98 days ✓ 800 left")
+  expect has_line(
+    screen,
+    "▶ 4 1985.123.45d Harbor a… 4 Jul 2028 to 10 Sep 2028 69 days ✓ 12,400 left",
+  )
 }
