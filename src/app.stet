@@ -1,6 +1,6 @@
 // The state of the interface. There are no ports here, so main reads and saves for it.
 import ./calendar
-import ./collection { Object }
+import ./collection { Id, Object }
 import ./conditions
 import ./days { Day }
 import ./folder { Change, Contents }
@@ -16,7 +16,7 @@ pub data Notice { text: Text, is_problem: Bool }
 // What main is asked to do with the folder.
 pub type Action = save(Change) | reload
 
-// A related object, and how it would stand if it took the request as it was made.
+// A related object, and how it would stand if it took the request as it was made, or a turn.
 pub data Candidate { object: Object, finding: Finding }
 
 pub type Dialog =
@@ -159,29 +159,40 @@ pub fn App.choose_turn(edit self, at: Size) {
   if edit @rotation is some(shown) { shown.choose(at) }
 }
 
+pub fn App.move_turn_close(edit self, weeks: Int) {
+  if @review?.decision is none and edit @rotation is some(tried) { tried.move_close(weeks) }
+}
+
 // Those that would fit come first.
 pub fn App.list_related(edit self) {
   request = @review?.request else return
-  asked = @books.object(request.asked.object)
+  turn = @rotation?.turn()
   var candidates = List<Candidate>()
-  for id, object in @books.objects {
-    if not object.is_related_to(asked) { continue }
-    finding = standing.summary(@books.budget(id, request.id, @today), request.asked.showing)
-    candidates.push(Candidate { object, finding })
+  for id in @books.group(request.asked.object) {
+    if id == (turn?.object else request.asked.object) { continue }
+    budget = @books.budget(id, request.id, @today)
+    finding = match turn {
+      some(booking) => standing.of_turn(budget, booking.showing, is_waiting: true)
+      none => standing.summary(budget, request.asked.showing)
+    }
+
+    candidates.push(Candidate { object: @books.object(id), finding })
   }
 
   if candidates.is_empty() {
-    return @warn("No other object is in a group with {asked.id}.")
+    return @warn("No other object is in a group with {request.asked.object}.")
   }
 
   candidates.sort_by(candidate => not candidate.finding.is_good)
   @dialog = :related(candidates, 0)
 }
 
-pub fn App.try_object(edit self, object: Str) {
+pub fn App.try_object(edit self, object: Id) {
   request = @review?.request else return
-  @review = Review.with_object(@books.value, request, object, @today)
   @dialog = none
+  if @review?.decision is not none { return }
+  if edit @rotation is some(tried) { return tried.put_in(object) }
+  @review = Review.with_object(@books.value, request, object, @today)
 }
 
 pub fn App.ask_to_approve(edit self) {

@@ -48,12 +48,21 @@ const candidate_columns = [
   ui.TableColumn { title: "As asked", width: :fixed(15) },
 ]
 
+const turn_columns = [
+  ui.TableColumn { title: "Object" },
+  ui.TableColumn { title: "Trades", width: :fixed(6) },
+  ui.TableColumn { title: "Lux-hours", width: :fixed(20) },
+]
+
 fn related(edit app: App, candidates: [Candidate], selected: Size) {
-  ui.dialog("related", "Related objects", width: width, gap: 1, () => {
+  tried = copy app.rotation
+  columns = if tried is none { candidate_columns } else { turn_columns }
+  title = tried.map(each => "Related objects for turn {each.chosen + 1}") else "Related objects"
+  ui.dialog("related", title, width: width, gap: 1, () => {
     height = ui.Length.fixed(min(candidates.size, 10) + 1)
     now_selected = ui.table_list(
       "candidates",
-      candidate_columns,
+      columns,
       candidates.size,
       selected,
       height: height,
@@ -61,7 +70,8 @@ fn related(edit app: App, candidates: [Candidate], selected: Size) {
         Candidate { object, finding } = candidates[row]
         match column {
           0 => ui.label(object.name())
-          1 => ui.label(object.medium)
+          1 if tried is none => ui.label(object.medium)
+          1 => ui.label(tried?.turn_of(object.id).map(at => "turn {at + 1}") else "")
           else => ui.label(finding.text, style: finding.style())
         }
       },

@@ -1,4 +1,5 @@
 // A run that's divided into turns, so that several objects share its light.
+import ./collection { Id }
 import ./ledger { Booking }
 import ./showing { Showing }
 
@@ -45,6 +46,30 @@ pub fn Rotation.turn(self) -> read Booking { @turns[@chosen] }
 
 pub fn Rotation.choose(edit self, at: Size) {
   if at < @turns.size { @chosen = at }
+}
+
+// Moves the chosen turn's close and the next one's opening, unless either would be left too short.
+pub fn Rotation.move_close(edit self, weeks: Int) {
+  claim run_of(@turns) == run_of(old @turns)
+
+  next = @turns.get(@chosen + 1)?.showing else return
+  last = @turn().showing.last + weeks * week
+  if last + 1 - @turn().showing.first < week or next.last - last < week { return }
+  @turns[@chosen].showing.last = last
+  @turns[@chosen + 1].showing.first = last + 1
+}
+
+// Gives the chosen turn to an object. If that has another turn, the two objects trade places.
+pub fn Rotation.put_in(edit self, object: Id) {
+  claim run_of(@turns) == run_of(old @turns) and @turn().object == object
+
+  leaving = copy @turn().object
+  if @turn_of(object) is some(at) { @turns[at].object = leaving }
+  @turns[@chosen].object = object
+}
+
+pub fn Rotation.turn_of(self, object: Str) -> Size? {
+  @turns.find_where(each => each.object == object)
 }
 
 // The wall is never empty, and never has two objects.

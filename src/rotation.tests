@@ -25,3 +25,32 @@ test "each turn opens the day after the one before closes, on the same terms" {
   )
   expect not is_rotation(turns)
 }
+
+fn three_turns() -> Rotation {
+  Rotation(turns_of("2030-01-01", [("A", 7), ("B", 14), ("C", 13)]))
+}
+
+test "a close moves by a week, and the next opening moves with it" {
+  var tried = three_turns()
+  tried.move_close(1)
+  expect tried.turns == turns_of("2030-01-01", [("A", 14), ("B", 7), ("C", 13)])
+  tried.move_close(-1)
+  tried.choose(1)
+  tried.move_close(-1)
+  expect tried.turns == turns_of("2030-01-01", [("A", 7), ("B", 7), ("C", 20)])
+}
+
+test "a close stays on the last turn, or if a turn would fall under seven days" {
+  (at, weeks) = each((0, -1), (1, 1), (2, -1), (2, 1))
+  var tried = three_turns()
+  tried.choose(at)
+  tried.move_close(weeks)
+  expect tried.turns == three_turns().turns
+}
+
+test "an object that's put in takes the turn, and trades places if it had one" {
+  var tried = three_turns()
+  tried.put_in("D")
+  tried.put_in("C")
+  expect tried.turns == turns_of("2030-01-01", [("C", 7), ("B", 14), ("D", 13)])
+}

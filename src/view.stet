@@ -107,6 +107,9 @@ fn handle_waiting_keys(edit app: App) {
 }
 
 fn handle_rotation_keys(edit app: App) {
+  if ui.is_pressed(:char('[')) { app.move_turn_close(-1) }
+  if ui.is_pressed(:char(']')) { app.move_turn_close(1) }
+  if ui.is_pressed(:char('r'), help: "related") { app.list_related() }
   if ui.is_pressed(:char('x')) { app.ask_to_decline() }
   if ui.is_pressed(:escape, help: "back") { app.go_back() }
 }

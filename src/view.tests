@@ -543,3 +543,38 @@ test "four turns and the chart are readable in 80 by 24, however the request sta
     "▶ 4 1985.123.45d Harbor a… 4 Jul 2028 to 10 Sep 2028 69 days ✓ 12,400 left",
   )
 }
+
+test "turns can be lengthened, shortened and given to other objects" {
+  var desk = Desk()
+  asked = desk.press("")
+  screen = desk.press("o")
+  expect has_line(screen, "W-101 Harbor at Dawn 14 Sep 2027 to 29 Nov 2027 77 days ✓ 1,200 left")
+  expect has_line(screen, "W-102 Harbor in Fog 30 Nov 2027 to 9 Jan 2028 41 days ✓ 58,800 left")
+  expect has_line(desk.press("]"), "6 Dec 2027 84 days ✗ over by 1,500")
+
+  shortened = desk.press("[[[[")
+  expect has_line(shortened, "14 Sep 2027 to 8 Nov 2027 56 days ✓ 9,300 left")
+  expect has_line(shortened, "9 Nov 2027 to 9 Jan 2028 62 days ✓ 50,700 left")
+
+  listed = in_box(desk.press("2r"))
+  expect listed.contains("W-103 Boats Drawn Up over by 1,800") and not listed.contains("W-102")
+  expect listed.contains("W-101 Harbor at Dawn turn 1 6,600 left")
+  expect has_line(
+    desk.press("{down}\r"),
+    "▶ 2 W-103 Boats Drawn Up 9 Nov 2027 to 9 Jan 2028 62 days ✗ over by 1,800",
+  )
+  expect desk.press(escape) == asked and desk.actions == []
+}
+
+test "an object that has a turn trades places" {
+  screen = screen_after("or\r")
+  expect has_line(screen, "▶ 1 W-102 Harbor in Fog 14 Sep 2027 to 29 Nov 2027")
+  expect has_line(screen, "2 W-101 Harbor at Dawn 30 Nov 2027 to 9 Jan 2028")
+}
+
+test "a turn says if its dates clash" {
+  var desk = Desk(books_asked("G-4,W-101,Winter harbors,2029-11-06,2030-02-24,50,Tue-Sun 7,2"))
+  screen = desk.press("o[2")
+  expect has_line(screen, "25 Dec 2029 to 24 Feb 2030 62 days ✗ dates clash")
+  expect has_line(screen, "for Marsh centenary")
+}
