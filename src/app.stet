@@ -210,8 +210,33 @@ pub fn App.ask_to_approve(edit self) {
     return @warn("That doesn't fit. Try one of the offers above.")
   }
 
-  crowded_out = standing.crowded_out(@books.value, open)
+  booking = Booking { object: open.object.id, venue: open.request.asked.venue, showing: proposal }
+  crowded_out = standing.crowded_out(@books.value, open.request.id, [booking], @today)
   @dialog = :confirm(:approve(open.request, open.object.id, proposal), crowded_out)
+}
+
+pub fn App.ask_to_rotate(edit self) {
+  // The question is about the turns on the screen, and is asked if they all fit.
+  claim if @review is some(open)
+      and @rotation is some(tried)
+      and every turn in tried.turns { @books.has_room_for(open.request.id, turn, @today) } {
+    @dialog is some(:confirm(:rotate(request, turns), _))
+      and request == open.request
+      and turns == tried.turns
+  } else {
+    identical(@dialog, old @dialog)
+  }
+
+  request = @review?.request else return
+  turns = @rotation?.turns else return
+  for at, turn in turns {
+    if not @books.budget(turn.object, request.id, @today).fits(turn.showing) {
+      return @warn("Turn {at + 1} doesn't fit. Move a close, or put in another object.")
+    }
+  }
+
+  crowded_out = standing.crowded_out(@books.value, request.id, turns, @today)
+  @dialog = :confirm(:rotate(request, turns), crowded_out)
 }
 
 pub fn App.ask_to_decline(edit self) {

@@ -253,6 +253,17 @@ pub fn Ledger.budget(self, id: Str, request: Str, today: Day) -> Budget {
   Budget { care: @object(id).care, history, today }
 }
 
+// Whether the booking fits among its object's showings, apart from any that this request holds.
+pub spec fn Ledger.has_room_for(self, request: Text, booking: Booking, today: Day) -> Bool {
+  @objects.get(booking.object) is some(object)
+    and rules.fits(
+      object.care,
+      @showings_apart_from(booking.object, request),
+      today,
+      booking.showing,
+    )
+}
+
 // Holds an object for a request. `request` is the one that the curator saw.
 pub fn Ledger.approve(edit self, request: Request, object: Id, showing: Showing, today: Day) {
   claim succeeds

@@ -28,6 +28,7 @@ pub const help = """
   1-4   choose a turn, for the chart and the history
   [ ]   close it a week sooner or later, and move the next turn's opening
   r     put in a related object, or trade places with one that has a turn
+  a     approve all of the turns
 
   Each bar of the chart is the light in the rolling period that ends on that
   date, and the dots above it are the light that's left. The row below the

@@ -6,7 +6,6 @@ import ./days { Day, period_end }
 import ./exposure { Exposure }
 import ./ledger { Booking, Decision, Ledger, Request }
 import ./palette
-import ./review { Review }
 import ./rotation
 import ./rules
 import ./showing { Showing }
@@ -183,14 +182,19 @@ pub fn diary(budget: Budget, others: [Booking], showing: Showing, is_waiting: Bo
   )
 }
 
-// Returns the other waiting requests that fit now, but wouldn't if the proposal were approved.
-pub fn crowded_out(books: Ledger, review: Review) -> List<Text> {
-  before = review.budget.value
-  after = Budget { ..before, history: Exposure.new(before.history.showings + [review.proposal()]) }
+// Returns the other waiting requests that fit now, but wouldn't if this one were given these
+// bookings, which are each of a different object.
+pub fn crowded_out(books: Ledger, request: Str, bookings: [Booking], today: Day) -> List<Text> {
+  budgets = Map.of(bookings, booking => {
+    before = books.budget(booking.object, request, today)
+    after = Budget { ..before, history: Exposure.new(before.history.showings + [booking.showing]) }
+    (booking.object, (before, after))
+  })
+
   var ids = List<Text>()
   for other in books.requests {
-    if other.asked.object != review.object.id or other.id == review.request.id { continue }
-    if books.decision(other.id) is not none { continue }
+    (before, after) = budgets.get(other.asked.object) else continue
+    if other.id == request or books.decision(other.id) is not none { continue }
     if before.fits(other.asked.showing) and not after.fits(other.asked.showing) {
       ids.push(other.id)
     }

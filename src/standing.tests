@@ -127,7 +127,7 @@ fn can_approve(books: Ledger, request: Request) -> Bool {
 
 test "the requests that are said to be crowded out are those that could no longer be approved" (
   visits: [(Visit, Bool); 4],
-  is_offer: Bool,
+  outcome: ledger.Outcome,
   declines_last: Bool,
 ) {
   var requests = List<Request>()
@@ -140,12 +140,22 @@ test "the requests that are said to be crowded out are those that could no longe
 
   var books = books_of([], requests, 3)
   if declines_last { books.decline(requests[3], today()) }
-  review = Review.with_object(books, requests[0], if is_offer { "B" } else { "A" }, today())
   var after = copy books
-  after.approve(requests[0], review.object.id, review.proposal(), today()) catch :does_not_fit {
+  asked = requests[0].asked.showing
+  match outcome {
+    :approved => after.approve(requests[0], "A", asked, today())
+    :offered => after.approve(requests[0], "B", asked, today())
+    :rotation => after.rotate(
+      requests[0],
+      turns_of("{days.date(asked.first)}", [("B", 14), ("A", 14)]),
+      today(),
+    )
+    :declined => return
+  } catch :does_not_fit {
     return
   }
 
   lost = requests[1..].filter(each => can_approve(books, each) and not can_approve(after, each))
-  expect crowded_out(books, review) == lost.map(each => "{each.id}")
+  given = after.decision("R0")?.bookings else []
+  expect crowded_out(books, "R0", given, today()) == lost.map(each => "{each.id}")
 }

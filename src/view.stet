@@ -107,6 +107,7 @@ fn handle_waiting_keys(edit app: App) {
 }
 
 fn handle_rotation_keys(edit app: App) {
+  if ui.is_pressed(:char('a'), help: "approve") { app.ask_to_rotate() }
   if ui.is_pressed(:char('[')) { app.move_turn_close(-1) }
   if ui.is_pressed(:char(']')) { app.move_turn_close(1) }
   if ui.is_pressed(:char('r'), help: "related") { app.list_related() }

@@ -313,9 +313,12 @@ test "whatever is pressed, only a showing that fits is sent to be saved" (
   }
 
   for action in desk.actions {
-    :save(:approve(request, object, showing)) = action else continue
     var books = books_with_approval()
-    expect books.approve(request, object, showing, day("2027-01-07")) succeeds
+    if action is :save(:approve(request, object, showing)) {
+      expect books.approve(request, object, showing, day("2027-01-07")) succeeds
+    } else if action is :save(:rotate(request, turns)) {
+      expect books.rotate(request, turns, day("2027-01-07")) succeeds
+    }
   }
 }
 
@@ -577,4 +580,64 @@ test "a turn says if its dates clash" {
   screen = desk.press("o[2")
   expect has_line(screen, "25 Dec 2029 to 24 Feb 2030 62 days ✗ dates clash")
   expect has_line(screen, "for Marsh centenary")
+}
+
+test "a rotation is asked about only if every turn fits, and is saved as it's shown" {
+  keys = each("o]a", "o[[[[2r{down}\r1a")
+  expect screen_after(keys).contains("doesn't fit. Move a close") and actions_after("{keys}y") == []
+
+  question = in_box(screen_after("o[a"))
+  expect question.contains("W-101, 14 Sep 2027 to 22 Nov 2027, uses 27,000 lux-hours.")
+  expect question.contains("W-102, 23 Nov 2027 to 9 Jan 2028, uses 18,900 lux-hours.")
+  [:save(:rotate(request, turns))] = actions_after("o[ay") else panic("it wasn't sent")
+  expect request.id == "R-01" and turns.map(turn => turn.showing.day_count()) == [70, 48]
+  expect screen_after("o[an") == screen_after("o[")
+}
+
+table Tweak | keys: Str {
+  first     | "1"
+  second    | "2"
+  third     | "3"
+  fourth    | "4"
+  sooner    | "["
+  later     | "]"
+  relative  | "r\r"
+  another   | "r\x1b[B\r"
+}
+
+type Tweaks = List<Tweak> where it.size <= 6
+
+test "however it's adjusted, a rotation fills its run, and is sent only if the ledger takes it" (
+  tweaks: Tweaks,
+  has_four: Bool,
+) {
+  set_time_limit(120s)
+  var books = if has_four { books_of_four() } else { books_asked(harbor_year) }
+  var desk = Desk(books)
+  screen = desk.press("o" + tweaks.map(tweak => tweak.keys).join(""))
+  request = books.requests[0]
+  turns = copy desk.app.rotation?.turns else []
+  on_display =
+    turns.flat_map(turn => List.filled_by(turn.showing.day_count(), at => turn.showing.first + at))
+  expect on_display == List.filled_by(363, at => day("2027-09-14") + at)
+
+  _ = desk.press("ay")
+  _ = books.rotate(request, turns, day("2027-01-07")) catch :does_not_fit {}
+  is_held = books.decisions.size == 1
+  expect screen.contains("✗") != is_held
+  expect desk.actions == if is_held { [:save(:rotate(request, turns))] } else { [] }
+}
+
+test "a rotation that's held can be looked through and undone, but not adjusted" {
+  var books = books_of_four()
+  var desk = Desk(books)
+  _ = desk.press("o")
+  books.rotate(books.requests[0], desk.app.rotation?.turns else [], day("2027-01-07"))
+  desk = Desk(books)
+  screen = desk.press("2")
+  expect has_line(screen, "14 Sep 2027 rotation") and has_line(screen, "Turn 2: 1985.123.45b")
+  expect desk.press("[or\r{escape}ay") == screen and desk.actions == []
+  expect has_line(desk.press("v"), "Changeover 21 Dec 2027, from 1985.123.45a to 1985.123.45b")
+  _ = desk.press("{escape}uy")
+  expect desk.actions == [:save(:withdraw(books.decisions[0]))]
 }
