@@ -19,7 +19,30 @@ pub spec fn Budget.allows(self, added: Showing) -> Bool {
 pub fn Budget.fits(self, added: Showing) -> Bool {
   claim result == @allows(added)
 
-  not @is_too_soon(added) and @clash(added) is none and @overdrawn_period(added) is none
+  not @is_too_soon(added)
+    and @clash(added) is none
+    and not @overdraws_any(days.first_day, days.last_day, added)
+}
+
+// Whether the showing overdraws a period that begins on any day from `from` to `to`. The search for
+// a rotation asks this thousands of times, so it rules out whole ranges of periods at once.
+fn Budget.overdraws_any(self, from: Day, to: Day, added: Showing) -> Bool {
+  require from <= to
+  claim result == any first: Day {
+    from <= first <= to and rules.overdraws(@care, @history.showings, added, first)
+  }
+
+  decreases to - from
+
+  if from == to { return @is_overdrawn(from, added) }
+
+  // None of those periods has more light than the span that takes in all of them.
+  last = to + 366 * @care.years
+  light = added.light_between(from, last)
+  if light == 0 or @history.between(from, last) + light <= @care.allowance { return false }
+
+  middle = from + (to - from) / 2
+  @overdraws_any(from, middle, added) or @overdraws_any(middle + 1, to, added)
 }
 
 // Whether the object would have had to leave already.

@@ -1,0 +1,55 @@
+#!/usr/bin/env python3
+"""Times the search for a rotation in the built program."""
+import datetime
+import pathlib
+
+from pty_driver import Program
+
+DOWN = "\x1b[B"
+REDRAW = "\x0c"  # Otherwise only the letters that have changed are sent.
+WEEK = 7 * 8 * 50  # lux-hours
+YEAR = "2028-01-01,2028-12-31"
+
+objects = ["id,title,medium,group,allowance,years,rest_days"]
+showings = ["object,venue,opens,closes,lux,hours,travel_days"]
+requests = ["id," + showings[0]]
+steps = []
+
+
+def add_group(name, weeks, years, dates, expected, limit=None, is_logged=False):
+    """Each object has the light for its number of weeks, beside what it has had."""
+    for n, room in enumerate(weeks):
+        objects.append(f"{name}{n},Sheet,,{name},{room * WEEK + 400},{years},30")
+        showings.append(f"{name}{n},Hall,1800-01-01,1800-01-01,50,8,0")
+        showings.append(f"{name}{n},Hall,2026-01-01,2026-01-01,50,8,0")
+        for day in range(3650 if is_logged else 0):
+            on = datetime.date(2016, 1, 1) + datetime.timedelta(day)
+            showings.append(f"{name}{n},Hall,{on},{on},1,0,0")
+    requests.append(f"{name},{name}0,Hall,{dates},50,8,2")
+    steps.append((name, expected, limit))
+
+
+# A year's run and a group of 30 have to take under two seconds, however long the period is.
+rising = [1 + n * 12 // 30 for n in range(30)]
+add_group("NONE", rising, 5, YEAR, "No rotation fits", limit=2)
+add_group("FOUR", [14] * 30, 5, YEAR, "4 FOUR3", limit=2)
+add_group("LOGGED", [14] * 30, 10, YEAR, "4 LOGGED3", limit=2, is_logged=True)
+add_group("CENTURY-NONE", rising, 100, YEAR, "No rotation fits", limit=2)
+add_group("CENTURY", [14] * 30, 100, YEAR, "4 CENTURY3", limit=2)
+
+add_group("BOX", [1 + n * 12 // 1000 for n in range(1000)], 5, YEAR, "No rotation fits")
+add_group("AGES", [12_000] * 4, 100, "2200-01-01,2999-12-31", "2 AGES1")
+add_group("AGES-NONE", [3_000] * 30, 100, "2200-01-01,2999-12-31", "No rotation fits")
+
+folder = pathlib.Path("museum")
+folder.mkdir()
+for name, rows in [("objects", objects), ("showings", showings), ("requests", requests)]:
+    (folder / f"{name}.csv").write_text("\n".join(rows) + "\n")
+
+with Program("museum", "--today", "2027-01-07") as program:
+    for at, (name, expected, limit) in enumerate(steps):
+        program.press(DOWN + REDRAW if at else "", f"{name}0 Sheet")
+        seconds = program.press("o", expected)
+        print(f"{name}: {seconds:.2f} s")
+        assert limit is None or seconds < limit
+    program.quit()
