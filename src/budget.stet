@@ -38,6 +38,17 @@ fn Budget.overdraws_any(self, from: Day, to: Day, added: Showing) -> Bool {
 
   // None of those periods has more light than the span that takes in all of them.
   last = to + 366 * @care.years
+  prove every first: Day {
+    if from <= first <= to {
+      added.received(first, period_end(first, @care.years)) <= added.received(from, last)
+        and total_received(@history.showings, first, period_end(first, @care.years))
+          <= total_received(@history.showings, from, last)
+    }
+  } by {
+    showing.span_has_no_less(added, first, period_end(first, @care.years), from, last)
+    exposure.span_has_no_less(@history.showings, first, period_end(first, @care.years), from, last)
+  }
+
   light = added.light_between(from, last)
   if light == 0 or @history.between(from, last) + light <= @care.allowance { return false }
 

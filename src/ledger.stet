@@ -112,7 +112,9 @@ pub spec fn Ledger.showings_apart_from(self, id: Text, request: Text) -> [Showin
 
 // The lux-hours that all of its showings give the object from `first` to `last`.
 pub spec fn Ledger.light(self, id: Text, first: Int, last: Int) -> Int {
-  claim result == total_received(@showings(id), first, last)
+  claim result == total_received(@showings(id), first, last) by {
+    light_by_decision(@decisions, id, first, last)
+  }
 
   (@recorded.get(id) else []).sum(booking => booking.showing.received(first, last))
     + @decisions.sum(each => total_received(each.showings(id), first, last))
@@ -120,7 +122,9 @@ pub spec fn Ledger.light(self, id: Text, first: Int, last: Int) -> Int {
 
 // How many of them need the object on this day.
 pub spec fn Ledger.demands(self, id: Text, rest_days: Int, day: Int) -> Int {
-  claim result == @showings(id).count(each => each.needs_day(rest_days, day))
+  claim result == @showings(id).count(each => each.needs_day(rest_days, day)) by {
+    demands_by_decision(@decisions, id, rest_days, day)
+  }
 
   (@recorded.get(id) else []).count(booking => booking.showing.needs_day(rest_days, day))
     + @decisions.sum(each => each.showings(id).count(held => held.needs_day(rest_days, day)))
@@ -131,6 +135,30 @@ spec fn Decision.showings(self, id: Text) -> [Showing] {
   @bookings
     .filter(each => @outcome is not :declined and each.object == id)
     .map(each => each.showing)
+}
+
+proof fn light_by_decision(decisions: [Decision], id: Text, first: Int, last: Int) {
+  claim total_received(decisions.flat_map(each => each.showings(id)), first, last)
+    == decisions.sum(each => total_received(each.showings(id), first, last))
+
+  if not decisions.is_empty() {
+    light_by_decision(decisions[..decisions.size - 1], id, first, last)
+  }
+}
+
+proof fn demands_by_decision(decisions: [Decision], id: Text, rest_days: Int, day: Int) {
+  claim decisions.flat_map(each => each.showings(id)).count(held => held.needs_day(rest_days, day))
+    == decisions.sum(each => each.showings(id).count(held => held.needs_day(rest_days, day)))
+
+  if not decisions.is_empty() {
+    demands_by_decision(decisions[..decisions.size - 1], id, rest_days, day)
+  }
+}
+
+// No decision holds an object twice.
+proof fn holds_once(made: Decision, held: Booking) {
+  require made.is_held() and made.bookings.has(held)
+  claim made.showings(held.object) == [held.showing] by { cases made.bookings.size }
 }
 
 // A held showing and the history that it's checked against make up the whole, with nothing left out
@@ -167,6 +195,7 @@ pub proof fn history_lacks_only_its_own(books: Ledger, made: Decision, held: Boo
   earlier = before.flat_map(each => each.showings(id))
   later = after.flat_map(each => each.showings(id))
   prove others == recorded + earlier + later
+  holds_once(made, held)
   prove books.showings(id) == recorded + earlier + [held.showing] + later
 }
 
@@ -233,8 +262,16 @@ pub fn Ledger.current_booking(self, request: Request) -> Booking {
 
 // Returns the object's bookings, apart from the one that's held for this request.
 pub fn Ledger.other_bookings(self, id: Str, request: Str) -> List<Booking> {
+  claim result.map(booking => booking.showing) == @showings_apart_from(id, request)
+
   var bookings = copy @recorded.get(id) else []
-  for made in @decisions {
+  for at, made in @decisions {
+    invariant bookings.map(booking => booking.showing)
+      == (@recorded.get(id) else []).map(booking => booking.showing)
+        + @decisions[..at]
+          .filter(each => each.request != request)
+          .flat_map(each => each.showings(id))
+
     if made.is_held() and made.request != request {
       bookings.append(made.bookings.filter(each => each.object == id))
     }
@@ -325,13 +362,33 @@ pub fn Ledger.rotate(edit self, request: Request, turns: [Booking], today: Day) 
     if not @budget(turn.object, request.id, today).fits(turn.showing) { fail Refusal.does_not_fit }
   }
 
-  @decisions.push(Decision {
+  made = Decision {
     request: request.id,
     outcome: :rotation,
     decided_on: today,
     bookings: copy turns,
     asked: request.asked,
-  })
+  }
+
+  proof turns_keep_the_rules(self, request, made, today)
+  @decisions.push(made)
+}
+
+// Each object has at most one turn, so it's enough that each turn fits by itself.
+proof fn turns_keep_the_rules(books: Ledger, request: Request, made: Decision, today: Day) {
+  require made.is_held() and every turn in made.bookings { books.can_take(request, turn, today) }
+  claim every id, object in books.objects {
+    made.showings(id) == []
+      or made.showings(id) is [added] and rules.fits(object.care, books.showings(id), today, added)
+  }
+
+  prove every turn in made.bookings { made.showings(turn.object) == [turn.showing] } by {
+    holds_once(made, turn)
+  }
+
+  prove every id: Text {
+    made.showings(id) == [] or any turn in made.bookings { turn.object == id }
+  }
 }
 
 // Whether the turn's object may stand for the request, and has the light and the days for it.

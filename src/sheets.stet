@@ -190,7 +190,11 @@ pub fn read_decisions(text: Str, objects: Map<Text, Object>) -> List<Decision> {
   claim if succeeds { ledger.is_one_per_request(result) }
 
   var decisions = List<Decision>()
-  for request, rows in read_saved_rows(text, objects) {
+  by_request = read_saved_rows(text, objects)
+  for request, rows in by_request {
+    invariant ledger.is_one_per_request(decisions)
+    invariant every each in decisions { not _rest.has(each.request) }
+
     decisions.push(join_rows(request, rows.sorted_by(row => row.place.turn else 0)))
   }
 

@@ -75,6 +75,11 @@ spec fn is_needed_twice(books: Ledger, held: Booking, care: Care) -> Bool {
   }
 }
 
+spec fn is_in_trouble(books: Ledger, held: Booking) -> Bool {
+  books.objects.get(held.object) is some(object)
+    and (is_overlit(books, held, object.care) or is_needed_twice(books, held, object.care))
+}
+
 proof fn history_shows_trouble(books: Ledger, made: Decision, held: Booking, care: Care) {
   require books.decisions.has(made) and made.is_held() and made.bookings.has(held)
 
@@ -110,12 +115,7 @@ pub fn of_request(books: Ledger, request: Request, today: Day) -> Finding {
       request.asked.showing,
     )
     some(made) => {
-      is_in_trouble = any held in made.bookings {
-        is_overlit(books, held, books.object(held.object).care)
-          or is_needed_twice(books, held, books.object(held.object).care)
-      }
-
-      if made.is_held() and is_in_trouble {
+      if made.is_held() and any held in made.bookings { is_in_trouble(books, held) } {
         not result.is_good and result.text == "{made.outcome.name}: check!"
       } else if has_changed(request, made) {
         not result.is_good and result.text == "{made.outcome.name}: changed!"
@@ -132,7 +132,9 @@ pub fn of_request(books: Ledger, request: Request, today: Day) -> Finding {
     else return summary(books.budget(asked.object, request.id, today), asked.showing)
 
   if decision.is_held() {
-    for held in decision.bookings {
+    for at, held in decision.bookings {
+      invariant every done in 0..at { not is_in_trouble(books, decision.bookings[done]) }
+
       budget = books.budget(held.object, request.id, today)
       proof history_shows_trouble(books, decision, held, budget.care)
       if conflict(budget, held.showing) is not none {
