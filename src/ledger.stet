@@ -216,13 +216,25 @@ pub fn Ledger.object(self, id: Str) -> read Object {
 
 // The object and those that are related to it, in the order of objects.csv.
 pub fn Ledger.group(self, id: Str) -> List<Id> {
+  claim @is_group(result, id)
+
   asked = @object(id)
   var ids = List<Id>()
   for _, object in @objects {
+    invariant ids.all_distinct(each => each)
+    invariant every other: Id {
+      ids.has(other) == (@can_stand_for(other, id) and not _rest.has(other))
+    }
+
     if object.id == id or object.is_related_to(asked) { ids.push(object.id) }
   }
 
   ids
+}
+
+// Whether `ids` has each object that can stand for this one, once, and no other.
+pub spec fn Ledger.is_group(self, ids: [Id], id: Text) -> Bool {
+  ids.all_distinct(each => each) and every other: Id { ids.has(other) == @can_stand_for(other, id) }
 }
 
 // The object of each of the decision's bookings.

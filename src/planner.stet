@@ -3,102 +3,251 @@
 // Turns begin and end at whole weeks from the opening, so the search counts in weeks, and the last
 // week takes in the odd days. If a turn fits then so does any part of it, so it's never wrong to
 // let an object stay for as long as it can.
+part planner_proofs
+
 import ./budget { Budget }
-import ./collection { Id }
-import ./days { Day }
+import ./collection { Care, Id }
+import ./days { Day, period_end }
 import ./ledger { Booking, Ledger, Request }
 import ./rotation { max_turns, week }
+import ./rules
 import ./showing { Showing }
 
-// A turn, from the start of one week to the start of another.
-data Stint { object: Id, from: Size, until: Size }
+// Whether the turns are a rotation for that booking's run, in which its object has one, and all
+// fit.
+pub spec fn would_do(
+  books: Ledger,
+  request: Request,
+  wanted: Booking,
+  today: Day,
+  turns: [Booking],
+) -> Bool {
+  2 <= turns.size <= max_turns
+    and rotation.is_rotation(turns)
+    and rotation.run_of(turns) == wanted.showing
+    and turns.any(turn => turn.object == wanted.object)
+    and turns.all(turn => books.can_take(request, turn, today))
+}
 
-// An object of the group. `reach[n]` is where its longest stint from week n would end.
-data Member { object: Id, reach: List<Size> }
-
-// Returns the turns of a rotation for that booking's run, in which its object has one.
 pub fn propose(books: Ledger, request: Request, wanted: Booking, today: Day) -> List<Booking>? {
-  run = wanted.showing
-  group = books.group(request.asked.object)
-    .map(object => Member { object, reach: reach_of(books.budget(object, request.id, today), run) })
-  leads = lead_stints(try group.first_where(each => each.object == wanted.object), run)
-  for others in 1..max_turns {
-    for lead in leads {
-      if cover(group, weeks_in(run), lead, [lead.object], 0, others) is some(stints) {
-        return stints.map(each => Booking {
-          object: each.object,
-          venue: wanted.venue,
-          showing: part(run, each.from, each.until),
-        })
-      }
+  require books.decision(request.id) is none
+  claim if result is some(turns) { would_do(books, request, wanted, today, turns) }
+  claim every rival: List<Booking> {
+    if would_do(books, request, wanted, today, rival) {
+      result is some(turns) and turns.size <= rival.size
     }
   }
 
-  none
+  run = wanted.showing
+  ids = books.group(request.asked.object)
+  group = Group(books, request, ids, run, today)
+  member = try ids.find(wanted.object)
+  found = group.best(member, run)
+  prove every rival: List<Booking> {
+    if would_do(books, request, wanted, today, rival) {
+      found is some(stints) and stints.size <= rival.size
+    }
+  } by {
+    rotation_is_a_plan(books, request, wanted, today, ids, group, member, rival)
+  }
+
+  stints = try found
+  turns = stints.map(each => Booking {
+    object: ids[each.member],
+    venue: wanted.venue,
+    showing: part(run, each.from, each.until),
+  })
+
+  proof plan_is_a_rotation(books, request, wanted, today, ids, group, member, stints, turns)
+  turns
+}
+
+// The turn of one member of the group, from the start of one week to the start of another.
+data Stint { member: Int, from: Int, until: Int }
+
+// `reaches[member][from]` is where that member's longest stint from that week would end.
+type Group { weeks: Size, reaches: List<List<Int>> }
+  claim every reach in @reaches { is_reach(reach, @weeks) }
+
+fn Group.new(books: Ledger, request: Request, ids: [Id], run: Showing, today: Day) -> Group {
+  proved require books.decision(request.id) is none and every id in ids { books.objects.has(id) }
+  claim result.is_of(books, ids, run, today)
+
+  var reaches = List<List<Int>>()
+  for at, id in ids {
+    invariant reaches.size == at
+    invariant every reach in reaches { is_reach(reach, weeks_in(run)) }
+    invariant every done in 0..at { is_exact_for(reaches[done], books, ids[done], run, today) }
+
+    reaches.push(reach_of(books.budget(id, request.id, today), run))
+  }
+
+  Group { weeks: weeks_in(run), reaches }
 }
 
 fn weeks_in(run: Showing) -> Size { run.day_count() / week }
 
-fn part(run: Showing, from: Size, until: Size) -> Showing {
-  require from < until <= weeks_in(run)
+fn part(run: Showing, from: Int, until: Int) -> Showing {
+  require 0 <= from < until <= weeks_in(run)
 
   last = if until == weeks_in(run) { run.last } else { run.first + week * until - 1 }
   Showing { ..run, first: run.first + week * from, last }
 }
 
-fn reach_of(budget: Budget, run: Showing) -> List<Size> {
-  var reach = List<Size>(), until = 0
+fn reach_of(budget: Budget, run: Showing) -> List<Int> {
+  claim is_reach(result, weeks_in(run))
+  claim every from, end in result {
+    is_longest(budget.care, budget.history.showings, budget.today, run, from, end)
+  }
+
+  var reach = List<Int>(), until = 0
   for from in 0..weeks_in(run) {
+    invariant reach.size == from and 0 <= until <= weeks_in(run)
+    invariant every at, end in reach { at <= end <= until }
+    invariant reach.is_sorted()
+    invariant every at, end in reach {
+      is_longest(budget.care, budget.history.showings, budget.today, run, at, end)
+    }
+
+    invariant until <= from or budget.allows(part(run, from, until))
+
     // A later start can go at least as far as an earlier one.
     until = max(until, from)
-    while until < weeks_in(run) and budget.fits(part(run, from, until + 1)) { until += 1 }
+    while until < weeks_in(run) and budget.fits(part(run, from, until + 1)) {
+      invariant from <= until <= weeks_in(run)
+        and (until == from or budget.allows(part(run, from, until)))
+
+      until += 1
+    }
+
+    proof longest_is_found(budget, run, from, until)
     reach.push(until)
   }
 
   reach
 }
 
-// The wanted object's longest stint from each week, with the most days first and then the earliest.
-fn lead_stints(member: Member, run: Showing) -> List<Stint> {
-  var stints = List<Stint>()
-  for from, reach in member.reach {
-    // It has to leave a week for another object.
-    until = if from == 0 { min(reach, weeks_in(run) - 1) } else { reach }
-    if from < until { stints.push(Stint { object: member.object, from, until }) }
+// Returns the plan with the fewest stints in which this member has one.
+fn Group.best(self, member: Size, run: Showing) -> List<Stint>? {
+  proved require member < @reaches.size and @weeks == weeks_in(run)
+  claim if result is some(stints) {
+    @is_plan(stints) and stints.any(each => each.member == member)
   }
 
+  claim every rival: List<Stint> {
+    if @is_plan(rival) and rival.any(each => each.member == member) {
+      result is some(stints) and stints.size <= rival.size
+    }
+  }
+
+  leads = @leads(member, run)
+  for others in 1..max_turns {
+    invariant every lead in leads {
+      every rival: List<Stint> { not @shows_way(rival, lead, [member], 0, others - 1) }
+    }
+
+    for at, lead in leads {
+      invariant every done in 0..at {
+        every rival: List<Stint> { not @shows_way(rival, leads[done], [member], 0, others) }
+      }
+
+      if @cover(lead, [member], 0, others) is some(stints) {
+        proof no_plan_is_shorter(self, member, leads, others - 1)
+        return stints
+      }
+    }
+  }
+
+  proof no_plan_is_shorter(self, member, leads, max_turns - 1)
+  none
+}
+
+// The member's longest stint from each week, with the most days first and then the earliest.
+fn Group.leads(self, member: Size, run: Showing) -> List<Stint> {
+  proved require member < @reaches.size and @weeks == weeks_in(run)
+  claim @are_leads(result, member)
+
+  stints =
+    List.filled_by(@weeks, from => @lead(member, from)).filter(each => each.from < each.until)
   stints.sorted_by(each => (-part(run, each.from, each.until).day_count(), each.from))
 }
 
-// Fills the weeks from `from` on with the lead's stint and at most `others` more, of objects that
-// aren't `taken`. Each goes to the first object that leaves a way to finish.
-fn cover(
-  group: [Member],
-  weeks: Size,
-  lead: Stint,
-  taken: [Id],
-  from: Size,
-  others: Size,
-) -> List<Stint>? {
-  if from == weeks { return [] }
+fn Group.lead(self, member: Size, from: Size) -> Stint {
+  reach = @reaches[member][from]
+
+  // It has to leave a week for another object.
+  Stint { member, from, until: if from == 0 { min(reach, @weeks - 1) } else { reach } }
+}
+
+// Fills the weeks from `from` on with the lead's stint and at most `others` more, of members that
+// aren't `taken`. Each goes to the first member that leaves a way to finish.
+fn Group.cover(self, lead: Stint, taken: [Int], from: Int, others: Size) -> List<Stint>? {
+  proved require @allows(lead)
+    and taken.has(lead.member)
+    and 0 <= from <= @weeks
+    and (from <= lead.from or lead.until <= from)
+  claim if result is some(stints) { @finishes(stints, lead, taken, from, others) }
+  claim every rival: List<Stint> {
+    if @shows_way(rival, lead, taken, from, others) { result is not none }
+  }
+
+  decreases @weeks - from
+
+  if from == @weeks { return [] }
   if from == lead.from {
-    return [lead] + try cover(group, weeks, lead, taken, lead.until, others)
+    prove every rival: List<Stint> {
+      if @shows_way(rival, lead, taken, from, others) {
+        @shows_way(rival, lead, taken, lead.until, others)
+      }
+    }
+
+    rest = try @cover(lead, taken, lead.until, others)
+    proof lead_goes_first(self, rest, lead, taken, others)
+    return [lead] + rest
+  }
+
+  end = if from < lead.from { lead.from } else { @weeks }
+  prove every rival: List<Stint> {
+    if @shows_way(rival, lead, taken, from, others) {
+      @goes_on_with(rival, lead, taken, from, end, others, member_at(rival, from))
+    }
+  } by {
+    rival_has_a_next_stint(self, rival, lead, taken, from, end, others)
   }
 
   if others == 0 { return none }
 
-  end = if from < lead.from { lead.from } else { weeks }
   var failed = List<Stint>()
-  for member in group {
-    until = min(member.reach[from], end)
-    if until == from or taken.has(member.object) { continue }
+  for member, reach in @reaches {
+    invariant every rival: List<Stint> {
+      if @shows_way(rival, lead, taken, from, others) { member_at(rival, from) >= member }
+    }
 
-    // The later stints can't need all of that many objects, so if they could follow this one, they
+    invariant failed.all_distinct(each => each.member)
+    invariant every each in failed {
+      each.member < member and every rival: List<Stint> {
+        not @shows_way(rival, lead, taken + [each.member], each.until, others - 1)
+      }
+    }
+
+    until = min(reach[from], end)
+    if until == from or taken.has(member) { continue }
+
+    // The later stints can't need all of that many members, so if they could follow this one, they
     // could have followed one of those. This keeps a large group quick.
-    if failed.count(each => each.until >= until) >= others { continue }
+    if failed.count(each => each.until >= until) >= others {
+      prove every rival: List<Stint> {
+        not @shows_way(rival, lead, taken + [member], until, others - 1)
+      } by {
+        a_failed_member_is_free(self, rival, lead, taken, member, until, others - 1, failed)
+      }
 
-    stint = Stint { object: member.object, from, until }
-    if cover(group, weeks, lead, taken + [member.object], until, others - 1) is some(rest) {
+      continue
+    }
+
+    stint = Stint { member, from, until }
+    if @cover(lead, taken + [member], until, others - 1) is some(rest) {
+      proof stint_goes_first(self, stint, rest, lead, taken, others)
       return [stint] + rest
     }
 
