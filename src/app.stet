@@ -38,6 +38,9 @@ pub type App {
   // What's on the screen is never left over from another request, or from before a reload.
   claim @review?.request == @queue.get(@selected)
   claim if @review is some(open) { open.is_from(@books.value, @today) }
+  claim if @review?.decision is some(made) and made.outcome is :rotation {
+    @rotation?.turns == made.bookings
+  }
 
 pub fn App.new(take contents: Contents, today: Day) -> App {
   claim identical(result.books.value, (old contents).books) and result.today == today
@@ -135,10 +138,25 @@ pub fn App.go_back(edit self) {
 }
 
 pub fn App.propose_rotation(edit self) {
+  // If any rotation would do for the object and the showing on the screen, one is shown that has no
+  // more turns.
+  claim if @review is some(open) and open.decision is none {
+    every rival: List<Booking> {
+      if planner.would_do(@books.value, open.request, open.booking(), @today, rival) {
+        @rotation is some(shown)
+          and shown.turns.size <= rival.size
+          and planner.would_do(@books.value, open.request, open.booking(), @today, shown.turns)
+      }
+    }
+  }
+
+  claim identical(@review, old @review)
+
   open = @review else return
   if open.decision is not none { return }
   asked = open.request.asked
-  run = open.proposal()
+  wanted = open.booking()
+  run = wanted.showing
   if @books.group(asked.object).size < 2 {
     return @warn("There's no related object to rotate with {asked.object}.")
   }
@@ -147,7 +165,6 @@ pub fn App.propose_rotation(edit self) {
     return @warn("The run is under 14 days, which is too short for a rotation.")
   }
 
-  wanted = Booking { object: open.object.id, venue: asked.venue, showing: run }
   turns = planner.propose(@books.value, open.request, wanted, @today) else return @warn(
     "No rotation fits these dates at {run.lux.with_commas()} lux with {wanted.object} in it."
   )
@@ -210,8 +227,7 @@ pub fn App.ask_to_approve(edit self) {
     return @warn("That doesn't fit. Try one of the offers above.")
   }
 
-  booking = Booking { object: open.object.id, venue: open.request.asked.venue, showing: proposal }
-  crowded_out = standing.crowded_out(@books.value, open.request.id, [booking], @today)
+  crowded_out = standing.crowded_out(@books.value, open.request.id, [open.booking()], @today)
   @dialog = :confirm(:approve(open.request, open.object.id, proposal), crowded_out)
 }
 

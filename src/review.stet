@@ -214,6 +214,13 @@ pub fn Review.proposal(self) -> Showing {
   @option(@choice) else panic("only a choice that has a showing is taken")
 }
 
+// The proposal, with the object that's open.
+pub fn Review.booking(self) -> Booking {
+  claim result.object == @object.id and result.showing == @proposal()
+
+  Booking { object: @object.id, venue: @request.asked.venue, showing: @proposal() }
+}
+
 // Returns false if that choice has no showing.
 pub fn Review.choose(edit self, choice: Choice) -> Bool {
   if @option(choice) is none { return false }
