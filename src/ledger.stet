@@ -263,13 +263,14 @@ pub fn Ledger.queue(self) -> List<Request> {
     + cleared.map(each => Request { id: each.request, asked: each.whole_run(each.bookings[0]) })
 }
 
-// What is held for the request, which for a rotation is its first turn, or else what it asks for.
+// What is held for the request, or else what it asks for. For a rotation that's the whole run, with
+// the object that's asked for if it has a turn, and otherwise the first.
 pub fn Ledger.current_booking(self, request: Request) -> Booking {
-  if @decision(request.id) is some(made) and made.is_held() {
-    made.bookings[0]
-  } else {
-    request.asked
-  }
+  made = @decision(request.id) else return request.asked
+  if not made.is_held() { return request.asked }
+  made.whole_run(
+    made.bookings.first_where(each => each.object == request.asked.object) else made.bookings[0]
+  )
 }
 
 // Returns the object's bookings, apart from the one that's held for this request.

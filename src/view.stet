@@ -144,12 +144,7 @@ fn queue(edit app: App) {
         0 => ui.label(request.id, style: style)
         1 => {
           // An offer's standing names the object that it holds, so this is the one it replaces.
-          // A rotation holds several, so it too goes by the one that was asked for.
-          object = if outcome is some(:offered | :rotation) {
-            request.asked.object
-          } else {
-            booking.object
-          }
+          object = if outcome == :offered { request.asked.object } else { booking.object }
 
           ui.label(books.object(object).title, style: style)
         }

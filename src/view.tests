@@ -641,3 +641,15 @@ test "a rotation that's held can be looked through and undone, but not adjusted"
   _ = desk.press("{escape}uy")
   expect desk.actions == [:save(:withdraw(books.decisions[0]))]
 }
+
+test "a rotation's row has the run's opening and an object that it holds, whatever is asked now" {
+  row = "G-4,W-101,Winter harbors,2029-11-06,2030-02-24,50,Tue-Sun 7,2"
+  var books = books_asked(row)
+  var desk = Desk(books)
+  _ = desk.press("o")
+  books.rotate(books.requests[0], desk.app.rotation?.turns else [], day("2027-01-07"))
+
+  (object, title) = each(("W-101", "Harbor at Dawn"), ("T-210", "Harbor in Fog"))
+  desk = Desk(reloaded(books, books_asked(row.replace("W-101", object))))
+  expect has_line(desk.press(""), "G-4 {title} Winter harbors 6 Nov 2029 rotation")
+}
