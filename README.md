@@ -1,6 +1,6 @@
 # How Much Light Is Left
 
-Watercolors and textiles fade, so a museum gives each one an allowance of light over any run of several years. This is a queue of exhibition requests, in the terminal, that charges each request for the light it would give. It draws the request over the object's exposure history, with the longest showing, brightest lighting and earliest start that would fit. Approve one, or offer a related object, and it writes the conditions and a display calendar.
+Watercolors and textiles fade, so a museum gives each one an allowance of light over any run of several years. This is a queue of exhibition requests, in the terminal, that charges each request for the light it would give. It draws the request over the object's exposure history, with the longest showing, brightest lighting and earliest start that would fit. Approve one, offer a related object or rotate several through the run, and it writes the conditions and a display calendar.
 
 ```text
  How Much Light Is Left                                     Today is 7 Jan 2027
@@ -26,7 +26,7 @@ Watercolors and textiles fade, so a museum gives each one an allowance of light 
      d Brightest 40 lux       14 Sep 2027 to 9 Jan 2028, 118 days at 40 lux
      l Earliest  9 Jul 2030   9 Jul 2030 to 3 Nov 2030, 118 days at 60 lux
 
- a approve  r related  x decline  h history  c calendar  ? keys  q quit
+a approve  r related  o rotate  x decline  h history  c calendar  ? keys  q quit
 ```
 
 Each bar is the light in the rolling period that ends on that date: blue for what's been shown or booked, yellow for this request, and red where it goes over. The dots are the light that's left.
@@ -45,10 +45,33 @@ Press `s` for the longest showing that fits, then `a` and `y` to approve it. Lea
 | `s` `d` `l` | Try the shorter, dimmer or later showing. A later one has at least as many open days, which are days with any hours |
 | `←` `→`, `[` `]`, `-` `+` | Move the start or the close by a week, or the brightness by 5 lux. The three limits follow, so a showing can give up a little of each |
 | `r` | Try a related object |
+| `o` | Propose a rotation of related objects |
 | `Esc` | Go back |
 | `a` `x` `u` | Approve or offer, decline, or undo. Each asks for a `y` |
 | `h` `v` `c` | See the object's history, the conditions or the calendar. The arrows scroll them |
 | `R` `?` `q` | Reload the files, list the keys, or quit |
+
+## Rotations
+
+If a run is too long for one object, `o` divides it into two to four turns, each with a different object of the group. Every turn lasts at least seven days, and all but the last are whole weeks. Each is a showing with its own travel and rest, charged to its own object.
+
+```text
+ Rotation, 4 Mar 2028 to 27 Aug 2028, 177 days at 75 lux              lux-hours
+ ▶ 1 T-210 Wedding Kimono    4 Mar 2028 to 7 Apr 2028    35 days  ✓ 675 left
+   2 T-211 Summer Robe       8 Apr 2028 to 27 Aug 2028  142 days  ✓ 18,450 left
+```
+
+The proposal is for the dates and brightness on the screen, and includes the object on the screen. It has the fewest turns, then the most days for that object, and then its earliest opening. After that, turn by turn, it takes the object that's first in objects.csv, and the later close.
+
+| Key | What it does in a rotation |
+|-|-|
+| `1` to `4` | Choose a turn, for the chart and the history. This also works once it's approved |
+| `[` `]` | Move that turn's close by a week, and the next turn's opening with it |
+| `r` | Put in another object of the group. If it has a turn already, the two trade places |
+| `Esc` | Go back to the terms that you had |
+| `a` | Approve all the turns as one decision, if they all fit |
+
+The queue then says "rotation", and `u` undoes all the turns, up to the day that the first object leaves.
 
 ## The folder
 
@@ -65,18 +88,20 @@ You keep three CSV files in UTF-8, as in [example/](example). They need all of t
 - Dates are written 2027-09-14, and the closing day is on display.
 - `hours` is the whole hours of light a day, such as `8`, `Tue-Sun 7` or `Tue-Thu 7; Fri 10; Sat-Sun 7`. A day that isn't named is dark. Round part of an hour up.
 
-The program writes decisions.csv, a file in conditions/ for each approval or offer, and calendar.txt. An approval goes on counting from decisions.csv after the showing is over, so keep that file, and don't copy its rows to showings.csv.
+The program writes decisions.csv, a file in conditions/ for each approval, offer or rotation, and calendar.txt. An approval goes on counting from decisions.csv after the showing is over, so keep that file, and don't copy its rows to showings.csv.
 
-If conditions/ has a request's conditions and decisions.csv holds no approval or offer for it, the program names the request and refuses to start, reload, decide or undo. It changes no file. Restore decisions.csv, or delete those conditions to give the showing up. A loss can't be noticed if the conditions went too, or if an older copy of decisions.csv holds another showing for that request.
+A rotation has a row of decisions.csv for each turn, numbered in the columns `turn` and `turns`. If one is missing, or there's a gap or an overlap between them, the program names the request and refuses the file.
 
-If a decided request's object, venue, dates, lux, hours or travel are edited, the queue marks it, as in "approved: changed!", and shows what it now asks for below what was decided. The decision, its light and its conditions stay, and the new terms need an undo or a new id to be judged. There's no mark if it now asks for exactly what is held, and "check!" is shown in its place if both apply. What was asked for is kept in the `asked_` columns of decisions.csv. Decisions from before those columns existed are never marked.
+If conditions/ has a request's conditions and decisions.csv holds no approval, offer or rotation for it, the program names the request and refuses to start, reload, decide or undo. It changes no file. Restore decisions.csv, or delete those conditions to give the showing up. A loss can't be noticed if the conditions went too, or if an older copy of decisions.csv holds another showing for that request.
+
+If a decided request's object, venue, dates, lux, hours or travel are edited, the queue marks it, as in "approved: changed!", and shows what it now asks for below what was decided. The decision, its light and its conditions stay, and the new terms need an undo or a new id to be judged. There's no mark if it now asks for exactly what is held, which for a rotation is the whole run with any one of its objects, and "check!" is shown in its place if both apply. What was asked for is kept in the `asked_` columns of decisions.csv. Decisions from before those columns existed are never marked.
 
 ## What's proved
 
 These hold for any collection, once its files have been read. They take the files and today's date on trust, so an approval that's missing from decisions.csv isn't counted.
 
 **Decisions**
-- No decision adds light to a rolling period and leaves it over the allowance. Light is lux times that weekday's hours, added up day by day over past displays, commitments, approvals and offers alike. A period is a run of calendar years, starting on any day.
+- No decision adds light to a rolling period and leaves it over the allowance. Light is lux times that weekday's hours, added up day by day over past displays, commitments, approvals, offers and turns alike. A period is a run of calendar years, starting on any day.
 - No decision makes an object needed twice on one day, whether for travel, display or rest.
 - The rules accept an approval of a waiting request, for its object or a related one, whenever the showing keeps those two rules and the object needn't have left already. Which objects count as related is only tested.
 - Undoing a decision never gives back light from before today.
@@ -89,10 +114,16 @@ These hold for any collection, once its files have been read. They take the file
 - There's a shorter or a dimmer offer whenever such a showing would fit with the gallery open. There's a later one whenever a start with as many open days would fit, if the showing had any from the requested start.
 - The question before an approval is about the object and the showing that are open, and it's asked exactly when they fit.
 
+**Rotations**
+- A rotation has exactly one object on display on every day of its run. Moving a close or putting in an object leaves it a rotation of the same run.
+- If any rotation of the dates and brightness on the screen fits with the object on the screen, the proposal is one of those, with the fewest turns. Which of several such rotations it is, is only tested.
+- The question before approving one is about the turns that are open, and it's asked exactly when they all fit.
+- The rules accept a rotation for a waiting request exactly when each turn fits its own object, and that's the requested one or a related one. They then hold all of its turns, and otherwise none. An undo takes them all away.
+
 **The queue**
-- Every request has a row, and so does every approval or offer whose request was deleted.
+- Every request has a row, and so does every approval, offer or rotation whose request was deleted.
 - A waiting request is said to fit exactly when it does, as asked.
-- An approval or an offer is marked "check!" exactly when its object's showings, this one included, take a period that it lights over the allowance, or need the object twice on one of its days.
+- An approval or an offer is marked "check!" exactly when its object's showings, this one included, take a period that it lights over the allowance, or need the object twice on one of its days. A rotation is marked exactly when any of its turns would be.
 - Any other decision is marked "changed!" exactly when its request differs both from what the decision recorded as asked for and from anything that it holds. Every new decision records what its request asked for.
 
 These stop at the values that the screen is drawn from. Drawing them, the other columns of the queue, and which key does what, are only tested.
@@ -112,11 +143,13 @@ These stop at the calls to the disk. They don't say that a save succeeds, that t
 - That the curator is told when a save fails or a document is left out of date.
 - The conditions and the calendar: their text, that they follow the decisions, and that conditions go when their showing is undone. Generated runs compare the folder with a plain list, through decisions and edits by hand.
 - That the mark on a changed request survives a restart, and that the same hours written differently don't count as a change.
+- That a rotation is saved and read back whole, through kills, power cuts and a colleague's decision, and that part of one is refused by name.
+- The order of preference among rotations. Generated groups are compared with a list of every rotation.
 - The screen, the chart and the keys. A generated test reads the limits back from the drawn screen.
 - Today's date, including in a program that's left open.
 - The warnings about crowded-out requests and overlapping commitments.
-- Speed. With 20,000 objects, 200,000 showings and 5,000 requests, loading and saving each take under a second. test/large.py prints the times, but doesn't fail on them.
+- Speed. With 20,000 objects, 200,000 showings and 5,000 requests, loading and saving each take under a second. test/large.py prints the times, but doesn't fail on them. A rotation for a year's run and a group of 30 takes about 0.2 s, and test/rotations.py fails at two seconds.
 
 ## What's checked at run time
 
-Arithmetic overflow, indexes and the ranges of numbers and dates are checked as the program runs. So is that an object that's named exists, and that the chosen offer has a showing. The proofs say nothing about a step that fails one of those checks. Each save also reads its own text back before it writes, and is refused if that wouldn't load.
+Arithmetic overflow, indexes and the ranges of numbers and dates are checked as the program runs. So is that an object that's named exists, that the chosen offer has a showing, and that a decision has either one showing or the turns of a rotation. The proofs say nothing about a step that fails one of those checks. Each save also reads its own text back before it writes, and is refused if that wouldn't load.
