@@ -44,9 +44,6 @@ fn Budget.overdraws_any(self, from: Day, to: Day, added: Showing) -> Bool {
         and total_received(@history.showings, first, period_end(first, @care.years))
           <= total_received(@history.showings, from, last)
     }
-  } by {
-    showing.span_has_no_less(added, first, period_end(first, @care.years), from, last)
-    exposure.span_has_no_less(@history.showings, first, period_end(first, @care.years), from, last)
   }
 
   light = added.light_between(from, last)

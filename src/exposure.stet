@@ -60,15 +60,6 @@ pub fn Exposure.between(self, first: AnyDay, last: AnyDay) -> Int {
   @totals[until] - @totals[from]
 }
 
-pub proof fn span_has_no_less(showings: [Showing], first: Int, last: Int, from: Int, to: Int) {
-  require from <= first and last <= to
-  claim total_received(showings, first, last) <= total_received(showings, from, to)
-
-  prove every each in showings { each.received(first, last) <= each.received(from, to) } by {
-    showing.span_has_no_less(each, first, last, from, to)
-  }
-}
-
 proof fn one_more_day(showings: [Showing], first: Int, last: Int) {
   require first <= last
   claim total_received(showings, first, last)

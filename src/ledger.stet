@@ -188,7 +188,6 @@ pub proof fn history_lacks_only_its_own(books: Ledger, made: Decision, held: Boo
   before = books.decisions[..at]
   after = books.decisions[at + 1..]
   prove books.decisions == before + [made] + after
-  prove (before + after).count(each => each.request == made.request) == 0
   prove every each in before + after { each.request != made.request }
   prove books.decisions.filter(each => each.request != made.request) == before + after
   recorded = (books.recorded.get(id) else []).map(booking => booking.showing)
@@ -397,10 +396,6 @@ proof fn turns_keep_the_rules(books: Ledger, request: Request, made: Decision, t
 
   prove every turn in made.bookings { made.showings(turn.object) == [turn.showing] } by {
     holds_once(made, turn)
-  }
-
-  prove every id: Text {
-    made.showings(id) == [] or any turn in made.bookings { turn.object == id }
   }
 }
 

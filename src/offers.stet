@@ -85,6 +85,7 @@ pub fn earliest(budget: Budget, asked: Showing) -> Day? {
   open_days = asked.open_days()
   var obstacle = asked.first
   for first in asked.first..asked.latest_start() + 1 {
+    // No earlier start would do.
     invariant every done in asked.first..first {
       not would_do(budget, moved(asked, done), asked.first)
     }

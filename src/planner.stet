@@ -7,7 +7,7 @@ part planner_proofs
 
 import ./budget { Budget }
 import ./collection { Care, Id }
-import ./days { Day, period_end }
+import ./days { Day }
 import ./ledger { Booking, Ledger, Request }
 import ./rotation { max_turns, week }
 import ./rules
@@ -76,8 +76,6 @@ fn Group.new(books: Ledger, request: Request, ids: [Id], run: Showing, today: Da
   var reaches = List<List<Int>>()
   for at, id in ids {
     invariant reaches.size == at
-    invariant every reach in reaches { is_reach(reach, weeks_in(run)) }
-    invariant every done in 0..at { is_exact_for(reaches[done], books, ids[done], run, today) }
 
     reaches.push(reach_of(books.budget(id, request.id, today), run))
   }
@@ -102,23 +100,12 @@ fn reach_of(budget: Budget, run: Showing) -> List<Int> {
 
   var reach = List<Int>(), until = 0
   for from in 0..weeks_in(run) {
-    invariant reach.size == from and 0 <= until <= weeks_in(run)
     invariant every at, end in reach { at <= end <= until }
     invariant reach.is_sorted()
-    invariant every at, end in reach {
-      is_longest(budget.care, budget.history.showings, budget.today, run, at, end)
-    }
-
-    invariant until <= from or budget.allows(part(run, from, until))
 
     // A later start can go at least as far as an earlier one.
     until = max(until, from)
-    while until < weeks_in(run) and budget.fits(part(run, from, until + 1)) {
-      invariant from <= until <= weeks_in(run)
-        and (until == from or budget.allows(part(run, from, until)))
-
-      until += 1
-    }
+    while until < weeks_in(run) and budget.fits(part(run, from, until + 1)) { until += 1 }
 
     proof longest_is_found(budget, run, from, until)
     reach.push(until)
@@ -158,7 +145,6 @@ fn Group.best(self, member: Size, run: Showing) -> List<Stint>? {
     }
   }
 
-  proof no_plan_is_shorter(self, member, leads, max_turns - 1)
   none
 }
 
@@ -195,14 +181,7 @@ fn Group.cover(self, lead: Stint, taken: [Int], from: Int, others: Size) -> List
 
   if from == @weeks { return [] }
   if from == lead.from {
-    prove every rival: List<Stint> {
-      if @shows_way(rival, lead, taken, from, others) {
-        @shows_way(rival, lead, taken, lead.until, others)
-      }
-    }
-
     rest = try @cover(lead, taken, lead.until, others)
-    proof lead_goes_first(self, rest, lead, taken, others)
     return [lead] + rest
   }
 
@@ -219,11 +198,12 @@ fn Group.cover(self, lead: Stint, taken: [Int], from: Int, others: Size) -> List
 
   var failed = List<Stint>()
   for member, reach in @reaches {
+    // Each rival's next member is still to be tried.
     invariant every rival: List<Stint> {
       if @shows_way(rival, lead, taken, from, others) { member_at(rival, from) >= member }
     }
 
-    invariant failed.all_distinct(each => each.member)
+    // No rival could go on from any of the stints that have failed.
     invariant every each in failed {
       each.member < member and every rival: List<Stint> {
         not @shows_way(rival, lead, taken + [each.member], each.until, others - 1)

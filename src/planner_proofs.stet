@@ -43,28 +43,6 @@ proof fn part_fits_too(budget: Budget, lesser: Showing, greater: Showing) {
     and lesser.hours == greater.hours
     and lesser.travel_days == greater.travel_days
   claim if budget.allows(greater) { budget.allows(lesser) }
-
-  prove every first: Day {
-    lesser.received(first, period_end(first, budget.care.years))
-      <= greater.received(first, period_end(first, budget.care.years))
-  } by {
-    part_has_no_more(lesser, greater, first, period_end(first, budget.care.years))
-  }
-
-  prove every first: Day {
-    if rules.overdraws(budget.care, budget.history.showings, lesser, first) {
-      rules.overdraws(budget.care, budget.history.showings, greater, first)
-    }
-  }
-}
-
-proof fn part_has_no_more(lesser: Showing, greater: Showing, first: Int, last: Int) {
-  require greater.first <= lesser.first and lesser.last <= greater.last
-  require lesser.lux == greater.lux and lesser.hours == greater.hours
-  claim lesser.received(first, last) <= greater.received(first, last)
-  decreases max(last - first + 1, 0)
-
-  if first <= last { part_has_no_more(lesser, greater, first, last - 1) }
 }
 
 proof fn longest_is_found(budget: Budget, run: Showing, from: Int, end: Int) {
@@ -82,12 +60,6 @@ proof fn longest_is_found(budget: Budget, run: Showing, from: Int, end: Int) {
 
   prove every until: Int {
     if end < until <= weeks_in(run) { not budget.allows(part(run, from, until)) }
-  } by {
-    part_fits_too(budget, part(run, from, end + 1), part(run, from, until))
-  }
-
-  if from + 1 < end {
-    part_fits_too(budget, part(run, from + 1, end), part(run, from, end))
   }
 }
 
@@ -123,13 +95,6 @@ spec fn Group.finishes(
     and stints.size <= others + (if has_lead { 1 } else { 0 })
     and (not has_lead or stints.has(lead))
     and every each in stints { has_lead and each == lead or not taken.has(each.member) }
-}
-
-proof fn lead_goes_first(group: Group, rest: [Stint], lead: Stint, taken: [Int], others: Int) {
-  require group.allows(lead)
-    and taken.has(lead.member)
-    and group.finishes(rest, lead, taken, lead.until, others)
-  claim group.finishes([lead] + rest, lead, taken, lead.from, others)
 }
 
 proof fn stint_goes_first(
@@ -218,7 +183,6 @@ proof fn rival_has_a_next_stint(
   }
 
   prove next.member != lead.member and next.until <= end
-  prove is_reach(group.reaches[next.member], group.weeks)
   until = min(group.reaches[next.member][from], end)
   prove next.until <= until
   prove rival.count(each => is_to_come(each, lead, until))
@@ -255,8 +219,6 @@ proof fn a_failed_member_is_free(
     prove every each in rival {
       not (is_to_come(each, lead, until) and each.member == free.member)
     }
-
-    prove group.shows_way(rival, lead, taken + [free.member], free.until, others)
   } else {
     pigeonhole(as_far, each => each.member, needed)
   }
@@ -284,23 +246,7 @@ proof fn no_plan_is_shorter(group: Group, member: Int, leads: [Stint], others: I
 
   claim every rival: List<Stint> {
     if group.is_plan(rival) and rival.any(each => each.member == member) { rival.size > others + 1 }
-  } by {
-    plan_shows_way(group, member, leads, rival, others)
   }
-}
-
-proof fn plan_shows_way(group: Group, member: Int, leads: [Stint], rival: [Stint], others: Int) {
-  require group.are_leads(leads, member)
-    and group.is_plan(rival)
-    and rival.any(each => each.member == member)
-  claim rival.size > others + 1
-    or any lead in leads { group.shows_way(rival, lead, [member], 0, others) }
-
-  own = rival.first_where(each => each.member == member) else return
-  prove group.could_lead(own, member)
-  lead = leads.first_where(each => each.from == own.from and each.until >= own.until) else return
-  prove rival.count(each => is_to_come(each, lead, 0)) < rival.size
-  prove rival.size > others + 1 or group.shows_way(rival, lead, [member], 0, others)
 }
 
 spec fn is_setting(
@@ -363,19 +309,6 @@ proof fn stint_is_a_turn(
   require turn.object == ids[stint.member]
     and turn.showing == part(wanted.showing, stint.from, stint.until)
   claim group.allows(stint) == books.can_take(request, turn, today)
-
-  reach = group.reaches[stint.member]
-  prove is_reach(reach, group.weeks)
-    and is_exact_for(reach, books, turn.object, wanted.showing, today)
-  object = books.objects.get(turn.object) else return
-  prove is_longest(
-    object.care,
-    books.showings(turn.object),
-    today,
-    wanted.showing,
-    stint.from,
-    reach[stint.from],
-  )
 }
 
 spec fn stint_of(turn: Booking, ids: [Id], run: Showing) -> Stint {
@@ -424,26 +357,5 @@ proof fn turns_are_parts(turns: [Booking], ids: [Id], run: Showing) {
     stint = stint_of(turn, ids, run)
     0 <= stint.from < stint.until <= weeks_in(run)
       and turn.showing == part(run, stint.from, stint.until)
-  }
-
-  prove every turn in turns {
-    run.first <= turn.showing.first and (turn.showing.first - run.first) % week == 0
-  } by {
-    cases turns.size
-  }
-
-  prove every turn in turns {
-    turn.showing.last == run.last
-      or turn.showing.last + week <= run.last and (turn.showing.last + 1 - run.first) % week == 0
-  } by {
-    cases turns.size
-  }
-
-  prove every turn in turns {
-    turn.showing.lux == run.lux
-      and turn.showing.hours == run.hours
-      and turn.showing.travel_days == run.travel_days
-  } by {
-    cases turns.size
   }
 }

@@ -55,17 +55,6 @@ pub proof fn received_is_lux_times_hours(showing: Showing, first: Int, last: Int
   if first <= last { received_is_lux_times_hours(showing, first, last - 1) }
 }
 
-// A span has all the light of a period that lies within it.
-pub proof fn span_has_no_less(showing: Showing, first: Int, last: Int, from: Int, to: Int) {
-  require from <= first and last <= to
-  claim showing.received(first, last) <= showing.received(from, to)
-  decreases max(to - from + 1, 0)
-
-  if from <= to {
-    span_has_no_less(showing, first, min(last, to - 1), from, to - 1)
-  }
-}
-
 pub proof fn lit_if_open(showing: Showing) {
   claim showing.is_lit() == (showing.hours.counted_open(showing.first, showing.last) > 0)
 
