@@ -1,10 +1,10 @@
 # Notes
 
 ## Open questions
-None.
+- Should a later close be refused on every showing that's marked "check!"? The ticket for `e` gives no refusal for light or dates, so it's refused only where it would break rule 1 or 3, as below. If the trouble is all before the old close, it's taken and the mark stays.
 
 ## Rules that must always hold
-1. No approval takes any rolling period over the object's allowance, counted as brightness times hours in whole numbers.
+1. No approval or new close takes any rolling period over the object's allowance, counted as brightness times hours in whole numbers.
 2. Light that is promised counts as fully as light that was received.
 3. An object is never needed for two things on one day: its travel and rest days never overlap another showing, or that showing's travel and rest.
 4. The longest showing, brightest lighting and earliest start that I'm shown do fit, and nothing longer or brighter does. A later offer never has fewer open days than the showing that it moves had from the requested start, and no earlier start would do. An open day is one with any hours.
@@ -14,6 +14,8 @@ None.
 8. A request that has changed since its decision is never shown as simply decided, unless it now asks for exactly what is held, or the decision is from before the program recorded what was asked for. A rotation holds its whole run, with any one of its objects.
 9. A rotation has exactly one object on display on every day of its run, and is held whole or not at all, even after a kill or a colleague's decision.
 10. If any rotation with the object on the screen fits, `o` proposes one that fits, with the fewest turns.
+11. A new close changes nothing else about what's held, and gives back no light from before today.
+12. After a kill, a showing whose close was being changed is held with its old close or its new one, and is never lost.
 
 ## Other rules
 - A period ends on the eve of its anniversary. One that starts on 29 February runs to the end of a February that has no 29th.
@@ -33,7 +35,12 @@ None.
 - A rotation that hasn't been approved is forgotten, as adjusted terms are, at a reload, a refused save or a move to another request.
 - A rotation's rows in decisions.csv may be in any order. They're refused if they differ in their terms, or break any other rule of a rotation's turns, but not because the objects have left their group since.
 - An approval or an offer can be undone up to the day that the object leaves, and a rotation, all at once, up to the day that its first object does. A request that was declined can always be put back.
-- Editing or deleting a request doesn't change its decision, so a new request needs a new id.
+- Editing or deleting a request doesn't change its decision, so a new request needs a new id. Only its closing date can be taken up, with `e`.
+- A later close is refused if the added days give light to a period that ends up over the allowance, or if another showing needs the object on any day from after the old close to the end of the new rest. An earlier close is never refused for light or dates.
+- `e` goes by the row as it was last read, as the other keys do, so an edit needs a reload first. The row needn't be marked "changed!": a showing that was approved shorter can be given the close that was asked for, if that fits.
+- A new close is a decision, and what these notes say of saving one goes for it too. It records the row as it is then, so later edits are compared with that.
+- A decision from before the program recorded what was asked for takes a new close only if the row's other terms are all as they're held.
+- The note under a changed request points to `e` only if `e` would take its close.
 - Request ids that differ only in their capitals count as duplicates, within requests.csv and against decisions.csv. An id also has to fit in a file's name, which is 251 plain letters or about 27 Chinese ones.
 - An approval or an offer whose request was deleted stays at the end of the queue, where it's checked and can be undone like any other. A declined one leaves the queue until its request is listed again.
 - If later records put an approval or an offer over the allowance or into a clash, it stays held, and the queue marks it "check!".
