@@ -53,6 +53,31 @@ fn Budget.overdraws_any(self, from: Day, to: Day, added: Showing) -> Bool {
   @overdraws_any(from, middle, added) or @overdraws_any(middle + 1, to, added)
 }
 
+// What's left once these showings are held too.
+pub fn Budget.including(self, showings: [Showing]) -> Budget {
+  Budget { ..self, history: Exposure.new(@history.showings + showings) }
+}
+
+// Whether there's the light for a held showing, which isn't in the history, to close on `last`.
+pub fn Budget.has_light_until(self, held: Showing, last: Day) -> Bool {
+  claim result == rules.has_light_until(@care, @history.showings, held, last)
+
+  if last <= held.last { return true }
+  added = Showing { ..held, first: held.last + 1, last }
+  not @including([held]).overdraws_any(days.first_day, days.last_day, added)
+}
+
+// Whether the object is free for that close, and for the travel and rest that would follow it.
+pub fn Budget.is_free_until(self, held: Showing, last: Day) -> Bool {
+  claim result == rules.is_free_until(@care, @history.showings, held, last)
+
+  if last <= held.last { return true }
+  rests_until = held.ending_on(last).rests_until(@care.rest_days)
+  @history.showings.all(
+    other => other.rests_until(@care.rest_days) <= held.last or other.leaves() > rests_until
+  )
+}
+
 // Whether the object would have had to leave already.
 pub fn Budget.is_too_soon(self, added: Showing) -> Bool { added.leaves() < @today }
 

@@ -48,3 +48,34 @@ test "the object can leave today, but not yesterday" {
   expect budget.fits(shown("2027-01-10", "2027-01-20", 50, travel_days: 3))
   expect not budget.fits(shown("2027-01-10", "2027-01-20", 50, travel_days: 4))
 }
+
+test "a later close can use the allowance to the last lux-hour" {
+  budget = budget_of(16_800, 5, 0, [ten_days(each("2025-03", "2029-03"))])
+  expect budget.has_light_until(ten_days("2027-03"), day("2027-03-11"))
+  expect not budget.has_light_until(ten_days("2027-03"), day("2027-03-12"))
+}
+
+test "a period that's over already only stops a close that would add light to it" {
+  // 5 March 2027 is a Friday.
+  held = shown("2027-03-01", "2027-03-05", 100, "Mon-Fri 8")
+  recent = budget_of(8000, 1, 0, [ten_days("2026-06")])
+  expect recent.has_light_until(held, day(each("2027-03-01", "2027-03-07")))
+  expect not recent.has_light_until(held, day("2027-03-08"))
+
+  older = budget_of(8000, 1, 0, [shown("2026-03-08", "2026-03-08", 1000)])
+  expect not older.fits(held) and older.has_light_until(held, day("2027-03-08"))
+}
+
+test "a later close needs its travel and rest before the next commitment leaves" {
+  held = shown("2027-03-01", "2027-03-10", 100, travel_days: 2)
+  budget = budget_of(99_000, 5, 10, [shown("2027-04-01", "2027-04-10", 100, travel_days: 3)])
+  expect budget.is_free_until(held, day("2027-03-16"))
+  expect not budget.is_free_until(held, day(each("2027-03-17", "2027-12-01")))
+}
+
+test "a clash only stops a later close, and only if it goes on after the old one" {
+  (closes, is_free) = each(("2027-02-08", true), ("2027-02-09", false))
+  budget = budget_of(99_000, 5, 30, [shown("2027-02-01", closes, 100)])
+  expect budget.is_free_until(ten_days("2027-03"), day("2027-03-11")) == is_free
+  expect budget.is_free_until(ten_days("2027-03"), day("2027-03-09"))
+}

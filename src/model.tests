@@ -69,8 +69,11 @@ fn model_fits(care: Care, history: [Plan], plan: Plan) -> Bool {
   if busy.any(at => at < today) { return false }
   if history.any(other => busy_days(other, care).has_any(busy)) { return false }
 
-  used = light_by_day(history)
-  added = light_by_day([plan])
+  has_room(care, light_by_day(history), light_by_day([plan]), plan)
+}
+
+// Whether every year that gets some of the `added` light, all within the plan, has room for it.
+fn has_room(care: Care, used: [Int], added: [Int], plan: Plan) -> Bool {
   for first in max(plan.start - 400, 0)..plan.start + plan.length {
     start = dates[first]
     var at = first, old_light = 0, new_light = 0
@@ -87,6 +90,14 @@ fn model_fits(care: Care, history: [Plan], plan: Plan) -> Bool {
   true
 }
 
+// An allowance near the light that's wanted makes close cases common.
+fn budget_for(history: [Plan], plan: Plan, share: Percent, rest_days: Small) -> Budget {
+  allowance = light_by_day(history + [plan]).sum() * share / 100
+  care = Care { allowance, years: 1, rest_days }
+  exposure = Exposure.new(history.map(other => other.showing()))
+  Budget { care, history: exposure, today: dates[today].day_number() }
+}
+
 test "the verdict and the three limits agree with the model" (
   visits: [Visit; 3],
   request: Visit,
@@ -95,12 +106,8 @@ test "the verdict and the three limits agree with the model" (
 ) {
   history = visits.map(visit => visit.plan())
   plan = request.plan()
-
-  // An allowance near the light that's wanted makes close cases common.
-  allowance = light_by_day(history + [plan]).sum() * share / 100
-  care = Care { allowance, years: 1, rest_days }
-  exposure = Exposure.new(history.map(other => other.showing()))
-  budget = Budget { care, history: exposure, today: dates[today].day_number() }
+  budget = budget_for(history, plan, share, rest_days)
+  care = budget.care
   asked = plan.showing()
   expect budget.fits(asked) == model_fits(care, history, plan)
 
@@ -121,5 +128,34 @@ test "the verdict and the three limits agree with the model" (
     later = plan.delayed(tried)
     would_do = later.open_days() >= plan.open_days() and model_fits(care, history, later)
     expect would_do == (delay == tried)
+  }
+}
+
+test "the verdict on a new close agrees with the model" (
+  visits: [Visit; 3],
+  request: Visit,
+  length: Length,
+  share: Percent,
+  rest_days: Small,
+) {
+  history = visits.map(visit => visit.plan())
+  held = request.plan()
+  moved = Plan { ..held, length }
+  budget = budget_for(history, moved, share, rest_days)
+  care = budget.care
+
+  (before, after) = (light_by_day(history + [held]), light_by_day(history + [moved]))
+  added = List.filled_by(dates.size, at => max(after[at] - before[at], 0))
+  has_light = budget.has_light_until(held.showing(), moved.showing().last)
+  expect has_light == has_room(care, before, added, moved)
+
+  var put_off = busy_days(moved, care)
+  put_off.retain(at => length > held.length and at >= held.start + held.length)
+  is_free = budget.is_free_until(held.showing(), moved.showing().last)
+  expect is_free == not history.any(other => busy_days(other, care).has_any(put_off))
+
+  // If the showing fits as it is, its new close is judged just as an approval would be.
+  if model_fits(care, history, held) {
+    expect (has_light and is_free) == model_fits(care, history, moved)
   }
 }

@@ -30,3 +30,24 @@ pub spec fn fits(care: Care, others: [Showing], today: Day, added: Showing) -> B
     and keeps_clear(care, others, added)
     and stays_within_allowance(care, others, added)
 }
+
+// Whether no period gains light and ends up over the allowance if `held` closes on `last` instead.
+pub spec fn has_light_until(care: Care, others: [Showing], held: Showing, last: Day) -> Bool {
+  last <= held.last or every first: Day {
+    end = period_end(first, care.years)
+    light = held.ending_on(last).received(first, end)
+    light == held.received(first, end)
+      or total_received(others, first, end) + light <= care.allowance
+  }
+}
+
+// Whether the object is free for all that a close on `last` would add or put off, which is every
+// day from after the old close to the end of the new rest.
+pub spec fn is_free_until(care: Care, others: [Showing], held: Showing, last: Day) -> Bool {
+  last <= held.last or every other in others {
+    every day: Int {
+      not (held.last < day <= last + held.travel_days + care.rest_days
+        and other.needs_day(care.rest_days, day))
+    }
+  }
+}
