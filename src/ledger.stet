@@ -10,6 +10,10 @@ import ./showing { Showing }
 pub data Booking { object: Id, venue: Text, showing: Showing }
 pub data Request { id: Id, asked: Booking }
 
+pub fn Booking.ending_on(self, last: Day) -> Booking {
+  Booking { ..self, showing: @showing.ending_on(last) }
+}
+
 // `offered` is for a related object in place of the one that was asked for.
 pub type Outcome = approved | offered | declined | rotation
 
@@ -41,6 +45,20 @@ fn Decision.whole_run(self, booking: Booking) -> Booking {
   Booking { ..booking, showing: rotation.run_of(@bookings) }
 }
 
+// The booking that has the close. In a rotation, that's the last turn.
+pub fn Decision.last_booking(self) -> read Booking { @bookings[@bookings.size - 1] }
+
+// Whether a request's terms, apart from its close, are all as they were at this decision, or all as
+// they're held.
+fn Decision.has_other_terms_of(self, row: Booking) -> Bool {
+  @asked is some(asked) and row.is_same_but_for_close(asked)
+    or @bookings.any(each => row.is_same_but_for_close(@whole_run(each)))
+}
+
+fn Booking.is_same_but_for_close(self, other: Booking) -> Bool {
+  @showing.first == other.showing.first and @ending_on(other.showing.last) == other
+}
+
 pub table Refusal  | message: Str {
   request_changed  | "That request has changed in the files."
   already_decided  | "That request has already been decided."
@@ -48,6 +66,15 @@ pub table Refusal  | message: Str {
   does_not_fit     | "That showing doesn't fit with what the files hold now."
   decision_changed | "That decision has changed in the files."
   has_left         | "The object has already left for that showing, so its light stays counted."
+  request_gone     | "That request is no longer in requests.csv, so it has no close to take."
+  same_close       | "The request has the close that's held. To change it, edit its row and press R."
+  other_terms      | "The request's other terms are neither as they were at the decision nor as they're held."
+  has_closed       | "That showing closed before today."
+  close_has_passed | "The new close is before today."
+  before_opening   | "The new close is before the opening."
+  turn_too_short   | "The new close would leave the last turn under seven days."
+  too_much_light   | "The new close would add light beyond the object's allowance."
+  dates_clash      | "The new close, with its travel and rest, would overlap another showing."
 }
 
 Refusal is Shown {
@@ -459,6 +486,49 @@ pub fn Ledger.withdraw(edit self, decision: Decision, today: Day) {
   }
 
   _ = @decisions.remove(at)
+}
+
+// Why a held showing can't take the close that's in its request, if it can't. `request` and
+// `decision` are the ones that the curator saw.
+pub fn Ledger.new_close_refusal(
+  self,
+  request: Request,
+  decision: Decision,
+  today: Day,
+) -> Refusal? {
+  require decision.is_held()
+
+  if not @has_request(request.id) { return :request_gone }
+  if not @requests.has(request) { return :request_changed }
+  if @decision(request.id) != decision { return :decision_changed }
+
+  Booking { object, showing: held, .. } = decision.last_booking()
+  last = request.asked.showing.last
+  if last == held.last { return :same_close }
+  if not decision.has_other_terms_of(request.asked) { return :other_terms }
+  if held.last < today { return :has_closed }
+  if last < today { return :close_has_passed }
+  if last < decision.bookings[0].showing.first { return :before_opening }
+  if decision.outcome is :rotation and last + 1 - held.first < rotation.week {
+    return :turn_too_short
+  }
+
+  budget = @budget(object, request.id, today)
+  if not budget.has_light_until(held, last) { return :too_much_light }
+  if not budget.is_free_until(held, last) { return :dates_clash }
+  none
+}
+
+// Gives a held showing the close that's in its request, even if the object has left.
+pub fn Ledger.change_close(edit self, request: Request, decision: Decision, today: Day) {
+  require decision.is_held()
+
+  if @new_close_refusal(request, decision, today) is some(refusal) { fail refusal }
+
+  at = @decisions.find(decision) else panic("a decision that has changed is refused")
+  bookings = decision.bookings[..decision.bookings.size - 1]
+    + [decision.last_booking().ending_on(request.asked.showing.last)]
+  @decisions[at] = Decision { ..decision, decided_on: today, bookings, asked: request.asked }
 }
 
 spec fn Ledger.is_waiting(self, request: Request) -> Bool {

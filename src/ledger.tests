@@ -139,3 +139,124 @@ test "a rotation whose request is cleared away stays in the queue, and hasn't ch
   queue = Ledger.new(ledger.objects, ledger.recorded, [], ledger.decisions).queue()
   expect queue.size == 1 and not ledger.decided("R1").is_outdated_by(queue[0])
 }
+
+fn Ledger.asking(self, request: Request) -> Ledger {
+  Ledger.new(@objects, @recorded, [request], @decisions)
+}
+
+fn closing_on(date: Str) -> Request {
+  Request { id: "R1", asked: first_request().asked.ending_on(day(date)) }
+}
+
+// Edits R1's row, and takes its close.
+fn Ledger.after_new_close(self, request: Request, on: Str = "2027-01-07") -> Ledger {
+  var edited = @asking(request)
+  edited.change_close(request, @decided("R1"), day(on))
+  edited
+}
+
+// R1 holds the object from 1 to 10 March 2028.
+fn museum_holding(object: Id, lux: Int = 100) -> Ledger {
+  var ledger = museum()
+  ledger.approve(first_request(), object, ten_days("2028-03").lit_at(lux), today())
+  ledger
+}
+
+test "a new close moves only the close, and dates the decision anew, even once the object has left" {
+  ledger = museum_holding("B", lux: 50)
+  close = each("2028-03-05", "2028-03-20")
+  expect ledger.after_new_close(closing_on(close), on: "2028-03-05").decisions == [
+    Decision {
+      request: "R1",
+      outcome: :offered,
+      decided_on: day("2028-03-05"),
+      bookings: [Booking { object: "B", venue: "Hall", showing: shown("2028-03-01", close, 50) }],
+      asked: closing_on(close).asked,
+    },
+  ]
+}
+
+test "neither close may be before today, and the new one has to be another" {
+  ledger = museum_holding("B")
+  expect ledger.after_new_close(closing_on("2028-03-12"), on: "2028-03-10") succeeds
+  expect ledger.after_new_close(closing_on("2028-03-12"), on: "2028-03-11") fails :has_closed
+  expect ledger.after_new_close(closing_on("2028-03-04"), on: "2028-03-05") fails :close_has_passed
+  expect ledger.after_new_close(closing_on("2028-03-10")) fails :same_close
+}
+
+test "a showing that was moved later keeps its opening, and can't close before it" {
+  var ledger = museum()
+  ledger.approve(first_request(), "A", ten_days("2028-04"), today())
+  expect ledger.after_new_close(closing_on("2028-03-31")) fails :before_opening
+  expect ledger.after_new_close(closing_on("2028-04-01")).decided("R1").last_booking().showing
+    == shown("2028-04-01", "2028-04-01", 100)
+}
+
+test "the row's other terms are all as they were asked for, or all as they're held" {
+  (object, lux, is_recorded) = (each("A", "B"), each(100, 50, 45), each(true, false))
+  held = museum_holding("B", lux: 50)
+  made = Decision {
+    ..held.decided("R1"),
+    asked: if is_recorded { first_request().asked } else { none },
+  }
+
+  ledger = Ledger.new(held.objects, held.recorded, [], [made])
+  asked = Booking { object, venue: "Hall", showing: shown("2028-03-01", "2028-03-12", lux) }
+  request = Request { id: "R1", asked }
+  if (object, lux) == ("B", 50) or (object, lux) == ("A", 100) and is_recorded {
+    expect not ledger.after_new_close(request).decided("R1").is_outdated_by(request)
+  } else {
+    expect ledger.after_new_close(request) fails :other_terms
+  }
+}
+
+test "any other edit of the row stops a new close" {
+  (venue, showing) = each(
+    ("Annex", shown("2028-03-01", "2028-03-12", 100)),
+    ("Hall", shown("2028-03-02", "2028-03-12", 100)),
+    ("Hall", shown("2028-03-11", "2028-03-12", 100)),
+    ("Hall", shown("2028-03-01", "2028-03-12", 100, "7")),
+    ("Hall", shown("2028-03-01", "2028-03-12", 100, travel_days: 1)),
+  )
+  request = Request { id: "R1", asked: Booking { object: "A", venue, showing } }
+  expect museum_holding("B").after_new_close(request) fails :other_terms
+}
+
+test "a new close is for the row and the decision that the curator saw" {
+  request = closing_on("2028-03-08")
+  var ledger = museum_holding("A")
+  made = ledger.decided("R1")
+  expect ledger.change_close(request, made, today()) fails :request_changed
+  ledger = ledger.asking(second_request())
+  expect ledger.change_close(request, made, today()) fails :request_gone
+  ledger = each(museum(), museum_holding("B")).asking(request)
+  expect ledger.change_close(request, made, today()) fails :decision_changed
+}
+
+test "a later close needs the light and the days of the object that's held" {
+  expect museum_holding("A").after_new_close(closing_on("2028-03-11")) fails :too_much_light
+
+  later = request_for("R4", "B", "2028-05")
+  var ledger = museum_holding("B", lux: 10).asking(later)
+  ledger.give(later, "B")
+  expect ledger.after_new_close(closing_on("2028-03-31")) succeeds
+  expect ledger.after_new_close(closing_on("2028-04-01")) fails :dates_clash
+}
+
+test "in a rotation only the last turn changes, and it keeps at least seven days" {
+  var ledger = museum()
+  ledger.rotate(first_request(), two_turns(7), today())
+  (close, length) = each(("2028-03-14", 7), ("2028-04-16", 40))
+  expect ledger.after_new_close(closing_on(close)).decided("R1").bookings
+    == turns_of("2028-03-01", [("A", 7), ("B", length)])
+  expect ledger.after_new_close(closing_on(each("2028-03-13", "2028-03-02"))) fails :turn_too_short
+  expect ledger.after_new_close(closing_on("2028-04-17")) fails :too_much_light
+}
+
+test "a rotation's row may ask for the whole run as it's held, with any of its objects" {
+  var ledger = museum()
+  ledger.rotate(first_request(), two_turns(7), today())
+  asked = turns_of("2028-03-01", [(each("A", "B"), 30)])[0]
+  expect ledger.after_new_close(Request { id: "R1", asked }).decided("R1").bookings
+    == turns_of("2028-03-01", [("A", 7), ("B", 23)])
+}
