@@ -308,5 +308,7 @@ pub fn outcome_message(change: Change, books: Ledger) -> Text {
     :withdraw(decision) if books.has_request(decision.request) =>
       "{decision.request} is back in the queue."
     :withdraw(decision) => "{decision.request} is undone, and has left the queue."
+    :change_close(request, _) =>
+      "Changed the close. Wrote conditions/{conditions.file_name(request.id)} and calendar.txt."
   }
 }

@@ -109,6 +109,17 @@ fn confirm(edit app: App, change: Change, crowded_out: [Text]) -> Action? {
       :withdraw(decision) => if decision.is_held() {
         ui.text("Its light and its dates will be free again, and its conditions will be deleted.")
       }
+      :change_close(request, decision) => {
+        held = decision.last_booking()
+        moved = held.showing.ending_on(request.asked.showing.last)
+        ui.text("{app.books.object(held.object).name()}, for {held.venue}", style: palette.strong)
+        ui.label(
+          "It would close on {days.text(moved.last)}, instead of {days.text(held.showing.last)}."
+        )
+        ui.label(moved.text())
+        subject = if decision.outcome is :rotation { "The last turn" } else { "It" }
+        ui.label("{subject} would use {moved.light().with_commas()} lux-hours in all.")
+      }
     }
 
     if not crowded_out.is_empty() {
@@ -137,5 +148,6 @@ fn question(change: Change, books: Ledger) -> Text {
     :withdraw(decision) if books.has_request(decision.request) =>
       "Put {decision.request} back in the queue?"
     :withdraw(decision) => "Undo {decision.request}?"
+    :change_close(request, _) => "Give {request.id} a new close?"
   }
 }

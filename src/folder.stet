@@ -23,11 +23,12 @@ pub type Change =
   | rotate(request: Request, turns: List<Booking>)
   | decline(request: Request)
   | withdraw(decision: Decision)
+  | change_close(request: Request, decision: Decision)
 
 pub fn Change.request_id(self) -> Text {
   match self {
     :approve(request, _, _) | :rotate(request, _) | :decline(request) => request.id
-    :withdraw(decision) => decision.request
+    :withdraw(decision) | :change_close(_, decision) => decision.request
   }
 }
 
@@ -55,6 +56,10 @@ spec fn Change.leads_to(self, was: [Decision], now: [Decision]) -> Bool {
       and made.asked == request.asked
       and not made.is_held()
     :withdraw(decision) => is_permutation(now + [decision], was)
+    :change_close(request, decision) => was.find(decision) is some(at)
+      and now.size == was.size
+      and now == was[..at] + [now[at]] + was[at + 1..]
+      and now[at].takes_close_of(request, decision)
   }
 }
 
@@ -128,6 +133,7 @@ pub fn save(folder: Path, change: Change, today: Day) -> Contents {
     :rotate(request, turns) => books.rotate(request, turns, today)
     :decline(request) => books.decline(request, today)
     :withdraw(decision) => books.withdraw(decision, today)
+    :change_close(request, decision) => books.change_close(request, decision, today)
   }
 
   // The request's conditions may also be there under other capitals.

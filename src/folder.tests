@@ -620,3 +620,83 @@ test "whatever fails while a rotation is saved or undone, it's held whole or not
   expect told != "it went ahead" or is_held != is_undo
   expect (file("m/conditions/R1.txt") is not none) == is_held
 }
+
+// Edits the close in the request's row, and returns the change that would take it.
+fn new_close(wish: Wish, closes: Str) -> Change {
+  io.save(
+    "m/requests.csv",
+    io.read_text("m/requests.csv").replace("{wish.opens},{wish.closes}", "{wish.opens},{closes}"),
+  )
+  books = load("m")
+  :change_close(books.requests[Int(wish)], books.decision(wish.id) else panic("it's waiting"))
+}
+
+fn held_closes() -> List<Text> {
+  load("m").decisions.flat_map(made => made.bookings.map(each => days.text(each.showing.last)))
+}
+
+test "a new close is saved with its conditions and the calendar, beside the other decisions" {
+  stock_two_objects()
+  _ = save("m", Wish.first.given("B"), today())
+  _ = save("m", Wish.third.given("A"), today())
+  expect save("m", new_close(:first, "2028-03-15"), day("2028-03-02")).unwritten is none
+  expect held_closes() == ["15 Mar 2028", "10 Mar 2029"]
+  written = io.read_text("m/conditions/R1.txt")
+  expect written.contains("R1, offered on 2 Mar 2028") and written.contains("12,000 lux-hours")
+  expect io.read_text("m/calendar.txt").contains("15 Mar  B  closes at Hall")
+}
+
+test "a new close that's refused at the save changes no file" {
+  stock_two_objects()
+  _ = save("m", Wish.first.given("A"), today())
+  change = new_close(:first, "2028-03-15")
+  (record, reason) = each(
+    ("A,Tour,2031-01-01,2031-01-10,100,8,0\n", ledger.Refusal.too_much_light),
+    ("A,Tour,2028-03-15,2028-03-15,1,1,0\n", ledger.Refusal.dates_clash),
+  )
+  io.append_lines("m/showings.csv", record)
+  before = copy Fs.files
+  expect refusal(change) == reason.message and Fs.files == before
+}
+
+test "of a new close and a colleague's change that rules it out, just one is saved" {
+  stock_two_objects()
+  made = save("m", Wish.first.given("A"), today()).books.decisions[0]
+  change = new_close(:first, "2028-03-15")
+  (rival, rivals_closes): (Change, List<Text>) = each(
+    (Wish.third.given("A"), ["10 Mar 2028", "10 Mar 2029"]),
+    (Change.withdraw(made), []),
+    (change, ["15 Mar 2028"]),
+  )
+  changes = [change, rival]
+  saved = simulate(only: [], () => tasks.map_index(2, at => is_saved(changes[at])))
+  expect saved[0] != saved[1]
+  expect held_closes() == if saved[0] { ["15 Mar 2028"] } else { rivals_closes }
+}
+
+// Whether R1 is held to just one of its two closes, and any conditions have that one.
+fn has_old_close_or_new() -> Bool {
+  rows = (file("m/decisions.csv") else "").lines()
+  closes = rows.filter_map(row => row.split(',').get(6)?.strip_prefix("2028-04-"))
+  if closes is not ["04", "11" | "14"] { return false }
+  file("m/conditions/R1.txt")?.contains("1 Mar 2028 to {closes[1]} Apr 2028") != false
+}
+
+test "whatever fails while a close is changed, the showing is held with the old one or the new" {
+  set_time_limit(120s)
+  stock_two_objects()
+  turns = turns_of("2028-03-01", [("A", 35), ("B", 7)])
+  _ = save("m", :rotate(Wish.first.request(), turns), today())
+  change = new_close(:first, "2028-04-14")
+  told = always(has_old_close_or_new, () => {
+    outcome = simulate(() => sim.with_crashes(() => refusal(change)))
+    Disk.restart(Sim.below(9))
+    outcome
+  })
+
+  expect open("m", today()).unwritten is none and has_old_close_or_new()
+  close = held_closes()[1]
+  expect told != "it went ahead" or close == "14 Apr 2028"
+  expect file("m/conditions/R1.txt") is not none
+  expect io.read_text("m/calendar.txt").contains("{close.trim_suffix(" 2028")}  B  closes")
+}

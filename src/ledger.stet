@@ -519,6 +519,22 @@ pub fn Ledger.new_close_refusal(
   none
 }
 
+// Whether this is `was` with the request's close, and with nothing else changed in what it holds.
+pub spec fn Decision.takes_close_of(self, request: Request, was: Decision) -> Bool {
+  (@request, @outcome) == (was.request, was.outcome)
+    and @asked == request.asked
+    and @bookings.size == was.bookings.size
+    and every at, held in was.bookings {
+      last = if at == was.bookings.size - 1 {
+        request.asked.showing.last
+      } else {
+        held.showing.last
+      }
+
+      held.showing.first <= last and @bookings[at] == held.ending_on(last)
+    }
+}
+
 // Gives a held showing the close that's in its request, even if the object has left.
 pub fn Ledger.change_close(edit self, request: Request, decision: Decision, today: Day) {
   require decision.is_held()
