@@ -266,6 +266,19 @@ pub fn App.ask_to_withdraw(edit self) {
   @dialog = :confirm(:withdraw(decision), [])
 }
 
+pub fn App.ask_to_change_close(edit self) {
+  open = @review else return
+  decision = open.decision else return
+  if not decision.is_held() { return }
+  if @books.new_close_refusal(open.request, decision, @today) is some(refusal) {
+    return @warn(refusal.message)
+  }
+
+  moved = decision.last_booking().ending_on(open.request.asked.showing.last)
+  crowded_out = standing.crowded_out(@books.value, open.request.id, [moved], @today)
+  @dialog = :confirm(:change_close(open.request, decision), crowded_out)
+}
+
 fn App.show_page(edit self, title: Str, text: Str) {
   var lines = List<Text>()
   for line in text.lines() { lines.push(line) }

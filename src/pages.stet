@@ -20,6 +20,7 @@ pub const help = """
   a     approve the showing marked ▶, or offer it if the object is another
   x     decline the request
   u     undo a decision
+  e     give a held showing the closing date that's now in its request
 
   h     the object's history     v  the conditions     c  the calendar
   R     reload the files         q  quit

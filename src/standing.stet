@@ -3,7 +3,6 @@ import extra/tui { Style }
 import ./budget { Budget }
 import ./collection { Care }
 import ./days { Day, period_end }
-import ./exposure { Exposure }
 import ./ledger { Booking, Decision, Ledger, Request }
 import ./palette
 import ./rotation
@@ -185,12 +184,15 @@ pub fn diary(budget: Budget, others: [Booking], showing: Showing, is_waiting: Bo
 }
 
 // Returns the other waiting requests that fit now, but wouldn't if this one were given these
-// bookings, which are each of a different object.
+// bookings, which are each of a different object, in place of any that it holds of those objects.
 pub fn crowded_out(books: Ledger, request: Str, bookings: [Booking], today: Day) -> List<Text> {
+  held = books.decisions
+    .filter(each => each.request == request and each.is_held())
+    .flat_map(each => each.bookings)
   budgets = Map.of(bookings, booking => {
-    before = books.budget(booking.object, request, today)
-    after = Budget { ..before, history: Exposure.new(before.history.showings + [booking.showing]) }
-    (booking.object, (before, after))
+    others = books.budget(booking.object, request, today)
+    own = held.filter(each => each.object == booking.object).map(each => each.showing)
+    (booking.object, (others.including(own), others.including([booking.showing])))
   })
 
   var ids = List<Text>()

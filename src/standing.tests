@@ -159,3 +159,20 @@ test "the requests that are said to be crowded out are those that could no longe
   given = after.decision("R0")?.bookings else []
   expect crowded_out(books, "R0", given, today()) == lost.map(each => "{each.id}")
 }
+
+test "a new close crowds out only the requests that could be approved with the old one" (
+  visits: [Visit; 4],
+  extra_weeks: Few,
+) {
+  var requests = List.filled_by(4, at => Request { id: "R{at}", asked: visits[at].booking("A") })
+  held = requests[0].asked.showing
+  moved = Visit { ..visits[0], extra_weeks }.booking("A")
+  requests[0].asked = moved
+  var books = books_of([], requests, 3)
+  books.approve(requests[0], "A", held, today()) catch :does_not_fit { return }
+
+  var after = copy books
+  after.change_close(requests[0], books.decisions[0], today()) catch :same_close {}
+  lost = requests[1..].filter(each => can_approve(books, each) and not can_approve(after, each))
+  expect crowded_out(books, "R0", [moved], today()) == lost.map(each => "{each.id}")
+}

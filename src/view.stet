@@ -73,8 +73,9 @@ fn handle_keys(edit app: App) -> Action? {
       none if app.rotation is not none => handle_rotation_keys(edit app)
       none => handle_waiting_keys(edit app)
       some(outcome) => {
-        if outcome != :declined and ui.is_pressed(:char('v'), help: "conditions") {
-          app.show_conditions()
+        if outcome != :declined {
+          if ui.is_pressed(:char('v'), help: "conditions") { app.show_conditions() }
+          if ui.is_pressed(:char('e'), help: "new close") { app.ask_to_change_close() }
         }
 
         if ui.is_pressed(:char('u'), help: "undo") { app.ask_to_withdraw() }

@@ -653,3 +653,47 @@ test "a rotation's row has the run's opening and an object that it holds, whatev
   desk = Desk(reloaded(books, books_asked(row.replace("W-101", object))))
   expect has_line(desk.press(""), "G-4 {title} Winter harbors 6 Nov 2029 rotation")
 }
+
+// R-01 is approved at 40 lux, and its row now has this close and brightness.
+fn books_closing(closes: Str, lux: Int = 60) -> Ledger {
+  row = "R-01,W-101,Northgate Art Gallery,2027-09-14,{closes},{lux},Tue-Thu 7; Fri 10; Sat-Sun 7,5"
+  reloaded(books_with_approval(), books_asked(row))
+}
+
+test "the hints and the help have the key for a new close, which only a held showing has" {
+  var desk = Desk(books_closing("2027-12-19"))
+  expect desk.press("").lines()[23].trim_end()
+    == "v conditions  e new close  u undo  h history  c calendar  ? keys  q quit"
+  expect has_line(desk.press("?"), "e give a held showing the closing date")
+
+  var books = example_books()
+  if each(false, true) { books.decline(books.requests[0], day("2027-01-07")) }
+  desk = Desk(reloaded(books, books_closing("2027-12-19")))
+  screen = desk.press("")
+  expect not screen.contains("new close") and desk.press("e") == screen
+}
+
+test "the question about a new close has both closes and the new light, and needs a yes" {
+  books = books_closing("2027-12-19")
+  var desk = Desk(books)
+  question = in_box(desk.press("e"))
+  expect question.contains("It would close on 19 Dec 2027, instead of 9 Jan 2028.")
+  expect question.contains("97 days at 40 lux It would use 25,200 lux-hours in all.")
+  _ = desk.press(each("ny", "{escape}y"))
+  expect desk.actions == []
+  _ = desk.press("ey")
+  expect desk.actions == [:save(:change_close(books.requests[0], books.decisions[0]))]
+}
+
+test "the curator is told why a close isn't taken, and isn't asked" {
+  (books, reason) = each(
+    (books_closing("2028-01-09"), "has the close that's held"),
+    (books_closing("2027-12-19", lux: 45), "other terms are neither"),
+    (books_closing("2028-01-12"), "beyond the object's allowance"),
+    (reloaded(books_with_approval(), books_asked("")), "so it has no close to take"),
+  )
+  var desk = Desk(books)
+  expect has_line(desk.press("e"), reason)
+  _ = desk.press("y")
+  expect desk.actions == []
+}
