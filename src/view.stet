@@ -8,7 +8,7 @@ import ./collection { Object }
 import ./conditions
 import ./days { Day }
 import ./dialogs
-import ./ledger { Booking, Decision, Ledger }
+import ./ledger { Booking, Decision, Ledger, Request }
 import ./palette
 import ./review { Choice, Review, Step }
 import ./rotation { Rotation }
@@ -48,7 +48,7 @@ pub fn show(edit app: App) -> Action? {
     queue(edit app)
     match (app.review, app.rotation) {
       (some(open), some(shown)) => rotation_detail(open, shown, app.books.value, app.today)
-      (some(open), none) => request_detail(open, app.books.value)
+      (some(open), none) => request_detail(open, app.books.value, app.today)
       (none, _) => ui.spacer()
     }
 
@@ -184,13 +184,13 @@ fn finding_lines(budget: Budget, others: [Booking], showing: Showing, is_waiting
   finding_line(standing.diary(budget, others, showing, is_waiting))
 }
 
-fn request_detail(open: Review, books: Ledger) {
+fn request_detail(open: Review, books: Ledger, today: Day) {
   lead = if open.is_substitute() { "Instead: " } else { "" }
   latest_close = (open.option(:later) else open.terms).last
   object_chart(lead, open.object, open.budget.value, open.proposal(), latest_close)
   finding_lines(open.budget.value, open.others.value, open.proposal(), open.decision is none)
   if open.decision is some(made) and made.is_outdated_by(open.request) {
-    return changed_lines(made, open.request.asked)
+    return changed_lines(made, open.request, books, today)
   }
 
   ui.column(height: :fixed(Choice.all.size), () => {
@@ -214,7 +214,7 @@ fn rotation_detail(open: Review, shown: Rotation, books: Ledger, today: Day) {
   if open.decision is some(made) and made.is_outdated_by(open.request) {
     turn_lines(shown, budgets, books, is_waiting)
     ui.text(
-      "It has changed since its approval, and needs an undo or a new id to be judged.",
+      "It has changed since its approval, and {remedy(made, open.request, books, today)}.",
       style: palette.bad,
     )
     booking_lines("Decided", made.bookings, palette.plain)
@@ -280,11 +280,23 @@ fn decision_heading(decision: Decision) {
 }
 
 // These take their extra rows from the chart.
-fn changed_lines(decision: Decision, asked: Booking) {
+fn changed_lines(decision: Decision, request: Request, books: Ledger, today: Day) {
   decision_heading(decision)
-  ui.text("It has changed since, and needs an undo or a new id to be judged.", style: palette.bad)
+  ui.text(
+    "It has changed since, and {remedy(decision, request, books, today)}.",
+    style: palette.bad,
+  )
   booking_lines("Decided", decision.bookings, palette.plain)
-  booking_lines("Now asks", [asked], palette.proposed)
+  booking_lines("Now asks", [request.asked], palette.proposed)
+}
+
+// What can be done about a request that has changed since its decision.
+fn remedy(decision: Decision, request: Request, books: Ledger, today: Day) -> Str {
+  if decision.is_held() and books.new_close_refusal(request, decision, today) is none {
+    "you can press e to take its new close"
+  } else {
+    "needs an undo or a new id to be judged"
+  }
 }
 
 fn booking_lines(title: Str, bookings: [Booking], style: Style) {

@@ -240,12 +240,19 @@ test "whichever terms are edited, a decided request is marked unless it asks for
 
   // A rotation holds its run with either of its objects.
   also_given = given.filter(term => outcome != :rotation or term != :object)
-  edits = each(Term.all.filter(term => picks.has(term)), given, also_given)
+  with_close = Term.all.filter(term => term == :closes or given.has(term))
+  edits = each(Term.all.filter(term => picks.has(term)), given, also_given, with_close)
   var desk = Desk(reloaded(books, books_edited(edits)))
   screen = desk.press("")
   is_changed = edits != [] and edits != given and edits != also_given
   expect has_line(screen, "2035 {outcome.name}: changed!") == is_changed
-  expect has_line(screen, "needs an undo or a new id to be judged") == is_changed
+  others = edits.filter(term => term != :closes)
+  is_new_close = outcome != :declined
+    and edits.has(:closes)
+    and (others == [] or others == given or others == also_given)
+  expect has_line(screen, "press e to take its new close") == is_new_close
+  expect has_line(screen, "needs an undo or a new id to be judged")
+    == (is_changed and not is_new_close)
   if not is_changed { return }
 
   // Each term is drawn on both sides, as it stands on that side. A rotation's objects are above.
@@ -693,7 +700,8 @@ test "the curator is told why a close isn't taken, and isn't asked" {
     (reloaded(books_with_approval(), books_asked("")), "so it has no close to take"),
   )
   var desk = Desk(books)
-  expect has_line(desk.press("e"), reason)
+  screen = desk.press("e")
+  expect has_line(screen, reason) and not screen.contains("press e")
   _ = desk.press("y")
   expect desk.actions == []
 }
