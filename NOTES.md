@@ -2,6 +2,7 @@
 
 ## Open questions
 - Should a later close be refused on every showing that's marked "check!"? The ticket for `e` gives no refusal for light or dates, so it's refused only where it would break rule 1 or 3, as below. If the trouble is all before the old close, it's taken and the mark stays.
+- Should a held request's row be allowed to close before it opens? Case 3 of that ticket undoes R-05 straight after such an edit. That row is a mistake in requests.csv, as it always was, so `e` refuses it by its line, and it has to be mended before the undo or a restart.
 
 ## Rules that must always hold
 1. No approval or new close takes any rolling period over the object's allowance, counted as brightness times hours in whole numbers.
@@ -37,7 +38,7 @@
 - An approval or an offer can be undone up to the day that the object leaves, and a rotation, all at once, up to the day that its first object does. A request that was declined can always be put back.
 - Editing or deleting a request doesn't change its decision, so a new request needs a new id. Only its closing date can be taken up, with `e`.
 - A later close is refused if the added days give light to a period that ends up over the allowance, or if another showing needs the object on any day from after the old close to the end of the new rest. An earlier close is never refused for light or dates.
-- `e` goes by the row as it was last read, as the other keys do, so an edit needs a reload first. The row needn't be marked "changed!": a showing that was approved shorter can be given the close that was asked for, if that fits.
+- On a held showing, `e` reloads the files first, and asks nothing if that fails or finds the decision undone. The row needn't be marked "changed!": a showing that was approved shorter can be given the close that was asked for, if that fits.
 - A new close is a decision, and what these notes say of saving one goes for it too. It records the row as it is then, so later edits are compared with that.
 - A decision from before the program recorded what was asked for takes a new close only if the row's other terms are all as they're held.
 - The note under a changed request points to `e` only if `e` would take its close.

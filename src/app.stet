@@ -14,7 +14,7 @@ import ./standing { Finding }
 pub data Notice { text: Text, is_problem: Bool }
 
 // What main is asked to do with the folder.
-pub type Action = save(Change) | reload
+pub type Action = save(Change) | reload | read_new_close(request: Id)
 
 // A related object, and how it would stand if it took the request as it was made, or a turn.
 pub data Candidate { object: Object, finding: Finding }
@@ -266,12 +266,15 @@ pub fn App.ask_to_withdraw(edit self) {
   @dialog = :confirm(:withdraw(decision), [])
 }
 
-pub fn App.ask_to_change_close(edit self) {
+// This follows a reload, which may have taken that request out of the queue, or undone its
+// decision.
+pub fn App.ask_to_change_close(edit self, request: Str) {
   open = @review else return
   decision = open.decision else return
-  if not decision.is_held() { return }
+  if open.request.id != request or not decision.is_held() { return }
   if @books.new_close_refusal(open.request, decision, @today) is some(refusal) {
-    return @warn(refusal.message)
+    earlier = if @notice is some(notice) and notice.is_problem { "{notice.text}\n" } else { "" }
+    return @warn(earlier + refusal.message)
   }
 
   moved = decision.last_booking().ending_on(open.request.asked.showing.last)

@@ -67,7 +67,7 @@ pub table Refusal  | message: Str {
   decision_changed | "That decision has changed in the files."
   has_left         | "The object has already left for that showing, so its light stays counted."
   request_gone     | "That request is no longer in requests.csv, so it has no close to take."
-  same_close       | "The request has the close that's held. To change it, edit its row and press R."
+  same_close       | "The request's close is the one that's held."
   other_terms      | "The request's other terms are neither as they were at the decision nor as they're held."
   has_closed       | "That showing closed before today."
   close_has_passed | "The new close is before today."

@@ -64,9 +64,10 @@ fn open(options: Options) -> App {
 
 fn perform(options: Options, edit app: App, action: Action) {
   match action {
-    :reload => {
+    :reload | :read_new_close(_) => {
       notice = Notice { text: "Reloaded the files.", is_problem: false }
-      reload(options, edit app, notice) catch e { app.warn("Couldn't reload. {e}") }
+      reload(options, edit app, notice) catch e { return app.warn("Couldn't reload. {e}") }
+      if action is :read_new_close(request) { app.ask_to_change_close(request) }
     }
     :save(change) => save(options, edit app, change) catch e {
       // The files may have changed, so show them as they are. If that fails too, the first failure

@@ -621,10 +621,7 @@ test "a new close frees light for a rival or crowds it out, and can be undone" w
 
     // A row that closes before it opens is a mistake in the file.
     write_file("museum/requests.csv", requests.replace("2027-06-25", "2027-04-04"))
-    before = museum_files()
-    press(app, "R", "requests.csv: line 6: it closes before it opens")
-    press(app, "ey", "Couldn't save. requests.csv: line 6: it closes before it opens")
-    expect museum_files() == before
+    expect_close_refused(app, "requests.csv: line 6: it closes before it opens")
 
     edit_requests(app, "2027-04-04", "2027-04-16")
     press(app, "uy", "R-05 is back in the queue")
@@ -656,7 +653,7 @@ test "an offer takes a new close, once" with scenarios {
     edit_requests(app, "2028-01-09", "2028-01-23")
     take_close(app, ["W-102 Harbor in Fog", "51,300 lux-hours in all"])
     expect has_row(app, "R-01", "offered W-102")
-    expect_close_refused(app, "has the close that's held")
+    expect_close_refused(app, "close is the one that's held")
   })
 }
 
@@ -728,5 +725,39 @@ test "a showing that has to be checked can close earlier, but gets no more light
     edit_requests(app, "2027-06-18", "2027-05-28")
     take_close(app, [])
     expect has_row(app, "R-05", "approved") and screen(app).contains("1,700 lux-hours left")
+  })
+}
+
+test "e takes the close that's in the row now, with no reload first" with scenarios {
+  in_museum(() => {
+    app = robe_closing_on("2027-10-17")
+    write_file("museum/requests.csv", requests.replace("2027-09-26", "2027-10-24"))
+    take_close(app, ["It would close on 24 Oct 2027, instead of 26 Sep 2027."])
+  })
+}
+
+test "e doesn't ask about another request if its own has left the queue" with scenarios {
+  in_museum(() => {
+    app = open_museum()
+    press(app, "day", "Approved. Wrote")
+    older = saved_decisions()
+    press(app, down + "ay", "Approved. Wrote conditions/R-02.txt")
+
+    // A colleague undoes R-02, deletes its row, and edits the close of R-01.
+    remove_file("museum/conditions/R-02.txt")
+    write_file("museum/decisions.csv", older)
+    others = requests.utf8_lossy().lines().filter(line => not line.starts_with("R-02,"))
+    write_file("museum/requests.csv", others.join("\n").replace("2028-01-09", "2027-12-19"))
+    press(app, "e", "Reloaded the files.")
+    expect has_row(app, "R-01", "approved: changed!") and not screen(app).contains("a new close?")
+  })
+}
+
+test "a close that's refused doesn't hide a document that couldn't be written" with scenarios {
+  in_museum(() => {
+    app = robe_closing_on("2027-09-26")
+    scenarios.main_host().edit_disk(disk => disk.denied = ["museum/calendar.txt"])
+    press(app, "e", "close is the one that's held")
+    expect screen(app).contains("the conditions or the calendar couldn't be written")
   })
 }

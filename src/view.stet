@@ -62,7 +62,8 @@ pub fn show(edit app: App) -> Action? {
 }
 
 fn handle_keys(edit app: App) -> Action? {
-  if app.review is not none {
+  var action: Action? = none
+  if app.review?.request.id is some(request) {
     if app.rotation is not none {
       for at, key in turn_keys {
         if ui.is_pressed(:char(key)) { app.choose_turn(at) }
@@ -75,7 +76,7 @@ fn handle_keys(edit app: App) -> Action? {
       some(outcome) => {
         if outcome != :declined {
           if ui.is_pressed(:char('v'), help: "conditions") { app.show_conditions() }
-          if ui.is_pressed(:char('e'), help: "new close") { app.ask_to_change_close() }
+          if ui.is_pressed(:char('e'), help: "new close") { action = :read_new_close(request) }
         }
 
         if ui.is_pressed(:char('u'), help: "undo") { app.ask_to_withdraw() }
@@ -88,7 +89,7 @@ fn handle_keys(edit app: App) -> Action? {
   if ui.is_pressed(:char('c'), help: "calendar") { app.show_calendar() }
   if ui.is_pressed(:char('?'), help: "keys") { app.show_help() }
   if ui.is_pressed(:char('q'), help: "quit") { ui.quit() }
-  if ui.is_pressed(:char('R')) { :reload } else { none }
+  if ui.is_pressed(:char('R')) { :reload } else { action }
 }
 
 fn handle_waiting_keys(edit app: App) {

@@ -21,7 +21,11 @@ fn Desk.press(edit self, keys: Str) -> Text {
   @session.send_keys(keys, uses_alt: false)
   @session
     .render((edit provider) => with ui.View = edit provider {
-      if show(edit @app) is some(action) { @actions.push(action) }
+      match show(edit @app) {
+        some(:read_new_close(request)) => @app.ask_to_change_close(request)  // There are no files.
+        some(action) => @actions.push(action)
+        none => {}
+      }
     })
     .text()
 }
@@ -694,7 +698,7 @@ test "the question about a new close has both closes and the new light, and need
 
 test "the curator is told why a close isn't taken, and isn't asked" {
   (books, reason) = each(
-    (books_closing("2028-01-09"), "has the close that's held"),
+    (books_closing("2028-01-09"), "close is the one that's held"),
     (books_closing("2027-12-19", lux: 45), "other terms are neither"),
     (books_closing("2028-01-12"), "beyond the object's allowance"),
     (reloaded(books_with_approval(), books_asked("")), "so it has no close to take"),
