@@ -269,6 +269,20 @@ pub fn App.ask_to_withdraw(edit self) {
 // This follows a reload, which may have taken that request out of the queue, or undone its
 // decision.
 pub fn App.ask_to_change_close(edit self, request: Str) {
+  // The question is about the row and the decision on the screen, and is asked if the rules allow
+  // it.
+  claim if @review is some(open)
+      and open.request.id == request
+      and open.decision is some(made)
+      and made.is_held()
+      and @books.allows_new_close(open.request, made, @today) {
+    @dialog is some(:confirm(:change_close(row, decision), _))
+      and row == open.request
+      and decision == made
+  } else {
+    identical(@dialog, old @dialog)
+  }
+
   open = @review else return
   decision = open.decision else return
   if open.request.id != request or not decision.is_held() { return }

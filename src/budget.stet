@@ -55,6 +55,8 @@ fn Budget.overdraws_any(self, from: Day, to: Day, added: Showing) -> Bool {
 
 // What's left once these showings are held too.
 pub fn Budget.including(self, showings: [Showing]) -> Budget {
+  claim result.care == @care and result.history.showings == @history.showings + showings
+
   Budget { ..self, history: Exposure.new(@history.showings + showings) }
 }
 
@@ -64,6 +66,16 @@ pub fn Budget.has_light_until(self, held: Showing, last: Day) -> Bool {
 
   if last <= held.last { return true }
   added = Showing { ..held, first: held.last + 1, last }
+  prove every first: Day {
+    end = period_end(first, @care.years)
+    held.ending_on(last).received(first, end)
+        == held.received(first, end) + added.received(first, end)
+      and total_received(@history.showings + [held], first, end)
+        == total_received(@history.showings, first, end) + held.received(first, end)
+  } by {
+    showing.later_close_adds_its_days(held, last, first, period_end(first, @care.years))
+  }
+
   not @including([held]).overdraws_any(days.first_day, days.last_day, added)
 }
 
@@ -73,6 +85,11 @@ pub fn Budget.is_free_until(self, held: Showing, last: Day) -> Bool {
 
   if last <= held.last { return true }
   rests_until = held.ending_on(last).rests_until(@care.rest_days)
+  prove every other in @history.showings {
+    other.rests_until(@care.rest_days) <= held.last
+      or other.needs_day(@care.rest_days, max(other.leaves(), held.last + 1))
+  }
+
   @history.showings.all(
     other => other.rests_until(@care.rest_days) <= held.last or other.leaves() > rests_until
   )

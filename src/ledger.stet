@@ -488,6 +488,34 @@ pub fn Ledger.withdraw(edit self, decision: Decision, today: Day) {
   _ = @decisions.remove(at)
 }
 
+// Whether the held showing may take the close that's in its request.
+pub spec fn Ledger.allows_new_close(self, request: Request, made: Decision, today: Day) -> Bool {
+  held = made.bookings[made.bookings.size - 1]
+  last = request.asked.showing.last
+  fewest_days = if made.outcome is :rotation { 7 } else { 1 }
+  others = @showings_apart_from(held.object, request.id)
+  @requests.has(request)
+    and @decision(request.id) == made
+    and last != held.showing.last
+    and min(last, held.showing.last) >= today
+    and last - held.showing.first + 1 >= fewest_days
+    and (made.asked is some(asked) and has_terms(request.asked, asked, asked.showing.first)
+      or any turn in made.bookings {
+        has_terms(request.asked, turn, made.bookings[0].showing.first)
+      })
+    and @objects.get(held.object) is some(object)
+    and rules.has_light_until(object.care, others, held.showing, last)
+    and rules.is_free_until(object.care, others, held.showing, last)
+}
+
+// Whether the row opens on that day, and has all the booking's terms other than its dates.
+spec fn has_terms(row: Booking, booking: Booking, opens: Day) -> Bool {
+  (row.object, row.venue, row.showing.first) == (booking.object, booking.venue, opens)
+    and row.showing.lux == booking.showing.lux
+    and row.showing.hours == booking.showing.hours
+    and row.showing.travel_days == booking.showing.travel_days
+}
+
 // Why a held showing can't take the close that's in its request, if it can't. `request` and
 // `decision` are the ones that the curator saw.
 pub fn Ledger.new_close_refusal(
@@ -497,6 +525,7 @@ pub fn Ledger.new_close_refusal(
   today: Day,
 ) -> Refusal? {
   require decision.is_held()
+  claim (result is none) == @allows_new_close(request, decision, today)
 
   if not @has_request(request.id) { return :request_gone }
   if not @requests.has(request) { return :request_changed }
@@ -538,13 +567,98 @@ pub spec fn Decision.takes_close_of(self, request: Request, was: Decision) -> Bo
 // Gives a held showing the close that's in its request, even if the object has left.
 pub fn Ledger.change_close(edit self, request: Request, decision: Decision, today: Day) {
   require decision.is_held()
+  claim succeeds == (old self).allows_new_close(request, decision, today)
+  claim if fails { @decisions == old @decisions }
+  claim if succeeds {
+    (old @decisions).find(decision) is some(at)
+      and @decisions.size == (old @decisions).size
+      and @decisions == (old @decisions)[..at] + [@decisions[at]] + (old @decisions)[at + 1..]
+      and @decisions[at].takes_close_of(request, decision)
+      and @decisions[at].decided_on == today
+  }
+
+  // Light that has been received is never given back.
+  claim every id: Text {
+    every first: Int {
+      @light(id, first, today - 1) == (old self).light(id, first, today - 1)
+    }
+  }
 
   if @new_close_refusal(request, decision, today) is some(refusal) { fail refusal }
 
   at = @decisions.find(decision) else panic("a decision that has changed is refused")
   bookings = decision.bookings[..decision.bookings.size - 1]
     + [decision.last_booking().ending_on(request.asked.showing.last)]
-  @decisions[at] = Decision { ..decision, decided_on: today, bookings, asked: request.asked }
+  made = Decision { ..decision, decided_on: today, bookings, asked: request.asked }
+  proof new_close_keeps_the_rules(self, request, decision, made, today)
+  @decisions[at] = made
+}
+
+// Only one object's showings change, and that object has the light and the days for it.
+proof fn new_close_keeps_the_rules(
+  books: Ledger,
+  request: Request,
+  was: Decision,
+  now: Decision,
+  today: Day,
+) {
+  require was.is_held()
+    and books.allows_new_close(request, was, today)
+    and now.takes_close_of(request, was)
+  claim every id: Text {
+    every first: Int {
+      total_received(now.showings(id), first, today - 1)
+        == total_received(was.showings(id), first, today - 1)
+    }
+  }
+
+  claim every id, object in books.objects {
+    every first: Day {
+      end = period_end(first, object.care.years)
+      added =
+        total_received(now.showings(id), first, end) - total_received(was.showings(id), first, end)
+      added <= 0 or books.light(id, first, end) + added <= object.care.allowance
+    }
+  }
+
+  claim every id, object in books.objects {
+    every day: Int {
+      rest_days = object.care.rest_days
+      added = now.showings(id).count(each => each.needs_day(rest_days, day))
+        - was.showings(id).count(each => each.needs_day(rest_days, day))
+      added <= 0 or books.demands(id, rest_days, day) + added <= 1
+    }
+  }
+
+  held = was.bookings[was.bookings.size - 1]
+  close = request.asked.showing.last
+  moved = held.showing.ending_on(close)
+  holds_once(was, held)
+  holds_once(now, now.bookings[now.bookings.size - 1])
+  prove now.showings(held.object) == [moved]
+  prove every id: Text { id == held.object or now.showings(id) == was.showings(id) } by {
+    cases was.bookings.size
+  }
+
+  history_lacks_only_its_own(books, was, held)
+  rest = books.objects.get(held.object)?.care.rest_days else return
+  others = books.showings_apart_from(held.object, request.id)
+  prove every day: Int {
+    if moved.needs_day(rest, day) and not held.showing.needs_day(rest, day) {
+      others.count(each => each.needs_day(rest, day)) == 0
+        and books.demands(held.object, rest, day) == 0
+    }
+  }
+
+  prove every first: Int {
+    every last: Int {
+      (close > held.showing.last
+          or moved.received(first, last) <= held.showing.received(first, last))
+        and (last >= today or moved.received(first, last) == held.showing.received(first, last))
+    }
+  } by {
+    showing.new_close_spares_the_past(held.showing, close, first, last)
+  }
 }
 
 spec fn Ledger.is_waiting(self, request: Request) -> Bool {

@@ -55,6 +55,33 @@ pub proof fn received_is_lux_times_hours(showing: Showing, first: Int, last: Int
   if first <= last { received_is_lux_times_hours(showing, first, last - 1) }
 }
 
+// A later close gives the light that the earlier one does, and that of the days in between.
+pub proof fn later_close_adds_its_days(showing: Showing, close: Day, first: Int, last: Int) {
+  require showing.last < close
+  claim showing.ending_on(close).received(first, last)
+    == showing.received(first, last)
+      + Showing { ..showing, first: showing.last + 1, last: close }.received(first, last)
+  decreases max(last - first + 1, 0)
+
+  if first <= last { later_close_adds_its_days(showing, close, first, last - 1) }
+}
+
+// An earlier close adds no light, and neither kind changes the light up to the sooner of the two.
+pub proof fn new_close_spares_the_past(showing: Showing, close: Day, first: Int, last: Int) {
+  require showing.first <= close
+  claim if close <= showing.last {
+    showing.ending_on(close).received(first, last) <= showing.received(first, last)
+  }
+
+  claim if last <= min(close, showing.last) {
+    showing.ending_on(close).received(first, last) == showing.received(first, last)
+  }
+
+  decreases max(last - first + 1, 0)
+
+  if first <= last { new_close_spares_the_past(showing, close, first, last - 1) }
+}
+
 pub proof fn lit_if_open(showing: Showing) {
   claim showing.is_lit() == (showing.hours.counted_open(showing.first, showing.last) > 0)
 
