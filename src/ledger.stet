@@ -589,6 +589,8 @@ pub fn Ledger.change_close(edit self, request: Request, decision: Decision, toda
   at = @decisions.find(decision) else panic("a decision that has changed is refused")
   bookings = decision.bookings[..decision.bookings.size - 1]
     + [decision.last_booking().ending_on(request.asked.showing.last)]
+
+  // allow(slow-guard): a rotation has at most four turns to check.
   made = Decision { ..decision, decided_on: today, bookings, asked: request.asked }
   proof new_close_keeps_the_rules(self, request, decision, made, today)
   @decisions[at] = made

@@ -5,6 +5,7 @@ import pathlib
 
 from pty_driver import Program
 
+UP = "\x1b[A"
 DOWN = "\x1b[B"
 
 objects = ["id,title,medium,group,allowance,years,rest_days"]
@@ -53,4 +54,18 @@ with Program("museum", "--today", "2027-01-07") as program:
     ]:
         print(f"{step}: {program.press(keys, expected):.2f} s")
     program.press("q", "How Much Light")
+
+    # The offer is kept up longer, and then the longest showing is cut short and put back.
+    listed = folder / "requests.csv"
+    listed.write_text(listed.read_text().replace("2028-06-01", "2028-06-08", 1))
+    for step, keys, expected in [
+        ("ask about a new close", "e", "instead of 1 Jun 2028"),
+        ("save a new close", "y", "Changed the close."),
+        ("approve the longest", UP * 2 + "say", "Approved."),
+    ]:
+        print(f"{step}: {program.press(keys, expected):.2f} s")
+    for was, closes in [("2999-12-31", "2200-01-01"), ("2200-01-01", "2999-12-31")]:
+        listed.write_text(listed.read_text().replace(f"{was},200000", f"{closes},200000"))
+        print(f"ask about {closes}: {program.press('e', 'lux-hours in all'):.2f} s")
+        print(f"save it: {program.press('y', 'Changed the close.'):.2f} s")
     program.quit()
