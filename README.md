@@ -48,6 +48,7 @@ Press `s` for the longest showing that fits, then `a` and `y` to approve it. Lea
 | `o` | Propose a rotation of related objects |
 | `Esc` | Go back |
 | `a` `x` `u` | Approve or offer, decline, or undo. Each asks for a `y` |
+| `e` | Give an approval, an offer or a rotation the closing date that's now in its request. It asks for a `y` too |
 | `h` `v` `c` | See the object's history, the conditions or the calendar. The arrows scroll them |
 | `R` `?` `q` | Reload the files, list the keys, or quit |
 
@@ -73,6 +74,20 @@ The proposal is for the dates and brightness on the screen, and includes the obj
 
 The queue then says "rotation", and `u` undoes all the turns, up to the day that the first object leaves.
 
+## A new close
+
+To keep a showing up longer or take it down early, edit `closes` in its row of requests.csv, and press `e`. That works even if the object has left. It reloads the files, and asks first, with the old and new closes, the showing's light in all, and any waiting requests that it would crowd out.
+
+Only the close moves, and the travel back and the rest follow it. In a rotation, only the last turn changes. The decision takes today's date and is no longer "changed!", and the conditions and the calendar follow.
+
+It says why not, and saves nothing, if:
+- the row is gone, or has the close that's held
+- the row's other terms are neither all as they were at the decision, nor all as they're held
+- the old close or the new one is before today
+- the new close is before the opening, or leaves a rotation's last turn under seven days
+- a later close would add light beyond the allowance, or its days, travel or rest would overlap another showing. An earlier one is taken even on a showing that's marked "check!"
+- the row or the decision has changed in the files since the question
+
 ## The folder
 
 You keep three CSV files in UTF-8, as in [example/](example). They need all of these columns, and may have others.
@@ -94,7 +109,7 @@ A rotation has a row of decisions.csv for each turn, numbered in the columns `tu
 
 If conditions/ has a request's conditions and decisions.csv holds no approval, offer or rotation for it, the program names the request and refuses to start, reload, decide or undo. It changes no file. Restore decisions.csv, or delete those conditions to give the showing up. A loss can't be noticed if the conditions went too, or if an older copy of decisions.csv holds another showing for that request.
 
-If a decided request's object, venue, dates, lux, hours or travel are edited, the queue marks it, as in "approved: changed!", and shows what it now asks for below what was decided. The decision, its light and its conditions stay, and the new terms need an undo or a new id to be judged. There's no mark if it now asks for exactly what is held, which for a rotation is the whole run with any one of its objects, and "check!" is shown in its place if both apply. What was asked for is kept in the `asked_` columns of decisions.csv. Decisions from before those columns existed are never marked.
+If a decided request's object, venue, dates, lux, hours or travel are edited, the queue marks it, as in "approved: changed!", and shows what it now asks for below what was decided. The decision, its light and its conditions stay, and the new terms need an undo or a new id to be judged, apart from a close that `e` can take. There's no mark if it now asks for exactly what is held, which for a rotation is the whole run with any one of its objects, and "check!" is shown in its place if both apply. What was asked for is kept in the `asked_` columns of decisions.csv. Decisions from before those columns existed are never marked.
 
 ## What's proved
 
@@ -120,6 +135,11 @@ These hold for any collection, once its files have been read. They take the file
 - The question before approving one is about the turns that are open, and it's asked exactly when they all fit.
 - The rules accept a rotation for a waiting request exactly when each turn fits its own object, and that's the requested one or a related one. They then hold all of its turns, and otherwise none. An undo takes them all away.
 
+**A new close**
+- The rules accept a new close exactly when none of the reasons under "A new close" above applies, and the question is asked exactly then. It keeps the first two rules, as any decision does.
+- It changes the last booking's close to the row's, dates the decision today and records the row. Nothing else that's held changes, in that decision or any other.
+- It never changes the light from before today.
+
 **The queue**
 - Every request has a row, and so does every approval, offer or rotation whose request was deleted.
 - A waiting request is said to fit exactly when it does, as asked.
@@ -129,7 +149,7 @@ These hold for any collection, once its files have been read. They take the file
 These stop at the values that the screen is drawn from. Drawing them, the other columns of the queue, and which key does what, are only tested.
 
 **Saving**
-- Whatever is saved keeps the first two rules against the files as they were read for that save. It adds or undoes the one decision, and keeps all the others.
+- Whatever is saved keeps the first two rules against the files as they were read for that save. It adds or undoes the one decision, or changes its close, and keeps all the others.
 - Nothing is saved, and no document is written or removed, until the check for lost showings has passed on the decisions as read. That check changes no file. That it finds every lost showing is only tested.
 - A decision is reported as made only after a durable write of the decisions has succeeded.
 
@@ -144,6 +164,7 @@ These stop at the calls to the disk. They don't say that a save succeeds, that t
 - The conditions and the calendar: their text, that they follow the decisions, and that conditions go when their showing is undone. Generated runs compare the folder with a plain list, through decisions and edits by hand.
 - That the mark on a changed request survives a restart, and that the same hours written differently don't count as a change.
 - That a rotation is saved and read back whole, through kills, power cuts and a colleague's decision, and that part of one is refused by name.
+- That a showing is held with its old close or its new one, through kills, power cuts and a colleague's decision. Also that `e` reloads first, which reason it gives for a refusal, and when the note under a changed request points to it.
 - The order of preference among rotations. Generated groups are compared with a list of every rotation.
 - The screen, the chart and the keys. A generated test reads the limits back from the drawn screen.
 - Today's date, including in a program that's left open.
@@ -152,4 +173,4 @@ These stop at the calls to the disk. They don't say that a save succeeds, that t
 
 ## What's checked at run time
 
-Arithmetic overflow, indexes and the ranges of numbers and dates are checked as the program runs. So is that an object that's named exists, that the chosen offer has a showing, and that a decision has either one showing or the turns of a rotation. The proofs say nothing about a step that fails one of those checks. Each save also reads its own text back before it writes, and is refused if that wouldn't load.
+Arithmetic overflow, indexes and the ranges of numbers and dates are checked as the program runs. So is that an object that's named exists, that the chosen offer has a showing, that a new close is for a decision that holds one, and that a decision has either one showing or the turns of a rotation. The proofs say nothing about a step that fails one of those checks. Each save also reads its own text back before it writes, and is refused if that wouldn't load.
