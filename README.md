@@ -85,7 +85,7 @@ It says why not, and saves nothing, if:
 - the row's other terms are neither all as they were at the decision, nor all as they're held
 - the old close or the new one is before today
 - the new close is before the opening, or leaves a rotation's last turn under seven days
-- a later close would add light beyond the allowance, or its days, travel or rest would overlap another showing. An earlier one is taken even on a showing that's marked "check!"
+- a later close would add light beyond the allowance, or the added days, or the travel and rest after them, would overlap another showing. An earlier one is taken even on a showing that's marked "check!"
 - the row or the decision has changed in the files since the question
 
 ## The folder

@@ -560,7 +560,7 @@ pub spec fn Decision.takes_close_of(self, request: Request, was: Decision) -> Bo
         held.showing.last
       }
 
-      held.showing.first <= last and @bookings[at] == held.ending_on(last)
+      has_terms(@bookings[at], held, held.showing.first) and @bookings[at].showing.last == last
     }
 }
 
