@@ -113,12 +113,14 @@ If a decided request's object, venue, dates, lux, hours or travel are edited, th
 
 ## What's proved
 
-These hold for any collection, once its files have been read. They take the files and today's date on trust, so an approval that's missing from decisions.csv isn't counted.
+These hold for any collection, once its files have been read. They take the files and today's date on trust, so an approval or a new close that's missing from decisions.csv isn't counted.
+
+They stop at the values that the screen is drawn from. The drawing, the figures for light used and light left, and which key does what are only tested. So is which objects count as related.
 
 **Decisions**
 - No decision adds light to a rolling period and leaves it over the allowance. Light is lux times that weekday's hours, added up day by day over past displays, commitments, approvals, offers and turns alike. A period is a run of calendar years, starting on any day.
 - No decision makes an object needed twice on one day, whether for travel, display or rest.
-- The rules accept an approval of a waiting request, for its object or a related one, whenever the showing keeps those two rules and the object needn't have left already. Which objects count as related is only tested.
+- A showing *fits* if it would do neither of those things, and the object needn't have left already. The rules accept an approval of a waiting request, for its object or a related one, exactly when the showing fits.
 - Undoing a decision never gives back light from before today.
 
 **Limits and offers**
@@ -130,27 +132,28 @@ These hold for any collection, once its files have been read. They take the file
 - The question before an approval is about the object and the showing that are open, and it's asked exactly when they fit.
 
 **Rotations**
-- A rotation has exactly one object on display on every day of its run. Moving a close or putting in an object leaves it a rotation of the same run.
-- If any rotation of the dates and brightness on the screen fits with the object on the screen, the proposal is one of those, with the fewest turns. Which of several such rotations it is, is only tested.
+- A rotation has exactly one object on display on every day of its run. Moving a close or putting in an object leaves it a rotation of the same run. That it has two to four turns, of seven days or more and in whole weeks before the last, is only tested.
+- If any rotation of the dates and brightness on the screen fits with the object on the screen, the proposal is one of those, with the fewest turns. The choice among those is only tested.
 - The question before approving one is about the turns that are open, and it's asked exactly when they all fit.
 - The rules accept a rotation for a waiting request exactly when each turn fits its own object, and that's the requested one or a related one. They then hold all of its turns, and otherwise none. An undo takes them all away.
 
 **A new close**
-- The rules accept a new close exactly when none of the reasons under "A new close" above applies, and the question is asked exactly then. It keeps the first two rules, as any decision does.
-- It changes the last booking's close to the row's, dates the decision today and records the row. Nothing else that's held changes, in that decision or any other.
+- The rules accept a new close exactly when none of the reasons for refusing one, listed above, applies. You're asked about it exactly when they would accept it, on the files as last read.
+- Like any decision, it never adds light beyond the allowance, or makes an object needed twice on one day.
+- The showing, or a rotation's last turn, gets the close that's in the request. The decision is dated today, and records what the request now asks for. Nothing else that's held changes, in that decision or any other.
 - It never changes the light from before today.
 
 **The queue**
 - Every request has a row, and so does every approval, offer or rotation whose request was deleted.
 - A waiting request is said to fit exactly when it does, as asked.
 - An approval or an offer is marked "check!" exactly when its object's showings, this one included, take a period that it lights over the allowance, or need the object twice on one of its days. A rotation is marked exactly when any of its turns would be.
-- Any other decision is marked "changed!" exactly when its request differs both from what the decision recorded as asked for and from anything that it holds. Every new decision records what its request asked for.
+- Any other decision is marked "changed!" exactly when its request differs both from what the decision recorded as asked for and from anything that it holds. Every new decision makes that record, and an old one without it is never marked "changed!".
 
-These stop at the values that the screen is drawn from. Drawing them, the other columns of the queue, and which key does what, are only tested.
+The queue's other columns are only tested.
 
 **Saving**
-- Whatever is saved keeps the first two rules against the files as they were read for that save. It adds or undoes the one decision, or changes its close, and keeps all the others.
-- Nothing is saved, and no document is written or removed, until the check for lost showings has passed on the decisions as read. That check changes no file. That it finds every lost showing is only tested.
+- No save adds light beyond an allowance, or makes an object needed twice on one day, going by the files as they were read for that save. It adds or undoes the one decision, or changes its close, and keeps all the others.
+- Nothing is saved, and no document is written or removed, until the check for lost showings has passed on the decisions as read. That check changes no file. That it finds a lost showing is only tested, and it can't notice that an older copy of decisions.csv has taken back a new close.
 - A decision is reported as made only after a durable write of the decisions has succeeded.
 
 These stop at the calls to the disk. They don't say that a save succeeds, that the file reads back, or that the lock is held throughout. The code that writes the conditions and the calendar is outside them.
