@@ -22,3 +22,28 @@ Each was seen on a fresh copy of example/, with `--today 2027-01-07`. README.md 
 8. **decisions.csv can't be a link, even within the folder.** It loads, but every save fails with "access is denied". Nothing is lost. Such links work for showings.csv, calendar.txt and conditions/.
 
 Also, in a made-up group of 31, `o` took 45 seconds for a run that closes in 2999. Runs of up to 30 years took under half a second.
+
+## 7 January 2027, a second review, at 1234bf3
+
+**No bug found.** This looked where the first review didn't, again in the built program on a pseudo-terminal:
+
+- What's printed, for 2,400 random requests in 300 collections, around leap days and new years. A separate day-by-day count agreed on the light left or over and its period, the crowded-out requests, the dates and light in 867 conditions, and the calendar's lists of dates. A list of every rotation agreed with all 674 proposals, and with each time that there was none.
+- Keys typed ahead, pasted text, `y` pressed three times, and the mouse, resizing, signals and a closed terminal during a question. Also a pipe in place of the terminal.
+- Midnight between a question and its `y`, a lock that isn't released, the folder replaced during a question, and writes that fail during a new close.
+- Files with CR line ends, semicolons, UTF-16 or a tail of zeros, and 400 venues made of quotes, formula signs and line breaks through a save.
+- A full screen at 80×24, with a changed rotation of four turns, a long venue and two warnings. Also 150 crowded-out requests, periods of 100 years, and permanent displays.
+
+### For the owner to decide
+These go on from the eight above, and were seen in the same way.
+
+9. **A showings.csv that has lost rows is trusted in silence.** Cut it to its first four lines, and press `R`. R-01 fits as asked, and is approved. With the file put back, it's "check!" and 15,000 lux-hours over. README.md says that the files are taken on trust. Should it warn when showings have gone?
+10. **Trouble with the allowance is easy to miss.** Approve R-05, lower P-412's allowance to 20,000, and restart. Its "check!" is below the four rows that show at 80×24, and there's no warning. Its conditions are rewritten under their old date, and allow 24,000 lux-hours beside an allowance of 20,000. Nor is there a warning for `P-413,Print Room,2027-03-01,2027-12-31,200,8,0` in showings.csv, a commitment of over ten times the allowance. Should a start or a reload name these, as it does overlaps?
+11. **`e` can cut short a showing that was approved later.** On R-03, press `l` and approve it, for 9 Dec 2027 to 25 Feb 2028. Give its row one more week, to 2027-12-26, and reload. The note points to `e`, which leaves 18 days where 79 were held and 86 are asked for. That follows the ticket, and the question gives the dates. Should the row need the held opening first?
+12. **A rotation that ends before its last turn can't be recorded.** Approve the rotation for R-04, and close its row on 2028-03-26. With `--today 2028-03-10`, `e` and `u` are both refused, as the ticket says. T-211 stays charged 95,850 lux-hours for a turn that it will never have. Should `e` drop the turns that haven't begun?
+13. **A decision from before the `asked_` columns hides any edit.** Approve R-02, remove those columns from decisions.csv, and change its row to 500 lux. It's plainly "approved", at 50 lux, and the new terms appear nowhere. README.md names this gap. Should the screen show both when they differ?
+14. **A line break in a cell reaches the borrower as `�`.** Give R-02 a quoted venue of two lines, as a spreadsheet would write it, and approve it. The conditions say "Museum of Dress�East Wing". Titles do the same. Should it become a space? Refusing it in venues wouldn't settle question 6, since two stray quotes in a column of notes hide a row too.
+15. **Long ids can't be told apart in the queue.** LOAN-OUT-2027-0001 to LOAN-OUT-2027-0004 all read "LOAN-OUT-2027…", and an offer of 1998.123.45.2 reads "offered 1998.123.…", even at 200 columns. The question before an approval has the whole id. Should those columns grow?
+
+Also, 1,000 permanent displays that close in 2999 made a calendar.txt of 183 MB, and a start and a save took 13 seconds each. With 2,000 that close in 2099, they took two seconds.
+
+Not tried: curators on two machines that share a network folder. `stet doc io.lock` warns that on NFS and SMB a folder's lock, which is what this program takes, may keep out only programs on the same machine. Rule 5 in NOTES.md rests on that lock.
