@@ -1,8 +1,7 @@
 # Notes
 
 ## Open questions
-- Should a later close be refused on every showing that's marked "check!"? The ticket for `e` gives no refusal for light or dates, so it's refused only where it would break rule 1 or 3, as below. If the trouble is all before the old close, it's taken and the mark stays.
-- Should a held request's row be allowed to close before it opens? Case 3 of that ticket undoes R-05 straight after such an edit. That row is a mistake in requests.csv, as it always was, so `e` refuses it by its line, and it has to be mended before the undo or a restart.
+None.
 
 ## Rules that must always hold
 1. No approval or new close takes any rolling period over the object's allowance, counted as brightness times hours in whole numbers.
@@ -37,7 +36,7 @@
 - A rotation's rows in decisions.csv may be in any order. They're refused if they differ in their terms, or break any other rule of a rotation's turns, but not because the objects have left their group since.
 - An approval or an offer can be undone up to the day that the object leaves, and a rotation, all at once, up to the day that its first object does. A request that was declined can always be put back.
 - Editing or deleting a request doesn't change its decision, so a new request needs a new id. Only its closing date can be taken up, with `e`.
-- A later close is refused if the added days give light to a period that ends up over the allowance, or if another showing needs the object on any day from after the old close to the end of the new rest. An earlier close is never refused for light or dates.
+- A later close is refused if the added days give light to a period that ends up over the allowance, or if another showing needs the object on any day from after the old close to the end of the new rest. So one on a showing that's marked "check!" is refused only for what it adds, and if it's taken, the mark stays. An earlier close is never refused for light or dates.
 - On a held showing, `e` reloads the files first, and asks nothing if that fails or finds the decision undone. The row needn't be marked "changed!": a showing that was approved shorter can be given the close that was asked for, if that fits.
 - A new close is a decision, and what these notes say of saving one goes for it too. It records the row as it is then, so later edits are compared with that.
 - A decision from before the program recorded what was asked for takes a new close only if the row's other terms are all as they're held.
@@ -47,6 +46,7 @@
 - If later records put an approval or an offer over the allowance or into a clash, it stays held, and the queue marks it "check!".
 - Commitments in showings.csv that overlap each other are all counted, and are pointed out unless they're over.
 - A mistake in any file stops the whole load, and names the file and the line. No row is skipped, apart from blank ones.
+- A row that closes before it opens is always a mistake, even if its request is held. It has to be mended before an undo or a restart.
 - If the disk reports an error while the decisions are being made durable, a start or a reload is refused, so that nothing is shown as decided that a power cut could take back.
 - The conditions and the calendar are rewritten from the files at each start, reload and decision, so edits to them are lost. If one of them can't be written or removed, the program says so and goes on with the rest. The calendar begins on 1 January of this year, and runs to the last booking.
 - A decision or an undo is refused if conditions/ can't be cleared of that request's file, so that old conditions can't outlive it.
