@@ -761,3 +761,92 @@ test "a close that's refused doesn't hide a document that couldn't be written" w
     expect screen(app).contains("the conditions or the calendar couldn't be written")
   })
 }
+
+// Returns what the curator is told. No file may change.
+fn refused_start() -> Text {
+  before = museum_files()
+  told = run_command("museum --today 2027-01-07")
+  expect told.exit_code == 1 and not told.stderr.contains("terminal")
+  expect museum_files() == before
+  told.stderr
+}
+
+fn edit_file(name: Str, from: Str, to: Str) {
+  text = read_file("museum/{name}") else ""
+  expect text.contains(from)
+  write_file("museum/{name}", text.replace(from, to))
+}
+
+fn other_terms_message(request: Str) -> Text {
+  "decisions.csv holds other terms for {request}, whose conditions are in conditions/. "
+    + "Restore decisions.csv, or delete those conditions to accept what it holds."
+}
+
+test "an older decisions.csv doesn't take back a new close" with scenarios {
+  in_museum(() => {
+    app = open_museum()
+    press(app, down.repeat(4) + "[".repeat(10) + "ay", "Approved. Wrote")
+    older = saved_decisions()
+    take_close(app, ["25 Jun 2027, instead of 16 Apr 2027"])
+    newer = saved_decisions()
+    write_file("museum/decisions.csv", older)
+
+    before = museum_files()
+    for (keys, lead) in [("R", "Couldn't reload."), ("\x1b[A\x1b[Axy", "Couldn't save.")] {
+      press(app, keys, lead)
+      expect screen_words(app).contains(other_terms_message("R-05")) and museum_files() == before
+    }
+
+    expect refused_start().contains(other_terms_message("R-05"))
+
+    (is_restored, closes, light, rival) =
+      each((true, "25 Jun", "24,000", "too much light"), (false, "16 Apr", "4,000", "fits"))
+    if is_restored {
+      write_file("museum/decisions.csv", newer)
+    } else {
+      remove_file("museum/conditions/R-05.txt")
+    }
+
+    press(app, down.repeat(3) + "R", "Reloaded the files.")
+    written = read_file("museum/conditions/R-05.txt") else ""
+    expect written.contains("5 Apr 2027 to {closes} 2027")
+    expect written.contains("At most {light} lux-hours") and has_row(app, "R-06", rival)
+  })
+}
+
+test "an older decisions.csv doesn't take back an offer, or a rotation's new close" with scenarios {
+  in_museum(() => {
+    app = open_museum()
+    (request, keys) = each(("R-01", "day"), ("R-04", down.repeat(3) + "oay"))
+    press(app, keys, "Approved. Wrote")
+    older = saved_decisions()
+    if request == "R-01" {
+      press(app, "uyr\ray", "Offered. Wrote")
+    } else {
+      edit_requests(app, "2028-08-27", "2028-09-10")
+      take_close(app, [])
+    }
+
+    write_file("museum/decisions.csv", older)
+    expect refused_start().contains(other_terms_message(request))
+  })
+}
+
+test "conditions are rewritten for a note or a changed object, and not for a changed term"
+    with scenarios {
+  in_museum(() => {
+    press(open_museum(), down.repeat(4) + "ay", "Approved. Wrote")
+    edit_file(
+      "objects.csv",
+      "Irises in Rain,Woodblock print,Garden prints,45000,3,180",
+      "Irises,Woodblock print,Garden prints,50000,3,30",
+    )
+    edit_file("conditions/R-05.txt", "a new approval.\n", "a new approval.\nSent on Friday.\n")
+    _ = open_museum()
+    written = read_file("museum/conditions/R-05.txt") else ""
+    expect written.contains("27 Jun 2027 to 26 Jul 2027") and not written.contains("Friday")
+
+    edit_file("conditions/R-05.txt", "50 lux", "80 lux")
+    expect refused_start().contains(other_terms_message("R-05"))
+  })
+}
