@@ -246,6 +246,10 @@ test "a curator's notes, folders and copies of the conditions are never removed"
 
 fn approve_and_change_capitals() {
   _ = save("m", approval(0), today())
+  change_capitals()
+}
+
+fn change_capitals() {
   for name in ["requests.csv", "decisions.csv"] {
     io.save("m/{name}", io.read_text("m/{name}").replace("R1,", "r1,"))
   }
@@ -433,13 +437,20 @@ test "the files agree with a plain list, through decisions and edits by hand" (d
     list_requests(listed.keys())
     if deed is :delete_decision | :delete_all_decisions | :use_older_decisions {
       lost = Wish.all.filter(each => was.holds.has(each) and not record.holds.has(each))
+      swapped = Wish.all.filter(
+        each => was.holds.has(each)
+          and record.holds.has(each)
+          and was.holds[each] != record.holds[each]
+      )
       if remedy == :give_up {
-        for at, given_up in lost {
-          expect_standstill(lost[at..])
-          io.remove("m/conditions/{given_up.id}.txt")
+        for named in [lost, swapped] {
+          for at, given_up in named {
+            expect_standstill(named[at..])
+            io.remove("m/conditions/{given_up.id}.txt")
+          }
         }
-      } else if not lost.is_empty() {
-        expect_standstill(lost)
+      } else if not (lost + swapped).is_empty() {
+        expect_standstill(if lost.is_empty() { swapped } else { lost })
         record = was
         record.put_back()
       }
@@ -699,4 +710,103 @@ test "whatever fails while a close is changed, the showing is held with the old 
   expect told != "it went ahead" or close == "14 Apr 2028"
   expect file("m/conditions/R1.txt") is not none
   expect io.read_text("m/calendar.txt").contains("{close.trim_suffix(" 2028")}  B  closes")
+}
+
+type Pick = Int where 0 <= it <= 3
+
+// Some of these ids begin with another.
+const similar_ids: [Str; 4] = ["A", "A 1", "A1", "B\tB"]
+
+fn stock_similar_objects(cells: Str) {
+  rows = similar_ids.map(id => "{id},{cells}\n")
+  io.save("m/objects.csv", "id,title,medium,group,allowance,years,rest_days\n" + rows.join(""))
+}
+
+// A decision for R1, with a pick for each of its terms.
+fn promise(picks: [Pick; 8]) -> Decision {
+  [object, extra_turns, delay, extra_weeks, extra_days, brightness, week, travel_days] = picks
+  weeks: [Str; 4] = ["0", "Mon-Fri 1", "Mon-Fri 10", "Mon-Fri 1; Sat 4"]
+  terms =
+    shown("2028-03-01", "2028-03-01", [1, 10, 1000, 1001][brightness], weeks[week], travel_days)
+  var bookings = List<Booking>(), first = terms.first + delay
+  for at in 0..=extra_turns {
+    length = if at < extra_turns { 7 + 7 * extra_weeks } else { 1 + 7 * at + extra_days }
+    showing = Showing { ..terms, first, last: first + length - 1 }
+    bookings.push(Booking { object: similar_ids[(object + at) % 4], venue: "Hall", showing })
+    first += length
+  }
+
+  outcome: ledger.Outcome = if extra_turns > 0 { :rotation } else { :offered }
+  Decision { request: "R1", outcome, decided_on: today(), bookings, asked: none }
+}
+
+test "conditions stop everything if any term isn't as it's held, and are otherwise rewritten" (
+  picks: [Pick; 8],
+  other_pick: Pick,
+  are_objects_edited: Bool,
+) {
+  set_time_limit(120s)
+  stock_similar_objects("Dawn,Brightness 5 lux,,8000,5,0")
+  promised = promise(picks)
+  io.save("m/decisions.csv", sheets.write_decisions([promised]))
+  _ = open("m", today())
+
+  var other_picks = picks
+  other_picks[each(0..8)] = other_pick
+  var older = Decision { ..promise(other_picks), decided_on: today() - 1 }
+  has_same_terms = older.bookings == promised.bookings
+  older.bookings = older.bookings.map(booking => Booking { ..booking, venue: "Annex" })
+  io.save("m/decisions.csv", sheets.write_decisions([older]))
+  if are_objects_edited { stock_similar_objects(",,Sea,9000,3,30") }
+
+  if not has_same_terms { return expect_standstill([:first]) }
+  books = open("m", today()).books
+  expect file("m/conditions/R1.txt") == conditions.text(older, books.objects_of(older))
+}
+
+// R1's conditions are for B, and decisions.csv holds A.
+fn take_back_an_offer() {
+  stock_two_objects()
+  _ = save("m", Wish.first.given("B"), today())
+  io.save("m/decisions.csv", io.read_text("m/decisions.csv").replace(",B,", ",A,"))
+}
+
+test "conditions with other terms aren't removed for a change of capitals" {
+  Fs.ignores_case = each(false, true)
+  take_back_an_offer()
+  change_capitals()
+  expect_standstill([:first])
+}
+
+test "whatever fails, conditions with other terms are kept and nothing is decided" {
+  take_back_an_offer()
+  before = (file("m/conditions/R1.txt"), file("m/decisions.csv"))
+  _ = simulate(() => refusal() + refusal(:decline(Wish.third.request())))
+  expect (file("m/conditions/R1.txt"), file("m/decisions.csv")) == before
+}
+
+test "a held request's conditions that can't be read stop a decision, and a start only warns" {
+  take_back_an_offer()
+  Fs.denied = ["m/conditions/R1.txt"]
+  expect save("m", :decline(Wish.third.request()), today()) fails Loss.possible(_)
+  expect open("m", today()).unwritten?.contains("R1.txt") == true
+}
+
+test "whatever fails while two curators change one showing, its conditions never disagree" {
+  set_time_limit(120s)
+  stock_two_objects()
+  made = save("m", Wish.first.given("A"), today()).books.decisions[0]
+  later = new_close(:first, "2028-03-15")
+  request = load("m").requests[0]
+  plans: [List<Change>; 2] = [
+    [later],
+    [:withdraw(made), :approve(request, "B", request.asked.showing)],
+  ]
+  told = simulate(() => tasks.map_index(2, at => sim.with_crashes(() => {
+    plans[at].map(change => refusal(change)).join("")
+  })))
+
+  expect not told.any(text => text.contains("Restore"))
+  Disk.restart(Sim.below(9))
+  expect open("m", today()).unwritten is none
 }
