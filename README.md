@@ -107,7 +107,15 @@ The program writes decisions.csv, a file in conditions/ for each approval, offer
 
 A rotation has a row of decisions.csv for each turn, numbered in the columns `turn` and `turns`. If one is missing, or there's a gap or an overlap between them, the program names the request and refuses the file.
 
-If conditions/ has a request's conditions and decisions.csv holds no approval, offer or rotation for it, the program names the request and refuses to start, reload, decide or undo. It changes no file. Restore decisions.csv, or delete those conditions to give the showing up. A loss can't be noticed if the conditions went too, or if an older copy of decisions.csv holds another showing for that request.
+If conditions/ has a request's conditions and decisions.csv holds no approval, offer or rotation for it, the program names the request and refuses to start, reload, decide or undo. It changes no file. Restore decisions.csv, or delete those conditions to give the showing up.
+
+It does the same if a held request's conditions give another object, display dates, travel, brightness, hours or turns than decisions.csv. Restore decisions.csv, or delete those conditions to accept what it holds. Other edits to the conditions, and changes to objects.csv, just cause a rewrite.
+
+An older decisions.csv still can't be noticed if:
+- the conditions are missing, or were put back along with it, as when the whole folder is restored
+- they have lost their title, their "Request" line or the lines with the term that differs
+- it differs only in something else, such as a venue, the date of a decision or a declined request
+- it brings back a showing that you had undone, which is then held again
 
 If a decided request's object, venue, dates, lux, hours or travel are edited, the queue marks it, as in "approved: changed!", and shows what it now asks for below what was decided. The decision, its light and its conditions stay, and the new terms need an undo or a new id to be judged, apart from a close that `e` can take. There's no mark if it now asks for exactly what is held, which for a rotation is the whole run with any one of its objects, and "check!" is shown in its place if both apply. What was asked for is kept in the `asked_` columns of decisions.csv. Decisions from before those columns existed are never marked.
 

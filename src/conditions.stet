@@ -9,6 +9,20 @@ import ./showing { Showing }
 const title = "CONDITIONS OF DISPLAY"
 const request_label = "Request"
 
+// The rows that say what the borrower is promised. Curators have files with these labels, which are
+// read back.
+pub table Term | label: Str {
+  whole_run    | "Whole run"
+  changeover   | "Changeover"
+  object       | "Object"
+  turn         | "Turn"
+  travels_out  | "Travels out"
+  on_display   | "On display"
+  travels_back | "Travels back"
+  brightness   | "Brightness"
+  hours        | "Hours a day"
+}
+
 pub fn file_name(request: Str) -> Text { "{request.percent_encode()}.txt" }
 
 // Returns the request whose conditions would have this name.
@@ -29,7 +43,7 @@ pub fn text(decision: Decision, objects: [Object]) -> Text {
   if decision.outcome is :rotation {
     rows.append(rotation_rows(decision.bookings, objects))
   } else {
-    rows.append(object_rows("Object", objects[0]))
+    rows.append(object_rows(Term.object.label, objects[0]))
     if decision.outcome is :offered { rows.push(["", "In place of the object that was asked for"]) }
     rows.append(showing_rows(decision.bookings[0].showing, objects[0]))
   }
@@ -49,15 +63,18 @@ pub fn text(decision: Decision, objects: [Object]) -> Text {
 type Rows = List<List<Text>>
 
 fn rotation_rows(turns: [Booking], objects: [Object]) -> Rows {
-  var rows: Rows = [["Whole run", display_text(rotation.run_of(turns))]]
+  var rows: Rows = [[Term.whole_run.label, display_text(rotation.run_of(turns))]]
   for at in 1..turns.size {
     opens = days.text(turns[at].showing.first)
-    rows.push(["Changeover", "{opens}, from {turns[at - 1].object} to {turns[at].object}"])
+    rows.push([Term.changeover.label, "{opens}, from {turns[at - 1].object} to {turns[at].object}"])
   }
 
   for at, turn in turns {
     rows.push([])
-    rows.append(object_rows("Turn {at + 1}", objects[at]) + showing_rows(turn.showing, objects[at]))
+    rows.append(
+      object_rows("{Term.turn.label} {at + 1}", objects[at])
+        + showing_rows(turn.showing, objects[at])
+    )
   }
 
   rows
@@ -72,12 +89,12 @@ fn object_rows(label: Str, object: Object) -> Rows {
 fn showing_rows(terms: Showing, object: Object) -> Rows {
   var rows: Rows = [[]]
   if terms.travel_days > 0 {
-    rows.push(["Travels out", days.span_text(terms.leaves(), terms.first - 1)])
+    rows.push([Term.travels_out.label, days.span_text(terms.leaves(), terms.first - 1)])
   }
 
-  rows.push(["On display", display_text(terms)])
+  rows.push([Term.on_display.label, display_text(terms)])
   if terms.travel_days > 0 {
-    rows.push(["Travels back", days.span_text(terms.last + 1, terms.is_back())])
+    rows.push([Term.travels_back.label, days.span_text(terms.last + 1, terms.is_back())])
   }
 
   if object.care.rest_days > 0 {
@@ -89,8 +106,8 @@ fn showing_rows(terms: Showing, object: Object) -> Rows {
 
   rows.append([
     [],
-    ["Brightness", "At most {terms.lux.with_commas()} lux on the object"],
-    ["Hours a day", "At most {terms.hours}"],
+    [Term.brightness.label, "At most {terms.lux.with_commas()} lux on the object"],
+    [Term.hours.label, "At most {terms.hours}"],
     ["Light in all", "At most {terms.light().with_commas()} lux-hours"],
     ["Allowance", object.care.allowance_text()],
   ])
@@ -101,11 +118,13 @@ fn display_text(terms: Showing) -> Text {
   "{days.span_text(terms.first, terms.last)} ({terms.day_count().with_noun("day", "days")})"
 }
 
+// A table replaces some characters.
+pub fn as_printed(cell: Str) -> Text { unicode.format_table([[cell]], []).trim() }
+
 // Whether `text` wrote this for the request. An editor may have added lines or a byte-order mark,
 // or changed the ends of lines.
 pub fn are_for(written: Str, request: Str) -> Bool {
-  // A table replaces some characters, so the id goes through one here too.
-  cell = unicode.format_table([["{request},"]], []).trim()
+  cell = as_printed("{request},")
   lines = written.trim_prefix("\u{feff}").lines()
   lines.has(title)
     and lines.any(line => line.strip_prefix(request_label)?.trim_start().starts_with(cell) == true)

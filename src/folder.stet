@@ -2,8 +2,8 @@
 //
 // decisions.csv is the record, and is replaced in one step. The conditions and the calendar are
 // made from it, so whatever a crash leaves undone is finished when the folder is next opened.
-// Conditions are written after their decision and removed before it, so if they're ever found
-// without it, the record has been lost.
+// Conditions are written after their decision and removed before it changes, so if they're ever
+// found without it, or with other terms, the record has been lost.
 import file_details
 import io
 import unicode
@@ -12,6 +12,7 @@ import ./collection { Id }
 import ./conditions
 import ./days { Day }
 import ./ledger { Booking, Decision, Ledger, Request }
+import ./promised
 import ./sheets
 import ./showing { Showing }
 
@@ -67,19 +68,29 @@ spec fn Change.leads_to(self, was: [Decision], now: [Decision]) -> Bool {
 pub data Contents { books: Ledger, unwritten: Text? }
 
 // Why decisions.csv can't be trusted to have every showing that was promised.
-type Loss = found(requests: List<Text>) | possible(cause: io.Error)
+type Loss =
+  | found(requests: List<Text>)
+  | other_terms(requests: List<Text>)
+  | possible(cause: io.Error)
 
 const max_named = 5
 
+fn name_with_conditions(requests: [Text]) -> Text {
+  named = requests.first_items(max_named).join(", ")
+  more = if requests.size > max_named { " and {requests.size - max_named} more" } else { "" }
+  "{named}{more}, whose conditions are in conditions/"
+}
+
 Loss is Shown {
   fn text(self) -> Text {
+    remedy = "Restore {sheets.decisions_file}, or delete those conditions"
     match self {
-      :found(requests) => {
-        named = requests.first_items(max_named).join(", ")
-        more = if requests.size > max_named { " and {requests.size - max_named} more" } else { "" }
-        "{sheets.decisions_file} has no approval or offer for {named}{more}, whose conditions are in conditions/. "
-          + "Restore {sheets.decisions_file}, or delete those conditions to give the showings up."
-      }
+      :found(requests) =>
+        "{sheets.decisions_file} has no approval or offer for {name_with_conditions(requests)}. "
+          + "{remedy} to give the showings up."
+      :other_terms(requests) =>
+        "{sheets.decisions_file} holds other terms for {name_with_conditions(requests)}. "
+          + "{remedy} to accept what it holds."
       :possible(cause) => "The conditions can't be checked against {sheets.decisions_file}: {cause}"
     }
   }
@@ -186,6 +197,7 @@ fn with_documents(folder: Path, take books: Ledger, leftovers: Leftovers, today:
   }
 
   for decision in books.decisions.filter(each => each.is_held()) {
+    if leftovers.unchecked.has(decision.request) { continue }
     written = conditions.text(decision, books.objects_of(decision))
     save_if_changed(conditions_path(folder, decision.request), written) catch e {
       problems.push("{e}")
@@ -203,48 +215,68 @@ fn conditions_path(folder: Path, request: Str) -> Path {
   "{folder}/conditions/{conditions.file_name(request)}"
 }
 
-// What's in conditions/ for no held showing. `stale` has the requests whose files are to go.
-data Leftovers { stale: List<Text> = [], unreadable: io.Error? = none }
+// What's left to deal with in conditions/, once it has been checked.
+data Leftovers {
+  stale: List<Text> = [],  // the requests whose files are to go
+  unreadable: io.Error? = none,
+  // the held requests whose files may have other terms, and must stay
+  unchecked: Set<Text> = Set(),
+}
 
-// Fails if there are conditions for a showing that the decisions have lost.
+// Fails if there are conditions for a showing that the decisions have lost, or hold on other terms.
 fn check_conditions(folder: Path, books: Ledger) -> Leftovers {
   claim never uses files except [files.read]
 
+  held = books.decisions.filter(each => each.is_held())
   names = io.list_names("{folder}/conditions") catch e {
-    return if e.reason is :missing { Leftovers {} } else { Leftovers { unreadable: e } }
+    if e.reason is :missing { return Leftovers {} }
+    return Leftovers { unreadable: e, unchecked: Set.of(held.map(each => "{each.request}")) }
   }
 
-  held = Set.of(books.decisions.filter(each => each.is_held()).map(each => "{each.request}"))
-  held_in_any_capitals = Set.of(held.map(id => unicode.fold_simple(id)))
+  held_in_any_capitals = Map.of(held, each => (unicode.fold_simple(each.request), each))
   listed = Set.of(books.requests.map(each => each.id) + books.decisions.map(each => each.request))
-  var leftovers = Leftovers {}, lost = List<Text>()
+  var leftovers = Leftovers {}, lost = List<Text>(), altered = List<Text>()
   for request in names.filter_map(name => conditions.request_named_by(name)) {
-    if held.has(request) { continue }
-    is_own = is_own_file(conditions_path(folder, request), request) catch e {
-      if listed.has(request) { fail Loss.possible(e) }
+    decision = held_in_any_capitals.get(unicode.fold_simple(request))
+    found = read_conditions(conditions_path(folder, request), request) catch e {
+      if decision is some(made) {
+        leftovers.unchecked.add(made.request)
+      } else if listed.has(request) {
+        fail Loss.possible(e)
+      }
+
       leftovers.unreadable = e
       continue
     }
 
-    if is_own and not held_in_any_capitals.has(unicode.fold_simple(request)) {
-      lost.push(request)
-    } else if is_own or listed.has(request) {
-      leftovers.stale.push(request)
+    written = found else {
+      if decision is none and listed.has(request) { leftovers.stale.push(request) }
+      continue
+    }
+
+    match decision {
+      none => lost.push(request)
+      some(made) if promised.differs(written, made, books) => altered.push(request)
+      some(made) => if made.request != request { leftovers.stale.push(request) }
     }
   }
 
   if not lost.is_empty() { fail Loss.found(lost) }
+  if not altered.is_empty() { fail Loss.other_terms(altered) }
   leftovers
 }
 
-// Whether the file has the conditions of the request that it's named for, which the CSV files may
-// no longer mention. Anything else is the curator's, including a copy under another name.
-fn is_own_file(path: Path, request: Str) -> Bool {
+// Returns the file's text, if it has the conditions of the request that it's named for, which the
+// CSV files may no longer mention. Anything else is the curator's, including a copy under another
+// name.
+fn read_conditions(path: Path, request: Str) -> Text? {
   {
-    io.stat(path)?.kind == :file and conditions.are_for(io.read(path).utf8_lossy(), request)
+    if io.stat(path)?.kind != :file { return none }
+    written = io.read(path).utf8_lossy()
+    if conditions.are_for(written, request) { written } else { none }
   } catch e {
     // A link that leads out of the folder can't be read, and the program never wrote through it.
-    if e.reason is :denied and is_link(path) { false } else { fail e }
+    if e.reason is :denied and is_link(path) { none } else { fail e }
   }
 }
 
