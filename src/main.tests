@@ -850,3 +850,42 @@ test "conditions are rewritten for a note or a changed object, and not for a cha
     expect refused_start().contains(other_terms_message("R-05"))
   })
 }
+
+// Gives showings.csv a last column, with these notes on W-101's rows for 2025 and 2029.
+fn add_notes(first: Str, second: Str) {
+  notes: [Str; 6] = ["notes", "", "", "", first, second]
+  lines = (showings.utf8() else "").lines()
+  rows = List.filled_by(lines.size, at => "{lines[at]},{notes.get(at) else ""}\n")
+  write_file("museum/showings.csv", rows.join(""))
+}
+
+test "two ditto marks stop a start, at the first of their rows" with scenarios {
+  in_museum(() => {
+    (column, place) = each(
+      ("venue", "showings.csv: line 5: "),
+      ("notes", "showings.csv: line 5: "),
+      ("medium", "objects.csv: line 3: "),
+    )
+    match column {
+      "venue" => {
+        edit_file("showings.csv", "Gallery 4,2025", "\",2025")
+        edit_file("showings.csv", "W-101,Marsh centenary", "W-101,\"")
+      }
+      "notes" => add_notes("\"", "\"")
+      else => {
+        edit_file("objects.csv", "Fog,Watercolor", "Fog,\"")
+        edit_file("objects.csv", "Watercolor and gouache", "\"")
+      }
+    }
+
+    told = refused_start()
+    expect told.contains(place) and told.contains("quote mark")
+  })
+}
+
+test "a note of two lines hides no showing" with scenarios {
+  in_museum(() => {
+    add_notes("\"Glazed, UV film\nChecked, no change\"", "")
+    expect screen(open_museum()).contains("15,000 lux-hours over")
+  })
+}
