@@ -288,3 +288,67 @@ test "a request has no other decision beside its rotation" {
   expect decisions_mistake(saved_rows(rotation_rows) + other)
     == "decisions.csv: line 5: {id} is listed twice"
 }
+
+// The files that the curator keeps. In `row`, # stands for the row's number.
+table Sheet | file: Str     | header: Str     | row: Str {
+  objects   | objects_file  | objects_header  | "W#,Dawn,Ink,Sea,1,1,0"
+  showings  | showings_file | showings_header | "A,Hall,2030-01-01,2030-01-02,50,8,0"
+  requests  | requests_file | requests_header | "R#,A,Hall,2030-01-01,2030-01-02,50,8,0"
+}
+
+const requests_header = "id,object,venue,opens,closes,lux,hours,travel_days\n"
+
+// The headings and four rows, with a last column of the curator's own.
+fn Sheet.cells(self) -> List<List<Text>> {
+  lines = ["{@header.trim()},notes"] + List.filled_by(4, at => @row.replace("#", "{at}") + ",")
+  lines.map(line => line.split(',').map(cell => "{cell}"))
+}
+
+fn Sheet.verdict(self, cells: [List<Text>], line_end: Str) -> Text {
+  text = cells.map(row => row.join(",") + line_end).join("")
+  count = {
+    match self {
+      :objects => read_objects(text).size
+      :showings => read_showings(text, two_objects()).values().sum(rows => rows.size)
+      :requests => read_requests(text, two_objects()).size
+    }
+  } catch e {
+    return "{e}"
+  }
+
+  "{count} rows"
+}
+
+type RowIndex = Int where 0 <= it <= 4
+
+test "ditto marks in any two rows and any columns are reported at the first row" (
+  sheet: Sheet,
+  rows: [RowIndex; 2],
+  columns: [u8; 2],
+) {
+  if rows[0] == rows[1] { return }
+  (first, second) = (min(rows[0], rows[1]), max(rows[0], rows[1]))
+  var cells = sheet.cells()
+  width = cells[0].size
+  cells[first][columns[0] % width] = each("\"", "\"  ", " \"\t")
+  cells[second][columns[each(0, 1)] % width] = each("\"", " \" ")
+  told = sheet.verdict(cells, each("\n", "\r\n"))
+  expect told.starts_with("{sheet.file}: line {first + 1}: ") and told.contains("quote mark")
+}
+
+test "ditto marks are reported even in rows that are otherwise blank" {
+  expect showings_mistake("\n,,,,,,\"\n\"\n").starts_with("showings.csv: line 3: a quote mark")
+}
+
+test "every row loads beside any other quoted cell" {
+  sheet = each(Sheet.all)
+  var cells = sheet.cells()
+  note = each("Glazed,\n, UV film", " Glazed\r\n", "\"\"\nGlazed", ", on one line", " ")
+  cells[each(0, 2)][cells[0].size - 1] = "\"{note}\""
+  expect sheet.verdict(cells, "\n") == "4 rows"
+}
+
+test "a decision that was saved with such a venue still loads" {
+  saved = saved_with_asked.replace("Hall", "\",Hall\nB,\"")
+  expect read_decisions(saved, two_objects()).size == 1
+}
