@@ -97,6 +97,11 @@ fn each_row(
   columns: [Text],
   visit: fn(csv.Reader) fails BadRow | csv.RecordError,
 ) {
+  // The decisions may have a venue that was saved before such cells were refused.
+  if file != decisions_file and line_of_stray_quote(text) is some(start) {
+    fail mistake_at(file, start, stray_quote_message)
+  }
+
   var line = 1
   {
     var reader = csv.named_reader(text, ',')
@@ -119,6 +124,30 @@ fn each_row(
       csv.RecordError(cell) => mistake_at(file, line, "{cell.column} {cell.message}")
     }
   }
+}
+
+const stray_quote_message =
+  "a quote mark (\") joins this row to the next. If it's a ditto mark, write the words in full"
+
+// Two ditto marks read as one quoted cell, which hides the rows between them. That cell begins with
+// whatever ended the first mark's own. Returns the line on which the first such row begins.
+fn line_of_stray_quote(text: Str) -> Int? {
+  if not text.has('"') { return none }
+
+  // This reader takes rows of any length, since the marks may be in different columns.
+  unspaced = text.replace(" ", "").replace("\t", "")
+  var reader = csv.reader(unspaced, ',')
+
+  // Any other mistake is reported when the rows are read.
+  while (reader.next() catch _ { false }) {
+    if reader.row.any(
+      cell => cell.get(0) is some(',' | '\r' | '\n') and (cell.has('\r') or cell.has('\n'))
+    ) {
+      return reader.line
+    }
+  }
+
+  none
 }
 
 fn mistake_at(file: Str, line: Int, message: Str) -> Mistake {

@@ -152,7 +152,10 @@ test "whatever a request holds, its decision reads back as it was saved" (
   outcome: Outcome,
   decided_on: Day,
 ) {
-  expect reads_back(pieces.map(piece => piece.text).join(""), terms, outcome, decided_on)
+  // A request can't hold what looks like a ditto mark's cell, so that gets a letter in front.
+  first = pieces.first_where(piece => piece is not :space | :tab)
+  lead = if pieces.has(:new_line) and first is some(:comma | :new_line) { "x" } else { "" }
+  expect reads_back(lead + pieces.map(piece => piece.text).join(""), terms, outcome, decided_on)
 }
 
 test "an apostrophe that the curator typed is kept" {
