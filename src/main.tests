@@ -889,3 +889,27 @@ test "a note of two lines hides no showing" with scenarios {
     expect screen(open_museum()).contains("15,000 lux-hours over")
   })
 }
+
+test "notes under a waiting request's name are kept, and stop only its approval" with scenarios {
+  in_museum(() => {
+    write_file("museum/conditions/R-03.txt", "My notes")
+    app = open_museum()
+    for (keys, told) in [
+      ("R", "Reloaded the files."),
+      (down + "ay", "Approved. Wrote conditions/R-02.txt"),
+      (down + "xy", "Declined R-03"),
+      ("uy", "R-03 is back in the queue"),
+    ] {
+      press(app, keys, told)
+      expect read_file("museum/conditions/R-03.txt") == "My notes"
+    }
+
+    before = museum_files()
+    press(app, "lay", "Couldn't save. The conditions would replace conditions/R-03.txt")
+    expect museum_files() == before
+
+    remove_file("museum/conditions/R-03.txt")
+    press(app, "lay", "Approved. Wrote conditions/R-03.txt")
+    expect approved_requests() == ["R-02", "R-03"]
+  })
+}
