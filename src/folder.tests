@@ -810,3 +810,65 @@ test "whatever fails while two curators change one showing, its conditions never
   Disk.restart(Sim.below(9))
   expect open("m", today()).unwritten is none
 }
+
+type Belonging = notes | empty_file | other_conditions | subfolder | link | broken_link
+
+fn Belonging.put_at(self, path: Path) {
+  match self {
+    :notes => io.save(path, "My notes")
+    :empty_file => io.save(path, "")
+    :other_conditions => io.save(path, "CONDITIONS OF DISPLAY\n\nRequest  R9, approved\n")
+    :subfolder => io.make_folders(path)
+    :link => file_details.make_symlink("../objects.csv", path)
+    :broken_link => file_details.make_symlink("gone.txt", path)
+  }
+}
+
+type Act = approve | offer | rotate | decline | undo | reload
+type Acts = List<(Act, Bool)> where it.size <= 8
+
+test "whatever is decided, the curator's own file stays, and stops only what would replace it" (
+  belonging: Belonging,
+  acts: Acts,
+  has_capital: Bool,
+  ignores_case: Bool,
+) {
+  Fs.ignores_case = ignores_case
+  stock_two_objects()
+  _ = open("m", today())
+  name = if has_capital { "R1.txt" } else { "r1.txt" }
+  belonging.put_at("m/conditions/{name}")
+  before = file("m/conditions/{name}")
+  for (act, is_its_request) in acts {
+    wish: Wish = if is_its_request { :first } else { :third }
+    change: Change? = match act {
+      :approve => wish.given("A")
+      :offer => wish.given("B")
+      :rotate => rotation_for(wish)
+      :decline => :decline(wish.request())
+      :undo => load("m").decision(wish.id).map(made => Change.withdraw(made))
+      :reload => none
+    }
+
+    is_valid = act is :undo | :reload or held() == [] and load("m").decision(wish.id) is none
+    would_replace =
+      is_its_request and act is :approve | :offer | :rotate and (has_capital or ignores_case)
+    files = copy Fs.files
+    told = refusal(change)
+    expect io.list_names("m/conditions").has(name) and file("m/conditions/{name}") == before
+    expect not would_replace or Fs.files == files
+    expect not is_valid
+      or told.contains(if would_replace { "replace conditions/R1.txt" } else { "it went ahead" })
+  }
+}
+
+test "whatever fails while two curators decide its request, the curator's own file stays" {
+  set_time_limit(120s)
+  stock_two_objects()
+  _ = open("m", today())
+  Belonging.notes.put_at("m/conditions/R1.txt")
+  changes = [Wish.first.given("A"), :decline(Wish.first.request())]
+  _ = simulate(() => tasks.map_index(2, at => sim.with_crashes(() => refusal(changes[at]))))
+  _ = open("m", today())
+  expect held() == [] and file("m/conditions/R1.txt") == "My notes"
+}
