@@ -17,6 +17,7 @@ None.
 11. A new close changes nothing else about what's held, and gives back no light from before today.
 12. After a kill, a showing whose close was being changed is held with its old close or its new one, and is never lost.
 13. While conditions give other terms than decisions.csv holds, nothing is decided and they aren't rewritten. The program's own saves never bring that about, even when killed or made by two curators at once.
+14. A file of my own in conditions/ is never deleted or replaced, unless its name is that of a request that's already held.
 
 ## Other rules
 - A period ends on the eve of its anniversary. One that starts on 29 February runs to the end of a February that has no 29th.
@@ -50,10 +51,11 @@ None.
 - A row that closes before it opens is always a mistake, even if its request is held. It has to be mended before an undo or a restart.
 - If the disk reports an error while the decisions are being made durable, a start or a reload is refused, so that nothing is shown as decided that a power cut could take back.
 - The conditions and the calendar are rewritten from the files at each start, reload and decision, so edits to them are lost, unless rule 13 stops that. If one of them can't be written or removed, the program says so and goes on with the rest. The calendar begins on 1 January of this year, and runs to the last booking.
-- A decision or an undo is refused if conditions/ can't be cleared of that request's file, so that old conditions can't outlive it.
+- A new close, or the undo of a held showing, is refused if conditions/ can't be cleared of that request's file, so that old conditions can't outlive it.
 - A line of the conditions gives a term if it begins with that term's label, such as "Brightness". Deleting one just causes a rewrite, but a showing with neither of its travel lines has no travel, and a rotation without one of its "Turn" lines has other turns. A term that was reworded so that it can't be read counts as another.
 - If the object in the conditions could be read as either of two ids, as "A 1 of 2" could be A or A 1, it's the one with that title. If neither has it any more, it's the longer id.
 - A file in conditions/ that can't be read stops a decision or an undo, if its name could be a request's, since it may have a lost showing or other terms. So does a conditions/ that can't be listed. A start or a reload only warns, and leaves those files as they are, unless the CSV files list that request and it isn't held.
 - A link that leads out of the folder isn't followed.
-- A file in conditions/ counts as a request's conditions if it has that request's name, the title and the line that names the request. Any other file that has the name of a listed request that isn't held is removed, and so are the conditions of an id whose capitals were changed. The rest are left alone, including a copy under another name.
+- A file in conditions/ counts as a request's conditions if it has that request's name, the title and the line that names the request. The conditions of an id whose capitals were changed move to the new name. Any other file is my own, including a copy under another name. So is a folder or a broken link.
+- An approval that would replace a file of my own is refused at the `y`, and not before the question.
 - Dates run from 1800 to 2999, brightness from 1 to 200,000 lux, periods from 1 to 100 years, allowances to a trillion lux-hours, and travel and rest to 36,600 days. These keep the sums exact.

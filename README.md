@@ -106,6 +106,8 @@ You keep three CSV files in UTF-8, as in [example/](example). They need all of t
 
 The program writes decisions.csv, a file in conditions/ for each approval, offer or rotation, and calendar.txt. An approval goes on counting from decisions.csv after the showing is over, so keep that file, and don't copy its rows to showings.csv.
 
+You can keep your own files in conditions/. If one has a waiting request's name, an approval, an offer or a rotation for that request is refused until you move it. Declining it and putting it back still work. A held request's file and calendar.txt are the program's, and it rewrites them.
+
 A rotation has a row of decisions.csv for each turn, numbered in the columns `turn` and `turns`. If one is missing, or there's a gap or an overlap between them, the program names the request and refuses the file.
 
 If conditions/ has a request's conditions and decisions.csv holds no approval, offer or rotation for it, the program names the request and refuses to start, reload, decide or undo. It changes no file. Restore decisions.csv, or delete those conditions to give the showing up.

@@ -96,6 +96,15 @@ Loss is Shown {
   }
 }
 
+// A file of the curator's own has the name that this request's conditions need.
+type FileInTheWay { request: Text }
+
+FileInTheWay is Shown {
+  fn text(self) -> Text {
+    "The conditions would replace conditions/{conditions.file_name(@request)}, which is a file of your own. Move it or rename it first."
+  }
+}
+
 pub fn open(folder: Path, today: Day) -> Contents {
   claim before with_documents(_, _, _, _) { io.sync_parent returned _ }
   claim before with_documents(_, now, _, _) {
@@ -147,14 +156,32 @@ pub fn save(folder: Path, change: Change, today: Day) -> Contents {
     :change_close(request, decision) => books.change_close(request, decision, today)
   }
 
-  // The request's conditions may also be there under other capitals.
   request = change.request_id()
-  others = leftovers.stale.filter(id => unicode.fold_simple(id) == unicode.fold_simple(request))
-  write_record(folder, books, [request] + others)
+  if change is :approve(_, _, _) | :rotate(_, _) and io.exists(conditions_path(folder, request)) {
+    fail FileInTheWay { request }
+  }
+
+  write_record(folder, books, outdated_conditions(change, leftovers))
   with_documents(folder, books, leftovers, today)
 }
 
-// Replaces decisions.csv, after a change to the decision of the request that has these ids.
+// Returns the ids whose conditions have to go before the change is saved. Unless its request is
+// already held, a file with that name is the curator's.
+fn outdated_conditions(change: Change, leftovers: Leftovers) -> List<Text> {
+  match change {
+    :approve(_, _, _) | :rotate(_, _) | :decline(_) => []
+    :withdraw(decision) | :change_close(_, decision) => {
+      if not decision.is_held() { return [] }
+
+      // They may also be there under other capitals.
+      request = change.request_id()
+      [request]
+        + leftovers.stale.filter(id => unicode.fold_simple(id) == unicode.fold_simple(request))
+    }
+  }
+}
+
+// Removes the conditions that have these ids, and replaces decisions.csv.
 fn write_record(folder: Path, books: Ledger, ids: [Text]) {
   claim if succeeds {
     any io.save(_, contents, is_durable) returned _ {
@@ -217,7 +244,7 @@ fn conditions_path(folder: Path, request: Str) -> Path {
 
 // What's left to deal with in conditions/, once it has been checked.
 data Leftovers {
-  stale: List<Text> = [],  // the requests whose files are to go
+  stale: List<Text> = [],  // the ids of conditions that are held under other capitals now
   unreadable: io.Error? = none,
   // the held requests whose files may have other terms, and must stay
   unchecked: Set<Text> = Set(),
@@ -249,11 +276,7 @@ fn check_conditions(folder: Path, books: Ledger) -> Leftovers {
       continue
     }
 
-    written = found else {
-      if decision is none and listed.has(request) { leftovers.stale.push(request) }
-      continue
-    }
-
+    written = found else continue
     match decision {
       none => lost.push(request)
       some(made) if promised.differs(written, made, books) => altered.push(request)

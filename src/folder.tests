@@ -221,11 +221,12 @@ test "a link that leads out of the folder isn't taken for conditions" {
   expect save("m", approval(0), today()).unwritten is none
 }
 
-test "conditions that were rewritten beyond recognition go if their request is still listed" {
+test "conditions that were rewritten beyond recognition are the curator's, once they aren't held" {
   _ = save("m", approval(0), today())
   io.save("m/conditions/R1.txt", "100 lux is fine\n")
   io.remove("m/decisions.csv")
-  expect open("m", today()).unwritten is none and io.list_names("m/conditions") == []
+  expect open("m", today()).unwritten is none
+  expect file("m/conditions/R1.txt") == "100 lux is fine\n"
 }
 
 test "a curator's notes, folders and copies of the conditions are never removed" {
@@ -287,14 +288,20 @@ test "the calendar and the other conditions are written even if one file can't b
 }
 
 test "stale conditions go even if another file can't be read" {
-  _ = save("m", approval(0), today())
-  io.save("m/conditions/R1.txt", "100 lux is fine\n")
+  approve_and_change_capitals()
   io.save("m/conditions/Notes.txt", "")
   Fs.denied = ["m/conditions/Notes.txt"]
-  io.remove("m/decisions.csv")
   expect open("m", today()).unwritten?.contains("Notes.txt") == true
   expect file("m/conditions/R1.txt") is none
   expect file("m/calendar.txt")?.contains("R1") == false
+}
+
+test "a held request's file and the calendar are rewritten, whatever is in them" {
+  _ = save("m", approval(0), today())
+  before = copy Fs.files
+  io.save("m/conditions/R1.txt", "My notes")
+  io.save("m/calendar.txt", "My notes")
+  expect open("m", today()).unwritten is none and Fs.files == before
 }
 
 test "two curators at once can't both spend the same light" {
