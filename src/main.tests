@@ -913,3 +913,17 @@ test "notes under a waiting request's name are kept, and stop only its approval"
     expect approved_requests() == ["R-02", "R-03"]
   })
 }
+
+test "a venue of two lines reaches the borrower as one" with scenarios {
+  in_museum(() => {
+    edit_file("requests.csv", "Museum of Dress", "\"Museum of Dress{each("\n", "\r\n")}East Wing\"")
+    app = open_museum()
+    press(app, down + "a", "for Museum of Dress East Wing")
+    press(app, "y", "Approved. Wrote")
+    for name in ["conditions/R-02.txt", "calendar.txt"] {
+      expect read_file("museum/{name}")?.contains("Museum of Dress East Wing") == true
+    }
+
+    expect has_row(reopen(app, "2027-01-07", 1), "R-02", "approved")
+  })
+}
