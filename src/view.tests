@@ -709,3 +709,42 @@ test "the curator is told why a close isn't taken, and isn't asked" {
   _ = desk.press("y")
   expect desk.actions == []
 }
+
+table Break           | text: Str {
+  line_feed           | "\n"
+  windows             | "\r\n"
+  old_mac             | "\r"
+  vertical_tab        | "\x0b"
+  form_feed           | "\x0c"
+  next_line           | "\u{85}"
+  line_separator      | "\u{2028}"
+  paragraph_separator | "\u{2029}"
+}
+
+// Every venue, title and medium in all four files has this gap in it.
+fn books_with_gap(gap: Str) -> Ledger {
+  cell = "\"East{gap}Wing{gap}\""
+  objects = sheets.read_objects(
+    "id,title,medium,group,allowance,years,rest_days\n"
+      + ["A", "B"].map(id => "{id},{cell},{cell},Sea,9000,1,0\n").join("")
+  )
+  columns = "object,venue,opens,closes,lux,hours,travel_days"
+  terms = [3, 4, 5].map(month => "A,{cell},2027-0{month}-01,2027-0{month}-02,50,8,1")
+  decisions = sheets.read_decisions(
+    "request,outcome,decided_on,{columns},asked_{columns.replace(",", ",asked_")}\n"
+      + "R2,approved,2027-01-07,{terms[2]},{terms[2]}\n",
+    objects,
+  )
+  recorded = sheets.read_showings("{columns}\n{terms[0]}\n", objects)
+  requests = sheets.read_requests("id,{columns}\nR1,{terms[1]}\nR2,{terms[2]}\n", objects)
+  Ledger.new(objects, recorded, requests, decisions)
+}
+
+test "every screen and page shows a line break in a venue, title or medium as a space" {
+  count = each(1, 2)
+  var broken = Desk(books_with_gap(each(Break.all).text.repeat(count)))
+  var spaced = Desk(books_with_gap(" ".repeat(count)))
+  for keys in ["", "a", "nx", "nr", "{escape}h", "qc", "q{down}", "v"] {
+    expect broken.press(keys) == spaced.press(keys)
+  }
+}
