@@ -102,6 +102,7 @@ You keep three CSV files in UTF-8, as in [example/](example). They need all of t
 - Objects are related if they have the same `group`.
 - Dates are written 2027-09-14, and the closing day is on display.
 - `hours` is the whole hours of light a day, such as `8`, `Tue-Sun 7` or `Tue-Thu 7; Fri 10; Sat-Sun 7`. A day that isn't named is dark. Round part of an hour up.
+- Each line break in a venue, a title or a medium is read as one space.
 - Don't use `"` as a ditto mark, since CSV reads everything between two of them as one cell. A cell that runs over several lines and begins, spaces apart, with a comma or a line break is refused, at the line where its row begins. Other cells of several lines load. So a stray quote mark with words straight after it, such as `"Gallery 4` or `" again`, still can't be noticed if a later cell in that column ends with another. Those rows, and any between them, are read as one.
 
 The program writes decisions.csv, a file in conditions/ for each approval, offer or rotation, and calendar.txt. An approval goes on counting from decisions.csv after the showing is over, so keep that file, and don't copy its rows to showings.csv.

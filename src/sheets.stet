@@ -154,6 +154,19 @@ fn mistake_at(file: Str, line: Int, message: Str) -> Mistake {
   Mistake { file, message: "line {line}: {message}" }
 }
 
+// Turns each line break into a space. The cell is then trimmed again, as it will be when it's read
+// back from the decisions, or a venue that ended in a break would seem to have changed.
+fn on_one_line(cell: Str) -> Text {
+  var line = ""
+  for char in cell.replace("\r\n", "\n").chars {
+    line.push_char(
+      if char is '\n'..='\r' | '\u{85}' | '\u{2028}' | '\u{2029}' { ' ' } else { char }
+    )
+  }
+
+  line.trim()
+}
+
 pub fn read_objects(text: Str) -> Map<Text, Object> {
   claim if succeeds { ledger.is_keyed_by_id(result) }
 
@@ -164,8 +177,8 @@ pub fn read_objects(text: Str) -> Map<Text, Object> {
     care = Care { allowance: row.allowance, years: row.years, rest_days: row.rest_days }
     objects[row.id] = Object {
       id: row.id,
-      title: row.title,
-      medium: row.medium,
+      title: on_one_line(row.title),
+      medium: on_one_line(row.medium),
       group: row.group,
       care,
     }
@@ -373,7 +386,7 @@ fn read_booking(
 
   (first, last) = read_span("", row.opens, row.closes)
   terms = Showing { first, last, lux: row.lux, hours: row.hours, travel_days: row.travel_days }
-  Booking { object: row.object, venue: row.venue, showing: terms }
+  Booking { object: row.object, venue: on_one_line(row.venue), showing: terms }
 }
 
 // Whether the row has nothing in these columns, which the file may lack.
@@ -395,7 +408,7 @@ fn read_asked(reader: csv.Reader) -> Booking? {
     travel_days: row.asked_travel_days,
   }
 
-  Booking { object: row.asked_object, venue: row.asked_venue, showing: terms }
+  Booking { object: row.asked_object, venue: on_one_line(row.asked_venue), showing: terms }
 }
 
 // `prefix` is what the names of the two columns begin with.
