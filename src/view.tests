@@ -748,3 +748,26 @@ test "every screen and page shows a line break in a venue, title or medium as a 
     expect broken.press(keys) == spaced.press(keys)
   }
 }
+
+// The rows between the legend and the chart's rows of showings and years.
+fn bar_rows(screen: Str) -> Int {
+  lines = screen.lines()
+  legend = lines.find_where(line => line.contains("Light in the")) else return 0
+  years = lines.find_where(line => line.contains("↑")) else return 0
+  years - legend - 2
+}
+
+test "a changed request has three rows of bars in 80 by 24, and both sets of terms" {
+  var desk = Desk(books_closing("2027-12-19"))
+  screen = desk.press("")
+  expect bar_rows(screen) >= 3
+  expect has_line(screen, "Decided 14 Sep 2027 to 9 Jan 2028, 118 days at 40 lux")
+  expect has_line(screen, "Now asks 14 Sep 2027 to 19 Dec 2027, 97 days at 60 lux")
+  for words in [
+    "W-101 for Northgate Art Gallery",
+    "Tue-Thu 7; Fri 10; Sat-Sun 7",
+    "5 travel days",
+  ] {
+    expect screen.count(words) == 2
+  }
+}
