@@ -771,3 +771,43 @@ test "a changed request has three rows of bars in 80 by 24, and both sets of ter
     expect screen.count(words) == 2
   }
 }
+
+// The last request is held and has changed. Its venue has that many words.
+fn changed_books(words: WordCount, is_rotation: Bool) -> Ledger {
+  venue = numbered("Hall", words).join(" ")
+  var books = books_of_four(venue)
+  request = books.requests[0]
+  weeks = fixtures.turns_of("2027-09-14", books.objects.keys().map(id => (id[..], 7)))
+  turns = weeks.map(turn => Booking { ..turn, venue })
+  if is_rotation {
+    books.rotate(request, turns, day("2027-01-07"))
+  } else {
+    books.approve(request, turns[0].object, turns[0].showing, day("2027-01-07"))
+  }
+
+  waiting = numbered("R", 5).map(id => Request { ..request, id })
+  Ledger.new(
+    books.objects,
+    Map(),
+    waiting + books_of_four("{venue} East").requests,
+    books.decisions,
+  )
+}
+
+test "the queue gives way to the chart, for long terms, four turns or several warnings" {
+  (words, is_rotation, warnings) = each((1, false, 4), (8, false, 2), (1, true, 3), (8, true, 1))
+  var desk = Desk(changed_books(words, is_rotation))
+  _ = desk.press(down.repeat(5))
+  desk.app.warn(numbered("Warning", warnings).join("\n"))
+  screen = desk.press("")
+  expect bar_rows(screen) >= 3 and screen.contains("changed!")
+  expect screen.contains("East,") and screen.count("Warning") == warnings
+}
+
+test "at any height, there's a legend just when there are bars under it" {
+  var desk = Desk(changed_books(8, each(false, true)), (each(30, 80), each(1..=30)))
+  for keys in ["", down.repeat(5)] {
+    screen = desk.press(keys)
+    expect screen.contains("Light in the") == screen.contains("40,000 _")
+  }
+}
