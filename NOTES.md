@@ -43,6 +43,7 @@ None.
 - A new close is a decision, and what these notes say of saving one goes for it too. It records the row as it is then, so later edits are compared with that.
 - A decision from before the program recorded what was asked for takes a new close only if the row's other terms are all as they're held.
 - The note under a changed request points to `e` only if `e` would take its close.
+- If long terms or warnings would leave the chart under three rows of bars, the queue gives up rows to it, down to one request. If there's no room for a chart at all, its legend goes too.
 - Request ids that differ only in their capitals count as duplicates, within requests.csv and against decisions.csv. An id also has to fit in a file's name, which is 251 plain letters or about 27 Chinese ones.
 - An approval or an offer whose request was deleted stays at the end of the queue, where it's checked and can be undone like any other. A declined one leaves the queue until its request is listed again.
 - If later records put an approval or an offer over the allowance or into a clash, it stays held, and the queue marks it "check!".

@@ -46,13 +46,23 @@ fn bars(budget: Budget, proposal: Showing, axis: Axis) -> List<Bar> {
   by_column
 }
 
-pub fn draw(edit frame: Frame, budget: Budget, proposal: Showing, latest_close: Day) {
-  allowance = budget.care.allowance.with_commas()
-  left = allowance.size + 1
+// The rows below the bars are for the showings and the years.
+const rows_below = 2
 
-  // The two rows below the bars are for the showings and the years.
-  rows = frame.rows - 2
-  if rows < 2 or frame.columns <= left { return }
+// A chart needs three rows of bars to be read with ease, though it's drawn with two.
+pub const wanted_rows = 3 + rows_below
+
+fn scale_width(budget: Budget) -> Int { budget.care.allowance.with_commas().size + 1 }
+
+pub fn has_room(budget: Budget, columns: Size, rows: Int) -> Bool {
+  rows >= 2 + rows_below and columns > scale_width(budget)
+}
+
+pub fn draw(edit frame: Frame, budget: Budget, proposal: Showing, latest_close: Day) {
+  if not has_room(budget, frame.columns, frame.rows) { return }
+  allowance = budget.care.allowance.with_commas()
+  left = scale_width(budget)
+  rows = frame.rows - rows_below
   axis = axis_for(budget, proposal, latest_close, frame.columns - left)
   scale = Scale { rows, allowed_rows: rows * 5 / 6, allowance: budget.care.allowance }
 

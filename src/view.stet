@@ -23,6 +23,13 @@ const queue_columns = [
   ui.TableColumn { title: "Standing", width: :fixed(18) },
 ]
 
+// The queue's usual share of the screen, and the rows for its headings and one request.
+const queue_percent = 22
+const min_queue_rows = 2
+
+// A separator, the object's line and the legend.
+const rows_above_chart = 3
+
 const step_keys: [(Key, Step); 7] = [
   (:left, :sooner),
   (:right, :later),
@@ -43,17 +50,17 @@ pub fn show(edit app: App) -> Action? {
     false
   })
 
-  ui.column(padding: (1, 0), () => {
+  ui.with_size((_, rows) => ui.column(padding: (1, 0), () => {
     title_line(app)
-    queue(edit app)
+    queue_and_chart(edit app, rows * queue_percent / 100)
     match (app.review, app.rotation) {
       (some(open), some(shown)) => rotation_detail(open, shown, app.books.value, app.today)
       (some(open), none) => request_detail(open, app.books.value, app.today)
-      (none, _) => ui.spacer()
+      (none, _) => {}
     }
 
     notice_line(app)
-  })
+  }))
 
   // The hints for a waiting request take all 80 columns.
   if app.dialog is none { ui.key_help() } else { ui.label("") }
@@ -125,7 +132,24 @@ fn title_line(app: App) {
   })
 }
 
-fn queue(edit app: App) {
+// These share the rows that the text below leaves. The queue gives some up, if that's enough for
+// the chart.
+fn queue_and_chart(edit app: App, usual_queue_rows: Size) {
+  ui.with_size((_, rows) => {
+    spare = rows - rows_above_chart - chart.wanted_rows
+    queue(
+      edit app,
+      if spare < min_queue_rows { usual_queue_rows } else { min(spare, usual_queue_rows) },
+    )
+    match (app.review, app.rotation) {
+      (some(open), some(shown)) => turn_chart(open, shown, app.books.value, app.today)
+      (some(open), none) => request_chart(open)
+      (none, _) => {}
+    }
+  })
+}
+
+fn queue(edit app: App, rows: Size) {
   books = copy app.books
   requests = copy app.queue
   if requests.is_empty() { return ui.text("There are no requests in requests.csv.") }
@@ -135,7 +159,7 @@ fn queue(edit app: App) {
     queue_columns,
     requests.size,
     app.selected,
-    height: :percent(22),
+    height: :fixed(rows),
     (row, column) => {
       request = requests[row]
       booking = books.current_booking(request)
@@ -176,8 +200,23 @@ fn object_chart(lead: Str, object: Object, budget: Budget, showing: Showing, lat
     ],
     wraps: false,
   )
-  chart_key(object)
-  ui.canvas((edit frame) => chart.draw(edit frame, budget, showing, latest_close))
+  ui.with_size((columns, rows) => if chart.has_room(budget, columns, rows - 1) {
+    chart_key(object)
+    ui.canvas((edit frame) => chart.draw(edit frame, budget, showing, latest_close))
+  })
+}
+
+fn request_chart(open: Review) {
+  lead = if open.is_substitute() { "Instead: " } else { "" }
+  latest_close = (open.option(:later) else open.terms).last
+  object_chart(lead, open.object, open.budget.value, open.proposal(), latest_close)
+}
+
+fn turn_chart(open: Review, shown: Rotation, books: Ledger, today: Day) {
+  Booking { object, showing, .. } = shown.turn()
+  budget = books.budget(object, open.request.id, today)
+  latest_close = rotation.run_of(shown.turns).last
+  object_chart("Turn {shown.chosen + 1}: ", books.object(object), budget, showing, latest_close)
 }
 
 fn finding_lines(budget: Budget, others: [Booking], showing: Showing, is_waiting: Bool) {
@@ -186,9 +225,6 @@ fn finding_lines(budget: Budget, others: [Booking], showing: Showing, is_waiting
 }
 
 fn request_detail(open: Review, books: Ledger, today: Day) {
-  lead = if open.is_substitute() { "Instead: " } else { "" }
-  latest_close = (open.option(:later) else open.terms).last
-  object_chart(lead, open.object, open.budget.value, open.proposal(), latest_close)
   finding_lines(open.budget.value, open.others.value, open.proposal(), open.decision is none)
   if open.decision is some(made) and made.is_outdated_by(open.request) {
     return changed_lines(made, open.request, books, today)
@@ -209,7 +245,6 @@ fn rotation_detail(open: Review, shown: Rotation, books: Ledger, today: Day) {
   budget = budgets[shown.chosen]
   run = rotation.run_of(shown.turns)
   is_waiting = open.decision is none
-  object_chart("Turn {shown.chosen + 1}: ", books.object(object), budget, showing, run.last)
 
   // With four turns, there's room for either the findings or the request's new terms.
   if open.decision is some(made) and made.is_outdated_by(open.request) {
@@ -307,7 +342,7 @@ fn booking_lines(title: Str, bookings: [Booking], style: Style) {
   ui.row(() => {
     ui.label(title, style: style, width: :fixed(10))
     ui.text(
-      "{showing.text()}\n{objects} for {bookings[0].venue}, {showing.hours}, {travel}",
+      "{showing.text()}, {travel}\n{objects} for {bookings[0].venue}, {showing.hours}",
       style: style,
       width: :fill,
     )

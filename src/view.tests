@@ -805,9 +805,13 @@ test "the queue gives way to the chart, for long terms, four turns or several wa
 }
 
 test "at any height, there's a legend just when there are bars under it" {
-  var desk = Desk(changed_books(8, each(false, true)), (each(30, 80), each(1..=30)))
-  for keys in ["", down.repeat(5)] {
-    screen = desk.press(keys)
+  set_time_limit(120s)
+  var desk = Desk(changed_books(8, each(false, true)))
+  desk.app.select(each(0, 5))
+  columns = each(30, 80)
+  for rows in 1..=30 {
+    desk.session = ui.Session.new((columns, rows))
+    screen = desk.press("")
     expect screen.contains("Light in the") == screen.contains("40,000 _")
   }
 }
