@@ -927,3 +927,14 @@ test "a venue of two lines reaches the borrower as one" with scenarios {
     expect has_row(reopen(app, "2027-01-07", 1), "R-02", "approved")
   })
 }
+
+test "a changed request's note advises an undo only until the object leaves" with scenarios {
+  in_museum(() => {
+    app = open_museum()
+    press(app, "day", "Approved. Wrote")
+    edit_requests(app, "2028-01-09", "2028-01-16")
+    (today, advice) =
+      each(("2027-09-09", "needs an undo or a new id"), ("2027-09-10", "needs a new id"))
+    expect screen(reopen(app, today, 0)).contains(advice)
+  })
+}
