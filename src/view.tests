@@ -815,3 +815,27 @@ test "at any height, there's a legend just when there are bars under it" {
     expect screen.contains("Light in the") == screen.contains("40,000 _")
   }
 }
+
+test "whatever was decided, the note advises an undo exactly when u would work" {
+  var books = example_books()
+  (request, decided_on) = (books.requests[0], day("2027-01-07"))
+  match each(ledger.Outcome.all) {
+    :approved => books = books_with_approval()
+    :offered => books.approve(request, "W-102", request.asked.showing, decided_on)
+    :declined => books.decline(request, decided_on)
+    :rotation => books.rotate(
+      request,
+      fixtures.turns_of("2027-09-09", [("W-101", 7), ("W-102", 7)]),
+      decided_on,
+    )
+  }
+
+  books = reloaded(books, books_closing("2028-01-09", lux: 45))
+  today = day(each("2027-09-08", "2027-09-09", "2027-09-10", "2030-01-01"))
+  app = App(Contents { books, unwritten: none }, today)
+  var desk = Desk { app, session: ui.Session.new((80, 24)) }
+  screen = desk.press("")
+  _ = desk.press("uy")
+  expect screen.contains("a new id to be judged")
+  expect screen.contains("an undo") == (desk.actions == [:save(:withdraw(books.decisions[0]))])
+}
