@@ -42,7 +42,7 @@ None.
 - On a held showing, `e` reloads the files first, and asks nothing if that fails or finds the decision undone. The row needn't be marked "changed!": a showing that was approved shorter can be given the close that was asked for, if that fits.
 - A new close is a decision, and what these notes say of saving one goes for it too. It records the row as it is then, so later edits are compared with that.
 - A decision from before the program recorded what was asked for takes a new close only if the row's other terms are all as they're held.
-- The note under a changed request points to `e` only if `e` would take its close.
+- The note under a changed request points to `e` only if `e` would take its close, and advises an undo only if `u` would work.
 - If long terms or warnings would leave the chart under three rows of bars, the queue gives up rows to it, down to one request. If there's no room for a chart at all, its legend goes too.
 - Request ids that differ only in their capitals count as duplicates, within requests.csv and against decisions.csv. An id also has to fit in a file's name, which is 251 plain letters or about 27 Chinese ones.
 - An approval or an offer whose request was deleted stays at the end of the queue, where it's checked and can be undone like any other. A declined one leaves the queue until its request is listed again.

@@ -330,6 +330,8 @@ fn changed_lines(decision: Decision, request: Request, books: Ledger, today: Day
 fn remedy(decision: Decision, request: Request, books: Ledger, today: Day) -> Str {
   if decision.is_held() and books.new_close_refusal(request, decision, today) is none {
     "you can press e to take its new close"
+  } else if decision.has_begun(today) {
+    "needs a new id to be judged"
   } else {
     "needs an undo or a new id to be judged"
   }
