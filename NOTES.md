@@ -48,6 +48,7 @@ None.
 - An approval or an offer whose request was deleted stays at the end of the queue, where it's checked and can be undone like any other. A declined one leaves the queue until its request is listed again.
 - If later records put an approval or an offer over the allowance or into a clash, it stays held, and the queue marks it "check!".
 - Commitments in showings.csv that overlap each other are all counted, and are pointed out unless they're over.
+- The warnings of a start or a reload also follow a save and an `e`, since those read the files again. The light in a period that's over the allowance includes what's held.
 - A venue is saved in decisions.csv with spaces for its line breaks, and putting one for the other doesn't change a request.
 - A mistake in any file stops the whole load, and names the file and the line. No row is skipped, apart from blank ones.
 - A row that closes before it opens is always a mistake, even if its request is held. It has to be mended before an undo or a restart.

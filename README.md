@@ -88,6 +88,12 @@ It says why not, and saves nothing, if:
 - a later close would add light beyond the allowance, or the added days, or the travel and rest after them, would overlap another showing. An earlier one is taken even on a showing that's marked "check!"
 - the row or the decision has changed in the files since the question
 
+## Warnings
+
+A start or a reload warns of each of these on a line of its own, naming one and counting the rest. They stop nothing, and go at the next key.
+- Objects whose rows in showings.csv overlap, with their travel and rest, today or later.
+- Objects with a row in showings.csv that closes today or later, and gives light to a period that's over the allowance.
+
 ## The folder
 
 You keep three CSV files in UTF-8, as in [example/](example). They need all of these columns, and may have others.

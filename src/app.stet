@@ -1,4 +1,5 @@
 // The state of the interface. There are no ports here, so main reads and saves for it.
+import ./alerts
 import ./calendar
 import ./collection { Id, Object }
 import ./conditions
@@ -89,17 +90,25 @@ fn App.report_problems(edit self, unwritten: Text?) {
     @warn("{lead} the conditions or the calendar couldn't be written: {reason}")
   }
 
-  ids = standing.double_booked(@books.value, @today)
-  if not ids.is_empty() {
-    others = if ids.size > 1 {
-      " and {(ids.size - 1).with_noun("other object", "other objects")}"
-    } else {
-      ""
-    }
-
-    earlier = if @notice is some(notice) { "{notice.text}\n" } else { "" }
-    @warn("{earlier}In showings.csv, dates, travel or rest overlap for {ids[0]}{others}.")
+  if name_first(standing.double_booked(@books.value, @today), "object") is some(named) {
+    @add_warning("In showings.csv, dates, travel or rest overlap for {named}.")
   }
+
+  if name_first(alerts.overlit_objects(@books.value, @today), "object") is some(named) {
+    @add_warning("In showings.csv, light goes over the allowance for {named}.")
+  }
+}
+
+// As in "P-413 and 2 other objects".
+fn name_first(ids: [Text], noun: Str) -> Text? {
+  first = try ids.first()
+  if ids.size == 1 { return first }
+  "{first} and {(ids.size - 1).with_noun("other {noun}", "other {noun}s")}"
+}
+
+fn App.add_warning(edit self, text: Str) {
+  earlier = if @notice is some(notice) { "{notice.text}\n" } else { "" }
+  @warn(earlier + text)
 }
 
 // Opens a request afresh, and forgets any terms that were being tried.

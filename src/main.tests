@@ -938,3 +938,26 @@ test "a changed request's note advises an undo only until the object leaves" wit
     expect screen(reopen(app, today, 0)).contains(advice)
   })
 }
+
+test "a commitment that goes over the allowance is named, beside any overlap" with scenarios {
+  in_museum(() => {
+    expect screen(open_museum()).lines()[22].is_blank()
+    write_file("museum/showings.csv", concat([
+      showings,
+      "P-413,Print Room,2027-03-01,2027-03-11,200,9,0\n",
+    ]))
+    app = open_museum()
+    expect screen(app).lines()[22].is_blank()
+
+    warning = "In showings.csv, light goes over the allowance for P-413."
+    edit_file("showings.csv", "2027-03-11", "2027-03-12")
+    press(app, "R", warning)
+
+    edit_file("showings.csv", "200,9,0\n", "200,9,0\nP-413,Annex,2027-03-01,2027-03-31,20,8,0\n")
+    told = screen(open_museum())
+    expect told.contains(warning) and told.contains("overlap for P-413.")
+
+    edit_file("objects.csv", "75000", "1")
+    press(app, "R", "over the allowance for W-101 and 2 other objects.")
+  })
+}

@@ -1,0 +1,60 @@
+// Finds the trouble that's still to come, anywhere in the collection. This runs at every load, so
+// it looks only at the years around each showing, and not at a whole history as a budget does.
+import ./collection { Care }
+import ./days { Day, period_end }
+import ./exposure { Exposure }
+import ./ledger { Ledger }
+import ./showing { Showing }
+
+// Returns the objects with a row in showings.csv that closes today or later, and gives light to a
+// period that's over the allowance.
+pub fn overlit_objects(books: Ledger, today: Day) -> List<Text> {
+  held = held_by_object(books)
+  var ids = List<Text>()
+  for id, rows in books.recorded {
+    coming = rows.map(row => row.showing).filter(each => each.last >= today)
+    if adds_to_excess(books.object(id).care, showings_of(books, held, id), coming) { ids.push(id) }
+  }
+
+  ids
+}
+
+type ShowingsByObject = Map<Text, List<Showing>>
+
+fn held_by_object(books: Ledger) -> ShowingsByObject {
+  var held = ShowingsByObject()
+  for made in books.decisions {
+    if not made.is_held() { continue }
+    for booking in made.bookings { held.get_or_insert(booking.object, []).push(booking.showing) }
+  }
+
+  held
+}
+
+fn showings_of(books: Ledger, held: ShowingsByObject, id: Str) -> List<Showing> {
+  (books.recorded.get(id) else []).map(row => row.showing) + (held.get(id) else [])
+}
+
+// Whether any of `chosen` gives light to a period in which `all` go over the allowance.
+fn adds_to_excess(care: Care, all: [Showing], chosen: [Showing]) -> Bool {
+  opens = chosen.min_by(each => each.first)?.first else return false
+  closes = chosen.max_by(each => each.last)?.last else return false
+  reach = 366 * care.years
+  from = max(opens - reach, days.first_day)
+  near = all.filter(each => each.last >= from and each.first <= closes + reach)
+  has_excess(care, Exposure.new(near), Exposure.new(copy chosen), from, closes)
+}
+
+// The same, for the periods that begin on any day from `from` to `to`.
+fn has_excess(care: Care, all: Exposure, chosen: Exposure, from: Day, to: Day) -> Bool {
+  require from <= to
+
+  // None of those periods has more light than the span that takes in all of them.
+  last = if from == to { period_end(to, care.years) } else { to + 366 * care.years }
+  if chosen.between(from, last) == 0 or all.between(from, last) <= care.allowance { return false }
+
+  middle = from + (to - from) / 2
+  from == to
+    or has_excess(care, all, chosen, from, middle)
+    or has_excess(care, all, chosen, middle + 1, to)
+}

@@ -1,0 +1,62 @@
+import ./collection { Object }
+import ./fixtures { day, shown }
+import ./ledger { Booking, Decision, Outcome }
+
+type Step = Int where 0 <= it <= 20
+type Few = Int where 0 <= it <= 4
+
+// Showings on a coarse grid are often just a year apart. With no outcome, it's in showings.csv.
+data Visit { step: Step, delay: Few, is_of_a: Bool, outcome: Outcome? }
+
+fn Visit.first(self) -> Day { day("2027-01-01") + 51 * @step + @delay }
+
+// A week, which gives 7 lux-hours. The second turn is of the other object.
+fn Visit.booking(self, turn: Int) -> Booking {
+  first = @first() + 7 * turn
+  showing = Showing { ..shown("2027-01-01", "2027-01-01", 1, "1"), first, last: first + 6 }
+  Booking { object: if @is_of_a == (turn == 0) { "A" } else { "B" }, venue: "", showing }
+}
+
+fn books_of(visits: [Visit], allowance: Step) -> Ledger {
+  care = Care { allowance, years: 1, rest_days: 40 }
+  var objects = Map<Text, Object>()
+  var recorded = Map<Text, List<Booking>>()
+  var decisions = List<Decision>()
+  for id in ["A", "B"] {
+    objects[id] = Object { id, title: "", medium: "", group: "Sea", care }
+  }
+
+  for at, visit in visits {
+    booking = visit.booking(0)
+    if visit.outcome is some(outcome) {
+      bookings =
+        List.filled_by(if outcome is :rotation { 2 } else { 1 }, turn => visit.booking(turn))
+      decisions.push(Decision { request: "R{at}", outcome, decided_on: 0, bookings, asked: none })
+    } else {
+      recorded.get_or_insert(booking.object, []).push(booking)
+    }
+  }
+
+  Ledger.new(objects, recorded, [], decisions)
+}
+
+test "an object is named if its budget has no room for one of its rows that isn't over" (
+  visits: [Visit; 6],
+  allowance: Step,
+) {
+  books = books_of(visits, allowance)
+  today = visits[0].first() + each(6, 7)
+  var expected = List<Text>()
+  for id, rows in books.recorded {
+    for at, row in rows {
+      var others = books.other_bookings(id, "").map(each => each.showing)
+      _ = others.remove(at)
+      budget = fixtures.budget_of(allowance, 1, 40, others)
+      if row.showing.last >= today and budget.overdrawn_period(row.showing) is not none {
+        expected.push_unique(id)
+      }
+    }
+  }
+
+  expect overlit_objects(books, today) == expected
+}
