@@ -3,7 +3,7 @@
 import ./collection { Care }
 import ./days { Day, period_end }
 import ./exposure { Exposure }
-import ./ledger { Ledger }
+import ./ledger { Booking, Ledger }
 import ./showing { Showing }
 
 // Returns the objects with a row in showings.csv that closes today or later, and gives light to a
@@ -17,6 +17,27 @@ pub fn overlit_objects(books: Ledger, today: Day) -> List<Text> {
   }
 
   ids
+}
+
+// Returns the requests that are marked "check!" and close today or later, in the queue's order.
+pub fn requests_to_check(books: Ledger, today: Day) -> List<Text> {
+  held = held_by_object(books)
+  var marked = Set<Text>()
+  for made in books.decisions {
+    if not made.is_held() or made.last_booking().showing.last < today { continue }
+    if made.bookings.any(booking => needs_check(books, held, booking)) { marked.add(made.request) }
+  }
+
+  books.queue().map(row => "{row.id}").filter(id => marked.has(id))
+}
+
+fn needs_check(books: Ledger, held: ShowingsByObject, booking: Booking) -> Bool {
+  care = books.object(booking.object).care
+  all = showings_of(books, held, booking.object)
+
+  // It's one of those, and so clashes with itself.
+  all.count(each => each.clashes_with(booking.showing, care.rest_days)) > 1
+    or adds_to_excess(care, all, [booking.showing])
 }
 
 type ShowingsByObject = Map<Text, List<Showing>>

@@ -1,6 +1,7 @@
 import ./collection { Object }
 import ./fixtures { day, shown }
-import ./ledger { Booking, Decision, Outcome }
+import ./ledger { Decision, Outcome, Request }
+import ./standing
 
 type Step = Int where 0 <= it <= 20
 type Few = Int where 0 <= it <= 4
@@ -37,7 +38,10 @@ fn books_of(visits: [Visit], allowance: Step) -> Ledger {
     }
   }
 
-  Ledger.new(objects, recorded, [], decisions)
+  // The queue isn't in the order of the decisions, and some requests have been deleted.
+  requests =
+    decisions.last_items(3).map(made => Request { id: made.request, asked: made.bookings[0] })
+  Ledger.new(objects, recorded, requests.reversed(), decisions)
 }
 
 test "an object is named if its budget has no room for one of its rows that isn't over" (
@@ -59,4 +63,17 @@ test "an object is named if its budget has no room for one of its rows that isn'
   }
 
   expect overlit_objects(books, today) == expected
+}
+
+test "the requests to check are those that the queue marks, unless their run is over" (
+  visits: [Visit; 6],
+  allowance: Step,
+) {
+  books = books_of(visits, allowance)
+  today = visits[0].first() + each(-1000, 6, 7, 13, 14)
+  marked = books.queue().filter(
+    row => standing.of_request(books, row, today).text.ends_with("check!")
+      and books.current_booking(row).showing.last >= today
+  )
+  expect requests_to_check(books, today) == marked.map(row => "{row.id}")
 }

@@ -97,6 +97,10 @@ fn App.report_problems(edit self, unwritten: Text?) {
   if name_first(alerts.overlit_objects(@books.value, @today), "object") is some(named) {
     @add_warning("In showings.csv, light goes over the allowance for {named}.")
   }
+
+  if name_first(alerts.requests_to_check(@books.value, @today), "request") is some(named) {
+    @add_warning("The queue says \"check!\" for {named}.")
+  }
 }
 
 // As in "P-413 and 2 other objects".

@@ -961,3 +961,31 @@ test "a commitment that goes over the allowance is named, beside any overlap" wi
     press(app, "R", "over the allowance for W-101 and 2 other objects.")
   })
 }
+
+test "a request that has to be checked is named until it has closed" with scenarios {
+  in_museum(() => {
+    app = open_museum()
+    press(app, down.repeat(4) + "ay", "Approved. Wrote")
+    edit_file("objects.csv", "Rain,Woodblock print,Garden prints,45000", "Rain,,,20000")
+    warning = "The queue says \"check!\" for R-05."
+    press(app, "R", warning)
+    for (today, is_named) in [("2027-01-07", true), ("2027-06-25", true), ("2027-06-26", false)] {
+      expect screen(open_museum(today)).contains(warning) == is_named
+    }
+  })
+}
+
+test "no warning hides another, or stops a decision" with scenarios {
+  in_museum(() => {
+    app = open_museum()
+    press(app, down.repeat(4) + "ay", "Approved. Wrote conditions/R-05.txt")
+    press(app, "\x1b[A".repeat(3) + "ay", "Approved. Wrote conditions/R-02.txt")
+    rows = ["T-211", "P-412", "P-412"].map(id => "{id},Hall,2027-06-01,2027-06-30,200,8,0\n")
+    write_file("museum/showings.csv", concat([showings, rows.join("")]))
+    scenarios.main_host().edit_disk(disk => disk.denied = ["museum/calendar.txt"])
+    press(app, each("R", down + "xy"), "\"check!\" for R-02 and 1 other request.")
+    for words in ["couldn't be written", "overlap for P-412.", "over the allowance for P-412."] {
+      expect screen_words(app).contains(words) and not screen(app).contains("Couldn't")
+    }
+  })
+}
