@@ -61,6 +61,12 @@ fn adds_to_excess(care: Care, all: [Showing], chosen: [Showing]) -> Bool {
   opens = chosen.min_by(each => each.first)?.first else return false
   closes = chosen.max_by(each => each.last)?.last else return false
   reach = 366 * care.years
+
+  // Showings that are far apart are taken one at a time, to skip the years between them.
+  if chosen.size > 1 and (closes - opens) / chosen.size > reach {
+    return chosen.any(each => adds_to_excess(care, all, [each]))
+  }
+
   from = max(opens - reach, days.first_day)
   near = all.filter(each => each.last >= from and each.first <= closes + reach)
   has_excess(care, Exposure.new(near), Exposure.new(copy chosen), from, closes)
