@@ -1,7 +1,6 @@
 import ./collection { Object }
 import ./fixtures { day, shown }
 import ./ledger { Decision, Outcome, Request }
-import ./standing
 
 type Step = Int where 0 <= it <= 20
 type Few = Int where 0 <= it <= 4
@@ -75,5 +74,5 @@ test "the requests to check are those that the queue marks, unless their run is 
     row => standing.of_request(books, row, today).text.ends_with("check!")
       and books.current_booking(row).showing.last >= today
   )
-  expect requests_to_check(books, today) == marked.map(row => "{row.id}")
+  expect requests_to_check(books, today) == marked.map(row => row.id)
 }

@@ -158,7 +158,7 @@ pub spec fn Ledger.demands(self, id: Text, rest_days: Int, day: Int) -> Int {
 }
 
 // The showings for which it holds this object.
-spec fn Decision.showings(self, id: Text) -> [Showing] {
+pub spec fn Decision.showings(self, id: Text) -> [Showing] {
   @bookings
     .filter(each => @outcome is not :declined and each.object == id)
     .map(each => each.showing)

@@ -74,7 +74,7 @@ spec fn is_needed_twice(books: Ledger, held: Booking, care: Care) -> Bool {
   }
 }
 
-spec fn is_in_trouble(books: Ledger, held: Booking) -> Bool {
+pub spec fn is_in_trouble(books: Ledger, held: Booking) -> Bool {
   books.objects.get(held.object) is some(object)
     and (is_overlit(books, held, object.care) or is_needed_twice(books, held, object.care))
 }
