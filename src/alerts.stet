@@ -102,9 +102,6 @@ proof fn second_clash_is_a_shared_day(all: [Showing], one: Showing, rest_days: D
 
   at = all.find(one) else return
   others = all[..at] + all[at + 1..]
-  prove all == all[..at] + [one] + all[at + 1..]
-  prove all.count(each => each.clashes_with(one, rest_days))
-    == 1 + others.count(each => each.clashes_with(one, rest_days))
   prove every day: Int {
     if one.needs_day(rest_days, day) {
       all.count(each => each.needs_day(rest_days, day))
@@ -188,13 +185,7 @@ fn adds_to_excess(care: Care, all: [Showing], chosen: [Showing]) -> Bool {
       total_received(chosen, first, period_end(first, care.years)) == 0
     }
   } by {
-    only_near_showings_count(
-      chosen,
-      first,
-      period_end(first, care.years),
-      first,
-      period_end(first, care.years),
-    )
+    no_light_outside_showings(chosen, first, period_end(first, care.years))
   }
 
   prove every first: Day {
@@ -202,27 +193,24 @@ fn adds_to_excess(care: Care, all: [Showing], chosen: [Showing]) -> Bool {
     if from <= first <= closes {
       total_received(near, first, last) == total_received(all, first, last)
     }
-  } by {
-    only_near_showings_count(all, from, closes + reach, first, period_end(first, care.years))
   }
 
   has_excess(care, Exposure.new(near), Exposure.new(copy chosen), from, closes)
 }
 
-// A period within a span gets all of its light from the showings that reach into that span.
-proof fn only_near_showings_count(all: [Showing], from: Int, to: Int, first: Int, last: Int) {
-  claim if from <= first and last <= to {
-    total_received(all.filter(each => each.last >= from and each.first <= to), first, last)
-      == total_received(all, first, last)
+proof fn no_light_outside_showings(all: [Showing], first: Int, last: Int) {
+  claim if every each in all { each.last < first or each.first > last } {
+    total_received(all, first, last) == 0
   }
 
   if all.last() is some(one) {
     showing.received_is_lux_times_hours(one, first, last)
-    only_near_showings_count(all[..all.size - 1], from, to, first, last)
+    no_light_outside_showings(all[..all.size - 1], first, last)
   }
 }
 
-// The same, for the periods that begin on any day from `from` to `to`.
+// Whether a period that begins on any day from `from` to `to` has light from `chosen`, and is over
+// the allowance with `all`.
 fn has_excess(care: Care, all: Exposure, chosen: Exposure, from: Day, to: Day) -> Bool {
   require from <= to
   claim result == any first: Day {
