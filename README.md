@@ -93,6 +93,7 @@ It says why not, and saves nothing, if:
 A start or a reload warns of each of these on a line of its own, naming one and counting the rest. They stop nothing, and go at the next key.
 - Objects whose rows in showings.csv overlap, with their travel and rest, today or later.
 - Objects with a row in showings.csv that closes today or later, and gives light to a period that's over the allowance.
+- Requests marked "check!" whose run closes today or later. The one that's named is the first in the queue.
 
 ## The folder
 
@@ -127,7 +128,7 @@ An older decisions.csv still can't be noticed if:
 - it differs only in something else, such as a venue, the date of a decision or a declined request
 - it brings back a showing that you had undone, which is then held again
 
-If a decided request's object, venue, dates, lux, hours or travel are edited, the queue marks it, as in "approved: changed!", and shows what it now asks for below what was decided. The decision, its light and its conditions stay, and the new terms need an undo or a new id to be judged, apart from a close that `e` can take. There's no mark if it now asks for exactly what is held, which for a rotation is the whole run with any one of its objects, and "check!" is shown in its place if both apply. What was asked for is kept in the `asked_` columns of decisions.csv. Decisions from before those columns existed are never marked.
+If a decided request's object, venue, dates, lux, hours or travel are edited, the queue marks it, as in "approved: changed!", and shows what it now asks for below what was decided. The decision, its light and its conditions stay, and the new terms need a new id to be judged, or an undo if the object hasn't left, apart from a close that `e` can take. There's no mark if it now asks for exactly what is held, which for a rotation is the whole run with any one of its objects, and "check!" is shown in its place if both apply. What was asked for is kept in the `asked_` columns of decisions.csv. Decisions from before those columns existed are never marked.
 
 ## What's proved
 
@@ -169,28 +170,35 @@ They stop at the values that the screen is drawn from. The drawing, the figures 
 
 The queue's other columns are only tested.
 
+**Warnings**
+- The search for requests to warn of finds exactly those that are marked "check!" and whose run closes today or later.
+- The search for objects finds exactly those with a row in showings.csv that closes today or later, and gives light to a period that's over the allowance. All of the object's showings count, whether they're recorded or held.
+
+That the warnings reach the screen, which one they name and how many they count are only tested.
+
 **Saving**
 - No save adds light beyond an allowance, or makes an object needed twice on one day, going by the files as they were read for that save. It adds or undoes the one decision, or changes its close, and keeps all the others.
-- Nothing is saved, and no document is written or removed, until the check for lost showings has passed on the decisions as read. That check changes no file. That it finds a lost showing is only tested, and it can't notice that an older copy of decisions.csv has taken back a new close.
+- Nothing is saved, and no document is written or removed, until the check for lost showings and other terms has passed on the decisions as read. That check changes no file. That it finds them is only tested.
 - A decision is reported as made only after a durable write of the decisions has succeeded.
 
 These stop at the calls to the disk. They don't say that a save succeeds, that the file reads back, or that the lock is held throughout. The code that writes the conditions and the calendar is outside them.
 
 ## What's only tested
 
-- Reading the files, and the file and line that a mistake is reported at. Only this much is proved: objects are filed under their own ids, and no request has two decisions.
+- Reading the files, with their ditto marks and line breaks, and the file and line that a mistake is reported at. Only this much is proved: objects are filed under their own ids, and no request has two decisions.
 - That a valid decision is saved and stays saved. That includes curators deciding and reloading at once, and kills, power cuts and disk errors during a save, and a reload after one that was cut short.
-- That a lost showing is noticed and named, and that the program's own saves never look like a loss.
+- That a lost showing, or conditions with other terms, are noticed and named, and that the program's own saves never look like either.
+- That your own files in conditions/ are never deleted or replaced, unless their request is held.
 - That the curator is told when a save fails or a document is left out of date.
 - The conditions and the calendar: their text, that they follow the decisions, and that conditions go when their showing is undone. Generated runs compare the folder with a plain list, through decisions and edits by hand.
 - That the mark on a changed request survives a restart, and that the same hours written differently don't count as a change.
 - That a rotation is saved and read back whole, through kills, power cuts and a colleague's decision, and that part of one is refused by name.
-- That a showing is held with its old close or its new one, through kills, power cuts and a colleague's decision. Also that `e` reloads first, which reason it gives for a refusal, and when the note under a changed request points to it.
+- That a showing is held with its old close or its new one, through kills, power cuts and a colleague's decision. Also that `e` reloads first, which reason it gives for a refusal, and when the note under a changed request points to it or to an undo.
 - The order of preference among rotations. Generated groups are compared with a list of every rotation.
 - The screen, the chart and the keys. A generated test reads the limits back from the drawn screen.
 - Today's date, including in a program that's left open.
 - The warnings about crowded-out requests and overlapping commitments.
-- Speed. With 20,000 objects, 200,000 showings and 5,000 requests, loading and saving each take under a second. test/large.py prints the times, but doesn't fail on them. A rotation for a year's run and a group of 30 takes about 0.2 s, and test/rotations.py fails at two seconds.
+- Speed. With 20,000 objects, 200,000 showings and 5,000 requests, loading and saving each take under a second. That includes the checks and warnings when all of those requests are held. test/large.py and test/many_held.py print the times, but don't fail on them. A rotation for a year's run and a group of 30 takes about 0.2 s, and test/rotations.py fails at two seconds.
 
 ## What's checked at run time
 
