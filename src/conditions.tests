@@ -1,5 +1,5 @@
 import ./collection { Care, Id }
-import ./fixtures { day, example_books, shown }
+import ./fixtures { example_books, shown, today }
 import ./ledger { Outcome }
 
 fn conditions_for(outcome: Outcome, travel_days: Int, rest_days: Int, request: Str = "R1") -> Text {
@@ -7,16 +7,9 @@ fn conditions_for(outcome: Outcome, travel_days: Int, rest_days: Int, request: S
   object = Object { id: "W1", title: "Harbor", medium: "Watercolor", group: "", care }
   showing = shown("2027-03-01", "2027-03-31", 50, "Tue-Sun 7", travel_days)
   booking = Booking { object: "W1", venue: "North\x1bgate", showing }
-  text(
-    Decision {
-      request,
-      outcome,
-      decided_on: day("2027-01-07"),
-      bookings: [booking],
-      asked: booking,
-    },
-    [object],
-  )
+  text(Decision { request, outcome, decided_on: today(), bookings: [booking], asked: booking }, [
+    object,
+  ])
 }
 
 test "the conditions give every term of the showing" {
@@ -55,7 +48,7 @@ test "a rotation's conditions give each turn's terms, and the changeover" {
       showing: shown(opens, closes, 75, "9", 10),
     }
   )
-  books.rotate(request, turns, day("2027-01-07"))
+  books.rotate(request, turns, today())
   written = text(books.decisions[0], books.objects_of(books.decisions[0]))
   expect are_for(written, "R-04")
   expect written == """

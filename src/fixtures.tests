@@ -13,6 +13,11 @@ pub fn day(iso: Str) -> Day {
   days.of_date(time.Date.read(iso) else panic("that's no date")) else panic("that's out of range")
 }
 
+// The date in every test that doesn't give another.
+pub const usual_date = "2027-01-07"
+
+pub fn today() -> Day { day(usual_date) }
+
 pub fn shown(first: Str, last: Str, lux: Int, weekly: Str = "8", travel_days: Int = 0) -> Showing {
   hours = Hours.read(weekly) else panic("those aren't hours")
   Showing { first: day(first), last: day(last), lux, hours, travel_days }
@@ -30,10 +35,9 @@ pub fn turns_of(opens: Str, lengths: [(Str, Int)]) -> List<Booking> {
   turns
 }
 
-// Today is 7 January 2027.
 pub fn budget_of(allowance: Int, years: Int, rest_days: Int, history: [Showing]) -> Budget {
   care = Care { allowance, years, rest_days }
-  Budget { care, history: Exposure.new(copy history), today: day("2027-01-07") }
+  Budget { care, history: Exposure.new(copy history), today: today() }
 }
 
 const example_objects: Str = embed "../example/objects.csv"

@@ -1,7 +1,7 @@
 import sim
 import system { FakeDisk }
 import tasks
-import ./fixtures { day, shown, turns_of }
+import ./fixtures { day, shown, today, turns_of }
 
 // The object has the light for one of the two requests.
 fn museum_disk() -> FakeDisk {
@@ -20,8 +20,6 @@ fn museum_disk() -> FakeDisk {
 }
 
 with Fs, Disk, FileInfo, FileControl = museum_disk()
-
-fn today() -> Day { day("2027-01-07") }
 
 fn approval(at: Size) -> Change {
   request = load("m").requests[at]

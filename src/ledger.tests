@@ -1,7 +1,5 @@
 import ./collection { Care }
-import ./fixtures { day, shown, turns_of }
-
-fn today() -> Day { day("2027-01-07") }
+import ./fixtures { day, shown, today, turns_of }
 
 // Each object can have two of these in five years, and A has had one.
 fn ten_days(month: Str) -> Showing { shown("{month}-01", "{month}-10", 100) }
@@ -149,7 +147,7 @@ fn closing_on(date: Str) -> Request {
 }
 
 // Edits R1's row, and takes its close.
-fn Ledger.after_new_close(self, request: Request, on: Str = "2027-01-07") -> Ledger {
+fn Ledger.after_new_close(self, request: Request, on: Str = fixtures.usual_date) -> Ledger {
   var edited = @asking(request)
   edited.change_close(request, @decided("R1"), day(on))
   edited

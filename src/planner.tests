@@ -1,7 +1,5 @@
 import ./collection { Care, Object }
-import ./fixtures { books_asked, day, example_books, shown }
-
-fn today() -> Day { day("2027-01-07") }
+import ./fixtures { books_asked, day, example_books, shown, today }
 
 fn proposed(books: Ledger, request: Request, lux: Int? = none) -> List<Text>? {
   asked = request.asked
@@ -56,8 +54,8 @@ test "a run may end with the calendar, and can't have begun" {
   expect proposed_for("G,W-101,Hall,2027-01-08,2027-03-01,50,8,2") is none
 }
 
-// The rest compares the search with a model that's written from the ticket. It lists every
-// rotation.
+// The rest compares the search with a model, which lists every rotation and ranks them in the order
+// that NOTES.md gives.
 type Few = Int where 0 <= it <= 3
 type Offset = Int where 0 <= it <= 70
 

@@ -1,12 +1,12 @@
-import ./fixtures { day, example_books, turns_of }
+import ./fixtures { example_books, today, turns_of }
 import ./sheets
 
 // R-05 is approved, and R-04 has a rotation.
 fn decided_books() -> Ledger {
   var books = example_books()
-  books.approve(books.requests[4], "P-412", books.requests[4].asked.showing, day("2027-01-07"))
+  books.approve(books.requests[4], "P-412", books.requests[4].asked.showing, today())
   turns = turns_of("2028-03-04", [("T-210", 7), ("T-211", 9)])
-  books.rotate(books.requests[3], turns, day("2027-01-07"))
+  books.rotate(books.requests[3], turns, today())
   books
 }
 

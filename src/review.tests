@@ -1,5 +1,5 @@
 import ./collection { Care }
-import ./fixtures { day, shown }
+import ./fixtures { day, shown, today }
 
 // This would take 400 lux-hours a day, and 12,400 in all.
 fn march() -> Showing { shown("2027-03-01", "2027-03-31", 50) }
@@ -15,7 +15,7 @@ fn books_with(allowance: Int, showing: Showing) -> Ledger {
 
 fn review_with(allowance: Int, showing: Showing) -> Review {
   books = books_with(allowance, showing)
-  Review(books, books.requests[0], day("2027-01-07"))
+  Review(books, books.requests[0], today())
 }
 
 test "each offer changes one term" {
@@ -42,8 +42,8 @@ test "a showing of one closed day isn't offered" {
 test "a decided request opens with the terms that it was given" {
   var books = books_with(16_000, march())
   request = books.requests[0]
-  books.approve(request, "A", march().lit_at(30), day("2027-01-07"))
-  review = Review(books, request, day("2027-01-07"))
+  books.approve(request, "A", march().lit_at(30), today())
+  review = Review(books, request, today())
   expect review.proposal().lux == 30 and review.budget.fits(review.proposal())
 }
 
@@ -65,10 +65,10 @@ test "the earliest start is found from the requested date, even after a step lat
 
 test "a decided request opens even if its dates were edited since" {
   var books = books_with(16_000, march())
-  books.approve(books.requests[0], "A", march().lit_at(30), day("2027-01-07"))
+  books.approve(books.requests[0], "A", march().lit_at(30), today())
   edited = books_with(16_000, shown("2999-12-31", "2999-12-31", 1)).requests
   now = Ledger.new(books.objects, books.recorded, edited, books.decisions)
-  expect Review(now, edited[0], day("2027-01-07")).option(each(Choice.all)) == march().lit_at(30)
+  expect Review(now, edited[0], today()).option(each(Choice.all)) == march().lit_at(30)
 }
 
 type Move = step(Step) | choose(Choice)

@@ -1,7 +1,5 @@
 import ./collection { Id, Object }
-import ./fixtures { day, example_books, shown, turns_of }
-
-fn today() -> Day { day("2027-01-07") }
+import ./fixtures { day, example_books, shown, today, turns_of }
 
 // R-02 is for June to September 2027, and either robe can take it at 5 lux.
 fn books_holding(object: Str) -> Ledger {

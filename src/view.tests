@@ -1,5 +1,5 @@
 // A Session runs the view with no terminal.
-import ./fixtures { books_asked, day, example_books }
+import ./fixtures { books_asked, day, example_books, today }
 import ./folder { Contents }
 import ./offers
 import ./sheets
@@ -11,8 +11,12 @@ const escape = "\x1b"
 
 type Desk { app: App, session: ui.Session, actions: List<Action> = [] }
 
-fn Desk.new(take books: Ledger = example_books(), size: (Int, Int) = (80, 24)) -> Desk {
-  app = App(Contents { books, unwritten: none }, day("2027-01-07"))
+fn Desk.new(
+  take books: Ledger = example_books(),
+  size: (Int, Int) = (80, 24),
+  on: Day = today(),
+) -> Desk {
+  app = App(Contents { books, unwritten: none }, on)
   Desk { app, session: ui.Session.new(size) }
 }
 
@@ -145,7 +149,7 @@ test "a request that doesn't fit can't be approved as it is" {
 fn books_with_approval() -> Ledger {
   var books = example_books()
   request = books.requests[0]
-  books.approve(request, "W-101", request.asked.showing.lit_at(40), day("2027-01-07"))
+  books.approve(request, "W-101", request.asked.showing.lit_at(40), today())
   books
 }
 
@@ -171,7 +175,7 @@ test "a row that holds a showing says what its conditions do, whatever its reque
   request = books.requests[0]
   (object, standing) = if is_offer { ("W-102", "offered W-102") } else { ("W-101", "approved") }
   later = request.asked.showing.moved_to(day("2031-01-07"))
-  books.approve(request, object, later, day("2027-01-07"))
+  books.approve(request, object, later, today())
 
   // It's rewritten as each request in the example, and then deleted.
   var requests = List<ledger.Request>()
@@ -222,7 +226,7 @@ test "whichever terms are edited, a decided request is marked unless it asks for
   request = books.requests[0]
   var given = List<Term>()
   if outcome == :declined {
-    books.decline(request, day("2027-01-07"))
+    books.decline(request, today())
   } else {
     given = Term.all.filter(
       term => term == :lux and is_dimmed or term == :object and outcome != :approved
@@ -236,9 +240,9 @@ test "whichever terms are edited, a decided request is marked unless it asks for
       }
 
       second = Booking { ..held, showing: Showing { ..held.showing, first: day("2035-03-13") } }
-      books.rotate(request, [first, second], day("2027-01-07"))
+      books.rotate(request, [first, second], today())
     } else {
-      books.approve(request, held.object, held.showing, day("2027-01-07"))
+      books.approve(request, held.object, held.showing, today())
     }
   }
 
@@ -326,9 +330,9 @@ test "whatever is pressed, only a showing that fits is sent to be saved" (
   for action in desk.actions {
     var books = books_with_approval()
     if action is :save(:approve(request, object, showing)) {
-      expect books.approve(request, object, showing, day("2027-01-07")) succeeds
+      expect books.approve(request, object, showing, today()) succeeds
     } else if action is :save(:rotate(request, turns)) {
-      expect books.rotate(request, turns, day("2027-01-07")) succeeds
+      expect books.rotate(request, turns, today()) succeeds
     }
   }
 }
@@ -371,7 +375,7 @@ test "the limits as drawn are what the ledger would accept for the object as dra
   expect has_line(screen, terms.text())
   drawn = books.objects.values().filter(each => screen.contains("{each.name()}  "))
   expect drawn.size == 1
-  budget = books.budget(drawn[0].id, open.request.id, day("2027-01-07"))
+  budget = books.budget(drawn[0].id, open.request.id, today())
 
   longest = words_after(screen, "Longest")
   length = if longest == ["none", "fits"] { 0 } else { number(longest[0]) }
@@ -429,7 +433,7 @@ test "every word of a venue can be brought into view on each page" (words: WordC
     ["2027", "2029"].map(year => "{year},W-102,{venue.join(" ")},{year}-03-01,{year}-03-01,50,8,0")
   var books = books_asked(rows.join("\n"))
   for request in copy books.requests {
-    books.approve(request, "W-102", request.asked.showing, day("2027-01-07"))
+    books.approve(request, "W-102", request.asked.showing, today())
   }
 
   var desk = Desk(books)
@@ -487,7 +491,7 @@ test "the curator is told why there's no rotation" {
 
 test "a rotation is for the brightness on the screen" {
   var books = example_books()
-  books.approve(books.requests[1], "T-211", books.requests[1].asked.showing, day("2027-01-07"))
+  books.approve(books.requests[1], "T-211", books.requests[1].asked.showing, today())
   var desk = Desk(books)
   for keys in [down.repeat(3) + "o", "-o", "-o"] {
     expect has_line(desk.press(keys), "No rotation fits")
@@ -536,7 +540,7 @@ test "four turns and the chart are readable in 80 by 24, however the request sta
   var books = books_of_four()
   var desk = Desk(books)
   _ = desk.press("o")
-  books.rotate(books.requests[0], desk.app.rotation?.turns else [], day("2027-01-07"))
+  books.rotate(books.requests[0], desk.app.rotation?.turns else [], today())
   (requests, words) = each(
     (none, "Rotation, 14 Sep 2027 to 10 Sep 2028, 363 days at 50 lux"),
     (some(books.requests), "G was approved as a rotation on 7 Jan 2027"),
@@ -633,7 +637,7 @@ test "however it's adjusted, a rotation fills its run, and is sent only if the l
   expect on_display == List.filled_by(363, at => day("2027-09-14") + at)
 
   _ = desk.press("ay")
-  _ = books.rotate(request, turns, day("2027-01-07")) catch :does_not_fit {}
+  _ = books.rotate(request, turns, today()) catch :does_not_fit {}
   is_held = books.decisions.size == 1
   expect screen.contains("✗") != is_held
   expect desk.actions == if is_held { [:save(:rotate(request, turns))] } else { [] }
@@ -643,7 +647,7 @@ test "a rotation that's held can be looked through and undone, but not adjusted"
   var books = books_of_four()
   var desk = Desk(books)
   _ = desk.press("o")
-  books.rotate(books.requests[0], desk.app.rotation?.turns else [], day("2027-01-07"))
+  books.rotate(books.requests[0], desk.app.rotation?.turns else [], today())
   desk = Desk(books)
   screen = desk.press("2")
   expect has_line(screen, "14 Sep 2027 rotation") and has_line(screen, "Turn 2: 1985.123.45b")
@@ -658,7 +662,7 @@ test "a rotation's row has the run's opening and an object that it holds, whatev
   var books = books_asked(row)
   var desk = Desk(books)
   _ = desk.press("o")
-  books.rotate(books.requests[0], desk.app.rotation?.turns else [], day("2027-01-07"))
+  books.rotate(books.requests[0], desk.app.rotation?.turns else [], today())
 
   (object, title) = each(("W-101", "Harbor at Dawn"), ("T-210", "Harbor in Fog"))
   desk = Desk(reloaded(books, books_asked(row.replace("W-101", object))))
@@ -678,7 +682,7 @@ test "the hints and the help have the key for a new close, which only a held sho
   expect has_line(desk.press("?"), "e give a held showing the closing date")
 
   var books = example_books()
-  if each(false, true) { books.decline(books.requests[0], day("2027-01-07")) }
+  if each(false, true) { books.decline(books.requests[0], today()) }
   desk = Desk(reloaded(books, books_closing("2027-12-19")))
   screen = desk.press("")
   expect not screen.contains("new close") and desk.press("e") == screen
@@ -780,9 +784,9 @@ fn changed_books(words: WordCount, is_rotation: Bool) -> Ledger {
   weeks = fixtures.turns_of("2027-09-14", books.objects.keys().map(id => (id[..], 7)))
   turns = weeks.map(turn => Booking { ..turn, venue })
   if is_rotation {
-    books.rotate(request, turns, day("2027-01-07"))
+    books.rotate(request, turns, today())
   } else {
-    books.approve(request, turns[0].object, turns[0].showing, day("2027-01-07"))
+    books.approve(request, turns[0].object, turns[0].showing, today())
   }
 
   waiting = numbered("R", 5).map(id => Request { ..request, id })
@@ -818,22 +822,17 @@ test "at any height, there's a legend just when there are bars under it" {
 
 test "whatever was decided, the note advises an undo exactly when u would work" {
   var books = example_books()
-  (request, decided_on) = (books.requests[0], day("2027-01-07"))
+  request = books.requests[0]
   match each(ledger.Outcome.all) {
     :approved => books = books_with_approval()
-    :offered => books.approve(request, "W-102", request.asked.showing, decided_on)
-    :declined => books.decline(request, decided_on)
-    :rotation => books.rotate(
-      request,
-      fixtures.turns_of("2027-09-09", [("W-101", 7), ("W-102", 7)]),
-      decided_on,
-    )
+    :offered => books.approve(request, "W-102", request.asked.showing, today())
+    :declined => books.decline(request, today())
+    :rotation =>
+      books.rotate(request, fixtures.turns_of("2027-09-09", [("W-101", 7), ("W-102", 7)]), today())
   }
 
   books = reloaded(books, books_closing("2028-01-09", lux: 45))
-  today = day(each("2027-09-08", "2027-09-09", "2027-09-10", "2030-01-01"))
-  app = App(Contents { books, unwritten: none }, today)
-  var desk = Desk { app, session: ui.Session.new((80, 24)) }
+  var desk = Desk(books, on: day(each("2027-09-08", "2027-09-09", "2027-09-10", "2030-01-01")))
   screen = desk.press("")
   _ = desk.press("uy")
   expect screen.contains("a new id to be judged")
