@@ -9,6 +9,13 @@ import ./ledger { Booking, Ledger }
 import ./sheets
 import ./showing { Showing }
 
+// What a terminal sends for these keys.
+pub const up = "\x1b[A"
+pub const down = "\x1b[B"
+pub const right = "\x1b[C"
+pub const left = "\x1b[D"
+pub const escape = "\x1b"
+
 pub fn day(iso: Str) -> Day {
   days.of_date(time.Date.read(iso) else panic("that's no date")) else panic("that's out of range")
 }

@@ -57,12 +57,12 @@ test "a commitment that was added since the request was seen is counted" {
 
 test "a decision still counts after its request is cleared away" {
   _ = save("m", approval(0), today())
-  io.save("m/requests.csv", io.read_text("m/requests.csv").replace("R1,", "R3,"))
+  edit_file("m/requests.csv", "R1,", "R3,")
   expect save("m", approval(0), today()) fails ledger.Refusal.does_not_fit
 
   // A second decision whose id differs only in its capitals would make the file unreadable.
   request = Request { ..load("m").requests[0], id: "r1" }
-  io.save("m/requests.csv", io.read_text("m/requests.csv").replace("R3,", "r1,"))
+  edit_file("m/requests.csv", "R3,", "r1,")
   expect save("m", :decline(request), today()) fails sheets.Mistake { .. }
   delete_rows("m/requests.csv", "r1")
   expect held() == ["R1"]
@@ -71,16 +71,9 @@ test "a decision still counts after its request is cleared away" {
 test "a request whose id could never be saved is reported with its line" {
   _ = save("m", approval(0), today())
   id = each("r1", "Заявка Государственного Русского музея на осень 2027")
-  io.save("m/requests.csv", io.read_text("m/requests.csv").replace("../R2,", "{id},"))
+  edit_file("m/requests.csv", "../R2,", "{id},")
   delete_rows("m/requests.csv", "R1")
-  told = {
-    _ = open("m", today())
-    "no mistake"
-  } catch e {
-    "{e}"
-  }
-
-  expect told.starts_with("requests.csv: line 2: {id} ")
+  expect refusal().starts_with("requests.csv: line 2: {id} ")
 }
 
 // `bytes` is what each takes up in a file's name, which has room for 255 with its ".txt".
@@ -100,9 +93,9 @@ test "a request is either reported when it's loaded, or can be decided in every 
   id = letter.text.repeat(count)
 
   // RR was declined, and its row has been given to the new request.
-  io.save("m/requests.csv", io.read_text("m/requests.csv").replace("R1,", "RR,"))
+  edit_file("m/requests.csv", "R1,", "RR,")
   _ = save("m", :decline(load("m").requests[0]), today())
-  io.save("m/requests.csv", io.read_text("m/requests.csv").replace("RR,", "{id},"))
+  edit_file("m/requests.csv", "RR,", "{id},")
   books = open("m", today()).books catch sheets.Mistake(mistake) {
     expect "{mistake}".starts_with("requests.csv: line 2: ") and (id == "rr" or count > longest)
     return
@@ -159,6 +152,12 @@ test "the first five lost showings are named, and the rest are counted" {
   }
 
   expect refusal().contains(" for {named}, whose")
+}
+
+fn edit_file(path: Path, from: Str, to: Str) {
+  text = io.read_text(path)
+  expect text.contains(from)
+  io.save(path, text.replace(from, to))
 }
 
 // Deletes the rows that begin with this id, as a curator would in a spreadsheet.
@@ -249,9 +248,7 @@ fn approve_and_change_capitals() {
 }
 
 fn change_capitals() {
-  for name in ["requests.csv", "decisions.csv"] {
-    io.save("m/{name}", io.read_text("m/{name}").replace("R1,", "r1,"))
-  }
+  for name in ["requests.csv", "decisions.csv"] { edit_file("m/{name}", "R1,", "r1,") }
 }
 
 test "conditions follow an id whose capitals were changed, whether or not the disk can tell" {
@@ -276,7 +273,7 @@ test "a decision stands if the calendar can't be written" {
 }
 
 test "the calendar and the other conditions are written even if one file can't be" {
-  io.save("m/objects.csv", io.read_text("m/objects.csv").replace("8000", "16000"))
+  edit_file("m/objects.csv", "8000", "16000")
   _ = save("m", approval(0), today())
   io.remove("m/conditions/R1.txt")
   io.make_folders("m/conditions/R1.txt")
@@ -285,13 +282,16 @@ test "the calendar and the other conditions are written even if one file can't b
   expect file("m/calendar.txt")?.contains("R2 approved") == true
 }
 
-test "stale conditions go even if another file can't be read" {
+test "the documents follow a change of capitals even if another file can't be read" {
   approve_and_change_capitals()
   io.save("m/conditions/Notes.txt", "")
   Fs.denied = ["m/conditions/Notes.txt"]
   expect open("m", today()).unwritten?.contains("Notes.txt") == true
-  expect file("m/conditions/R1.txt") is none
-  expect file("m/calendar.txt")?.contains("R1") == false
+  expect io.list_names("m/conditions") == ["Notes.txt", "r1.txt"]
+
+  // The showing is still held, so the calendar has it under its new id alone.
+  listed = io.read_text("m/calendar.txt")
+  expect listed.contains("r1 approved") and not listed.contains("R1")
 }
 
 test "a held request's file and the calendar are rewritten, whatever is in them" {
@@ -639,10 +639,7 @@ test "whatever fails while a rotation is saved or undone, it's held whole or not
 
 // Edits the close in the request's row, and returns the change that would take it.
 fn new_close(wish: Wish, closes: Str) -> Change {
-  io.save(
-    "m/requests.csv",
-    io.read_text("m/requests.csv").replace("{wish.opens},{wish.closes}", "{wish.opens},{closes}"),
-  )
+  edit_file("m/requests.csv", "{wish.opens},{wish.closes}", "{wish.opens},{closes}")
   books = load("m")
   :change_close(books.requests[Int(wish)], books.decision(wish.id) else panic("it's waiting"))
 }
@@ -773,7 +770,7 @@ test "conditions stop everything if any term isn't as it's held, and are otherwi
 fn take_back_an_offer() {
   stock_two_objects()
   _ = save("m", Wish.first.given("B"), today())
-  io.save("m/decisions.csv", io.read_text("m/decisions.csv").replace(",B,", ",A,"))
+  edit_file("m/decisions.csv", ",B,", ",A,")
 }
 
 test "conditions with other terms aren't removed for a change of capitals" {

@@ -6,6 +6,7 @@ import server/scenarios {
   CommandResult, HostProcess, becomes_true, read_file, remove_file, run_command, start_command,
   write_file,
 }
+import ./fixtures { down, up, usual_date }
 
 const objects: [u8] = embed "../example/objects.csv"
 const showings: [u8] = embed "../example/showings.csv"
@@ -32,7 +33,7 @@ fn press(app: HostProcess, keys: Str, expected: Str) {
   expect becomes_true(5s, () => screen(app).contains(expected))
 }
 
-fn open_museum(today: Str = "2027-01-07") -> HostProcess {
+fn open_museum(today: Str = usual_date) -> HostProcess {
   app = start_command("museum --today {today}", has_terminal: true)
   press(app, "", "Harbor at Dawn")
   app
@@ -54,10 +55,7 @@ test "it says why it can't start" with scenarios {
       == CommandResult { exit_code: 1, stderr: "lightleft: \"attic/\": no such file or folder\n" }
 
     write_file("museum/objects.csv", "id\n")
-    expect run_command("museum") == CommandResult {
-      exit_code: 1,
-      stderr: "lightleft: objects.csv: line 1: no column is named title\n",
-    }
+    expect refused_start() == "lightleft: objects.csv: line 1: no column is named title\n"
   })
 }
 
@@ -70,14 +68,12 @@ test "an approval is written out, is there the next time, and can be undone" wit
     app.signal(:kill)
 
     again = open_museum()
-    press(again, "\x1b[A", "R-01 was approved")
+    press(again, up, "R-01 was approved")
     press(again, "uy", "R-01 is back in the queue")
     expect read_file("museum/conditions/R-01.txt") is none
     press(again, "xy", "Declined R-01")
   })
 }
-
-const down = "\x1b[B"
 
 fn approved_requests() -> List<Text> {
   rows = csv.rows(read_file("museum/decisions.csv") else "", ',')
@@ -150,7 +146,7 @@ test "a program that was left open goes by the date that it is now" with scenari
 test "the curator is told if a document couldn't be written" with scenarios {
   in_museum(() => {
     app = open_museum()
-    scenarios.main_host().edit_disk(disk => disk.denied = ["museum/calendar.txt"])
+    deny_access_to("calendar.txt")
     press(app, "day", "Decisions are saved, but the conditions or the calendar")
     expect not screen(app).contains("Wrote") and approved_requests() == ["R-01"]
   })
@@ -197,16 +193,10 @@ test "R reloads the files, and a mistake in them leaves the queue as it was" wit
   in_museum(() => {
     app = open_museum()
     press(app, "day", "Approved. Wrote")
-    write_file("museum/showings.csv", concat([
-      showings,
-      "W-101,Tour,2026-01-01,2026-01-31,50,8,0\n",
-    ]))
+    add_row("showings.csv", "W-101,Tour,2026-01-01,2026-01-31,50,8,0")
     press(app, "R", "approved: check!")
 
-    write_file("museum/showings.csv", concat([
-      showings,
-      "W-999,Tour,2026-01-01,2026-01-31,50,8,0\n",
-    ]))
+    edit_file("showings.csv", "W-101,Tour", "W-999,Tour")
     press(app, "R", "Couldn't reload. showings.csv: line 17: W-999 isn't in objects.csv")
     press(app, down + "ay", "Couldn't save. showings.csv: line 17")
   })
@@ -216,12 +206,8 @@ test "an approval whose request was deleted is still checked, and can be undone"
   in_museum(() => {
     app = open_museum()
     press(app, down + "ay", "Approved. Wrote")
-    others = requests.utf8_lossy().lines().filter(line => not line.starts_with("R-02,"))
-    write_file("museum/requests.csv", others.join("\n"))
-    write_file("museum/showings.csv", concat([
-      showings,
-      "T-211,Hall,2027-07-01,2028-07-01,50,8,0\n",
-    ]))
+    delete_rows("requests.csv", "R-02")
+    add_row("showings.csv", "T-211,Hall,2027-07-01,2028-07-01,50,8,0")
     press(app, "R", "Its request is no longer in requests.csv")
     expect screen(app).contains("approved: check!")
     expect screen(app).contains("68,200 lux-hours over") and screen(app).contains("for Hall")
@@ -235,16 +221,12 @@ test "an approval whose request was deleted is still checked, and can be undone"
 
 test "commitments that overlap are pointed out, and old overlaps aren't" with scenarios {
   in_museum(() => {
-    with_old = concat([showings, "W-102,Tour,2022-06-01,2022-06-02,50,8,0\n"])
-    write_file("museum/showings.csv", with_old)
+    add_row("showings.csv", "W-102,Tour,2022-06-01,2022-06-02,50,8,0")
     app = open_museum()
     expect not screen(app).contains("overlap")
 
     // The quilt rests until 2 December.
-    write_file("museum/showings.csv", concat([
-      with_old,
-      "T-305,Tour,2027-12-03,2027-12-09,50,8,1\n",
-    ]))
+    add_row("showings.csv", "T-305,Tour,2027-12-03,2027-12-09,50,8,1")
     press(app, "R", "In showings.csv, dates, travel or rest overlap for T-305.")
   })
 }
@@ -278,13 +260,8 @@ test "it won't start while an approval is lost, and does once it's restored" wit
     saved = saved_decisions()
     remove_file("museum/decisions.csv")
 
-    before = museum_files()
-    expect run_command("museum --today 2027-01-07") == CommandResult {
-      exit_code: 1,
-      stderr: "lightleft: decisions.csv has no approval or offer for R-05, whose conditions are in conditions/. Restore decisions.csv, or delete those conditions to give the showings up.\n",
-    }
-
-    expect museum_files() == before
+    expect refused_start()
+      == "lightleft: decisions.csv has no approval or offer for R-05, whose conditions are in conditions/. Restore decisions.csv, or delete those conditions to give the showings up.\n"
 
     write_file("museum/decisions.csv", saved)
     again = open_museum()
@@ -302,7 +279,7 @@ test "an older decisions.csv stops everything until the lost showing is given up
     write_file("museum/decisions.csv", older)
 
     before = museum_files()
-    for (keys, lead) in [("\x1b[A\x1b[Axy", "Couldn't save."), ("R", "Couldn't reload.")] {
+    for (keys, lead) in [("{up}{up}xy", "Couldn't save."), ("R", "Couldn't reload.")] {
       press(app, keys, lead)
       expect screen_words(app).contains(
         "{lead} decisions.csv has no approval or offer for R-05, whose conditions are in conditions/. Restore decisions.csv, or delete those conditions to give the showings up."
@@ -320,9 +297,7 @@ test "an older decisions.csv stops everything until the lost showing is given up
 
 // Replaces some text in requests.csv, and reloads.
 fn edit_requests(app: HostProcess, from: Str, to: Str) {
-  text = read_file("museum/requests.csv") else ""
-  expect text.contains(from)
-  write_file("museum/requests.csv", text.replace(from, to))
+  edit_file("requests.csv", from, to)
   app.type_text("R")
   _ = tasks.sleep(1s)
   expect screen(app).contains("Reloaded the files.")
@@ -400,10 +375,7 @@ test "decisions in the older form are never marked, even after another is saved"
 
 test "a weekend is offered a later weekend, or nothing" with scenarios {
   in_museum(() => {
-    write_file("museum/requests.csv", concat([
-      requests,
-      "G-2,W-101,Open weekend,2027-09-18,2027-09-19,3000,Sat-Sun 6,0\n",
-    ]))
+    add_row("requests.csv", "G-2,W-101,Open weekend,2027-09-18,2027-09-19,3000,Sat-Sun 6,0")
     app = open_museum()
     press(app, down.repeat(6) + "l", "▶   l")
     expect screen_words(app).contains("Earliest 22 Apr 2028 22 Apr 2028 to 23 Apr 2028, 2 days")
@@ -455,10 +427,7 @@ test "a rotation is approved, is there the next time, and is undone as one" with
 }
 
 fn book_the_second_harbor() {
-  write_file("museum/showings.csv", concat([
-    showings,
-    "W-102,Gallery 4,2028-02-01,2028-02-27,50,Tue-Sun 7,0\n",
-  ]))
+  add_row("showings.csv", "W-102,Gallery 4,2028-02-01,2028-02-27,50,Tue-Sun 7,0")
 }
 
 test "a rotation is judged against the files as they are at the yes" with scenarios {
@@ -495,19 +464,16 @@ test "a rotation is marked as an approval is, and can't be undone once an object
     app.signal(:kill)
 
     late = open_museum("2027-09-10")
-    press(late, "\x1b[Au", "The object has already left")
+    press(late, "{up}u", "The object has already left")
     expect screen_words(late).contains("77 days ✓ 1,200 left")
     late.signal(:kill)
-    press(open_museum("2027-09-09"), "\x1b[Auy", "R-01 is back in the queue")
+    press(open_museum("2027-09-09"), "{up}uy", "R-01 is back in the queue")
   })
 }
 
 test "it won't start with part of a rotation" with scenarios {
   in_museum(() => {
-    write_file("museum/requests.csv", concat([
-      requests,
-      "G-3,W-101,Harbor year,2027-09-14,2028-09-10,60,Tue-Sun 7,2\n",
-    ]))
+    add_row("requests.csv", "G-3,W-101,Harbor year,2027-09-14,2028-09-10,60,Tue-Sun 7,2")
     app = open_museum()
     press(app, down.repeat(6) + "oay", "Approved. Wrote conditions/G-3.txt")
     app.type_text("q")
@@ -516,13 +482,8 @@ test "it won't start with part of a rotation" with scenarios {
     var rows = saved_decisions().lines().map(line => "{line}\n")
     _ = rows.remove(each(1, 2, 3))
     write_file("museum/decisions.csv", rows.join(""))
-    before = museum_files()
-    expect run_command("museum --today 2027-01-07") == CommandResult {
-      exit_code: 1,
-      stderr: "lightleft: decisions.csv: line 2: G-3's rotation has only 2 of its 3 turns\n",
-    }
-
-    expect museum_files() == before
+    expect refused_start()
+      == "lightleft: decisions.csv: line 2: G-3's rotation has only 2 of its 3 turns\n"
   })
 }
 
@@ -530,7 +491,7 @@ test "it won't start with part of a rotation" with scenarios {
 fn reopen(app: HostProcess, today: Str, row: Int) -> HostProcess {
   app.signal(:kill)
   again = open_museum(today)
-  press(again, "\x1b[A".repeat(6) + down.repeat(row), "R-0{row + 1} was")
+  press(again, up.repeat(6) + down.repeat(row), "R-0{row + 1} was")
   again
 }
 
@@ -604,7 +565,7 @@ test "a new close frees light for a rival or crowds it out, and can be undone" w
     press(app, down.repeat(4) + "ay", "Approved. Wrote")
     press(app, down, "1 Feb 2028 to 14 Apr 2028")
     expect has_row(app, "R-06", "too much light")
-    press(app, "\x1b[A", "R-05 was approved")
+    press(app, up, "R-05 was approved")
 
     // R-06 doesn't fit as it is, so it isn't this close that crowds it out.
     edit_requests(app, "2027-06-25", "2027-06-18")
@@ -620,7 +581,7 @@ test "a new close frees light for a rival or crowds it out, and can be undone" w
     app.type_text("n")
 
     // A row that closes before it opens is a mistake in the file.
-    write_file("museum/requests.csv", requests.replace("2027-06-25", "2027-04-04"))
+    edit_file("requests.csv", "2027-04-23", "2027-04-04")
     expect_close_refused(app, "requests.csv: line 6: it closes before it opens")
 
     edit_requests(app, "2027-04-04", "2027-04-16")
@@ -682,7 +643,7 @@ test "a new close is refused if the row or the date has moved on since the quest
     press(app, down + "e", "Give R-02 a new close?")
     saved = saved_decisions()
     if each(false, true) {
-      write_file("museum/requests.csv", requests.replace("2027-09-26", "2027-10-17"))
+      edit_file("requests.csv", "2027-10-24", "2027-10-17")
       press(app, "y", "Couldn't save. That request has changed in the files.")
     } else {
       scenarios.move_clock(210 * 24h)  // from 1 March to 27 September
@@ -711,10 +672,7 @@ test "a showing that has to be checked can close earlier, but gets no more light
   in_museum(() => {
     app = open_museum()
     press(app, down.repeat(4) + "ay", "Approved. Wrote")
-    write_file("museum/showings.csv", concat([
-      showings,
-      "P-412,Print Room,2025-06-03,2025-07-06,50,Tue-Sun 7,0\n",
-    ]))
+    add_row("showings.csv", "P-412,Print Room,2025-06-03,2025-07-06,50,Tue-Sun 7,0")
     edit_requests(app, "2027-06-25", "2027-06-28")
     expect has_row(app, "R-05", "approved: check!")
     expect_close_refused(app, "beyond the object's allowance")
@@ -731,7 +689,7 @@ test "a showing that has to be checked can close earlier, but gets no more light
 test "e takes the close that's in the row now, with no reload first" with scenarios {
   in_museum(() => {
     app = robe_closing_on("2027-10-17")
-    write_file("museum/requests.csv", requests.replace("2027-09-26", "2027-10-24"))
+    edit_file("requests.csv", "2027-10-17", "2027-10-24")
     take_close(app, ["It would close on 24 Oct 2027, instead of 26 Sep 2027."])
   })
 }
@@ -746,8 +704,8 @@ test "e doesn't ask about another request if its own has left the queue" with sc
     // A colleague undoes R-02, deletes its row, and edits the close of R-01.
     remove_file("museum/conditions/R-02.txt")
     write_file("museum/decisions.csv", older)
-    others = requests.utf8_lossy().lines().filter(line => not line.starts_with("R-02,"))
-    write_file("museum/requests.csv", others.join("\n").replace("2028-01-09", "2027-12-19"))
+    delete_rows("requests.csv", "R-02")
+    edit_file("requests.csv", "2028-01-09", "2027-12-19")
     press(app, "e", "Reloaded the files.")
     expect has_row(app, "R-01", "approved: changed!") and not screen(app).contains("a new close?")
   })
@@ -756,18 +714,18 @@ test "e doesn't ask about another request if its own has left the queue" with sc
 test "a close that's refused doesn't hide a document that couldn't be written" with scenarios {
   in_museum(() => {
     app = robe_closing_on("2027-09-26")
-    scenarios.main_host().edit_disk(disk => disk.denied = ["museum/calendar.txt"])
+    deny_access_to("calendar.txt")
     press(app, "e", "close is the one that's held")
     expect screen(app).contains("the conditions or the calendar couldn't be written")
   })
 }
 
 // Returns what the curator is told. No file may change.
-fn refused_start() -> Text {
+fn refused_start(today: Str = usual_date) -> Text {
   before = museum_files()
-  told = run_command("museum --today 2027-01-07")
-  expect told.exit_code == 1 and not told.stderr.contains("terminal")
-  expect museum_files() == before
+  told = run_command("museum --today {today}")
+  expect told == CommandResult { exit_code: 1, stderr: told.stderr }
+  expect not told.stderr.contains("terminal") and museum_files() == before
   told.stderr
 }
 
@@ -775,6 +733,21 @@ fn edit_file(name: Str, from: Str, to: Str) {
   text = read_file("museum/{name}") else ""
   expect text.contains(from)
   write_file("museum/{name}", text.replace(from, to))
+}
+
+fn add_row(name: Str, row: Str) {
+  text = read_file("museum/{name}") else panic("there's no such file")
+  write_file("museum/{name}", "{text}{row}\n")
+}
+
+// Deletes the rows that have this id in any cell.
+fn delete_rows(name: Str, id: Str) {
+  text = read_file("museum/{name}") else panic("there's no such file")
+  write_file("museum/{name}", text.lines().filter(row => not row.split(',').has(id)).join("\n"))
+}
+
+fn deny_access_to(name: Str) {
+  scenarios.main_host().edit_disk(disk => disk.denied = ["museum/{name}"])
 }
 
 fn other_terms_message(request: Str) -> Text {
@@ -792,7 +765,7 @@ test "an older decisions.csv doesn't take back a new close" with scenarios {
     write_file("museum/decisions.csv", older)
 
     before = museum_files()
-    for (keys, lead) in [("R", "Couldn't reload."), ("\x1b[A\x1b[Axy", "Couldn't save.")] {
+    for (keys, lead) in [("R", "Couldn't reload."), ("{up}{up}xy", "Couldn't save.")] {
       press(app, keys, lead)
       expect screen_words(app).contains(other_terms_message("R-05")) and museum_files() == before
     }
@@ -924,7 +897,7 @@ test "a venue of two lines reaches the borrower as one" with scenarios {
       expect read_file("museum/{name}")?.contains("Museum of Dress East Wing") == true
     }
 
-    expect has_row(reopen(app, "2027-01-07", 1), "R-02", "approved")
+    expect has_row(reopen(app, usual_date, 1), "R-02", "approved")
   })
 }
 
@@ -942,10 +915,7 @@ test "a changed request's note advises an undo only until the object leaves" wit
 test "a commitment that goes over the allowance is named, beside any overlap" with scenarios {
   in_museum(() => {
     expect screen(open_museum()).lines()[22].is_blank()
-    write_file("museum/showings.csv", concat([
-      showings,
-      "P-413,Print Room,2027-03-01,2027-03-11,200,9,0\n",
-    ]))
+    add_row("showings.csv", "P-413,Print Room,2027-03-01,2027-03-11,200,9,0")
     app = open_museum()
     expect screen(app).lines()[22].is_blank()
 
@@ -953,7 +923,7 @@ test "a commitment that goes over the allowance is named, beside any overlap" wi
     edit_file("showings.csv", "2027-03-11", "2027-03-12")
     press(app, "R", warning)
 
-    edit_file("showings.csv", "200,9,0\n", "200,9,0\nP-413,Annex,2027-03-01,2027-03-31,20,8,0\n")
+    add_row("showings.csv", "P-413,Annex,2027-03-01,2027-03-31,20,8,0")
     told = screen(open_museum())
     expect told.contains(warning) and told.contains("overlap for P-413.")
 
@@ -969,7 +939,7 @@ test "a request that has to be checked is named until it has closed" with scenar
     edit_file("objects.csv", "Rain,Woodblock print,Garden prints,45000", "Rain,,,20000")
     warning = "The queue says \"check!\" for R-05."
     press(app, "R", warning)
-    for (today, is_named) in [("2027-01-07", true), ("2027-06-25", true), ("2027-06-26", false)] {
+    for (today, is_named) in [(usual_date, true), ("2027-06-25", true), ("2027-06-26", false)] {
       expect screen(open_museum(today)).contains(warning) == is_named
     }
   })
@@ -979,10 +949,12 @@ test "no warning hides another, or stops a decision" with scenarios {
   in_museum(() => {
     app = open_museum()
     press(app, down.repeat(4) + "ay", "Approved. Wrote conditions/R-05.txt")
-    press(app, "\x1b[A".repeat(3) + "ay", "Approved. Wrote conditions/R-02.txt")
-    rows = ["T-211", "P-412", "P-412"].map(id => "{id},Hall,2027-06-01,2027-06-30,200,8,0\n")
-    write_file("museum/showings.csv", concat([showings, rows.join("")]))
-    scenarios.main_host().edit_disk(disk => disk.denied = ["museum/calendar.txt"])
+    press(app, up.repeat(3) + "ay", "Approved. Wrote conditions/R-02.txt")
+    for id in ["T-211", "P-412", "P-412"] {
+      add_row("showings.csv", "{id},Hall,2027-06-01,2027-06-30,200,8,0")
+    }
+
+    deny_access_to("calendar.txt")
     press(app, each("R", down + "xy"), "\"check!\" for R-02 and 1 other request.")
     for words in ["couldn't be written", "overlap for P-412.", "over the allowance for P-412."] {
       expect screen_words(app).contains(words) and not screen(app).contains("Couldn't")

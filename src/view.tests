@@ -1,13 +1,9 @@
 // A Session runs the view with no terminal.
-import ./fixtures { books_asked, day, example_books, today }
+import ./fixtures { books_asked, day, down, escape, example_books, left, right, today, up }
 import ./folder { Contents }
 import ./offers
 import ./sheets
 import ./showing { Showing }
-
-const up = "\x1b[A"
-const down = "\x1b[B"
-const escape = "\x1b"
 
 type Desk { app: App, session: ui.Session, actions: List<Action> = [] }
 
@@ -66,7 +62,7 @@ test "each offer's line has its own terms, and its length counts from the start 
   screen = screen_after("")
   expect has_line(screen, "40 lux 14 Sep 2027 to 9 Jan 2028, 118 days at 40 lux")
   expect has_line(screen, "9 Jul 2030 9 Jul 2030 to 3 Nov 2030, 118 days at 60 lux")
-  expect has_line(screen_after("\x1b[C"), "Longest 79 days 21 Sep 2027 to 8 Dec 2027, 79 days")
+  expect has_line(screen_after(right), "Longest 79 days 21 Sep 2027 to 8 Dec 2027, 79 days")
 }
 
 test "the chart is of the offer that's chosen" {
@@ -290,7 +286,7 @@ test "an object with no group has no relatives" {
 
 test "terms can be mixed, and Esc steps back through them" {
   expect has_line(
-    screen_after("--\x1b[C"),
+    screen_after("--{right}"),
     "▶ esc Adjusted 21 Sep 2027 to 16 Jan 2028, 118 days at 50 lux",
   )
   expect has_line(
@@ -342,12 +338,12 @@ table Press    | keys: Str {
   shorter      | "s"
   dimmer       | "d"
   later        | "l"
-  open_sooner  | "\x1b[D"
-  open_later   | "\x1b[C"
+  open_sooner  | left
+  open_later   | right
   close_sooner | "["
   dim          | "-"
   relative     | "r\r"
-  another      | "r\x1b[B\r"
+  another      | "r{down}\r"
   back         | escape
 }
 
@@ -405,7 +401,7 @@ test "all the requests that would be crowded out are named, though they take mor
 }
 
 test "the end of a long line of the history can be read" {
-  screen = screen_after("h\x1b[C")
+  screen = screen_after("h{right}")
   expect has_line(screen, "Port Ellery Maritime Museum (Tue-Sun 7)")
 }
 
@@ -440,11 +436,11 @@ test "every word of a venue can be brought into view on each page" (words: WordC
   opened = desk.press(each("h", "v", "c"))
   var seen = Set.of(in_box(opened).words().map(word => "{word}"))
   for _ in 0..20 {
-    seen.extend(in_box(desk.press("\x1b[C")).replace(",", "").words().map(word => "{word}"))
+    seen.extend(in_box(desk.press(right)).replace(",", "").words().map(word => "{word}"))
   }
 
   expect venue.all(word => seen.has(word))
-  expect desk.press("\x1b[D".repeat(20)) == opened
+  expect desk.press(left.repeat(20)) == opened
 }
 
 // Returns the words inside the dialog, as one line.
@@ -519,8 +515,8 @@ test "the chart and the history follow the turn that's chosen" {
 test "Esc goes back to the terms that she had, and their other keys do nothing to a rotation" {
   terms = each("", "--s", "r\r-")
   expect screen_after("{terms}o2{escape}") == screen_after(terms)
-  expect screen_after("{terms}o2sdl-+=o\x1b[C\x1b[D\x1b[C") == screen_after("{terms}o2")
-  expect screen_after("{terms}osdl-\x1b[C{escape}") == screen_after(terms)
+  expect screen_after("{terms}o2sdl-+=o{right}{left}{right}") == screen_after("{terms}o2")
+  expect screen_after("{terms}osdl-{right}{escape}") == screen_after(terms)
 }
 
 test "a rotation isn't carried to another request" {
@@ -617,7 +613,7 @@ table Tweak | keys: Str {
   sooner    | "["
   later     | "]"
   relative  | "r\r"
-  another   | "r\x1b[B\r"
+  another   | "r{down}\r"
 }
 
 type Tweaks = List<Tweak> where it.size <= 6
