@@ -47,9 +47,9 @@ pub fn budget_of(allowance: Int, years: Int, rest_days: Int, history: [Showing])
   Budget { care, history: Exposure.new(copy history), today: today() }
 }
 
-const example_objects: Str = embed "../example/objects.csv"
-const example_showings: Str = embed "../example/showings.csv"
-const example_requests: Str = embed "../example/requests.csv"
+pub const example_objects: Str = embed "../example/objects.csv"
+pub const example_showings: Str = embed "../example/showings.csv"
+pub const example_requests: Str = embed "../example/requests.csv"
 
 // The collection in example/, before anything is decided.
 pub fn example_books() -> Ledger {
