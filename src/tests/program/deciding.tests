@@ -3,8 +3,8 @@ import tasks
 import server/scenarios { read_file, remove_file, start_command, write_file }
 import /src/fixtures { down, up }
 import ./helpers {
-  add_row, approved_requests, delete_rows, edit_requests, in_museum, museum_files, open_museum,
-  press, screen, screen_words,
+  add_row, approved_requests, delete_rows, edit_requests, has_row, in_museum, museum_files,
+  open_museum, press, screen, screen_words,
 }
 
 test "an approval is written out, is there the next time, and can be undone" with scenarios {
@@ -44,6 +44,31 @@ test "a long showing's earliest start keeps all of its open days" with scenarios
 
     edit_requests(app, "Thu-Sun 5", "5")
     expect screen_words(app).contains("Earliest 5 Dec 2027")
+  })
+}
+
+test "a request fits up to the day that it would leave, and is then only offered later"
+    with scenarios {
+  in_museum(() => {
+    expect has_row(open_museum("2027-05-29"), "R-02", "fits")
+
+    app = open_museum("2027-05-30")
+    press(app, down, "It would have had to leave on 29 May 2027")
+    expect has_row(app, "R-02", "date has passed")
+    expect screen_words(app).contains("Longest none fits d Brightest none fits")
+    expect screen_words(app).contains("Earliest 8 Jun 2027 8 Jun 2027 to 3 Oct 2027")
+  })
+}
+
+test "a showing of one day can use all of a new object's light" with scenarios {
+  in_museum(() => {
+    add_row("objects.csv", "N-1,New print,,,400,1,1")
+    add_row("requests.csv", "R-07,N-1,Hall,2027-03-01,2027-03-01,50,8,0")
+    app = open_museum()
+    press(app, down.repeat(6), "✓ 0 lux-hours left")
+    expect has_row(app, "R-07", "fits")
+    press(app, "h", "400 lux-hours in any year, and 1 day of rest")
+    expect screen(app).contains("It has no other showings.")
   })
 }
 

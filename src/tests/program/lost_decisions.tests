@@ -3,7 +3,7 @@ import server/scenarios { read_file, remove_file, write_file }
 import /src/fixtures { down, up }
 import ./helpers {
   edit_file, edit_requests, has_row, in_museum, museum_files, open_museum, press, refused_start,
-  saved_decisions, screen_words, take_close,
+  saved_decisions, screen, screen_words, take_close,
 }
 
 fn other_terms_message(request: Str) -> Text {
@@ -121,5 +121,17 @@ test "conditions are rewritten for a note or a changed object, and not for a cha
 
     edit_file("conditions/R-05.txt", "50 lux", "80 lux")
     expect refused_start().contains(other_terms_message("R-05"))
+  })
+}
+
+test "e asks nothing if its reload finds other terms in the conditions" with scenarios {
+  in_museum(() => {
+    app = open_museum()
+    press(app, down.repeat(4) + "ay", "Approved. Wrote")
+    edit_file("requests.csv", "2027-06-25", "2027-06-18")
+    edit_file("conditions/R-05.txt", "50 lux", "80 lux")
+    before = museum_files()
+    press(app, "e", "Couldn't reload. decisions.csv holds other terms for R-05")
+    expect not screen(app).contains("a new close?") and museum_files() == before
   })
 }

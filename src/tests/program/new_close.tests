@@ -1,7 +1,7 @@
 // Giving a held showing the close that's in its row.
 import tasks
 import server/scenarios { read_file, remove_file, start_command, write_file }
-import /src/fixtures { down, up }
+import /src/fixtures { down, up, usual_date }
 import ./helpers {
   add_row, delete_rows, edit_file, edit_requests, expect_close_refused, has_row, in_museum,
   museum_files, open_museum, press, reopen, robe_closing_on, saved_decisions, screen, screen_words,
@@ -48,6 +48,20 @@ test "a dimmer showing keeps its brightness, if the row has that or the one it a
       take_close(app, ["25,200 lux-hours in all"])
       expect has_row(app, "R-01", "approved") and screen(app).contains("97 days at 40 lux")
     }
+  })
+}
+
+test "the row's close is taken as a date, even if that cuts a later showing short" with scenarios {
+  in_museum(() => {
+    app = open_museum()
+    press(app, down + down + "lay", "Approved. Wrote")
+    edit_file("requests.csv", "2027-12-19", "2027-12-26")
+    take_close(app, [
+      "It would close on 26 Dec 2027, instead of 25 Feb 2028.",
+      "9 Dec 2027 to 26 Dec 2027, 18 days",
+      "It would use 3,000 lux-hours in all.",
+    ])
+    expect has_row(reopen(app, usual_date, 2), "R-03", "approved")
   })
 }
 

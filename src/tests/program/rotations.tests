@@ -2,7 +2,8 @@
 import server/scenarios { read_file }
 import /src/fixtures { down, up }
 import ./helpers {
-  add_row, edit_requests, has_row, in_museum, open_museum, press, screen, screen_words,
+  add_row, edit_requests, has_row, in_museum, museum_files, open_museum, press, screen,
+  screen_words,
 }
 
 fn book_the_second_harbor() {
@@ -35,6 +36,23 @@ test "a rotation is approved, is there the next time, and is undone as one" with
 
     press(again, "uy", "R-04 is back in the queue")
     expect read_file("museum/conditions/R-04.txt") is none and has_row(again, "R-02", "fits")
+  })
+}
+
+test "declining a request holds none of the terms or turns that were tried" with scenarios {
+  in_museum(() => {
+    app = open_museum()
+    press(app, "--=", "118 days at 55 lux")
+    expect screen_words(app).contains("Adjusted 14 Sep 2027 to 9 Jan 2028, 118 days at 55 lux")
+    press(app, "==", "As asked")
+    expect screen_words(app).contains("As asked 14 Sep 2027 to 9 Jan 2028, 118 days at 60 lux")
+
+    press(app, "o", "Turn 1: W-101")
+    press(app, "x", "Decline R-01?")
+    press(app, "y", "Declined R-01")
+    expect has_row(app, "R-01", "declined")
+    expect not screen(app).contains("Turn") and not screen(app).contains("W-102")
+    expect not museum_files().keys().any(path => path.contains("conditions/"))
   })
 }
 

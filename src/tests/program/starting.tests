@@ -2,7 +2,7 @@
 import server/scenarios { CommandResult, read_file, run_command, write_file }
 import /src/fixtures { down, usual_date }
 import ./helpers {
-  add_row, edit_file, has_row, in_museum, open_museum, press, refused_start, reopen,
+  add_row, delete_rows, edit_file, has_row, in_museum, open_museum, press, refused_start, reopen,
   saved_decisions, screen,
 }
 
@@ -31,6 +31,13 @@ test "it says why it can't start" with scenarios {
 
     write_file("museum/objects.csv", "id\n")
     expect refused_start() == "lightleft: objects.csv: line 1: no column is named title\n"
+  })
+}
+
+test "it won't start on a date outside its years" with scenarios {
+  in_museum(() => {
+    expect refused_start(each("1799-12-31", "3000-01-01"))
+      == "lightleft: today must be in the years 1800 to 2999\n"
   })
 }
 
@@ -105,5 +112,18 @@ test "it won't start with part of a rotation" with scenarios {
     write_file("museum/decisions.csv", rows.join(""))
     expect refused_start()
       == "lightleft: decisions.csv: line 2: G-3's rotation has only 2 of its 3 turns\n"
+  })
+}
+
+test "it won't start without a declined request's object, until that decision goes" with scenarios {
+  in_museum(() => {
+    app = open_museum()
+    press(app, down + down + "xy", "Declined R-03")
+    app.signal(:kill)
+    for name in ["objects.csv", "showings.csv", "requests.csv"] { delete_rows(name, "T-305") }
+    expect refused_start() == "lightleft: decisions.csv: line 2: T-305 isn't in objects.csv\n"
+
+    delete_rows("decisions.csv", "R-03")
+    expect not screen(open_museum()).contains("R-03")
   })
 }
