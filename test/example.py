@@ -4,21 +4,22 @@ import csv
 import pathlib
 import shutil
 
-from pty_driver import Program
+import museum
+from pty_driver import DOWN, Program
 
-shutil.copytree(pathlib.Path(__file__).parent.parent / "example", "museum")
+shutil.copytree(pathlib.Path(__file__).parent.parent / "example", museum.FOLDER)
 
-with Program("museum", "--today", "2027-01-07") as program:
+with Program() as program:
     program.press("", "Harbor at Dawn")
     program.press("sa", "Approve R-01?")
     program.press("y", "Approved.")
-    program.press("\x1b[B" * 3 + "r", "Related objects")
+    program.press(DOWN * 3 + "r", "Related objects")
     program.press("\rda", "Offer T-211 for R-04?")
     program.press("y", "Offered.")
     program.quit()
 
-with open("museum/decisions.csv", encoding="utf-8-sig") as file:
+with open(museum.FOLDER / "decisions.csv", encoding="utf-8-sig") as file:
     decisions = [(row["request"], row["object"], row["closes"]) for row in csv.DictReader(file)]
 assert decisions == [("R-01", "W-101", "2027-12-01"), ("R-04", "T-211", "2028-08-27")], decisions
-assert "14 Sep 2027 to 1 Dec 2027" in pathlib.Path("museum/conditions/R-01.txt").read_text()
-assert "R-01 approved" in pathlib.Path("museum/calendar.txt").read_text(encoding="utf-8")
+assert "14 Sep 2027 to 1 Dec 2027" in (museum.FOLDER / "conditions/R-01.txt").read_text()
+assert "R-01 approved" in (museum.FOLDER / "calendar.txt").read_text(encoding="utf-8")

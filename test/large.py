@@ -1,16 +1,11 @@
 #!/usr/bin/env python3
 """Runs a large collection and the extremes of each range through the built program."""
 import datetime
-import pathlib
 
-from pty_driver import Program
+import museum
+from pty_driver import DOWN, UP, Program
 
-UP = "\x1b[A"
-DOWN = "\x1b[B"
-
-objects = ["id,title,medium,group,allowance,years,rest_days"]
-showings = ["object,venue,opens,closes,lux,hours,travel_days"]
-requests = ["id," + showings[0]]
+objects, showings, requests = [], [], []
 
 # An object whose light was logged day by day for thirty years.
 objects.append("LOG,Logged,,,75000,10,30")
@@ -35,12 +30,9 @@ for n in range(20_000):
 for n in range(5_000):
     requests.append(f"R{n},O{n % 10},Hall,2028-03-01,2028-06-01,50,Tue-Sun 7,2")
 
-folder = pathlib.Path("museum")
-folder.mkdir()
-for name, rows in [("objects", objects), ("showings", showings), ("requests", requests)]:
-    (folder / f"{name}.csv").write_text("\n".join(rows) + "\n")
+museum.write(objects=objects, showings=showings, requests=requests)
 
-with Program("museum", "--today", "2027-01-07") as program:
+with Program() as program:
     for step, keys, expected in [
         ("load", "", "LOG Logged"),
         ("history", "h", "Venue and hours"),
@@ -52,20 +44,19 @@ with Program("museum", "--today", "2027-01-07") as program:
         ("save", "y", "Offered."),
         ("calendar", "c", "DISPLAY CALENDAR"),
     ]:
-        print(f"{step}: {program.press(keys, expected):.2f} s")
+        program.time_step(step, keys, expected)
     program.press("q", "How Much Light")
 
     # The offer is kept up longer, and then the longest showing is cut short and put back.
-    listed = folder / "requests.csv"
-    listed.write_text(listed.read_text().replace("2028-06-01", "2028-06-08", 1))
+    museum.edit("requests.csv", "2028-06-01", "2028-06-08", 1)
     for step, keys, expected in [
         ("ask about a new close", "e", "instead of 1 Jun 2028"),
         ("save a new close", "y", "Changed the close."),
         ("approve the longest", UP * 2 + "say", "Approved."),
     ]:
-        print(f"{step}: {program.press(keys, expected):.2f} s")
+        program.time_step(step, keys, expected)
     for was, closes in [("2999-12-31", "2200-01-01"), ("2200-01-01", "2999-12-31")]:
-        listed.write_text(listed.read_text().replace(f"{was},200000", f"{closes},200000"))
-        print(f"ask about {closes}: {program.press('e', 'lux-hours in all'):.2f} s")
-        print(f"save it: {program.press('y', 'Changed the close.'):.2f} s")
+        museum.edit("requests.csv", f"{was},200000", f"{closes},200000")
+        program.time_step(f"ask about {closes}", "e", "lux-hours in all")
+        program.time_step("save it", "y", "Changed the close.")
     program.quit()

@@ -9,14 +9,25 @@ import subprocess
 import termios
 import time
 
+import museum
+
 ESCAPES = re.compile(rb"\x1b\[[0-9;?<>=$ ]*[a-zA-Z]")
+
+UP = "\x1b[A"
+DOWN = "\x1b[B"
+
+# The program only sends the letters that have changed. This key makes it send the whole screen,
+# and like any other, it clears the warnings.
+REDRAW = "\x0c"
 
 
 class Program:
-    def __init__(self, *arguments):
+    """The program, open on the museum's folder."""
+
+    def __init__(self):
         self.keyboard, terminal = pty.openpty()
         fcntl.ioctl(terminal, termios.TIOCSWINSZ, struct.pack("4H", 24, 80, 0, 0))
-        command = [os.environ["PROGRAM"], *arguments]
+        command = [os.environ["PROGRAM"], museum.FOLDER, "--today", museum.TODAY]
         self.process = subprocess.Popen(command, stdin=terminal, stdout=terminal)
         os.close(terminal)
 
@@ -37,6 +48,12 @@ class Program:
             assert ready, f"it didn't show {expected!r}, but {ESCAPES.sub(b'', output).decode()}"
             output += os.read(self.keyboard, 65536)
         return time.monotonic() - started
+
+    def time_step(self, step, keys, expected):
+        """Like press, but also prints the time under the step's name."""
+        seconds = self.press(keys, expected)
+        print(f"{step}: {seconds:.2f} s")
+        return seconds
 
     def quit(self):
         os.write(self.keyboard, b"q")

@@ -1,18 +1,14 @@
 #!/usr/bin/env python3
 """Times the search for a rotation in the built program."""
 import datetime
-import pathlib
 
-from pty_driver import Program
+import museum
+from pty_driver import DOWN, REDRAW, Program
 
-DOWN = "\x1b[B"
-REDRAW = "\x0c"  # Otherwise only the letters that have changed are sent.
 WEEK = 7 * 8 * 50  # lux-hours
 YEAR = "2028-01-01,2028-12-31"
 
-objects = ["id,title,medium,group,allowance,years,rest_days"]
-showings = ["object,venue,opens,closes,lux,hours,travel_days"]
-requests = ["id," + showings[0]]
+objects, showings, requests = [], [], []
 steps = []
 
 
@@ -41,15 +37,11 @@ add_group("BOX", [1 + n * 12 // 1000 for n in range(1000)], 5, YEAR, "No rotatio
 add_group("AGES", [12_000] * 4, 100, "2200-01-01,2999-12-31", "2 AGES1")
 add_group("AGES-NONE", [3_000] * 30, 100, "2200-01-01,2999-12-31", "No rotation fits")
 
-folder = pathlib.Path("museum")
-folder.mkdir()
-for name, rows in [("objects", objects), ("showings", showings), ("requests", requests)]:
-    (folder / f"{name}.csv").write_text("\n".join(rows) + "\n")
+museum.write(objects=objects, showings=showings, requests=requests)
 
-with Program("museum", "--today", "2027-01-07") as program:
+with Program() as program:
     for at, (name, expected, limit) in enumerate(steps):
         program.press(DOWN + REDRAW if at else "", f"{name}0 Sheet")
-        seconds = program.press("o", expected)
-        print(f"{name}: {seconds:.2f} s")
+        seconds = program.time_step(name, "o", expected)
         assert limit is None or seconds < limit
     program.quit()
