@@ -1,6 +1,6 @@
 import ./collection { Object }
 import ./fixtures { day, shown }
-import ./ledger { Decision, Outcome, Request }
+import ./ledger { Outcome, Request }
 
 type Step = Int where 0 <= it <= 20
 type Few = Int where 0 <= it <= 4

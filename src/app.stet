@@ -1,10 +1,11 @@
 // The state of the interface. There are no ports here, so main reads and saves for it.
 import ./alerts
 import ./calendar
+import ./change { Change }
 import ./collection { Id, Object }
 import ./conditions
 import ./days { Day }
-import ./folder { Change, Contents }
+import ./folder { Contents }
 import ./ledger { Booking, Ledger, Refusal, Request }
 import ./pages
 import ./planner

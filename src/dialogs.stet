@@ -2,8 +2,8 @@
 import extra/term_ui as ui
 import extra/tui
 import ./app { Action, App, Candidate }
+import ./change { Change }
 import ./days
-import ./folder { Change }
 import ./ledger { Ledger }
 import ./palette
 import ./rotation

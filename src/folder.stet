@@ -8,61 +8,15 @@ import file_details
 import io
 import unicode
 import ./calendar
-import ./collection { Id }
+import ./change { Change }
 import ./conditions
 import ./days { Day }
-import ./ledger { Booking, Decision, Ledger, Request }
+import ./ledger { Ledger }
 import ./promised
 import ./sheets
-import ./showing { Showing }
 
 // How long to wait while another copy of the program is using the folder.
 const patience = 10s
-
-pub type Change =
-  | approve(request: Request, object: Id, showing: Showing)
-  | rotate(request: Request, turns: List<Booking>)
-  | decline(request: Request)
-  | withdraw(decision: Decision)
-  | change_close(request: Request, decision: Decision)
-
-pub fn Change.request_id(self) -> Text {
-  match self {
-    :approve(request, _, _) | :rotate(request, _) | :decline(request) => request.id
-    :withdraw(decision) | :change_close(_, decision) => decision.request
-  }
-}
-
-// Whether `now` has the decisions of `was` with this change made, and no other.
-spec fn Change.leads_to(self, was: [Decision], now: [Decision]) -> Bool {
-  adds_one = now.size == was.size + 1 and now[..was.size] == was
-  match self {
-    :approve(request, object, showing) => adds_one
-      and now.last() is some(made)
-      and made.request == request.id
-      and made.asked == request.asked
-      and made.is_held()
-      and made.bookings is [held]
-      and held.object == object
-      and held.showing == showing
-    :rotate(request, turns) => adds_one
-      and now.last() is some(made)
-      and made.request == request.id
-      and made.asked == request.asked
-      and made.outcome is :rotation
-      and made.bookings == turns
-    :decline(request) => adds_one
-      and now.last() is some(made)
-      and made.request == request.id
-      and made.asked == request.asked
-      and not made.is_held()
-    :withdraw(decision) => is_permutation(now + [decision], was)
-    :change_close(request, decision) => was.find(decision) is some(at)
-      and now.size == was.size
-      and now == was[..at] + [now[at]] + was[at + 1..]
-      and now[at].takes_close_of(request, decision)
-  }
-}
 
 // What the folder holds. `unwritten` says why the conditions or the calendar are out of date.
 pub data Contents { books: Ledger, unwritten: Text? }
@@ -148,13 +102,7 @@ pub fn save(folder: Path, change: Change, today: Day) -> Contents {
   var books = load(folder)
   leftovers = check_conditions(folder, books)
   if leftovers.unreadable is some(cause) { fail Loss.possible(cause) }
-  match change {
-    :approve(request, object, showing) => books.approve(request, object, showing, today)
-    :rotate(request, turns) => books.rotate(request, turns, today)
-    :decline(request) => books.decline(request, today)
-    :withdraw(decision) => books.withdraw(decision, today)
-    :change_close(request, decision) => books.change_close(request, decision, today)
-  }
+  change.apply_to(edit books, today)
 
   request = change.request_id()
   if change is :approve(_, _, _) | :rotate(_, _) and io.exists(conditions_path(folder, request)) {

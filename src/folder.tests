@@ -1,7 +1,10 @@
 import sim
 import system { FakeDisk }
 import tasks
+import ./collection { Id }
 import ./fixtures { day, shown, today, turns_of }
+import ./ledger { Booking, Decision, Request }
+import ./showing { Showing }
 
 // The object has the light for one of the two requests.
 fn museum_disk() -> FakeDisk {

@@ -11,8 +11,9 @@ import time
 import zone
 import extra/term_ui as ui
 import ./app { Action, App, Notice, outcome_message }
+import ./change { Change }
 import ./days { Day }
-import ./folder { Change }
+import ./folder
 import ./ledger
 import ./view
 

@@ -1,4 +1,4 @@
-import ./collection { Care, Object }
+import ./collection { Object }
 import ./fixtures { books_asked, day, example_books, shown, today }
 
 fn proposed(books: Ledger, request: Request, lux: Int? = none) -> List<Text>? {
