@@ -25,6 +25,8 @@ pub table Term | label: Str {
 
 pub fn file_name(request: Str) -> Text { "{request.percent_encode()}.txt" }
 
+pub fn path(folder: Path, request: Str) -> Path { "{folder}/conditions/{file_name(request)}" }
+
 // Returns the request whose conditions would have this name.
 pub fn request_named_by(name: Str) -> Text? {
   request = try name.trim_suffix(".txt").percent_decode()?.utf8_lossy()

@@ -1,3 +1,4 @@
+import file_details
 import sim
 import system { FakeDisk }
 import tasks
@@ -196,11 +197,11 @@ test "conditions that can't be read aren't taken to be none" {
   is_listed = each(true, false)
   if not is_listed { delete_rows("m/requests.csv", "R1") }
   Fs.denied = ["m/conditions/R1.txt"]
-  expect save("m", rival, today()) fails Loss.possible(_)
+  expect save("m", rival, today()) fails audit.Doubt.unreadable(_)
 
   // For all that a start can tell, a file that's named for no request is the curator's.
   if is_listed {
-    expect open("m", today()) fails Loss.possible(_)
+    expect open("m", today()) fails audit.Doubt.unreadable(_)
   } else {
     expect open("m", today()).unwritten?.contains("R1.txt") == true
   }
@@ -211,7 +212,7 @@ test "conditions that can't be read aren't taken to be none" {
 test "nothing is decided while conditions/ can't be listed" {
   io.save("m/conditions", "")
   expect open("m", today()).unwritten is not none
-  expect save("m", approval(0), today()) fails Loss.possible(_)
+  expect save("m", approval(0), today()) fails audit.Doubt.unreadable(_)
 }
 
 test "a link that leads out of the folder isn't taken for conditions" {
@@ -793,7 +794,7 @@ test "whatever fails, conditions with other terms are kept and nothing is decide
 test "a held request's conditions that can't be read stop a decision, and a start only warns" {
   take_back_an_offer()
   Fs.denied = ["m/conditions/R1.txt"]
-  expect save("m", :decline(Wish.third.request()), today()) fails Loss.possible(_)
+  expect save("m", :decline(Wish.third.request()), today()) fails audit.Doubt.unreadable(_)
   expect open("m", today()).unwritten?.contains("R1.txt") == true
 }
 
