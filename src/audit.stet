@@ -22,9 +22,9 @@ pub type Doubt =
 
 // What an audit that passed has found.
 pub type Report {
-  pub readonly misnamed: List<Text>,   // the ids of conditions that are held under other capitals
-  pub readonly unreadable: io.Error?,  // for the curator to be warned of
-  unchecked: Set<Text>,                // the held requests whose conditions couldn't be read
+  pub readonly misnamed: List<Text>,  // the ids of conditions that are held under other capitals
+  pub readonly warning: Text?,        // of something that couldn't be read
+  unchecked: Set<Text>,               // the held requests whose conditions couldn't be read
 }
 
 // Fails with a Doubt if there are conditions for a showing that the decisions have lost, or hold on
@@ -34,7 +34,7 @@ pub type Report {
 // it may be a lost showing, and is otherwise reported and left as it is.
 pub fn check(folder: Path, books: Ledger, purpose: Purpose) -> Report {
   claim never uses files except [files.read]
-  claim if succeeds and purpose is :saving { result.unreadable is none }
+  claim if succeeds and purpose is :saving { result.warning is none }
 
   found = survey(folder, books)
   if found.gaps.first_where(each => each.may_be_lost) is some(gap) {
@@ -51,11 +51,18 @@ pub fn check(folder: Path, books: Ledger, purpose: Purpose) -> Report {
   if purpose is :saving and unreadable is some(cause) { fail Doubt.unreadable(cause) }
 
   unchecked = Set.of(found.gaps.flat_map(gap => gap.held))
-  Report { misnamed: found.named(:misnamed), unreadable, unchecked }
+  Report {
+    misnamed: found.named(:misnamed),
+    warning: unreadable.map(cause => "{cause}"),
+    unchecked,
+  }
 }
 
-// Conditions that couldn't be read may give other terms, which a rewrite would hide.
-pub fn Report.may_rewrite(self, request: Str) -> Bool { not @unchecked.has(request) }
+// Returns the decisions whose conditions are to be written. Those that couldn't be read may give
+// other terms, which a rewrite would hide.
+pub fn Report.to_rewrite(self, books: Ledger) -> List<Decision> {
+  books.decisions.filter(each => each.is_held() and not @unchecked.has(each.request))
+}
 
 // Returns the ids of the conditions that have to go before the change is saved. Unless its request
 // is already held, a file with that name is the curator's, so this fails if the change needs it.

@@ -4,7 +4,7 @@ import system { FakeDisk }
 import tasks
 import ./collection { Id }
 import ./fixtures { day, shown, today, turns_of }
-import ./ledger { Booking, Decision, Request }
+import ./ledger { Booking, Request }
 import ./showing { Showing }
 
 // The object has the light for one of the two requests.

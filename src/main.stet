@@ -18,20 +18,20 @@ import ./ledger
 import ./view
 
 // Whatever a key does, the decisions that are saved keep the rules against the files as last read.
-claim before folder.write_record(_, now, _) inside perform {
+claim before folder.commit(_, now, _) inside perform {
   last folder.load returned was
     and ledger.keeps_allowances(was, now)
     and ledger.keeps_days_apart(was, now)
 }
 
-claim never uses folder.write_record except [folder.save]
+claim never uses folder.commit except [folder.save]
 
 claim never uses files except [
   files.read,
   io.lock,
   io.sync_parent,
-  folder.write_record,
-  folder.with_documents,
+  folder.commit,
+  folder.write_documents,
 ]
 
 // The curator is told of a change only once it has been saved.
