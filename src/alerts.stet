@@ -1,9 +1,11 @@
 // Finds the trouble that's still to come, anywhere in the collection. This runs at every load, so
 // it looks only at the years around each showing, and not at a whole history as a budget does.
+import ./booking { Booking }
 import ./collection { Care, DarkDays, Id }
 import ./days { Day, period_end }
+import ./decision { Decision }
 import ./exposure { Exposure, total_received }
-import ./ledger { Booking, Decision, Ledger }
+import ./ledger { Ledger }
 import ./showing { Showing }
 import ./standing
 

@@ -1,6 +1,7 @@
+import ./booking { Request }
 import ./collection { Object }
+import ./decision { Outcome }
 import ./fixtures { day, shown }
-import ./ledger { Outcome, Request }
 
 type Step = Int where 0 <= it <= 20
 type Few = Int where 0 <= it <= 4

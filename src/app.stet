@@ -1,12 +1,13 @@
 // The state of the interface. There are no ports here, so main reads and saves for it.
 import ./alerts
+import ./booking { Booking, Request }
 import ./calendar
 import ./change { Change }
 import ./collection { Id, Object }
 import ./conditions
 import ./days { Day }
 import ./folder { Contents }
-import ./ledger { Booking, Ledger, Refusal, Request }
+import ./ledger { Ledger, Refusal }
 import ./pages
 import ./planner
 import ./review { Choice, Review, Step }

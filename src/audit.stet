@@ -7,7 +7,8 @@ import io
 import unicode
 import ./change { Change }
 import ./conditions
-import ./ledger { Decision, Ledger }
+import ./decision { Decision }
+import ./ledger { Ledger }
 import ./promised
 import ./sheets
 

@@ -2,9 +2,10 @@
 import time
 import unicode
 import zone
+import ./booking { Booking }
 import ./collection { Object }
 import ./days { AnyDay, Day }
-import ./ledger { Booking, Ledger }
+import ./ledger { Ledger }
 
 // Where one cell of a strip covers several uses, it shows the last of them in this table.
 table Use | mark: Char {

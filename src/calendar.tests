@@ -1,6 +1,6 @@
 import ./collection { Care }
+import ./decision { Decision, Outcome }
 import ./fixtures { day, shown }
-import ./ledger { Decision, Outcome }
 import ./showing { Showing }
 
 fn calendar_of(recorded: [Showing], decisions: List<Decision>) -> Text {

@@ -1,8 +1,10 @@
 // What the curator can do to the decisions. The screen asks about a change, and the folder saves
 // it.
+import ./booking { Booking, Request }
 import ./collection { Id }
 import ./days { Day }
-import ./ledger { Booking, Decision, Ledger, Request }
+import ./decision { Decision }
+import ./ledger { Ledger }
 import ./showing { Showing }
 
 pub type Change =

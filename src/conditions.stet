@@ -1,8 +1,9 @@
 // The conditions that go to the borrower with an approval, an offer or a rotation.
 import unicode
+import ./booking { Booking }
 import ./collection { Object }
 import ./days
-import ./ledger { Booking, Decision }
+import ./decision { Decision }
 import ./rotation
 import ./showing { Showing }
 

@@ -1,6 +1,6 @@
 import ./collection { Care, Id }
+import ./decision { Outcome }
 import ./fixtures { example_books, shown, today }
-import ./ledger { Outcome }
 
 fn conditions_for(outcome: Outcome, travel_days: Int, rest_days: Int, request: Str = "R1") -> Text {
   care = Care { allowance: 75_000, years: 5, rest_days }

@@ -1,11 +1,12 @@
 // Shorthand for the tests of several modules.
 import time
+import ./booking { Booking }
 import ./budget { Budget }
 import ./collection { Care }
 import ./days { Day }
 import ./exposure { Exposure }
 import ./hours { Hours }
-import ./ledger { Booking, Ledger }
+import ./ledger { Ledger }
 import ./sheets
 import ./showing { Showing }
 

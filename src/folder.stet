@@ -10,7 +10,8 @@ import ./calendar
 import ./change { Change }
 import ./conditions
 import ./days { Day }
-import ./ledger { Decision, Ledger }
+import ./decision { Decision }
+import ./ledger { Ledger }
 import ./sheets
 
 // How long to wait while another copy of the program is using the folder.

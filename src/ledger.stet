@@ -1,63 +1,13 @@
 // The collection, what it has been shown for, what is asked of it and what has been decided.
+import ./booking { Booking, Request }
 import ./budget { Budget }
 import ./collection { Id, Object }
 import ./days { Day, period_end }
+import ./decision { Decision, Outcome, has_terms }
 import ./exposure { Exposure, total_received }
 import ./rotation
 import ./rules
 import ./showing { Showing }
-
-pub data Booking { object: Id, venue: Text, showing: Showing }
-pub data Request { id: Id, asked: Booking }
-
-pub fn Booking.ending_on(self, last: Day) -> Booking {
-  Booking { ..self, showing: @showing.ending_on(last) }
-}
-
-// `offered` is for a related object in place of the one that was asked for.
-pub type Outcome = approved | offered | declined | rotation
-
-// A decision has all of its terms, so it still counts if its request is edited or cleared away.
-pub data Decision {
-  request: Id,
-  outcome: Outcome,
-  decided_on: Day,
-  bookings: List<Booking>,  // one, or a rotation's turns
-  asked: Booking?,          // what its request asked for that day, which older files don't say
-} where if outcome is :rotation { rotation.is_rotation(bookings) } else { bookings.size == 1 }
-
-pub fn Decision.is_held(self) -> Bool { @outcome is not :declined }
-
-// As in "R-01 was approved".
-pub fn Decision.verb(self) -> Str {
-  if @outcome is :rotation { "approved as a rotation" } else { @outcome.name }
-}
-
-// Whether the request now asks for something that this decision didn't judge.
-pub fn Decision.is_outdated_by(self, request: Request) -> Bool {
-  @asked is some(asked)
-    and request.asked != asked
-    and not (@is_held() and @bookings.any(each => @whole_run(each) == request.asked))
-}
-
-// One of its bookings, as it would be if that object took the whole run.
-fn Decision.whole_run(self, booking: Booking) -> Booking {
-  Booking { ..booking, showing: rotation.run_of(@bookings) }
-}
-
-// The booking that has the close. In a rotation, that's the last turn.
-pub fn Decision.last_booking(self) -> read Booking { @bookings[@bookings.size - 1] }
-
-// Whether a request's terms, apart from its close, are all as they were at this decision, or all as
-// they're held.
-fn Decision.has_other_terms_of(self, row: Booking) -> Bool {
-  @asked is some(asked) and row.is_same_but_for_close(asked)
-    or @bookings.any(each => row.is_same_but_for_close(@whole_run(each)))
-}
-
-fn Booking.is_same_but_for_close(self, other: Booking) -> Bool {
-  @showing.first == other.showing.first and @ending_on(other.showing.last) == other
-}
 
 pub table Refusal  | message: Str {
   request_changed  | "That request has changed in the files."
@@ -155,13 +105,6 @@ pub spec fn Ledger.demands(self, id: Text, rest_days: Int, day: Int) -> Int {
 
   (@recorded.get(id) else []).count(booking => booking.showing.needs_day(rest_days, day))
     + @decisions.sum(each => each.showings(id).count(held => held.needs_day(rest_days, day)))
-}
-
-// The showings for which it holds this object.
-pub spec fn Decision.showings(self, id: Text) -> [Showing] {
-  @bookings
-    .filter(each => @outcome is not :declined and each.object == id)
-    .map(each => each.showing)
 }
 
 proof fn light_by_decision(decisions: [Decision], id: Text, first: Int, last: Int) {
@@ -460,10 +403,6 @@ pub fn Ledger.decline(edit self, request: Request, today: Day) {
   })
 }
 
-pub fn Decision.has_begun(self, today: Day) -> Bool {
-  @is_held() and @bookings.any(each => each.showing.leaves() < today)
-}
-
 // Puts a request back in the queue. `decision` is the one that the curator saw.
 pub fn Ledger.withdraw(edit self, decision: Decision, today: Day) {
   claim succeeds == ((old @decisions).has(decision) and not decision.has_begun(today))
@@ -508,14 +447,6 @@ pub spec fn Ledger.allows_new_close(self, request: Request, made: Decision, toda
     and rules.is_free_until(object.care, others, held.showing, last)
 }
 
-// Whether the row opens on that day, and has all the booking's terms other than its dates.
-spec fn has_terms(row: Booking, booking: Booking, opens: Day) -> Bool {
-  (row.object, row.venue, row.showing.first) == (booking.object, booking.venue, opens)
-    and row.showing.lux == booking.showing.lux
-    and row.showing.hours == booking.showing.hours
-    and row.showing.travel_days == booking.showing.travel_days
-}
-
 // Why a held showing can't take the close that's in its request, if it can't. `request` and
 // `decision` are the ones that the curator saw.
 pub fn Ledger.new_close_refusal(
@@ -546,22 +477,6 @@ pub fn Ledger.new_close_refusal(
   if not budget.has_light_until(held, last) { return :too_much_light }
   if not budget.is_free_until(held, last) { return :dates_clash }
   none
-}
-
-// Whether this is `was` with the request's close, and with nothing else changed in what it holds.
-pub spec fn Decision.takes_close_of(self, request: Request, was: Decision) -> Bool {
-  (@request, @outcome) == (was.request, was.outcome)
-    and @asked == request.asked
-    and @bookings.size == was.bookings.size
-    and every at, held in was.bookings {
-      last = if at == was.bookings.size - 1 {
-        request.asked.showing.last
-      } else {
-        held.showing.last
-      }
-
-      has_terms(@bookings[at], held, held.showing.first) and @bookings[at].showing.last == last
-    }
 }
 
 // Gives a held showing the close that's in its request, even if the object has left.

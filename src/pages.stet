@@ -1,8 +1,8 @@
 // Pages of text that are only shown on the screen.
 import unicode
+import ./booking { Booking }
 import ./collection { Care }
 import ./days
-import ./ledger { Booking }
 
 pub const help = """
   ↑ ↓   choose a request

@@ -5,10 +5,11 @@
 // let an object stay for as long as it can.
 part planner_proofs
 
+import ./booking { Booking, Request }
 import ./budget { Budget }
 import ./collection { Care, Id }
 import ./days { Day }
-import ./ledger { Booking, Ledger, Request }
+import ./ledger { Ledger }
 import ./rotation { max_turns, week }
 import ./rules
 import ./showing { Showing }

@@ -1,8 +1,9 @@
 // Reads back what a file of conditions promises, which may have been edited since it was written.
 import ./collection { Object }
 import ./conditions { Term }
+import ./decision { Decision }
 import ./hours { Hours }
-import ./ledger { Decision, Ledger }
+import ./ledger { Ledger }
 
 // A line that begins with a term's label. Its value has one spelling, and is none if it can't be
 // read. `turn` is 0 outside a rotation's turns.

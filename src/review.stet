@@ -1,8 +1,10 @@
 // The request that the curator has open, and the terms that she could give it.
+import ./booking { Booking, Request }
 import ./budget { Budget }
 import ./collection { Object }
 import ./days { Day }
-import ./ledger { Booking, Decision, Ledger, Request }
+import ./decision { Decision }
+import ./ledger { Ledger }
 import ./offers
 import ./showing { Lux, Showing }
 

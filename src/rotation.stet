@@ -1,6 +1,6 @@
 // A run that's divided into turns, so that several objects share its light.
+import ./booking { Booking }
 import ./collection { Id }
-import ./ledger { Booking }
 import ./showing { Showing }
 
 pub const week = 7

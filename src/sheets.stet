@@ -2,11 +2,13 @@
 import csv
 import time { Date }
 import unicode
+import ./booking { Booking, Request }
 import ./collection { Allowance, Care, DarkDays, Id, Object }
 import ./conditions
 import ./days { Day, Years }
+import ./decision { Decision, Outcome }
 import ./hours { Hours }
-import ./ledger { Booking, Decision, Outcome, Request }
+import ./ledger
 import ./rotation
 import ./showing { Lux, Showing }
 

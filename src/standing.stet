@@ -1,9 +1,11 @@
 // How a showing stands against an object's allowance and diary, in words.
 import extra/tui { Style }
+import ./booking { Booking, Request }
 import ./budget { Budget }
 import ./collection { Care }
 import ./days { Day, period_end }
-import ./ledger { Booking, Decision, Ledger, Request }
+import ./decision { Decision }
+import ./ledger { Ledger }
 import ./palette
 import ./rotation
 import ./rules

@@ -1,4 +1,5 @@
 import ./collection { Id, Object }
+import ./decision { Outcome }
 import ./fixtures { day, example_books, shown, today, turns_of }
 
 // R-02 is for June to September 2027, and either robe can take it at 5 lux.
@@ -125,7 +126,7 @@ fn can_approve(books: Ledger, request: Request) -> Bool {
 
 test "the requests that are said to be crowded out are those that could no longer be approved" (
   visits: [(Visit, Bool); 4],
-  outcome: ledger.Outcome,
+  outcome: Outcome,
   declines_last: Bool,
 ) {
   var requests = List<Request>()

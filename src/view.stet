@@ -2,13 +2,15 @@
 import extra/term_ui as ui
 import extra/tui { Key, Run, Style }
 import ./app { Action, App }
+import ./booking { Booking, Request }
 import ./budget { Budget }
 import ./chart
 import ./collection { Object }
 import ./conditions
 import ./days { Day }
+import ./decision { Decision }
 import ./dialogs
-import ./ledger { Booking, Decision, Ledger, Request }
+import ./ledger { Ledger }
 import ./palette
 import ./review { Choice, Review, Step }
 import ./rotation { Rotation }

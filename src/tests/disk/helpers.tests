@@ -1,12 +1,13 @@
 // The tests in this folder open and save a collection in m/, on a fake disk.
 import io
 import system { FakeDisk }
+import /src/booking { Booking, Request }
 import /src/change { Change }
 import /src/collection { Id }
 import /src/days
 import /src/fixtures { shown, today, turns_of }
 import /src/folder { open, save, saved_books }
-import /src/ledger { Booking, Refusal, Request }
+import /src/ledger { Refusal }
 
 // The object has the light for one of the two requests.
 pub fn museum_disk() -> FakeDisk {

@@ -1,10 +1,11 @@
 // A decisions.csv that has lost a showing or holds other terms, and conditions that can't be read.
 import io
 import /src/audit { Doubt }
+import /src/booking { Booking }
 import /src/conditions
+import /src/decision { Decision, Outcome }
 import /src/fixtures { shown, today }
 import /src/folder { open, save, saved_books }
-import /src/ledger { Booking, Decision, Outcome }
 import /src/sheets
 import /src/showing { Showing }
 import ./helpers {

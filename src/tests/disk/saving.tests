@@ -1,10 +1,11 @@
 // What a save is judged against, and curators who save at the same time.
 import io
 import tasks
+import /src/booking { Request }
 import /src/change { Change }
 import /src/fixtures { today }
 import /src/folder { open, save, saved_books }
-import /src/ledger { Refusal, Request }
+import /src/ledger { Refusal }
 import /src/sheets
 import ./helpers {
   Wish, approval, delete_rows, edit_file, expect_documents, file, held, held_closes, held_objects,

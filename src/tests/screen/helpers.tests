@@ -1,10 +1,11 @@
 // The tests in this folder run the view in a Session, with no terminal and no files.
 import extra/term_ui as ui
 import /src/app { Action, App }
+import /src/booking { Booking, Request }
 import /src/days { Day }
 import /src/fixtures { books_asked, example_books, today }
 import /src/folder { Contents }
-import /src/ledger { Booking, Ledger }
+import /src/ledger { Ledger }
 import /src/sheets
 import /src/view
 
@@ -86,6 +87,6 @@ pub fn books_of_four(venue: Str = "Hall") -> Ledger {
   rows = ["a", "b", "c", "d"].map(letter => "1985.123.45{letter},Harbor at Dawn,,Sea,40000,5,180\n")
   objects = sheets.read_objects("id,title,medium,group,allowance,years,rest_days\n" + rows.join(""))
   showing = fixtures.shown("2027-09-14", "2028-09-10", 50)
-  request = ledger.Request { id: "G", asked: Booking { object: "1985.123.45a", venue, showing } }
+  request = Request { id: "G", asked: Booking { object: "1985.123.45a", venue, showing } }
   Ledger.new(objects, Map(), [request], [])
 }

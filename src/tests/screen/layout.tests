@@ -1,7 +1,8 @@
 // How the queue, the chart and the text share a crowded screen.
 import extra/term_ui as ui
+import /src/booking { Booking, Request }
 import /src/fixtures { down, today }
-import /src/ledger { Booking, Ledger, Request }
+import /src/ledger { Ledger }
 import ./helpers { Desk, WordCount, books_closing, books_of_four, has_line, numbered }
 
 // The rows between the legend and the chart's rows of showings and years.

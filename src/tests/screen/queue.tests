@@ -1,6 +1,8 @@
 // What a row of the queue says, and the note under a request that has changed.
+import /src/booking { Booking, Request }
+import /src/decision { Outcome }
 import /src/fixtures { books_asked, day, down, example_books, today, up }
-import /src/ledger { Booking, Ledger }
+import /src/ledger { Ledger }
 import /src/showing { Showing }
 import ./helpers { Desk, books_closing, books_with_approval, has_line, reloaded, screen_after }
 
@@ -56,11 +58,9 @@ test "a row that holds a showing says what its conditions do, whatever its reque
   books.approve(request, object, later, today())
 
   // It's rewritten as each request in the example, and then deleted.
-  var requests = List<ledger.Request>()
+  var requests = List<Request>()
   at = each(0..=6)
-  if books.requests.get(at) is some(other) {
-    requests.push(ledger.Request { ..other, id: request.id })
-  }
+  if books.requests.get(at) is some(other) { requests.push(Request { ..other, id: request.id }) }
 
   var desk = Desk(Ledger.new(books.objects, books.recorded, requests, books.decisions), (120, 24))
   screen = desk.press("")
@@ -73,7 +73,7 @@ test "a row that holds a showing says what its conditions do, whatever its reque
 }
 
 test "whichever terms are edited, a decided request is marked unless it asks for what it holds" (
-  outcome: ledger.Outcome,
+  outcome: Outcome,
   is_dimmed: Bool,
   picks: [Term?; 3],
 ) {
@@ -131,7 +131,7 @@ test "whichever terms are edited, a decided request is marked unless it asks for
 test "whatever was decided, the note advises an undo exactly when u would work" {
   var books = example_books()
   request = books.requests[0]
-  match each(ledger.Outcome.all) {
+  match each(Outcome.all) {
     :approved => books = books_with_approval()
     :offered => books.approve(request, "W-102", request.asked.showing, today())
     :declined => books.decline(request, today())
