@@ -275,10 +275,10 @@ pub fn App.ask_to_decline(edit self) {
   @dialog = :confirm(:decline(open.request), [])
 }
 
-pub fn App.ask_to_withdraw(edit self) {
+pub fn App.ask_to_undo(edit self) {
   decision = @review?.decision else return
   if decision.has_begun(@today) { return @warn(Refusal.has_left.message) }
-  @dialog = :confirm(:withdraw(decision), [])
+  @dialog = :confirm(:undo(decision), [])
 }
 
 // This follows a reload, which may have taken that request out of the queue, or undone its
@@ -350,9 +350,9 @@ pub fn outcome_message(change: Change, books: Ledger) -> Text {
     :rotate(request, _) =>
       "Approved. Wrote conditions/{conditions.file_name(request.id)} and calendar.txt."
     :decline(request) => "Declined {request.id}."
-    :withdraw(decision) if books.has_request(decision.request) =>
+    :undo(decision) if books.has_request(decision.request) =>
       "{decision.request} is back in the queue."
-    :withdraw(decision) => "{decision.request} is undone, and has left the queue."
+    :undo(decision) => "{decision.request} is undone, and has left the queue."
     :change_close(request, _) =>
       "Changed the close. Wrote conditions/{conditions.file_name(request.id)} and calendar.txt."
   }

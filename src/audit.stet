@@ -75,7 +75,7 @@ pub fn Report.in_the_way_of(self, change: Change, folder: Path) -> List<Text> {
       []
     }
     :decline(_) => []
-    :withdraw(decision) | :change_close(_, decision) => {
+    :undo(decision) | :change_close(_, decision) => {
       if not decision.is_held() { return [] }
       [request] + @misnamed.filter(id => unicode.fold_simple(id) == unicode.fold_simple(request))
     }

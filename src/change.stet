@@ -11,13 +11,13 @@ pub type Change =
   | approve(request: Request, object: Id, showing: Showing)
   | rotate(request: Request, turns: List<Booking>)
   | decline(request: Request)
-  | withdraw(decision: Decision)
+  | undo(decision: Decision)
   | change_close(request: Request, decision: Decision)
 
 pub fn Change.request_id(self) -> Text {
   match self {
     :approve(request, _, _) | :rotate(request, _) | :decline(request) => request.id
-    :withdraw(decision) | :change_close(_, decision) => decision.request
+    :undo(decision) | :change_close(_, decision) => decision.request
   }
 }
 
@@ -27,7 +27,7 @@ pub fn Change.apply_to(self, edit books: Ledger, today: Day) {
     :approve(request, object, showing) => books.approve(request, object, showing, today)
     :rotate(request, turns) => books.rotate(request, turns, today)
     :decline(request) => books.decline(request, today)
-    :withdraw(decision) => books.withdraw(decision, today)
+    :undo(decision) => books.undo(decision, today)
     :change_close(request, decision) => books.change_close(request, decision, today)
   }
 }
@@ -55,7 +55,7 @@ pub spec fn Change.leads_to(self, was: [Decision], now: [Decision]) -> Bool {
       and made.request == request.id
       and made.asked == request.asked
       and not made.is_held()
-    :withdraw(decision) => is_permutation(now + [decision], was)
+    :undo(decision) => is_permutation(now + [decision], was)
     :change_close(request, decision) => was.find(decision) is some(at)
       and now.size == was.size
       and now == was[..at] + [now[at]] + was[at + 1..]

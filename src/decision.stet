@@ -45,7 +45,7 @@ pub fn Decision.is_outdated_by(self, request: Request) -> Bool {
 
 // Whether a request's terms, apart from its close, are all as they were at this decision, or all as
 // they're held.
-pub fn Decision.has_other_terms_of(self, row: Booking) -> Bool {
+pub fn Decision.matches_but_for_close(self, row: Booking) -> Bool {
   @asked is some(asked) and row.is_same_but_for_close(asked)
     or @bookings.any(each => row.is_same_but_for_close(@whole_run(each)))
 }

@@ -106,7 +106,7 @@ fn confirm(edit app: App, change: Change, crowded_out: [Text]) -> Action? {
         }
       }
       :decline(request) => ui.text("It's from {request.asked.venue}.")
-      :withdraw(decision) => if decision.is_held() {
+      :undo(decision) => if decision.is_held() {
         ui.text("Its light and its dates will be free again, and its conditions will be deleted.")
       }
       :change_close(request, decision) => {
@@ -145,9 +145,9 @@ fn question(change: Change, books: Ledger) -> Text {
     :approve(request, _, _) => "Approve {request.id}?"
     :rotate(request, _) => "Approve a rotation for {request.id}?"
     :decline(request) => "Decline {request.id}?"
-    :withdraw(decision) if books.has_request(decision.request) =>
+    :undo(decision) if books.has_request(decision.request) =>
       "Put {decision.request} back in the queue?"
-    :withdraw(decision) => "Undo {decision.request}?"
+    :undo(decision) => "Undo {decision.request}?"
     :change_close(request, _) => "Give {request.id} a new close?"
   }
 }

@@ -20,7 +20,7 @@ pub table Refusal  | message: Str {
   has_left         | "The object has already left for that showing, so its light stays counted."
   request_gone     | "That request is no longer in requests.csv, so it has no close to take."
   same_close       | "The request's close is the one that's held."
-  other_terms      | "The request's other terms are neither as they were at the decision nor as they're held."
+  other_edits      | "The request's other terms are neither as they were at the decision nor as they're held."
   has_closed       | "That showing closed before today."
   close_has_passed | "The new close is before today."
   before_opening   | "The new close is before the opening."
@@ -332,7 +332,7 @@ pub fn Ledger.decline(edit self, request: Request, today: Day) {
 }
 
 // Puts a request back in the queue. `decision` is the one that the curator saw.
-pub fn Ledger.withdraw(edit self, decision: Decision, today: Day) {
+pub fn Ledger.undo(edit self, decision: Decision, today: Day) {
   claim succeeds == ((old @decisions).has(decision) and not decision.has_begun(today))
   claim if fails { @decisions == old @decisions }
   claim if succeeds { is_permutation(@decisions + [decision], old @decisions) }
@@ -393,7 +393,7 @@ pub fn Ledger.new_close_refusal(
   Booking { object, showing: held, .. } = decision.last_booking()
   last = request.asked.showing.last
   if last == held.last { return :same_close }
-  if not decision.has_other_terms_of(request.asked) { return :other_terms }
+  if not decision.matches_but_for_close(request.asked) { return :other_edits }
   if held.last < today { return :has_closed }
   if last < today { return :close_has_passed }
   if last < decision.bookings[0].showing.first { return :before_opening }

@@ -65,21 +65,21 @@ test "a request that's declined uses no light" {
   ledger.give(second_request(), "A")
 }
 
-test "withdrawing an approval frees its light" {
+test "undoing an approval frees its light" {
   var ledger = museum()
   ledger.give(first_request(), "A")
   decision = ledger.decided("R1")
-  ledger.withdraw(decision, day("2028-03-01"))
+  ledger.undo(decision, day("2028-03-01"))
   ledger.give(second_request(), "A")
-  expect ledger.withdraw(decision, today()) fails :decision_changed
+  expect ledger.undo(decision, today()) fails :decision_changed
 }
 
-test "an approval can't be withdrawn once the object has left, but a refusal can" {
+test "an approval can't be undone once the object has left, but a refusal can" {
   var ledger = museum()
   ledger.give(first_request(), "A")
   ledger.decline(second_request(), today())
-  expect ledger.withdraw(ledger.decided("R1"), day("2028-03-02")) fails :has_left
-  ledger.withdraw(ledger.decided("R2"), day("2028-03-02"))
+  expect ledger.undo(ledger.decided("R1"), day("2028-03-02")) fails :has_left
+  ledger.undo(ledger.decided("R2"), day("2028-03-02"))
 }
 
 test "a request that's cleared away stays in the queue only if it holds a showing" {
@@ -106,7 +106,7 @@ test "each turn of a rotation holds its object, and an undo frees them all" {
   object: Id = each("A", "B")
   expect ledger.give(second_request(), object) fails :does_not_fit
 
-  ledger.withdraw(ledger.decided("R1"), today())
+  ledger.undo(ledger.decided("R1"), today())
   ledger.give(second_request(), object)
 }
 
@@ -127,8 +127,8 @@ test "no turn is held if any of them is refused" {
 test "a rotation can be undone up to the day that its first object leaves" {
   var ledger = museum()
   ledger.rotate(first_request(), two_turns(7), today())
-  expect ledger.withdraw(ledger.decided("R1"), day("2028-03-02")) fails :has_left
-  ledger.withdraw(ledger.decided("R1"), day("2028-03-01"))
+  expect ledger.undo(ledger.decided("R1"), day("2028-03-02")) fails :has_left
+  ledger.undo(ledger.decided("R1"), day("2028-03-01"))
 }
 
 test "a rotation whose request is cleared away stays in the queue, and hasn't changed" {
@@ -204,7 +204,7 @@ test "the row's other terms are all as they were asked for, or all as they're he
   if (object, lux) == ("B", 50) or (object, lux) == ("A", 100) and is_recorded {
     expect not ledger.after_new_close(request).decided("R1").is_outdated_by(request)
   } else {
-    expect ledger.after_new_close(request) fails :other_terms
+    expect ledger.after_new_close(request) fails :other_edits
   }
 }
 
@@ -217,7 +217,7 @@ test "any other edit of the row stops a new close" {
     ("Hall", shown("2028-03-01", "2028-03-12", 100, travel_days: 1)),
   )
   request = Request { id: "R1", asked: Booking { object: "A", venue, showing } }
-  expect museum_holding("B").after_new_close(request) fails :other_terms
+  expect museum_holding("B").after_new_close(request) fails :other_edits
 }
 
 test "a new close is for the row and the decision that the curator saw" {

@@ -88,7 +88,7 @@ fn handle_keys(edit app: App) -> Action? {
           if ui.is_pressed(:char('e'), help: "new close") { action = :read_new_close(request) }
         }
 
-        if ui.is_pressed(:char('u'), help: "undo") { app.ask_to_withdraw() }
+        if ui.is_pressed(:char('u'), help: "undo") { app.ask_to_undo() }
       }
     }
 

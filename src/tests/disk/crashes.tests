@@ -42,7 +42,7 @@ test "a decision and its documents outlast a power cut straight after the save" 
   stock_two_objects()
   made = save("m", Wish.first.given("A"), today()).books.decisions[0]
   _ = save("m", Wish.third.given("B"), today())
-  _ = save("m", :withdraw(made), today())
+  _ = save("m", :undo(made), today())
   Disk.restart(each(0..10))
   expect_documents(Map.of_pairs([(Wish.third, "B")]))
 }
@@ -72,12 +72,12 @@ test "a disk that can't sync a folder can still be used" {
 
 test "whatever fails, conditions never stand without their decision" {
   change = approval(0)
-  withdraws = each(false, true)
+  is_undone = each(false, true)
   always(conditions_are_backed, () => {
     simulate(() => sim.with_crashes(() => {
       {
         books = save("m", change, today()).books
-        if withdraws { _ = save("m", :withdraw(books.decisions[0]), today()) }
+        if is_undone { _ = save("m", :undo(books.decisions[0]), today()) }
       } catch _ {}  // It may fail, but the rule still has to hold.
     }))
   })
@@ -91,7 +91,7 @@ test "an undo that's cut short doesn't leave conditions behind under other capit
   approve_and_change_capitals()
   made = saved_books().decisions[0]
   simulate(() => sim.with_crashes(() => {
-    _ = save("m", :withdraw(made), today()) catch _ {}  // It may fail, but the folder has to open.
+    _ = save("m", :undo(made), today()) catch _ {}  // It may fail, but the folder has to open.
   }))
 
   expect open("m", today()).unwritten is none
@@ -103,7 +103,7 @@ test "whatever fails while a rotation is saved or undone, it's held whole or not
   is_undo = each(false, true)
   var change = rotation_for(:first)
   if is_undo {
-    change = :withdraw(save("m", change, today()).books.decisions[0])
+    change = :undo(save("m", change, today()).books.decisions[0])
   }
 
   told = always(has_all_turns_or_none, () => {
@@ -142,7 +142,7 @@ test "whatever fails while two curators decide and undo, no showing seems to be 
   set_time_limit(120s)
   stock_two_objects()
   made = save("m", Wish.first.given("A"), today()).books.decisions[0]
-  changes = [Change.withdraw(made), Wish.rival.given("B")]
+  changes = [Change.undo(made), Wish.rival.given("B")]
   told = simulate(() => tasks.map_index(2, at => sim.with_crashes(() => {
     refusal(changes[at]) + refusal()
   })))
@@ -158,10 +158,7 @@ test "whatever fails while two curators change one showing, its conditions never
   made = save("m", Wish.first.given("A"), today()).books.decisions[0]
   later = new_close(:first, "2028-03-15")
   request = saved_books().requests[0]
-  plans: [List<Change>; 2] = [
-    [later],
-    [:withdraw(made), :approve(request, "B", request.asked.showing)],
-  ]
+  plans: [List<Change>; 2] = [[later], [:undo(made), :approve(request, "B", request.asked.showing)]]
   told = simulate(() => tasks.map_index(2, at => sim.with_crashes(() => {
     plans[at].map(change => refusal(change)).join("")
   })))

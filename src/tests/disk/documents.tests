@@ -33,13 +33,13 @@ fn Record.put_back(self) {
   if @saved is some(text) { io.save("m/decisions.csv", text) } else { io.remove("m/decisions.csv") }
 }
 
-test "an approval is saved with its conditions and the calendar, and withdrawing it clears them" {
+test "an approval is saved with its conditions and the calendar, and undoing it clears them" {
   contents = save("m", approval(0), today())
   expect held() == ["R1"] and contents.unwritten is none
   expect file("m/conditions/R1.txt")?.contains("At most 100 lux") == true
   expect file("m/calendar.txt")?.contains("R1 approved") == true
 
-  _ = save("m", :withdraw(contents.books.decisions[0]), today())
+  _ = save("m", :undo(contents.books.decisions[0]), today())
   expect held() == [] and file("m/conditions/R1.txt") is none
   expect file("m/calendar.txt")?.contains("R1") == false
 }
@@ -57,7 +57,7 @@ test "a rotation has one file of conditions and each turn in the calendar, until
   expect calendar.contains("1 Mar  A  opens at Hall, 50 lux, R1 rotation, turn 1 of 2")
   expect calendar.contains("5 Apr  B  opens at Hall, 50 lux, R1 rotation, turn 2 of 2")
 
-  _ = save("m", :withdraw(made), today())
+  _ = save("m", :undo(made), today())
   expect_documents(Map())
 }
 
@@ -133,7 +133,7 @@ test "the files agree with a plain list, through decisions and edits by hand" (d
         expect is_saved(:decline(wish.request())) == is_waiting
         if is_waiting { record.declined.add(wish) }
       }
-      :undo => if saved_books().decision(wish.id) is some(made) { expect is_saved(:withdraw(made)) }
+      :undo => if saved_books().decision(wish.id) is some(made) { expect is_saved(:undo(made)) }
       :delete_request => _ = listed.swap_remove(wish)
       :relist_request => listed.add(wish)
       :delete_decision => if io.exists("m/decisions.csv") {

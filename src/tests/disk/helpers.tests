@@ -147,7 +147,7 @@ pub fn expect_standstill(lost: [Wish]) {
   named = " for {lost.map(wish => "{wish.id}").join(", ")}, whose"
   expect refusal().contains(named)
 
-  var changes = saved_books().decisions.map(made => Change.withdraw(made))
+  var changes = saved_books().decisions.map(made => Change.undo(made))
   for wish in Wish.all {
     changes.append([wish.given("A"), wish.given("B"), rotation_for(wish), :decline(wish.request())])
   }

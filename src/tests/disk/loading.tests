@@ -66,10 +66,10 @@ test "a request is either reported when it's loaded, or can be decided in every 
     return
   }
 
-  if books.decision(id) is some(made) { expect is_saved(:withdraw(made)) }
+  if books.decision(id) is some(made) { expect is_saved(:undo(made)) }
   for change in [approval(0), :decline(books.requests[0])] {
     contents = save("m", change, today())
     expect contents.unwritten is none
-    expect is_saved(:withdraw(contents.books.decision(id) else panic("it was just saved")))
+    expect is_saved(:undo(contents.books.decision(id) else panic("it was just saved")))
   }
 }

@@ -64,10 +64,10 @@ test "a showing is missed even if its request was deleted too" {
 test "a showing is missed if an older copy of the decisions declines it" {
   declined = save("m", :decline(saved_books().requests[0]), today()).books.decisions[0]
   older = io.read("m/decisions.csv")
-  _ = save("m", :withdraw(declined), today())
+  _ = save("m", :undo(declined), today())
   _ = save("m", approval(0), today())
   io.save("m/decisions.csv", older)
-  expect refusal().contains(" for R1, whose") and refusal(:withdraw(declined)) == refusal()
+  expect refusal().contains(" for R1, whose") and refusal(:undo(declined)) == refusal()
 }
 
 test "a rotation whose rows have all gone is missed like any other showing" {

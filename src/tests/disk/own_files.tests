@@ -78,7 +78,7 @@ test "whatever is decided, the curator's own file stays, and stops only what wou
       :offer => wish.given("B")
       :rotate => rotation_for(wish)
       :decline => :decline(wish.request())
-      :undo => saved_books().decision(wish.id).map(made => Change.withdraw(made))
+      :undo => saved_books().decision(wish.id).map(made => Change.undo(made))
       :reload => none
     }
 

@@ -71,7 +71,7 @@ test "an approval, an undo and a reload at the same time lose nothing of each ot
   made = save("m", Wish.first.given("A"), today()).books.decisions[0]
   contents = simulate(only: [], () => tasks.map_index(3, at => match at {
     0 => save("m", Wish.third.given("B"), today())
-    1 => save("m", :withdraw(made), today())
+    1 => save("m", :undo(made), today())
     else => open("m", today())
   }))
 
@@ -98,7 +98,7 @@ test "of a new close and a colleague's change that rules it out, just one is sav
   change = new_close(:first, "2028-03-15")
   (rival, rivals_closes): (Change, List<Text>) = each(
     (Wish.third.given("A"), ["10 Mar 2028", "10 Mar 2029"]),
-    (Change.withdraw(made), []),
+    (Change.undo(made), []),
     (change, ["15 Mar 2028"]),
   )
   changes = [change, rival]

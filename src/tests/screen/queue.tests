@@ -38,7 +38,7 @@ test "the queue opens at the first request that's waiting, and a decided one can
   expect desk.app.selected == 1
   expect has_line(desk.press("{up}ayx"), "R-01 was approved on 7 Jan 2027") and desk.actions == []
   _ = desk.press("uy")
-  expect desk.actions == [:save(:withdraw(desk.app.books.decisions[0]))]
+  expect desk.actions == [:save(:undo(desk.app.books.decisions[0]))]
 }
 
 test "an approval's row names the object that was approved, after its request is edited" {
@@ -144,5 +144,5 @@ test "whatever was decided, the note advises an undo exactly when u would work" 
   screen = desk.press("")
   _ = desk.press("uy")
   expect screen.contains("a new id to be judged")
-  expect screen.contains("an undo") == (desk.actions == [:save(:withdraw(books.decisions[0]))])
+  expect screen.contains("an undo") == (desk.actions == [:save(:undo(books.decisions[0]))])
 }

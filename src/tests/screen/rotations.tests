@@ -168,7 +168,7 @@ test "a rotation that's held can be looked through and undone, but not adjusted"
   expect desk.press("[or\r{escape}ay") == screen and desk.actions == []
   expect has_line(desk.press("v"), "Changeover 21 Dec 2027, from 1985.123.45a to 1985.123.45b")
   _ = desk.press("{escape}uy")
-  expect desk.actions == [:save(:withdraw(books.decisions[0]))]
+  expect desk.actions == [:save(:undo(books.decisions[0]))]
 }
 
 test "a rotation's row has the run's opening and an object that it holds, whatever is asked now" {
