@@ -23,6 +23,8 @@ pub fn Change.request_id(self) -> Text {
 
 // Fails with a Refusal if the rules don't allow it.
 pub fn Change.apply_to(self, edit books: Ledger, today: Day) {
+  claim ledger.keeps_allowances(old books, books) and ledger.keeps_days_apart(old books, books)
+
   match self {
     :approve(request, object, showing) => books.approve(request, object, showing, today)
     :rotate(request, turns) => books.rotate(request, turns, today)
