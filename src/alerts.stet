@@ -9,6 +9,50 @@ import ./ledger { Ledger }
 import ./showing { Showing }
 import ./standing
 
+// Returns a line for each kind of trouble that there is.
+pub fn warnings(books: Ledger, today: Day) -> List<Text> {
+  var lines = List<Text>()
+  if name_first(double_booked(books, today), "object") is some(named) {
+    lines.push("In showings.csv, dates, travel or rest overlap for {named}.")
+  }
+
+  if name_first(overlit_objects(books, today), "object") is some(named) {
+    lines.push("In showings.csv, light goes over the allowance for {named}.")
+  }
+
+  if name_first(requests_to_check(books, today), "request") is some(named) {
+    lines.push("The queue says \"check!\" for {named}.")
+  }
+
+  lines
+}
+
+// As in "P-413 and 2 other objects".
+fn name_first(ids: [Text], noun: Str) -> Text? {
+  first = try ids.first()
+  if ids.size == 1 { return first }
+  "{first} and {(ids.size - 1).with_noun("other {noun}", "other {noun}s")}"
+}
+
+// Returns the objects whose commitments need them twice on some day from today on. No approval
+// causes that, but the files can say anything.
+pub fn double_booked(books: Ledger, today: Day) -> List<Text> {
+  var ids = List<Text>()
+  for id, bookings in books.recorded {
+    rest_days = books.object(id).care.rest_days
+    var coming =
+      bookings.map(each => each.showing).filter(each => each.rests_until(rest_days) >= today)
+
+    // In order of leaving, if any two clash then two neighbors do.
+    coming.sort_by(each => each.leaves())
+    if any at in 1..coming.size { coming[at - 1].clashes_with(coming[at], rest_days) } {
+      ids.push(id)
+    }
+  }
+
+  ids
+}
+
 // Whether `one` gives light to a period in which `all` go over the allowance.
 spec fn lights_excess(care: Care, all: [Showing], one: Showing) -> Bool {
   any first: Day {

@@ -44,6 +44,42 @@ fn books_of(visits: [Visit], allowance: Step) -> Ledger {
   Ledger.new(objects, recorded, requests.reversed(), decisions)
 }
 
+type Week = Int where 0 <= it <= 30
+
+// Showings on a grid of weeks often touch or tie. Today is in its first week.
+data Commitment { week: Week, extra_weeks: Few, travel_days: Few }
+type Commitments = List<Commitment> where it.size <= 5
+
+fn Commitment.showing(self) -> Showing {
+  first = day("2027-01-01") + 7 * @week
+  plain = shown("2027-01-01", "2027-01-01", 100, travel_days: @travel_days)
+  Showing { ..plain, first, last: first + 7 * @extra_weeks }
+}
+
+fn books_committed_to(showings: [Showing], rest_days: Few) -> Ledger {
+  care = Care { allowance: 32_000, years: 1, rest_days }
+  object = Object { id: "A", title: "", medium: "", group: "", care }
+  rows = showings.map(showing => Booking { object: "A", venue: "", showing })
+  Ledger.new(Map.of_pairs([("A", object)]), Map.of_pairs([("A", rows)]), [], [])
+}
+
+test "commitments are pointed out if they need an object twice on some day from today on" (
+  commitments: Commitments,
+  rest_days: Few,
+  weeks_later: Week,
+) {
+  now = fixtures.today() + 7 * weeks_later
+  showings = commitments.map(each => each.showing())
+  is_twice = any on in now..now + 300 {
+    showings.count(
+      each => each.first - each.travel_days <= on <= each.last + each.travel_days + rest_days
+    ) > 1
+  }
+
+  expect double_booked(books_committed_to(showings, rest_days), now)
+    == if is_twice { ["A"] } else { [] }
+}
+
 test "an object is named if its budget has no room for one of its rows that isn't over" (
   visits: [Visit; 6],
   allowance: Step,

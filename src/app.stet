@@ -82,39 +82,26 @@ fn held_rotation(review: Review?) -> Rotation? {
 
 fn App.report_problems(edit self, unwritten: Text?) {
   if unwritten is some(reason) {
-    // A failure stays on the screen, but not the news that the documents were written.
-    lead = if @notice is some(notice) and notice.is_problem {
-      "{notice.text}\nAlso,"
-    } else {
-      "Decisions are saved, but"
-    }
-
-    @warn("{lead} the conditions or the calendar couldn't be written: {reason}")
+    @drop_good_news()
+    lead = if @notice is none { "Decisions are saved, but" } else { "Also," }
+    @add_warning("{lead} the conditions or the calendar couldn't be written: {reason}")
   }
 
-  if name_first(standing.double_booked(@books.value, @today), "object") is some(named) {
-    @add_warning("In showings.csv, dates, travel or rest overlap for {named}.")
-  }
-
-  if name_first(alerts.overlit_objects(@books.value, @today), "object") is some(named) {
-    @add_warning("In showings.csv, light goes over the allowance for {named}.")
-  }
-
-  if name_first(alerts.requests_to_check(@books.value, @today), "request") is some(named) {
-    @add_warning("The queue says \"check!\" for {named}.")
-  }
+  for line in alerts.warnings(@books.value, @today) { @add_warning(line) }
 }
 
-// As in "P-413 and 2 other objects".
-fn name_first(ids: [Text], noun: Str) -> Text? {
-  first = try ids.first()
-  if ids.size == 1 { return first }
-  "{first} and {(ids.size - 1).with_noun("other {noun}", "other {noun}s")}"
-}
+// Replaces any earlier notice.
+pub fn App.warn(edit self, text: Str) { @notice = Notice { text, is_problem: true } }
 
+// Keeps any earlier notice, on the lines above.
 fn App.add_warning(edit self, text: Str) {
   earlier = if @notice is some(notice) { "{notice.text}\n" } else { "" }
   @warn(earlier + text)
+}
+
+// Clears a notice of success, which would mislead beside a failure. An earlier problem stays.
+fn App.drop_good_news(edit self) {
+  if @notice?.is_problem == false { @notice = none }
 }
 
 // Opens a request afresh, and forgets any terms that were being tried.
@@ -123,8 +110,6 @@ pub fn App.select(edit self, row: Size) {
   @review = review_of_row(@books.value, @queue.value, row, @today)
   @rotation = held_rotation(@review)
 }
-
-pub fn App.warn(edit self, text: Str) { @notice = Notice { text, is_problem: true } }
 
 pub fn App.choose(edit self, choice: Choice) {
   edit open = @review else return
@@ -302,8 +287,8 @@ pub fn App.ask_to_change_close(edit self, request: Str) {
   decision = open.decision else return
   if open.request.id != request or not decision.is_held() { return }
   if @books.new_close_refusal(open.request, decision, @today) is some(refusal) {
-    earlier = if @notice is some(notice) and notice.is_problem { "{notice.text}\n" } else { "" }
-    return @warn(earlier + refusal.message)
+    @drop_good_news()
+    return @add_warning(refusal.message)
   }
 
   moved = decision.last_booking().ending_on(open.request.asked.showing.last)

@@ -208,22 +208,3 @@ pub fn crowded_out(books: Ledger, request: Str, bookings: [Booking], today: Day)
 
   ids
 }
-
-// Returns the objects whose commitments need them twice on some day from today on. No approval
-// causes that, but the files can say anything.
-pub fn double_booked(books: Ledger, today: Day) -> List<Text> {
-  var ids = List<Text>()
-  for id, bookings in books.recorded {
-    rest_days = books.object(id).care.rest_days
-    var coming =
-      bookings.map(each => each.showing).filter(each => each.rests_until(rest_days) >= today)
-
-    // In order of leaving, if any two clash then two neighbors do.
-    coming.sort_by(each => each.leaves())
-    if any at in 1..coming.size { coming[at - 1].clashes_with(coming[at], rest_days) } {
-      ids.push(id)
-    }
-  }
-
-  ids
-}

@@ -75,7 +75,6 @@ type Few = Int where 0 <= it <= 4
 
 // Showings on a coarse grid often touch or tie. Today is in its first week.
 data Visit { week: Week, extra_weeks: Few, travel_days: Few }
-type Visits = List<Visit> where it.size <= 5
 
 fn Visit.booking(self, object: Id) -> Booking {
   first = day("2027-01-01") + 7 * @week
@@ -97,22 +96,6 @@ fn books_of(recorded: [Visit], requests: [Request], rest_days: Few) -> Ledger {
     copy requests,
     [],
   )
-}
-
-test "commitments are pointed out if they need an object twice on some day from today on" (
-  visits: Visits,
-  rest_days: Few,
-  weeks_later: Week,
-) {
-  now = today() + 7 * weeks_later
-  showings = visits.map(visit => visit.booking("A").showing)
-  is_twice = any on in now..now + 300 {
-    showings.count(
-      each => each.first - each.travel_days <= on <= each.last + each.travel_days + rest_days
-    ) > 1
-  }
-
-  expect double_booked(books_of(visits, [], rest_days), now) == if is_twice { ["A"] } else { [] }
 }
 
 fn can_approve(books: Ledger, request: Request) -> Bool {
