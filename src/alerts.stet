@@ -206,7 +206,7 @@ fn adds_to_excess(care: Care, all: [Showing], chosen: [Showing]) -> Bool {
 
   opens = chosen.min_by(each => each.first)?.first else return false
   closes = chosen.max_by(each => each.last)?.last else return false
-  reach = 366 * care.years
+  reach = days.longest_period(care.years)
 
   // Showings that are far apart are taken one at a time, to skip the years between them.
   if chosen.size > 1 and (closes - opens) / chosen.size > reach {
@@ -268,7 +268,7 @@ fn has_excess(care: Care, all: Exposure, chosen: Exposure, from: Day, to: Day) -
   decreases to - from
 
   // None of those periods has more light than the span that takes in all of them.
-  last = if from == to { period_end(to, care.years) } else { to + 366 * care.years }
+  last = if from == to { period_end(to, care.years) } else { to + days.longest_period(care.years) }
   prove every first: Day {
     end = period_end(first, care.years)
     if from <= first <= to {

@@ -37,7 +37,7 @@ fn Budget.overdraws_any(self, from: Day, to: Day, added: Showing) -> Bool {
   if from == to { return @is_overdrawn(from, added) }
 
   // None of those periods has more light than the span that takes in all of them.
-  last = to + 366 * @care.years
+  last = to + days.longest_period(@care.years)
   prove every first: Day {
     if from <= first <= to {
       added.received(first, period_end(first, @care.years)) <= added.received(from, last)
@@ -132,7 +132,7 @@ pub fn Budget.fullest_period(self, added: Showing) -> Period? {
   claim every first: Day { @is_no_fuller(first, added, result) }
 
   // Periods that begin sooner than this are over before the showing opens.
-  from = max(added.first - 366 * @care.years, days.first_day)
+  from = max(added.first - days.longest_period(@care.years), days.first_day)
   prove every first: Day {
     if first < from or first > added.last { @is_no_fuller(first, added, none) }
   } by {

@@ -19,7 +19,7 @@ fn Axis.column(self, day: Int) -> Int { ((day - @first) * @columns).floor_div(@l
 // it closed on `latest_close`, so that trying a later start doesn't move the chart.
 fn axis_for(budget: Budget, proposal: Showing, latest_close: Day, columns: Size) -> Axis {
   margin = 40 * budget.care.years
-  first = min(budget.today, proposal.first) - 366 * budget.care.years - margin
+  first = min(budget.today, proposal.first) - days.longest_period(budget.care.years) - margin
   last = period_end(max(latest_close, proposal.last), budget.care.years) + margin
   Axis { first: max(first, days.first_day), last, columns }
 }
@@ -31,7 +31,7 @@ data Bar { booked: Int = 0, proposed: Int = 0 }
 
 fn bars(budget: Budget, proposal: Showing, axis: Axis) -> List<Bar> {
   var by_column = List.filled(axis.columns, Bar {})
-  for first in axis.first - 366 * budget.care.years..=days.last_day {
+  for first in axis.first - days.longest_period(budget.care.years)..=days.last_day {
     last = period_end(first, budget.care.years)
     if last > axis.last { break }
     if last < axis.first { continue }

@@ -25,6 +25,9 @@ pub fn span_text(first: AnyDay, last: AnyDay) -> Text {
   if first == last { text(first) } else { "{text(first)} to {text(last)}" }
 }
 
+// No run of that many calendar years has more days than this.
+pub fn longest_period(years: Years) -> Int { 366 * years }
+
 // The last day of the run of `years` calendar years that begins on `first`, which is the eve of its
 // anniversary. A run from 29 February takes in all of a last February that is shorter.
 pub fn period_end(first: Int, years: Years) -> AnyDay {
