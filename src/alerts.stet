@@ -4,6 +4,7 @@ import ./booking { Booking }
 import ./collection { Care, DarkDays, Id }
 import ./days { Day, period_end }
 import ./decision { Decision }
+import ./excess
 import ./exposure { Exposure, total_received }
 import ./ledger { Ledger }
 import ./showing { Showing }
@@ -241,7 +242,8 @@ fn adds_to_excess(care: Care, all: [Showing], chosen: [Showing]) -> Bool {
     }
   }
 
-  has_excess(care, Exposure.new(near), Exposure.new(copy chosen), from, closes)
+  suspects = Exposure.new(copy chosen)
+  excess.in_any_period(care, Exposure.new(near), :included(suspects), from, closes)
 }
 
 proof fn no_light_outside_showings(all: [Showing], first: Int, last: Int) {
@@ -253,34 +255,4 @@ proof fn no_light_outside_showings(all: [Showing], first: Int, last: Int) {
     showing.received_is_lux_times_hours(one, first, last)
     no_light_outside_showings(all[..all.size - 1], first, last)
   }
-}
-
-// Whether a period that begins on any day from `from` to `to` has light from `chosen`, and is over
-// the allowance with `all`.
-fn has_excess(care: Care, all: Exposure, chosen: Exposure, from: Day, to: Day) -> Bool {
-  require from <= to
-  claim result == any first: Day {
-    from <= first <= to
-      and total_received(chosen.showings, first, period_end(first, care.years)) > 0
-      and total_received(all.showings, first, period_end(first, care.years)) > care.allowance
-  }
-
-  decreases to - from
-
-  // None of those periods has more light than the span that takes in all of them.
-  last = if from == to { period_end(to, care.years) } else { to + days.longest_period(care.years) }
-  prove every first: Day {
-    end = period_end(first, care.years)
-    if from <= first <= to {
-      total_received(chosen.showings, first, end) <= total_received(chosen.showings, from, last)
-        and total_received(all.showings, first, end) <= total_received(all.showings, from, last)
-    }
-  }
-
-  if chosen.between(from, last) == 0 or all.between(from, last) <= care.allowance { return false }
-
-  middle = from + (to - from) / 2
-  from == to
-    or has_excess(care, all, chosen, from, middle)
-    or has_excess(care, all, chosen, middle + 1, to)
 }

@@ -1,6 +1,7 @@
 // One object's allowance and history, and whether another showing would fit into them.
 import ./collection { Care }
 import ./days { AnyDay, Day, period_end }
+import ./excess
 import ./exposure { Exposure, total_received }
 import ./rules
 import ./showing { Showing }
@@ -19,38 +20,13 @@ pub spec fn Budget.allows(self, added: Showing) -> Bool {
 pub fn Budget.fits(self, added: Showing) -> Bool {
   claim result == @allows(added)
 
-  not @is_too_soon(added)
-    and @clash(added) is none
-    and not @overdraws_any(days.first_day, days.last_day, added)
+  not @is_too_soon(added) and @clash(added) is none and @stays_within_allowance(added)
 }
 
-// Whether the showing overdraws a period that begins on any day from `from` to `to`. The search for
-// a rotation asks this thousands of times, so it rules out whole ranges of periods at once.
-fn Budget.overdraws_any(self, from: Day, to: Day, added: Showing) -> Bool {
-  require from <= to
-  claim result == any first: Day {
-    from <= first <= to and rules.overdraws(@care, @history.showings, added, first)
-  }
+fn Budget.stays_within_allowance(self, added: Showing) -> Bool {
+  claim result == rules.stays_within_allowance(@care, @history.showings, added)
 
-  decreases to - from
-
-  if from == to { return @is_overdrawn(from, added) }
-
-  // None of those periods has more light than the span that takes in all of them.
-  last = to + days.longest_period(@care.years)
-  prove every first: Day {
-    if from <= first <= to {
-      added.received(first, period_end(first, @care.years)) <= added.received(from, last)
-        and total_received(@history.showings, first, period_end(first, @care.years))
-          <= total_received(@history.showings, from, last)
-    }
-  }
-
-  light = added.light_between(from, last)
-  if light == 0 or @history.between(from, last) + light <= @care.allowance { return false }
-
-  middle = from + (to - from) / 2
-  @overdraws_any(from, middle, added) or @overdraws_any(middle + 1, to, added)
+  not excess.in_any_period(@care, @history, :added(added), days.first_day, days.last_day)
 }
 
 // What's left once these showings are held too.
@@ -76,7 +52,7 @@ pub fn Budget.has_light_until(self, held: Showing, last: Day) -> Bool {
     showing.later_close_adds_its_days(held, last, first, period_end(first, @care.years))
   }
 
-  not @including([held]).overdraws_any(days.first_day, days.last_day, added)
+  @including([held]).stays_within_allowance(added)
 }
 
 // Whether the object is free for that close, and for the travel and rest that would follow it.
