@@ -1,6 +1,6 @@
-// What the screen shows, and what each key does.
+// What the screen shows.
 import extra/term_ui as ui
-import extra/tui { Key, Run, Style }
+import extra/tui { Run, Style }
 import ./app { Action, App }
 import ./booking { Booking, Request }
 import ./budget { Budget }
@@ -10,9 +10,10 @@ import ./conditions
 import ./days { Day }
 import ./decision { Decision }
 import ./dialogs
+import ./keys
 import ./ledger { Ledger }
 import ./palette
-import ./review { Choice, Review, Step }
+import ./review { Choice, Review }
 import ./rotation { Rotation }
 import ./showing { Showing }
 import ./standing { Finding }
@@ -31,18 +32,6 @@ const min_queue_rows = 2
 
 // A separator, the object's line and the legend.
 const rows_above_chart = 3
-
-const step_keys: [(Key, Step); 7] = [
-  (:left, :sooner),
-  (:right, :later),
-  (:char('['), :shorter),
-  (:char(']'), :longer),
-  (:char('-'), :dimmer),
-  (:char('+'), :brighter),
-  (:char('='), :brighter),  // + without Shift
-]
-
-const turn_keys: [Char; rotation.max_turns] = ['1', '2', '3', '4']
 
 // This runs again after every key, so the state changes only inside handlers.
 pub fn show(edit app: App) -> Action? {
@@ -67,63 +56,7 @@ pub fn show(edit app: App) -> Action? {
   // The hints for a waiting request take all 80 columns.
   if app.dialog is none { ui.key_help() } else { ui.label("") }
 
-  if app.dialog is none { handle_keys(edit app) } else { dialogs.show(edit app) }
-}
-
-fn handle_keys(edit app: App) -> Action? {
-  var action: Action? = none
-  if app.review?.request.id is some(request) {
-    if app.rotation is not none {
-      for at, key in turn_keys {
-        if ui.is_pressed(:char(key)) { app.choose_turn(at) }
-      }
-    }
-
-    match app.review?.decision?.outcome {
-      none if app.rotation is not none => handle_rotation_keys(edit app)
-      none => handle_waiting_keys(edit app)
-      some(outcome) => {
-        if outcome != :declined {
-          if ui.is_pressed(:char('v'), help: "conditions") { app.show_conditions() }
-          if ui.is_pressed(:char('e'), help: "new close") { action = :read_new_close(request) }
-        }
-
-        if ui.is_pressed(:char('u'), help: "undo") { app.ask_to_undo() }
-      }
-    }
-
-    if ui.is_pressed(:char('h'), help: "history") { app.show_history() }
-  }
-
-  if ui.is_pressed(:char('c'), help: "calendar") { app.show_calendar() }
-  if ui.is_pressed(:char('?'), help: "keys") { app.show_help() }
-  if ui.is_pressed(:char('q'), help: "quit") { ui.quit() }
-  if ui.is_pressed(:char('R')) { :reload } else { action }
-}
-
-fn handle_waiting_keys(edit app: App) {
-  if ui.is_pressed(:char('s')) { app.choose(:shorter) }
-  if ui.is_pressed(:char('d')) { app.choose(:dimmer) }
-  if ui.is_pressed(:char('l')) { app.choose(:later) }
-  if ui.is_pressed(:escape) { app.go_back() }
-  for (key, step) in step_keys {
-    if ui.is_pressed(key) { app.adjust(step) }
-  }
-
-  verb = if app.review?.is_substitute() == true { "offer" } else { "approve" }
-  if ui.is_pressed(:char('a'), help: verb) { app.ask_to_approve() }
-  if ui.is_pressed(:char('r'), help: "related") { app.list_related() }
-  if ui.is_pressed(:char('o'), help: "rotate") { app.propose_rotation() }
-  if ui.is_pressed(:char('x'), help: "decline") { app.ask_to_decline() }
-}
-
-fn handle_rotation_keys(edit app: App) {
-  if ui.is_pressed(:char('a'), help: "approve") { app.ask_to_rotate() }
-  if ui.is_pressed(:char('[')) { app.move_turn_close(-1) }
-  if ui.is_pressed(:char(']')) { app.move_turn_close(1) }
-  if ui.is_pressed(:char('r'), help: "related") { app.list_related() }
-  if ui.is_pressed(:char('x')) { app.ask_to_decline() }
-  if ui.is_pressed(:escape, help: "back") { app.go_back() }
+  if app.dialog is none { keys.handle(edit app) } else { dialogs.show(edit app) }
 }
 
 fn title_line(app: App) {
@@ -203,7 +136,7 @@ fn object_chart(lead: Str, object: Object, budget: Budget, showing: Showing, lat
     wraps: false,
   )
   ui.with_size((columns, rows) => if chart.has_room(budget, columns, rows - 1) {
-    chart_key(object)
+    chart_legend(object)
     ui.canvas((edit frame) => chart.draw(edit frame, budget, showing, latest_close))
   })
 }
@@ -372,7 +305,7 @@ fn cleared_line(decision: Decision, books: Ledger) {
   }
 }
 
-fn chart_key(object: Object) {
+fn chart_legend(object: Object) {
   ui.styled_text(
     [
       Run { text: "Light in the {object.care.period_text()} to each date:", style: palette.muted },
