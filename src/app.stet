@@ -12,6 +12,7 @@ import ./pages
 import ./planner
 import ./review { Choice, Review, Step }
 import ./rotation { Rotation }
+import ./stage { Stage }
 import ./standing { Finding }
 
 pub data Notice { text: Text, is_problem: Bool }
@@ -32,8 +33,8 @@ pub type App {
   pub readonly queue: Frozen<List<Request>>,
   pub readonly today: Day,
   pub readonly selected: Size,
-  pub readonly review: Review?,      // of the selected request, if there are any
-  pub readonly rotation: Rotation?,  // held for that request, or being tried in place of its terms
+  pub readonly review: Review?,  // of the selected request, if there are any
+  pub readonly stage: Stage,
   pub dialog: Dialog? = none,
   pub notice: Notice? = none,
 }
@@ -41,9 +42,7 @@ pub type App {
   // What's on the screen is never left over from another request, or from before a reload.
   claim @review?.request == @queue.get(@selected)
   claim if @review is some(open) { open.is_from(@books.value, @today) }
-  claim if @review?.decision is some(made) and made.outcome is :rotation {
-    @rotation?.turns == made.bookings
-  }
+  claim @stage.agrees_with(@review)
 
 pub fn App.new(take contents: Contents, today: Day) -> App {
   claim identical(result.books.value, (old contents).books) and result.today == today
@@ -52,7 +51,7 @@ pub fn App.new(take contents: Contents, today: Day) -> App {
   queue = Frozen.of(books.queue())
   selected = queue.find_where(each => books.decision(each.id) is none) else 0
   review = review_of_row(books.value, queue.value, selected, today)
-  var app = App { books, queue, today, selected, review, rotation: held_rotation(review) }
+  var app = App { books, queue, today, selected, review, stage: Stage.of(review) }
   app.report_problems(contents.unwritten)
   app
 }
@@ -66,18 +65,13 @@ pub fn App.refresh(edit self, take contents: Contents, today: Day, take notice: 
   @today = today
   @selected = @queue.find_where(each => each.id == @review?.request.id) else 0
   @review = review_of_row(@books.value, @queue.value, @selected, today)
-  @rotation = held_rotation(@review)
+  @stage = Stage.of(@review)
   @notice = notice
   @report_problems(contents.unwritten)
 }
 
 fn review_of_row(books: Ledger, queue: [Request], row: Size, today: Day) -> Review? {
   Review(books, try queue.get(row), today)
-}
-
-fn held_rotation(review: Review?) -> Rotation? {
-  made = try review?.decision
-  if made.outcome is :rotation { Rotation(made.bookings) } else { none }
 }
 
 fn App.report_problems(edit self, unwritten: Text?) {
@@ -108,7 +102,7 @@ fn App.drop_good_news(edit self) {
 pub fn App.select(edit self, row: Size) {
   @selected = row
   @review = review_of_row(@books.value, @queue.value, row, @today)
-  @rotation = held_rotation(@review)
+  @stage = Stage.of(@review)
 }
 
 pub fn App.choose(edit self, choice: Choice) {
@@ -128,8 +122,8 @@ pub fn App.adjust(edit self, step: Step) {
 // Goes back from a rotation or an offer to the terms that it came from, and from those to the
 // request itself.
 pub fn App.go_back(edit self) {
-  if @rotation is not none and @review?.decision is none {
-    @rotation = none
+  if @stage is :trying_rotation(_) {
+    @stage = :waiting
   } else if @review?.choice == :unchanged {
     @select(@selected)
   } else {
@@ -143,7 +137,7 @@ pub fn App.propose_rotation(edit self) {
   claim if @review is some(open) and open.decision is none {
     every rival: List<Booking> {
       if planner.would_do(@books.value, open.request, open.booking(), @today, rival) {
-        @rotation is some(shown)
+        @stage is :trying_rotation(shown)
           and shown.turns.size <= rival.size
           and planner.would_do(@books.value, open.request, open.booking(), @today, shown.turns)
       }
@@ -169,21 +163,21 @@ pub fn App.propose_rotation(edit self) {
     "No rotation fits these dates at {run.lux.with_commas()} lux with {wanted.object} in it."
   )
 
-  @rotation = Rotation(turns)
+  @stage = :trying_rotation(Rotation(turns))
 }
 
 pub fn App.choose_turn(edit self, at: Size) {
-  if edit @rotation is some(shown) { shown.choose(at) }
+  if edit @stage is :trying_rotation(shown) | :holding_rotation(_, shown) { shown.choose(at) }
 }
 
 pub fn App.move_turn_close(edit self, weeks: Int) {
-  if @review?.decision is none and edit @rotation is some(tried) { tried.move_close(weeks) }
+  if edit @stage is :trying_rotation(tried) { tried.move_close(weeks) }
 }
 
 // Those that would fit come first.
 pub fn App.list_related(edit self) {
   request = @review?.request else return
-  turn = @rotation?.turn()
+  turn = @stage.rotation()?.turn()
   var candidates = List<Candidate>()
   for id in @books.group(request.asked.object) {
     if id == (turn?.object else request.asked.object) { continue }
@@ -207,9 +201,10 @@ pub fn App.list_related(edit self) {
 pub fn App.try_object(edit self, object: Id) {
   request = @review?.request else return
   @dialog = none
-  if @review?.decision is not none { return }
-  if edit @rotation is some(tried) { return tried.put_in(object) }
-  @review = Review.with_object(@books.value, request, object, @today)
+  if edit @stage is :trying_rotation(tried) { return tried.put_in(object) }
+  if @stage is :waiting {
+    @review = Review.with_object(@books.value, request, object, @today)
+  }
 }
 
 pub fn App.ask_to_approve(edit self) {
@@ -234,7 +229,7 @@ pub fn App.ask_to_approve(edit self) {
 pub fn App.ask_to_rotate(edit self) {
   // The question is about the turns on the screen, and is asked if they all fit.
   claim if @review is some(open)
-      and @rotation is some(tried)
+      and @stage is :trying_rotation(tried)
       and every turn in tried.turns { @books.has_room_for(open.request.id, turn, @today) } {
     @dialog is some(:confirm(:rotate(request, turns), _))
       and request == open.request
@@ -244,7 +239,7 @@ pub fn App.ask_to_rotate(edit self) {
   }
 
   request = @review?.request else return
-  turns = @rotation?.turns else return
+  :trying_rotation(Rotation { turns, .. }) = @stage else return
   for at, turn in turns {
     if not @books.budget(turn.object, request.id, @today).fits(turn.showing) {
       return @warn("Turn {at + 1} doesn't fit. Move a close, or put in another object.")
@@ -310,7 +305,7 @@ pub fn App.show_calendar(edit self) {
 
 pub fn App.show_history(edit self) {
   open = @review else return
-  object = @books.object(@rotation?.turn().object else open.object.id)
+  object = @books.object(@stage.rotation()?.turn().object else open.object.id)
   others = @books.other_bookings(object.id, open.request.id)
   @show_page(object.name(), pages.history(object.care, others))
 }

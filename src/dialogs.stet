@@ -55,7 +55,7 @@ const turn_columns = [
 ]
 
 fn related(edit app: App, candidates: [Candidate], selected: Size) {
-  tried = copy app.rotation
+  tried = copy app.stage.rotation()
   columns = if tried is none { candidate_columns } else { turn_columns }
   title = tried.map(each => "Related objects for turn {each.chosen + 1}") else "Related objects"
   ui.dialog("related", title, width: width, gap: 1, () => {

@@ -44,7 +44,7 @@ pub fn show(edit app: App) -> Action? {
   ui.with_size((_, rows) => ui.column(padding: (1, 0), () => {
     title_line(app)
     queue_and_chart(edit app, rows * queue_percent / 100)
-    match (app.review, app.rotation) {
+    match (app.review, app.stage.rotation()) {
       (some(open), some(shown)) => rotation_detail(open, shown, app.books.value, app.today)
       (some(open), none) => request_detail(open, app.books.value, app.today)
       (none, _) => {}
@@ -76,7 +76,7 @@ fn queue_and_chart(edit app: App, usual_queue_rows: Size) {
       edit app,
       if spare < min_queue_rows { usual_queue_rows } else { min(spare, usual_queue_rows) },
     )
-    match (app.review, app.rotation) {
+    match (app.review, app.stage.rotation()) {
       (some(open), some(shown)) => turn_chart(open, shown, app.books.value, app.today)
       (some(open), none) => request_chart(open)
       (none, _) => {}

@@ -39,7 +39,7 @@ test "four turns and the chart are readable in 80 by 24, however the request sta
   var books = books_of_four()
   var desk = Desk(books)
   _ = desk.press("o")
-  books.rotate(books.requests[0], desk.app.rotation?.turns else [], today())
+  books.rotate(books.requests[0], desk.app.stage.rotation()?.turns else [], today())
   (requests, words) = each(
     (none, "Rotation, 14 Sep 2027 to 10 Sep 2028, 363 days at 50 lux"),
     (some(books.requests), "G was approved as a rotation on 7 Jan 2027"),

@@ -48,7 +48,7 @@ test "the curator is told why there's no rotation" {
     (",60,", ",70,", "No rotation fits"),
   )
   var desk = Desk(books_asked(harbor_year.replace(was, edited)))
-  expect has_line(desk.press("o"), reason) and desk.app.rotation is none
+  expect has_line(desk.press("o"), reason) and desk.app.stage.rotation() is none
 }
 
 test "a rotation is for the brightness on the screen" {
@@ -145,7 +145,7 @@ test "however it's adjusted, a rotation fills its run, and is sent only if the l
   var desk = Desk(books)
   screen = desk.press("o" + tweaks.map(tweak => tweak.keys).join(""))
   request = books.requests[0]
-  turns = copy desk.app.rotation?.turns else []
+  turns = copy desk.app.stage.rotation()?.turns else []
   on_display =
     turns.flat_map(turn => List.filled_by(turn.showing.day_count(), at => turn.showing.first + at))
   expect on_display == List.filled_by(363, at => day("2027-09-14") + at)
@@ -161,7 +161,7 @@ test "a rotation that's held can be looked through and undone, but not adjusted"
   var books = books_of_four()
   var desk = Desk(books)
   _ = desk.press("o")
-  books.rotate(books.requests[0], desk.app.rotation?.turns else [], today())
+  books.rotate(books.requests[0], desk.app.stage.rotation()?.turns else [], today())
   desk = Desk(books)
   screen = desk.press("2")
   expect has_line(screen, "14 Sep 2027 rotation") and has_line(screen, "Turn 2: 1985.123.45b")
@@ -176,7 +176,7 @@ test "a rotation's row has the run's opening and an object that it holds, whatev
   var books = books_asked(row)
   var desk = Desk(books)
   _ = desk.press("o")
-  books.rotate(books.requests[0], desk.app.rotation?.turns else [], today())
+  books.rotate(books.requests[0], desk.app.stage.rotation()?.turns else [], today())
 
   (object, title) = each(("W-101", "Harbor at Dawn"), ("T-210", "Harbor in Fog"))
   desk = Desk(reloaded(books, books_asked(row.replace("W-101", object))))
