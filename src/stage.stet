@@ -33,6 +33,8 @@ pub spec fn Stage.agrees_with(self, review: Review?) -> Bool {
   }
 }
 
+pub fn Stage.is_undecided(self) -> Bool { self is :waiting | :trying_rotation(_) }
+
 // The turns on the screen, for what treats tried and held ones alike.
 pub fn Stage.rotation(self) -> read Rotation? {
   match self {
