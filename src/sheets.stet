@@ -386,9 +386,7 @@ fn read_booking(
     fail BadRow { message: "{row.object} isn't in {objects_file}" }
   }
 
-  (first, last) = read_span("", row.opens, row.closes)
-  terms = Showing { first, last, lux: row.lux, hours: row.hours, travel_days: row.travel_days }
-  Booking { object: row.object, venue: on_one_line(row.venue), showing: terms }
+  row.booking()
 }
 
 // Whether the row has nothing in these columns, which the file may lack.
@@ -401,24 +399,27 @@ fn read_asked(reader: csv.Reader) -> Booking? {
   if is_blank(reader, csv.column_names<AskedRow>()) { return none }
 
   row = reader.decode<AskedRow>(saved_cells)
-  (first, last) = read_span("asked_", row.asked_opens, row.asked_closes)
-  terms = Showing {
-    first,
-    last,
+  cells = BookingRow {
+    object: row.asked_object,
+    venue: row.asked_venue,
+    opens: row.asked_opens,
+    closes: row.asked_closes,
     lux: row.asked_lux,
     hours: row.asked_hours,
     travel_days: row.asked_travel_days,
   }
 
-  Booking { object: row.asked_object, venue: on_one_line(row.asked_venue), showing: terms }
+  cells.booking(prefix: "asked_")
 }
 
-// `prefix` is what the names of the two columns begin with.
-fn read_span(prefix: Str, opens: Date, closes: Date) -> (Day, Day) {
-  first = read_day("{prefix}opens", opens)
-  last = read_day("{prefix}closes", closes)
+// `prefix` is what the names of its columns begin with in the file.
+fn BookingRow.booking(self, prefix: Str = "") -> Booking {
+  first = read_day("{prefix}opens", @opens)
+  last = read_day("{prefix}closes", @closes)
   if last < first { fail BadRow { message: "it closes before it opens" } }
-  (first, last)
+
+  showing = Showing { first, last, lux: @lux, hours: @hours, travel_days: @travel_days }
+  Booking { object: @object, venue: on_one_line(@venue), showing }
 }
 
 fn read_day(column: Str, date: Date) -> Day {
