@@ -7,10 +7,10 @@ import io
 import unicode
 import ./change { Change }
 import ./conditions
+import ./csv_rows { decisions_file }
 import ./decision { Decision }
 import ./ledger { Ledger }
 import ./promised
-import ./sheets
 
 // A start or a reload only shows the decisions, so it can do without some files that a save can't.
 pub type Purpose = showing | saving
@@ -154,16 +154,15 @@ fn is_link(path: Path) -> Bool {
 
 Doubt is Shown {
   fn text(self) -> Text {
-    remedy = "Restore {sheets.decisions_file}, or delete those conditions"
+    remedy = "Restore {decisions_file}, or delete those conditions"
     match self {
       :lost(requests) =>
-        "{sheets.decisions_file} has no approval or offer for {name_with_conditions(requests)}. "
+        "{decisions_file} has no approval or offer for {name_with_conditions(requests)}. "
           + "{remedy} to give the showings up."
       :other_terms(requests) =>
-        "{sheets.decisions_file} holds other terms for {name_with_conditions(requests)}. "
+        "{decisions_file} holds other terms for {name_with_conditions(requests)}. "
           + "{remedy} to accept what it holds."
-      :unreadable(cause) =>
-        "The conditions can't be checked against {sheets.decisions_file}: {cause}"
+      :unreadable(cause) => "The conditions can't be checked against {decisions_file}: {cause}"
     }
   }
 }

@@ -2,7 +2,7 @@
 import time
 import ./booking { Booking }
 import ./budget { Budget }
-import ./collection { Care }
+import ./collection { Care, Object }
 import ./days { Day }
 import ./exposure { Exposure }
 import ./hours { Hours }
@@ -48,6 +48,14 @@ pub fn budget_of(allowance: Int, years: Int, rest_days: Int, history: [Showing])
   Budget { care, history: Exposure.new(copy history), today: today() }
 }
 
+pub const objects_header = "id,title,medium,group,allowance,years,rest_days\n"
+pub const showings_header = "object,venue,opens,closes,lux,hours,travel_days\n"
+pub const requests_header = "id,object,venue,opens,closes,lux,hours,travel_days\n"
+
+pub fn two_objects() -> Map<Text, Object> {
+  sheets.read_objects(objects_header + "A,,,,1,1,0\nB,,,,1,1,0\n")
+}
+
 pub const example_objects: Str = embed "../example/objects.csv"
 pub const example_showings: Str = embed "../example/showings.csv"
 pub const example_requests: Str = embed "../example/requests.csv"
@@ -63,6 +71,6 @@ pub fn example_books() -> Ledger {
 // The example's objects and showings, with just this row of requests.csv.
 pub fn books_asked(row: Str) -> Ledger {
   books = example_books()
-  text = "id,object,venue,opens,closes,lux,hours,travel_days\n{row}\n"
+  text = "{requests_header}{row}\n"
   Ledger.new(books.objects, books.recorded, sheets.read_requests(text, books.objects), [])
 }

@@ -9,8 +9,10 @@ import ./audit { Report }
 import ./calendar
 import ./change { Change }
 import ./conditions
+import ./csv_rows { decisions_file, objects_file, requests_file, showings_file }
 import ./days { Day }
 import ./decision { Decision }
+import ./decisions_csv
 import ./ledger { Ledger }
 import ./sheets
 
@@ -29,7 +31,7 @@ pub fn open(folder: Path, today: Day) -> Contents {
   _lock = io.lock("{folder}/", patience)
 
   // A save that was cut short may have left decisions that a power cut would still take back.
-  io.sync_parent("{folder}/{sheets.decisions_file}")
+  io.sync_parent("{folder}/{decisions_file}")
   books = load(folder)
   report = audit.check(folder, books, :showing)
   unwritten = write_documents(folder, books, report, today)
@@ -75,28 +77,28 @@ pub fn save(folder: Path, change: Change, today: Day) -> Contents {
 fn commit(folder: Path, books: Ledger, outdated: [Text]) {
   claim if succeeds {
     any io.save(_, contents, is_durable) returned _ {
-      is_durable and contents == sheets.write_decisions(books.decisions).bytes
+      is_durable and contents == decisions_csv.encode(books.decisions).bytes
     }
   }
 
   // A file that couldn't be loaded again is never saved.
-  saved = sheets.write_decisions(books.decisions)
-  _ = sheets.read_decisions(saved, books.objects)
+  saved = decisions_csv.encode(books.decisions)
+  _ = decisions_csv.decode(saved, books.objects)
 
   for request in outdated { remove_conditions(folder, request) }
-  io.save("{folder}/{sheets.decisions_file}", saved)
+  io.save("{folder}/{decisions_file}", saved)
 }
 
 fn load(folder: Path) -> Ledger {
-  objects = sheets.read_objects(read_sheet(folder, sheets.objects_file))
-  recorded = sheets.read_showings(read_sheet(folder, sheets.showings_file), objects)
-  saved = read_sheet(folder, sheets.decisions_file) catch io.Error { reason: :missing, .. } {
-    sheets.write_decisions([])
+  objects = sheets.read_objects(read_sheet(folder, objects_file))
+  recorded = sheets.read_showings(read_sheet(folder, showings_file), objects)
+  saved = read_sheet(folder, decisions_file) catch io.Error { reason: :missing, .. } {
+    decisions_csv.encode([])
   }
 
-  decisions = sheets.read_decisions(saved, objects)
-  requests = sheets.read_requests(read_sheet(folder, sheets.requests_file), objects, decisions)
+  decisions = decisions_csv.decode(saved, objects)
+  requests = sheets.read_requests(read_sheet(folder, requests_file), objects, decisions)
   Ledger.new(objects, recorded, requests, decisions)
 }
 
-fn read_sheet(folder: Path, file: Str) -> Text { sheets.decode(file, io.read("{folder}/{file}")) }
+fn read_sheet(folder: Path, file: Str) -> Text { csv_rows.decode(file, io.read("{folder}/{file}")) }

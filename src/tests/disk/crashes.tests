@@ -3,9 +3,9 @@ import io
 import sim
 import tasks
 import /src/change { Change }
+import /src/decisions_csv
 import /src/fixtures { today, turns_of }
 import /src/folder { open, save, saved_books }
-import /src/sheets
 import ./helpers {
   Wish, approval, approve_and_change_capitals, expect_documents, file, held, held_closes,
   held_objects, museum_disk, new_close, refusal, rotation_for, stock_two_objects,
@@ -21,7 +21,7 @@ fn conditions_are_backed() -> Bool {
 fn approve_without_last_sync() {
   var books = saved_books()
   books.approve(books.requests[0], "A", books.requests[0].asked.showing, today())
-  io.save("m/next", sheets.write_decisions(books.decisions))
+  io.save("m/next", decisions_csv.encode(books.decisions))
   io.rename("m/next", "m/decisions.csv", durable: false)
 }
 

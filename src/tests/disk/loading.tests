@@ -1,8 +1,8 @@
 // Files that can't be loaded, and ids that couldn't be saved.
 import io
+import /src/csv_rows { Mistake }
 import /src/fixtures { today }
 import /src/folder { open, save, saved_books }
-import /src/sheets
 import ./helpers { approval, delete_rows, edit_file, file, is_saved, museum_disk, refusal }
 
 with Fs, Disk, FileInfo, FileControl = museum_disk()
@@ -21,7 +21,7 @@ test "damaged decisions are never replaced" {
   change = approval(0)
   damaged = each("", "shopping list\n")
   io.save("m/decisions.csv", damaged)
-  expect save("m", change, today()) fails sheets.Mistake { .. }
+  expect save("m", change, today()) fails Mistake { .. }
   expect file("m/decisions.csv") == damaged
 }
 
@@ -37,7 +37,7 @@ test "a letter in Windows-1252 is reported with its file and its line" {
   (name, line) =
     each(("objects.csv", 3), ("showings.csv", 2), ("requests.csv", 4), ("decisions.csv", 3))
   io.append_lines("m/{name}", concat(["Mus", [u8(0xe9)], "e\n"]))
-  expect open("m", today()) fails sheets.Mistake {
+  expect open("m", today()) fails Mistake {
     file: name,
     message: "line {line}: a character isn't in UTF-8, so save the file as CSV UTF-8",
   }
@@ -61,7 +61,7 @@ test "a request is either reported when it's loaded, or can be decided in every 
   edit_file("m/requests.csv", "R1,", "RR,")
   _ = save("m", :decline(saved_books().requests[0]), today())
   edit_file("m/requests.csv", "RR,", "{id},")
-  books = open("m", today()).books catch sheets.Mistake(mistake) {
+  books = open("m", today()).books catch Mistake(mistake) {
     expect "{mistake}".starts_with("requests.csv: line 2: ") and (id == "rr" or count > longest)
     return
   }

@@ -4,9 +4,9 @@ import /src/audit { Doubt }
 import /src/booking { Booking }
 import /src/conditions
 import /src/decision { Decision, Outcome }
+import /src/decisions_csv
 import /src/fixtures { shown, today }
 import /src/folder { open, save, saved_books }
-import /src/sheets
 import /src/showing { Showing }
 import ./helpers {
   Wish, approval, change_capitals, delete_rows, edit_file, expect_standstill, file, museum_disk,
@@ -96,7 +96,7 @@ test "conditions stop everything if any term isn't as it's held, and are otherwi
   set_time_limit(120s)
   stock_similar_objects("Dawn,Brightness 5 lux,,8000,5,0")
   promised = promise(picks)
-  io.save("m/decisions.csv", sheets.write_decisions([promised]))
+  io.save("m/decisions.csv", decisions_csv.encode([promised]))
   _ = open("m", today())
 
   var other_picks = picks
@@ -104,7 +104,7 @@ test "conditions stop everything if any term isn't as it's held, and are otherwi
   var older = Decision { ..promise(other_picks), decided_on: today() - 1 }
   has_same_terms = older.bookings == promised.bookings
   older.bookings = older.bookings.map(booking => Booking { ..booking, venue: "Annex" })
-  io.save("m/decisions.csv", sheets.write_decisions([older]))
+  io.save("m/decisions.csv", decisions_csv.encode([older]))
   if are_objects_edited { stock_similar_objects(",,Sea,9000,3,30") }
 
   if not has_same_terms { return expect_standstill([:first]) }

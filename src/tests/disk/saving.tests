@@ -3,10 +3,10 @@ import io
 import tasks
 import /src/booking { Request }
 import /src/change { Change }
+import /src/csv_rows { Mistake }
 import /src/fixtures { today }
 import /src/folder { open, save, saved_books }
 import /src/ledger { Refusal }
-import /src/sheets
 import ./helpers {
   Wish, approval, delete_rows, edit_file, expect_documents, file, held, held_closes, held_objects,
   is_saved, museum_disk, new_close, refusal, rotation_for, stock_two_objects,
@@ -29,7 +29,7 @@ test "a decision still counts after its request is cleared away" {
   // A second decision whose id differs only in its capitals would make the file unreadable.
   request = Request { ..saved_books().requests[0], id: "r1" }
   edit_file("m/requests.csv", "R3,", "r1,")
-  expect save("m", :decline(request), today()) fails sheets.Mistake { .. }
+  expect save("m", :decline(request), today()) fails Mistake { .. }
   delete_rows("m/requests.csv", "r1")
   expect held() == ["R1"]
 }

@@ -3,6 +3,7 @@ import extra/term_ui as ui
 import /src/app { Action, App }
 import /src/booking { Booking, Request }
 import /src/days { Day }
+import /src/decisions_csv
 import /src/fixtures { books_asked, example_books, today }
 import /src/folder { Contents }
 import /src/ledger { Ledger }
@@ -64,7 +65,7 @@ pub fn numbered(word: Str, count: WordCount) -> List<Text> {
 
 // The decisions go through their file, as they do at a restart.
 pub fn reloaded(decided: Ledger, edited: Ledger) -> Ledger {
-  decisions = sheets.read_decisions(sheets.write_decisions(decided.decisions), edited.objects)
+  decisions = decisions_csv.decode(decisions_csv.encode(decided.decisions), edited.objects)
   Ledger.new(edited.objects, edited.recorded, edited.requests, decisions)
 }
 

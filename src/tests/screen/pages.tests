@@ -1,4 +1,5 @@
 // The history, the calendar, the conditions and the list of keys.
+import /src/decisions_csv
 import /src/fixtures { books_asked, down, escape, left, right, today, up }
 import /src/ledger { Ledger }
 import /src/sheets
@@ -24,7 +25,7 @@ fn books_with_gap(gap: Str) -> Ledger {
   )
   columns = "object,venue,opens,closes,lux,hours,travel_days"
   terms = [3, 4, 5].map(month => "A,{cell},2027-0{month}-01,2027-0{month}-02,50,8,1")
-  decisions = sheets.read_decisions(
+  decisions = decisions_csv.decode(
     "request,outcome,decided_on,{columns},asked_{columns.replace(",", ",asked_")}\n"
       + "R2,approved,2027-01-07,{terms[2]},{terms[2]}\n",
     objects,
