@@ -11,29 +11,48 @@ data Statement { turn: Int, term: Term, value: Text? }
 
 // Whether the conditions give another object, display dates, travel, brightness, hours or turns
 // than the decision holds.
+//
+// While their table has just the terms that are held, a sentence beside it is only a note. Once
+// those have been edited, a sentence may be standing in for a row, so every line counts.
 pub fn differs(written: Str, decision: Decision, books: Ledger) -> Bool {
   objects = books.objects_of(decision)
   fresh = conditions.text(decision, objects)
   if written == fresh { return false }
+
   held = statements(fresh.lines(), objects, books)
-
-  // While the table has just the terms that are held, a sentence beside it is only a note.
-  rows = statements(written.lines().filter(line => line.contains("  ")), objects, books)
-  if rows.filter(row => row.value is not none) == held { return false }
-
-  given = statements(written.lines(), objects, books)
-  given.any(each => each.value is not none and not held.has(each))
-    or held.any(each => not given.has(each) and is_contradicted(each, given))
+  in_table = statements(written.lines().filter(line => is_table_row(line)), objects, books)
+  is_table_intact = readable(in_table) == held
+  not is_table_intact and contradicts(statements(written.lines(), objects, books), held)
 }
 
-// Whether the lines that are given say something else in place of one that's missing from them.
-fn is_contradicted(missing: Statement, given: [Statement]) -> Bool {
-  terms = given.filter(each => each.turn == missing.turn).map(each => each.term)
-  has_no_travel =
-    terms.has(:on_display) and not terms.has(:travels_out) and not terms.has(:travels_back)
-  terms.has(missing.term)
-    or missing.term is :travels_out | :travels_back and has_no_travel
-    or missing.term is :turn and given.any(each => each.turn > 0)
+// The table has at least two spaces between its columns, where a sentence has one between words.
+fn is_table_row(line: Str) -> Bool { line.contains("  ") }
+
+fn readable(given: [Statement]) -> List<Statement> { given.filter(each => each.value is not none) }
+
+// Whether the given lines have a term that isn't held, or something else in place of one that is.
+fn contradicts(given: [Statement], held: [Statement]) -> Bool {
+  readable(given).any(each => not held.has(each))
+    or held.any(each => not given.has(each) and is_replaced(each, given))
+}
+
+// A term whose line was just deleted isn't replaced, unless the lines that are left would then read
+// as the conditions of another showing.
+fn is_replaced(missing: Statement, given: [Statement]) -> Bool {
+  terms_left = given.filter(each => each.turn == missing.turn).map(each => each.term)
+
+  // Its line is still there, but says something else or can't be read.
+  if terms_left.has(missing.term) { return true }
+
+  match missing.term {
+    // A showing with neither of its travel lines has no travel.
+    :travels_out | :travels_back => terms_left.has(:on_display)
+      and not terms_left.has(:travels_out)
+      and not terms_left.has(:travels_back)
+    // A rotation with just some of its "Turn" lines has other turns.
+    :turn => given.any(each => each.turn > 0)
+    else => false
+  }
 }
 
 // `held` has the objects of the decision.
