@@ -5,14 +5,19 @@ import pathlib
 import shutil
 
 import museum
-from pty_driver import DOWN, Program
+from pty_driver import DOWN, ESCAPE, REDRAW, Program
 
 shutil.copytree(pathlib.Path(__file__).parent.parent / "example", museum.FOLDER)
 
 with Program() as program:
-    program.press("", "Harbor at Dawn")
-    program.press("sa", "Approve R-01?")
+    # These are the steps in README.md.
+    program.press("", "15,000 lux-hours over")
+    program.press("s" + REDRAW, "360 lux-hours left")
+    program.press("a", "Approve R-01?")
     program.press("y", "Approved.")
+    program.press("v", "CONDITIONS OF DISPLAY")
+    program.press(ESCAPE, "How Much Light")
+
     program.press(DOWN * 3 + "r", "Related objects")
     program.press("\rda", "Offer T-211 for R-04?")
     program.press("y", "Offered.")

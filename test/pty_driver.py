@@ -15,6 +15,7 @@ ESCAPES = re.compile(rb"\x1b\[[0-9;?<>=$ ]*[a-zA-Z]")
 
 UP = "\x1b[A"
 DOWN = "\x1b[B"
+ESCAPE = "\x1b"
 
 # The program only sends the letters that have changed. This key makes it send the whole screen,
 # and like any other, it clears the warnings.
