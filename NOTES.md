@@ -5,7 +5,7 @@ None.
 
 ## Rules that must always hold
 1. No decision takes any rolling period over the object's allowance, counted as brightness times hours in whole numbers. Light that is promised counts as fully as light that was received.
-2. No decision makes an object needed for two things on one day: its travel and rest never overlap another showing, or that showing's travel and rest.
+2. An object is never needed for two things on one day: its travel and rest never overlap another showing, or that showing's travel and rest.
 3. The longest showing, brightest lighting and earliest start that I'm shown do fit, and nothing longer or brighter does. A later offer never has fewer open days than the showing that it moves had from the requested start, and no earlier start would do.
 4. A rotation has exactly one object on display on every day of its run. If any rotation with the object on the screen fits, `o` proposes one that fits, with the fewest turns.
 5. A new close changes nothing else about what's held, and gives back no light from before today.
@@ -23,6 +23,7 @@ None.
 - A showing fits even if the gallery is closed on all of its days, and the screen says that it's closed. It can be approved, and is reported as a limit, but isn't put forward as an offer.
 
 ### Offers and decisions
+- There's an offer whenever such a showing would fit with the gallery open, though a later one needs an open day from the requested start too.
 - A limit beyond the request is only reported. "none fits" means that nothing does, or for the earliest start, nothing with as many open days.
 - The earliest start is sought from the requested date, and only forward, even after I've moved the start. Its open days may fall on other weekdays.
 - An offer of a related object never lapses.
@@ -38,11 +39,12 @@ None.
 ### A new close
 - A later close is judged only by what it adds: the light of the added days, and every day from after the old close to the end of the new rest. An earlier one is never refused for light or dates.
 - `e` asks nothing if its reload fails or finds the decision undone. The row needn't be marked "changed!": a showing that was approved shorter can be given the close that was asked for, if that fits.
+- A new close records the row as it is then, so later edits are compared with that.
 - A decision with no record of what was asked for takes a new close only if the row's other terms are all as they're held.
 
 ### The screen
 - The note under a changed request points to `e` only if `e` would take its close, and advises an undo only if `u` would work.
-- Each warning has a line of its own, which names one object or request and counts the rest. The request is the first in the queue.
+- Each warning has a line of its own, which names one object or request and counts the rest. The request is the first in the queue. An overlap is warned of until its travel and rest are over, and the other two until the showing has closed. What's held counts towards the light.
 - If long terms or warnings would leave the chart under three rows of bars, the queue gives up rows to it, down to one request. If there's no room for a chart at all, its legend goes too.
 
 ### The CSV files
@@ -60,7 +62,7 @@ None.
 - A file in conditions/ counts as a request's conditions if it has that request's name, the title and the line that names the request. The conditions of an id whose capitals were changed move to the new name. Any other file is my own, including a copy under another name. So is a folder or a broken link.
 - An approval, an offer or a rotation that would replace a file of my own is refused at the `y`. Declining that request and putting it back still work.
 - The terms of the conditions are the object, display dates, travel, brightness, hours and turns. A line gives one if it begins with that term's label, such as "Brightness". While the table has just the terms that are held, a sentence beside it is only a note.
-- Deleting a term's line just causes a rewrite, but a showing with neither of its travel lines has no travel, and a rotation without one of its "Turn" lines has other turns. A term that was reworded so that it can't be read counts as another.
+- Any other edit, or a change to objects.csv, just causes a rewrite. So does deleting a term's line, but a showing with neither of its travel lines has no travel, and a rotation without one of its "Turn" lines has other turns. A term that was reworded so that it can't be read counts as another.
 - If the object in the conditions could be read as either of two ids, as "A 1 of 2" could be A or A 1, it's the one with that title. If neither has it any more, it's the longer id.
 - A file in conditions/ that can't be read stops a decision or an undo, if its name could be a request's. So does a conditions/ that can't be listed. A start or a reload only warns, and leaves those files as they are, unless the CSV files list that request and it isn't held.
 - A link that leads out of the folder isn't followed.

@@ -73,7 +73,7 @@ A collection is a folder with three CSV files in UTF-8, as in [example/](example
 
 Objects are related if they have the same `group`. Dates are written 2027-09-14, and the closing day is on display. `hours` is the whole hours of light a day, rounded up, such as `8`, `Tue-Sun 7` or `Tue-Thu 7; Fri 10; Sat-Sun 7`. A day that isn't named is dark. If a file has a mistake, nothing is loaded, and the program names the file and the line.
 
-Editing these files never changes a decision. If you edit a decided request, the queue marks it "changed!" and shows both sets of terms. To have the new ones judged, undo the decision or give the request a new id. If your edits put a held showing over the allowance or into a clash, the queue marks it "check!".
+Editing these files never changes a decision. If you edit a decided request, the queue marks it "changed!" and shows both sets of terms, unless it now asks for exactly what's held. To have the new ones judged, undo the decision or give the request a new id. If your edits put a held showing over the allowance or into a clash, the queue marks it "check!".
 
 Whenever the program reads the files, it warns of rows in showings.csv that overlap or go over an allowance, and of requests marked "check!", unless they're in the past. Warnings stop nothing, and go at the next key.
 
@@ -107,7 +107,7 @@ The queue then says "rotation", and `u` undoes all the turns, up to the day that
 
 ## A new close
 
-To keep a held showing up longer or take it down early, edit `closes` in its row of requests.csv, and press `e`. That works even if the object has left. The program reloads the files, and asks first, with both closes, the light in all, and any requests that would be crowded out. Only the close moves, and the travel back and the rest follow it. In a rotation, only the last turn changes.
+To keep a held showing up longer or take it down early, edit `closes` in its row of requests.csv, and press `e`. That works even if the object has left. The program reloads the files, and asks first, with both closes, the light in all, and any requests that would be crowded out. Only the close moves, and the travel back and the rest follow it. In a rotation, only the last turn changes. The decision takes today's date, and is no longer marked "changed!".
 
 It says why not, and saves nothing, in these cases:
 - The row is gone, or has the close that's held.
@@ -138,23 +138,22 @@ It says why not, and saves nothing, in these cases:
 
 The compiler proves these for any collection, taking the files as they were read and today's date on trust. The proofs stop at the values that the screen is drawn from, and at the calls to the disk.
 
-**Decisions.** No decision adds light to a rolling period and leaves it over the allowance, or makes an object needed twice on one day. Past displays, commitments and held showings all count alike, and a period can start on any day. The rules accept an approval of a waiting request, for its object or a related one, exactly when the showing fits. The question is about the showing on the screen, and is asked exactly when it fits. An undo never gives back light from before today.
-
-**Offers.** The longest showing and the brightest lighting fit, as does anything less, and nothing more does. The earliest start is the first day, from the requested one, on which the showing fits and keeps its open days. When one of the three is missing, nothing would do, and they're never left over from other terms or an earlier reload. Each offer fits, changes one term, and gives up no more than it has to. There's an offer whenever such a showing would fit with the gallery open, though a later one needs an open day from the requested start too. Offers and adjusted terms are never longer, brighter or earlier than the request, and keep its hours and travel.
-
-**Rotations.** A rotation has exactly one object on display on every day of its run, however you adjust it. If any rotation fits with the object and terms on the screen, the proposal is one of those, with the fewest turns. You're asked about the turns on the screen exactly when they all fit. The rules accept them for a waiting request exactly when each fits, with the requested object or a related one. They then hold all the turns, and otherwise none, and an undo takes them all away.
-
-**A new close.** You're asked about one, and the rules accept it, exactly when none of the reasons above applies. The showing gets the row's close, and the decision is dated today and records what the row now asks for. Nothing else that's held changes, and nor does the light from before today.
-
-**The queue and the warnings.** Every request has a row, and so does every held showing whose request was deleted. A waiting request is said to fit exactly when it does. A held one is marked "check!" exactly when it lights a period that's over the allowance, or its object is needed twice on one of its days. Any other decision is marked "changed!" exactly when its request differs both from what it recorded as asked for and from what it holds. The searches for the warnings about light and about "check!" find exactly the objects and requests that are in that trouble, with a showing that closes today or later.
-
-**Saving.** Each save keeps the rules on light and dates against the files as they were read for that save. It makes the one change, and keeps all the other decisions. Nothing is saved, and no document is written or removed, until the conditions have been checked against the decisions, and that check changes no file. A decision is reported as made only after a durable write has succeeded.
+- **No decision overspends an object's light.** It never adds light to a rolling period and leaves it over the allowance. Past displays, commitments and held showings all count alike.
+- **No decision makes an object needed twice on one day,** whether for travel, display or rest.
+- **Light from before today is never given back,** by an undo or by a new close.
+- **What fits can be approved.** You're asked about the showing or the turns on the screen exactly when they fit. The rules accept them exactly when they fit, the request is waiting, and each object is the requested one or a related one.
+- **The longest, brightest and earliest are exact,** and are never left over from other terms or files. Each fits, nothing longer or brighter does, and no earlier start from the requested one fits with as many open days. If one is missing, nothing would do.
+- **An offer changes one term, and gives up no more than it has to.** Neither an offer nor adjusted terms are longer, brighter or earlier than the request, and they keep its hours and travel.
+- **A rotation has exactly one object on display on every day,** however you adjust it. If any rotation fits with the object and terms on the screen, the proposal is one with the fewest turns. Its turns are held and undone together.
+- **A new close changes nothing else that's held.** You're asked about one, and the rules accept it, exactly when none of the reasons above applies.
+- **The queue leaves nothing out, and its marks are exact.** Every request and every held showing has a row. It says "fits", "check!" and "changed!" exactly when they apply. The searches behind the warnings about light and "check!" are exact too.
+- **A save makes just the one change,** and keeps the rules on light and dates against the files as they were read for that save. You're told that it's made only after a durable write. Nothing is written or removed until the check of the conditions has passed, though what that check finds is only tested.
 
 Some things are checked as the program runs, and the proofs say nothing about a step that fails such a check. They include overflow, indexes, the ranges of numbers and dates, that a named object exists, that the chosen offer has a showing, that a new close is for a held showing, and that a decision has one showing or a rotation's turns. Each save also checks that its own text would load again.
 
 ## What's only tested
 
-- **The screen** is tested by pressing keys and reading it back. That covers the chart, the figures for light, the queue's other columns, the reasons for a refusal, and that warnings and failures are shown.
+- **The screen** is tested by pressing keys and reading it back. That covers the chart, the figures for light, the queue's other columns, the reasons for a refusal, that failures and warnings are shown, and what each warning names.
 - **Reading the files** is tested, with the line that each mistake is reported at. So are today's date and which objects count as related.
 - **That a save succeeds and lasts** is tested with simulated kills, power cuts, disk errors and curators working at once, for rotations and new closes too.
 - **The conditions and the calendar** are compared with a plain list, through generated decisions and edits by hand. Tests also show that lost showings and other terms are noticed, that your own files are left alone, and that "changed!" survives a restart.
