@@ -47,10 +47,11 @@ pub proof fn history_lacks_only_its_own(books: Ledger, made: Decision, held: Boo
     }
   }
 
-  // Taking the decision out of the list leaves none for its request.
   at = books.decisions.find(made) else return
   before = books.decisions[..at]
   after = books.decisions[at + 1..]
+
+  // Taking the decision out of the list leaves none for its request.
   prove books.decisions == before + [made] + after
   prove every each in before + after { each.request != made.request }
   prove books.decisions.filter(each => each.request != made.request) == before + after
